@@ -1,0 +1,71 @@
+// The arithmetic and conditions in a script. A condition is a number, which is true unless it's 0.
+
+pub table Operator | symbol: Str {
+  either           | "or"
+  both             | "and"
+  equal            | "=="
+  unequal          | "!="
+  at_most          | "<="
+  at_least         | ">="
+  less             | "<"
+  greater          | ">"
+  add              | "+"
+  subtract         | "-"
+  multiply         | "*"
+  divide           | "/"
+  remainder        | "%"
+}
+
+// All threads share a counter, and each has its own locals.
+pub type Variable = counter(u32) | local(u32)
+
+pub type Expression = number(Int) | variable(Variable) | binary(Operator, Expression, Expression)
+
+pub type ArithmeticError = overflow | division_by_zero
+
+// Returns the variable's position in the kernel's memory, for the thread whose locals start at
+// `locals_at`. The counters come first.
+pub inline fn Variable.address(self, locals_at: Size) -> Int {
+  match self {
+    :counter(index) => Int(index)
+    :local(index) => locals_at + index
+  }
+}
+
+// Most operands are leaves, so those are read inline, and only an operator costs a call.
+pub inline fn Expression.value(self, memory: [Int], locals_at: Size) -> Int {
+  match self {
+    :number(number) => number
+    :variable(variable) => memory[variable.address(locals_at)]
+    :binary(operator, left, right) => binary_value(operator, left, right, memory, locals_at)
+  }
+}
+
+fn binary_value(
+  operator: Operator,
+  left: Expression,
+  right: Expression,
+  memory: [Int],
+  locals_at: Size,
+) -> Int {
+  a = left.value(memory, locals_at)
+  if operator == :either and a != 0 { return 1 }
+  if operator == :both and a == 0 { return 0 }
+
+  b = right.value(memory, locals_at)
+  match operator {
+    :either | :both => Int(b != 0)
+    :equal => Int(a == b)
+    :unequal => Int(a != b)
+    :at_most => Int(a <= b)
+    :at_least => Int(a >= b)
+    :less => Int(a < b)
+    :greater => Int(a > b)
+    :add => a.checked_add(b) else fail ArithmeticError.overflow
+    :subtract => a.checked_sub(b) else fail ArithmeticError.overflow
+    :multiply => a.checked_mul(b) else fail ArithmeticError.overflow
+    :divide | :remainder if b == 0 => fail ArithmeticError.division_by_zero
+    :divide => a.checked_div(b) else fail ArithmeticError.overflow
+    :remainder => if b == -1 { 0 } else { a % b }  // The lowest number over -1 would overflow.
+  }
+}
