@@ -1,0 +1,69 @@
+import ./samples { script_of }
+
+// Runs one step of each of the threads in turn, and judges the result.
+fn outcome_of(code: Str, threads: [ThreadId]) -> Outcome {
+  script = script_of(code)
+  var kernel = Kernel.new(script)
+  for thread in threads {
+    if kernel.obstacle(script, thread) is not none { panic("thread {thread} is blocked") }
+    _ = kernel.step(script, thread) catch cause { return :failed(cause) }
+  }
+
+  kernel.verdict(script)
+}
+
+fn failure(kind: FailureKind, lines: [Int]) -> Outcome { :failed(Cause { kind, lines }) }
+
+test "a step that goes wrong names its line" {
+  expect outcome_of(`thread a {; assert 1; assert 0; }`, [0, 0]) == failure(:assertion, [3])
+  expect outcome_of(`thread a {; wait until 1 / 0; }`, [0]) == failure(:division_by_zero, [2])
+  expect outcome_of(`counter n = 9223372036854775807; thread a {; n += 1; }`, [0])
+    == failure(:overflow, [3])
+  expect outcome_of(`lock m; thread a {; acquire m; }; thread b {; release m; }`, [0, 1])
+    == failure(:bad_release, [6])
+}
+
+test "a final check waits until every thread has finished" {
+  code = `counter n; thread a * 2 {; local seen = n; n = seen + 1; }; finally n == 2`
+  expect outcome_of(code, [0, 0]) == :unfinished
+  expect outcome_of(code, [0, 0, 1, 1]) == :passed
+  expect outcome_of(code, [0, 1, 0, 1]) == failure(:assertion, [6])
+}
+
+test "an event stays signaled, unless it's automatic or is reset" {
+  threads = `thread a {; signal go; }; thread b * 2 {; wait go; }`
+  expect outcome_of("event go; {threads}", [0, 1, 2]) == :passed
+  expect outcome_of("event go auto; {threads}", [0, 1]) == failure(:stuck, [6])
+  expect outcome_of(`event go; thread a {; signal go; reset go; wait go; }`, [0, 0])
+    == failure(:stuck, [5])
+}
+
+test "an inner repeat starts again on each pass of the outer one" {
+  code = `counter n; thread a {; repeat 2 {; repeat 3 {; n += 1; }; }; }; finally n == 6`
+  expect outcome_of(code, [0; 17]) == :passed
+}
+
+test "a cycle of locks is a deadlock, even while another thread can run" {
+  code = `lock x; lock y; thread a {; acquire x; acquire y; }; thread b {; acquire y; acquire x; };`
+    + `thread spinner {; while 1 {; }; }`
+  expect outcome_of(code, [0]) == :unfinished
+  expect outcome_of(code, [0, 1]) == failure(:lock_cycle, [5, 9])
+  expect outcome_of(code, [1, 0]) == failure(:lock_cycle, [5, 9])
+  expect outcome_of(`lock x; thread a {; acquire x; acquire x; }`, [0]) == failure(:lock_cycle, [4])
+}
+
+test "a thread that's queued behind a stuck one isn't part of the cause" {
+  expect outcome_of(`lock m; thread a * 2 {; acquire m; wait until 0; }`, [1])
+    == failure(:stuck, [4])
+  expect outcome_of(`lock m; thread a * 3 {; acquire m; }`, [1]) == failure(:stuck, [3])
+}
+
+test "a reset leaves nothing of the last run" {
+  script = script_of(
+    `counter n = 3; lock m; event e; thread a {; local x = 5; n = 0; acquire m; signal e; }`
+  )
+  var kernel = Kernel.new(script)
+  while kernel.obstacle(script, 0) is none { _ = kernel.step(script, 0) }
+  kernel.reset(script)
+  expect kernel == Kernel { positions: [1], memory: [3, 0], holders: [none], signaled: [false] }
+}

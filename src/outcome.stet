@@ -1,0 +1,17 @@
+// The ways that a run can end.
+
+pub table FailureKind | title: Str {
+  assertion           | "failed assertion"
+  lock_cycle          | "deadlock on a cycle of locks"
+  stuck               | "deadlock with no thread able to run"
+  bad_release         | "release of a lock that the thread doesn't hold"
+  overflow            | "overflow"
+  division_by_zero    | "division by zero"
+}
+
+// Two failures are the same if their causes are equal. The lines are in order, without repeats, so
+// it doesn't matter which copies of a thread were involved.
+pub data Cause { kind: FailureKind, lines: List<Int> }
+
+// A run is unfinished if it was stopped while some thread could still take a step.
+pub type Outcome = passed | unfinished | failed(Cause)
