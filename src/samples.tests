@@ -1,6 +1,16 @@
-// Scripts for the other modules' tests.
+// Scripts and helpers for the other modules' tests.
 import ./parser
-import ./script { Script }
+import ./schedule { Schedule }
+import ./scheduler { Scheduler }
+import ./script { Script, ThreadId }
 
 // Reads a script that's written with a semicolon for each line break.
 pub fn script_of(code: Str) -> Script { parser.parse(code.replace(";", "\n")) }
+
+// Returns the thread that takes each step of the schedule.
+pub fn threads_run(script: Script, schedule: Schedule) -> List<ThreadId> {
+  var scheduler = Scheduler.new(script), threads = List<ThreadId>()
+  scheduler.load(script, schedule.slots)
+  scheduler.watch_until(script, schedule.max_steps, (thread, _, _) => threads.push(thread))
+  threads
+}

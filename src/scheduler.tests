@@ -1,0 +1,46 @@
+import ./samples { script_of, threads_run }
+
+fn order_of(code: Str, slots: [(ThreadId, Int?)], max_steps: Int = 100) -> List<ThreadId> {
+  schedule = Schedule { slots: slots.map(((thread, budget)) => Slot { thread, budget }), max_steps }
+  threads_run(script_of(code), schedule)
+}
+
+const workers = `counter n; thread a * 2 {; n += 1; n += 1; n += 1; }`
+
+test "the highest thread runs until its budget is spent" {
+  expect order_of(workers, [(1, none), (0, none)]) == [1, 1, 1, 0, 0, 0]
+  expect order_of(workers, [(1, 1), (0, 2), (1, none)]) == [1, 0, 0, 1, 1]
+  expect order_of(workers, [(1, none), (0, none)], max_steps: 4) == [1, 1, 1, 0]
+}
+
+test "a blocked thread is passed over, and takes over as soon as it can run" {
+  code = `lock m; thread a * 2 {; assert 1; acquire m; assert 1; release m; assert 1; }`
+  expect order_of(code, [(0, 2), (1, none), (0, none)]) == [0, 0, 1, 0, 0, 1, 1, 1, 1, 0]
+}
+
+test "a thread that yields waits for the others, or for a reversal" {
+  code =
+    `counter n; thread poller {; while n < 2 {; yield; }; }; thread worker {; n += 1; n += 1; }`
+  expect order_of(code, [(0, none), (1, none)]) == [0, 0, 1, 1, 0]
+  expect order_of(code, [(0, none), (1, 1), (1, none)]) == [0, 0, 1, 0, 0, 1, 0]
+}
+
+test "leaving a thread out of the schedule isn't a deadlock" {
+  script = script_of(`event go; thread a {; wait go; }; thread b {; signal go; }`)
+  expect run(script, Schedule { slots: [Slot { thread: 0 }], max_steps: 9 })
+    == Run { outcome: :unfinished, steps: 0, used: [0] }
+}
+
+test "a demotion is recorded as a spent budget and a lower slot" {
+  script = script_of(workers)
+  var scheduler = Scheduler.new(script)
+  scheduler.load(script, [Slot { thread: 0 }, Slot { thread: 1 }], spare_ranks: 2)
+  scheduler.run_until(script, 2)
+  scheduler.demote(3)
+  scheduler.run_until(script, 100)
+  expect scheduler.outcome(script) == :passed
+  expect scheduler.schedule() == Schedule {
+    slots: [Slot { thread: 0, budget: 2 }, Slot { thread: 1 }, Slot { thread: 0 }],
+    max_steps: 6,
+  }
+}
