@@ -1,3 +1,5 @@
+import random
+import ./model
 import ./samples { script_of, threads_run }
 
 fn order_of(code: Str, slots: [(ThreadId, Int?)], max_steps: Int = 100) -> List<ThreadId> {
@@ -43,4 +45,30 @@ test "a demotion is recorded as a spent budget and a lower slot" {
     slots: [Slot { thread: 0, budget: 2 }, Slot { thread: 1 }, Slot { thread: 0 }],
     max_steps: 6,
   }
+}
+
+test "any schedule of a random game goes as it does in the plain version" (seed: u64) {
+  var rng = random.new(seed)
+  game = model.random_game(edit rng)
+  script = script_of(game.text())
+  for _ in 0..10 {
+    schedule = game.random_schedule(edit rng)
+    expect (threads_run(script, schedule), run(script, schedule).outcome) == game.play(schedule)
+  }
+}
+
+test "the random games end in every way that a schedule can affect" {
+  var rng = random.new(1), endings = Map<Text, Int>()
+  for _ in 0..1000 {
+    game = model.random_game(edit rng)
+    endings.increment(match game.play(game.random_schedule(edit rng)).1 {
+      :passed => "passed"
+      :unfinished => "unfinished"
+      :failed(cause) => "{cause.kind}"
+    })
+  }
+
+  expect endings.keys().sorted()
+    == ["assertion", "bad_release", "lock_cycle", "passed", "stuck", "unfinished"]
+  expect endings.all((_, count) => count >= 10)
 }
