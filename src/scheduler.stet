@@ -122,11 +122,13 @@ fn Scheduler.reverse(edit self, spent: Rank, successor: Rank?) {
 }
 
 // Moves the thread that has just taken a step to a spare rank, as if that step had spent its
-// budget.
+// budget. A thread that's already below that rank stays where it is.
 pub fn Scheduler.demote(edit self, spare_rank: Rank) {
   require @entries[spare_rank] is none
 
   rank = @last_rank.take() else panic("a demotion follows a step")
+  if spare_rank < rank { return }
+
   edit entry = @entry(rank)
   entry.slot.budget = entry.used
   @entries[spare_rank] = Entry { slot: Slot { thread: entry.slot.thread } }

@@ -1,0 +1,45 @@
+// One trial of probabilistic concurrency testing (Burckhardt and others, ASPLOS 2010).
+import random { Rng }
+import ./run_queue { Rank }
+import ./schedule { Slot }
+import ./scheduler { Scheduler }
+import ./script { Script, ThreadId }
+
+// The thread that takes the run's step with this number then drops to the rank.
+type Reversal { step: Int, rank: Rank }
+
+// A trial's random choices. They're drawn in place, so that a series of trials reuses the lists.
+pub type Plan { slots: List<Slot> = [], reversals: List<Reversal> = [], spare_ranks: Size = 0 }
+
+pub fn Plan.new() -> Plan { Plan {} }
+
+// Gives the threads random priorities, and plans reversals among the first `horizon` steps.
+pub fn Plan.draw(edit self, edit rng: Rng, threads: Size, reversals: Size, horizon: Int) {
+  @slots.clear()
+  for thread in 0..threads { @slots.push(Slot { thread: ThreadId(thread) }) }
+  rng.shuffle(edit @slots)
+
+  // The ranks are given out before the steps are sorted, so a thread that's demoted later may still
+  // end up above one that was demoted earlier. Some races need that.
+  @spare_ranks = reversals
+  @reversals.clear()
+  for index in 0..reversals {
+    step = 1 + rng.below(horizon)
+    at = @reversals.partition_point(reversal => reversal.step < step)
+    if @reversals.get(at)?.step != step {
+      @reversals.insert(at, Reversal { step, rank: Rank(threads + index) })
+    }
+  }
+}
+
+// Runs the trial, and leaves the scheduler where it ended.
+pub fn Plan.run(self, script: Script, edit scheduler: Scheduler, max_steps: Int) {
+  scheduler.load(script, @slots, @spare_ranks)
+  for reversal in @reversals {
+    scheduler.run_until(script, min(reversal.step, max_steps))
+    if scheduler.steps < reversal.step { return }
+    scheduler.demote(reversal.rank)
+  }
+
+  scheduler.run_until(script, max_steps)
+}

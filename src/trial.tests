@@ -1,0 +1,56 @@
+import random
+import ./model
+import ./samples { script_of, threads_run }
+
+test "a reversal demotes the running thread, to above or below an earlier one" {
+  script = script_of(`thread a * 2 {; assert 1; assert 1; assert 1; }`)
+  (ranks, expected) = each(([2, 3], [0, 1, 0, 0, 1, 1]), ([3, 2], [0, 1, 1, 1, 0, 0]))
+  plan = Plan {
+    slots: [Slot { thread: 0 }, Slot { thread: 1 }],
+    reversals: [
+      Reversal { step: 1, rank: Rank(ranks[0]) },
+      Reversal { step: 2, rank: Rank(ranks[1]) },
+    ],
+    spare_ranks: 2,
+  }
+
+  var scheduler = Scheduler.new(script)
+  plan.run(script, edit scheduler, 100)
+  expect threads_run(script, scheduler.schedule()).map(thread => Int(thread)) == expected
+}
+
+test "each order of priority and each step is about equally likely" {
+  var rng = random.new(1), plan = Plan.new(), counts = Map<(List<ThreadId>, Int), Int>()
+  for _ in 0..2400 {
+    plan.draw(edit rng, 3, 1, 4)
+    counts.increment((plan.slots.map(slot => slot.thread), plan.reversals[0].step))
+  }
+
+  expect counts.size == 24 and counts.all(((_, step), count) => 1 <= step <= 4 and 60 < count < 140)
+}
+
+test "a trial's schedule repeats it, on a new scheduler and in the plain version" (seed: u64) {
+  var rng = random.new(seed)
+  game = model.random_game(edit rng)
+  script = script_of(game.text())
+  var plan = Plan.new(), reused = Scheduler.new(script)
+  for reversals in 0..8 {
+    plan.draw(edit rng, script.threads.size, reversals, 20)
+    plan.run(script, edit reused, rng.between(1, 100))
+    schedule = reused.schedule()
+
+    var fresh = Scheduler.new(script)
+    fresh.load(script, schedule.slots)
+    fresh.run_until(script, schedule.max_steps)
+    expect fresh.kernel == reused.kernel and fresh.steps == reused.steps
+    expect game.play(schedule) == (threads_run(script, schedule), reused.outcome(script))
+  }
+}
+
+test "a second reversal never raises a thread" {
+  script = script_of(`thread a {; assert 1; assert 1; assert 1; }`)
+  reversals = [Reversal { step: 1, rank: 2 }, Reversal { step: 2, rank: 1 }]
+  var scheduler = Scheduler.new(script)
+  Plan { slots: [Slot { thread: 0 }], reversals, spare_ranks: 2 }.run(script, edit scheduler, 100)
+  expect scheduler.schedule().slots == [Slot { thread: 0, budget: 1 }, Slot { thread: 0 }]
+}
