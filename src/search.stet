@@ -1,0 +1,103 @@
+// Runs many trials on all cores, and groups those that don't pass by how they ended.
+import parallel
+import random { Rng }
+import ./outcome { Outcome }
+import ./schedule { Schedule }
+import ./scheduler { Scheduler }
+import ./script { Script }
+import ./trial { Plan }
+
+const parts_per_round = 32
+
+pub type Count = Int where it >= 1, "has to be at least 1"
+
+pub data Settings { trials: Count, max_reversals: u8, max_steps: Count, seed: u64 }
+
+// The example is the group's shortest trial, and the earliest of those.
+pub data Group { trials: Int, example: Schedule }
+
+pub type Findings {
+  pub readonly passed: Int = 0,
+  pub readonly groups: Map<Outcome, Group> = Map(),  // These are in order of first appearance.
+  longest: Int = 0,  // This is the estimate of how many steps a run can take.
+}
+
+// Reversals should be spread over the whole run, whose length isn't known in advance. So the trials
+// go in rounds that double in size, and each round uses the longest run of those before it. A trial
+// depends only on the seed and the earlier rounds, so the findings are the same on any machine.
+pub fn search(script: Script, settings: Settings) -> Findings {
+  var findings = Findings { longest: script.steps.size }, done = 0
+  while done < settings.trials {
+    round = min(max(done, 1), settings.trials - done)
+    part_size = round.ceil_div(parts_per_round)
+    parts = parallel.filled_by(round.ceil_div(part_size), part => {
+      skipped = part * part_size
+      run_trials(script, settings, findings, done + skipped, min(part_size, round - skipped))
+    })
+
+    for part in parts { findings.merge(part) }
+    done += round
+  }
+
+  findings
+}
+
+fn run_trials(
+  script: Script,
+  settings: Settings,
+  earlier: Findings,
+  first: Int,
+  count: Int,
+) -> Findings {
+  usual = min(earlier.longest, settings.max_steps)
+  may_be_endless = earlier.groups.has(:unfinished)
+  var findings = Findings {}, scheduler = Scheduler.new(script), plan = Plan.new()
+  for trial in first..first + count {
+    var rng = random.stream(settings.seed, trial)
+    reversals = trial % (Int(settings.max_reversals) + 1)
+    is_stretched = may_be_endless and rng.chance(0.5)
+    horizon = if is_stretched { stretch(edit rng, usual, settings.max_steps) } else { usual }
+    plan.draw(edit rng, script.threads.size, reversals, horizon)
+    plan.run(script, edit scheduler, settings.max_steps)
+
+    outcome = scheduler.outcome(script)
+    findings.record(outcome, scheduler)
+
+    // A stretched trial may be long only because a thread spun until its late reversal.
+    if outcome is not :unfinished and not is_stretched {
+      findings.longest = max(findings.longest, scheduler.steps)
+    }
+  }
+
+  findings
+}
+
+// Runs that are cut off say nothing about where the races are, as when a game's main loop never
+// ends. So this picks a horizon at any scale from the usual one up to the step limit.
+fn stretch(edit rng: Rng, usual: Int, max_steps: Int) -> Int {
+  max_steps >> rng.below(u64(max_steps / usual).bit_width())
+}
+
+fn Findings.record(edit self, outcome: Outcome, scheduler: Scheduler) {
+  if outcome is :passed {
+    @passed += 1
+  } else {
+    @add(outcome, Group { trials: 1, example: scheduler.schedule() })
+  }
+}
+
+fn Findings.add(edit self, outcome: Outcome, later: Group) {
+  edit group = @groups.get(outcome) else {
+    @groups[outcome] = later
+    return
+  }
+
+  group.trials += later.trials
+  if later.example.max_steps < group.example.max_steps { group.example = later.example }
+}
+
+fn Findings.merge(edit self, later: Findings) {
+  @passed += later.passed
+  @longest = max(@longest, later.longest)
+  for outcome, group in later.groups { @add(outcome, group) }
+}

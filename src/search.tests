@@ -1,0 +1,45 @@
+import random
+import ./model
+import ./outcome { Cause }
+import ./samples { script_of }
+
+fn settings(trials: Count, max_reversals: u8, seed: u64 = 1) -> Settings {
+  Settings { trials, max_reversals, max_steps: 200, seed }
+}
+
+fn Findings.failures_at(self, line: Int) -> Int {
+  @groups.get(:failed(Cause { kind: :assertion, lines: [line] }))?.trials else 0
+}
+
+// The assertion at line 9 fails only just after the writer's 42nd step, in a run of 44.
+const narrow_race = `counter n; thread writer {; repeat 40 {; }; n = 1; n = 0; };`
+  + `thread reader {; assert n == 0; }`
+
+test "a race that needs one reversal is found as often as the theory says" {
+  script = script_of(narrow_race)
+  expect search(script, settings(1000, 0)).passed == 1000
+
+  // Half of the trials have a reversal, and one in 2 * 44 of those should fail, which makes 100.
+  expect 70 < search(script, settings(17_600, 1)).failures_at(9) < 130
+}
+
+test "a late race is found in a game that never ends" {
+  script = script_of(narrow_race + `; thread screen {; while 1 {; yield; }; }`)
+  findings = search(script, settings(4000, 1))
+  expect findings.passed == 0 and findings.failures_at(9) > 0
+}
+
+test "the seed decides the findings" {
+  script = script_of(narrow_race)
+  expect search(script, settings(2000, 3)) == search(script, settings(2000, 3))
+  expect search(script, settings(2000, 3)) != search(script, settings(2000, 3, seed: 2))
+}
+
+test "every trial is counted, and each group's example ends that way" (seed: u64, extra: u8) {
+  var rng = random.new(seed)
+  game = model.random_game(edit rng)
+  trials = 1 + Int(extra)
+  findings = search(script_of(game.text()), settings(trials, 3, seed))
+  expect findings.passed + findings.groups.values().sum(group => group.trials) == trials
+  for outcome, group in findings.groups { expect game.play(group.example).1 == outcome }
+}
