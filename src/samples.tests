@@ -1,6 +1,6 @@
 // Scripts and helpers for the other modules' tests.
 import ./parser
-import ./schedule { Schedule }
+import ./schedule { Schedule, Slot }
 import ./scheduler { Scheduler }
 import ./script { Script, ThreadId }
 
@@ -13,4 +13,8 @@ pub fn threads_run(script: Script, schedule: Schedule) -> List<ThreadId> {
   scheduler.load(script, schedule.slots)
   scheduler.watch_until(script, schedule.max_steps, (thread, _, _) => threads.push(thread))
   threads
+}
+
+pub fn schedule_of(slots: [(ThreadId, Int?)], max_steps: Int) -> Schedule {
+  Schedule { slots: slots.map(((thread, budget)) => Slot { thread, budget }), max_steps }
 }

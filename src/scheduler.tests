@@ -1,10 +1,9 @@
 import random
 import ./model
-import ./samples { script_of, threads_run }
+import ./samples { schedule_of, script_of, threads_run }
 
 fn order_of(code: Str, slots: [(ThreadId, Int?)], max_steps: Int = 100) -> List<ThreadId> {
-  schedule = Schedule { slots: slots.map(((thread, budget)) => Slot { thread, budget }), max_steps }
-  threads_run(script_of(code), schedule)
+  threads_run(script_of(code), schedule_of(slots, max_steps))
 }
 
 const workers = `counter n; thread a * 2 {; n += 1; n += 1; n += 1; }`

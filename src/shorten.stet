@@ -1,0 +1,133 @@
+// Shortens a schedule without changing how it ends. The passes only propose edits, and an edit is
+// kept if a real run of it ends the same way and is simpler. The result may not be the shortest.
+import ./schedule { Schedule, Slot }
+import ./scheduler { Run }
+import ./script { Script }
+
+// Shortening stops after this many steps, or this many runs of a long schedule. It isn't timed, so
+// that every machine gets the same result.
+const step_allowance = 20_000_000
+const run_allowance = 300
+
+type OutOfRuns {}
+
+type Shortener { script: read Script, best: Schedule, run: Run, runs_left: Int }
+  claim @run == scheduler.run(@script, @best)
+  claim every method {
+    @script == old @script and @run.outcome == old @run.outcome and @run.steps <= old @run.steps
+  }
+
+pub fn shorten(script: Script, schedule: Schedule) -> Schedule {
+  claim scheduler.run(script, result).outcome == scheduler.run(script, schedule).outcome
+  claim scheduler.run(script, result).steps <= scheduler.run(script, schedule).steps
+
+  run = scheduler.run(script, schedule)
+  runs_left = max(run_allowance, step_allowance / (run.steps + script.threads.size))
+  var shortener = Shortener { script, best: schedule, run, runs_left }
+  shortener.simplify() catch OutOfRuns(_) {}
+
+  // This brings max_steps down to the length of the run.
+  _ = shortener.offer(shortener.best.slots)
+  shortener.best
+}
+
+// Fewer steps matter most, then fewer slots and reversals, and then earlier reversals.
+fn complexity(schedule: Schedule, run: Run) -> (Int, Int, Int, Int, Int) {
+  budgets = schedule.slots.filter_map(slot => slot.budget)
+  (run.steps, schedule.slots.size, budgets.size, budgets.sum(), schedule.max_steps)
+}
+
+// Runs the slots, and keeps them if they're an improvement. Returns whether they were.
+fn Shortener.offer(edit self, take slots: List<Slot>) -> Bool {
+  candidate = Schedule { slots, max_steps: @run.steps }
+  run = scheduler.run(@script, candidate)
+  if run.outcome != @run.outcome { return false }
+  if complexity(candidate, run) >= complexity(@best, @run) { return false }
+
+  (@best, @run) = (candidate, run)
+  true
+}
+
+fn Shortener.attempt(edit self, take slots: List<Slot>) -> Bool {
+  if @runs_left == 0 { fail OutOfRuns {} }
+  @runs_left -= 1
+  @offer(slots)
+}
+
+// Small cuts are much the likeliest to work, so larger ones are only tried once nothing else does.
+fn Shortener.simplify(edit self) {
+  var largest_cut = 8
+  loop {
+    before = copy @best
+    @drop_slots()
+    @drop_budgets()
+    @cut_budgets(largest_cut)
+    @move_slots()
+    if @best == before {
+      if largest_cut >= @run.steps { return }
+      largest_cut *= 8
+    }
+  }
+}
+
+// Drops the slots that never ran, and then tries halves of the list, quarters, and so on.
+fn Shortener.drop_slots(edit self) {
+  var busy = List<Slot>()
+  for at, slot in @best.slots {
+    if @run.used[at] > 0 { busy.push(slot) }
+  }
+
+  _ = @attempt(busy)
+
+  var width = @best.slots.size / 2
+  while width > 0 {
+    var at = 0
+    while at + width <= @best.slots.size {
+      var slots = @best.slots
+      slots.remove_range(at, at + width)
+      if not @attempt(slots) { at += width }
+    }
+
+    width /= 2
+  }
+}
+
+fn Shortener.drop_budgets(edit self) {
+  for at in 0..@best.slots.size {
+    if @best.slots[at].budget is not none { _ = @attempt_budget(at, none) }
+  }
+}
+
+fn Shortener.attempt_budget(edit self, at: Int, budget: Int?) -> Bool {
+  var slots = @best.slots
+  slots[at].budget = budget
+  @attempt(slots)
+}
+
+fn Shortener.cut_budgets(edit self, largest_cut: Int) {
+  for at in 0..@best.slots.size {
+    for cut in 1..=min(largest_cut, @run.used[at]) { @repeat_cut(at, cut) }
+  }
+}
+
+// A thread in a loop often has to stop at one point of it. A cut that works is then a whole number
+// of passes, so its multiples are likely to work too.
+fn Shortener.repeat_cut(edit self, at: Int, cut: Int) {
+  var multiple = cut
+  while multiple >= cut {
+    budget = @run.used[at] - multiple
+    if budget >= 1 and @attempt_budget(at, budget) { multiple *= 2 } else { multiple /= 2 }
+  }
+}
+
+fn Shortener.move_slots(edit self) {
+  for source in 0..@best.slots.size {
+    for target in 0..@best.slots.size {
+      if source == target { continue }
+      var slots = @best.slots
+      moved = slots.remove(source)
+      slots.insert(target, moved)
+      _ = @attempt(slots)
+    }
+  }
+}
