@@ -1,0 +1,65 @@
+// A replay code is a schedule in base32. Its bytes are the number of steps, and then each slot's
+// thread and budget (0 for none), all as LEB128. Last comes a CRC-32 of the script and those bytes.
+import codec
+import crc
+import leb128
+import ./schedule { Budget, Schedule, Slot }
+import ./script { Script, ThreadId }
+
+const base32 = codec.Base32Options { hex: false, padded: false }
+const checksum_size = 4
+
+pub data BadCode {}
+
+pub fn encode(script: Script, schedule: Schedule) -> Text {
+  var bytes = List<u8>()
+  leb128.put(edit bytes, u64(schedule.max_steps))
+  for slot in schedule.slots {
+    leb128.put(edit bytes, slot.thread)
+    leb128.put(edit bytes, if slot.budget is some(budget) { u64(budget) } else { 0 })
+  }
+
+  seal(script, bytes)
+}
+
+pub fn decode(script: Script, code: Str) -> Schedule {
+  // Even a forged code can only name the script's own threads.
+  claim if succeeds {
+    every slot in result.slots { slot.thread < script.threads.size }
+  }
+
+  bytes = unseal(script, code)
+  var at = 0, slots = List<Slot>()
+  max_steps = read_number(bytes, edit at)
+  while at < bytes.size {
+    thread = read_number(bytes, edit at)
+    if thread >= script.threads.size { fail BadCode {} }
+    slots.push(Slot { thread: ThreadId(thread), budget: Budget.of(read_number(bytes, edit at)) })
+  }
+
+  Schedule { slots, max_steps }
+}
+
+fn read_number(bytes: [u8], edit at: Int) -> Int {
+  number = leb128.read(bytes, edit at) else fail BadCode {}
+  Int.of(number) else fail BadCode {}
+}
+
+fn seal(script: Script, take bytes: List<u8>) -> Text {
+  bytes.put_le32(checksum(script, bytes))
+  codec.base32_with(bytes, base32)
+}
+
+fn unseal(script: Script, code: Str) -> List<u8> {
+  var bytes = codec.from_base32_exact(code.upper_ascii(), base32) else fail BadCode {}
+  stored = bytes.le32(bytes.size - checksum_size) else fail BadCode {}
+  bytes.truncate(bytes.size - checksum_size)
+  if stored != checksum(script, bytes) { fail BadCode {} }
+  bytes
+}
+
+// Blank lines are left out, so that adding a comment to a script doesn't spoil its codes.
+fn checksum(script: Script, bytes: [u8]) -> u32 {
+  code = script.lines.filter(line => not line.is_empty()).join("\n")
+  crc.crc32(crc.crc32(0, code), bytes)
+}
