@@ -148,7 +148,7 @@ inline fn Kernel.check(self, condition: Expression, locals_at: Size, line: Int) 
 }
 
 // Returns the holder of the lock that the thread is waiting for, if it's waiting for one.
-inline fn Kernel.lock_blocker(self, script: Script, thread: ThreadId) -> ThreadId? {
+pub inline fn Kernel.lock_blocker(self, script: Script, thread: ThreadId) -> ThreadId? {
   :acquire(lock) = @next_step(script, thread).action else return none
   @holders[lock]
 }

@@ -1,12 +1,12 @@
 // The ways that a run can end.
 
-pub table FailureKind | title: Str {
-  assertion           | "failed assertion"
-  lock_cycle          | "deadlock on a cycle of locks"
-  stuck               | "deadlock with no thread able to run"
-  bad_release         | "release of a lock that the thread doesn't hold"
-  overflow            | "overflow"
-  division_by_zero    | "division by zero"
+pub table FailureKind | is_deadlock: Bool | title: Str {
+  assertion           | false             | "failed assertion"
+  lock_cycle          | true              | "deadlock on a cycle of locks"
+  stuck               | true              | "deadlock with no thread able to run"
+  bad_release         | false             | "release of a lock that the thread doesn't hold"
+  overflow            | false             | "overflow"
+  division_by_zero    | false             | "division by zero"
 }
 
 // Two failures are the same if their causes are equal. The lines are in order, without repeats, so

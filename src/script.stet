@@ -44,3 +44,5 @@ pub data Script {
   final_checks: List<FinalCheck> = [],
   local_count: Size = 0,  // This counts the locals of all the threads.
 }
+
+pub fn Script.code_at(self, line: Int) -> Text { @lines[line - 1] }
