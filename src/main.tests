@@ -1,0 +1,94 @@
+// These tests run the real main on a simulated machine.
+import server/scenarios { CommandResult, run_command, write_file }
+
+const loading: Str = embed "../examples/loading.threads"
+const loading_fixed: Str = embed "../examples/loading_fixed.threads"
+const lost_update: Str = embed "../examples/lost_update.threads"
+
+fn with_tool(scene: fn()) {
+  scenarios.run(
+    main,
+    autostart: false,
+    files: [("loading", loading), ("fixed", loading_fixed), ("lost", lost_update)],
+    scene,
+  )
+}
+
+const lost_update_steps = """
+    step  thread    line  action
+       1  player.1     5  local seen = score  (now 0)
+       2  player.2     5  local seen = score  (now 0)
+       3  player.2     6  score = seen + 1  (now 1)
+       4  player.1     6  score = seen + 1  (now 1)
+    Line 9 fails: finally score == 2
+    Counters: score = 1
+  Result: failed assertion, at line 9
+
+  """
+
+test "a replay code shows its steps and its failure" with scenarios {
+  with_tool(() => {
+    expect run_command("replay lost AQAACAIAAAALRS6D64")
+      == CommandResult { exit_code: 1, stdout: lost_update_steps }
+  })
+}
+
+test "both loading freezes are found, and each code replays what was reported" with scenarios {
+  with_tool(() => {
+    found = run_command("run loading -n 1000")
+    causes = found.stdout.split_text("\n\n").list()[1..].map(section => section.lines())
+    expect found.exit_code == 1
+    expect causes.map(lines => lines[0]["Cause 1: ".size..]).sorted() == [
+      "deadlock on a cycle of locks, at lines 12, 26",
+      "deadlock with no thread able to run, at line 37",
+    ]
+
+    for lines in causes {
+      replayed = run_command("replay loading {lines[2].trim_prefix("Replay code: ")}")
+      expect replayed.exit_code == 1
+      expect replayed.stdout.ends_with("Result: {lines[0]["Cause 1: ".size..]}\n")
+      expect lines[3..].all(line => line.contains("...") or replayed.stdout.lines().has(line))
+    }
+  })
+}
+
+test "when nothing fails, the report counts the trials and promises nothing" with scenarios {
+  with_tool(() => {
+    expect run_command("run fixed --trials 1200 --seed 7 --reversals 2") == CommandResult {
+      stdout: "Ran 1,200 trials with seed 7, and up to 2 reversals in each.\n"
+        + "No trial failed. Trials only sample the possible schedules, so others may still fail.\n",
+    }
+  })
+}
+
+test "a trial that's cut off doesn't count as a pass" with scenarios {
+  with_tool(() => {
+    write_file("spin", "counter done\nthread screen \{\nwhile not done \{\nyield\n}\n}")
+    found = run_command("run spin -n 5 --max-steps 3")
+    lines = found.stdout.lines()
+    expect found.exit_code == 3
+    expect lines[3] == "No verdict on 5 trials, cut off after 3 steps."
+    expect lines[6..] == ["  screen can still run, at line 4: yield", "  Counters: done = 0"]
+
+    replayed = run_command("replay spin {lines[5].trim_prefix("Replay code: ")}")
+    expect replayed.exit_code == 3
+    expect replayed.stdout.lines()[4..] == lines[6..] + ["Result: cut off with no verdict"]
+  })
+}
+
+fn refusal(message: Str) -> CommandResult {
+  CommandResult { exit_code: 2, stderr: "provoke: {message}\n" }
+}
+
+test "bad input is refused" with scenarios {
+  with_tool(() => {
+    write_file("typo", "thread a \{\nacquire gpu\n}")
+    expect run_command("run typo") == refusal("line 2: `gpu` isn't a declared lock")
+    expect run_command("run absent") == refusal("\"absent\": no such file or folder")
+    expect run_command("replay loading AQAACAIAAAALRS6D64")
+      == refusal("that replay code is mistyped, or was made for a different script")
+    for option in ["--trials 0", "--max-steps 0", "--reversals 256", "--seed -1"] {
+      expect run_command("run lost {option}").exit_code == 2
+    }
+  })
+}

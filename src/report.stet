@@ -1,0 +1,83 @@
+// Turns a search's findings into a report, with a short schedule and a replay code for each cause.
+import parallel
+import ./outcome { Outcome }
+import ./replay_code
+import ./schedule { Schedule }
+import ./scheduler
+import ./script { Script }
+import ./search { Findings, Group, Settings }
+import ./shorten { shorten }
+import ./transcript
+
+data Failure { outcome: Outcome, group: Group, shortened: Schedule }
+
+// The failures go from the commonest to the rarest.
+pub type Report { settings: Settings, failures: List<Failure>, cut_off: Group? }
+
+pub fn Report.new(script: Script, settings: Settings, findings: Findings) -> Report {
+  failed = findings.groups.entry_list().filter(entry => entry.key is :failed(_))
+  var failures = parallel.map(failed, entry => reduce(script, entry.key, entry.value))
+  failures.sort_by(failure => -failure.group.trials)
+
+  // A trial that was cut off isn't shortened, since any schedule that stops early would match it.
+  Report { settings, failures, cut_off: findings.groups.get(:unfinished) }
+}
+
+fn reduce(script: Script, outcome: Outcome, group: Group) -> Failure {
+  claim scheduler.run(script, result.shortened).outcome == outcome
+
+  if scheduler.run(script, group.example).outcome != outcome {
+    panic("a trial's schedule doesn't repeat the trial")
+  }
+
+  Failure { outcome, group, shortened: shorten(script, group.example) }
+}
+
+// Returns the commonest failure, or else whether any trial was cut off.
+pub fn Report.outcome(self) -> Outcome {
+  if @failures.first() is some(failure) { return failure.outcome }
+  if @cut_off is none { :passed } else { :unfinished }
+}
+
+pub fn Report.print(self, script: Script, print: fn(Str)) {
+  print(
+    "Ran {@settings.trials.with_noun("trial")} with seed {@settings.seed}, and up to "
+      + "{Int(@settings.max_reversals).with_noun("reversal")} in each."
+  )
+  print(@summary())
+
+  for index, failure in @failures {
+    print("")
+    print("Cause {index + 1}: {transcript.headline(failure.outcome)}")
+    print("Seen in {failure.group.trials.with_noun("trial")}. {failure.length()}")
+    print("Replay code: {replay_code.encode(script, failure.shortened)}")
+    transcript.print_steps(script, failure.shortened, :brief, print)
+    transcript.print_ending(script, failure.shortened, :brief, print)
+  }
+
+  if @cut_off is some(group) {
+    print("")
+    print(
+      "No verdict on {group.trials.with_noun("trial")}, cut off after "
+        + "{@settings.max_steps.with_noun("step")}."
+    )
+    print("That may be a freeze, a polling loop that needs a `yield`, or too low a --max-steps.")
+    print("Replay code: {replay_code.encode(script, group.example)}")
+    transcript.print_ending(script, group.example, :brief, print)
+  }
+}
+
+fn Report.summary(self) -> Text {
+  if @failures.is_empty() {
+    return "No trial failed. Trials only sample the possible schedules, so others may still fail."
+  }
+
+  failed = @failures.sum(failure => failure.group.trials)
+  "{failed.with_commas()} failed, from {@failures.size.with_noun("cause")}."
+}
+
+fn Failure.length(self) -> Text {
+  (before, after) = (@group.example.max_steps, @shortened.max_steps)
+  shortest = "The shortest took {before.with_noun("step")}"
+  if after < before { "{shortest}, reduced here to {after.with_commas()}." } else { "{shortest}." }
+}
