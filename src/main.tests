@@ -28,7 +28,7 @@ const lost_update_steps = """
 
 test "a replay code shows its steps and its failure" with scenarios {
   with_tool(() => {
-    expect run_command("replay lost AQAACAIAAAALRS6D64")
+    expect run_command("replay lost AQAAAAIBAAAAAOFDV5SA")
       == CommandResult { exit_code: 1, stdout: lost_update_steps }
   })
 }
@@ -85,7 +85,7 @@ test "bad input is refused" with scenarios {
     write_file("typo", "thread a \{\nacquire gpu\n}")
     expect run_command("run typo") == refusal("line 2: `gpu` isn't a declared lock")
     expect run_command("run absent") == refusal("\"absent\": no such file or folder")
-    expect run_command("replay loading AQAACAIAAAALRS6D64")
+    expect run_command("replay loading AQAAAAIBAAAAAOFDV5SA")
       == refusal("that replay code is mistyped, or was made for a different script")
     for option in ["--trials 0", "--max-steps 0", "--reversals 256", "--seed -1"] {
       expect run_command("run lost {option}").exit_code == 2

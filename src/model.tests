@@ -113,7 +113,7 @@ pub fn Game.random_schedule(self, edit rng: Rng) -> Schedule {
     for thread in 0..@threads.size { slots.push(Slot { thread: ThreadId(thread) }) }
   }
 
-  Schedule { slots, max_steps: rng.below(120) }
+  Schedule { slots, max_steps: rng.below(120), eager_steps: rng.below(2) * rng.below(20) }
 }
 
 type World {
@@ -203,7 +203,10 @@ pub fn Game.play(self, schedule: Schedule) -> (List<ThreadId>, Outcome) {
 
     thread = slots[at].thread
     order.push(thread)
-    if world.to_do[thread][0].kind is :yield { yielded.add(thread) }
+    if world.to_do[thread][0].kind is :yield and order.size > schedule.eager_steps {
+      yielded.add(thread)
+    }
+
     world.step(thread) catch cause { return (order, :failed(cause)) }
     budget = slots[at].budget else continue
     if budget > 1 {

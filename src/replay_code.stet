@@ -1,5 +1,6 @@
-// A replay code is a schedule in base32. Its bytes are the number of steps, and then each slot's
-// thread and budget (0 for none), all as LEB128. Last comes a CRC-32 of the script and those bytes.
+// A replay code is a schedule in base32. Its bytes are its two numbers of steps, and then each
+// slot's thread and budget (0 for none), all as LEB128. Last comes a CRC-32 of the script and those
+// bytes.
 import codec
 import crc
 import leb128
@@ -14,6 +15,7 @@ pub data BadCode {}
 pub fn encode(script: Script, schedule: Schedule) -> Text {
   var bytes = List<u8>()
   leb128.put(edit bytes, u64(schedule.max_steps))
+  leb128.put(edit bytes, u64(schedule.eager_steps))
   for slot in schedule.slots {
     leb128.put(edit bytes, slot.thread)
     leb128.put(edit bytes, if slot.budget is some(budget) { u64(budget) } else { 0 })
@@ -31,13 +33,14 @@ pub fn decode(script: Script, code: Str) -> Schedule {
   bytes = unseal(script, code)
   var at = 0, slots = List<Slot>()
   max_steps = read_number(bytes, edit at)
+  eager_steps = read_number(bytes, edit at)
   while at < bytes.size {
     thread = read_number(bytes, edit at)
     if thread >= script.threads.size { fail BadCode {} }
     slots.push(Slot { thread: ThreadId(thread), budget: Budget.of(read_number(bytes, edit at)) })
   }
 
-  Schedule { slots, max_steps }
+  Schedule { slots, max_steps, eager_steps }
 }
 
 fn read_number(bytes: [u8], edit at: Int) -> Int {

@@ -4,7 +4,7 @@ const crowd = `thread a * 300 {; assert 1; }`
 
 // This was worked out with Python's zlib and base64. Testers keep codes in bug reports, so the
 // format mustn't drift.
-const known_code = "VQBACBICADSJPLYE"
+const known_code = "VQBAAAIFAIAJXLA26A"
 
 test "a known code, in either case" {
   schedule = schedule_of([(1, 5), (2, none)], 300)
@@ -12,11 +12,16 @@ test "a known code, in either case" {
   expect decode(script_of(crowd), known_code.lower_ascii()) == schedule
 }
 
-test "any schedule comes back from its code" (slots: List<Slot>, max_steps: Size) {
+test "any schedule comes back from its code" (
+  slots: List<Slot>,
+  max_steps: Size,
+  eager_steps: Size,
+) {
   script = script_of(crowd)
   schedule = Schedule {
     slots: slots.map(slot => Slot { ..slot, thread: slot.thread % 300 }),
     max_steps,
+    eager_steps,
   }
 
   expect decode(script, encode(script, schedule)) == schedule
@@ -41,9 +46,9 @@ test "a code survives a new comment, but not a change to a step" {
 
 test "a forged code with a good checksum is still checked" {
   script = script_of(crowd)
-  unknown_thread: List<u8> = [9, 0xac, 2, 0]
-  no_budget: List<u8> = [9, 1]
-  too_many_steps = List.filled(9, u8(0xff)) + [1]
+  unknown_thread: List<u8> = [9, 0, 0xac, 2, 0]
+  no_budget: List<u8> = [9, 0, 1]
+  too_many_steps = List.filled(9, u8(0xff)) + [1, 0]
   for bytes in [unknown_thread, no_budget, too_many_steps, []] {
     expect decode(script, seal(script, bytes)) fails BadCode {}
   }

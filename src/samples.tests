@@ -9,8 +9,7 @@ pub fn script_of(code: Str) -> Script { parser.parse(code.replace(";", "\n")) }
 
 // Returns the thread that takes each step of the schedule.
 pub fn threads_run(script: Script, schedule: Schedule) -> List<ThreadId> {
-  var scheduler = Scheduler.new(script), threads = List<ThreadId>()
-  scheduler.load(script, schedule.slots)
+  var scheduler = Scheduler.following(script, schedule), threads = List<ThreadId>()
   scheduler.watch_until(script, schedule.max_steps, (thread, _, _) => threads.push(thread))
   threads
 }

@@ -10,4 +10,6 @@ pub data Slot { thread: ThreadId, budget: Budget? = none }
 // drops to its next when the budget is spent, which is a reversal. A thread with no slot left
 // doesn't run. Each step goes to the highest thread that can run, so any list of slots is a legal
 // schedule.
-pub data Schedule { slots: List<Slot>, max_steps: Int }
+//
+// A real system may return from a yield at once, so those in the first `eager_steps` do nothing.
+pub data Schedule { slots: List<Slot>, max_steps: Int, eager_steps: Int = 0 }

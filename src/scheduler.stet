@@ -27,6 +27,7 @@ type Entry { slot: Slot, used: Int = 0, successor: Rank? = none }
 pub type Scheduler {
   pub readonly kernel: Kernel,
   pub readonly steps: Int = 0,
+  eager_steps: Int = 0,
   failure: Cause? = none,
   queue: RunQueue,
   entries: List<Entry?> = [],  // This is indexed by rank. A spare rank has none.
@@ -42,11 +43,24 @@ pub fn Scheduler.new(script: Script) -> Scheduler {
   }
 }
 
+// Returns a Scheduler that's at the start of the schedule.
+pub fn Scheduler.following(script: Script, schedule: Schedule) -> Scheduler {
+  var scheduler = Scheduler.new(script)
+  scheduler.load(script, schedule.slots, schedule.eager_steps)
+  scheduler
+}
+
 // Starts a new run, with some spare ranks below the slots for `demote` to fill.
-pub fn Scheduler.load(edit self, script: Script, slots: [Slot], spare_ranks: Size = 0) {
+pub fn Scheduler.load(
+  edit self,
+  script: Script,
+  slots: [Slot],
+  eager_steps: Int,
+  spare_ranks: Size = 0,
+) {
   @kernel.reset(script)
   @queue.reset(slots.size + spare_ranks)
-  (@steps, @failure, @last_rank) = (0, none, none)
+  (@steps, @eager_steps, @failure, @last_rank) = (0, eager_steps, none, none)
   @entries.clear()
   @entries.grow_by(slots.size + spare_ranks, none)
 
@@ -99,7 +113,7 @@ pub inline fn Scheduler.watch_until<E>(
     match effect {
       :quiet => {}
       :clears(obstacle) => _ = @queue.wake(channel_of(obstacle))
-      :yields => @queue.park(rank, yielded)
+      :yields => if @steps >= @eager_steps { @queue.park(rank, yielded) }
     }
 
     @count_step(rank)
@@ -141,15 +155,18 @@ pub fn Scheduler.outcome(self, script: Script) -> Outcome {
 
 // Returns a schedule that repeats the run so far, with its demotions.
 pub fn Scheduler.schedule(self) -> Schedule {
-  Schedule { slots: @entries.filter_map(entry => entry?.slot), max_steps: @steps }
+  Schedule {
+    slots: @entries.filter_map(entry => entry?.slot),
+    max_steps: @steps,
+    eager_steps: @eager_steps,
+  }
 }
 
 // `used` has the number of steps that were taken in each slot.
 pub data Run { outcome: Outcome, steps: Int, used: List<Int> }
 
 pub fn run(script: Script, schedule: Schedule) -> Run {
-  var scheduler = Scheduler.new(script)
-  scheduler.load(script, schedule.slots)
+  var scheduler = Scheduler.following(script, schedule)
   scheduler.run_until(script, schedule.max_steps)
   Run {
     outcome: scheduler.outcome(script),

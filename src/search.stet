@@ -51,6 +51,7 @@ fn run_trials(
 ) -> Findings {
   usual = min(earlier.longest, settings.max_steps)
   may_be_endless = earlier.groups.has(:unfinished)
+  has_yields = script.steps.any(step => step.action is :yield)
   var findings = Findings {}, scheduler = Scheduler.new(script), plan = Plan.new()
   for trial in first..first + count {
     var rng = random.stream(settings.seed, trial)
@@ -58,13 +59,15 @@ fn run_trials(
     is_stretched = may_be_endless and rng.chance(0.5)
     horizon = if is_stretched { stretch(edit rng, usual, settings.max_steps) } else { usual }
     plan.draw(edit rng, script.threads.size, reversals, horizon)
+    is_eager = has_yields and rng.chance(0.5)
+    if is_eager { plan.make_eager(edit rng, usual) }
     plan.run(script, edit scheduler, settings.max_steps)
 
     outcome = scheduler.outcome(script)
     findings.record(outcome, scheduler)
 
-    // A stretched trial may be long only because a thread spun until its late reversal.
-    if outcome is not :unfinished and not is_stretched {
+    // A stretched or eager trial may be long only because it let a thread spin.
+    if outcome is not :unfinished and not is_stretched and not is_eager {
       findings.longest = max(findings.longest, scheduler.steps)
     }
   }

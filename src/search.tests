@@ -43,3 +43,19 @@ test "every trial is counted, and each group's example ends that way" (seed: u64
   expect findings.passed + findings.groups.values().sum(group => group.trials) == trials
   for outcome, group in findings.groups { expect game.play(group.example).1 == outcome }
 }
+
+test "a thread may poll until it times out, though it yields each time" {
+  script = script_of(
+    `counter done; thread screen {; repeat 30 {; yield; }; assert done; };`
+      + `thread loader {; done = 1; }`
+  )
+  expect search(script, settings(2000, 3)).failures_at(6) > 0
+}
+
+test "a polling loop that yields isn't cut off" {
+  script = script_of(
+    `counter done; thread screen * 2 {; while not done {; yield; }; };`
+      + `thread loader {; done = 1; }`
+  )
+  expect search(script, settings(2000, 3)).passed == 2000
+}

@@ -27,19 +27,26 @@ pub fn shorten(script: Script, schedule: Schedule) -> Schedule {
   shortener.simplify() catch OutOfRuns(_) {}
 
   // This brings max_steps down to the length of the run.
-  _ = shortener.offer(shortener.best.slots)
+  _ = shortener.offer(shortener.best.slots, shortener.best.eager_steps)
   shortener.best
 }
 
 // Fewer steps matter most, then fewer slots and reversals, and then earlier reversals.
-fn complexity(schedule: Schedule, run: Run) -> (Int, Int, Int, Int, Int) {
+fn complexity(schedule: Schedule, run: Run) -> List<Int> {
   budgets = schedule.slots.filter_map(slot => slot.budget)
-  (run.steps, schedule.slots.size, budgets.size, budgets.sum(), schedule.max_steps)
+  [
+    run.steps,
+    schedule.slots.size,
+    budgets.size,
+    budgets.sum(),
+    schedule.eager_steps,
+    schedule.max_steps,
+  ]
 }
 
-// Runs the slots, and keeps them if they're an improvement. Returns whether they were.
-fn Shortener.offer(edit self, take slots: List<Slot>) -> Bool {
-  candidate = Schedule { slots, max_steps: @run.steps }
+// Runs a schedule, and keeps it if it's an improvement. Returns whether it was.
+fn Shortener.offer(edit self, take slots: List<Slot>, eager_steps: Int) -> Bool {
+  candidate = Schedule { slots, max_steps: @run.steps, eager_steps }
   run = scheduler.run(@script, candidate)
   if run.outcome != @run.outcome { return false }
   if complexity(candidate, run) >= complexity(@best, @run) { return false }
@@ -51,7 +58,7 @@ fn Shortener.offer(edit self, take slots: List<Slot>) -> Bool {
 fn Shortener.attempt(edit self, take slots: List<Slot>) -> Bool {
   if @runs_left == 0 { fail OutOfRuns {} }
   @runs_left -= 1
-  @offer(slots)
+  @offer(slots, @best.eager_steps)
 }
 
 // Small cuts are much the likeliest to work, so larger ones are only tried once nothing else does.
@@ -59,6 +66,7 @@ fn Shortener.simplify(edit self) {
   var largest_cut = 8
   loop {
     before = copy @best
+    _ = @offer(@best.slots, eager_steps: 0)
     @drop_slots()
     @drop_budgets()
     @cut_budgets(largest_cut)

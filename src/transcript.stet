@@ -32,8 +32,7 @@ pub fn print_steps(script: Script, schedule: Schedule, detail: Detail, print: fn
   columns = Columns { step_width: max("step".size, "{run.steps}".size), name_width }
   print(columns.row("step", "thread", "line", "action"))
 
-  var playback = Scheduler.new(script), index = 0
-  playback.load(script, schedule.slots)
+  var playback = Scheduler.following(script, schedule), index = 0
   playback.watch_until(script, schedule.max_steps, (thread, step, kernel) => {
     print_item(index, run.steps, detail, print, () => {
       var action = script.code_at(step.line)
@@ -59,8 +58,7 @@ fn Columns.row(self, step: Str, thread: Str, line: Str, action: Str) -> Text {
 // Runs the schedule, and prints the line that failed or the threads that are left, and the
 // counters.
 pub fn print_ending(script: Script, schedule: Schedule, detail: Detail, print: fn(Str)) {
-  var playback = Scheduler.new(script)
-  playback.load(script, schedule.slots)
+  var playback = Scheduler.following(script, schedule)
   playback.run_until(script, schedule.max_steps)
   kernel = playback.kernel
 

@@ -9,12 +9,18 @@ import ./script { Script, ThreadId }
 type Reversal { step: Int, rank: Rank }
 
 // A trial's random choices. They're drawn in place, so that a series of trials reuses the lists.
-pub type Plan { slots: List<Slot> = [], reversals: List<Reversal> = [], spare_ranks: Size = 0 }
+pub type Plan {
+  slots: List<Slot> = [],
+  reversals: List<Reversal> = [],
+  spare_ranks: Size = 0,
+  eager_steps: Int = 0,
+}
 
 pub fn Plan.new() -> Plan { Plan {} }
 
 // Gives the threads random priorities, and plans reversals among the first `horizon` steps.
 pub fn Plan.draw(edit self, edit rng: Rng, threads: Size, reversals: Size, horizon: Int) {
+  @eager_steps = 0
   @slots.clear()
   for thread in 0..threads { @slots.push(Slot { thread: ThreadId(thread) }) }
   rng.shuffle(edit @slots)
@@ -32,9 +38,14 @@ pub fn Plan.draw(edit self, edit rng: Rng, threads: Size, reversals: Size, horiz
   }
 }
 
+// Has the trial ignore yields up to a random step, so that a polling thread can starve the others.
+pub fn Plan.make_eager(edit self, edit rng: Rng, horizon: Int) {
+  @eager_steps = 1 + rng.below(horizon)
+}
+
 // Runs the trial, and leaves the scheduler where it ended.
 pub fn Plan.run(self, script: Script, edit scheduler: Scheduler, max_steps: Int) {
-  scheduler.load(script, @slots, @spare_ranks)
+  scheduler.load(script, @slots, @eager_steps, @spare_ranks)
   for reversal in @reversals {
     scheduler.run_until(script, min(reversal.step, max_steps))
     if scheduler.steps < reversal.step { return }

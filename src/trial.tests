@@ -36,11 +36,11 @@ test "a trial's schedule repeats it, on a new scheduler and in the plain version
   var plan = Plan.new(), reused = Scheduler.new(script)
   for reversals in 0..8 {
     plan.draw(edit rng, script.threads.size, reversals, 20)
+    if rng.chance(0.5) { plan.make_eager(edit rng, 20) }
     plan.run(script, edit reused, rng.between(1, 100))
     schedule = reused.schedule()
 
-    var fresh = Scheduler.new(script)
-    fresh.load(script, schedule.slots)
+    var fresh = Scheduler.following(script, schedule)
     fresh.run_until(script, schedule.max_steps)
     expect fresh.kernel == reused.kernel and fresh.steps == reused.steps
     expect game.play(schedule) == (threads_run(script, schedule), reused.outcome(script))
