@@ -219,3 +219,24 @@ pub fn Game.play(self, schedule: Schedule) -> (List<ThreadId>, Outcome) {
 
   (order, world.ending())
 }
+
+// Tries every order of steps, and returns each way to fail with the fewest steps that reach it.
+pub fn Game.shortest_failures(self) -> Map<Outcome, Int> {
+  start = World { to_do: @threads, seen: List.filled(@threads.size, 0) }
+  var shortest = Map<Outcome, Int>(), visited = Set.of([start]), queue = Deque<(World, Int)>()
+  queue.push_back((start, 0))
+  while queue.pop_front() is some((world, steps)) {
+    if world.ending() is :failed(cause) { _ = shortest.get_or_insert(:failed(cause), steps) }
+    for thread in world.threads().filter(each => world.can_run(each)) {
+      var next = copy world
+      next.step(thread) catch cause {
+        _ = shortest.get_or_insert(:failed(cause), steps + 1)
+        continue
+      }
+
+      if visited.add(next) { queue.push_back((next, steps + 1)) }
+    }
+  }
+
+  shortest
+}

@@ -1,0 +1,23 @@
+import random
+import ./model
+import ./samples { script_of }
+
+// Neither the search nor the shortening is exhaustive, so this guards how well they do.
+test "on small games, nearly every cause is found and reduced to its fewest steps" {
+  set_time_limit(120s)
+  settings = Settings { trials: 10_000, max_reversals: 8, max_steps: 100, seed: 1 }
+  var rng = random.new(1), possible = 0, found = 0, minimal = 0
+  for _ in 0..40 {
+    game = model.random_game(edit rng)
+    script = script_of(game.text())
+    shortest = game.shortest_failures()
+    possible += shortest.size
+    for failure in Report.new(script, settings, search.search(script, settings)).failures {
+      expect shortest.has(failure.outcome)
+      found += 1
+      minimal += Int(shortest.get(failure.outcome) == failure.shortened.max_steps)
+    }
+  }
+
+  expect possible >= 40 and found * 100 >= possible * 95 and minimal * 100 >= found * 90
+}
