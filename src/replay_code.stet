@@ -1,10 +1,10 @@
 // A replay code is a schedule in base32. Its bytes are its two numbers of steps, and then each
-// slot's thread and budget (0 for none), all as LEB128. Last comes a CRC-32 of the script and those
-// bytes.
+// series' thread, budget (0 for none) and followers, all as LEB128. Last comes a CRC-32 of the
+// script and those bytes.
 import codec
 import crc
 import leb128
-import ./schedule { Budget, Schedule, Slot }
+import ./schedule { Budget, Schedule, Series, Slot }
 import ./script { Script, ThreadId }
 
 const base32 = codec.Base32Options { hex: false, padded: false }
@@ -16,9 +16,10 @@ pub fn encode(script: Script, schedule: Schedule) -> Text {
   var bytes = List<u8>()
   leb128.put(edit bytes, u64(schedule.max_steps))
   leb128.put(edit bytes, u64(schedule.eager_steps))
-  for slot in schedule.slots {
-    leb128.put(edit bytes, slot.thread)
-    leb128.put(edit bytes, if slot.budget is some(budget) { u64(budget) } else { 0 })
+  for Series { first, followers } in schedule.series() {
+    leb128.put(edit bytes, first.thread)
+    leb128.put(edit bytes, if first.budget is some(budget) { u64(budget) } else { 0 })
+    leb128.put(edit bytes, u64(followers))
   }
 
   seal(script, bytes)
@@ -36,8 +37,11 @@ pub fn decode(script: Script, code: Str) -> Schedule {
   eager_steps = read_number(bytes, edit at)
   while at < bytes.size {
     thread = read_number(bytes, edit at)
-    if thread >= script.threads.size { fail BadCode {} }
-    slots.push(Slot { thread: ThreadId(thread), budget: Budget.of(read_number(bytes, edit at)) })
+    budget = Budget.of(read_number(bytes, edit at))
+    followers = read_number(bytes, edit at)
+    if followers >= script.threads.size - thread { fail BadCode {} }
+    slots.push(Slot { thread: ThreadId(thread), budget })
+    for offset in 1..=followers { slots.push(Slot { thread: ThreadId(thread + offset) }) }
   }
 
   Schedule { slots, max_steps, eager_steps }

@@ -4,7 +4,7 @@ const crowd = `thread a * 300 {; assert 1; }`
 
 // This was worked out with Python's zlib and base64. Testers keep codes in bug reports, so the
 // format mustn't drift.
-const known_code = "VQBAAAIFAIAJXLA26A"
+const known_code = "VQBAAAIFAEGP4XED"
 
 test "a known code, in either case" {
   schedule = schedule_of([(1, 5), (2, none)], 300)
@@ -46,10 +46,11 @@ test "a code survives a new comment, but not a change to a step" {
 
 test "a forged code with a good checksum is still checked" {
   script = script_of(crowd)
-  unknown_thread: List<u8> = [9, 0, 0xac, 2, 0]
+  unknown_thread: List<u8> = [9, 0, 0xac, 2, 0, 0]
+  unknown_follower: List<u8> = [9, 0, 0xab, 2, 0, 1]
   no_budget: List<u8> = [9, 0, 1]
   too_many_steps = List.filled(9, u8(0xff)) + [1, 0]
-  for bytes in [unknown_thread, no_budget, too_many_steps, []] {
+  for bytes in [unknown_thread, unknown_follower, no_budget, too_many_steps, []] {
     expect decode(script, seal(script, bytes)) fails BadCode {}
   }
 }

@@ -21,3 +21,10 @@ test "on small games, nearly every cause is found and reduced to its fewest step
 
   expect possible >= 40 and found * 100 >= possible * 95 and minimal * 100 >= found * 90
 }
+
+test "a code stays small when the failure needs a whole pool of threads to finish" {
+  script = script_of(`counter n; thread a * 40 {; local seen = n; n = seen + 1; }; finally n == 40`)
+  settings = Settings { trials: 100, max_reversals: 3, max_steps: 100, seed: 1 }
+  failures = Report.new(script, settings, search.search(script, settings)).failures
+  expect failures.size == 1 and replay_code.encode(script, failures[0].shortened).size <= 25
+}

@@ -13,3 +13,20 @@ pub data Slot { thread: ThreadId, budget: Budget? = none }
 //
 // A real system may return from a yield at once, so those in the first `eager_steps` do nothing.
 pub data Schedule { slots: List<Slot>, max_steps: Int, eager_steps: Int = 0 }
+
+// A slot, and then `followers` slots with no budget for the threads that come next in the script.
+pub data Series { first: Slot, followers: Int = 0 }
+
+// Groups the slots into as few series as it can, which is how a replay code stores them.
+pub fn Schedule.series(self) -> List<Series> {
+  var all = List<Series>()
+  for at, slot in @slots {
+    if at > 0 and slot.budget is none and slot.thread == Int(@slots[at - 1].thread) + 1 {
+      all[all.size - 1].followers += 1
+    } else {
+      all.push(Series { first: slot })
+    }
+  }
+
+  all
+}

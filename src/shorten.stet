@@ -31,7 +31,8 @@ pub fn shorten(script: Script, schedule: Schedule) -> Schedule {
   shortener.best
 }
 
-// Fewer steps matter most, then fewer slots and reversals, and then earlier reversals.
+// Fewer steps matter most, then fewer slots and reversals, then earlier reversals, and then
+// whatever shortens the replay code.
 fn complexity(schedule: Schedule, run: Run) -> List<Int> {
   budgets = schedule.slots.filter_map(slot => slot.budget)
   [
@@ -39,6 +40,7 @@ fn complexity(schedule: Schedule, run: Run) -> List<Int> {
     schedule.slots.size,
     budgets.size,
     budgets.sum(),
+    schedule.series().size,
     schedule.eager_steps,
     schedule.max_steps,
   ]
@@ -67,6 +69,8 @@ fn Shortener.simplify(edit self) {
   loop {
     before = copy @best
     _ = @offer(@best.slots, eager_steps: 0)
+    @drop_idle_slots()
+    @sort_slots()
     @drop_slots()
     @drop_budgets()
     @cut_budgets(largest_cut)
@@ -78,15 +82,37 @@ fn Shortener.simplify(edit self) {
   }
 }
 
-// Drops the slots that never ran, and then tries halves of the list, quarters, and so on.
-fn Shortener.drop_slots(edit self) {
+fn Shortener.drop_idle_slots(edit self) {
   var busy = List<Slot>()
   for at, slot in @best.slots {
     if @run.used[at] > 0 { busy.push(slot) }
   }
 
   _ = @attempt(busy)
+}
 
+// Puts threads in the script's order where their priorities don't matter, below those that are due
+// a reversal. It tries the whole list, then halves, quarters, and so on.
+fn Shortener.sort_slots(edit self) {
+  var width = @best.slots.size
+  while width > 1 {
+    for at in 0..@best.slots.size by width {
+      var slots = @best.slots
+      slots[at..min(at + width, slots.size)].sort_by(slot => if slot.budget is none {
+        Int(slot.thread)
+      } else {
+        -1
+      })
+
+      _ = @attempt(slots)
+    }
+
+    width /= 2
+  }
+}
+
+// Tries to drop halves of the list, then quarters, and so on.
+fn Shortener.drop_slots(edit self) {
   var width = @best.slots.size / 2
   while width > 0 {
     var at = 0
@@ -135,6 +161,10 @@ fn Shortener.move_slots(edit self) {
       var slots = @best.slots
       moved = slots.remove(source)
       slots.insert(target, moved)
+      if @attempt(slots) or moved.budget is none { continue }
+
+      // In its new place, the thread may be preempted without needing a reversal.
+      slots[target].budget = none
       _ = @attempt(slots)
     }
   }
