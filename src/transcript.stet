@@ -5,8 +5,11 @@ import ./schedule { Schedule }
 import ./scheduler { Scheduler }
 import ./script { Script, ThreadId, finished }
 
-// A brief transcript shows only this many items at each end of a long list.
-const brief_items = 20
+// A brief transcript shows a run of up to `brief_rows` steps whole. Of a longer one, it shows a few
+// steps around each of the first and last switches between threads, since that's where a race is.
+const brief_rows = 24
+const brief_switches = 8
+const context_steps = 4
 
 pub type Detail = brief | full
 
@@ -32,21 +35,42 @@ pub fn print_steps(script: Script, schedule: Schedule, detail: Detail, print: fn
   columns = Columns { step_width: max("step".size, "{run.steps}".size), name_width }
   print(columns.row("step", "thread", "line", "action"))
 
-  var playback = Scheduler.following(script, schedule), index = 0
-  playback.watch_until(script, schedule.max_steps, (thread, step, kernel) => {
-    print_item(index, run.steps, detail, print, () => {
+  var playback = Scheduler.following(script, schedule)
+  is_whole = detail == :full or run.steps <= brief_rows
+  shown: List<(Int, Int)> = if is_whole { [(0, run.steps)] } else { highlights(script, schedule) }
+  for (start, end) in shown {
+    if start > playback.steps { print(omission(start - playback.steps)) }
+    playback.run_until(script, start)
+    var number = playback.steps
+    playback.watch_until(script, end, (thread, step, kernel) => {
+      number += 1
       var action = script.code_at(step.line)
       is_failing =
-        index == run.steps - 1 and run.outcome is :failed(cause) and cause.lines.has(step.line)
+        number == run.steps and run.outcome is :failed(cause) and cause.lines.has(step.line)
       if step.action is :assign(target, _) and not is_failing {
         action += "  (now {kernel.memory[target.address(script.threads[thread].locals_at)]})"
       }
 
-      columns.row("{index + 1}", script.threads[thread].name, "{step.line}", action)
+      print(columns.row("{number}", script.threads[thread].name, "{step.line}", action))
     })
+  }
+}
 
-    index += 1
+// Returns the ranges of steps that a brief transcript shows, in order. They may overlap.
+fn highlights(script: Script, schedule: Schedule) -> List<(Int, Int)> {
+  var playback = Scheduler.following(script, schedule)
+  var switches = List<Int>(), running: ThreadId? = none, steps = 0
+  playback.watch_until(script, schedule.max_steps, (thread, _, _) => {
+    if replace(edit running, thread) != thread { switches.push(steps) }
+    steps += 1
   })
+
+  switches.push(steps)
+  if switches.size > 2 * brief_switches {
+    switches.remove_range(brief_switches, switches.size - brief_switches)
+  }
+
+  switches.map(at => (max(at - context_steps, 0), min(at + context_steps, steps)))
 }
 
 type Columns { step_width: Int, name_width: Int }
@@ -66,15 +90,9 @@ pub fn print_ending(script: Script, schedule: Schedule, detail: Detail, print: f
     for line in cause.lines { print("  Line {line} fails: {script.code_at(line)}") }
   } else {
     threads = kernel.unfinished_threads()
-    for index, thread in threads {
-      print_item(
-        index,
-        threads.size,
-        detail,
-        print,
-        () => "  {whereabouts(script, kernel, thread)}",
-      )
-    }
+    shown = if detail == :full { threads.size } else { min(threads.size, brief_rows) }
+    for thread in threads[..shown] { print("  {whereabouts(script, kernel, thread)}") }
+    if shown < threads.size { print(omission(threads.size - shown)) }
   }
 
   if script.counters.is_empty() { return }
@@ -94,12 +112,4 @@ fn whereabouts(script: Script, kernel: Kernel, thread: ThreadId) -> Text {
   "{name} is blocked {place}  (held by {script.threads[holder].name}{remark})"
 }
 
-// Prints one of a list's `count` items, unless it's in the middle that a brief transcript leaves
-// out.
-fn print_item(index: Int, count: Int, detail: Detail, print: fn(Str), item: fn() -> Text) {
-  if detail == :full or index < brief_items or index >= count - brief_items {
-    print(item())
-  } else if index == brief_items {
-    print("  ... {(count - 2 * brief_items).with_commas()} more, which a replay shows ...")
-  }
-}
+fn omission(count: Int) -> Text { "  ... {count.with_commas()} more, which a replay shows ..." }

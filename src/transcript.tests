@@ -25,10 +25,17 @@ test "a deadlock says who waits for what" {
   ]
 }
 
-test "only a brief transcript leaves out the middle of a long run" {
-  code = `thread a {; repeat 99 {; }; }`
-  full = transcript_of(code, [(0, none)], :full)
+test "a brief transcript leaves out the middle of each long turn, and a full one doesn't" {
+  code = `thread a * 2 {; repeat 49 {; }; }`
+  full = transcript_of(code, [(0, none), (1, none)], :full)
+  gap: List<Text> = ["  ... 42 more, which a replay shows ..."]
   expect full.size == 101
-  expect transcript_of(code, [(0, none)])
-    == full[..21] + ["  ... 60 more, which a replay shows ..."] + full[81..]
+  expect transcript_of(code, [(0, none), (1, none)])
+    == full[..5] + gap + full[47..55] + gap + full[97..]
+}
+
+test "a brief transcript stays short with many switches or many threads" {
+  lines = transcript_of(`thread a * 99 {; while 1 {; yield; }; }`, [(0, none), (1, none)])
+  expect lines.size == 63
+  expect lines.filter(line => line.contains("...")) == [omission(964), omission(75)]
 }
