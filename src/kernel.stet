@@ -97,8 +97,12 @@ pub inline fn Kernel.step(edit self, script: Script, thread: ThreadId) -> Effect
   var effect = Effect.quiet, next = step.next
   match step.action {
     :end => panic("a thread that has finished is blocked")
-    :assign(target, value) =>
+    :assign(target, value) => {
       @memory[target.address(locals_at)] = @evaluate(value, locals_at, step.line)
+      if target is :counter(index) and script.counters[index].is_watched {
+        effect = :clears(:counters)
+      }
+    }
     :assert(condition) => @check(condition, locals_at, step.line)
     :branch(condition) => if @evaluate(condition, locals_at, step.line) == 0 {
       next = step.otherwise
@@ -123,7 +127,6 @@ pub inline fn Kernel.step(edit self, script: Script, thread: ThreadId) -> Effect
     :yield => effect = :yields
   }
 
-  if step.action is :assign(:counter(_), _) { effect = :clears(:counters) }
   @positions[thread] = next
 
   // A new cycle has to include the thread that just moved. Finding it now means that a thread which

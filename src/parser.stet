@@ -149,7 +149,12 @@ fn Parser.action(edit self, edit line: Line) -> Action {
   if line.eat("release") { return :release(line.lock(@names)) }
   if line.eat("signal") { return :signal(line.event(@names)) }
   if line.eat("reset") { return :reset(line.event(@names)) }
-  if line.eat("wait until") { return :wait_until(line.expression(@names)) }
+  if line.eat("wait until") {
+    condition = line.expression(@names)
+    @watch_counters(condition)
+    return :wait_until(condition)
+  }
+
   if line.eat("wait") { return :wait(line.event(@names)) }
   if line.eat("assert") { return :assert(line.expression(@names)) }
   if line.eat("yield") { return :yield }
@@ -167,6 +172,17 @@ fn Parser.action(edit self, edit line: Line) -> Action {
 
   line.need("=")
   :assign(target, line.expression(@names))
+}
+
+fn Parser.watch_counters(edit self, condition: Expression) {
+  match condition {
+    :number(_) | :variable(:local(_)) => {}
+    :variable(:counter(index)) => @script.counters[index].is_watched = true
+    :binary(_, left, right) => {
+      @watch_counters(left)
+      @watch_counters(right)
+    }
+  }
 }
 
 fn Parser.local(edit self, edit line: Line) -> Action {

@@ -52,3 +52,9 @@ test complaint {
   `thread a {; repeat -1 {; }; }`         => "2: a repeat's count can't be negative"
   `thread a {; while 1 {; } else {; }; }` => "3: unexpected `else \{`"
 }
+
+test "only the counters that a `wait until` reads are watched" {
+  script =
+    script_of(`counter x; counter y; counter z; thread a {; wait until x < 1 + z; assert y; }`)
+  expect script.counters.map(counter => counter.is_watched) == [true, false, true]
+}

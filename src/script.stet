@@ -26,7 +26,8 @@ pub data Step { action: Action, line: Int, next: u32 = finished, otherwise: u32 
 // The copies of a thread share their steps, but not their locals.
 pub data Thread { name: Text, start: u32, locals_at: Size }
 
-pub data Counter { name: Text, initial: Int }
+// A counter is watched if some `wait until` reads it. Writing any other can't unblock a thread.
+pub data Counter { name: Text, initial: Int, is_watched: Bool = false }
 
 // An automatic event is reset by the wait that it lets through.
 pub data Event { name: Text, is_automatic: Bool }
