@@ -1,0 +1,53 @@
+#!/bin/sh
+# Tries the built program at full size: many trials, a long run and the most threads.
+set -eu
+
+# Runs the program with its output in the file `out`, and checks its exit code.
+expect_exit() {
+  expected=$1
+  shift
+  code=0
+  "$PROGRAM" "$@" > out || code=$?
+  [ "$code" = "$expected" ] || { echo "$*: exit code $code, not $expected"; exit 1; }
+}
+
+expect_line() {
+  grep -qE -- "$1" out || { echo "no line matches '$1' in:"; head -c 2000 out; exit 1; }
+}
+
+first_code() {
+  sed -n 's/^Replay code: //p' out | head -n 1
+}
+
+# Writes a script in which $1 threads each add 1 to a counter $2 times, with no lock.
+write_race() {
+  cat > race <<END
+counter n
+thread worker * $1 {
+  repeat $2 {
+    local seen = n
+    n = seen + 1
+  }
+}
+finally n == $1 * $2
+END
+}
+
+# A million trials on real cores give the same report each time.
+write_race 3 2
+expect_exit 1 run race --trials 1000000
+expect_line '^Ran 1,000,000 trials'
+mv out first
+expect_exit 1 run race --trials 1000000
+cmp first out
+
+# The code stays small, and replays every step, for a long run and for the most threads.
+for size in "2 100000" "65536 1"; do
+  set -- $size
+  write_race "$1" "$2"
+  expect_exit 1 run race --trials 40 --max-steps 1000000
+  expect_line '^Replay code: [A-Z2-7]{1,48}$'
+  expect_exit 1 replay race "$(first_code)"
+  expect_line "^ *$(($1 * (3 * $2 + 1)))  worker"
+  expect_line '^Result: failed assertion, at line 8$'
+done
