@@ -26,7 +26,8 @@ type Parser {
   names: Names = Map(),
   blocks: List<Block> = [],
   exits: List<Exit> = [],  // These lead to the next step that's read.
-  thread_locals: u32 = 0,
+  thread_locals: u32 = 0,  // This includes the unnamed one that each `repeat` counts in.
+  local_names: List<Text> = [],
 }
 
 pub fn parse(text: Str) -> Script {
@@ -120,7 +121,7 @@ fn Parser.close_thread(edit self, name: Str, copies: Int, start: u32) {
 
   @exits.clear()  // A link that's never set ends the thread.
   @thread_locals = 0
-  @names.retain((_, meaning) => meaning is not :variable(:local(_)))
+  while @local_names.pop() is some(local) { @names.swap_remove(local) }
 }
 
 fn Parser.statement(edit self, edit line: Line) {
@@ -191,6 +192,7 @@ fn Parser.local(edit self, edit line: Line) -> Action {
   initial = line.expression(@names)
   variable = @new_local()
   @names[name] = :variable(variable)
+  @local_names.push(name)
   :assign(variable, initial)
 }
 
