@@ -18,3 +18,23 @@
    aren't a deadlock.
 5. Every failed trial is counted under its cause, and the same command prints the same report.
 6. When nothing fails, I'm told how many trials ran, and never that my program is safe.
+
+## Other rules that a user would notice
+- The trials take turns at planning 0, 1, 2 and so on up to `--reversals` reversals, spread over the
+  length of the earlier trials. A reversal never raises a thread.
+- A thread that yields waits until no other can run, or until the next reversal. Half of the trials
+  ignore yields up to a random step, as a real system may.
+- A signal only sets its event. A waiter that doesn't run before a `reset` misses it.
+- A cycle of locks fails at once. Any other deadlock fails only once no thread can run, so its
+  schedule includes the other threads' work, and a thread that never ends turns it into a cut-off.
+- A thread that's only queued for a stuck thread's lock isn't part of a deadlock's cause.
+- Finishing while holding a lock isn't a failure, unless another thread then waits for it.
+- Causes are listed from the commonest to the rarest, each reduced from its shortest trial.
+  Shortening gives up after a fixed amount of work, which doesn't depend on the machine.
+- The first trial that's cut off gets a code too. It isn't shortened, so it lists every thread.
+- A code may be typed in either case. It survives changes to comments, blank lines and indentation,
+  and no others. The check is a CRC-32, so it catches accidents and not forgeries.
+- A local is 0 until it's set, and can be named from its declaration to the end of its thread.
+- Division rounds toward 0, and `and` and `or` skip their right side when the left decides.
+- A script can have 65,536 threads, since the kernel's ids have 16 bits. An expression can have 500
+  parts, which keeps it within the stack.

@@ -1,4 +1,107 @@
 # provoke
 
 Runs a game's scripted threads under random priorities with a few planned reversals, and reduces
-each failure to a short schedule that can be replayed.
+each failure to a short schedule that can be replayed. Build it with `stet build`, which writes
+tmp/main.
+
+    $ tmp/main run examples/lost_update.threads
+    Ran 10,000 trials with seed 1, and up to 3 reversals in each.
+    3,118 failed, from 1 cause.
+
+    Cause 1: failed assertion, at line 9
+    Seen in 3,118 trials. The shortest took 4 steps.
+    Replay code: AQAAAAIBAAAAAOFDV5SA
+      step  thread    line  action
+         1  player.1     5  local seen = score  (now 0)
+         2  player.2     5  local seen = score  (now 0)
+         3  player.2     6  score = seen + 1  (now 1)
+         4  player.1     6  score = seen + 1  (now 1)
+      Line 9 fails: finally score == 2
+      Counters: score = 1
+
+    $ tmp/main replay examples/lost_update.threads AQAAAAIBAAAAAOFDV5SA
+
+`replay` prints every step, where a report abridges a long schedule. examples/loading.threads has a
+loading freeze with two causes, and examples/loading_fixed.threads mends both.
+
+| Option of `run` | Default | Meaning |
+|-|-|-|
+| `-n`, `--trials` | 10000 | How many schedules to try |
+| `--reversals` | 3 | The most reversals in one trial, up to 255. Deeper races need more |
+| `--max-steps` | 100000 | A trial is cut off after this many steps, with no verdict |
+| `--seed` | 1 | Another seed tries other schedules |
+
+Both commands exit with 1 for a failure, 2 for bad input, 3 if nothing failed but a run was cut off,
+and otherwise 0. Trials only sample the schedules, so 0 doesn't mean that the game is safe.
+
+## Scripts
+
+    counter score
+
+    thread player * 2 {
+      local seen = score
+      score = seen + 1
+    }
+
+    finally score == 2
+
+**Each line in a thread is one atomic step,** so write an update that can race as a read and a
+write. Declare a name before you use it. `#` starts a comment.
+
+| Declaration | Meaning |
+|-|-|
+| `counter NAME`, `counter NAME = 5` | A shared 64-bit integer, which starts at 0 by default |
+| `lock NAME` | A mutex. A thread that acquires it twice deadlocks |
+| `event NAME`, `event NAME auto` | An event that starts unsignaled. A wait resets an `auto` one |
+| `thread NAME {`, `thread NAME * 4 {` | A thread, or several copies of one, up to the matching `}` |
+| `finally CONDITION` | An assertion that's checked once every thread has finished |
+
+| Step | Meaning |
+|-|-|
+| `x = VALUE`, `x += VALUE`, `x -= VALUE` | Changes a counter or a local |
+| `local x = VALUE` | Declares and sets a variable that belongs to this thread |
+| `acquire LOCK`, `release LOCK` | `acquire` blocks while the lock is held |
+| `signal EVENT`, `reset EVENT`, `wait EVENT` | `wait` blocks while the event isn't signaled |
+| `wait until CONDITION` | Blocks while the condition is false |
+| `assert CONDITION` | Fails if the condition is false |
+| `yield` | Gives the other threads a chance. Put one in each polling loop |
+| `if CONDITION {`, `} else {`, `while CONDITION {`, `repeat 10 {` | Each test is a step |
+
+Expressions have `+ - * / %`, `== != < <= > >=`, `and`, `or`, `not` and parentheses. Any number but
+0 is true.
+
+A trial fails on a false assertion, a cycle of threads that wait for each other's locks, unfinished
+threads that all are blocked, a release by a thread that doesn't hold the lock, an overflow or a
+division by zero. Failures of the same kind at the same lines have the same cause.
+
+## How it works
+
+A trial shuffles the threads' priorities, always runs the highest that isn't blocked, and demotes
+the running thread at a few random steps. That's probabilistic concurrency testing. So a schedule is
+just an order of priority in which a thread may appear several times, each with a budget of steps
+(src/schedule.stet). Shortening edits that list, and a replay code stores it, so a code stays small
+however long the run is.
+
+On four cores it runs about four million trials a second of examples/loading_fixed.threads, and
+about 400 million steps a second of a script with long loops.
+
+## What's proved, and what's only tested
+
+These are proved for every script, of the calls that return:
+
+- No trial, shortening or replay runs a thread that has finished, or is blocked on a held lock, an
+  unsignaled event or a false `wait until`. Working out that condition's value is only tested.
+- One thread's step never takes away another's lock, or moves it on.
+- A shortened schedule fails with the same cause as the one it came from, in no more steps.
+- The kernel judges that no thread can run only when all of the script's threads are blocked or
+  finished, and that a run passed only when all have finished.
+- An accepted replay code names only the script's own threads.
+- Resetting the kernel doesn't allocate.
+
+It's checked on every run, for each cause reported, that the trial's schedule fails as the trial did.
+
+The rest is only tested: that a code brings back exactly the same steps, and is refused if it's
+mistyped or the script has changed; parsing; finding lock cycles and naming causes; counting the
+trials; and the wording of reports. The scheduler, trials and shortening are compared with a plain
+version on random games, and with an exhaustive search of small ones (src/model.tests). Shortening
+usually finds the fewest steps, but doesn't promise to.
