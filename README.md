@@ -82,8 +82,8 @@ just an order of priority in which a thread may appear several times, each with 
 (src/schedule.stet). Shortening edits that list, and a replay code stores it, so a code stays small
 however long the run is.
 
-On four cores it runs about four million trials a second of examples/loading_fixed.threads, and
-about 400 million steps a second of a script with long loops.
+On four cores it runs over three million trials a second of examples/loading_fixed.threads, and
+over 300 million steps a second of a script with long loops.
 
 ## What's proved, and what's only tested
 
@@ -92,7 +92,8 @@ These are proved for every script, of the calls that return:
 - No trial, shortening or replay runs a thread that has finished, or is blocked on a held lock, an
   unsignaled event or a false `wait until`. Working out that condition's value is only tested.
 - One thread's step never takes away another's lock, or moves it on.
-- A shortened schedule fails with the same cause as the one it came from, in no more steps.
+- A shortened schedule fails with the same cause as the one it came from, in no more steps. That
+  holds because each edit is run, and checked, before it's kept.
 - The kernel judges that no thread can run only when all of the script's threads are blocked or
   finished, and that a run passed only when all have finished.
 - An accepted replay code names only the script's own threads.
