@@ -67,3 +67,7 @@ test "a reset leaves nothing of the last run" {
   kernel.reset(script)
   expect kernel == Kernel { positions: [1], memory: [3, 0], holders: [none], signaled: [false] }
 }
+
+test "`-=` subtracts its whole right side" {
+  expect outcome_of(`counter n = 9; thread a {; n -= 3 - 1; }; finally n == 7`, [0]) == :passed
+}

@@ -1,6 +1,7 @@
 import random
 import ./model
-import ./samples { script_of }
+import ./outcome { Cause }
+import ./samples { schedule_of, script_of }
 
 // Neither the search nor the shortening is exhaustive, so this guards how well they do.
 test "on small games, nearly every cause is found and reduced to its fewest steps" {
@@ -27,4 +28,11 @@ test "a code stays small when the failure needs a whole pool of threads to finis
   settings = Settings { trials: 100, max_reversals: 3, max_steps: 100, seed: 1 }
   failures = Report.new(script, settings, search.search(script, settings)).failures
   expect failures.size == 1 and replay_code.encode(script, failures[0].shortened).size <= 25
+}
+
+test "a failure says how far it was reduced" {
+  script = script_of(`thread music {; repeat 9 {; }; }; thread a {; assert 0; }`)
+  group = Group { trials: 1, example: schedule_of([(0, none), (1, none)], 11) }
+  expect reduce(script, :failed(Cause { kind: :assertion, lines: [6] }), group).length()
+    == "The shortest took 11 steps, reduced here to 1."
 }
