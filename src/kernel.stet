@@ -30,6 +30,16 @@ pub fn Kernel.new(script: Script) -> Kernel {
   kernel
 }
 
+// Returns a kernel that's partway through a run.
+pub fn Kernel.at(
+  take positions: List<u32>,
+  take memory: List<Int>,
+  take holders: List<ThreadId?>,
+  take signaled: List<Bool>,
+) -> Kernel {
+  Kernel { positions, memory, holders, signaled }
+}
+
 pub fn Kernel.reset(edit self, script: Script) {
   claim never allocates
 

@@ -1,0 +1,301 @@
+// Compiles a script to flat instructions on one list of cells. Each copy of a thread has its own
+// instructions, so every operand is a fixed cell, and a step is usually one instruction.
+import ./expression { Expression, Operator, Variable }
+import ./outcome { FailureKind }
+import ./script { Action, Script, finished }
+
+// A Runner keeps a set of threads in one word.
+pub const max_threads = 64
+
+pub type Cell = u16
+pub type Address = u16
+
+// An arithmetic instruction sets `target` from `left` and `right`, and a comparison goes to
+// `otherwise` if it's false. A lock, or a cell to watch, is the `target`.
+pub type Opcode =
+  | add
+  | subtract
+  | multiply
+  | divide
+  | remainder
+  | less
+  | equal
+  | repeat  // Counts `left` up to `right`, and then sets it to 0 and goes to `otherwise`.
+  | acquire
+  | release
+  | yield
+  | watch   // Asks to be woken when the cell is written.
+  | block   // Does the same, and blocks. `next` leads back to the start of the step.
+  | refute  // Fails an assertion.
+  | end
+
+// Works out an arithmetic instruction's result.
+pub inline fn calculate(opcode: Opcode, a: Int, b: Int) -> Int {
+  match opcode {
+    :add => a.checked_add(b) else fail FailureKind.overflow
+    :subtract => a.checked_sub(b) else fail FailureKind.overflow
+    :multiply => a.checked_mul(b) else fail FailureKind.overflow
+    :divide | :remainder if b == 0 => fail FailureKind.division_by_zero
+    :divide => a.checked_div(b) else fail FailureKind.overflow
+    :remainder => if b == -1 { 0 } else { a % b }  // The lowest number over -1 would overflow.
+    else => panic("that instruction isn't arithmetic")
+  }
+}
+
+// `steps` is 1 if following the link completes one of the script's steps, and otherwise 0.
+pub data Link { to: Address = 0, steps: u8 = 0 }
+
+pub data Instruction {
+  opcode: Opcode,
+  target: Cell = 0,
+  left: Cell = 0,
+  right: Cell = 0,
+  next: Link = Link {},
+  otherwise: Link = Link {},
+}
+
+// A run's cells are in this order. A thread's position is at the thread's own index, and a lock
+// holds `no_holder` or its holder's index. Constants and intermediate results come last.
+pub data Layout { locks_at: Cell, events_at: Cell, budgets_at: Cell, memory_at: Cell, end: Cell }
+
+pub const no_holder = -1
+
+pub data Program {
+  code: List<Instruction>,
+  sources: List<u32>,  // This has the step that each instruction is part of.
+  cells: List<Int>,    // These are the values that a run starts with.
+  layout: Layout,
+}
+
+type TooLarge {}
+
+type Compiler {
+  program: Program,
+  constants: Map<Int, Cell> = Map(),
+  temporaries: List<Cell> = [],
+  locals_at: Size = 0,
+  step: u32 = finished,
+}
+
+// Returns none if the script has too many threads, or its addresses or cells don't fit in 16 bits.
+pub fn compile(script: Script) -> Program? {
+  if script.threads.size > max_threads { return none }
+  compile_threads(script) catch TooLarge(_) { none }
+}
+
+fn compile_threads(script: Script) -> Program? {
+  layout = layout_of(script)
+  var cells = List.filled(layout.end, 0)
+  cells[layout.locks_at..layout.events_at].fill(no_holder)
+  for index, counter in script.counters { cells[layout.memory_at + index] = counter.initial }
+
+  code: List<Instruction> = [Instruction { opcode: :end }]
+  var compiler = Compiler { program: Program { code, sources: [finished], cells, layout } }
+  for index, thread in script.threads {
+    if thread.start == finished { continue }
+    compiler.program.cells[index] = compiler.program.code.size
+    compiler.locals_at = thread.locals_at
+    following = script.threads.first_where(other => other.start > thread.start)
+    compiler.add_thread(script, thread.start, following?.start else u32(script.steps.size))
+  }
+
+  compiler.program
+}
+
+fn narrow(index: Int) -> u16 { u16.of(index) else fail TooLarge {} }
+
+fn layout_of(script: Script) -> Layout {
+  locks_at = script.threads.size
+  events_at = locks_at + script.locks.size
+  budgets_at = events_at + script.events.size
+  memory_at = budgets_at + script.threads.size
+  Layout {
+    locks_at: narrow(locks_at),
+    events_at: narrow(events_at),
+    budgets_at: narrow(budgets_at),
+    memory_at: narrow(memory_at),
+    end: narrow(memory_at + script.counters.size + script.local_count),
+  }
+}
+
+// The steps' first instructions are side by side, so links to them are known in advance. Any others
+// follow. Each step is compiled from its last instruction back to its first.
+fn Compiler.add_thread(edit self, script: Script, first: u32, end: u32) {
+  offset = @program.code.size - first
+  for step in first..end {
+    @step = step
+    _ = @emit(Instruction { opcode: :end })
+  }
+
+  for index in first..end {
+    step = script.steps[index]
+    @step = index
+    start = Link { to: narrow(offset + index) }
+    _ = @add_step(
+      script,
+      step.action,
+      start,
+      link_to(step.next, offset),
+      link_to(step.otherwise, offset),
+    )
+    @program.code[start.to] = @program.code.pop() else panic("every step has an instruction")
+    @program.sources.truncate(@program.code.size)
+  }
+}
+
+fn link_to(step: u32, offset: Int) -> Link {
+  Link { to: if step == finished { 0 } else { narrow(offset + step) }, steps: 1 }
+}
+
+fn Compiler.add_step(
+  edit self,
+  script: Script,
+  action: Action,
+  start: Link,
+  next: Link,
+  otherwise: Link,
+) -> Link {
+  Layout { locks_at, events_at, .. } = @program.layout
+  match action {
+    :end => panic("the last step belongs to no thread")
+    :assign(variable, value) => @assign(@cell_of(variable), value, next, 0)
+    :assert(condition) => @test(condition, next, @emit(Instruction { opcode: :refute }), 0)
+    :branch(condition) => @test(condition, next, otherwise, 0)
+    :repeat(passes, times) => {
+      (left, right) = (@cell_of(passes), @constant(times))
+      @emit(Instruction { opcode: :repeat, target: left, left, right, next, otherwise })
+    }
+    :acquire(lock) => @emit(Instruction { opcode: :acquire, target: Cell(locks_at + lock), next })
+    :release(lock) => @emit(Instruction { opcode: :release, target: Cell(locks_at + lock), next })
+    :signal(event) => @assign(Cell(events_at + event), :number(1), next, 0)
+    :reset(event) => @assign(Cell(events_at + event), :number(0), next, 0)
+    :wait(event) => {
+      cell = Cell(events_at + event)
+      is_automatic = script.events[event].is_automatic
+      through = if is_automatic { @assign(cell, :number(0), next, 0) } else { next }
+      blocked = @block_on([cell], start)
+      right = @constant(0)
+      @emit(Instruction { opcode: :equal, left: cell, right, next: blocked, otherwise: through })
+    }
+    :wait_until(condition) => {
+      var counters = List<Cell>()
+      @find_counters(condition, edit counters)
+      @test(condition, next, @block_on(counters, start), 0)
+    }
+    :yield => @emit(Instruction { opcode: :yield, next })
+  }
+}
+
+fn Compiler.find_counters(self, expression: Expression, edit found: List<Cell>) {
+  match expression {
+    :number(_) | :variable(:local(_)) => {}
+    :variable(counter) => _ = found.push_unique(@cell_of(counter))
+    :binary(_, left, right) => {
+      @find_counters(left, edit found)
+      @find_counters(right, edit found)
+    }
+  }
+}
+
+// With no cells to watch, the thread watches a constant, which is never written.
+fn Compiler.block_on(edit self, cells: [Cell], start: Link) -> Link {
+  target = cells.first() else @constant(0)
+  var next = @emit(Instruction { opcode: :block, target, next: start })
+  for at in 1..cells.size {
+    next = @emit(Instruction { opcode: :watch, target: cells[at], next })
+  }
+
+  next
+}
+
+table arithmetic_of(operator: Operator) -> Opcode? {
+  :add       => :add
+  :subtract  => :subtract
+  :multiply  => :multiply
+  :divide    => :divide
+  :remainder => :remainder
+  else       => none
+}
+
+// Only the last instruction writes the target. `depth` counts the temporaries that are in use.
+fn Compiler.assign(edit self, target: Cell, value: Expression, next: Link, depth: Size) -> Link {
+  :binary(operator, left, right) =
+    value else return @operate(Instruction { opcode: :add, target, next }, value, :number(0), depth)
+
+  if arithmetic_of(operator) is some(opcode) {
+    return @operate(Instruction { opcode, target, next }, left, right, depth)
+  }
+
+  yes = @assign(target, :number(1), next, depth)
+  no = @assign(target, :number(0), next, depth)
+  @test(value, yes, no, depth)
+}
+
+fn Compiler.test(edit self, condition: Expression, yes: Link, no: Link, depth: Size) -> Link {
+  match condition {
+    :binary(:either, a, b) => @test(a, yes, @test(b, yes, no, depth), depth)
+    :binary(:both, a, b) => @test(a, @test(b, yes, no, depth), no, depth)
+    :binary(:equal, a, :number(0)) => @test(a, no, yes, depth)
+    :binary(:equal, a, b) => @operate(comparison(:equal, yes, no), a, b, depth)
+    :binary(:unequal, a, b) => @operate(comparison(:equal, no, yes), a, b, depth)
+    :binary(:less, a, b) => @operate(comparison(:less, yes, no), a, b, depth)
+    :binary(:at_least, a, b) => @operate(comparison(:less, no, yes), a, b, depth)
+    :binary(:greater, a, b) => @operate(comparison(:less, yes, no), a, b, depth, is_swapped: true)
+    :binary(:at_most, a, b) => @operate(comparison(:less, no, yes), a, b, depth, is_swapped: true)
+    else => @operate(comparison(:equal, no, yes), condition, :number(0), depth)
+  }
+}
+
+fn comparison(opcode: Opcode, next: Link, otherwise: Link) -> Instruction {
+  Instruction { opcode, next, otherwise }
+}
+
+// Gives the instruction its operands. `a` is always worked out first, since both might fail.
+fn Compiler.operate(
+  edit self,
+  instruction: Instruction,
+  a: Expression,
+  b: Expression,
+  depth: Size,
+  is_swapped: Bool = false,
+) -> Link {
+  (first, second) = (@operand(a, depth), @operand(b, depth + 1))
+  (left, right) = if is_swapped { (second, first) } else { (first, second) }
+  var start = @emit(Instruction { ..instruction, left, right })
+  if b is :binary(_, _, _) { start = @assign(second, b, start, depth + 1) }
+  if a is :binary(_, _, _) { start = @assign(first, a, start, depth) }
+  start
+}
+
+fn Compiler.operand(edit self, expression: Expression, depth: Size) -> Cell {
+  match expression {
+    :number(number) => @constant(number)
+    :variable(variable) => @cell_of(variable)
+    :binary(_, _, _) => {
+      while @temporaries.size <= depth { @temporaries.push(@new_cell(0)) }
+      @temporaries[depth]
+    }
+  }
+}
+
+fn Compiler.cell_of(self, variable: Variable) -> Cell {
+  Cell(@program.layout.memory_at + variable.address(@locals_at))
+}
+
+fn Compiler.constant(edit self, number: Int) -> Cell {
+  if @constants.get(number) is some(known) { return known }
+  cell = @new_cell(number)
+  @constants[number] = cell
+  cell
+}
+
+fn Compiler.new_cell(edit self, initial: Int) -> Cell {
+  @program.cells.push(initial)
+  narrow(@program.cells.size - 1)
+}
+
+fn Compiler.emit(edit self, instruction: Instruction) -> Link {
+  @program.code.push(instruction)
+  @program.sources.push(@step)
+  Link { to: narrow(@program.code.size - 1) }
+}

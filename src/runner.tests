@@ -1,0 +1,85 @@
+import random
+import ./generated { random_code, random_schedule }
+import ./model
+import ./parser
+import ./program { compile }
+import ./samples { script_of }
+import ./scheduler { Scheduler }
+
+// Returns how each of the schedules ends, on one Runner, and checks all of its state at the end.
+fn compare(script: Script, schedules: [Schedule]) -> List<Outcome> {
+  compiled = compile(script) else panic("the script is too large")
+  var runner = Runner.new(compiled), outcomes = List<Outcome>()
+  for schedule in schedules {
+    var plain = Scheduler.following(script, schedule)
+    plain.run_until(script, schedule.max_steps)
+    run = runner.run(script, schedule)
+    expect (run, runner.kernel(script)) == (scheduler.run(script, schedule), plain.kernel)
+    outcomes.push(run.outcome)
+  }
+
+  outcomes
+}
+
+fn compare_at_random(script: Script, edit rng: random.Rng, max_steps: Int) -> List<Outcome> {
+  compare(script, List.filled_by(6, _ => random_schedule(edit rng, script, max_steps)))
+}
+
+test "a random game goes as it does on the Scheduler" (seed: u64) {
+  var rng = random.new(seed)
+  game = model.random_game(edit rng)
+  _ = compare(script_of(game.text()), List.filled_by(10, _ => game.random_schedule(edit rng)))
+}
+
+test "a random script with long loops goes as it does on the Scheduler" (seed: u64) {
+  var rng = random.new(seed)
+  code = random_code(edit rng)
+  trace(code)
+  _ = compare_at_random(script_of(code), edit rng, 3000)
+}
+
+test "the random scripts end in every way" {
+  set_time_limit(120s)
+  var rng = random.new(1), endings = Map<Text, Int>()
+  for _ in 0..2000 {
+    for outcome in compare_at_random(script_of(random_code(edit rng)), edit rng, 3000) {
+      endings.increment(if outcome is :failed(cause) { "{cause.kind}" } else { "{outcome}" })
+    }
+  }
+
+  expect endings.size == FailureKind.all.size + 2 and endings.all((_, count) => count >= 5)
+}
+
+const level: Str = embed "../bench/level.threads"
+const lock_cycle: Str = embed "../bench/lock_cycle.threads"
+const lost_wakeup: Str = embed "../bench/lost_wakeup.threads"
+
+test "a level load goes as it does on the Scheduler" (seed: u64) {
+  var rng = random.new(seed)
+  _ = compare_at_random(
+    parser.parse([level, lock_cycle, lost_wakeup][rng.below(3)]),
+    edit rng,
+    9000,
+  )
+}
+
+test "of two parts of a line that fail, the left one counts" {
+  (divided, overflowed) = ("1 / 0", "9223372036854775807 + 1")
+  operator = each("<", ">", "<=", ">=", "==", "+", "or")
+  script = script_of("thread a \{; assert ({divided}) {operator} ({overflowed}); }")
+  expect compare(script, [samples.schedule_of([(0, none)], 9)])
+    == [Outcome.failed(Cause { kind: :division_by_zero, lines: [2] })]
+}
+
+test "the most threads that fit in a word" {
+  var rng = random.new(1)
+  code =
+    `counter n; lock m; thread a * 64 {; acquire m; yield; n += 1; release m; wait until n == 64; }`
+  expect compare_at_random(script_of(code), edit rng, 2000).has(:passed)
+  expect compile(script_of(code.replace("64", "65"))) is none
+}
+
+test "a script whose code or cells don't fit in 16 bits isn't compiled" {
+  expect compile(script_of("thread a * 64 \{; {"yield;".repeat(1023)} }")) is not none
+  expect compile(script_of("thread a * 64 \{; {"yield;".repeat(1024)} }")) is none
+}
