@@ -1,9 +1,10 @@
 // Runs many trials on all cores, and groups those that don't pass by how they ended.
 import parallel
 import random { Rng }
+import ./engine { Engine }
 import ./outcome { Outcome }
+import ./program { Program, compile }
 import ./schedule { Schedule }
-import ./scheduler { Scheduler }
 import ./script { Script }
 import ./trial { Plan }
 
@@ -26,13 +27,25 @@ pub type Findings {
 // go in rounds that double in size, and each round uses the longest run of those before it. A trial
 // depends only on the seed and the earlier rounds, so the findings are the same on any machine.
 pub fn search(script: Script, settings: Settings) -> Findings {
+  search_with(script, compile(script), settings)
+}
+
+// The findings are the same with or without the program.
+fn search_with(script: Script, program: Program?, settings: Settings) -> Findings {
   var findings = Findings { longest: script.steps.size }, done = 0
   while done < settings.trials {
     round = min(max(done, 1), settings.trials - done)
     part_size = round.ceil_div(parts_per_round)
     parts = parallel.filled_by(round.ceil_div(part_size), part => {
       skipped = part * part_size
-      run_trials(script, settings, findings, done + skipped, min(part_size, round - skipped))
+      run_trials(
+        script,
+        program,
+        settings,
+        findings,
+        done + skipped,
+        min(part_size, round - skipped),
+      )
     })
 
     for part in parts { findings.merge(part) }
@@ -44,6 +57,7 @@ pub fn search(script: Script, settings: Settings) -> Findings {
 
 fn run_trials(
   script: Script,
+  program: Program?,
   settings: Settings,
   earlier: Findings,
   first: Int,
@@ -52,7 +66,7 @@ fn run_trials(
   usual = min(earlier.longest, settings.max_steps)
   may_be_endless = earlier.groups.has(:unfinished)
   has_yields = script.steps.any(step => step.action is :yield)
-  var findings = Findings {}, scheduler = Scheduler.new(script), plan = Plan.new()
+  var findings = Findings {}, engine = Engine.new(script, program), plan = Plan.new()
   for trial in first..first + count {
     var rng = random.stream(settings.seed, trial)
     reversals = trial % (Int(settings.max_reversals) + 1)
@@ -61,14 +75,14 @@ fn run_trials(
     plan.draw(edit rng, script.threads.size, reversals, horizon)
     is_eager = has_yields and rng.chance(0.5)
     if is_eager { plan.make_eager(edit rng, usual) }
-    plan.run(script, edit scheduler, settings.max_steps)
+    plan.run(script, edit engine, settings.max_steps)
 
-    outcome = scheduler.outcome(script)
-    findings.record(outcome, scheduler)
+    outcome = engine.outcome(script)
+    findings.record(outcome, engine)
 
     // A stretched or eager trial may be long only because it let a thread spin.
     if outcome is not :unfinished and not is_stretched and not is_eager {
-      findings.longest = max(findings.longest, scheduler.steps)
+      findings.longest = max(findings.longest, engine.steps())
     }
   }
 
@@ -81,11 +95,13 @@ fn stretch(edit rng: Rng, usual: Int, max_steps: Int) -> Int {
   max_steps >> rng.below(u64(max_steps / usual).bit_width())
 }
 
-fn Findings.record(edit self, outcome: Outcome, scheduler: Scheduler) {
+fn Findings.record(edit self, outcome: Outcome, engine: Engine) {
   if outcome is :passed {
     @passed += 1
+  } else if edit @groups.get(outcome) is some(group) and group.example.max_steps <= engine.steps() {
+    group.trials += 1
   } else {
-    @add(outcome, Group { trials: 1, example: scheduler.schedule() })
+    @add(outcome, Group { trials: 1, example: engine.schedule() })
   }
 }
 

@@ -1,4 +1,5 @@
 import random
+import ./generated
 import ./model
 import ./outcome { Cause }
 import ./samples { script_of }
@@ -58,4 +59,11 @@ test "a polling loop that yields isn't cut off" {
       + `thread loader {; done = 1; }`
   )
   expect search(script, settings(2000, 3)).passed == 2000
+}
+
+test "the findings are those of the plain Scheduler" (seed: u64, max_reversals: u8) {
+  var rng = random.new(seed)
+  script = script_of(generated.random_code(edit rng))
+  chosen = Settings { trials: 1 + rng.below(100), max_reversals, max_steps: 2000, seed }
+  expect search(script, chosen) == search_with(script, none, chosen)
 }

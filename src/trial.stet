@@ -1,8 +1,8 @@
 // One trial of probabilistic concurrency testing (Burckhardt and others, ASPLOS 2010).
 import random { Rng }
+import ./engine { Engine }
 import ./run_queue { Rank }
 import ./schedule { Slot }
-import ./scheduler { Scheduler }
 import ./script { Script, ThreadId }
 
 // The thread that takes the run's step with this number then drops to the rank.
@@ -43,14 +43,14 @@ pub fn Plan.make_eager(edit self, edit rng: Rng, horizon: Int) {
   @eager_steps = 1 + rng.below(horizon)
 }
 
-// Runs the trial, and leaves the scheduler where it ended.
-pub fn Plan.run(self, script: Script, edit scheduler: Scheduler, max_steps: Int) {
-  scheduler.load(script, @slots, @eager_steps, @spare_ranks)
+// Runs the trial, and leaves the engine where it ended.
+pub fn Plan.run(self, script: Script, edit engine: Engine, max_steps: Int) {
+  engine.load(script, @slots, @eager_steps, @spare_ranks)
   for reversal in @reversals {
-    scheduler.run_until(script, min(reversal.step, max_steps))
-    if scheduler.steps < reversal.step { return }
-    scheduler.demote(reversal.rank)
+    engine.run_until(script, min(reversal.step, max_steps))
+    if engine.steps() < reversal.step { return }
+    engine.demote(reversal.rank)
   }
 
-  scheduler.run_until(script, max_steps)
+  engine.run_until(script, max_steps)
 }

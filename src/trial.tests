@@ -1,6 +1,13 @@
 import random
 import ./model
+import ./program { Program, compile }
 import ./samples { script_of, threads_run }
+import ./scheduler { Scheduler }
+
+// A test that calls this runs once with each kind of engine.
+fn each_program(script: Script) -> Program? {
+  if each(true, false) { compile(script) } else { none }
+}
 
 test "a reversal demotes the running thread, to above or below an earlier one" {
   script = script_of(`thread a * 2 {; assert 1; assert 1; assert 1; }`)
@@ -14,9 +21,10 @@ test "a reversal demotes the running thread, to above or below an earlier one" {
     spare_ranks: 2,
   }
 
-  var scheduler = Scheduler.new(script)
-  plan.run(script, edit scheduler, 100)
-  expect threads_run(script, scheduler.schedule()).map(thread => Int(thread)) == expected
+  program = each_program(script)
+  var engine = Engine.new(script, program)
+  plan.run(script, edit engine, 100)
+  expect threads_run(script, engine.schedule()).map(thread => Int(thread)) == expected
 }
 
 test "each order of priority and each step is about equally likely" {
@@ -33,7 +41,8 @@ test "a trial's schedule repeats it, on a new scheduler and in the plain version
   var rng = random.new(seed)
   game = model.random_game(edit rng)
   script = script_of(game.text())
-  var plan = Plan.new(), reused = Scheduler.new(script)
+  program = each_program(script)
+  var plan = Plan.new(), reused = Engine.new(script, program)
   for reversals in 0..8 {
     plan.draw(edit rng, script.threads.size, reversals, 20)
     if rng.chance(0.5) { plan.make_eager(edit rng, 20) }
@@ -42,7 +51,7 @@ test "a trial's schedule repeats it, on a new scheduler and in the plain version
 
     var fresh = Scheduler.following(script, schedule)
     fresh.run_until(script, schedule.max_steps)
-    expect fresh.kernel == reused.kernel and fresh.steps == reused.steps
+    expect fresh.kernel == reused.kernel(script) and fresh.steps == reused.steps()
     expect game.play(schedule) == (threads_run(script, schedule), reused.outcome(script))
   }
 }
@@ -50,7 +59,8 @@ test "a trial's schedule repeats it, on a new scheduler and in the plain version
 test "a second reversal never raises a thread" {
   script = script_of(`thread a {; assert 1; assert 1; assert 1; }`)
   reversals = [Reversal { step: 1, rank: 2 }, Reversal { step: 2, rank: 1 }]
-  var scheduler = Scheduler.new(script)
-  Plan { slots: [Slot { thread: 0 }], reversals, spare_ranks: 2 }.run(script, edit scheduler, 100)
-  expect scheduler.schedule().slots == [Slot { thread: 0, budget: 1 }, Slot { thread: 0 }]
+  program = each_program(script)
+  var engine = Engine.new(script, program)
+  Plan { slots: [Slot { thread: 0 }], reversals, spare_ranks: 2 }.run(script, edit engine, 100)
+  expect engine.schedule().slots == [Slot { thread: 0, budget: 1 }, Slot { thread: 0 }]
 }
