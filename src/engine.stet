@@ -38,7 +38,7 @@ pub fn Engine.demote(edit self, spare_rank: Rank) {
 
 pub fn Engine.steps(self) -> Int {
   match self {
-    :compiled(runner) => runner.steps
+    :compiled(runner) => runner.steps()
     :plain(plain) => plain.steps
   }
 }

@@ -45,8 +45,12 @@ pub inline fn calculate(opcode: Opcode, a: Int, b: Int) -> Int {
 // `steps` is 1 if following the link completes one of the script's steps, and otherwise 0.
 pub data Link { to: Address = 0, steps: u8 = 0 }
 
+// The first instruction of a loop has a mark from 1 up, and the others have 0. Loops may share one.
+pub const loop_marks = 32
+
 pub data Instruction {
   opcode: Opcode,
+  loop_mark: u8 = 0,
   target: Cell = 0,
   left: Cell = 0,
   right: Cell = 0,
@@ -75,6 +79,7 @@ type Compiler {
   temporaries: List<Cell> = [],
   locals_at: Size = 0,
   step: u32 = finished,
+  loops: Int = 0,
 }
 
 // Returns none if the script has too many threads, or its addresses or cells don't fit in 16 bits.
@@ -140,7 +145,16 @@ fn Compiler.add_thread(edit self, script: Script, first: u32, end: u32) {
     )
     @program.code[start.to] = @program.code.pop() else panic("every step has an instruction")
     @program.sources.truncate(@program.code.size)
+    for following in [step.next, step.otherwise] {
+      if finished < following <= index { @mark_loop(narrow(offset + following)) }
+    }
   }
+}
+
+fn Compiler.mark_loop(edit self, head: Address) {
+  if @program.code[head].loop_mark != 0 { return }
+  @program.code[head].loop_mark = u8(1 + @loops % (loop_marks - 1))
+  @loops += 1
 }
 
 fn link_to(step: u32, offset: Int) -> Link {

@@ -2,11 +2,12 @@
 // show them one by one.
 import ./kernel { Kernel }
 import ./outcome { Cause, FailureKind, Outcome }
-import ./program { Instruction, Link, Program, calculate, no_holder }
+import ./program { Address, Instruction, Link, Opcode, Program, calculate, no_holder }
 import ./run_queue { Rank }
 import ./schedule { Schedule, Slot }
 import ./scheduler { Run }
 import ./script { Script, ThreadId }
+import ./skipper { Progress, Skipper, trace_size }
 
 // A thread's slot in the order of priority. Bit n of a set of threads stands for the nth place.
 type Place { thread: ThreadId, rank: Rank }
@@ -18,26 +19,32 @@ pub type Runner {
   program: read Program,
   cells: List<Int>,
   waiters: List<u64>,  // A write to a cell wakes these threads. Waking too many does no harm.
-  awake: u64 = 0,      // These aren't known to be blocked.
-  yielded: u64 = 0,
+  progress: Progress = Progress {},
+  skipper: Skipper,
   places: List<Place> = [],
   last_place: Size = 0,
   slots: List<Slot?> = [],  // This is indexed by rank. A spare rank has none.
   used: List<Int> = [],     // So is this. A slot's count is only stored when its thread leaves it.
-  pub readonly steps: Int = 0,
   eager_steps: Int = 0,
   fault: Fault? = none,
 }
 
 pub fn Runner.new(program: Program) -> Runner {
-  Runner { program, cells: program.cells, waiters: List.filled(program.cells.size, 0) }
+  Runner {
+    program,
+    cells: program.cells,
+    waiters: List.filled(program.cells.size, 0),
+    skipper: Skipper.new(program),
+  }
 }
+
+pub fn Runner.steps(self) -> Int { @progress.steps }
 
 // Starts a new run, with some spare ranks below the slots for `demote` to fill.
 pub fn Runner.load(edit self, slots: [Slot], eager_steps: Int, spare_ranks: Size) {
   end = @program.layout.end
   @cells[..end].copy_from(@program.cells[..end])
-  (@steps, @eager_steps, @fault) = (0, eager_steps, none)
+  (@progress.steps, @eager_steps, @fault) = (0, eager_steps, none)
   @slots.clear()
   @places.clear()
   var placed: u64 = 0
@@ -64,55 +71,85 @@ inline fn Runner.budget_left(self, thread: ThreadId) -> edit Int {
 }
 
 fn Runner.wake_all(edit self) {
-  @awake = if @places.is_empty() { 0 } else { u64.max_value() >> (64 - @places.size) }
-  @yielded = 0
+  @progress.awake = if @places.is_empty() { 0 } else { u64.max_value() >> (64 - @places.size) }
+  @progress.yielded = 0
   @waiters.fill(0)
+  @skipper.forget(edit @progress)
 }
 
 // Goes on until the run has taken `limit` steps, has failed or has no thread to run.
 pub fn Runner.run_until(edit self, limit: Int) {
-  while @steps < limit and @fault is none {
-    match @interpret(limit) {
+  while @steps() < limit and @fault is none {
+    pause = if @skipper.resting > 0 {
+      @interpret_plainly(limit)
+    } else {
+      @interpret_and_skip(limit)
+    }
+
+    match pause {
+      :at_limit => {}
       :halted => return
       :spent => @reverse(@successor())
     }
   }
 }
 
-type Pause = halted | spent
+type Pause = at_limit | halted | spent
+
+fn Runner.interpret_plainly(edit self, limit: Int) -> Pause {
+  start = @steps()
+  pause = @interpret(start + min(limit - start, @skipper.resting), is_tracing: false)
+  @skipper.rest(@steps() - start)
+  pause
+}
+
+fn Runner.interpret_and_skip(edit self, limit: Int) -> Pause { @interpret(limit, is_tracing: true) }
 
 // The part of a run's state that stays in registers. The running thread's turn lasts until `stop`.
-type Turn { steps: Int, awake: u64, yielded: u64, stop: Int = 0, bit: u64 = 0, address: Int = 0 }
+type Turn { progress: Progress, stop: Int = 0, bit: u64 = 0, address: Int = 0 }
 
-fn Runner.interpret(edit self, limit: Int) -> Pause {
+inline fn Runner.interpret(edit self, limit: Int, is_tracing: Bool) -> Pause {
   code = @program.code[..]
   budgets_at = Int(@program.layout.budgets_at)
   edit cells = @cells[..]
   edit waiters = @waiters[..cells.size]
-  var turn = Turn { steps: @steps, awake: @awake, yielded: @yielded }, pause = Pause.halted
-  while turn.steps < limit {
-    ready = turn.awake & ~turn.yielded
+  var turn = Turn { progress: @progress }, pause = Pause.at_limit
+  while turn.progress.steps < limit {
+    ready = turn.progress.awake & ~turn.progress.yielded
     if ready == 0 {
-      if turn.yielded == 0 { break }
-      turn.yielded = 0
-      continue
+      if replace(edit turn.progress.yielded, 0) != 0 { continue }
+      pause = :halted
+      break
     }
 
     place = ready.trailing_zeros()
     thread = Int(@places[place].thread)
-    (start, budget) = (turn.steps, cells[budgets_at + thread])
+    (start, budget) = (turn.progress.steps, cells[budgets_at + thread])
     (turn.bit, turn.address) = (bit_of(place), cells[thread])
     turn.stop = start + min(limit - start, budget)
     var failure: FailureKind? = none
-    while turn.steps < turn.stop {
-      turn.execute(code[turn.address], thread, @eager_steps, edit cells, edit waiters) catch kind {
-        (failure, turn.stop) = (kind, 0)
-        turn.steps += 1
+    loop {
+      turn.execute(
+        code[turn.address],
+        thread,
+        @eager_steps,
+        edit cells,
+        edit waiters,
+        edit @skipper.trace,
+        is_tracing,
+      ) catch kind {
+        failure = kind
+        turn.progress.steps += 1
+        break
+      }
+
+      if turn.progress.steps >= turn.stop or (is_tracing and code[turn.address].loop_mark != 0) {
+        break
       }
     }
 
     cells[thread] = turn.address
-    taken = turn.steps - start
+    taken = turn.progress.steps - start
     if taken == 0 { continue }
 
     cells[budgets_at + thread] = budget - taken
@@ -120,6 +157,7 @@ fn Runner.interpret(edit self, limit: Int) -> Pause {
     if failure is none and waits_for_itself(code, cells, thread) { failure = :lock_cycle }
     if failure is some(kind) {
       @fault = Fault { kind, thread: ThreadId(thread) }
+      pause = :halted
       break
     }
 
@@ -127,9 +165,17 @@ fn Runner.interpret(edit self, limit: Int) -> Pause {
       pause = :spent
       break
     }
+
+    mark = code[turn.address].loop_mark
+    if is_tracing and mark != 0 {
+      @progress = turn.progress
+      @skipper.visit(mark, edit cells, edit @progress, limit, @eager_steps)
+      turn.progress = @progress
+      if @skipper.resting > 0 { break }
+    }
   }
 
-  (@steps, @awake, @yielded) = (turn.steps, turn.awake, turn.yielded)
+  @progress = turn.progress
   pause
 }
 
@@ -140,8 +186,15 @@ inline fn Turn.execute(
   eager_steps: Int,
   edit cells: [Int],
   edit waiters: [u64],
+  edit trace: [Address; trace_size],
+  is_tracing: Bool,
 ) {
-  Instruction { opcode, target, left, right, next, otherwise } = instruction
+  Instruction { opcode, target, left, right, next, otherwise, .. } = instruction
+  if is_tracing {
+    trace[@progress.traced & (trace_size - 1)] = Address.wrap(@address)
+    @progress.traced += Int(Int(opcode) <= Int(Opcode.repeat))
+  }
+
   match opcode {
     :add =>
       @store(instruction, calculate(:add, cells[left], cells[right]), edit cells, edit waiters)
@@ -178,7 +231,12 @@ inline fn Turn.execute(
       @store(instruction, no_holder, edit cells, edit waiters)
     }
     :yield => {
-      if @steps >= eager_steps { (@yielded, @stop) = (@yielded | @bit, 0) }
+      if @progress.steps >= eager_steps {
+        (@progress.yielded, @stop) = (@progress.yielded | @bit, 0)
+      } else if is_tracing {
+        @progress.traced += 1
+      }
+
       @follow(next)
     }
     :watch => {
@@ -197,10 +255,10 @@ inline fn Turn.execute(
 
 inline fn Turn.follow(edit self, link: Link) {
   @address = link.to
-  @steps += link.steps
+  @progress.steps += link.steps
 }
 
-inline fn Turn.sleep(edit self) { (@awake, @stop) = (@awake & ~@bit, 0) }
+inline fn Turn.sleep(edit self) { (@progress.awake, @stop) = (@progress.awake & ~@bit, 0) }
 
 // Only a step's last instruction writes a cell that has waiters, so a step is never split.
 inline fn Turn.store(
@@ -214,7 +272,7 @@ inline fn Turn.store(
   woken = waiters[instruction.target]
   if woken != 0 {
     waiters[instruction.target] = 0
-    @awake |= woken
+    @progress.awake |= woken
     if woken & (@bit - 1) != 0 { @stop = 0 }
   }
 
@@ -318,7 +376,11 @@ pub fn Runner.kernel(self, script: Script) -> Kernel {
 
 // Returns a schedule that repeats the run so far, with its demotions.
 pub fn Runner.schedule(self) -> Schedule {
-  Schedule { slots: @slots.filter_map(slot => slot), max_steps: @steps, eager_steps: @eager_steps }
+  Schedule {
+    slots: @slots.filter_map(slot => slot),
+    max_steps: @steps(),
+    eager_steps: @eager_steps,
+  }
 }
 
 // Runs the schedule from its start.
@@ -327,5 +389,5 @@ pub fn Runner.run(edit self, script: Script, schedule: Schedule) -> Run {
   @run_until(schedule.max_steps)
   var used = @used
   for place in @places { used[place.rank] = @used_in(place) }
-  Run { outcome: @outcome(script), steps: @steps, used }
+  Run { outcome: @outcome(script), steps: @steps(), used }
 }

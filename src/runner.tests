@@ -3,23 +3,7 @@ import ./generated { random_code, random_schedule }
 import ./model
 import ./parser
 import ./program { compile }
-import ./samples { script_of }
-import ./scheduler { Scheduler }
-
-// Returns how each of the schedules ends, on one Runner, and checks all of its state at the end.
-fn compare(script: Script, schedules: [Schedule]) -> List<Outcome> {
-  compiled = compile(script) else panic("the script is too large")
-  var runner = Runner.new(compiled), outcomes = List<Outcome>()
-  for schedule in schedules {
-    var plain = Scheduler.following(script, schedule)
-    plain.run_until(script, schedule.max_steps)
-    run = runner.run(script, schedule)
-    expect (run, runner.kernel(script)) == (scheduler.run(script, schedule), plain.kernel)
-    outcomes.push(run.outcome)
-  }
-
-  outcomes
-}
+import ./samples { compare, schedule_of, script_of }
 
 fn compare_at_random(script: Script, edit rng: random.Rng, max_steps: Int) -> List<Outcome> {
   compare(script, List.filled_by(6, _ => random_schedule(edit rng, script, max_steps)))
@@ -67,7 +51,7 @@ test "of two parts of a line that fail, the left one counts" {
   (divided, overflowed) = ("1 / 0", "9223372036854775807 + 1")
   operator = each("<", ">", "<=", ">=", "==", "+", "or")
   script = script_of("thread a \{; assert ({divided}) {operator} ({overflowed}); }")
-  expect compare(script, [samples.schedule_of([(0, none)], 9)])
+  expect compare(script, [schedule_of([(0, none)], 9)])
     == [Outcome.failed(Cause { kind: :division_by_zero, lines: [2] })]
 }
 

@@ -1,5 +1,8 @@
 // Scripts and helpers for the other modules' tests.
+import ./outcome { Outcome }
 import ./parser
+import ./program { compile }
+import ./runner { Runner }
 import ./schedule { Schedule, Slot }
 import ./scheduler { Scheduler }
 import ./script { Script, ThreadId }
@@ -16,4 +19,19 @@ pub fn threads_run(script: Script, schedule: Schedule) -> List<ThreadId> {
 
 pub fn schedule_of(slots: [(ThreadId, Int?)], max_steps: Int) -> Schedule {
   Schedule { slots: slots.map(((thread, budget)) => Slot { thread, budget }), max_steps }
+}
+
+// Returns how each of the schedules ends on one Runner, and checks its state against a Scheduler's.
+pub fn compare(script: Script, schedules: [Schedule]) -> List<Outcome> {
+  compiled = compile(script) else panic("the script is too large")
+  var runner = Runner.new(compiled), outcomes = List<Outcome>()
+  for schedule in schedules {
+    var plain = Scheduler.following(script, schedule)
+    plain.run_until(script, schedule.max_steps)
+    run = runner.run(script, schedule)
+    expect (run, runner.kernel(script)) == (scheduler.run(script, schedule), plain.kernel)
+    outcomes.push(run.outcome)
+  }
+
+  outcomes
 }
