@@ -6,6 +6,7 @@
 // state with an anchor, which is a copy from an earlier visit to the head of the same loop.
 import ./forecast { Forecast, Pass }
 import ./program { Address, Program, loop_marks }
+import ./residue { Reach }
 
 pub const trace_size = 1 << 12
 
@@ -17,7 +18,7 @@ const fewest_passes = 2
 // Skipper rests. So a script with no cycles is hardly slowed. None of this can change an answer.
 const starting_credit = 4_000
 const max_credit = 1_000_000
-const rest_steps = 64 * starting_credit
+const rest_per_credit = 64
 const visit_cost = 3
 
 // What a Runner knows between two steps, apart from its cells.
@@ -30,6 +31,7 @@ type Anchor {
   progress: Progress = Progress {},
   patience: Int = 0,
   visits: Int = 0,
+  first_try: Int = 0,  // The cycle is expected to take at least this many visits.
 }
 
 pub type Skipper {
@@ -70,17 +72,18 @@ pub fn Skipper.visit(
   if progress.traced > trace_size { @forget(edit progress) }
   if @anchored & (u64(1) << mark) == 0 {
     @set_anchor(mark, cells, progress, 1)
-  } else if @is_back_at(@anchors[mark], cells, progress)
-      and @skip(mark, edit cells, edit progress, limit, eager_steps) {
-    @forget(edit progress)
   } else {
     @anchors[mark].visits += 1
-    Anchor { visits, patience, .. } = @anchors[mark]
-    if visits == patience { @set_anchor(mark, cells, progress, 2 * patience) }
+    if @is_back_at(@anchors[mark], cells, progress)
+        and @skip(mark, edit cells, edit progress, limit, eager_steps) {
+      @forget(edit progress)
+    } else if @anchors[mark].visits == @anchors[mark].patience {
+      @set_anchor(mark, cells, progress, 2 * @anchors[mark].patience)
+    }
   }
 
   if @credit < 0 {
-    (@credit, @resting) = (starting_credit, rest_steps)
+    (@credit, @resting) = (starting_credit, rest_per_credit * (starting_credit - @credit))
     @forget(edit progress)
   }
 }
@@ -90,14 +93,15 @@ fn Skipper.set_anchor(edit self, mark: Int, cells: [Int], progress: Progress, pa
   edit anchor = @anchors[mark]
   anchor.cells.clear()
   anchor.cells.extend(state)
-  (anchor.progress, anchor.patience, anchor.visits) = (progress, patience, 0)
+  (anchor.progress, anchor.patience, anchor.visits, anchor.first_try) = (progress, patience, 0, 0)
   @anchored |= u64(1) << mark
   @credit -= state.size / 16
 }
 
 fn Skipper.is_back_at(self, anchor: Anchor, cells: [Int], progress: Progress) -> Bool {
   end = @program.layout.budgets_at
-  anchor.progress.awake == progress.awake
+  anchor.visits >= anchor.first_try
+    and anchor.progress.awake == progress.awake
     and anchor.progress.yielded == progress.yielded
     and anchor.cells[..end] == cells[..end]
 }
@@ -111,7 +115,7 @@ fn Skipper.skip(
   limit: Int,
   eager_steps: Int,
 ) -> Bool {
-  anchor = @anchors[mark]
+  edit anchor = @anchors[mark]
   layout = @program.layout
   period = progress.steps - anchor.progress.steps
   var most = (limit - progress.steps) / period
@@ -129,15 +133,25 @@ fn Skipper.skip(
     most_while_eager: (eager_steps - progress.steps) / period,
   }
 
-  passes = @forecast.advance(pass, edit cells, fewest, most)
-  @credit = min(
-    @credit - 2 * pass.trace.size - layout.end / 2 + min(passes * period, max_credit),
-    max_credit,
-  )
+  Reach { passes, cycle } = @forecast.predict(pass, cells, fewest, most)
+  @credit -= 2 * @forecast.work
+
+  // If the passes themselves form a cycle, it's better to wait for that, and skip many of it.
+  if 1 < cycle <= @forecast.passes / 8
+      and cycle * pass.trace.size < trace_size - anchor.progress.traced {
+    anchor.first_try = anchor.visits * cycle
+    anchor.patience = max(anchor.patience, anchor.first_try)
+    return false
+  }
+
+  if passes < fewest { return false }
+
+  @forecast.apply(edit cells, passes)
   for budget in layout.budgets_at..layout.memory_at {
     cells[budget] -= passes * (anchor.cells[budget] - cells[budget])
   }
 
   progress.steps += passes * period
-  passes > 0
+  @credit += min(passes * period, max_credit - @credit)
+  true
 }

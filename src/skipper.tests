@@ -70,3 +70,22 @@ test "skipping stops where yields start to count" {
   schedule = Schedule { ..schedule_of([(0, none), (1, none)], 510), eager_steps: each(498..503) }
   _ = compare(script, [schedule])
 }
+
+test "numbers with no closed form are worked out for each pass" {
+  compare_loop(
+    each(
+      "c = (c * 31 + a) % 1000003",
+      "c += a * a % 7; assert c < 500",
+      "c = c * 3 + 1",
+      "local last = 0; c += last; last = a * b",
+      "c += 7 / (a * a - 2500)",
+      `if a * a % 97 == 5 {; c += 1; }`,
+      `if a % 6 == 0 or b % 5 == 0 {; c += b; }`,
+    )
+  )
+}
+
+test "a test of a remainder doesn't stop a long skip" {
+  code = `counter n; counter seconds; thread a {; while 1 {; n += 1; if n % 60 == 0 {; seconds += 1; }; }; }`
+  expect long_run(code, [(0, none)], 181 * trillion) == (:unfinished, [60 * trillion, trillion])
+}
