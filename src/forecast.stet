@@ -82,7 +82,7 @@ fn carried_register(index: Int) -> Register { Register(index + 1) }
 
 fn Forecast.guess(edit self, pass: Pass, cells: [Int]) {
   layout = @program.layout
-  for cell in layout.events_at..layout.budgets_at { @trends[cell] = Trend { value: cells[cell] } }
+  for cell in layout.events_at..layout.memory_at { @trends[cell] = Trend { value: cells[cell] } }
   for cell in layout.memory_at..layout.end {
     value = pass.before[cell]
     @trends[cell] = steady_trend(value, cells[cell].checked_sub(value)) else {
@@ -131,8 +131,8 @@ inline fn Forecast.follow(edit self, instruction: Instruction, most_while_eager:
   Instruction { opcode, target, left, right, .. } = instruction
   (a, b) = (@trends[left], @trends[right])
   match opcode {
-    :less => _ = @keep_less(a, b)
-    :equal => @keep_equal(a, b)
+    :less | :await_less => _ = @keep_less(a, b)
+    :equal | :await_equal => @keep_equal(a, b)
     :repeat => {
       one = Trend { value: 1 }
       @trends[target] = if @keep_less(a, b) { @compute(:add, a, one) } else { Trend { value: 0 } }

@@ -4,11 +4,16 @@ import ./expression { Expression, Operator, Variable }
 import ./outcome { FailureKind }
 import ./script { Action, Script, finished }
 
-// A Runner keeps a set of threads in one word.
+// A Machine keeps a set of threads in one word, and its cells in an array.
 pub const max_threads = 64
+pub const max_cells = 1024
 
-pub type Cell = u16
+pub type ThreadIndex = u8 where it < max_threads
+pub type Cell = u16 where it < max_cells
 pub type Address = u16
+
+// Each loop has a mark below this, which it shares with others if there are many.
+pub const loop_marks = 32
 
 // An arithmetic instruction sets `target` from `left` and `right`, and a comparison goes to
 // `otherwise` if it's false. A lock, or a cell to watch, is the `target`.
@@ -20,7 +25,10 @@ pub type Opcode =
   | remainder
   | less
   | equal
-  | repeat  // Counts `left` up to `right`, and then sets it to 0 and goes to `otherwise`.
+  | await_less  // These two are for a wait with one comparison. It blocks if it leads to itself.
+  | await_equal
+  | repeat     // Counts `left` up to `right`, and then sets it to 0 and goes to `otherwise`.
+  | loop_head  // Does nothing, but can pause. Its `target` is the loop's mark.
   | acquire
   | release
   | yield
@@ -43,14 +51,10 @@ pub inline fn calculate(opcode: Opcode, a: Int, b: Int) -> Int {
 }
 
 // `steps` is 1 if following the link completes one of the script's steps, and otherwise 0.
-pub data Link { to: Address = 0, steps: u8 = 0 }
-
-// The first instruction of a loop has a mark from 1 up, and the others have 0. Loops may share one.
-pub const loop_marks = 32
+pub data Link { to: Address = 0, steps: u16 = 0 }
 
 pub data Instruction {
   opcode: Opcode,
-  loop_mark: u8 = 0,
   target: Cell = 0,
   left: Cell = 0,
   right: Cell = 0,
@@ -58,9 +62,9 @@ pub data Instruction {
   otherwise: Link = Link {},
 }
 
-// A run's cells are in this order. A thread's position is at the thread's own index, and a lock
-// holds `no_holder` or its holder's index. Constants and intermediate results come last.
-pub data Layout { locks_at: Cell, events_at: Cell, budgets_at: Cell, memory_at: Cell, end: Cell }
+// A run's cells start with the steps that are left in each thread's budget. A lock holds
+// `no_holder` or its holder's index. Constants and intermediate results come after `end`.
+pub data Layout { locks_at: Cell, events_at: Cell, memory_at: Cell, end: Cell }
 
 pub const no_holder = -1
 
@@ -69,6 +73,7 @@ pub data Program {
   sources: List<u32>,  // This has the step that each instruction is part of.
   cells: List<Int>,    // These are the values that a run starts with.
   layout: Layout,
+  starts: [Address; max_threads] = [0; max_threads],
 }
 
 type TooLarge {}
@@ -82,7 +87,7 @@ type Compiler {
   loops: Int = 0,
 }
 
-// Returns none if the script has too many threads, or its addresses or cells don't fit in 16 bits.
+// Returns none if the script has too many threads, cells or instructions.
 pub fn compile(script: Script) -> Program? {
   if script.threads.size > max_threads { return none }
   compile_threads(script) catch TooLarge(_) { none }
@@ -98,7 +103,7 @@ fn compile_threads(script: Script) -> Program? {
   var compiler = Compiler { program: Program { code, sources: [finished], cells, layout } }
   for index, thread in script.threads {
     if thread.start == finished { continue }
-    compiler.program.cells[index] = compiler.program.code.size
+    compiler.program.starts[index] = address_at(compiler.program.code.size)
     compiler.locals_at = thread.locals_at
     following = script.threads.first_where(other => other.start > thread.start)
     compiler.add_thread(script, thread.start, following?.start else u32(script.steps.size))
@@ -107,19 +112,19 @@ fn compile_threads(script: Script) -> Program? {
   compiler.program
 }
 
-fn narrow(index: Int) -> u16 { u16.of(index) else fail TooLarge {} }
+fn address_at(index: Int) -> Address { Address.of(index) else fail TooLarge {} }
+
+fn cell_at(index: Int) -> Cell { Cell.of(index) else fail TooLarge {} }
 
 fn layout_of(script: Script) -> Layout {
   locks_at = script.threads.size
   events_at = locks_at + script.locks.size
-  budgets_at = events_at + script.events.size
-  memory_at = budgets_at + script.threads.size
+  memory_at = events_at + script.events.size
   Layout {
-    locks_at: narrow(locks_at),
-    events_at: narrow(events_at),
-    budgets_at: narrow(budgets_at),
-    memory_at: narrow(memory_at),
-    end: narrow(memory_at + script.counters.size + script.local_count),
+    locks_at: cell_at(locks_at),
+    events_at: cell_at(events_at),
+    memory_at: cell_at(memory_at),
+    end: cell_at(memory_at + script.counters.size + script.local_count),
   }
 }
 
@@ -132,33 +137,29 @@ fn Compiler.add_thread(edit self, script: Script, first: u32, end: u32) {
     _ = @emit(Instruction { opcode: :end })
   }
 
-  for index in first..end {
+  var heads = Set<u32>()
+  for index in reverse first..end {
     step = script.steps[index]
-    @step = index
-    start = Link { to: narrow(offset + index) }
-    _ = @add_step(
-      script,
-      step.action,
-      start,
-      link_to(step.next, offset),
-      link_to(step.otherwise, offset),
-    )
-    @program.code[start.to] = @program.code.pop() else panic("every step has an instruction")
-    @program.sources.truncate(@program.code.size)
     for following in [step.next, step.otherwise] {
-      if finished < following <= index { @mark_loop(narrow(offset + following)) }
+      if following <= index { heads.add(following) }
     }
+
+    @step = index
+    start = Link { to: address_at(offset + index) }
+    (next, otherwise) = (link_to(step.next, offset), link_to(step.otherwise, offset))
+    action = @add_step(script, step.action, start, next, otherwise)
+    if heads.has(index) {
+      _ = @emit(Instruction { opcode: :loop_head, target: Cell(@loops % loop_marks), next: action })
+      @loops += 1
+    }
+
+    @program.code[start.to] = @program.code[@program.code.size - 1]
+    @truncate(@program.code.size - 1)
   }
 }
 
-fn Compiler.mark_loop(edit self, head: Address) {
-  if @program.code[head].loop_mark != 0 { return }
-  @program.code[head].loop_mark = u8(1 + @loops % (loop_marks - 1))
-  @loops += 1
-}
-
 fn link_to(step: u32, offset: Int) -> Link {
-  Link { to: if step == finished { 0 } else { narrow(offset + step) }, steps: 1 }
+  Link { to: if step == finished { 0 } else { address_at(offset + step) }, steps: 1 }
 }
 
 fn Compiler.add_step(
@@ -187,17 +188,38 @@ fn Compiler.add_step(
       cell = Cell(events_at + event)
       is_automatic = script.events[event].is_automatic
       through = if is_automatic { @assign(cell, :number(0), next, 0) } else { next }
-      blocked = @block_on([cell], start)
       right = @constant(0)
-      @emit(Instruction { opcode: :equal, left: cell, right, next: blocked, otherwise: through })
+      @emit(Instruction {
+        opcode: :await_equal,
+        left: cell,
+        right,
+        next: start,
+        otherwise: through,
+      })
     }
-    :wait_until(condition) => {
-      var counters = List<Cell>()
-      @find_counters(condition, edit counters)
-      @test(condition, next, @block_on(counters, start), 0)
-    }
+    :wait_until(condition) => @wait_until(condition, start, next)
     :yield => @emit(Instruction { opcode: :yield, next })
   }
+}
+
+fn Compiler.wait_until(edit self, condition: Expression, start: Link, next: Link) -> Link {
+  size = @program.code.size
+  simple = @test(condition, next, start, 0)
+  if @program.code.size == size + 1 {
+    edit only = @program.code[size]
+    only.opcode = if only.opcode == :less { :await_less } else { :await_equal }
+    return simple
+  }
+
+  @truncate(size)
+  var counters = List<Cell>()
+  @find_counters(condition, edit counters)
+  @test(condition, next, @block_on(counters, start), 0)
+}
+
+fn Compiler.truncate(edit self, size: Size) {
+  @program.code.truncate(size)
+  @program.sources.truncate(size)
 }
 
 fn Compiler.find_counters(self, expression: Expression, edit found: List<Cell>) {
@@ -305,11 +327,11 @@ fn Compiler.constant(edit self, number: Int) -> Cell {
 
 fn Compiler.new_cell(edit self, initial: Int) -> Cell {
   @program.cells.push(initial)
-  narrow(@program.cells.size - 1)
+  cell_at(@program.cells.size - 1)
 }
 
 fn Compiler.emit(edit self, instruction: Instruction) -> Link {
   @program.code.push(instruction)
   @program.sources.push(@step)
-  Link { to: narrow(@program.code.size - 1) }
+  Link { to: address_at(@program.code.size - 1) }
 }

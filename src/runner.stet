@@ -1,59 +1,54 @@
 // Runs a compiled script. It takes the same steps as a Scheduler, several times as fast, but can't
 // show them one by one.
 import ./kernel { Kernel }
+import ./machine { Machine }
 import ./outcome { Cause, FailureKind, Outcome }
-import ./program { Address, Instruction, Link, Opcode, Program, calculate, no_holder }
+import ./program { Layout, Program, ThreadIndex }
 import ./run_queue { Rank }
 import ./schedule { Schedule, Slot }
 import ./scheduler { Run }
 import ./script { Script, ThreadId }
-import ./skipper { Progress, Skipper, trace_size }
+import ./skipper { Skipper }
 
-// A thread's slot in the order of priority. Bit n of a set of threads stands for the nth place.
-type Place { thread: ThreadId, rank: Rank }
-
-// The thread stays at the instruction that failed, or at its place in the cycle of locks.
-type Fault { kind: FailureKind, thread: ThreadId }
+type Fault { kind: FailureKind, thread: ThreadIndex }
 
 pub type Runner {
   program: read Program,
-  cells: List<Int>,
-  waiters: List<u64>,  // A write to a cell wakes these threads. Waking too many does no harm.
-  progress: Progress = Progress {},
+  machine: Box<Machine>,
   skipper: Skipper,
-  places: List<Place> = [],
-  last_place: Size = 0,
+  ranks: List<Rank> = [],   // This has the slot in each of the machine's places.
   slots: List<Slot?> = [],  // This is indexed by rank. A spare rank has none.
   used: List<Int> = [],     // So is this. A slot's count is only stored when its thread leaves it.
-  eager_steps: Int = 0,
   fault: Fault? = none,
 }
 
 pub fn Runner.new(program: Program) -> Runner {
-  Runner {
-    program,
-    cells: program.cells,
-    waiters: List.filled(program.cells.size, 0),
-    skipper: Skipper.new(program),
-  }
+  var runner = Runner { program, machine: Box.of(Machine {}), skipper: Skipper.new(program) }
+  runner.machine.cells[..program.cells.size].copy_from(program.cells)
+  runner
 }
 
-pub fn Runner.steps(self) -> Int { @progress.steps }
+pub fn Runner.steps(self) -> Int { @machine.steps }
 
 // Starts a new run, with some spare ranks below the slots for `demote` to fill.
 pub fn Runner.load(edit self, slots: [Slot], eager_steps: Int, spare_ranks: Size) {
+  edit machine = @machine
   end = @program.layout.end
-  @cells[..end].copy_from(@program.cells[..end])
-  (@progress.steps, @eager_steps, @fault) = (0, eager_steps, none)
+  machine.cells[..end].copy_from(@program.cells[..end])
+  machine.positions = @program.starts
+  machine.look_at = max(machine.look_at - machine.steps, 0)  // A rest goes on into the next run.
+  (machine.steps, machine.eager_steps, @fault) = (0, eager_steps, none)
   @slots.clear()
-  @places.clear()
+  @ranks.clear()
   var placed: u64 = 0
   for rank, slot in slots {
     @slots.push(slot)
-    if placed & bit_of(slot.thread) != 0 { continue }
-    placed |= bit_of(slot.thread)
-    @places.push(Place { thread: slot.thread, rank: Rank(rank) })
-    @budget_left(slot.thread) = allowance(slot)
+    thread = ThreadIndex(slot.thread)
+    if placed & (u64(1) << thread) != 0 { continue }
+    placed |= u64(1) << thread
+    machine.threads[@ranks.size] = thread
+    machine.cells[thread] = allowance(slot)
+    @ranks.push(Rank(rank))
   }
 
   @slots.grow_by(spare_ranks, none)
@@ -62,246 +57,40 @@ pub fn Runner.load(edit self, slots: [Slot], eager_steps: Int, spare_ranks: Size
   @wake_all()
 }
 
-inline fn bit_of(index: Int) -> u64 { u64(1) << index }
-
 fn allowance(slot: Slot) -> Int { slot.budget else Int.max_value() }
 
-inline fn Runner.budget_left(self, thread: ThreadId) -> edit Int {
-  @cells[Int(@program.layout.budgets_at) + thread]
-}
-
+// The threads have new places, so what was known about each place no longer holds.
 fn Runner.wake_all(edit self) {
-  @progress.awake = if @places.is_empty() { 0 } else { u64.max_value() >> (64 - @places.size) }
-  @progress.yielded = 0
-  @waiters.fill(0)
-  @skipper.forget(edit @progress)
+  edit machine = @machine
+  machine.awake = if @ranks.is_empty() { 0 } else { u64.max_value() >> (64 - @ranks.size) }
+  machine.yielded = 0
+  machine.waiters[..@program.cells.size].fill(0)
+  @skipper.forget(edit machine)
 }
 
 // Goes on until the run has taken `limit` steps, has failed or has no thread to run.
 pub fn Runner.run_until(edit self, limit: Int) {
   while @steps() < limit and @fault is none {
-    pause = if @skipper.resting > 0 {
-      @interpret_plainly(limit)
-    } else {
-      @interpret_and_skip(limit)
-    }
-
-    match pause {
-      :at_limit => {}
-      :halted => return
+    match @machine.run_until(@program.code, limit) {
+      :at_limit | :idle => return
+      :at_loop(mark) => @skipper.visit(edit @machine, mark, limit)
       :spent => @reverse(@successor())
+      :failed(kind) => @fault = Fault { kind, thread: @last_thread() }
     }
   }
 }
 
-type Pause = at_limit | halted | spent
-
-fn Runner.interpret_plainly(edit self, limit: Int) -> Pause {
-  start = @steps()
-  pause = @interpret(start + min(limit - start, @skipper.resting), is_tracing: false)
-  @skipper.rest(@steps() - start)
-  pause
-}
-
-fn Runner.interpret_and_skip(edit self, limit: Int) -> Pause { @interpret(limit, is_tracing: true) }
-
-// The part of a run's state that stays in registers. The running thread's turn lasts until `stop`.
-type Turn { progress: Progress, stop: Int = 0, bit: u64 = 0, address: Int = 0 }
-
-inline fn Runner.interpret(edit self, limit: Int, is_tracing: Bool) -> Pause {
-  code = @program.code[..]
-  budgets_at = Int(@program.layout.budgets_at)
-  edit cells = @cells[..]
-  edit waiters = @waiters[..cells.size]
-  var turn = Turn { progress: @progress }, pause = Pause.at_limit
-  while turn.progress.steps < limit {
-    ready = turn.progress.awake & ~turn.progress.yielded
-    if ready == 0 {
-      if replace(edit turn.progress.yielded, 0) != 0 { continue }
-      pause = :halted
-      break
-    }
-
-    place = ready.trailing_zeros()
-    thread = Int(@places[place].thread)
-    (start, budget) = (turn.progress.steps, cells[budgets_at + thread])
-    (turn.bit, turn.address) = (bit_of(place), cells[thread])
-    turn.stop = start + min(limit - start, budget)
-    var failure: FailureKind? = none
-    loop {
-      turn.execute(
-        code[turn.address],
-        thread,
-        @eager_steps,
-        edit cells,
-        edit waiters,
-        edit @skipper.trace,
-        is_tracing,
-      ) catch kind {
-        failure = kind
-        turn.progress.steps += 1
-        break
-      }
-
-      if turn.progress.steps >= turn.stop or (is_tracing and code[turn.address].loop_mark != 0) {
-        break
-      }
-    }
-
-    cells[thread] = turn.address
-    taken = turn.progress.steps - start
-    if taken == 0 { continue }
-
-    cells[budgets_at + thread] = budget - taken
-    @last_place = place
-    if failure is none and waits_for_itself(code, cells, thread) { failure = :lock_cycle }
-    if failure is some(kind) {
-      @fault = Fault { kind, thread: ThreadId(thread) }
-      pause = :halted
-      break
-    }
-
-    if taken == budget {
-      pause = :spent
-      break
-    }
-
-    mark = code[turn.address].loop_mark
-    if is_tracing and mark != 0 {
-      @progress = turn.progress
-      @skipper.visit(mark, edit cells, edit @progress, limit, @eager_steps)
-      turn.progress = @progress
-      if @skipper.resting > 0 { break }
-    }
-  }
-
-  @progress = turn.progress
-  pause
-}
-
-inline fn Turn.execute(
-  edit self,
-  instruction: Instruction,
-  thread: Int,
-  eager_steps: Int,
-  edit cells: [Int],
-  edit waiters: [u64],
-  edit trace: [Address; trace_size],
-  is_tracing: Bool,
-) {
-  Instruction { opcode, target, left, right, next, otherwise, .. } = instruction
-  if is_tracing {
-    trace[@progress.traced & (trace_size - 1)] = Address.wrap(@address)
-    @progress.traced += Int(Int(opcode) <= Int(Opcode.repeat))
-  }
-
-  match opcode {
-    :add =>
-      @store(instruction, calculate(:add, cells[left], cells[right]), edit cells, edit waiters)
-    :subtract =>
-      @store(instruction, calculate(:subtract, cells[left], cells[right]), edit cells, edit waiters)
-    :multiply =>
-      @store(instruction, calculate(:multiply, cells[left], cells[right]), edit cells, edit waiters)
-    :divide =>
-      @store(instruction, calculate(:divide, cells[left], cells[right]), edit cells, edit waiters)
-    :remainder => @store(
-      instruction,
-      calculate(:remainder, cells[left], cells[right]),
-      edit cells,
-      edit waiters,
-    )
-    :less => if cells[left] < cells[right] { @follow(next) } else { @follow(otherwise) }
-    :equal => if cells[left] == cells[right] { @follow(next) } else { @follow(otherwise) }
-    :repeat => if cells[left] < cells[right] {
-      cells[left] += 1
-      @follow(next)
-    } else {
-      cells[left] = 0
-      @follow(otherwise)
-    }
-    :acquire => if cells[target] == no_holder {
-      cells[target] = thread
-      @follow(next)
-    } else {
-      waiters[target] |= @bit
-      @sleep()
-    }
-    :release => {
-      if cells[target] != thread { fail FailureKind.bad_release }
-      @store(instruction, no_holder, edit cells, edit waiters)
-    }
-    :yield => {
-      if @progress.steps >= eager_steps {
-        (@progress.yielded, @stop) = (@progress.yielded | @bit, 0)
-      } else if is_tracing {
-        @progress.traced += 1
-      }
-
-      @follow(next)
-    }
-    :watch => {
-      waiters[target] |= @bit
-      @follow(next)
-    }
-    :block => {
-      waiters[target] |= @bit
-      @follow(next)
-      @sleep()
-    }
-    :refute => fail FailureKind.assertion
-    :end => @sleep()
-  }
-}
-
-inline fn Turn.follow(edit self, link: Link) {
-  @address = link.to
-  @progress.steps += link.steps
-}
-
-inline fn Turn.sleep(edit self) { (@progress.awake, @stop) = (@progress.awake & ~@bit, 0) }
-
-// Only a step's last instruction writes a cell that has waiters, so a step is never split.
-inline fn Turn.store(
-  edit self,
-  instruction: Instruction,
-  value: Int,
-  edit cells: [Int],
-  edit waiters: [u64],
-) {
-  cells[instruction.target] = value
-  woken = waiters[instruction.target]
-  if woken != 0 {
-    waiters[instruction.target] = 0
-    @progress.awake |= woken
-    if woken & (@bit - 1) != 0 { @stop = 0 }
-  }
-
-  @follow(instruction.next)
-}
-
-// Returns the holder of the lock that the thread is waiting for, or `no_holder`.
-inline fn blocker(code: [Instruction], cells: [Int], thread: Int) -> Int {
-  instruction = code[cells[thread]]
-  if instruction.opcode == :acquire { cells[instruction.target] } else { no_holder }
-}
-
-// A new cycle has to include the thread that just moved, and an older one would have ended the run.
-// So the chain of holders either ends or comes back to this thread.
-inline fn waits_for_itself(code: [Instruction], cells: [Int], thread: Int) -> Bool {
-  var holder = blocker(code, cells, thread)
-  while holder != no_holder and holder != thread { holder = blocker(code, cells, holder) }
-  holder == thread
-}
+fn Runner.last_thread(self) -> ThreadIndex { @machine.threads[@machine.last_place] }
 
 // Returns the rank of the next slot of the thread that moved last.
 fn Runner.successor(self) -> Rank? {
-  Place { thread, rank } = @places[@last_place]
-  distance = try @slots[rank + 1..].find_where(slot => slot?.thread == thread)
-  Rank(rank + 1 + distance)
+  next = @ranks[@machine.last_place] + 1
+  distance = try @slots[next..].find_where(slot => slot?.thread == ThreadId(@last_thread()))
+  Rank(next + distance)
 }
 
-fn Runner.used_in(self, place: Place) -> Int {
-  allowance(@slot(place.rank)) - @budget_left(place.thread)
+fn Runner.used_in(self, place: Int) -> Int {
+  allowance(@slot(@ranks[place])) - @machine.cells[@machine.threads[place]]
 }
 
 inline fn Runner.slot(self, rank: Rank) -> edit Slot {
@@ -310,12 +99,20 @@ inline fn Runner.slot(self, rank: Rank) -> edit Slot {
 
 // Moves the thread that moved last down to the rank, or else out of the run.
 fn Runner.reverse(edit self, successor: Rank?) {
-  spent = @places.remove(@last_place)
-  @used[spent.rank] = @used_in(spent)
+  (place, thread) = (Int(@machine.last_place), @last_thread())
+  @used[@ranks[place]] = @used_in(place)
+  _ = @ranks.remove(place)
+  lower = if successor is some(rank) {
+    @ranks.partition_point(other => other < rank)
+  } else {
+    @ranks.size
+  }
+
+  for at in place..lower { @machine.threads[at] = @machine.threads[at + 1] }
   if successor is some(rank) {
-    at = @places.partition_point(place => place.rank < rank)
-    @places.insert(at, Place { thread: spent.thread, rank })
-    @budget_left(spent.thread) = allowance(@slot(rank))
+    @ranks.insert(lower, rank)
+    @machine.threads[lower] = thread
+    @machine.cells[thread] = allowance(@slot(rank))
   }
 
   @wake_all()
@@ -326,51 +123,50 @@ fn Runner.reverse(edit self, successor: Rank?) {
 pub fn Runner.demote(edit self, spare_rank: Rank) {
   require @slots[spare_rank] is none
 
-  Place { thread, rank } = @places[@last_place]
+  rank = @ranks[@machine.last_place]
   if spare_rank < rank { return }
 
-  @slots[spare_rank] = Slot { thread }
+  @slots[spare_rank] = Slot { thread: @last_thread() }
   @reverse(spare_rank)
   @slot(rank).budget = @used[rank]
 }
 
 pub fn Runner.outcome(self, script: Script) -> Outcome {
-  if @fault is some(fault) {
-    return :failed(Cause { kind: fault.kind, lines: @lines_of(script, fault) })
-  }
-
+  if @fault is some(fault) { return :failed(@cause_of(script, fault)) }
   if @has_passed(script) { :passed } else { @kernel(script).verdict(script) }
 }
 
 // Most trials pass, and this finds that out without building a Kernel.
 fn Runner.has_passed(self, script: Script) -> Bool {
-  memory = @cells[@program.layout.memory_at..]
-  @cells[..script.threads.size].all(address => address == 0)
+  memory = @machine.cells[@program.layout.memory_at..]
+  @machine.positions[..script.threads.size].all(address => address == 0)
     and script.final_checks.all(final => (final.condition.value(memory, 0) != 0) catch _ { false })
 }
 
-fn Runner.lines_of(self, script: Script, fault: Fault) -> List<Int> {
+fn Runner.cause_of(self, script: Script, fault: Fault) -> Cause {
   var lines = List<Int>(), thread = Int(fault.thread)
   loop {
-    lines.push(script.steps[@program.sources[@cells[thread]]].line)
+    address = @machine.positions[thread]
+    lines.push(script.steps[@program.sources[address]].line)
     if fault.kind != :lock_cycle { break }
-    thread = blocker(@program.code, @cells, thread)
+    thread = @machine.blocker(@program.code, address)
     if thread == fault.thread { break }
   }
 
   lines.sort()
   lines.dedup()
-  lines
+  Cause { kind: fault.kind, lines }
 }
 
 // Returns the state that a Scheduler's kernel would be in.
 pub fn Runner.kernel(self, script: Script) -> Kernel {
-  layout = @program.layout
+  Layout { locks_at, events_at, memory_at, end } = @program.layout
+  cells = @machine.cells[..]
   Kernel.at(
-    positions: @cells[..script.threads.size].map(address => @program.sources[address]),
-    memory: @cells[layout.memory_at..layout.end],
-    holders: @cells[layout.locks_at..layout.events_at].map(holder => ThreadId.of(holder)),
-    signaled: @cells[layout.events_at..layout.budgets_at].map(event => event != 0),
+    positions: @machine.positions[..script.threads.size].map(address => @program.sources[address]),
+    memory: cells[memory_at..end],
+    holders: cells[locks_at..events_at].map(holder => ThreadId.of(holder)),
+    signaled: cells[events_at..memory_at].map(event => event != 0),
   )
 }
 
@@ -379,7 +175,7 @@ pub fn Runner.schedule(self) -> Schedule {
   Schedule {
     slots: @slots.filter_map(slot => slot),
     max_steps: @steps(),
-    eager_steps: @eager_steps,
+    eager_steps: @machine.eager_steps,
   }
 }
 
@@ -388,6 +184,6 @@ pub fn Runner.run(edit self, script: Script, schedule: Schedule) -> Run {
   @load(schedule.slots, schedule.eager_steps, 0)
   @run_until(schedule.max_steps)
   var used = @used
-  for place in @places { used[place.rank] = @used_in(place) }
+  for place, rank in @ranks { used[rank] = @used_in(place) }
   Run { outcome: @outcome(script), steps: @steps(), used }
 }

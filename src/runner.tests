@@ -63,7 +63,9 @@ test "the most threads that fit in a word" {
   expect compile(script_of(code.replace("64", "65"))) is none
 }
 
-test "a script whose code or cells don't fit in 16 bits isn't compiled" {
+test "a script whose code or cells don't fit isn't compiled" {
+  expect compile(script_of(`thread a * 64 {; local x = 1; }`)) is not none
+  expect compile(script_of("thread a * 64 \{; {"repeat 1 \{; };".repeat(15)} }")) is none
   expect compile(script_of("thread a * 64 \{; {"yield;".repeat(1023)} }")) is not none
   expect compile(script_of("thread a * 64 \{; {"yield;".repeat(1024)} }")) is none
 }
