@@ -4,8 +4,8 @@
 // those slopes through the instructions. If they come out as they went in, the guess holds by
 // induction, for as long as every comparison has the same answer. A cell whose guess is wrong is
 // carried from pass to pass instead, and whatever depends on it goes into the residue.
-import ./program { Address, Cell, Instruction, Opcode, Program, calculate }
-import ./residue { Reach, Register, Residue, no_register }
+import ./program { Address, Cell, Instruction, Opcode, Program, calculate, max_cells }
+import ./residue { OutOfRegisters, Reach, Register, Residue }
 
 // With these limits, a value that changes steadily can't overflow in any of the passes.
 const max_passes = 1 << 30
@@ -15,11 +15,12 @@ const max_changing_value = 1 << 61
 // Carrying one cell can spoil the guess for another, so it may take a few tries to find them all.
 const max_tries = 4
 
-// This is `value` in the recorded pass. In the nth pass after that, it's `value + n * slope` if
-// it's steady, and otherwise it's in the residue's register.
-type Trend { value: Int, slope: i32 = 0, register: Register = no_register }
+// Only the cells that a pass touches are looked at, and the others stay unseen.
+type Shape = steady | irregular | unseen
 
-inline fn Trend.is_steady(self) -> Bool { @register == no_register }
+// This is `value` in the recorded pass. In the nth pass after that, it's `value + n * slope` if
+// it's steady, and in the residue's register if it's irregular.
+type Trend { value: Int = 0, slope: i32 = 0, register: Register = 0, shape: Shape = :steady }
 
 inline fn steady_trend(value: Int, slope: Int?) -> Trend? {
   change = try slope
@@ -29,93 +30,112 @@ inline fn steady_trend(value: Int, slope: Int?) -> Trend? {
   Trend { value, slope: i32(change) }
 }
 
+inline fn are_steady(a: Trend, b: Trend) -> Bool { a.shape == :steady and b.shape == :steady }
+
+// The register has the cell's value between two passes.
+type Carried { cell: Cell, register: Register }
+
 pub type Forecast {
-  program: read Program,
-  trends: List<Trend>,  // This is indexed by cell.
-  carried: List<Cell> = [],
+  trends: [Trend; max_cells] = [Trend {}; max_cells],
+  seen: List<Cell> = [],
+  guessed: List<Cell> = [],    // These were read before they were written, and taken as steady.
+  misjudged: List<Cell> = [],  // These turned out not to be, in an earlier try.
+  carried: List<Carried> = [],
   residue: Residue = Residue.new(),
   // The steady comparisons keep their answers for this many more passes.
   pub readonly passes: Int = 0,
   pub readonly work: Int = 0,  // This is roughly how many instructions the last forecast looked at.
 }
 
-pub fn Forecast.new(program: Program) -> Forecast {
-  Forecast { program, trends: program.cells.map(value => Trend { value }) }
+pub fn Forecast.new(program: Program) -> Box<Forecast> {
+  var forecast = Box.of(Forecast {})
+  for cell, value in program.cells {
+    forecast.trends[cell] = Trend {
+      value,
+      shape: if cell < program.layout.end { :unseen } else { :steady },
+    }
+  }
+
+  forecast
 }
 
-// One pass of a loop, which took the cells from `before` to their present values. `trace` has the
-// instructions that it ran on counters, locals and events, and the yields that it ignored.
-pub data Pass { before: [Int], trace: [Address], most_while_eager: Int }
+// One pass of a loop, which took the cells from `before` to `after`. `trace` has the instructions
+// that it ran on counters, locals and events, and the yields that it ignored.
+pub data Pass { before: [Int], after: [Int], trace: [Address], most_while_eager: Int }
 
 // Returns how many more passes would go as that one did, up to `most`. It gives up early, with 0,
 // if they'd be fewer than `fewest`.
-pub fn Forecast.predict(edit self, pass: Pass, cells: [Int], fewest: Int, most: Int) -> Reach {
-  @carried.clear()
+pub fn Forecast.predict(
+  edit self,
+  code: [Instruction],
+  pass: Pass,
+  fewest: Int,
+  most: Int,
+) -> Reach {
+  @misjudged.clear()
   @work = 0
-  for _ in 0..max_tries {
-    @passes = min(most, max_passes)
-    @guess(pass, cells)
-    @work += pass.trace.size + pass.before.size / 4
-    for address in pass.trace {
-      @follow(@program.code[address], pass.most_while_eager)
-      if @passes < fewest { return Reach { passes: 0 } }
-    }
+  {
+    for _ in 0..max_tries {
+      @start_over(most)
+      @work += pass.trace.size
+      for address in pass.trace {
+        @follow(code[address], pass)
+        if @passes < fewest { return Reach { passes: 0 } }
+      }
 
-    if @check_guesses(pass, cells) { return @run_residue() }
-  }
+      if @check_guesses(pass) { return @run_residue(pass) }
+    }
+  } catch OutOfRegisters(_) {}
 
   Reach { passes: 0 }
 }
 
 // Brings the counters and locals forward by the number of passes that `predict` has just returned.
 pub fn Forecast.apply(self, edit cells: [Int], passes: Int) {
-  for cell in @program.layout.memory_at..@program.layout.end {
-    cells[cell] += passes * @trends[cell].slope
-  }
-
-  for index, cell in @carried {
-    if not @trends[cell].is_steady() { cells[cell] = @residue.values[carried_register(index)] }
+  for cell in @seen { cells[cell] += passes * @trends[cell].slope }
+  for Carried { cell, register } in @carried {
+    if @trends[cell].shape == :irregular { cells[cell] = @residue.values[register] }
   }
 }
 
-fn carried_register(index: Int) -> Register { Register(index + 1) }
+fn Forecast.start_over(edit self, most: Int) {
+  for cell in @seen { @trends[cell].shape = :unseen }
+  @seen.clear()
+  @guessed.clear()
+  @carried.clear()
+  @residue.clear()
+  @passes = min(most, max_passes)
+}
 
-fn Forecast.guess(edit self, pass: Pass, cells: [Int]) {
-  layout = @program.layout
-  for cell in layout.events_at..layout.memory_at { @trends[cell] = Trend { value: cells[cell] } }
-  for cell in layout.memory_at..layout.end {
-    value = pass.before[cell]
-    @trends[cell] = steady_trend(value, cells[cell].checked_sub(value)) else {
-      _ = @carried.push_unique(Cell(cell))
-      continue
+// Returns whether every guess was right, and notes those that weren't.
+fn Forecast.check_guesses(edit self, pass: Pass) -> Bool {
+  known = @misjudged.size
+  for cell in @guessed {
+    trend = @trends[cell]
+    if trend.shape != :steady or trend.slope != pass.after[cell] - pass.before[cell] {
+      @misjudged.push(cell)
     }
   }
 
-  @residue.clear()
-  for cell in @carried {
-    @trends[cell] = Trend { value: pass.before[cell], register: @residue.input(cells[cell]) }
-  }
+  @misjudged.size == known
 }
 
-// Returns whether every guess was right, and from now on carries the cells whose guess wasn't.
-fn Forecast.check_guesses(edit self, pass: Pass, cells: [Int]) -> Bool {
-  known = @carried.size
-  for cell in @program.layout.memory_at..@program.layout.end {
-    trend = @trends[cell]
-    is_right = trend.is_steady() and cells[cell].checked_sub(pass.before[cell]) == Int(trend.slope)
-    if not is_right { _ = @carried.push_unique(Cell(cell)) }
-  }
-
-  @work += @carried.size * @carried.size / 8
-  @carried.size == known
-}
-
-fn Forecast.run_residue(edit self) -> Reach {
+fn Forecast.run_residue(edit self, pass: Pass) -> Reach {
   if @residue.size() == 0 { return Reach { passes: @passes } }
 
-  for index, cell in @carried {
-    (register, ending) = (carried_register(index), @trends[cell])
-    if ending.is_steady() {
+  // A cell that's written before it's read needs a register too, for its last value.
+  inputs = @carried.size
+  for at in 0..@seen.size {
+    cell = @seen[at]
+    if @trends[cell].shape == :irregular
+        and not @carried[..inputs].any(input => input.cell == cell) {
+      _ = @carry(cell, pass)
+    }
+  }
+
+  for Carried { cell, register } in @carried {
+    ending = @trends[cell]
+    if ending.shape == :steady {
       @residue.carry(register, register, ending.slope)
     } else {
       @residue.carry(register, ending.register)
@@ -127,31 +147,65 @@ fn Forecast.run_residue(edit self) -> Reach {
   reach
 }
 
-inline fn Forecast.follow(edit self, instruction: Instruction, most_while_eager: Int) {
+fn Forecast.carry(edit self, cell: Cell, pass: Pass) -> Register {
+  register = @residue.input(pass.after[cell])
+  @carried.push(Carried { cell, register })
+  register
+}
+
+inline fn Forecast.follow(edit self, instruction: Instruction, pass: Pass) {
   Instruction { opcode, target, left, right, .. } = instruction
+  if opcode == :yield {
+    @passes = min(@passes, pass.most_while_eager)
+    return
+  }
+
+  if @trends[right].shape == :unseen { @first_read(right, pass, is_irregular: false) }
+  if @trends[left].shape == :unseen {
+    // This saves a try for a running total of something irregular.
+    @first_read(left, pass, is_irregular: target == left and @trends[right].shape == :irregular)
+  }
+
   (a, b) = (@trends[left], @trends[right])
   match opcode {
     :less | :await_less => _ = @keep_less(a, b)
     :equal | :await_equal => @keep_equal(a, b)
-    :repeat => {
-      one = Trend { value: 1 }
-      @trends[target] = if @keep_less(a, b) { @compute(:add, a, one) } else { Trend { value: 0 } }
-    }
-    :yield => @passes = min(@passes, most_while_eager)
-    :add => @trends[target] = @compute(:add, a, b)
-    else => @trends[target] = @compute(opcode, a, b)
+    :repeat => @write(
+      target,
+      if @keep_less(a, b) { @compute(:add, a, Trend { value: 1 }) } else { Trend {} },
+    )
+    :add => @write(target, @compute(:add, a, b))
+    else => @write(target, @compute(opcode, a, b))
   }
+}
+
+fn Forecast.first_read(edit self, cell: Cell, pass: Pass, is_irregular: Bool) {
+  value = pass.before[cell]
+  @seen.push(cell)
+  if not is_irregular
+      and not @misjudged.has(cell)
+      and steady_trend(value, pass.after[cell].checked_sub(value)) is some(trend) {
+    @guessed.push(cell)
+    @trends[cell] = trend
+  } else {
+    register = @carry(cell, pass)
+    @trends[cell] = Trend { value, register, shape: :irregular }
+  }
+}
+
+inline fn Forecast.write(edit self, cell: Cell, trend: Trend) {
+  if @trends[cell].shape == :unseen { @seen.push(cell) }
+  @trends[cell] = trend
 }
 
 inline fn Forecast.compute(edit self, opcode: Opcode, a: Trend, b: Trend) -> Trend {
   value = calculate(opcode, a.value, b.value) catch _ { panic("the recorded pass didn't fail") }
-  if a.is_steady()
-      and b.is_steady()
-      and steady_trend(value, @slope_of(opcode, a, b)) is some(trend) {
+  if are_steady(a, b) and steady_trend(value, @slope_of(opcode, a, b)) is some(trend) {
     return trend
   }
 
-  Trend { value, register: @compute_in_residue(opcode, a, b) }
+  (left, right) = (@register_of(a), @register_of(b))
+  Trend { value, register: @residue.compute(opcode, left, right), shape: :irregular }
 }
 
 // Returns none if the result doesn't change by the same amount in each pass.
@@ -173,21 +227,13 @@ inline fn Forecast.slope_of(edit self, opcode: Opcode, a: Trend, b: Trend) -> In
   }
 }
 
-fn Forecast.compute_in_residue(edit self, opcode: Opcode, a: Trend, b: Trend) -> Register {
-  is_cyclic =
-    opcode == :remainder and a.is_steady() and b.is_steady() and b.slope == 0 and b.value > 0
-  cycle: Int? = if is_cyclic { b.value / b.value.gcd(a.slope) } else { none }
-  (left, right) = (@register_of(a), @register_of(b))
-  @residue.compute(opcode, left, right, cycle)
-}
-
 fn Forecast.compare_in_residue(edit self, opcode: Opcode, a: Trend, b: Trend, holds: Bool) {
   (left, right) = (@register_of(a), @register_of(b))
   @residue.compare(opcode, left, right, holds)
 }
 
-fn Forecast.register_of(edit self, trend: Trend) -> Register {
-  if trend.is_steady() {
+inline fn Forecast.register_of(edit self, trend: Trend) -> Register {
+  if trend.shape == :steady {
     @residue.steady(trend.value + trend.slope, trend.slope)
   } else {
     trend.register
@@ -197,7 +243,7 @@ fn Forecast.register_of(edit self, trend: Trend) -> Register {
 // Allows only the passes in which `a < b` has the answer that it had, and returns that answer.
 inline fn Forecast.keep_less(edit self, a: Trend, b: Trend) -> Bool {
   holds = a.value < b.value
-  if not (a.is_steady() and b.is_steady()) {
+  if not are_steady(a, b) {
     @compare_in_residue(:less, a, b, holds)
   } else if holds {
     @keep_apart(a, b, 1)
@@ -209,7 +255,7 @@ inline fn Forecast.keep_less(edit self, a: Trend, b: Trend) -> Bool {
 }
 
 inline fn Forecast.keep_equal(edit self, a: Trend, b: Trend) {
-  if not (a.is_steady() and b.is_steady()) {
+  if not are_steady(a, b) {
     @compare_in_residue(:equal, a, b, a.value == b.value)
   } else if a.slope == b.slope {
     return
@@ -228,6 +274,6 @@ inline fn Forecast.keep_apart(edit self, low: Trend, high: Trend, gap: Int) {
 
   // Values whose distance overflows are too far apart to meet.
   if closing > 0 and high.value.checked_sub(low.value) is some(distance) {
-    @passes = min(@passes, (distance - gap) / closing)
+    if closing * @passes > distance - gap { @passes = (distance - gap) / closing }
   }
 }

@@ -2,28 +2,29 @@
 // It has to be worked out for each pass, but that needs no scheduling and none of the other steps.
 import ./program { Opcode, calculate }
 
-pub type Register = u32
+const max_registers = 1024
 
-// This isn't a register. It marks a value that needs none.
-pub const no_register: Register = 0
+pub type Register = u16 where it < max_registers
+
+pub data OutOfRegisters {}
 
 // A comparison writes nothing, and has to give the answer in `holds`.
 type Operation {
   opcode: Opcode,
   holds: Bool = true,
-  target: Register,
+  target: Register = 0,
   left: Register,
   right: Register,
 }
 
 // After each pass, `target` becomes `source + change`.
-type Carry { target: Register, source: Register, change: Int }
+type Carry { target: Register, source: Register, change: i32 }
 
-// Only one operation writes each register, so a pass that's abandoned spoils nothing that's
-// carried.
+// An operation never writes a register that's carried, so a pass that's abandoned changes no
+// result.
 pub type Residue {
-  pub readonly values: List<Int> = [0],
-  cycles: List<Int> = [0],  // A register repeats after this many passes, or 0 if that isn't known.
+  pub readonly values: [Int; max_registers] = [0; max_registers],
+  registers: Size = 0,
   operations: List<Operation> = [],
   carries: List<Carry> = [],
 }
@@ -31,52 +32,45 @@ pub type Residue {
 pub fn Residue.new() -> Residue { Residue {} }
 
 pub fn Residue.clear(edit self) {
-  @values.truncate(1)
-  @cycles.truncate(1)
+  @registers = 0
   @operations.clear()
   @carries.clear()
 }
 
 pub fn Residue.size(self) -> Int { @operations.size }
 
-// Returns a register that has this value in the first pass.
-pub fn Residue.input(edit self, value: Int, cycle: Int = 0) -> Register {
-  @values.push(value)
-  @cycles.push(cycle)
-  Register(@values.size - 1)
+// Returns a new register that has this value in the first pass.
+pub inline fn Residue.input(edit self, value: Int) -> Register {
+  register = Register.of(@registers) else fail OutOfRegisters {}
+  @registers += 1
+  @values[register] = value
+  register
 }
 
-// Returns a register that has this value in the first pass, and then changes steadily.
-pub fn Residue.steady(edit self, value: Int, slope: Int) -> Register {
-  register = @input(value, cycle: Int(slope == 0))
+// Returns one that then changes by the same amount in each pass.
+pub inline fn Residue.steady(edit self, value: Int, slope: i32) -> Register {
+  register = @input(value)
   if slope != 0 { @carry(register, register, slope) }
   register
 }
 
-// Carries are made in order.
-pub fn Residue.carry(edit self, target: Register, source: Register, change: Int = 0) {
+pub inline fn Residue.carry(edit self, target: Register, source: Register, change: i32 = 0) {
   @carries.push(Carry { target, source, change })
 }
 
-pub fn Residue.compute(
+pub inline fn Residue.compute(
   edit self,
   opcode: Opcode,
   left: Register,
   right: Register,
-  cycle: Int?,
 ) -> Register {
-  target = @input(0, cycle else @common_cycle(left, right))
+  target = @input(0)
   @operations.push(Operation { opcode, target, left, right })
   target
 }
 
 pub fn Residue.compare(edit self, opcode: Opcode, left: Register, right: Register, holds: Bool) {
-  @operations.push(Operation { opcode, holds, target: no_register, left, right })
-}
-
-fn Residue.common_cycle(self, left: Register, right: Register) -> Int {
-  (a, b) = (@cycles[left], @cycles[right])
-  if a <= 1 or b <= 1 { a * b } else { (a / a.gcd(b)).checked_mul(b) else 0 }
+  @operations.push(Operation { opcode, holds, left, right })
 }
 
 // If a comparison stopped the run, `cycle` is the number of passes after which its answers repeat.
@@ -85,26 +79,46 @@ pub data Reach { passes: Int, cycle: Int = 0 }
 
 // Runs up to `most` passes. It stops before one that would fail, or go another way.
 pub fn Residue.run(edit self, most: Int) -> Reach {
-  edit values = @values[..]
   for passes in 0..most {
-    for Operation { opcode, holds, target, left, right } in @operations {
-      (a, b) = (values[left], values[right])
-      match opcode {
-        :add => values[target] = calculate(:add, a, b)
-        :subtract => values[target] = calculate(:subtract, a, b)
-        :multiply => values[target] = calculate(:multiply, a, b)
-        :divide => values[target] = calculate(:divide, a, b)
-        :remainder => values[target] = calculate(:remainder, a, b)
-        else => if holds != if opcode == :less { a < b } else { a == b } {
-          return Reach { passes, cycle: @common_cycle(left, right) }
-        }
-      } catch _ {
-        return Reach { passes }
+    for operation in @operations {
+      Operation { opcode, holds, target, left, right } = operation
+      (a, b) = (@values[left], @values[right])
+      if opcode == :add {
+        @values[target] = a.checked_add(b) else return Reach { passes }
+      } else if Int(opcode) < Int(Opcode.less) {
+        @values[target] = calculate(opcode, a, b) catch _ { return Reach { passes } }
+      } else if holds != if opcode == :less { a < b } else { a == b } {
+        return Reach { passes, cycle: @cycle_of(operation) }
       }
     }
 
-    for Carry { target, source, change } in @carries { values[target] = values[source] + change }
+    for Carry { target, source, change } in @carries { @values[target] = @values[source] + change }
   }
 
   Reach { passes: most }
+}
+
+// A constant has a cycle of 1. The remainder of a steady value has one too, which whatever is
+// computed from it shares.
+fn Residue.cycle_of(self, comparison: Operation) -> Int {
+  var cycles = List.filled(@registers, 1), slopes = List.filled(@registers, 0)
+  for Carry { target, change, .. } in @carries { (cycles[target], slopes[target]) = (0, change) }
+  for Operation { opcode, target, left, right, .. } in @operations {
+    if opcode is :less | :equal { continue }
+    divisor = @values[right]
+    cycles[target] = if opcode == :remainder
+        and slopes[left] != 0
+        and cycles[right] == 1
+        and divisor > 0 {
+      divisor / divisor.gcd(slopes[left])
+    } else {
+      common_cycle(cycles[left], cycles[right])
+    }
+  }
+
+  common_cycle(cycles[comparison.left], cycles[comparison.right])
+}
+
+fn common_cycle(a: Int, b: Int) -> Int {
+  if a <= 1 or b <= 1 { a * b } else { (a / a.gcd(b)).checked_mul(b) else 0 }
 }

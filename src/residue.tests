@@ -3,8 +3,8 @@ fn sum_until(stop: Int) -> (Reach, Int) {
   var residue = Residue.new()
   total = residue.input(0)
   (n, four, stop_at) = (residue.steady(1, 1), residue.steady(4, 0), residue.steady(stop, 0))
-  remainder = residue.compute(:remainder, n, four, cycle: 4)
-  sum = residue.compute(:add, total, remainder, cycle: none)
+  remainder = residue.compute(:remainder, n, four)
+  sum = residue.compute(:add, total, remainder)
   residue.compare(:equal, remainder, stop_at, holds: false)
   residue.carry(total, sum)
   reach = residue.run(10)

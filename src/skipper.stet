@@ -36,7 +36,7 @@ type Anchor {
 
 pub type Skipper {
   program: read Program,
-  forecast: Forecast,
+  forecast: Box<Forecast>,
   anchors: List<Anchor>,  // This is indexed by a loop's mark.
   anchored: u64 = 0,      // These are the marks whose anchors are in use.
   credit: Int = starting_credit,
@@ -109,11 +109,12 @@ fn Skipper.skip(edit self, edit machine: Machine, mark: Int, limit: Int) -> Bool
 
   pass = Pass {
     before: anchor.cells,
+    after: machine.cells,
     trace: machine.trace[anchor.traced..Int(machine.traced)],
     most_while_eager: (machine.eager_steps - machine.steps) / period,
   }
 
-  Reach { passes, cycle } = @forecast.predict(pass, machine.cells, fewest, most)
+  Reach { passes, cycle } = @forecast.predict(@program.code, pass, fewest, most)
   @credit -= 2 * @forecast.work
 
   // If the passes themselves form a cycle, it's better to wait for that, and skip many of it.
