@@ -15,6 +15,9 @@ pub type Address = u16
 // Each loop has a mark below this, which it shares with others if there are many.
 pub const loop_marks = 32
 
+// A shorter `repeat` isn't worth skipping, so it gets no mark.
+const fewest_repeats = 10
+
 // An arithmetic instruction sets `target` from `left` and `right`, and a comparison goes to
 // `otherwise` if it's false. A lock, or a cell to watch, is the `target`.
 pub type Opcode =
@@ -148,7 +151,7 @@ fn Compiler.add_thread(edit self, script: Script, first: u32, end: u32) {
     start = Link { to: address_at(offset + index) }
     (next, otherwise) = (link_to(step.next, offset), link_to(step.otherwise, offset))
     action = @add_step(script, step.action, start, next, otherwise)
-    if heads.has(index) {
+    if heads.has(index) and not (step.action is :repeat(_, times) and times < fewest_repeats) {
       _ = @emit(Instruction { opcode: :loop_head, target: Cell(@loops % loop_marks), next: action })
       @loops += 1
     }

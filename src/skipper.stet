@@ -15,9 +15,9 @@ const fewest_passes = 2
 
 // Looking for cycles costs credit, and skipping earns it, both counted in steps. Without any, the
 // Skipper rests. So a script with no cycles is hardly slowed. None of this can change an answer.
-const starting_credit = 4_000
+const starting_credit = 30_000
 const max_credit = 1_000_000
-const rest_per_credit = 64
+const rest_per_credit = 32
 const visit_cost = 3
 
 // An anchor is replaced after `patience` visits, and each lasts longer than the one before, since a
@@ -31,8 +31,12 @@ type Anchor {
   cells: List<Int> = [],
   patience: Int = 0,
   visits: Int = 0,
-  first_try: Int = 0,  // The cycle is expected to take at least this many visits.
+  due: Int = 0,  // The cycle is expected to close at this visit.
 }
+
+// A cycle through several loops is noticed at each of them. So after one forecast has failed, no
+// other is made before step `until`, unless it's for a cycle of more than `period` steps.
+type Setback { until: Int = 0, period: Int = 0 }
 
 pub type Skipper {
   program: read Program,
@@ -40,6 +44,7 @@ pub type Skipper {
   anchors: List<Anchor>,  // This is indexed by a loop's mark.
   anchored: u64 = 0,      // These are the marks whose anchors are in use.
   credit: Int = starting_credit,
+  setback: Setback = Setback {},
 }
 
 pub fn Skipper.new(program: Program) -> Skipper {
@@ -47,7 +52,9 @@ pub fn Skipper.new(program: Program) -> Skipper {
 }
 
 // Call this when the priorities change.
-pub fn Skipper.forget(edit self, edit machine: Machine) { (@anchored, machine.traced) = (0, 0) }
+pub fn Skipper.forget(edit self, edit machine: Machine) {
+  (@anchored, @setback, machine.traced) = (0, Setback {}, 0)
+}
 
 // Call this when the machine pauses at the head of a loop. It may take any number of further steps,
 // up to `limit`, but never the last in a thread's budget.
@@ -79,15 +86,14 @@ fn Skipper.set_anchor(edit self, machine: Machine, mark: Int, patience: Int) {
   anchor.positions = machine.positions
   anchor.cells.clear()
   anchor.cells.extend(machine.cells[..@program.layout.end])
-  (anchor.patience, anchor.visits, anchor.first_try) = (patience, 0, 0)
+  (anchor.patience, anchor.visits, anchor.due) = (patience, 0, 0)
   @anchored |= u64(1) << mark
   @credit -= anchor.cells.size / 16
 }
 
 fn Skipper.is_back_at(self, machine: Machine, anchor: Anchor) -> Bool {
   (first, end) = (@program.layout.locks_at, @program.layout.memory_at)
-  anchor.visits >= anchor.first_try
-    and anchor.awake == machine.awake
+  anchor.awake == machine.awake
     and anchor.yielded == machine.yielded
     and anchor.positions == machine.positions
     and anchor.cells[first..end] == machine.cells[first..end]
@@ -98,6 +104,10 @@ fn Skipper.skip(edit self, edit machine: Machine, mark: Int, limit: Int) -> Bool
   edit anchor = @anchors[mark]
   threads = @program.layout.locks_at
   period = machine.steps - anchor.steps
+  if machine.steps < @setback.until and period <= @setback.period and anchor.visits != anchor.due {
+    return false
+  }
+
   var most = (limit - machine.steps) / period
   for thread, budget in machine.cells[..threads] {
     spent = anchor.cells[thread] - budget
@@ -118,13 +128,18 @@ fn Skipper.skip(edit self, edit machine: Machine, mark: Int, limit: Int) -> Bool
   @credit -= 2 * @forecast.work
 
   // If the passes themselves form a cycle, it's better to wait for that, and skip many of it.
-  if 1 < cycle <= @forecast.passes / 8 and cycle * pass.trace.size < trace_size - anchor.traced {
-    anchor.first_try = anchor.visits * cycle
-    anchor.patience = max(anchor.patience, anchor.first_try)
+  if 1 < cycle <= @forecast.passes / (if passes < 8 { 3 } else { 8 })
+      and cycle * pass.trace.size < trace_size - anchor.traced {
+    anchor.due = anchor.visits * cycle
+    anchor.patience = anchor.due
+    @setback = Setback { until: machine.steps + 2 * period * cycle, period: Int.max_value() }
     return false
   }
 
-  if passes < fewest { return false }
+  if passes < fewest {
+    @setback = Setback { until: machine.steps + max(period / 2, 64), period: period + period / 2 }
+    return false
+  }
 
   @forecast.apply(edit machine.cells, passes)
   for thread, edit budget in machine.cells[..threads] {
