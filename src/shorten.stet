@@ -1,5 +1,7 @@
 // Shortens a schedule without changing how it ends. The passes only propose edits, and an edit is
 // kept if a real run of it ends the same way and is simpler. The result may not be the shortest.
+import ./engine { Engine }
+import ./program { compile }
 import ./schedule { Schedule, Slot }
 import ./scheduler { Run }
 import ./script { Script }
@@ -11,8 +13,8 @@ const run_allowance = 300
 
 type OutOfRuns {}
 
-type Shortener { script: read Script, best: Schedule, run: Run, runs_left: Int }
-  claim @run == scheduler.run(@script, @best)
+type Shortener { script: read Script, engine: Engine, best: Schedule, run: Run, runs_left: Int }
+  tested claim @run == scheduler.run(@script, @best)
   claim every method {
     @script == old @script and @run.outcome == old @run.outcome and @run.steps <= old @run.steps
   }
@@ -23,11 +25,26 @@ pub fn shorten(script: Script, schedule: Schedule) -> Schedule {
 
   run = scheduler.run(script, schedule)
   runs_left = max(run_allowance, step_allowance / (run.steps + script.threads.size))
-  var shortener = Shortener { script, best: schedule, run, runs_left }
+  program = compile(script)
+  var shortener = Shortener {
+    script,
+    engine: Engine.new(script, program),
+    best: schedule,
+    run,
+    runs_left,
+  }
+
   shortener.simplify() catch OutOfRuns(_) {}
 
   // This brings max_steps down to the length of the run.
   _ = shortener.offer(shortener.best.slots, shortener.best.eager_steps)
+
+  // The edits were tried on the fast engine, so the plain Scheduler has the last word.
+  shortened = scheduler.run(script, shortener.best)
+  if shortened.outcome != run.outcome or shortened.steps > run.steps {
+    panic("a shortened schedule doesn't end as it did on the Runner")
+  }
+
   shortener.best
 }
 
@@ -49,7 +66,7 @@ fn complexity(schedule: Schedule, run: Run) -> List<Int> {
 // Runs a schedule, and keeps it if it's an improvement. Returns whether it was.
 fn Shortener.offer(edit self, take slots: List<Slot>, eager_steps: Int) -> Bool {
   candidate = Schedule { slots, max_steps: @run.steps, eager_steps }
-  run = scheduler.run(@script, candidate)
+  run = @engine.run(@script, candidate)
   if run.outcome != @run.outcome { return false }
   if complexity(candidate, run) >= complexity(@best, @run) { return false }
 
