@@ -57,7 +57,7 @@ pub fn Machine.run_until(edit self, code: [Instruction], limit: Int) -> Pause {
     allowed = min(limit - @steps, @cells[thread])
     var turn = Turn {
       thread,
-      bit: ready & (0 -% ready),
+      bit: u64(1) << place,
       address: @positions[thread],
       steps_left: allowed,
       stop: @steps + allowed,
@@ -170,7 +170,7 @@ inline fn Turn.follow(edit self, link: Link) {
 
 inline fn Machine.record(edit self, turn: Turn) {
   @trace[Int(@traced % trace_size)] = turn.address
-  @traced = @traced +% 1
+  @traced += 1
 }
 
 inline fn Machine.operands(edit self, instruction: Instruction, turn: Turn) -> (Int, Int) {
@@ -199,7 +199,7 @@ inline fn Machine.store(edit self, instruction: Instruction, value: Int, edit tu
 
   @waiters[target] = 0
   @awake |= woken
-  woken & (turn.bit -% 1) == 0
+  woken & (turn.bit - 1) == 0
 }
 
 // Returns whether the thread blocks.

@@ -1,6 +1,9 @@
 // Turns a search's findings into a report, with a short schedule and a replay code for each cause.
 import parallel
+import ./engine { Engine }
+import ./kernel { Kernel }
 import ./outcome { Outcome }
+import ./program { compile }
 import ./replay_code
 import ./schedule { Schedule }
 import ./scheduler
@@ -63,8 +66,17 @@ pub fn Report.print(self, script: Script, print: fn(Str)) {
     )
     print("That may be a freeze, a polling loop that needs a `yield`, or too low a --max-steps.")
     print("Replay code: {replay_code.encode(script, group.example)}")
-    transcript.print_ending(script, group.example, :brief, print)
+    transcript.print_state(script, state_after(script, group.example), :unfinished, :brief, print)
   }
+}
+
+// A trial that was cut off may have taken far more steps than the Scheduler could.
+fn state_after(script: Script, schedule: Schedule) -> Kernel {
+  program = compile(script)
+  var engine = Engine.new(script, program)
+  engine.load(script, schedule.slots, schedule.eager_steps, spare_ranks: 0)
+  engine.run_until(script, schedule.max_steps)
+  engine.kernel(script)
 }
 
 fn Report.summary(self) -> Text {

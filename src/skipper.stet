@@ -35,8 +35,15 @@ type Anchor {
 }
 
 // A cycle through several loops is noticed at each of them. So after one forecast has failed, no
-// other is made before step `until`, unless it's for a cycle of more than `period` steps.
-type Setback { until: Int = 0, period: Int = 0 }
+// other is made for some `steps`, unless it's for a cycle of more than `period` steps or one that's
+// due.
+type Setback { since: Int = 0, steps: Int = 0, period: Int = 0 }
+
+const shortest_setback = 64
+
+fn Setback.holds_back(self, anchor: Anchor, now: Int) -> Bool {
+  now - @since < @steps and now - anchor.steps <= @period and anchor.visits != anchor.due
+}
 
 pub type Skipper {
   program: read Program,
@@ -65,7 +72,9 @@ pub fn Skipper.visit(edit self, edit machine: Machine, mark: Int, limit: Int) {
     @set_anchor(machine, mark, 1)
   } else {
     @anchors[mark].visits += 1
-    if @is_back_at(machine, @anchors[mark]) and @skip(edit machine, mark, limit) {
+    if not @setback.holds_back(@anchors[mark], machine.steps)
+        and @is_back_at(machine, @anchors[mark])
+        and @skip(edit machine, mark, limit) {
       @forget(edit machine)
     } else if @anchors[mark].visits == @anchors[mark].patience {
       @set_anchor(machine, mark, 2 * @anchors[mark].patience)
@@ -102,19 +111,10 @@ fn Skipper.is_back_at(self, machine: Machine, anchor: Anchor) -> Bool {
 // Repeats what has happened since the anchor as often as it can, and returns whether it did.
 fn Skipper.skip(edit self, edit machine: Machine, mark: Int, limit: Int) -> Bool {
   edit anchor = @anchors[mark]
-  threads = @program.layout.locks_at
   period = machine.steps - anchor.steps
-  if machine.steps < @setback.until and period <= @setback.period and anchor.visits != anchor.due {
-    return false
-  }
-
-  var most = (limit - machine.steps) / period
-  for thread, budget in machine.cells[..threads] {
-    spent = anchor.cells[thread] - budget
-    if budget <= limit and spent > 0 { most = min(most, (budget - 1) / spent) }
-  }
-
+  threads = @program.layout.locks_at
   fewest = max(fewest_passes, fewest_steps / period)
+  most = passes_within(limit, machine, anchor, threads)
   if most < fewest { return false }
 
   pass = Pass {
@@ -124,29 +124,57 @@ fn Skipper.skip(edit self, edit machine: Machine, mark: Int, limit: Int) -> Bool
     most_while_eager: (machine.eager_steps - machine.steps) / period,
   }
 
-  Reach { passes, cycle } = @forecast.predict(@program.code, pass, fewest, most)
+  reach = @forecast.predict(@program.code, pass, fewest, most)
   @credit -= 2 * @forecast.work
-
-  // If the passes themselves form a cycle, it's better to wait for that, and skip many of it.
-  if 1 < cycle <= @forecast.passes / (if passes < 8 { 3 } else { 8 })
-      and cycle * pass.trace.size < trace_size - anchor.traced {
-    anchor.due = anchor.visits * cycle
+  if is_worth_waiting(reach, @forecast.passes)
+      and reach.cycle * pass.trace.size < trace_size - anchor.traced {
+    anchor.due = anchor.visits * reach.cycle
     anchor.patience = anchor.due
-    @setback = Setback { until: machine.steps + 2 * period * cycle, period: Int.max_value() }
+    @setback = Setback {
+      since: machine.steps,
+      steps: 2 * period * reach.cycle,
+      period: Int.max_value(),
+    }
+
     return false
   }
 
-  if passes < fewest {
-    @setback = Setback { until: machine.steps + max(period / 2, 64), period: period + period / 2 }
+  if reach.passes < fewest {
+    @setback = Setback {
+      since: machine.steps,
+      steps: max(period / 2, shortest_setback),
+      period: period + period / 2,
+    }
+
     return false
   }
 
-  @forecast.apply(edit machine.cells, passes)
+  @forecast.apply(edit machine.cells, reach.passes)
   for thread, edit budget in machine.cells[..threads] {
-    budget -= passes * (anchor.cells[thread] - budget)
+    budget -= reach.passes * (anchor.cells[thread] - budget)
   }
 
-  machine.steps += passes * period
-  @credit += min(passes * period, max_credit - @credit)
+  machine.steps += reach.passes * period
+  @credit += min(reach.passes * period, max_credit - @credit)
   true
+}
+
+// Returns how many more passes fit before the limit, without using up any thread's budget.
+fn passes_within(limit: Int, machine: Machine, anchor: Anchor, threads: Size) -> Int {
+  var most = (limit - machine.steps) / (machine.steps - anchor.steps)
+  for thread, budget in machine.cells[..threads] {
+    if budget <= limit and budget < anchor.cells[thread] {
+      most = min(most, (budget - 1) / (anchor.cells[thread] - budget))
+    }
+  }
+
+  most
+}
+
+// When a test such as `frames % 60 == 0` cuts a skip short, the passes themselves form a longer
+// cycle. It's better to wait for that if it will come around often enough in the passes `ahead`,
+// and the less there is to skip now, the less often that has to be.
+fn is_worth_waiting(reach: Reach, ahead: Int) -> Bool {
+  rounds = if reach.passes < 8 { 3 } else { 8 }
+  1 < reach.cycle <= ahead / rounds
 }

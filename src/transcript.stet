@@ -84,9 +84,18 @@ fn Columns.row(self, step: Str, thread: Str, line: Str, action: Str) -> Text {
 pub fn print_ending(script: Script, schedule: Schedule, detail: Detail, print: fn(Str)) {
   var playback = Scheduler.following(script, schedule)
   playback.run_until(script, schedule.max_steps)
-  kernel = playback.kernel
+  print_state(script, playback.kernel, playback.outcome(script), detail, print)
+}
 
-  if playback.outcome(script) is :failed(cause) and not cause.kind.is_deadlock {
+// Does the same for a run that has already been made.
+pub fn print_state(
+  script: Script,
+  kernel: Kernel,
+  outcome: Outcome,
+  detail: Detail,
+  print: fn(Str),
+) {
+  if outcome is :failed(cause) and not cause.kind.is_deadlock {
     for line in cause.lines { print("  Line {line} fails: {script.code_at(line)}") }
   } else {
     threads = kernel.unfinished_threads()

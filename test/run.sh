@@ -51,3 +51,16 @@ for size in "2 100000" "65536 1"; do
   expect_line "^ *$(($1 * (3 * $2 + 1)))  worker"
   expect_line '^Result: failed assertion, at line 8$'
 done
+
+# A loop that polls for ever is skipped, however high the step limit is.
+cat > spin <<END
+counter frames
+thread screen {
+  while 1 {
+    frames += 1
+    yield
+  }
+}
+END
+expect_exit 3 run spin --trials 100 --max-steps 3000000000000
+expect_line '^  Counters: frames = 1000000000000$'
