@@ -64,7 +64,10 @@ pub fn Engine.schedule(self) -> Schedule {
   }
 }
 
+// The script has to be the one that the engine was made for.
 pub fn Engine.run(edit self, script: Script, schedule: Schedule) -> Run {
+  tested claim result == scheduler.run(script, schedule)
+
   match edit self {
     :compiled(runner) => runner.run(script, schedule)
     :plain(_) => scheduler.run(script, schedule)

@@ -83,7 +83,8 @@ fn statement(edit rng: Rng, depth: Int) -> Text {
     25..=28 => "yield"
     29..=33 => critical_section(edit rng)
     34..=35 => "if {condition(edit rng, 1)} \{; {block(edit rng, depth - 1)} }"
-    36 => "if {condition(edit rng, 1)} \{; {block(edit rng, depth - 1)} } else \{; {block(edit rng, depth - 1)} }"
+    36 => "if {condition(edit rng, 1)} \{; {block(edit rng, depth - 1)} } "
+      + "else \{; {block(edit rng, depth - 1)} }"
     else => looping(edit rng, depth - 1)
   }
 }

@@ -1,6 +1,5 @@
 // The interpreter for compiled scripts. All of its state is in one block, and each array has room
 // for every value of its index's type, so the loop needs few registers and few guards.
-import hint
 import ./outcome { FailureKind }
 import ./program {
   Address, Cell, Instruction, Link, Opcode, ThreadIndex, calculate, max_cells, max_threads,
@@ -42,8 +41,6 @@ type Turn { thread: ThreadIndex, bit: u64, address: Address, steps_left: Int, st
 // Always runs the highest thread that can run.
 pub fn Machine.run_until(edit self, code: [Instruction], limit: Int) -> Pause {
   require 0 <= @steps < limit
-
-  hint.no_inline()
 
   loop {
     ready = @awake & ~@yielded

@@ -22,14 +22,17 @@ test "a loop that polls for ever is skipped up to the step limit" {
 
 test "a cycle through several threads is skipped up to the pass that goes another way" {
   code = `counter made; counter used; lock m;`
-    + `thread maker {; while 1 {; wait until made < used + 4; acquire m; made += 1; release m; }; };`
-    + `thread user {; while 1 {; wait until used < made; used += 1; assert used != 999999999999; }; }`
+    + `thread maker {; while 1 {; wait until made < used + 4;`
+    + `acquire m; made += 1; release m; }; };`
+    + `thread user {; while 1 {; wait until used < made;`
+    + `used += 1; assert used != 999999999999; }; }`
   expect long_run(code, [(0, none), (1, none)], 100 * trillion)
     == (:failed(Cause { kind: :assertion, lines: [16] }), [trillion + 3, trillion - 1])
 }
 
 test "a cycle that takes several passes of its loop is skipped, and stops at a budget" {
-  code = `counter n; counter fourths; thread a {; while 1 {; n += 1; if n % 4 == 0 {; fourths += 1; }; }; }`
+  code = `counter n; counter fourths;`
+    + `thread a {; while 1 {; n += 1; if n % 4 == 0 {; fourths += 1; }; }; }`
   expect long_run(code, [(0, 13 * trillion)], 100 * trillion)
     == (:unfinished, [4 * trillion, trillion])
 }
@@ -37,7 +40,8 @@ test "a cycle that takes several passes of its loop is skipped, and stops at a b
 // Runs one thread on both engines. `a` rises from below 0, and `b` falls from above it.
 fn compare_loop(body: Str) {
   script = script_of(
-    "counter a = -300; counter b = 401; counter c; thread t \{; repeat 300 \{; a += 2; b -= 3; {body}; }; }"
+    "counter a = -300; counter b = 401; counter c;"
+      + "thread t \{; repeat 300 \{; a += 2; b -= 3; {body}; }; }"
   )
   _ = compare(script, [schedule_of([(0, none)], 10_000)])
 }
@@ -86,6 +90,32 @@ test "numbers with no closed form are worked out for each pass" {
 }
 
 test "a test of a remainder doesn't stop a long skip" {
-  code = `counter n; counter seconds; thread a {; while 1 {; n += 1; if n % 60 == 0 {; seconds += 1; }; }; }`
+  code = `counter n; counter seconds;`
+    + `thread a {; while 1 {; n += 1; if n % 60 == 0 {; seconds += 1; }; }; }`
   expect long_run(code, [(0, none)], 181 * trillion) == (:unfinished, [60 * trillion, trillion])
+}
+
+const in_order: List<(u16, Int?)> = [(0, none), (1, none), (2, none)]
+
+test "a pass isn't repeated if a thread has yielded since it began" {
+  script = script_of(
+    `counter n; event go auto; thread high {; while 1 {; wait go; }; };`
+      + `thread polite {; while 1 {; n += 1; yield; }; }; thread low {; while 1 {; signal go; }; }`
+  )
+  expect compare(script, [schedule_of(in_order, 1000)]) == [Outcome.unfinished]
+}
+
+test "a pass isn't repeated if it has woken a thread that hasn't run yet" {
+  script = script_of(
+    `counter n; counter started; event go auto;`
+      + `thread high {; while 1 {; wait go; if started {; n += 1; }; started = 1;`
+      + `repeat 9 {; repeat 9 {; }; }; }; };`
+      + `thread sleeper {; wait until n > 0; assert 0; }; thread low {; while 1 {; signal go; }; }`
+  )
+  expect compare(script, [schedule_of(in_order, 5000)])[0] is :failed(_)
+}
+
+test "a pass that's too long for the trace isn't skipped" {
+  script = script_of("counter n; thread a \{; repeat 10 \{; {"n += 1;".repeat(trace_size)} }; }")
+  expect compare(script, [schedule_of([(0, none)], 100_000)]) == [Outcome.passed]
 }
