@@ -82,27 +82,55 @@ just an order of priority in which a thread may appear several times, each with 
 (src/schedule.stet). Shortening edits that list, and a replay code stores it, so a code stays small
 however long the run is.
 
-On four cores it runs over three million trials a second of examples/loading_fixed.threads, and
-over 300 million steps a second of a script with long loops.
+There are two engines, which take exactly the same steps. The plain one (src/scheduler.stet) runs
+every replay, and every failure that's reported. Trials and shortening use the fast one
+(src/runner.stet), which compiles the script and skips most of its loops' passes:
+
+- Between reversals, the threads soon settle into a cycle (src/skipper.stet).
+- One pass of it shows which numbers change steadily, and for how many passes each comparison keeps
+  its answer (src/forecast.stet). Those passes are taken at once.
+- Only numbers with no such pattern, like a checksum, are worked out for each pass
+  (src/residue.stet).
+
+A script with more than 64 threads, about 1,000 variables and constants, or 65,536 instructions uses
+the plain engine throughout. Each copy of a thread counts separately.
+
+bench/ has a level load with 13 threads and some 6,000 steps a trial. These times are on four cores,
+and the program needs under 3 MB for each.
+
+| Script | Trials | Time |
+|-|-|-|
+| bench/level.threads | 100,000 | 0.4 s |
+| bench/lock_cycle.threads, including its shortening | 100,000 | 0.4 s |
+| bench/lost_wakeup.threads, where 3 trials in 10 are cut off | 10,000 | 0.04 s |
+| examples/loading_fixed.threads | 3,000,000 | 0.4 s |
+
+A load whose branches follow no pattern can't be skipped, and takes about three times as long.
 
 ## What's proved, and what's only tested
 
 These are proved for every script, of the calls that return:
 
-- No trial, shortening or replay runs a thread that has finished, or is blocked on a held lock, an
-  unsignaled event or a false `wait until`. Working out that condition's value is only tested.
-- One thread's step never takes away another's lock, or moves it on.
-- A shortened schedule fails with the same cause as the one it came from, in no more steps. That
-  holds because each edit is run, and checked, before it's kept.
+- The plain engine never runs a thread that has finished, or is blocked on a held lock, an
+  unsignaled event or a false `wait until`. That covers every replay, and the schedule of every
+  failure that's reported. Working out that condition's value is only tested.
+- On the plain engine, one thread's step never takes away another's lock, or moves it on, and
+  resetting the kernel doesn't allocate.
 - The kernel judges that no thread can run only when all of the script's threads are blocked or
-  finished, and that a run passed only when all have finished.
+  finished, and that a run passed only when all have finished. The fast engine judges a pass for
+  itself, which is only tested.
 - An accepted replay code names only the script's own threads.
-- Resetting the kernel doesn't allocate.
 
-It's checked on every run, for each cause reported, that the trial's schedule fails as the trial did.
+Two rules are checked on the plain engine on every run, for each cause reported. The trial's
+schedule fails as the trial did, and the shortened schedule fails with the same cause, in no more
+steps.
 
-The rest is only tested: that a code brings back exactly the same steps, and is refused if it's
+That the fast engine takes the plain one's steps is only tested, so the same goes for its never
+running a blocked thread. They're compared on random games, on random scripts with arithmetic and
+long loops, and on the load in bench/.
+
+The rest is only tested too: that a code brings back exactly the same steps, and is refused if it's
 mistyped or the script has changed; parsing; finding lock cycles and naming causes; counting the
 trials; and the wording of reports. The scheduler, trials and shortening are compared with a plain
-version on random games, and with an exhaustive search of small ones (src/model.tests). Shortening
+model on random games, and with an exhaustive search of small ones (src/model.tests). Shortening
 usually finds the fewest steps, but doesn't promise to.

@@ -91,7 +91,7 @@ pub inline fn Kernel.obstacle(self, script: Script, thread: ThreadId) -> Obstacl
 
 // Runs the thread's next step. It fails with a Cause if that step shows a fault in the script.
 pub inline fn Kernel.step(edit self, script: Script, thread: ThreadId) -> Effect {
-  // This is the only way to run a thread, so no caller can run a blocked one.
+  // This is the only way for a Scheduler to run a thread, so no caller can run a blocked one.
   proved require not @is_blocked(script, thread)
 
   // No thread loses a lock, or is moved on, by another thread's step.

@@ -1,5 +1,5 @@
-// Runs a script's threads in order of priority. Trials, shortening and replays all go through the
-// one loop here.
+// Runs a script's threads in order of priority, one step at a time. Every step that's printed goes
+// through the loop here, and it's the plain version that the Runner has to agree with.
 import ./kernel { Kernel, Obstacle }
 import ./outcome { Cause, Outcome }
 import ./run_queue { Rank, RunQueue }
