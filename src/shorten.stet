@@ -14,7 +14,8 @@ const run_allowance = 300
 type OutOfRuns {}
 
 type Shortener { script: read Script, engine: Engine, best: Schedule, run: Run, runs_left: Int }
-  tested claim @run == scheduler.run(@script, @best)
+  // Every edit that's kept has been run by the plain Scheduler, which never runs a blocked thread.
+  claim @run == scheduler.run(@script, @best)
   claim every method {
     @script == old @script and @run.outcome == old @run.outcome and @run.steps <= old @run.steps
   }
@@ -38,13 +39,6 @@ pub fn shorten(script: Script, schedule: Schedule) -> Schedule {
 
   // This brings max_steps down to the length of the run.
   _ = shortener.offer(shortener.best.slots, shortener.best.eager_steps)
-
-  // The edits were tried on the fast engine, so the plain Scheduler has the last word.
-  shortened = scheduler.run(script, shortener.best)
-  if shortened.outcome != run.outcome or shortened.steps > run.steps {
-    panic("a shortened schedule doesn't end as it did on the Runner")
-  }
-
   shortener.best
 }
 
@@ -70,7 +64,11 @@ fn Shortener.offer(edit self, take slots: List<Slot>, eager_steps: Int) -> Bool 
   if run.outcome != @run.outcome { return false }
   if complexity(candidate, run) >= complexity(@best, @run) { return false }
 
-  (@best, @run) = (candidate, run)
+  // The fast engine only picks out the edits that are worth a run on the plain one.
+  confirmed = scheduler.run(@script, candidate)
+  if confirmed != run { panic("the two engines disagree about a shortened schedule") }
+
+  (@best, @run) = (candidate, confirmed)
   true
 }
 
