@@ -102,6 +102,15 @@ pub inline fn Kernel.step(edit self, script: Script, thread: ThreadId) -> Effect
 
   claim every other, position in old @positions { other == thread or @positions[other] == position }
 
+  // A step reports a cycle of locks only if there is one, at just those lines.
+  claim if fails cause and cause.kind == :lock_cycle { @shows_cycle(script, cause.lines) }
+  claim if fails cause { cause.kind != :stuck }
+
+  // Nor does it miss one that its thread has just joined.
+  claim if succeeds and @holders.size == script.locks.size {
+    every members: List<ThreadId> { not @is_in_cycle(script, thread, members) }
+  }
+
   step = @next_step(script, thread)
   locals_at = script.threads[thread].locals_at
   var effect = Effect.quiet, next = step.next
@@ -160,36 +169,126 @@ inline fn Kernel.check(self, condition: Expression, locals_at: Size, line: Int) 
   if @evaluate(condition, locals_at, line) == 0 { fail Cause { kind: :assertion, lines: [line] } }
 }
 
+// The waiter's next step is to acquire a lock that the holder has.
+pub spec fn Kernel.waits_for(self, script: Script, waiter: ThreadId, holder: ThreadId) -> Bool {
+  position = @positions.get(waiter) else return false
+  step = script.steps.get(position) else return false
+  step.action is :acquire(lock) and @holders.get(lock) is some(some(owner)) and owner == holder
+}
+
+// Each of the members waits for the next, and the last waits for the first.
+pub spec fn Kernel.is_cycle(self, script: Script, members: [ThreadId]) -> Bool {
+  members.size > 0
+    and @waits_for(script, members[members.size - 1], members[0])
+    and every at in 1..members.size { @waits_for(script, members[at - 1], members[at]) }
+}
+
+pub spec fn Kernel.is_in_cycle(
+  self,
+  script: Script,
+  thread: ThreadId,
+  members: [ThreadId],
+) -> Bool {
+  @is_cycle(script, members) and members[0] == thread and members.all_distinct(member => member)
+}
+
+pub spec fn Kernel.line_of(self, script: Script, thread: ThreadId) -> Int {
+  position = @positions.get(thread) else return 0
+  script.steps.get(position)?.line else 0
+}
+
+// These are all the lines that the threads are at, and no others.
+pub spec fn Kernel.are_lines_of(self, script: Script, lines: [Int], threads: [ThreadId]) -> Bool {
+  (every thread in threads { lines.has(@line_of(script, thread)) }) and every line in lines {
+    any thread in threads { @line_of(script, thread) == line }
+  }
+}
+
+pub spec fn Kernel.shows_cycle(self, script: Script, lines: [Int]) -> Bool {
+  any members: List<ThreadId> {
+    @is_cycle(script, members) and @are_lines_of(script, lines, members)
+  }
+}
+
 // Returns the holder of the lock that the thread is waiting for, if it's waiting for one.
 pub inline fn Kernel.lock_blocker(self, script: Script, thread: ThreadId) -> ThreadId? {
+  claim every holder: ThreadId { (result == holder) == @waits_for(script, thread, holder) }
+
   :acquire(lock) = @next_step(script, thread).action else return none
   @holders[lock]
 }
 
 fn Kernel.check_for_cycle(self, script: Script, start: ThreadId) {
+  claim if fails cause {
+    cause.kind == :lock_cycle and @shows_cycle(script, cause.lines)
+  }
+
+  claim if succeeds and @holders.size == script.locks.size {
+    every members: List<ThreadId> { not @is_in_cycle(script, start, members) }
+  }
+
+  prove every members: List<ThreadId> {
+    if @is_in_cycle(script, start, members) { members.size <= @holders.size }
+  } by {
+    cycle_is_short(self, script, members)
+  }
+
   var waiter = start
-  for length in 1..=script.locks.size {
-    waiter = @lock_blocker(script, waiter) else return
-    if waiter == start {
-      fail @deadlock(script, :lock_cycle, @cycle(script, start, length))
+  for passed in 0..script.locks.size {
+    invariant every members: List<ThreadId> {
+      if @is_in_cycle(script, start, members) {
+        passed < members.size and members[passed] == waiter
+      }
     }
+
+    waiter = @lock_blocker(script, waiter) else return
+    if waiter == start { fail @deadlock(script, :lock_cycle, @cycle(script, start)) }
   }
 }
 
-fn Kernel.cycle(self, script: Script, start: ThreadId, length: Int) -> List<ThreadId> {
-  var members: List<ThreadId> = [start]
-  for index in 1..length {
-    members.push(@lock_blocker(script, members[index - 1]) else panic("a cycle has no end"))
+// Each member of a cycle holds a different lock.
+proof fn cycle_is_short(kernel: Kernel, script: Script, members: [ThreadId]) {
+  require kernel.is_cycle(script, members), members.all_distinct(member => member)
+  claim members.size <= kernel.holders.size
+
+  prove every at, member in members { kernel.holders.has(member) } by {
+    prove kernel.waits_for(script, members[if at == 0 { members.size - 1 } else { at - 1 }], member)
   }
 
-  members
+  pigeonhole_in_range(members, member => kernel.holders.find(member) else 0, 0, kernel.holders.size)
+}
+
+// Lists the members of a cycle that's known to exist.
+fn Kernel.cycle(self, script: Script, start: ThreadId) -> List<ThreadId> {
+  claim @is_cycle(script, result)
+
+  var members: List<ThreadId> = [start]
+  loop {
+    invariant members.size > 0 and members[0] == start
+    invariant every at in 1..members.size { @waits_for(script, members[at - 1], members[at]) }
+
+    holder = @lock_blocker(script, members[members.size - 1]) else panic("a cycle has no end")
+    if holder == start { return members }
+    members.push(holder)
+  }
 }
 
 fn Kernel.deadlock(self, script: Script, kind: FailureKind, to_blame: [ThreadId]) -> Cause {
+  claim result.kind == kind and @are_lines_of(script, result.lines, to_blame)
+
+  // Causes are compared by their lines, so the order of the threads mustn't show.
+  claim every at in 1..result.lines.size { result.lines[at - 1] < result.lines[at] }
+
   var lines = to_blame.map(thread => @next_step(script, thread).line)
   lines.sort()
   lines.dedup()
   Cause { kind, lines }
+}
+
+// No thread of the script can run, and some thread hasn't finished.
+pub spec fn Kernel.is_stuck(self, script: Script) -> Bool {
+  (every thread: ThreadId { @is_blocked(script, thread) })
+    and any position in @positions { position != finished }
 }
 
 // Judges a run that has stopped without a failed step. It looks at every thread in the script,
@@ -200,6 +299,9 @@ pub fn Kernel.verdict(self, script: Script) -> Outcome {
   claim if result is :passed {
     every position in @positions { position == finished }
   }
+
+  claim if result is :failed(cause) { cause.kind != :lock_cycle }
+  claim (result is :failed(cause) and cause.kind == :stuck) == @is_stuck(script)
 
   for thread in 0..script.threads.size {
     if @obstacle(script, ThreadId(thread)) is none { return :unfinished }

@@ -1,4 +1,4 @@
-import ./samples { script_of }
+import ./samples { compare, schedule_of, script_of }
 
 // Runs one step of each of the threads in turn, and judges the result.
 fn outcome_of(code: Str, threads: [ThreadId]) -> Outcome {
@@ -70,4 +70,20 @@ test "a reset leaves nothing of the last run" {
 
 test "`-=` subtracts its whole right side" {
   expect outcome_of(`counter n = 9; thread a {; n -= 3 - 1; }; finally n == 7`, [0]) == :passed
+}
+
+// The model's games have two locks, so their cycles have at most two threads.
+test "a cycle through every lock is found on both engines, without the threads queued behind it" {
+  size = each(3, 4, 7)
+  var code = "", lines = List<Int>()
+  for lock in 0..size { code.add("lock m{lock};") }
+  for lock in 0..size {
+    code.add("thread t{lock} \{; acquire m{lock}; acquire m{(lock + 1) % size}; };")
+    lines.push(size + 4 * lock + 3)
+  }
+
+  script = script_of(code + `thread queued {; acquire m0; }`)
+  slots = List.filled_by(size + 1, at => (ThreadId(at), some(1)))
+  expect compare(script, [schedule_of(slots, size - 1), schedule_of(slots, 99)])
+    == [Outcome.unfinished, failure(:lock_cycle, lines)]
 }

@@ -78,8 +78,24 @@ inline fn Scheduler.entry(self, rank: Rank) -> edit Entry {
   @entries[rank] else panic("a spare rank never runs")
 }
 
+// If the outcome is a deadlock, the kernel really is in that deadlock.
+pub spec fn is_real(outcome: Outcome, script: Script, kernel: Kernel) -> Bool {
+  :failed(cause) = outcome else return true
+  match cause.kind {
+    :lock_cycle => kernel.shows_cycle(script, cause.lines)
+    :stuck => kernel.is_stuck(script)
+    else => true
+  }
+}
+
+pub spec fn Scheduler.has_no_false_alarm(self, script: Script) -> Bool {
+  if @failure is some(cause) { is_real(:failed(cause), script, @kernel) }
+}
+
 // Goes on until the run has taken `limit` steps, has failed or has no thread to run.
 pub fn Scheduler.run_until(edit self, script: Script, limit: Int) {
+  claim if (old self).has_no_false_alarm(script) { @has_no_false_alarm(script) }
+
   @watch_until(script, limit, (_, _, _) => {})
 }
 
@@ -165,9 +181,19 @@ pub fn Scheduler.schedule(self) -> Schedule {
 // `used` has the number of steps that were taken in each slot.
 pub data Run { outcome: Outcome, steps: Int, used: List<Int> }
 
-pub fn run(script: Script, schedule: Schedule) -> Run {
+// Returns a Scheduler that has followed the schedule to its end.
+pub fn Scheduler.after(script: Script, schedule: Schedule) -> Scheduler {
+  claim is_real(result.outcome(script), script, result.kernel)
+
   var scheduler = Scheduler.following(script, schedule)
   scheduler.run_until(script, schedule.max_steps)
+  scheduler
+}
+
+pub fn run(script: Script, schedule: Schedule) -> Run {
+  claim result.outcome == Scheduler.after(script, schedule).outcome(script)
+
+  scheduler = Scheduler.after(script, schedule)
   Run {
     outcome: scheduler.outcome(script),
     steps: scheduler.steps,

@@ -82,8 +82,7 @@ fn Columns.row(self, step: Str, thread: Str, line: Str, action: Str) -> Text {
 // Runs the schedule, and prints the line that failed or the threads that are left, and the
 // counters.
 pub fn print_ending(script: Script, schedule: Schedule, detail: Detail, print: fn(Str)) {
-  var playback = Scheduler.following(script, schedule)
-  playback.run_until(script, schedule.max_steps)
+  playback = Scheduler.after(script, schedule)
   print_state(script, playback.kernel, playback.outcome(script), detail, print)
 }
 
