@@ -1,13 +1,12 @@
 // A replay code is a schedule in base32. Its bytes are its two numbers of steps, and then each
 // series' thread, budget (0 for none) and followers, all as LEB128. Last comes a CRC-32 of the
 // script and those bytes.
-import codec
 import crc
 import leb128
+import ./base32
 import ./schedule { Budget, Schedule, Series, Slot }
 import ./script { Script, ThreadId }
 
-const base32 = codec.Base32Options { hex: false, padded: false }
 const checksum_size = 4
 
 pub data BadCode {}
@@ -54,11 +53,11 @@ fn read_number(bytes: [u8], edit at: Int) -> Int {
 
 fn seal(script: Script, take bytes: List<u8>) -> Text {
   bytes.put_le32(checksum(script, bytes))
-  codec.base32_with(bytes, base32)
+  base32.encode(bytes)
 }
 
 fn unseal(script: Script, code: Str) -> List<u8> {
-  var bytes = codec.from_base32_exact(code.upper_ascii(), base32) else fail BadCode {}
+  var bytes = base32.decode(code) else fail BadCode {}
   stored = bytes.le32(bytes.size - checksum_size) else fail BadCode {}
   bytes.truncate(bytes.size - checksum_size)
   if stored != checksum(script, bytes) { fail BadCode {} }
