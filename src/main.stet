@@ -8,6 +8,7 @@ import ./outcome { Outcome }
 import ./parser
 import ./replay_code { BadCode }
 import ./report { Report }
+import ./schedule { Schedule }
 import ./scheduler
 import ./search { Count, Settings }
 import ./transcript
@@ -45,6 +46,16 @@ fn run(file: Path, options: RunOptions) -> Outcome {
 }
 
 fn replay(file: Path, code: Str) -> Outcome {
+  claim if succeeds {
+    any parser.parse(_) returned script {
+      every schedule: Schedule {
+        if replay_code.stands_for(script, code, schedule) {
+          result == scheduler.run(script, schedule).outcome
+        }
+      }
+    }
+  }
+
   script = parser.parse(io.read_text(file))
   schedule = replay_code.decode(script, code)
   transcript.print_steps(script, schedule, :full, line => Console.print(line))

@@ -1,5 +1,7 @@
 // These tests run the real main on a simulated machine.
+import random
 import server/scenarios { CommandResult, run_command, write_file }
+import ./generated
 
 const loading: Str = embed "../examples/loading.threads"
 const loading_fixed: Str = embed "../examples/loading_fixed.threads"
@@ -48,6 +50,41 @@ test "both loading freezes are found, and each code replays what was reported" w
       expect replayed.exit_code == 1
       expect replayed.stdout.ends_with("Result: {lines[0]["Cause 1: ".size..]}\n")
       expect lines[3..].all(line => line.contains("...") or replayed.stdout.lines().has(line))
+    }
+  })
+}
+
+// Fills each gap in a report's section with the lines that a replay has there.
+fn with_gaps_filled(section: [Str], replayed: [Str]) -> List<Str> {
+  var lines = List<Str>()
+  for line in section {
+    if line.strip_prefix("  ... ") is some(rest) {
+      count = rest.cut(' ').0.replace(",", "").to_int() else panic("a gap says how long it is")
+      lines.extend(replayed[lines.size..lines.size + count])
+    } else {
+      lines.push(line)
+    }
+  }
+
+  lines
+}
+
+test "each code in a random script's report replays exactly its lines" (seed: u64) with scenarios {
+  var rng = random.new(seed)
+  code = generated.random_code(edit rng).replace(";", "\n")
+  with_tool(() => {
+    write_file("game", code)
+    found = run_command("run game -n 20 --max-steps 200 --seed {seed}")
+    for section in found.stdout.split_text("\n\n").list()[1..] {
+      lines = section.lines()
+      replayed = run_command("replay game {lines[2].trim_prefix("Replay code: ")}")
+      shown = replayed.stdout.lines()
+      if lines[0].starts_with("Cause") {
+        expect replayed.exit_code == 1 and shown.last() == "Result:{lines[0].cut(':').1 else ""}"
+        expect with_gaps_filled(lines[3..], shown) == shown[..shown.size - 1]
+      } else {
+        expect replayed.exit_code == 3 and lines[3..] == shown[201..shown.size - 1]
+      }
     }
   })
 }

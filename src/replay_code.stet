@@ -11,17 +11,36 @@ const checksum_size = 4
 
 pub data BadCode {}
 
+// `encode` writes such a code, and `decode` turns any such code into that very schedule.
+pub spec fn stands_for(script: Script, code: [u8], schedule: Schedule) -> Bool {
+  schedule.max_steps >= 0 and schedule.eager_steps >= 0 and any all: List<Series> {
+    fit(script, all)
+      and all.flat_map(series => series.slots()) == schedule.slots
+      and is_sealed(
+        fingerprint(script),
+        code,
+        bytes_of(schedule.max_steps, schedule.eager_steps, all),
+      )
+  }
+}
+
 pub fn encode(script: Script, schedule: Schedule) -> Text {
+  claim if every slot in schedule.slots { slot.thread < script.threads.size } {
+    stands_for(script, result, schedule)
+  }
+
   var bytes = List<u8>()
   leb128.put(edit bytes, u64(schedule.max_steps))
   leb128.put(edit bytes, u64(schedule.eager_steps))
-  for Series { first, followers } in schedule.series() {
-    leb128.put(edit bytes, first.thread)
-    leb128.put(edit bytes, if first.budget is some(budget) { u64(budget) } else { 0 })
-    leb128.put(edit bytes, u64(followers))
+  all = schedule.series()
+  for at, series in all {
+    invariant bytes == bytes_of(schedule.max_steps, schedule.eager_steps, all[..at])
+
+    put_series(edit bytes, series)
   }
 
-  seal(script, bytes)
+  prove if every slot in schedule.slots { slot.thread < script.threads.size } { fit(script, all) }
+  seal(fingerprint(script), bytes)
 }
 
 pub fn decode(script: Script, code: Str) -> Schedule {
@@ -30,42 +49,169 @@ pub fn decode(script: Script, code: Str) -> Schedule {
     every slot in result.slots { slot.thread < script.threads.size }
   }
 
-  bytes = unseal(script, code)
-  var at = 0, slots = List<Slot>()
-  max_steps = read_number(bytes, edit at)
-  eager_steps = read_number(bytes, edit at)
-  while at < bytes.size {
-    thread = read_number(bytes, edit at)
-    budget = Budget.of(read_number(bytes, edit at))
-    followers = read_number(bytes, edit at)
-    if followers >= script.threads.size - thread { fail BadCode {} }
-    slots.push(Slot { thread: ThreadId(thread), budget })
-    for offset in 1..=followers { slots.push(Slot { thread: ThreadId(thread + offset) }) }
+  claim every schedule: Schedule {
+    if stands_for(script, code, schedule) { succeeds and result == schedule }
   }
 
-  Schedule { slots, max_steps, eager_steps }
+  bytes = unseal(fingerprint(script), code)
+  var at = 0
+  max_steps = read_number(bytes, edit at)
+  eager_steps = read_number(bytes, edit at)
+  Schedule { slots: read_slots(script, bytes[at..]), max_steps, eager_steps }
+}
+
+spec fn bytes_of(max_steps: Int, eager_steps: Int, all: [Series]) -> List<u8> {
+  number_bytes(max_steps) + (number_bytes(eager_steps) + all.flat_map(series_bytes))
+}
+
+spec fn series_bytes(series: Series) -> List<u8> {
+  number_bytes(series.first.thread)
+    + (number_bytes(series.first.budget else 0) + number_bytes(series.followers))
+}
+
+spec fn number_bytes(number: Int) -> List<u8> { leb128.encoding(max(number, 0)) }
+
+spec fn fit(script: Script, all: [Series]) -> Bool {
+  every series in all {
+    0 <= series.followers < script.threads.size - series.first.thread
+  }
+}
+
+fn put_series(edit bytes: List<u8>, series: Series) {
+  claim bytes == old bytes + series_bytes(series)
+
+  leb128.put(edit bytes, series.first.thread)
+  leb128.put(edit bytes, if series.first.budget is some(budget) { u64(budget) } else { 0 })
+  leb128.put(edit bytes, u64(series.followers))
+}
+
+fn read_slots(script: Script, bytes: [u8]) -> List<Slot> {
+  claim if succeeds {
+    every slot in result { slot.thread < script.threads.size }
+  }
+
+  claim every all: List<Series> {
+    if fit(script, all) and bytes == all.flat_map(series_bytes) {
+      succeeds and result == all.flat_map(series => series.slots())
+    }
+  }
+
+  var at = 0, slots = List<Slot>()
+  spec var done = 0
+  while at < bytes.size {
+    invariant 0 <= at <= bytes.size and done >= 0
+    invariant every slot in slots { slot.thread < script.threads.size }
+    invariant every all: List<Series> {
+      if fit(script, all) and bytes == all.flat_map(series_bytes) {
+        done <= all.size
+          and bytes[at..] == all[done..].flat_map(series_bytes)
+          and slots == all[..done].flat_map(series => series.slots())
+      }
+    }
+
+    prove every all: List<Series> {
+      if fit(script, all) and bytes == all.flat_map(series_bytes) {
+        done < all.size
+          and bytes[at..] == series_bytes(all[done]) + all[done + 1..].flat_map(series_bytes)
+      }
+    }
+
+    add_slots(edit slots, read_series(script, bytes, edit at))
+    spec done += 1
+  }
+
+  slots
+}
+
+fn read_series(script: Script, bytes: [u8], edit at: Int) -> Series {
+  claim if succeeds {
+    0 <= result.followers < script.threads.size - result.first.thread
+  }
+
+  claim if succeeds { 0 <= at <= bytes.size }
+  claim every series: Series {
+    if 0 <= series.followers < script.threads.size - series.first.thread
+        and 0 <= old at <= bytes.size
+        and bytes[old at..].starts_with(series_bytes(series)) {
+      succeeds and result == series and bytes[old at..] == series_bytes(series) + bytes[at..]
+    }
+  }
+
+  thread = read_number(bytes, edit at)
+  budget = Budget.of(read_number(bytes, edit at))
+  followers = read_number(bytes, edit at)
+  if followers >= script.threads.size - thread { fail BadCode {} }
+  Series { first: Slot { thread: ThreadId(thread), budget }, followers }
+}
+
+fn add_slots(edit slots: List<Slot>, series: Series) {
+  proved require series.followers >= 0
+  claim slots == old slots + series.slots()
+  claim every slot in slots[old slots.size..] {
+    slot.thread <= series.first.thread + series.followers
+  }
+
+  slots.push(series.first)
+  for offset in 0..series.followers {
+    invariant slots == old slots + series.slots()[..offset + 1]
+
+    slots.push(Slot { thread: ThreadId(series.first.thread + 1 + offset) })
+  }
 }
 
 fn read_number(bytes: [u8], edit at: Int) -> Int {
+  claim if succeeds { result >= 0 and 0 <= at <= bytes.size }
+  claim every number: Int {
+    if number >= 0
+        and 0 <= old at <= bytes.size
+        and bytes[old at..].starts_with(number_bytes(number)) {
+      succeeds and result == number and bytes[old at..] == number_bytes(number) + bytes[at..]
+    }
+  }
+
+  prove every expected: Int {
+    if expected >= 0 and 0 <= at <= bytes.size and bytes[at..].starts_with(number_bytes(expected)) {
+      leb128.end(bytes[at..], 0) == number_bytes(expected).size
+        and leb128.first(bytes[at..]) == expected
+    }
+  } by {
+    leb128.reads_back(bytes[at..], u64(expected))
+  }
+
   number = leb128.read(bytes, edit at) else fail BadCode {}
   Int.of(number) else fail BadCode {}
 }
 
-fn seal(script: Script, take bytes: List<u8>) -> Text {
-  bytes.put_le32(checksum(script, bytes))
+// The code spells the bytes and then their CRC, which starts from the seed.
+spec fn is_sealed(seed: u32, code: [u8], bytes: [u8]) -> Bool {
+  any whole: List<u8> {
+    base32.spells(code, whole)
+      and whole.size == bytes.size + checksum_size
+      and whole[..bytes.size] == bytes
+      and whole.le32(bytes.size) == crc.crc32(seed, whole[..bytes.size])
+  }
+}
+
+fn seal(seed: u32, take bytes: List<u8>) -> Text {
+  claim is_sealed(seed, result, bytes)
+
+  bytes.put_le32(crc.crc32(seed, bytes))
   base32.encode(bytes)
 }
 
-fn unseal(script: Script, code: Str) -> List<u8> {
+fn unseal(seed: u32, code: Str) -> List<u8> {
+  claim every bytes: List<u8> {
+    if is_sealed(seed, code, bytes) { succeeds and result == bytes }
+  }
+
   var bytes = base32.decode(code) else fail BadCode {}
   stored = bytes.le32(bytes.size - checksum_size) else fail BadCode {}
   bytes.truncate(bytes.size - checksum_size)
-  if stored != checksum(script, bytes) { fail BadCode {} }
+  if stored != crc.crc32(seed, bytes) { fail BadCode {} }
   bytes
 }
 
 // Blank lines are left out, so that adding a comment to a script doesn't spoil its codes.
-fn checksum(script: Script, bytes: [u8]) -> u32 {
-  code = script.lines.filter(line => not line.is_empty()).join("\n")
-  crc.crc32(crc.crc32(0, code), bytes)
+fn fingerprint(script: Script) -> u32 {
+  crc.crc32(0, script.lines.filter(line => not line.is_empty()).join("\n"))
 }

@@ -51,6 +51,6 @@ test "a forged code with a good checksum is still checked" {
   no_budget: List<u8> = [9, 0, 1]
   too_many_steps = List.filled(9, u8(0xff)) + [1, 0]
   for bytes in [unknown_thread, unknown_follower, no_budget, too_many_steps, []] {
-    expect decode(script, seal(script, bytes)) fails BadCode {}
+    expect decode(script, seal(fingerprint(script), bytes)) fails BadCode {}
   }
 }

@@ -12,7 +12,7 @@ import ./search { Findings, Group, Settings }
 import ./shorten { shorten }
 import ./transcript
 
-data Failure { outcome: Outcome, group: Group, shortened: Schedule }
+data Failure { outcome: Outcome, group: Group, shortened: Schedule, code: Text }
 
 // The failures go from the commonest to the rarest.
 pub type Report { settings: Settings, failures: List<Failure>, cut_off: Group? }
@@ -28,12 +28,14 @@ pub fn Report.new(script: Script, settings: Settings, findings: Findings) -> Rep
 
 fn reduce(script: Script, outcome: Outcome, group: Group) -> Failure {
   claim scheduler.run(script, result.shortened).outcome == outcome
+  claim replay_code.stands_for(script, result.code, result.shortened)
 
   if scheduler.run(script, group.example).outcome != outcome {
     panic("a trial's schedule doesn't repeat the trial")
   }
 
-  Failure { outcome, group, shortened: shorten(script, group.example) }
+  shortened = shorten(script, group.example)
+  Failure { outcome, group, shortened, code: replay_code.encode(script, shortened) }
 }
 
 // Returns the commonest failure, or else whether any trial was cut off.
@@ -53,7 +55,7 @@ pub fn Report.print(self, script: Script, print: fn(Str)) {
     print("")
     print("Cause {index + 1}: {transcript.headline(failure.outcome)}")
     print("Seen in {failure.group.trials.with_noun("trial")}. {failure.length()}")
-    print("Replay code: {replay_code.encode(script, failure.shortened)}")
+    print("Replay code: {failure.code}")
     transcript.print_steps(script, failure.shortened, :brief, print)
     transcript.print_ending(script, failure.shortened, :brief, print)
   }

@@ -17,10 +17,31 @@ pub data Schedule { slots: List<Slot>, max_steps: Int, eager_steps: Int = 0 }
 // A slot, and then `followers` slots with no budget for the threads that come next in the script.
 pub data Series { first: Slot, followers: Int = 0 }
 
+pub spec fn Series.slots(self) -> List<Slot> {
+  [@first]
+    + range_list(0, @followers).map(at => Slot { thread: ThreadId.wrap(@first.thread + 1 + at) })
+}
+
 // Groups the slots into as few series as it can, which is how a replay code stores them.
 pub fn Schedule.series(self) -> List<Series> {
+  claim result.flat_map(series => series.slots()) == @slots
+  claim every series in result {
+    series.followers >= 0
+      and any slot in @slots { slot.thread == series.first.thread + series.followers }
+  }
+
   var all = List<Series>()
   for at, slot in @slots {
+    invariant all.flat_map(series => series.slots()) == @slots[..at]
+    invariant if at > 0 {
+      all.last() is some(last) and last.first.thread + last.followers == @slots[at - 1].thread
+    }
+
+    invariant every series in all {
+      series.followers >= 0
+        and any seen in @slots { seen.thread == series.first.thread + series.followers }
+    }
+
     if at > 0 and slot.budget is none and slot.thread == Int(@slots[at - 1].thread) + 1 {
       all[all.size - 1].followers += 1
     } else {

@@ -184,6 +184,7 @@ pub data Run { outcome: Outcome, steps: Int, used: List<Int> }
 // Returns a Scheduler that has followed the schedule to its end.
 pub fn Scheduler.after(script: Script, schedule: Schedule) -> Scheduler {
   claim is_real(result.outcome(script), script, result.kernel)
+  claim every slot in schedule.slots { slot.thread < script.threads.size }
 
   var scheduler = Scheduler.following(script, schedule)
   scheduler.run_until(script, schedule.max_steps)
@@ -192,6 +193,7 @@ pub fn Scheduler.after(script: Script, schedule: Schedule) -> Scheduler {
 
 pub fn run(script: Script, schedule: Schedule) -> Run {
   claim result.outcome == Scheduler.after(script, schedule).outcome(script)
+  claim every slot in schedule.slots { slot.thread < script.threads.size }
 
   scheduler = Scheduler.after(script, schedule)
   Run {

@@ -16,6 +16,7 @@ type OutOfRuns {}
 type Shortener { script: read Script, engine: Engine, best: Schedule, run: Run, runs_left: Int }
   // Every edit that's kept has been run by the plain Scheduler, which never runs a blocked thread.
   claim @run == scheduler.run(@script, @best)
+  claim every slot in @best.slots { slot.thread < @script.threads.size }
   claim every method {
     @script == old @script and @run.outcome == old @run.outcome and @run.steps <= old @run.steps
   }
@@ -23,6 +24,7 @@ type Shortener { script: read Script, engine: Engine, best: Schedule, run: Run, 
 pub fn shorten(script: Script, schedule: Schedule) -> Schedule {
   claim scheduler.run(script, result).outcome == scheduler.run(script, schedule).outcome
   claim scheduler.run(script, result).steps <= scheduler.run(script, schedule).steps
+  claim every slot in result.slots { slot.thread < script.threads.size }
 
   run = scheduler.run(script, schedule)
   runs_left = max(run_allowance, step_allowance / (run.steps + script.threads.size))
