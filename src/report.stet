@@ -18,15 +18,51 @@ data Failure { outcome: Outcome, group: Group, shortened: Schedule, code: Text }
 pub type Report { settings: Settings, failures: List<Failure>, cut_off: Group? }
 
 pub fn Report.new(script: Script, settings: Settings, findings: Findings) -> Report {
+  // Every cause is listed with its own trials, and no trial is lost or counted twice.
+  claim every outcome, group in findings.groups {
+    if outcome is :failed(_) {
+      any failure in result.failures { failure.outcome == outcome and failure.group == group }
+    }
+  }
+
+  claim result.failures.sum(failure => failure.group.trials) + (result.cut_off?.trials else 0)
+    == findings.total() - findings.passed
+
+  // It's a pass just when every trial passed.
+  claim (result.outcome() is :passed) == findings.groups.is_empty()
+
+  // Each code replays the steps that are printed under it, and they end in its cause.
+  claim every failure in result.failures {
+    replay_code.stands_for(script, failure.code, failure.shortened)
+      and scheduler.run(script, failure.shortened).outcome == failure.outcome
+  }
+
   failed = findings.groups.entry_list().filter(entry => entry.key is :failed(_))
   var failures = parallel.map(failed, entry => reduce(script, entry.key, entry.value))
+  prove failures.map(failure => failure.group.trials) == failed.map(entry => entry.value.trials)
   failures.sort_by(failure => -failure.group.trials)
+  prove failures.sum(failure => failure.group.trials) == failed.sum(entry => entry.value.trials)
+  proof adds_up(findings.groups.entry_list(), findings.groups.get(:unfinished)?.trials else 0)
 
   // A trial that was cut off isn't shortened, since any schedule that stops early would match it.
   Report { settings, failures, cut_off: findings.groups.get(:unfinished) }
 }
 
+proof fn adds_up(entries: [MapEntry<Outcome, Group>], cut_off: Int) {
+  require entries.all_distinct(entry => entry.key)
+  require every entry in entries {
+    entry.key is :failed(_) or (entry.key is :unfinished and entry.value.trials == cut_off)
+  }
+
+  claim entries.sum(entry => entry.value.trials)
+    == entries.filter(entry => entry.key is :failed(_)).sum(entry => entry.value.trials)
+      + if entries.any(entry => entry.key is :unfinished) { cut_off } else { 0 }
+
+  if entries.size > 0 { adds_up(entries[..entries.size - 1], cut_off) }
+}
+
 fn reduce(script: Script, outcome: Outcome, group: Group) -> Failure {
+  claim result.outcome == outcome and result.group == group
   claim scheduler.run(script, result.shortened).outcome == outcome
   claim replay_code.stands_for(script, result.code, result.shortened)
 

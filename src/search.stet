@@ -22,18 +22,31 @@ pub type Findings {
   pub readonly groups: Map<Outcome, Group> = Map(),  // These are in order of first appearance.
   longest: Int = 0,  // This is the estimate of how many steps a run can take.
 }
+  claim not @groups.has(:passed)
+
+pub spec fn Findings.total(self) -> Int { @passed + @groups.values().sum(group => group.trials) }
+
+pub spec fn Findings.count(self, outcome: Outcome) -> Int {
+  if outcome is :passed { @passed } else { @groups.get(outcome)?.trials else 0 }
+}
 
 // Reversals should be spread over the whole run, whose length isn't known in advance. So the trials
 // go in rounds that double in size, and each round uses the longest run of those before it. A trial
 // depends only on the seed and the earlier rounds, so the findings are the same on any machine.
 pub fn search(script: Script, settings: Settings) -> Findings {
+  claim result.total() == settings.trials
+
   search_with(script, compile(script), settings)
 }
 
 // The findings are the same with or without the program.
 fn search_with(script: Script, program: Program?, settings: Settings) -> Findings {
+  claim result.total() == settings.trials
+
   var findings = Findings { longest: script.steps.size }, done = 0
   while done < settings.trials {
+    invariant findings.total() == done and 0 <= done <= settings.trials
+
     round = min(max(done, 1), settings.trials - done)
     part_size = round.ceil_div(parts_per_round)
     parts = parallel.filled_by(round.ceil_div(part_size), part => {
@@ -48,7 +61,13 @@ fn search_with(script: Script, program: Program?, settings: Settings) -> Finding
       )
     })
 
-    for part in parts { findings.merge(part) }
+    prove every at, part in parts { part.total() == min(part_size, round - at * part_size) }
+    for at, part in parts {
+      invariant findings.total() == done + min(at * part_size, round)
+
+      findings.merge(part)
+    }
+
     done += round
   }
 
@@ -63,11 +82,23 @@ fn run_trials(
   first: Int,
   count: Int,
 ) -> Findings {
+  claim result.total() == max(count, 0)
+
+  // Each trial is counted under the way that it ended.
+  claim every outcome: Outcome {
+    result.count(outcome) == Engine.outcome.calls.count(call => call.result == outcome)
+  }
+
   usual = min(earlier.longest, settings.max_steps)
   may_be_endless = earlier.groups.has(:unfinished)
   has_yields = script.steps.any(step => step.action is :yield)
   var findings = Findings {}, engine = Engine.new(script, program), plan = Plan.new()
   for trial in first..first + count {
+    invariant findings.total() == trial - first
+    invariant every ending: Outcome {
+      findings.count(ending) == Engine.outcome.calls.count(call => call.result == ending)
+    }
+
     var rng = random.stream(settings.seed, trial)
     reversals = trial % (Int(settings.max_reversals) + 1)
     is_stretched = may_be_endless and rng.chance(0.5)
@@ -96,6 +127,11 @@ fn stretch(edit rng: Rng, usual: Int, max_steps: Int) -> Int {
 }
 
 fn Findings.record(edit self, outcome: Outcome, engine: Engine) {
+  claim @total() == (old self).total() + 1
+  claim every other: Outcome {
+    @count(other) == (old self).count(other) + Int(other == outcome)
+  }
+
   if outcome is :passed {
     @passed += 1
   } else if edit @groups.get(outcome) is some(group) and group.example.max_steps <= engine.steps() {
@@ -106,6 +142,12 @@ fn Findings.record(edit self, outcome: Outcome, engine: Engine) {
 }
 
 fn Findings.add(edit self, outcome: Outcome, later: Group) {
+  proved require outcome is not :passed
+  claim @total() == (old self).total() + later.trials
+  claim every other: Outcome {
+    @count(other) == (old self).count(other) + if other == outcome { later.trials } else { 0 }
+  }
+
   edit group = @groups.get(outcome) else {
     @groups[outcome] = later
     return
@@ -116,6 +158,11 @@ fn Findings.add(edit self, outcome: Outcome, later: Group) {
 }
 
 fn Findings.merge(edit self, later: Findings) {
+  claim @total() == (old self).total() + later.total()
+  claim every outcome: Outcome {
+    @count(outcome) == (old self).count(outcome) + later.count(outcome)
+  }
+
   @passed += later.passed
   @longest = max(@longest, later.longest)
   for outcome, group in later.groups { @add(outcome, group) }
