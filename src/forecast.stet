@@ -4,7 +4,7 @@
 // those slopes through the instructions. If they come out as they went in, the guess holds by
 // induction, for as long as every comparison has the same answer. A cell whose guess is wrong is
 // carried from pass to pass instead, and whatever depends on it goes into the residue.
-import ./program { Address, Cell, Instruction, Opcode, Program, calculate, max_cells }
+import ./program { Address, Cell, Instruction, Opcode, calculate, max_cells }
 import ./residue { OutOfRegisters, Reach, Register, Residue }
 
 // With these limits, a value that changes steadily can't overflow in any of the passes.
@@ -36,7 +36,7 @@ inline fn are_steady(a: Trend, b: Trend) -> Bool { a.shape == :steady and b.shap
 type Carried { cell: Cell, register: Register }
 
 pub type Forecast {
-  trends: [Trend; max_cells] = [Trend {}; max_cells],
+  trends: [Trend; max_cells] = [Trend { shape: :unseen }; max_cells],
   seen: List<Cell> = [],
   guessed: List<Cell> = [],    // These were read before they were written, and taken as steady.
   misjudged: List<Cell> = [],  // These turned out not to be, in an earlier try.
@@ -47,17 +47,7 @@ pub type Forecast {
   pub readonly work: Int = 0,  // This is roughly how many instructions the last forecast looked at.
 }
 
-pub fn Forecast.new(program: Program) -> Box<Forecast> {
-  var forecast = Box.of(Forecast {})
-  for cell, value in program.cells {
-    forecast.trends[cell] = Trend {
-      value,
-      shape: if cell < program.layout.end { :unseen } else { :steady },
-    }
-  }
-
-  forecast
-}
+pub fn Forecast.new() -> Box<Forecast> { Box.of(Forecast {}) }
 
 // One pass of a loop, which took the cells from `before` to `after`. `trace` has the instructions
 // that it ran on counters, locals and events, and the yields that it ignored.
@@ -179,7 +169,7 @@ inline fn Forecast.follow(edit self, instruction: Instruction, pass: Pass) {
   }
 }
 
-fn Forecast.first_read(edit self, cell: Cell, pass: Pass, is_irregular: Bool) {
+inline fn Forecast.first_read(edit self, cell: Cell, pass: Pass, is_irregular: Bool) {
   value = pass.before[cell]
   @seen.push(cell)
   if not is_irregular

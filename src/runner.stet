@@ -23,9 +23,7 @@ pub type Runner {
 }
 
 pub fn Runner.new(program: Program) -> Runner {
-  var runner = Runner { program, machine: Box.of(Machine {}), skipper: Skipper.new(program) }
-  runner.machine.cells[..program.cells.size].copy_from(program.cells)
-  runner
+  Runner { program, machine: Box.of(Machine {}), skipper: Skipper.new(program) }
 }
 
 pub fn Runner.steps(self) -> Int { @machine.steps }
@@ -33,8 +31,7 @@ pub fn Runner.steps(self) -> Int { @machine.steps }
 // Starts a new run, with some spare ranks below the slots for `demote` to fill.
 pub fn Runner.load(edit self, slots: [Slot], eager_steps: Int, spare_ranks: Size) {
   edit machine = @machine
-  end = @program.layout.end
-  machine.cells[..end].copy_from(@program.cells[..end])
+  machine.cells[..@program.cells.size].copy_from(@program.cells)
   machine.positions = @program.starts
   machine.look_at = max(machine.look_at - machine.steps, 0)  // A rest goes on into the next run.
   (machine.steps, machine.eager_steps, @fault) = (0, eager_steps, none)

@@ -55,7 +55,7 @@ pub type Skipper {
 }
 
 pub fn Skipper.new(program: Program) -> Skipper {
-  Skipper { program, forecast: Forecast.new(program), anchors: List.filled(loop_marks, Anchor {}) }
+  Skipper { program, forecast: Forecast.new(), anchors: List.filled(loop_marks, Anchor {}) }
 }
 
 // Call this when the priorities change.
@@ -94,7 +94,7 @@ fn Skipper.set_anchor(edit self, machine: Machine, mark: Int, patience: Int) {
   (anchor.awake, anchor.yielded) = (machine.awake, machine.yielded)
   anchor.positions = machine.positions
   anchor.cells.clear()
-  anchor.cells.extend(machine.cells[..@program.layout.end])
+  anchor.cells.extend(machine.cells[..@program.cells.size])
   (anchor.patience, anchor.visits, anchor.due) = (patience, 0, 0)
   @anchored |= u64(1) << mark
   @credit -= anchor.cells.size / 16
