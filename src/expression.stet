@@ -1,4 +1,5 @@
 // The arithmetic and conditions in a script. A condition is a number, which is true unless it's 0.
+import ./world { value_of }
 
 pub table Operator | symbol: Str {
   either           | "or"
@@ -34,6 +35,8 @@ pub inline fn Variable.address(self, locals_at: Size) -> Int {
 
 // Most operands are leaves, so those are read inline, and only an operator costs a call.
 pub inline fn Expression.value(self, memory: [Int], locals_at: Size) -> Int {
+  claim value_of(self, memory, locals_at) == if succeeds { some(result) } else { none }
+
   match self {
     :number(number) => number
     :variable(variable) => memory[variable.address(locals_at)]
@@ -48,6 +51,9 @@ fn binary_value(
   memory: [Int],
   locals_at: Size,
 ) -> Int {
+  claim value_of(:binary(operator, left, right), memory, locals_at)
+    == if succeeds { some(result) } else { none }
+
   a = left.value(memory, locals_at)
   if operator == :either and a != 0 { return 1 }
   if operator == :both and a == 0 { return 0 }

@@ -3,6 +3,7 @@
 import ./expression { ArithmeticError, Expression }
 import ./outcome { Cause, FailureKind, Outcome }
 import ./script { Script, Step, ThreadId, finished }
+import ./world { World, value_of }
 
 // What a thread that can't run is waiting for. One that has finished waits for ever.
 pub type Obstacle = forever | counters | lock(u32) | event(u32)
@@ -18,7 +19,20 @@ pub type Kernel {
   pub readonly signaled: List<Bool>,
 }
 
+pub spec fn Kernel.world(self) -> World {
+  World { positions: @positions, memory: @memory, holders: @holders, signaled: @signaled }
+}
+
+pub spec fn Kernel.fits(self, script: Script) -> Bool {
+  @positions.size == script.threads.size
+    and @memory.size == script.counters.size + script.local_count
+    and @holders.size == script.locks.size
+    and @signaled.size == script.events.size
+}
+
 pub fn Kernel.new(script: Script) -> Kernel {
+  claim result.fits(script)
+
   var kernel = Kernel {
     positions: List.filled(script.threads.size, finished),
     memory: List.filled(script.counters.size + script.local_count, 0),
@@ -37,11 +51,14 @@ pub fn Kernel.at(
   take holders: List<ThreadId?>,
   take signaled: List<Bool>,
 ) -> Kernel {
+  claim result.world() == World { positions, memory, holders, signaled }
+
   Kernel { positions, memory, holders, signaled }
 }
 
 pub fn Kernel.reset(edit self, script: Script) {
   claim never allocates
+  claim if (old self).fits(script) { @fits(script) and @world() == World.start(script) }
 
   for index, thread in script.threads { @positions[index] = thread.start }
   for index, counter in script.counters { @memory[index] = counter.initial }
@@ -64,13 +81,21 @@ pub spec fn Kernel.is_blocked(self, script: Script, thread: ThreadId) -> Bool {
     :end => true
     :acquire(lock) => @holders.get(lock) is some(some(_))
     :wait(event) => @signaled.get(event) == false
-    :wait_until(condition) => is_false(condition, @memory, own.locals_at)
+    :wait_until(condition) => value_of(condition, @memory, own.locals_at) == 0
     else => false
   }
 }
 
+// So a run that's reached has never had a step from a blocked thread.
+pub proof fn blocked_thread_has_no_step(kernel: Kernel, script: Script, thread: ThreadId) {
+  require kernel.is_blocked(script, thread)
+  claim kernel.world().after(script, thread) is none
+}
+
 // A condition that can't be worked out isn't false. Its thread runs, and fails there.
 fn is_false(condition: Expression, memory: [Int], locals_at: Size) -> Bool {
+  claim result == (value_of(condition, memory, locals_at) == 0)
+
   (condition.value(memory, locals_at) == 0) catch _ { false }
 }
 
@@ -93,6 +118,15 @@ pub inline fn Kernel.obstacle(self, script: Script, thread: ThreadId) -> Obstacl
 pub inline fn Kernel.step(edit self, script: Script, thread: ThreadId) -> Effect {
   // This is the only way for a Scheduler to run a thread, so no caller can run a blocked one.
   proved require not @is_blocked(script, thread)
+
+  // It does what the script says. Only a cycle of locks is a failure that comes after the step.
+  claim if fails cause and cause.kind != :lock_cycle {
+    (old self).world().after(script, thread) is none and self == old self
+  } else {
+    (old self).fits(script) == false or (old self).world().after(script, thread) == @world()
+  }
+
+  claim if (old self).fits(script) { @fits(script) }
 
   // No thread loses a lock, or is moved on, by another thread's step.
   claim @holders.size == old @holders.size and @positions.size == old @positions.size
@@ -296,9 +330,7 @@ pub spec fn Kernel.is_stuck(self, script: Script) -> Bool {
 pub fn Kernel.verdict(self, script: Script) -> Outcome {
   // There's a verdict just when no thread can run, and never a pass with a thread left waiting.
   claim (result is not :unfinished) == every thread: ThreadId { @is_blocked(script, thread) }
-  claim if result is :passed {
-    every position in @positions { position == finished }
-  }
+  claim if result is :passed { @world().has_passed(script) }
 
   claim if result is :failed(cause) { cause.kind != :lock_cycle }
   claim (result is :failed(cause) and cause.kind == :stuck) == @is_stuck(script)

@@ -5,6 +5,7 @@ import ./outcome { Cause, Outcome }
 import ./run_queue { Rank, RunQueue }
 import ./schedule { Schedule, Slot }
 import ./script { Script, Step, ThreadId }
+import ./world
 
 // A thread that yields stays on this channel until no other is ready, or until the next reversal.
 const yielded = 0
@@ -36,6 +37,8 @@ pub type Scheduler {
 }
 
 pub fn Scheduler.new(script: Script) -> Scheduler {
+  claim result.kernel.fits(script)
+
   Scheduler {
     kernel: Kernel.new(script),
     queue: RunQueue.new(channel_count(script)),
@@ -45,6 +48,9 @@ pub fn Scheduler.new(script: Script) -> Scheduler {
 
 // Returns a Scheduler that's at the start of the schedule.
 pub fn Scheduler.following(script: Script, schedule: Schedule) -> Scheduler {
+  claim result.is_sound(script)
+  claim every slot in schedule.slots { slot.thread < script.threads.size }
+
   var scheduler = Scheduler.new(script)
   scheduler.load(script, schedule.slots, schedule.eager_steps)
   scheduler
@@ -58,7 +64,11 @@ pub fn Scheduler.load(
   eager_steps: Int,
   spare_ranks: Size = 0,
 ) {
+  claim if (old @kernel).fits(script) { @is_sound(script) }
+  claim every slot in slots { slot.thread < old @first_ranks.size }
+
   @kernel.reset(script)
+  proof world.start_is_reached(script)
   @queue.reset(slots.size + spare_ranks)
   (@steps, @eager_steps, @failure, @last_rank) = (0, eager_steps, none, none)
   @entries.clear()
@@ -78,8 +88,9 @@ inline fn Scheduler.entry(self, rank: Rank) -> edit Entry {
   @entries[rank] else panic("a spare rank never runs")
 }
 
-// If the outcome is a deadlock, the kernel really is in that deadlock.
+// The kernel really has passed, or is in the deadlock, if that's the outcome.
 pub spec fn is_real(outcome: Outcome, script: Script, kernel: Kernel) -> Bool {
+  if outcome is :passed { return kernel.world().has_passed(script) }
   :failed(cause) = outcome else return true
   match cause.kind {
     :lock_cycle => kernel.shows_cycle(script, cause.lines)
@@ -88,13 +99,19 @@ pub spec fn is_real(outcome: Outcome, script: Script, kernel: Kernel) -> Bool {
   }
 }
 
-pub spec fn Scheduler.has_no_false_alarm(self, script: Script) -> Bool {
-  if @failure is some(cause) { is_real(:failed(cause), script, @kernel) }
+// The script can get to the kernel's state, and any failure is a real one there.
+pub spec fn Scheduler.is_sound(self, script: Script) -> Bool {
+  @kernel.fits(script) and match @failure {
+    none => @kernel.world().is_reached(script, @steps)
+    some(cause) => is_real(:failed(cause), script, @kernel)
+      and @kernel.world()
+        .is_reached(script, if cause.kind == :lock_cycle { @steps } else { @steps - 1 })
+  }
 }
 
 // Goes on until the run has taken `limit` steps, has failed or has no thread to run.
 pub fn Scheduler.run_until(edit self, script: Script, limit: Int) {
-  claim if (old self).has_no_false_alarm(script) { @has_no_false_alarm(script) }
+  claim if (old self).is_sound(script) { @is_sound(script) }
 
   @watch_until(script, limit, (_, _, _) => {})
 }
@@ -108,6 +125,8 @@ pub inline fn Scheduler.watch_until<E>(
 ) {
   if @failure is not none { return }
   while @steps < limit {
+    invariant @failure is none and if (old self).is_sound(script) { @is_sound(script) }
+
     rank = @queue.first() else {
       if @queue.wake(yielded) { continue }
       return
@@ -119,6 +138,7 @@ pub inline fn Scheduler.watch_until<E>(
       continue
     }
 
+    proof world.next_is_reached(script, @kernel.world(), @steps, thread)
     step = @kernel.next_step(script, thread)
     effect = @kernel.step(script, thread) catch cause {
       @failure = cause
@@ -166,6 +186,8 @@ pub fn Scheduler.demote(edit self, spare_rank: Rank) {
 }
 
 pub fn Scheduler.outcome(self, script: Script) -> Outcome {
+  claim if @is_sound(script) { is_real(result, script, @kernel) }
+
   if @failure is some(cause) { :failed(cause) } else { @kernel.verdict(script) }
 }
 
@@ -183,7 +205,7 @@ pub data Run { outcome: Outcome, steps: Int, used: List<Int> }
 
 // Returns a Scheduler that has followed the schedule to its end.
 pub fn Scheduler.after(script: Script, schedule: Schedule) -> Scheduler {
-  claim is_real(result.outcome(script), script, result.kernel)
+  claim result.is_sound(script)
   claim every slot in schedule.slots { slot.thread < script.threads.size }
 
   var scheduler = Scheduler.following(script, schedule)
@@ -192,7 +214,7 @@ pub fn Scheduler.after(script: Script, schedule: Schedule) -> Scheduler {
 }
 
 pub fn run(script: Script, schedule: Schedule) -> Run {
-  claim result.outcome == Scheduler.after(script, schedule).outcome(script)
+  claim is_real(result.outcome, script, Scheduler.after(script, schedule).kernel)
   claim every slot in schedule.slots { slot.thread < script.threads.size }
 
   scheduler = Scheduler.after(script, schedule)
