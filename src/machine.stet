@@ -1,12 +1,12 @@
 // The interpreter for compiled scripts. All of its state is in one block, and each array has room
 // for every value of its index's type, so the loop needs few registers and few guards.
+import ./moves { Move, State, cleared_below, trace_size }
 import ./outcome { FailureKind }
 import ./program {
-  Address, Cell, Instruction, Link, Opcode, ThreadIndex, calculate, max_cells, max_threads,
-  no_holder,
+  Address, Cell, Cells, Instruction, Layout, Link, Opcode, Program, ThreadIndex, calculate,
+  max_cells, max_threads, no_holder,
 }
-
-pub const trace_size = 1 << 12
+import ./schedule { Budget }
 
 // A place is a position in the order of priority, where 0 is the highest. Bit n of a set of threads
 // stands for the one in place n.
@@ -20,7 +20,7 @@ pub data Machine {
   last_place: ThreadIndex = 0,                             // This took the latest step.
   threads: [ThreadIndex; max_threads] = [0; max_threads],  // This is indexed by place,
   positions: [Address; max_threads] = [0; max_threads],    // and this by thread.
-  cells: [Int; max_cells] = [0; max_cells],
+  cells: Cells = [0; max_cells],
 
   // A write to a cell wakes these threads. Waking too many does no harm.
   waiters: [u64; max_cells] = [0; max_cells],
@@ -38,11 +38,47 @@ type TurnEnd = preempted | at_loop(mark: Int) | failed(FailureKind)
 // One thread's turn, which ends once `steps_left` is 0.
 type Turn { thread: ThreadIndex, bit: u64, address: Address, steps_left: Int, stop: Int }
 
-// Always runs the highest thread that can run.
-pub fn Machine.run_until(edit self, code: [Instruction], limit: Int) -> Pause {
-  require 0 <= @steps < limit
+pub spec fn Machine.state(self, layout: Layout) -> State {
+  State {
+    positions: @positions,
+    holders: @cells[min(layout.locks_at, layout.events_at)..layout.events_at],
+    cells: cleared_below(@cells, layout.events_at),
+    steps: @steps,
+    trace: if @traced <= trace_size { @trace[..@traced] } else { none },
+  }
+}
 
+// The machine only learns where a thread has got to when its turn ends.
+spec fn Machine.state_in(self, layout: Layout, turn: Turn, in_step: ThreadIndex?) -> State {
+  require 0 <= turn.steps_left <= turn.stop
+
+  var positions = @positions
+  positions[turn.thread] = turn.address
+  State { ..@state(layout), positions, steps: turn.stop - turn.steps_left, in_step }
+}
+
+pub spec fn Machine.has_threads_of(self, layout: Layout) -> Bool {
+  every thread in @threads { thread < layout.locks_at }
+}
+
+// Always runs the highest thread that can run.
+pub fn Machine.run_until(edit self, program: Program, limit: Int) -> Pause {
+  require 0 <= @steps < limit
+  proved require program.is_tidy() and @has_threads_of(program.layout)
+  claim @threads == old @threads
+
+  // It makes only legal moves, and doesn't pause with a thread partway through a step.
+  claim result is :failed(_)
+    or (old self).state(program.layout).leads_to(program, @state(program.layout))
+
+  code = program.code[..]
+  spec start = @state(program.layout)
+  proof moves.leads_to_itself(program, start)
   loop {
+    invariant @steps >= 0
+      and @threads == old @threads
+      and start.leads_to(program, @state(program.layout))
+
     ready = @awake & ~@yielded
     if ready == 0 {
       if replace(edit @yielded, 0) == 0 { return :idle }
@@ -51,7 +87,7 @@ pub fn Machine.run_until(edit self, code: [Instruction], limit: Int) -> Pause {
 
     place = ThreadIndex(ready.trailing_zeros())
     thread = @threads[place]
-    allowed = min(limit - @steps, @cells[thread])
+    allowed = Budget(min(limit - @steps, @cells[thread]))
     var turn = Turn {
       thread,
       bit: u64(1) << place,
@@ -60,11 +96,13 @@ pub fn Machine.run_until(edit self, code: [Instruction], limit: Int) -> Pause {
       stop: @steps + allowed,
     }
 
-    end = @take_turn(code, edit turn) catch kind {
+    prove @state_in(program.layout, turn, none) == @state(program.layout)
+    end = @take_turn(program, edit turn, proof_only(start)) catch kind {
       turn.steps_left -= 1
       :failed(kind)
     }
 
+    spec stopped = if end is :failed(_) { start } else { @state_in(program.layout, turn, none) }
     @positions[thread] = turn.address
     taken = allowed - turn.steps_left
     if taken > 0 {
@@ -73,6 +111,7 @@ pub fn Machine.run_until(edit self, code: [Instruction], limit: Int) -> Pause {
       @last_place = place
     }
 
+    prove end is :failed(_) or @state(program.layout) == stopped
     match end {
       :failed(kind) => return :failed(kind)
       :at_loop(mark) => return :at_loop(mark)
@@ -86,9 +125,40 @@ pub fn Machine.run_until(edit self, code: [Instruction], limit: Int) -> Pause {
   }
 }
 
-inline fn Machine.take_turn(edit self, code: [Instruction], edit turn: Turn) -> TurnEnd {
+inline fn Machine.take_turn(
+  edit self,
+  program: Program,
+  edit turn: Turn,
+  start: ProofOnly<State>,
+) -> TurnEnd {
+  proved require program.is_tidy() and turn.thread < program.layout.locks_at
+  proved require 0 < turn.steps_left <= turn.stop
+  proved require start.leads_to(program, @state_in(program.layout, turn, none))
+  claim @threads == old @threads and @steps == old @steps
+  claim turn.thread == old turn.thread
+    and turn.stop == old turn.stop
+    and turn.steps_left <= old turn.steps_left
+  claim if succeeds {
+    turn.steps_left >= 0 and start.leads_to(program, @state_in(program.layout, turn, none))
+  }
+
+  code = program.code[..]
+  spec var in_step: ThreadIndex? = none
   loop {
+    invariant turn.stop == old turn.stop
+      and 0 < turn.steps_left <= old turn.steps_left
+      and (in_step is none or in_step == turn.thread)
+    invariant start.leads_to(program, @state_in(program.layout, turn, in_step))
+
     instruction = code[turn.address]
+    spec before = @state_in(program.layout, turn, in_step)
+    spec is_traced = instruction.opcode.reads_cells()
+      or (instruction.opcode == :yield and before.steps < @eager_steps)
+    spec move = Move { thread: turn.thread, is_traced }
+    spec after = before.after(program, move)
+    spec in_step = after?.in_step
+    proof moves.leads_on(program, start, before, move)
+
     var goes_on = true
     match instruction.opcode {
       :add => goes_on = @compute(:add, instruction, edit turn)
@@ -154,6 +224,7 @@ inline fn Machine.take_turn(edit self, code: [Instruction], edit turn: Turn) -> 
       }
     }
 
+    prove after == @state_in(program.layout, turn, in_step)
     if not goes_on or turn.steps_left == 0 { return :preempted }
   }
 }
@@ -185,8 +256,7 @@ inline fn Machine.compute(
   @store(instruction, calculate(opcode, a, b), edit turn)
 }
 
-// Returns false if it wakes a higher thread. Only a step's last instruction writes a cell that has
-// waiters, so a step is never split.
+// Returns false if it wakes a higher thread, unless that would split a step.
 inline fn Machine.store(edit self, instruction: Instruction, value: Int, edit turn: Turn) -> Bool {
   target = instruction.target
   turn.follow(instruction.next)
@@ -196,7 +266,7 @@ inline fn Machine.store(edit self, instruction: Instruction, value: Int, edit tu
 
   @waiters[target] = 0
   @awake |= woken
-  woken & (turn.bit - 1) == 0
+  woken & (turn.bit - 1) == 0 or instruction.next.steps == 0
 }
 
 // Returns whether the thread blocks.

@@ -3,6 +3,7 @@
 import ./expression { Expression, Operator, Variable }
 import ./outcome { FailureKind }
 import ./script { Action, Script, finished }
+import ./world { combine }
 
 // A Machine keeps a set of threads in one word, and its cells in an array.
 pub const max_threads = 64
@@ -11,6 +12,7 @@ pub const max_cells = 1024
 pub type ThreadIndex = u8 where it < max_threads
 pub type Cell = u16 where it < max_cells
 pub type Address = u16
+pub type Cells = [Int; max_cells]
 
 // Each loop has a mark below this, which it shares with others if there are many.
 pub const loop_marks = 32
@@ -40,8 +42,29 @@ pub type Opcode =
   | refute  // Fails an assertion.
   | end
 
+pub fn Opcode.is_arithmetic(self) -> Bool {
+  self is :add | :subtract | :multiply | :divide | :remainder
+}
+
+pub fn Opcode.reads_cells(self) -> Bool {
+  @is_arithmetic() or self is :less | :equal | :await_less | :await_equal | :repeat
+}
+
+pub spec fn result_of(opcode: Opcode, a: Int, b: Int) -> Int? {
+  match opcode {
+    :add => combine(:add, a, b)
+    :subtract => combine(:subtract, a, b)
+    :multiply => combine(:multiply, a, b)
+    :divide => combine(:divide, a, b)
+    :remainder => combine(:remainder, a, b)
+    else => none
+  }
+}
+
 // Works out an arithmetic instruction's result.
 pub inline fn calculate(opcode: Opcode, a: Int, b: Int) -> Int {
+  claim result_of(opcode, a, b) == if succeeds { some(result) } else { none }
+
   match opcode {
     :add => a.checked_add(b) else fail FailureKind.overflow
     :subtract => a.checked_sub(b) else fail FailureKind.overflow
@@ -69,6 +92,18 @@ pub data Instruction {
 // `no_holder` or its holder's index. Constants and intermediate results come after `end`.
 pub data Layout { locks_at: Cell, events_at: Cell, memory_at: Cell, end: Cell }
 
+// Only `acquire` and `release` touch a lock's cell, and no instruction touches a budget.
+pub fn Layout.suits(self, instruction: Instruction) -> Bool {
+  Instruction { opcode, target, left, right, next, otherwise } = instruction
+  next.steps <= 1
+    and otherwise.steps <= 1
+    and (not opcode.reads_cells() or min(left, right) >= @events_at)
+    and (not opcode.is_arithmetic() or target >= @events_at)
+    and (opcode != :repeat or target == left)
+    and (opcode is not :acquire | :release or @locks_at <= target < @events_at)
+    and (opcode != :yield or next.steps == 1)
+}
+
 pub const no_holder = -1
 
 pub data Program {
@@ -77,6 +112,17 @@ pub data Program {
   cells: List<Int>,    // These are the values that a run starts with.
   layout: Layout,
   starts: [Address; max_threads] = [0; max_threads],
+}
+
+pub spec fn Program.is_tidy(self) -> Bool {
+  0
+      < @layout.locks_at
+      <= @layout.events_at
+      <= @layout.memory_at
+      <= @layout.end
+      <= @cells.size
+      <= max_cells
+    and every instruction in @code { @layout.suits(instruction) }
 }
 
 type TooLarge {}

@@ -68,7 +68,7 @@ fn Runner.wake_all(edit self) {
 // Goes on until the run has taken `limit` steps, has failed or has no thread to run.
 pub fn Runner.run_until(edit self, limit: Int) {
   while @steps() < limit and @fault is none {
-    match @machine.run_until(@program.code, limit) {
+    match @machine.run_until(@program, limit) {
       :at_limit | :idle => return
       :at_loop(mark) => @skipper.visit(edit @machine, mark, limit)
       :spent => @reverse(@successor())

@@ -5,7 +5,8 @@
 // pass of that cycle may involve any number of threads. The Skipper notices one by comparing the
 // state with an anchor, which is a copy from an earlier visit to the head of the same loop.
 import ./forecast { Forecast, Pass }
-import ./machine { Machine, trace_size }
+import ./machine { Machine }
+import ./moves { trace_size }
 import ./program { Address, Program, loop_marks, max_threads }
 import ./residue { Reach }
 
