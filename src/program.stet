@@ -1,8 +1,10 @@
 // Compiles a script to flat instructions on one list of cells. Each copy of a thread has its own
 // instructions, so every operand is a fixed cell, and a step is usually one instruction.
 import ./expression { Expression, Operator, Variable }
+import ./faithful { is_faithful }
 import ./outcome { FailureKind }
 import ./script { Action, Script, finished }
+import ./validate
 import ./world { combine }
 
 // A Machine keeps a set of threads in one word, and its cells in an array.
@@ -104,6 +106,8 @@ pub fn Layout.suits(self, instruction: Instruction) -> Bool {
     and (opcode != :yield or next.steps == 1)
 }
 
+pub spec fn Layout.memory_in(self, cells: Cells) -> [Int] { cells[min(@memory_at, @end)..@end] }
+
 pub const no_holder = -1
 
 pub data Program {
@@ -111,7 +115,26 @@ pub data Program {
   sources: List<u32>,  // This has the step that each instruction is part of.
   cells: List<Int>,    // These are the values that a run starts with.
   layout: Layout,
+  temporaries: List<Cell> = [],
+
+  // The first instructions of a thread's steps are side by side, between these two addresses.
   starts: [Address; max_threads] = [0; max_threads],
+  ends: [Int; max_threads] = [0; max_threads],
+}
+
+// Every thread ends at address 0.
+pub fn Program.starts_step(self, thread: ThreadIndex, address: Address) -> Bool {
+  address == 0 or @starts[thread] <= address < @ends[thread]
+}
+
+pub fn Program.source_of(self, address: Address) -> u32 { @sources.get(address) else finished }
+
+pub spec fn Program.has_constants(self, cells: Cells) -> Bool {
+  every cell: Cell {
+    if @layout.end <= cell < @cells.size and not @temporaries.has(cell) {
+      cells[cell] == @cells[cell]
+    }
+  }
 }
 
 pub spec fn Program.is_tidy(self) -> Bool {
@@ -130,19 +153,22 @@ type TooLarge {}
 type Compiler {
   program: Program,
   constants: Map<Int, Cell> = Map(),
-  temporaries: List<Cell> = [],
   locals_at: Size = 0,
   step: u32 = finished,
   loops: Int = 0,
 }
 
-// Returns none if the script has too many threads, cells or instructions.
+// Returns none if the script has too many threads, cells or instructions, or if a fault in the
+// compiler has made code that doesn't match it.
 pub fn compile(script: Script) -> Program? {
-  if script.threads.size > max_threads { return none }
-  compile_threads(script) catch TooLarge(_) { none }
+  claim if result is some(program) { is_faithful(program, script) }
+
+  if not 0 < script.threads.size <= max_threads { return none }
+  program = compile_threads(script) catch TooLarge(_) { return none }
+  if validate.is_valid(program, script) { program } else { none }
 }
 
-fn compile_threads(script: Script) -> Program? {
+fn compile_threads(script: Script) -> Program {
   layout = layout_of(script)
   var cells = List.filled(layout.end, 0)
   cells[layout.locks_at..layout.events_at].fill(no_holder)
@@ -155,7 +181,9 @@ fn compile_threads(script: Script) -> Program? {
     compiler.program.starts[index] = address_at(compiler.program.code.size)
     compiler.locals_at = thread.locals_at
     following = script.threads.first_where(other => other.start > thread.start)
-    compiler.add_thread(script, thread.start, following?.start else u32(script.steps.size))
+    end = following?.start else u32(script.steps.size)
+    compiler.program.ends[index] = compiler.program.code.size + (end - thread.start)
+    compiler.add_thread(script, thread.start, end)
   }
 
   compiler.program
@@ -293,7 +321,7 @@ fn Compiler.block_on(edit self, cells: [Cell], start: Link) -> Link {
   next
 }
 
-table arithmetic_of(operator: Operator) -> Opcode? {
+pub table arithmetic_of(operator: Operator) -> Opcode? {
   :add       => :add
   :subtract  => :subtract
   :multiply  => :multiply
@@ -357,8 +385,12 @@ fn Compiler.operand(edit self, expression: Expression, depth: Size) -> Cell {
     :number(number) => @constant(number)
     :variable(variable) => @cell_of(variable)
     :binary(_, _, _) => {
-      while @temporaries.size <= depth { @temporaries.push(@new_cell(0)) }
-      @temporaries[depth]
+      while @program.temporaries.size <= depth {
+        cell = @new_cell(0)
+        @program.temporaries.push(cell)
+      }
+
+      @program.temporaries[depth]
     }
   }
 }
