@@ -7,6 +7,7 @@
 import ./forecast { Forecast, Pass }
 import ./machine { Machine }
 import ./moves { trace_size }
+import ./sound
 import ./program { Address, Program, loop_marks, max_threads }
 import ./residue { Reach }
 
