@@ -2,7 +2,7 @@
 import ./expression { Expression }
 import ./moves { answer, applied }
 import ./program { Address, Cell, Cells, Link, Program, ThreadIndex, max_cells }
-import ./script { Script }
+import ./script { Script, finished }
 import ./world { address_of, value_of }
 
 // One thread's copy of a step, whose first instruction is at `start`.
@@ -161,7 +161,8 @@ pub spec fn is_faithful(program: Program, script: Script) -> Bool {
 
 pub spec fn starts_as(program: Program, script: Script) -> Bool {
   layout = program.layout
-  layout.locks_at == script.threads.size <= program.starts.size
+  program.source_of(0) == finished
+    and layout.locks_at == script.threads.size <= program.starts.size
     and layout.events_at == layout.locks_at + script.locks.size
     and layout.memory_at == layout.events_at + script.events.size
     and layout.end == layout.memory_at + script.counters.size + script.local_count

@@ -71,6 +71,15 @@ pub fn Machine.run_until(edit self, program: Program, limit: Int) -> Pause {
   claim result is :failed(_)
     or (old self).state(program.layout).leads_to(program, @state(program.layout))
 
+  // The moves before a failure are legal too. A step that failed is counted, but changed nothing.
+  claim if result is :failed(_) {
+    any end: State {
+      (old self).state(program.layout).leads_to(program, end)
+        and end.looks_like(@state(program.layout))
+        and 0 <= @steps - end.steps <= 1
+    }
+  }
+
   code = program.code[..]
   spec start = @state(program.layout)
   proof moves.leads_to_itself(program, start)
@@ -138,6 +147,14 @@ inline fn Machine.take_turn(
   claim turn.thread == old turn.thread
     and turn.stop == old turn.stop
     and turn.steps_left <= old turn.steps_left
+  claim if fails {
+    turn.steps_left > 0 and any end: State {
+      start.leads_to(program, end)
+        and end.looks_like(@state_in(program.layout, turn, none))
+        and end.steps == turn.stop - turn.steps_left
+    }
+  }
+
   claim if succeeds {
     turn.steps_left >= 0 and start.leads_to(program, @state_in(program.layout, turn, none))
   }
@@ -287,6 +304,8 @@ inline fn Machine.block(edit self, cell: Cell, turn: Turn) -> TurnEnd {
   @awake &= ~turn.bit
   :preempted
 }
+
+pub fn Machine.last_thread(self) -> ThreadIndex { @threads[@last_place] }
 
 // Returns the holder of the lock that a thread at this address is waiting for, or `no_holder`.
 pub inline fn Machine.blocker(self, code: [Instruction], address: Address) -> Int {

@@ -16,6 +16,10 @@ pub data State {
   trace: List<Address>? = none,
 }
 
+pub spec fn State.looks_like(self, other: State) -> Bool {
+  (@positions, @holders, @cells) == (other.positions, other.holders, other.cells)
+}
+
 pub const trace_size = 1 << 12
 
 pub spec fn cleared_below(cells: Cells, floor: Int) -> Cells {
@@ -79,11 +83,14 @@ pub spec fn State.after(self, program: Program, move: Move) -> State? {
   if opcode != :yield and move.is_traced != opcode.reads_cells() { return none }
 
   link = if try answer(instruction, @cells) { instruction.next } else { instruction.otherwise }
-  if @steps + link.steps > Int.max_value() { return none }
-
   lock = instruction.target - program.layout.locks_at
   trace = if move.is_traced { extended(@trace, address) } else { @trace }
-  stays = State { ..self, trace, in_step: none }
+  is_blocked = opcode == :end
+    or (opcode is :await_less | :await_equal and link.to == address)
+    or (opcode == :acquire and @holders.get(lock) != no_holder)
+  if is_blocked { return State { ..self, trace, in_step: none } }
+  if @steps + link.steps > Int.max_value() { return none }
+
   var positions = @positions
   positions[move.thread] = link.to
   goes = State {
@@ -96,10 +103,7 @@ pub spec fn State.after(self, program: Program, move: Move) -> State? {
   }
 
   match opcode {
-    :end => stays
     :refute => none
-    :await_less | :await_equal if link.to == address => stays
-    :acquire if (try @holders.get(lock)) != no_holder => stays
     :acquire => State { ..goes, holders: @holders.with_item_at(lock, Int(move.thread)) }
     :release if (try @holders.get(lock)) != move.thread => none
     :release => State { ..goes, holders: @holders.with_item_at(lock, no_holder) }

@@ -1,14 +1,19 @@
 // Runs a compiled script. It takes the same steps as a Scheduler, several times as fast, but can't
 // show them one by one.
+import ./faithful { is_faithful }
 import ./kernel { Kernel }
-import ./machine { Machine }
+import ./machine { Machine, Pause }
+import ./moves { State }
 import ./outcome { Cause, FailureKind, Outcome }
+import ./passes { untraced }
 import ./program { Layout, Program, ThreadIndex }
 import ./run_queue { Rank }
 import ./schedule { Schedule, Slot }
 import ./scheduler { Run }
 import ./script { Script, ThreadId }
 import ./skipper { Skipper }
+import ./sound
+import ./world { World }
 
 type Fault { kind: FailureKind, thread: ThreadIndex }
 
@@ -21,8 +26,42 @@ pub type Runner {
   used: List<Int> = [],     // So is this. A slot's count is only stored when its thread leaves it.
   fault: Fault? = none,
 }
+  claim @program.is_tidy()
+    and @skipper.program == @program
+    and @machine.has_threads_of(@program.layout)
+  claim @fault is not none or @skipper.is_anchored_before(@machine.state(@program.layout))
+  claim every method except [slot] { @program == old @program }
+
+pub spec fn Runner.serves(self, script: Script) -> Bool { is_faithful(@program, script) }
+
+spec fn Runner.state(self) -> State { untraced(@machine.state(@program.layout)) }
+
+pub spec fn Runner.world(self) -> World { sound.world_of(@program, @state()) }
+
+// The script's own steps lead to this state. One that failed may have been counted too.
+pub spec fn Runner.is_sound(self, script: Script) -> Bool {
+  @serves(script)
+    and if @fault is none {
+      sound.is_sound(@program, script, @state())
+    } else {
+      @world().is_reached(script, @machine.steps) or @world().is_reached(script, @machine.steps - 1)
+    }
+}
+
+pub spec fn Runner.bears_out(self, script: Script, outcome: Outcome) -> Bool {
+  @world().bears_out(script, @machine.steps, outcome)
+}
+
+pub spec fn Runner.is_as_sound_as(self, before: Runner) -> Bool {
+  every script: Script {
+    if before.is_sound(script) { @is_sound(script) }
+  }
+}
 
 pub fn Runner.new(program: Program) -> Runner {
+  proved require program.is_tidy()
+  claim every script: Script { result.serves(script) == is_faithful(program, script) }
+
   Runner { program, machine: Box.of(Machine {}), skipper: Skipper.new(program) }
 }
 
@@ -30,16 +69,28 @@ pub fn Runner.steps(self) -> Int { @machine.steps }
 
 // Starts a new run, with some spare ranks below the slots for `demote` to fill.
 pub fn Runner.load(edit self, slots: [Slot], eager_steps: Int, spare_ranks: Size) {
+  claim every script: Script {
+    if (old self).serves(script) { @is_sound(script) }
+  }
+
   edit machine = @machine
   machine.cells[..@program.cells.size].copy_from(@program.cells)
   machine.positions = @program.starts
   machine.look_at = max(machine.look_at - machine.steps, 0)  // A rest goes on into the next run.
   (machine.steps, machine.eager_steps, @fault) = (0, eager_steps, none)
+  @skipper.forget(edit machine)
   @slots.clear()
   @ranks.clear()
   var placed: u64 = 0
+  spec start = machine.state(@program.layout)
   for rank, slot in slots {
+    invariant machine.has_threads_of(@program.layout) and machine.state(@program.layout) == start
+
     @slots.push(slot)
+    if slot.thread >= @program.layout.locks_at {
+      panic("a schedule names only its script's threads")
+    }
+
     thread = ThreadIndex(slot.thread)
     if placed & (u64(1) << thread) != 0 { continue }
     placed |= u64(1) << thread
@@ -52,12 +103,19 @@ pub fn Runner.load(edit self, slots: [Slot], eager_steps: Int, spare_ranks: Size
   @used.clear()
   @used.grow_by(@slots.size, 0)
   @wake_all()
+  prove every script: Script {
+    if @serves(script) { @is_sound(script) }
+  } by {
+    sound.starts_sound(@program, script, @state())
+  }
 }
 
 fn allowance(slot: Slot) -> Int { slot.budget else Int.max_value() }
 
 // The threads have new places, so what was known about each place no longer holds.
 fn Runner.wake_all(edit self) {
+  claim @state() == (old self).state() and @fault == old @fault
+
   edit machine = @machine
   machine.awake = if @ranks.is_empty() { 0 } else { u64.max_value() >> (64 - @ranks.size) }
   machine.yielded = 0
@@ -67,22 +125,61 @@ fn Runner.wake_all(edit self) {
 
 // Goes on until the run has taken `limit` steps, has failed or has no thread to run.
 pub fn Runner.run_until(edit self, limit: Int) {
+  claim @is_as_sound_as(old self)
+
   while @steps() < limit and @fault is none {
-    match @machine.run_until(@program, limit) {
-      :at_limit | :idle => return
-      :at_loop(mark) => @skipper.visit(edit @machine, mark, limit)
+    invariant @is_as_sound_as(old self)
+
+    match @run_machine(limit) {
+      :at_limit | :idle | :failed(_) => return
+      :at_loop(mark) => @visit(mark, limit)
       :spent => @reverse(@successor())
-      :failed(kind) => @fault = Fault { kind, thread: @last_thread() }
     }
   }
 }
 
-fn Runner.last_thread(self) -> ThreadIndex { @machine.threads[@machine.last_place] }
+inline fn Runner.run_machine(edit self, limit: Int) -> Pause {
+  proved require @fault is none
+  claim @is_as_sound_as(old self) and (@fault is none) == (result is not :failed(_))
+
+  spec before = @machine.state(@program.layout)
+  pause = @machine.run_until(@program, limit)
+  if pause is :failed(kind) { @fault = Fault { kind, thread: @machine.last_thread() } }
+  spec after = @machine.state(@program.layout)
+  proof skipper.stays_anchored(@skipper, before, after)
+  prove every script: Script {
+    every end: State {
+      if (old self).is_sound(script) and before.leads_to(@program, end) {
+        sound.is_sound(@program, script, untraced(end))
+          and sound.world_of(@program, end).is_reached(script, end.steps)
+      }
+    }
+  } by {
+    sound.ignores_trace(@program, script, before, none)
+    sound.stays_sound(@program, script, before, end)
+    sound.ignores_trace(@program, script, end, none)
+    sound.is_reached(@program, script, end)
+  }
+
+  pause
+}
+
+inline fn Runner.visit(edit self, mark: Int, limit: Int) {
+  proved require @fault is none
+  claim @is_as_sound_as(old self)
+
+  @skipper.visit(edit @machine, mark, limit)
+  prove every script: Script {
+    if (old self).is_sound(script) { @is_sound(script) }
+  } by {
+    sound.stays_sound(@program, script, (old self).state(), @state())
+  }
+}
 
 // Returns the rank of the next slot of the thread that moved last.
 fn Runner.successor(self) -> Rank? {
   next = @ranks[@machine.last_place] + 1
-  distance = try @slots[next..].find_where(slot => slot?.thread == ThreadId(@last_thread()))
+  distance = try @slots[next..].find_where(slot => slot?.thread == ThreadId(@machine.last_thread()))
   Rank(next + distance)
 }
 
@@ -96,7 +193,9 @@ inline fn Runner.slot(self, rank: Rank) -> edit Slot {
 
 // Moves the thread that moved last down to the rank, or else out of the run.
 fn Runner.reverse(edit self, successor: Rank?) {
-  (place, thread) = (Int(@machine.last_place), @last_thread())
+  claim @state() == (old self).state() and @fault == old @fault
+
+  (place, thread) = (Int(@machine.last_place), @machine.last_thread())
   @used[@ranks[place]] = @used_in(place)
   _ = @ranks.remove(place)
   lower = if successor is some(rank) {
@@ -105,7 +204,12 @@ fn Runner.reverse(edit self, successor: Rank?) {
     @ranks.size
   }
 
-  for at in place..lower { @machine.threads[at] = @machine.threads[at + 1] }
+  for at in place..lower {
+    invariant @machine.has_threads_of(@program.layout)
+
+    @machine.threads[at] = @machine.threads[at + 1]
+  }
+
   if successor is some(rank) {
     @ranks.insert(lower, rank)
     @machine.threads[lower] = thread
@@ -119,23 +223,29 @@ fn Runner.reverse(edit self, successor: Rank?) {
 // budget. A thread that's already below that rank stays where it is.
 pub fn Runner.demote(edit self, spare_rank: Rank) {
   require @slots[spare_rank] is none
+  claim @is_as_sound_as(old self)
 
   rank = @ranks[@machine.last_place]
   if spare_rank < rank { return }
 
-  @slots[spare_rank] = Slot { thread: @last_thread() }
+  @slots[spare_rank] = Slot { thread: @machine.last_thread() }
   @reverse(spare_rank)
   @slot(rank).budget = @used[rank]
 }
 
 pub fn Runner.outcome(self, script: Script) -> Outcome {
+  claim if @is_sound(script) { @bears_out(script, result) }
+
+  proof sound.is_reached(@program, script, @state())
   if @fault is some(fault) { return :failed(@cause_of(script, fault)) }
   if @has_passed(script) { :passed } else { @kernel(script).verdict(script) }
 }
 
 // Most trials pass, and this finds that out without building a Kernel.
 fn Runner.has_passed(self, script: Script) -> Bool {
-  memory = @machine.cells[@program.layout.memory_at..]
+  claim if result and @serves(script) { @world().has_passed(script) }
+
+  memory = @machine.cells[@program.layout.memory_at..@program.layout.end]
   @machine.positions[..script.threads.size].all(address => address == 0)
     and script.final_checks.all(final => (final.condition.value(memory, 0) != 0) catch _ { false })
 }
@@ -157,6 +267,8 @@ fn Runner.cause_of(self, script: Script, fault: Fault) -> Cause {
 
 // Returns the state that a Scheduler's kernel would be in.
 pub fn Runner.kernel(self, script: Script) -> Kernel {
+  claim if @serves(script) { result.world() == @world() }
+
   Layout { locks_at, events_at, memory_at, end } = @program.layout
   cells = @machine.cells[..]
   Kernel.at(
@@ -178,6 +290,9 @@ pub fn Runner.schedule(self) -> Schedule {
 
 // Runs the schedule from its start.
 pub fn Runner.run(edit self, script: Script, schedule: Schedule) -> Run {
+  claim if (old self).serves(script) { @bears_out(script, result.outcome) }
+  claim result.steps == @steps()
+
   @load(schedule.slots, schedule.eager_steps, 0)
   @run_until(schedule.max_steps)
   var used = @used

@@ -217,10 +217,9 @@ pub fn run(script: Script, schedule: Schedule) -> Run {
   claim is_real(result.outcome, script, Scheduler.after(script, schedule).kernel)
   claim every slot in schedule.slots { slot.thread < script.threads.size }
 
-  scheduler = Scheduler.after(script, schedule)
-  Run {
-    outcome: scheduler.outcome(script),
-    steps: scheduler.steps,
-    used: scheduler.entries.filter_map(entry => entry?.used),
-  }
+  Scheduler.after(script, schedule).summary(script)
+}
+
+pub fn Scheduler.summary(self, script: Script) -> Run {
+  Run { outcome: @outcome(script), steps: @steps, used: @entries.filter_map(entry => entry?.used) }
 }

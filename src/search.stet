@@ -1,7 +1,7 @@
 // Runs many trials on all cores, and groups those that don't pass by how they ended.
 import parallel
 import random { Rng }
-import ./engine { Engine }
+import ./engine { Engine, is_code_for }
 import ./outcome { Outcome }
 import ./program { Program, compile }
 import ./schedule { Schedule }
@@ -41,6 +41,7 @@ pub fn search(script: Script, settings: Settings) -> Findings {
 
 // The findings are the same with or without the program.
 fn search_with(script: Script, program: Program?, settings: Settings) -> Findings {
+  proved require is_code_for(program, script)
   claim result.total() == settings.trials
 
   var findings = Findings { longest: script.steps.size }, done = 0
@@ -82,7 +83,12 @@ fn run_trials(
   first: Int,
   count: Int,
 ) -> Findings {
+  proved require is_code_for(program, script)
   claim result.total() == max(count, 0)
+
+  // Every trial is a real run of the script, in which no blocked thread took a step. So is every
+  // pass and every cut-off, though nothing runs those again.
+  claim before Findings.record(_, outcome, engine) { engine.bears_out(script, outcome) }
 
   // Each trial is counted under the way that it ended.
   claim every outcome: Outcome {
@@ -94,7 +100,7 @@ fn run_trials(
   has_yields = script.steps.any(step => step.action is :yield)
   var findings = Findings {}, engine = Engine.new(script, program), plan = Plan.new()
   for trial in first..first + count {
-    invariant findings.total() == trial - first
+    invariant findings.total() == trial - first and engine.serves(script)
     invariant every ending: Outcome {
       findings.count(ending) == Engine.outcome.calls.count(call => call.result == ending)
     }

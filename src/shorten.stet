@@ -16,6 +16,7 @@ type OutOfRuns {}
 type Shortener { script: read Script, engine: Engine, best: Schedule, run: Run, runs_left: Int }
   // Every edit that's kept has been run by the plain Scheduler, which never runs a blocked thread.
   claim @run == scheduler.run(@script, @best)
+  claim @engine.serves(@script)
   claim every slot in @best.slots { slot.thread < @script.threads.size }
   claim every method {
     @script == old @script and @run.outcome == old @run.outcome and @run.steps <= old @run.steps

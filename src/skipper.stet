@@ -6,9 +6,11 @@
 // state with an anchor, which is a copy from an earlier visit to the head of the same loop.
 import ./forecast { Forecast, Pass }
 import ./machine { Machine }
-import ./moves { trace_size }
-import ./sound
-import ./program { Address, Program, loop_marks, max_threads }
+import ./moves { State, trace_size }
+import ./passes {
+  after_passes, cycle_repeats, passes_stay_above, trace_between, trace_is_complete, untraced,
+}
+import ./program { Address, Cell, Program, loop_marks, max_threads }
 import ./residue { Reach }
 
 // A shorter skip saves little, and would hide a longer cycle that this one is part of.
@@ -34,6 +36,22 @@ type Anchor {
   patience: Int = 0,
   visits: Int = 0,
   due: Int = 0,  // The cycle is expected to close at this visit.
+  state: ProofOnly<State?> = proof_only(none),
+}
+
+// The anchor is a copy of an earlier state, from which legal moves have led to `now`.
+spec fn Anchor.leads_to(self, program: Program, now: State) -> Bool {
+  then = @state else return false
+  layout = program.layout
+  then.leads_to(program, now)
+    and (then.positions, then.steps) == (@positions, @steps)
+    and then.in_step is none
+    and then.trace?.size == @traced
+    and layout.locks_at <= layout.events_at <= @cells.size
+    and then.holders == @cells[layout.locks_at..layout.events_at]
+    and every cell: Cell {
+      if layout.events_at <= cell < @cells.size { then.cells[cell] == @cells[cell] }
+    }
 }
 
 // A cycle through several loops is noticed at each of them. So after one forecast has failed, no
@@ -48,7 +66,7 @@ fn Setback.holds_back(self, anchor: Anchor, now: Int) -> Bool {
 }
 
 pub type Skipper {
-  program: read Program,
+  pub readonly program: read Program,
   forecast: Box<Forecast>,
   anchors: List<Anchor>,  // This is indexed by a loop's mark.
   anchored: u64 = 0,      // These are the marks whose anchors are in use.
@@ -56,18 +74,54 @@ pub type Skipper {
   setback: Setback = Setback {},
 }
 
+pub spec fn Skipper.is_anchored_before(self, now: State) -> Bool {
+  every mark in 0..64 {
+    if @anchored & (u64(1) << mark) != 0 {
+      @anchors.get(mark) is some(anchor) and anchor.leads_to(@program, now)
+    }
+  }
+}
+
+pub proof fn stays_anchored(skipper: Skipper, before: State, now: State) {
+  claim if skipper.is_anchored_before(before) and before.leads_to(skipper.program, now) {
+    skipper.is_anchored_before(now)
+  }
+
+  prove every anchor in skipper.anchors {
+    if anchor.leads_to(skipper.program, before) and before.leads_to(skipper.program, now) {
+      anchor.leads_to(skipper.program, now)
+    }
+  } by {
+    if anchor.state is some(then) { moves.leads_through(skipper.program, then, before, now) }
+  }
+}
+
 pub fn Skipper.new(program: Program) -> Skipper {
+  claim result.program == program
+
   Skipper { program, forecast: Forecast.new(), anchors: List.filled(loop_marks, Anchor {}) }
 }
 
 // Call this when the priorities change.
 pub fn Skipper.forget(edit self, edit machine: Machine) {
+  claim @program == old @program and machine == Machine { ..old machine, traced: 0 }
+  claim every state: State { @is_anchored_before(state) }
+
   (@anchored, @setback, machine.traced) = (0, Setback {}, 0)
 }
 
 // Call this when the machine pauses at the head of a loop. It may take any number of further steps,
 // up to `limit`, but never the last in a thread's budget.
 pub fn Skipper.visit(edit self, edit machine: Machine, mark: Int, limit: Int) {
+  proved require @program.is_tidy() and @is_anchored_before(machine.state(@program.layout))
+  claim @program == old @program and machine.threads == old machine.threads
+  claim @is_anchored_before(machine.state(@program.layout))
+
+  // Any steps that it skips could have been taken one by one.
+  claim untraced((old machine).state(@program.layout))
+    .leads_to(@program, untraced(machine.state(@program.layout)))
+
+  proof moves.leads_to_itself(@program, untraced(machine.state(@program.layout)))
   @credit -= visit_cost
   if machine.traced > trace_size { @forget(edit machine) }
   if @anchored & (u64(1) << mark) == 0 {
@@ -91,6 +145,11 @@ pub fn Skipper.visit(edit self, edit machine: Machine, mark: Int, limit: Int) {
 }
 
 fn Skipper.set_anchor(edit self, machine: Machine, mark: Int, patience: Int) {
+  spec now = machine.state(old @program.layout)
+  proved require @program.is_tidy() and machine.traced <= trace_size and @is_anchored_before(now)
+  claim @program == old @program and @is_anchored_before(now)
+
+  proof moves.leads_to_itself(@program, now)
   edit anchor = @anchors[mark]
   (anchor.steps, anchor.traced) = (machine.steps, Int(machine.traced))
   (anchor.awake, anchor.yielded) = (machine.awake, machine.yielded)
@@ -98,6 +157,7 @@ fn Skipper.set_anchor(edit self, machine: Machine, mark: Int, patience: Int) {
   anchor.cells.clear()
   anchor.cells.extend(machine.cells[..@program.cells.size])
   (anchor.patience, anchor.visits, anchor.due) = (patience, 0, 0)
+  anchor.state = proof_only(now)
   @anchored |= u64(1) << mark
   @credit -= anchor.cells.size / 16
 }
@@ -112,6 +172,19 @@ fn Skipper.is_back_at(self, machine: Machine, anchor: Anchor) -> Bool {
 
 // Repeats what has happened since the anchor as often as it can, and returns whether it did.
 fn Skipper.skip(edit self, edit machine: Machine, mark: Int, limit: Int) -> Bool {
+  spec now = (old machine).state(old @program.layout)
+  proved require @program.is_tidy() and machine.traced <= trace_size and @is_anchored_before(now)
+  proved require @anchors.get(mark) is some(own)
+    and own.leads_to(@program, now)
+    and own.state is some(start)
+    and (start.positions, start.holders) == (now.positions, now.holders)
+  claim @program == old @program and machine.threads == old machine.threads
+  claim if result {
+    untraced(now).leads_to(@program, untraced(machine.state(@program.layout)))
+  } else {
+    machine == old machine and @is_anchored_before(now)
+  }
+
   edit anchor = @anchors[mark]
   period = machine.steps - anchor.steps
   threads = @program.layout.locks_at
@@ -119,13 +192,18 @@ fn Skipper.skip(edit self, edit machine: Machine, mark: Int, limit: Int) -> Bool
   most = passes_within(limit, machine, anchor, threads)
   if most < fewest { return false }
 
+  spec then = anchor.state else now
+  proof trace_is_complete(@program, then, now)
   pass = Pass {
     before: anchor.cells,
     after: machine.cells,
     trace: machine.trace[anchor.traced..Int(machine.traced)],
     most_while_eager: (machine.eager_steps - machine.steps) / period,
+    first: proof_only(then.cells),
+    floor: proof_only(@program.layout.events_at),
   }
 
+  prove pass.trace == trace_between(then, now)
   reach = @forecast.predict(@program.code, pass, fewest, most)
   @credit -= 2 * @forecast.work
   if is_worth_waiting(reach, @forecast.passes)
@@ -151,14 +229,22 @@ fn Skipper.skip(edit self, edit machine: Machine, mark: Int, limit: Int) -> Bool
     return false
   }
 
+  spec ending = after_passes(@program.code, pass.trace, now.cells, reach.passes)
+  proof passes_stay_above(@program.code, pass.trace, now.cells, reach.passes, pass.floor)
   @forecast.apply(edit machine.cells, reach.passes)
-  for thread, edit budget in machine.cells[..threads] {
-    budget -= reach.passes * (anchor.cells[thread] - budget)
-  }
+  prove machine.state(@program.layout).cells == ending
+  prove machine.state(@program.layout).holders == now.holders
+  spend_budgets(edit machine.cells[..threads], anchor, reach.passes)
 
   machine.steps += reach.passes * period
+  proof cycle_repeats(@program, then, now, reach.passes)
+  prove machine.state(@program.layout).cells == ending
   @credit += min(reach.passes * period, max_credit - @credit)
   true
+}
+
+inline fn spend_budgets(edit budgets: [Int], anchor: Anchor, passes: Int) {
+  for thread, edit budget in budgets { budget -= passes * (anchor.cells[thread] - budget) }
 }
 
 // Returns how many more passes fit before the limit, without using up any thread's budget.

@@ -45,6 +45,8 @@ pub fn Plan.make_eager(edit self, edit rng: Rng, horizon: Int) {
 
 // Runs the trial, and leaves the engine where it ended.
 pub fn Plan.run(self, script: Script, edit engine: Engine, max_steps: Int) {
+  claim if (old engine).serves(script) { engine.is_sound(script) }
+
   engine.load(script, @slots, @eager_steps, @spare_ranks)
   for reversal in @reversals {
     engine.run_until(script, min(reversal.step, max_steps))

@@ -5,7 +5,7 @@ import ./program {
   Address, Cell, Cells, Instruction, Link, Opcode, Program, ThreadIndex, arithmetic_of, max_cells,
   max_threads, no_holder, result_of,
 }
-import ./script { Script, Step }
+import ./script { Script, Step, finished }
 import ./faithful { Site, is_faithful, starts_as }
 
 type Mismatch {}
@@ -51,6 +51,7 @@ fn check_start(program: Program, script: Script) {
       and layout.locks_at == script.threads.size
       and script.threads.size <= max_threads
   )
+  need(program.source_of(0) == finished)
   need(layout.events_at == Int(layout.locks_at) + script.locks.size)
   need(layout.memory_at == Int(layout.events_at) + script.events.size)
   need(layout.end == Int(layout.memory_at) + script.counters.size + script.local_count)

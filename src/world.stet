@@ -1,5 +1,6 @@
 // What a script means, for the claims of both engines. None of this is compiled.
 import ./expression { Expression, Operator, Variable }
+import ./outcome { Outcome }
 import ./script { Script, ThreadId, finished }
 
 // The memory has the counters, and then each thread's locals.
@@ -111,6 +112,15 @@ pub spec fn World.is_reached(self, script: Script, steps: Int) -> Bool {
 
   any order: Order {
     order.threads.size == steps and play(script, order.threads) == self
+  }
+}
+
+// A run gets here in the steps that were counted, less any that failed, and a pass is a real one.
+pub spec fn World.bears_out(self, script: Script, steps: Int, outcome: Outcome) -> Bool {
+  match outcome {
+    :passed => @is_reached(script, steps) and @has_passed(script)
+    :unfinished => @is_reached(script, steps)
+    :failed(_) => @is_reached(script, steps) or @is_reached(script, steps - 1)
   }
 }
 
