@@ -1,4 +1,5 @@
 // The arithmetic and conditions in a script. A condition is a number, which is true unless it's 0.
+import ./endings { error_of }
 import ./world { value_of }
 
 pub table Operator | symbol: Str {
@@ -36,6 +37,9 @@ pub inline fn Variable.address(self, locals_at: Size) -> Int {
 // Most operands are leaves, so those are read inline, and only an operator costs a call.
 pub inline fn Expression.value(self, memory: [Int], locals_at: Size) -> Int {
   claim value_of(self, memory, locals_at) == if succeeds { some(result) } else { none }
+  claim if fails error {
+    (error == :overflow) == (error_of(self, memory, locals_at) == :overflow)
+  }
 
   match self {
     :number(number) => number
@@ -53,6 +57,10 @@ fn binary_value(
 ) -> Int {
   claim value_of(:binary(operator, left, right), memory, locals_at)
     == if succeeds { some(result) } else { none }
+  claim if fails error {
+    (error == :overflow)
+      == (error_of(:binary(operator, left, right), memory, locals_at) == :overflow)
+  }
 
   a = left.value(memory, locals_at)
   if operator == :either and a != 0 { return 1 }

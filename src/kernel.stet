@@ -1,9 +1,13 @@
 // The simulated kernel. It knows what a step does and which threads are blocked, but doesn't choose
 // among them.
+import ./endings {
+  Fault, are_lines_of, blocker_of, cycle_from, cycle_of, fault_in, fault_of, is_cause, is_to_blame,
+  is_verdict, unfinished_in,
+}
 import ./expression { ArithmeticError, Expression }
 import ./outcome { Cause, FailureKind, Outcome }
 import ./script { Script, Step, ThreadId, finished }
-import ./world { World, value_of }
+import ./world { World, is_true, value_of }
 
 // What a thread that can't run is waiting for. One that has finished waits for ever.
 pub type Obstacle = forever | counters | lock(u32) | event(u32)
@@ -74,22 +78,7 @@ pub inline fn Kernel.next_step(self, script: Script, thread: ThreadId) -> read S
 }
 
 pub spec fn Kernel.is_blocked(self, script: Script, thread: ThreadId) -> Bool {
-  position = @positions.get(thread) else return true
-  step = script.steps.get(position) else return true
-  own = script.threads.get(thread) else return true
-  match step.action {
-    :end => true
-    :acquire(lock) => @holders.get(lock) is some(some(_))
-    :wait(event) => @signaled.get(event) == false
-    :wait_until(condition) => value_of(condition, @memory, own.locals_at) == 0
-    else => false
-  }
-}
-
-// So a run that's reached has never had a step from a blocked thread.
-pub proof fn blocked_thread_has_no_step(kernel: Kernel, script: Script, thread: ThreadId) {
-  require kernel.is_blocked(script, thread)
-  claim kernel.world().after(script, thread) is none
+  endings.is_blocked(@world(), script, thread)
 }
 
 // A condition that can't be worked out isn't false. Its thread runs, and fails there.
@@ -127,6 +116,12 @@ pub inline fn Kernel.step(edit self, script: Script, thread: ThreadId) -> Effect
   }
 
   claim if (old self).fits(script) { @fits(script) }
+  claim if fails cause {
+    is_cause(@world(), script, Fault { kind: cause.kind, thread }, cause)
+      and (cause.kind == :lock_cycle or cause.kind == fault_of(@world(), script, thread))
+  } else {
+    cycle_of(@world(), script, thread) is none
+  }
 
   // No thread loses a lock, or is moved on, by another thread's step.
   claim @holders.size == old @holders.size and @positions.size == old @positions.size
@@ -189,6 +184,12 @@ pub inline fn Kernel.step(edit self, script: Script, thread: ThreadId) -> Effect
 }
 
 inline fn Kernel.evaluate(self, expression: Expression, locals_at: Size, line: Int) -> Int {
+  claim if fails cause {
+    cause.kind == fault_in(expression, @memory, locals_at) and cause.lines == [line]
+  }
+
+  claim value_of(expression, @memory, locals_at) == if succeeds { some(result) } else { none }
+
   expression.value(@memory, locals_at) catch error {
     fail Cause { kind: kind_of(error), lines: [line] }
   }
@@ -205,9 +206,7 @@ inline fn Kernel.check(self, condition: Expression, locals_at: Size, line: Int) 
 
 // The waiter's next step is to acquire a lock that the holder has.
 pub spec fn Kernel.waits_for(self, script: Script, waiter: ThreadId, holder: ThreadId) -> Bool {
-  position = @positions.get(waiter) else return false
-  step = script.steps.get(position) else return false
-  step.action is :acquire(lock) and @holders.get(lock) is some(some(owner)) and owner == holder
+  blocker_of(@world(), script, waiter) == holder
 }
 
 // Each of the members waits for the next, and the last waits for the first.
@@ -226,27 +225,15 @@ pub spec fn Kernel.is_in_cycle(
   @is_cycle(script, members) and members[0] == thread and members.all_distinct(member => member)
 }
 
-pub spec fn Kernel.line_of(self, script: Script, thread: ThreadId) -> Int {
-  position = @positions.get(thread) else return 0
-  script.steps.get(position)?.line else 0
-}
-
-// These are all the lines that the threads are at, and no others.
-pub spec fn Kernel.are_lines_of(self, script: Script, lines: [Int], threads: [ThreadId]) -> Bool {
-  (every thread in threads { lines.has(@line_of(script, thread)) }) and every line in lines {
-    any thread in threads { @line_of(script, thread) == line }
-  }
-}
-
 pub spec fn Kernel.shows_cycle(self, script: Script, lines: [Int]) -> Bool {
   any members: List<ThreadId> {
-    @is_cycle(script, members) and @are_lines_of(script, lines, members)
+    @is_cycle(script, members) and are_lines_of(@world(), script, lines, members)
   }
 }
 
 // Returns the holder of the lock that the thread is waiting for, if it's waiting for one.
 pub inline fn Kernel.lock_blocker(self, script: Script, thread: ThreadId) -> ThreadId? {
-  claim every holder: ThreadId { (result == holder) == @waits_for(script, thread, holder) }
+  claim result == blocker_of(@world(), script, thread)
 
   :acquire(lock) = @next_step(script, thread).action else return none
   @holders[lock]
@@ -254,7 +241,10 @@ pub inline fn Kernel.lock_blocker(self, script: Script, thread: ThreadId) -> Thr
 
 fn Kernel.check_for_cycle(self, script: Script, start: ThreadId) {
   claim if fails cause {
-    cause.kind == :lock_cycle and @shows_cycle(script, cause.lines)
+    @shows_cycle(script, cause.lines)
+      and is_cause(@world(), script, Fault { kind: :lock_cycle, thread: start }, cause)
+  } else {
+    cycle_of(@world(), script, start) is none
   }
 
   claim if succeeds and @holders.size == script.locks.size {
@@ -268,7 +258,11 @@ fn Kernel.check_for_cycle(self, script: Script, start: ThreadId) {
   }
 
   var waiter = start
+  spec var chain: List<ThreadId> = [start]
   for passed in 0..script.locks.size {
+    invariant chain.first() == start and chain.last() == waiter
+    invariant cycle_of(@world(), script, start)
+      == cycle_from(@world(), script, chain, script.locks.size - passed)
     invariant every members: List<ThreadId> {
       if @is_in_cycle(script, start, members) {
         passed < members.size and members[passed] == waiter
@@ -277,6 +271,7 @@ fn Kernel.check_for_cycle(self, script: Script, start: ThreadId) {
 
     waiter = @lock_blocker(script, waiter) else return
     if waiter == start { fail @deadlock(script, :lock_cycle, @cycle(script, start)) }
+    spec chain = chain + [waiter]
   }
 }
 
@@ -295,10 +290,15 @@ proof fn cycle_is_short(kernel: Kernel, script: Script, members: [ThreadId]) {
 // Lists the members of a cycle that's known to exist.
 fn Kernel.cycle(self, script: Script, start: ThreadId) -> List<ThreadId> {
   claim @is_cycle(script, result)
+  claim if cycle_of(@world(), script, start) is some(cycle) { result == cycle }
 
   var members: List<ThreadId> = [start]
   loop {
     invariant members.size > 0 and members[0] == start
+    invariant if cycle_of(@world(), script, start) is some(cycle) {
+      cycle_from(@world(), script, members, script.locks.size + 1 - members.size) == cycle
+    }
+
     invariant every at in 1..members.size { @waits_for(script, members[at - 1], members[at]) }
 
     holder = @lock_blocker(script, members[members.size - 1]) else panic("a cycle has no end")
@@ -308,10 +308,7 @@ fn Kernel.cycle(self, script: Script, start: ThreadId) -> List<ThreadId> {
 }
 
 fn Kernel.deadlock(self, script: Script, kind: FailureKind, to_blame: [ThreadId]) -> Cause {
-  claim result.kind == kind and @are_lines_of(script, result.lines, to_blame)
-
-  // Causes are compared by their lines, so the order of the threads mustn't show.
-  claim every at in 1..result.lines.size { result.lines[at - 1] < result.lines[at] }
+  claim result.kind == kind and are_lines_of(@world(), script, result.lines, to_blame)
 
   var lines = to_blame.map(thread => @next_step(script, thread).line)
   lines.sort()
@@ -330,8 +327,8 @@ pub spec fn Kernel.is_stuck(self, script: Script) -> Bool {
 pub fn Kernel.verdict(self, script: Script) -> Outcome {
   // There's a verdict just when no thread can run, and never a pass with a thread left waiting.
   claim (result is not :unfinished) == every thread: ThreadId { @is_blocked(script, thread) }
+  claim is_verdict(@world(), script, result)
   claim if result is :passed { @world().has_passed(script) }
-
   claim if result is :failed(cause) { cause.kind != :lock_cycle }
   claim (result is :failed(cause) and cause.kind == :stuck) == @is_stuck(script)
 
@@ -343,7 +340,11 @@ pub fn Kernel.verdict(self, script: Script) -> Outcome {
     return :failed(@deadlock(script, :stuck, @stuck_first(script)))
   }
 
-  for final in script.final_checks {
+  for done, final in script.final_checks {
+    invariant every earlier in script.final_checks[..done] {
+      is_true(earlier.condition, @memory, 0)
+    }
+
     @check(final.condition, 0, final.line) catch cause { return :failed(cause) }
   }
 
@@ -353,6 +354,8 @@ pub fn Kernel.verdict(self, script: Script) -> Outcome {
 // Returns the threads that are to blame when none can run. One that's only queued for a lock behind
 // another stuck thread isn't, since it could be anywhere without changing the cause.
 fn Kernel.stuck_first(self, script: Script) -> List<ThreadId> {
+  claim result == unfinished_in(@world()).filter(thread => is_to_blame(@world(), script, thread))
+
   @unfinished_threads().filter(thread => {
     holder = @lock_blocker(script, thread) else return true
     @positions[holder] == finished
@@ -360,8 +363,14 @@ fn Kernel.stuck_first(self, script: Script) -> List<ThreadId> {
 }
 
 pub fn Kernel.unfinished_threads(self) -> List<ThreadId> {
+  claim result == unfinished_in(@world())
+
   var threads = List<ThreadId>()
   for thread, position in @positions {
+    invariant threads == range_list(0, thread)
+      .filter(at => @positions.get(at) != finished)
+      .map(at => ThreadId.wrap(at))
+
     if position != finished { threads.push(ThreadId(thread)) }
   }
 

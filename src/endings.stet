@@ -1,0 +1,171 @@
+// When a thread is blocked, and how a run ends. None of this is compiled.
+import ./expression { Expression }
+import ./outcome { Cause, FailureKind, Outcome }
+import ./script { Action, Script, ThreadId, finished }
+import ./world { World, is_true, value_of }
+
+pub spec fn action_of(world: World, script: Script, thread: ThreadId) -> Action {
+  position = world.positions.get(thread) else return :end
+  script.steps.get(position)?.action else :end
+}
+
+pub spec fn line_of(world: World, script: Script, thread: ThreadId) -> Int {
+  position = world.positions.get(thread) else return 0
+  script.steps.get(position)?.line else 0
+}
+
+pub spec fn is_blocked(world: World, script: Script, thread: ThreadId) -> Bool {
+  own = script.threads.get(thread) else return true
+  match action_of(world, script, thread) {
+    :end => true
+    :acquire(lock) => world.holders.get(lock) is some(some(_))
+    :wait(event) => world.signaled.get(event) == false
+    :wait_until(condition) => value_of(condition, world.memory, own.locals_at) == 0
+    else => false
+  }
+}
+
+// So a run that's reached has never had a step from a blocked thread.
+pub proof fn blocked_thread_has_no_step(world: World, script: Script, thread: ThreadId) {
+  require is_blocked(world, script, thread)
+  claim world.after(script, thread) is none
+}
+
+// Returns why an expression has no value. The first part to go wrong counts.
+pub spec fn error_of(expression: Expression, memory: [Int], locals_at: Int) -> FailureKind {
+  claim result is :overflow | :division_by_zero
+
+  :binary(operator, left, right) = expression else return :overflow
+  if value_of(left, memory, locals_at) is none { return error_of(left, memory, locals_at) }
+  divisor = value_of(right, memory, locals_at) else return error_of(right, memory, locals_at)
+  if operator is :divide | :remainder and divisor == 0 { :division_by_zero } else { :overflow }
+}
+
+// Returns why a step with this expression fails, if it does.
+pub spec fn fault_in(expression: Expression, memory: [Int], locals_at: Int) -> FailureKind {
+  if value_of(expression, memory, locals_at) is none {
+    error_of(expression, memory, locals_at)
+  } else {
+    :assertion
+  }
+}
+
+// Returns why the thread's next step fails, if it does.
+pub spec fn fault_of(world: World, script: Script, thread: ThreadId) -> FailureKind {
+  match action_of(world, script, thread) {
+    :assign(_, value) | :assert(value) | :branch(value) | :wait_until(value) =>
+      fault_in(value, world.memory, script.threads.get(thread)?.locals_at else 0)
+    else => :bad_release
+  }
+}
+
+// Returns the holder of the lock that the thread is waiting for, if it's waiting for one.
+pub spec fn blocker_of(world: World, script: Script, thread: ThreadId) -> ThreadId? {
+  :acquire(lock) = action_of(world, script, thread) else return none
+  try world.holders.get(lock)
+}
+
+// Returns the members of the cycle of locks that the thread is in, starting with itself.
+pub spec fn cycle_of(world: World, script: Script, thread: ThreadId) -> List<ThreadId>? {
+  cycle_from(world, script, [thread], script.locks.size)
+}
+
+pub spec fn cycle_from(
+  world: World,
+  script: Script,
+  chain: [ThreadId],
+  locks_left: Int,
+) -> List<ThreadId>? {
+  decreases max(locks_left, 0)
+
+  if locks_left <= 0 { return none }
+  holder = try blocker_of(world, script, try chain.last())
+  if holder == chain[0] {
+    chain
+  } else {
+    cycle_from(world, script, chain + [holder], locks_left - 1)
+  }
+}
+
+// These are all the lines that the threads are at, and no others. They're in order, so that the
+// order of the threads doesn't show in a cause.
+pub spec fn are_lines_of(world: World, script: Script, lines: [Int], threads: [ThreadId]) -> Bool {
+  lines.strictly_sorted((a, b) => a < b)
+    and (every thread in threads { lines.has(line_of(world, script, thread)) })
+    and every line in lines {
+      any thread in threads { line_of(world, script, thread) == line }
+    }
+}
+
+// A failure that came of one thread's step.
+pub data Fault { kind: FailureKind, thread: ThreadId }
+
+pub spec fn is_cause(world: World, script: Script, fault: Fault, cause: Cause) -> Bool {
+  cause.kind == fault.kind
+    and if fault.kind == :lock_cycle {
+      cycle_of(world, script, fault.thread) is some(members)
+        and are_lines_of(world, script, cause.lines, members)
+    } else {
+      cause.lines == [line_of(world, script, fault.thread)]
+    }
+}
+
+pub spec fn unfinished_in(world: World) -> List<ThreadId> {
+  range_list(0, world.positions.size)
+    .filter(thread => world.positions.get(thread) != finished)
+    .map(thread => ThreadId.wrap(thread))
+}
+
+// A thread that's only queued for a lock behind another stuck one isn't to blame.
+pub spec fn is_to_blame(world: World, script: Script, thread: ThreadId) -> Bool {
+  if blocker_of(world, script, thread) is some(holder) { world.positions.get(holder) == finished }
+}
+
+// This is how a run that stops here has ended, if none of its steps failed.
+pub spec fn is_verdict(world: World, script: Script, outcome: Outcome) -> Bool {
+  if any thread: ThreadId { not is_blocked(world, script, thread) } {
+    return outcome is :unfinished
+  }
+
+  if any position in world.positions { position != finished } {
+    to_blame = unfinished_in(world).filter(thread => is_to_blame(world, script, thread))
+    return outcome is :failed(cause)
+      and cause.kind == :stuck
+      and are_lines_of(world, script, cause.lines, to_blame)
+  }
+
+  at = script.final_checks.find_where(final => not is_true(final.condition, world.memory, 0))
+    else return outcome is :passed
+  final = script.final_checks[at]
+  outcome is :failed(cause)
+    and cause.kind == fault_in(final.condition, world.memory, 0)
+    and cause.lines == [final.line]
+}
+
+pub spec fn is_outcome(world: World, script: Script, fault: Fault?, outcome: Outcome) -> Bool {
+  failure = fault else return is_verdict(world, script, outcome)
+  outcome is :failed(cause) and is_cause(world, script, failure, cause)
+}
+
+pub proof fn has_one_outcome(world: World, script: Script, fault: Fault?, a: Outcome, b: Outcome) {
+  claim if is_outcome(world, script, fault, a) and is_outcome(world, script, fault, b) { a == b }
+
+  if a is :failed(first) and b is :failed(second) {
+    if fault is some(failure) and cycle_of(world, script, failure.thread) is some(members) {
+      same_lines(world, script, first.lines, second.lines, members)
+    }
+
+    to_blame = unfinished_in(world).filter(thread => is_to_blame(world, script, thread))
+    same_lines(world, script, first.lines, second.lines, to_blame)
+  }
+}
+
+proof fn same_lines(world: World, script: Script, a: [Int], b: [Int], threads: [ThreadId]) {
+  claim if are_lines_of(world, script, a, threads) and are_lines_of(world, script, b, threads) {
+    a == b
+  }
+
+  if are_lines_of(world, script, a, threads) and are_lines_of(world, script, b, threads) {
+    same_members_sorted(a, b, (x, y) => x < y)
+  }
+}
