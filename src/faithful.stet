@@ -1,5 +1,6 @@
 // What one step's instructions do from start to finish, beside what the script says that step does.
 import ./expression { Expression }
+import ./form { is_well_formed }
 import ./moves { answer, applied }
 import ./program { Address, Cell, Cells, Link, Program, ThreadIndex, max_cells }
 import ./script { Script, finished }
@@ -148,15 +149,18 @@ pub spec fn Site.is_faithful(self, script: Script) -> Bool {
 
 // Every step of every thread does what the script says, and a run starts as the script does.
 pub spec fn is_faithful(program: Program, script: Script) -> Bool {
-  program.is_tidy() and starts_as(program, script) and every thread: ThreadIndex {
-    every start: Address {
-      if thread < script.threads.size and program.starts_step(thread, start) {
-        Site { program, thread, locals_at: script.threads[thread].locals_at, start }.is_faithful(
-          script
-        )
+  is_well_formed(script)
+    and program.is_tidy()
+    and starts_as(program, script)
+    and every thread: ThreadIndex {
+      every start: Address {
+        if thread < script.threads.size and program.starts_step(thread, start) {
+          Site { program, thread, locals_at: script.threads[thread].locals_at, start }.is_faithful(
+            script
+          )
+        }
       }
     }
-  }
 }
 
 pub spec fn starts_as(program: Program, script: Script) -> Bool {

@@ -109,11 +109,14 @@ fn Parser.open_thread(edit self, edit line: Line) {
 }
 
 fn Parser.close_thread(edit self, name: Str, copies: Int, start: u32) {
+  is_empty = start == @script.steps.size
   for number in 1..=copies {
     @script.threads.push(Thread {
       name: if copies == 1 { name } else { "{name}.{number}" },
-      start: if start < @script.steps.size { start } else { finished },
+      start: if is_empty { finished } else { start },
+      end: if is_empty { finished } else { u32(@script.steps.size) },
       locals_at: @script.local_count,
+      locals: @thread_locals,
     })
 
     @script.local_count += @thread_locals

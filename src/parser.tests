@@ -19,9 +19,9 @@ test "each copy of a thread has its own locals, after all the counters" {
   script = script_of(`thread a * 2 {; local x = 1; }; counter x = -5; thread idle {; }`)
   expect script.counters == [Counter { name: "x", initial: -5 }]
   expect script.threads == [
-    Thread { name: "a.1", start: 1, locals_at: 1 },
-    Thread { name: "a.2", start: 1, locals_at: 2 },
-    Thread { name: "idle", start: finished, locals_at: 3 },
+    Thread { name: "a.1", start: 1, end: 2, locals_at: 1, locals: 1 },
+    Thread { name: "a.2", start: 1, end: 2, locals_at: 2, locals: 1 },
+    Thread { name: "idle", start: finished, end: finished, locals_at: 3, locals: 0 },
   ]
 }
 

@@ -180,10 +180,8 @@ fn compile_threads(script: Script) -> Program {
     if thread.start == finished { continue }
     compiler.program.starts[index] = address_at(compiler.program.code.size)
     compiler.locals_at = thread.locals_at
-    following = script.threads.first_where(other => other.start > thread.start)
-    end = following?.start else u32(script.steps.size)
-    compiler.program.ends[index] = compiler.program.code.size + (end - thread.start)
-    compiler.add_thread(script, thread.start, end)
+    compiler.program.ends[index] = compiler.program.code.size + (thread.end - thread.start)
+    compiler.add_thread(script, thread.start, thread.end)
   }
 
   compiler.program

@@ -95,7 +95,7 @@ pub fn Runner.load(edit self, slots: [Slot], eager_steps: Int, spare_ranks: Size
     if placed & (u64(1) << thread) != 0 { continue }
     placed |= u64(1) << thread
     machine.threads[@ranks.size] = thread
-    machine.cells[thread] = allowance(slot)
+    machine.cells[thread] = slot.allowance()
     @ranks.push(Rank(rank))
   }
 
@@ -109,8 +109,6 @@ pub fn Runner.load(edit self, slots: [Slot], eager_steps: Int, spare_ranks: Size
     sound.starts_sound(@program, script, @state())
   }
 }
-
-fn allowance(slot: Slot) -> Int { slot.budget else Int.max_value() }
 
 // The threads have new places, so what was known about each place no longer holds.
 fn Runner.wake_all(edit self) {
@@ -184,7 +182,7 @@ fn Runner.successor(self) -> Rank? {
 }
 
 fn Runner.used_in(self, place: Int) -> Int {
-  allowance(@slot(@ranks[place])) - @machine.cells[@machine.threads[place]]
+  @slot(@ranks[place]).allowance() - @machine.cells[@machine.threads[place]]
 }
 
 inline fn Runner.slot(self, rank: Rank) -> edit Slot {
@@ -213,7 +211,7 @@ fn Runner.reverse(edit self, successor: Rank?) {
   if successor is some(rank) {
     @ranks.insert(lower, rank)
     @machine.threads[lower] = thread
-    @machine.cells[thread] = allowance(@slot(rank))
+    @machine.cells[thread] = @slot(rank).allowance()
   }
 
   @wake_all()

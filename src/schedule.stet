@@ -6,6 +6,8 @@ pub type Budget = Int where it >= 1
 // A place in the order of priority, which a thread has for `budget` steps, or else for good.
 pub data Slot { thread: ThreadId, budget: Budget? = none }
 
+pub inline fn Slot.allowance(self) -> Int { @budget else Int.max_value() }
+
 // The slots go from the highest priority to the lowest. Each thread starts in its first slot, and
 // drops to its next when the budget is spent, which is a reversal. A thread with no slot left
 // doesn't run. Each step goes to the highest thread that can run, so any list of slots is a legal

@@ -2,6 +2,7 @@
 // through the loop here, and it's the plain version that the Runner has to agree with.
 import ./kernel { Kernel, Obstacle }
 import ./outcome { Cause, Outcome }
+import ./race
 import ./run_queue { Rank, RunQueue }
 import ./schedule { Schedule, Slot }
 import ./script { Script, Step, ThreadId }

@@ -23,8 +23,8 @@ pub type Action =
 // A thread goes on to `otherwise` if a branch is false or a repeat is done, and else to `next`.
 pub data Step { action: Action, line: Int, next: u32 = finished, otherwise: u32 = finished }
 
-// The copies of a thread share their steps, but not their locals.
-pub data Thread { name: Text, start: u32, locals_at: Size }
+// The copies of a thread share their steps, which go from `start` to `end`, but not their locals.
+pub data Thread { name: Text, start: u32, end: u32, locals_at: Size, locals: u32 }
 
 // A counter is watched if some `wait until` reads it. Writing any other can't unblock a thread.
 pub data Counter { name: Text, initial: Int, is_watched: Bool = false }

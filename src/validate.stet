@@ -1,6 +1,7 @@
 // Checks a compiled script against its source, so that the compiler needs no proof of its own. It
 // follows each step's instructions as it walks that step's expressions.
 import ./expression { Expression, Operator, Variable }
+import ./form
 import ./program {
   Address, Cell, Cells, Instruction, Link, Opcode, Program, ThreadIndex, arithmetic_of, max_cells,
   max_threads, no_holder, result_of,
@@ -18,6 +19,7 @@ pub fn is_valid(program: Program, script: Script) -> Bool {
   claim if result { is_faithful(program, script) }
 
   {
+    need(form.check(script))
     check_start(program, script)
     for index in 0..script.threads.size {
       invariant every earlier: ThreadIndex {
