@@ -1,12 +1,12 @@
 // The simulated kernel. It knows what a step does and which threads are blocked, but doesn't choose
 // among them.
 import ./endings {
-  Fault, are_lines_of, blocker_of, cycle_from, cycle_of, fault_in, fault_of, is_cause, is_to_blame,
-  is_verdict, unfinished_in,
+  Fault, action_of, are_lines_of, blocker_of, cycle_from, cycle_of, fault_in, fault_of, is_cause,
+  is_to_blame, is_verdict, unfinished_in,
 }
 import ./expression { ArithmeticError, Expression }
 import ./outcome { Cause, FailureKind, Outcome }
-import ./script { Script, Step, ThreadId, finished }
+import ./script { Action, Script, Step, ThreadId, finished }
 import ./world { World, is_true, value_of }
 
 // What a thread that can't run is waiting for. One that has finished waits for ever.
@@ -14,6 +14,26 @@ pub type Obstacle = forever | counters | lock(u32) | event(u32)
 
 // What a step means for the scheduler.
 pub type Effect = quiet | clears(Obstacle) | yields
+
+pub spec fn obstacle_in(action: Action) -> Obstacle {
+  match action {
+    :acquire(lock) => :lock(lock)
+    :wait(event) => :event(event)
+    :wait_until(_) => :counters
+    else => :forever
+  }
+}
+
+pub spec fn effect_of(script: Script, action: Action) -> Effect {
+  match action {
+    :assign(:counter(index), _) if script.counters.get(index)?.is_watched == true =>
+      :clears(:counters)
+    :release(lock) => :clears(:lock(lock))
+    :signal(event) => :clears(:event(event))
+    :yield => :yields
+    else => :quiet
+  }
+}
 
 // All of a run's state is in four flat lists, so a reset only has to overwrite them.
 pub type Kernel {
@@ -92,6 +112,7 @@ fn is_false(condition: Expression, memory: [Int], locals_at: Size) -> Bool {
 pub inline fn Kernel.obstacle(self, script: Script, thread: ThreadId) -> Obstacle? {
   require thread < script.threads.size
   claim (result is not none) == @is_blocked(script, thread)
+  claim if result is some(obstacle) { obstacle == obstacle_in(action_of(@world(), script, thread)) }
 
   match @next_step(script, thread).action {
     :end => :forever
@@ -116,6 +137,10 @@ pub inline fn Kernel.step(edit self, script: Script, thread: ThreadId) -> Effect
   }
 
   claim if (old self).fits(script) { @fits(script) }
+  claim if succeeds {
+    result == effect_of(script, action_of((old self).world(), script, thread))
+  }
+
   claim if fails cause {
     is_cause(@world(), script, Fault { kind: cause.kind, thread }, cause)
       and (cause.kind == :lock_cycle or cause.kind == fault_of(@world(), script, thread))

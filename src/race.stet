@@ -87,7 +87,11 @@ pub spec fn Race.after_step(self, script: Script, rank: Int) -> Race {
     yielded: @yielded.with_item_at(rank, yields),
   }
 
-  if stepped.is_spent(rank) { stepped.without_yields() } else { stepped }
+  if stepped.is_spent(rank) or stepped.fault is not none {
+    stepped.without_yields()
+  } else {
+    stepped
+  }
 }
 
 // Each step goes to the highest thread that's ready, until one fails or none can run.

@@ -1,12 +1,16 @@
 // Runs a script's threads in order of priority, one step at a time. Every step that's printed goes
 // through the loop here, and it's the plain version that the Runner has to agree with.
-import ./kernel { Kernel, Obstacle }
+part proofs/scheduler
+
+import ./endings { Fault, action_of, is_blocked, is_cause }
+import ./form { is_well_formed }
+import ./kernel { Kernel, Obstacle, obstacle_in }
 import ./outcome { Cause, Outcome }
-import ./race
-import ./run_queue { Rank, RunQueue }
+import ./race as races { Race, is_run_of }
+import ./run_queue { Place, Rank, RunQueue }
 import ./schedule { Schedule, Slot }
 import ./script { Script, Step, ThreadId }
-import ./world
+import ./world as worlds { World }
 
 // A thread that yields stays on this channel until no other is ready, or until the next reversal.
 const yielded = 0
@@ -49,9 +53,13 @@ pub fn Scheduler.new(script: Script) -> Scheduler {
 
 // Returns a Scheduler that's at the start of the schedule.
 pub fn Scheduler.following(script: Script, schedule: Schedule) -> Scheduler {
-  claim result.is_sound(script)
+  claim result.is_sound(script) and result.steps == 0
   claim every slot in schedule.slots { slot.thread < script.threads.size }
+  claim if is_well_formed(script) {
+    result.has_come_from(script, Race.start(script, schedule.slots, schedule.eager_steps))
+  }
 
+  proof races.leads_to_itself(script, Race.start(script, schedule.slots, schedule.eager_steps))
   var scheduler = Scheduler.new(script)
   scheduler.load(script, schedule.slots, schedule.eager_steps)
   scheduler
@@ -67,9 +75,13 @@ pub fn Scheduler.load(
 ) {
   claim if (old @kernel).fits(script) { @is_sound(script) }
   claim every slot in slots { slot.thread < old @first_ranks.size }
+  claim @steps == 0
+  claim if (old @kernel).fits(script) and is_well_formed(script) and spare_ranks == 0 {
+    @stands_for(script, Race.start(script, slots, eager_steps))
+  }
 
   @kernel.reset(script)
-  proof world.start_is_reached(script)
+  proof worlds.start_is_reached(script)
   @queue.reset(slots.size + spare_ranks)
   (@steps, @eager_steps, @failure, @last_rank) = (0, eager_steps, none, none)
   @entries.clear()
@@ -77,12 +89,40 @@ pub fn Scheduler.load(
 
   @first_ranks.fill(none)
   for rank, slot in reverse slots {
+    invariant @entries.size == slots.size + spare_ranks and every at in rank..slots.size {
+      @entries[at] is some(entry)
+        and entry.slot == slots[at]
+        and entry.used == 0
+        and is_next(slots, slots[at].thread, at, entry.successor)
+    }
+
+    invariant every thread, first in @first_ranks { is_next(slots, thread, rank - 1, first) }
+    invariant every earlier in slots[rank..] { earlier.thread < @first_ranks.size }
+
     @entries[rank] = Entry { slot, successor: replace(edit @first_ranks[slot.thread], Rank(rank)) }
   }
 
-  for first in @first_ranks {
+  spec start = Race.start(script, slots, eager_steps)
+  prove every rank, slot in slots {
+    start.is_current(rank) == (@first_ranks[slot.thread] == some(Rank(rank)))
+  }
+
+  for thread, first in @first_ranks {
+    invariant @queue.is_valid()
+      and @queue.places.size == slots.size + spare_ranks
+      and every rank, slot in slots {
+        @queue.places[rank]
+          == if slot.thread < thread and start.is_current(rank) {
+            Place.ready
+          } else {
+            Place.absent
+          }
+      }
+
     if first is some(rank) { @queue.add(rank) }
   }
+
+  proof form.starts_in_place(script)
 }
 
 inline fn Scheduler.entry(self, rank: Rank) -> edit Entry {
@@ -113,6 +153,11 @@ pub spec fn Scheduler.is_sound(self, script: Script) -> Bool {
 // Goes on until the run has taken `limit` steps, has failed or has no thread to run.
 pub fn Scheduler.run_until(edit self, script: Script, limit: Int) {
   claim if (old self).is_sound(script) { @is_sound(script) }
+  claim every start: Race {
+    if (old self).has_come_from(script, start) and old @steps <= max(limit, 0) {
+      @has_come_from(script, start) and @race().is_over(script, limit)
+    }
+  }
 
   @watch_until(script, limit, (_, _, _) => {})
 }
@@ -124,38 +169,128 @@ pub inline fn Scheduler.watch_until<E>(
   limit: Int,
   watch: fn(ThreadId, Step, Kernel) fails E,
 ) {
-  if @failure is not none { return }
-  while @steps < limit {
-    invariant @failure is none and if (old self).is_sound(script) { @is_sound(script) }
-
-    rank = @queue.first() else {
-      if @queue.wake(yielded) { continue }
-      return
+  while @steps < limit and @failure is none {
+    invariant @steps <= max(limit, old @steps)
+      and if (old self).is_sound(script) { @is_sound(script) }
+    invariant every start: Race {
+      if (old self).has_come_from(script, start) { @has_come_from(script, start) }
     }
 
+    rank = @next_rank(script) else return
     thread = @entry(rank).slot.thread
-    if @kernel.obstacle(script, thread) is some(obstacle) {
-      @queue.park(rank, channel_of(obstacle))
-      continue
-    }
-
-    proof world.next_is_reached(script, @kernel.world(), @steps, thread)
     step = @kernel.next_step(script, thread)
-    effect = @kernel.step(script, thread) catch cause {
-      @failure = cause
-      @count_step(rank)
-      return watch(thread, step, @kernel)
+    spec before = @race()
+    @take_step(script, rank)
+    prove every start: Race {
+      if (old self).has_come_from(script, start) { start.leads_to(script, @race()) }
+    } by {
+      races.leads_on(script, start, before, rank)
     }
 
-    match effect {
-      :quiet => {}
-      :clears(obstacle) => _ = @queue.wake(channel_of(obstacle))
-      :yields => if @steps >= @eager_steps { @queue.park(rank, yielded) }
-    }
-
-    @count_step(rank)
     watch(thread, step, @kernel)
   }
+}
+
+// Returns the highest rank whose thread can run, and parks the blocked ones above it.
+inline fn Scheduler.next_rank(edit self, script: Script) -> Rank? {
+  claim identical(self, Scheduler { ..old self, queue: @queue })
+  claim if result is some(rank) { not @kernel.is_blocked(script, @slot_at(rank).thread) }
+  claim every start: Race {
+    if (old self).has_come_from(script, start) and @failure is none {
+      @has_come_from(script, start) and match result {
+        some(rank) => @race().is_first(script, rank)
+        none => not @race().without_yields().has_ready(script)
+      }
+    }
+  }
+
+  loop {
+    invariant every start: Race {
+      if (old self).has_come_from(script, start) and @failure is none {
+        @has_come_from(script, start)
+      }
+    }
+
+    spec before = @race()
+    spec is_kept = @stands_for(script, before) and @failure is none
+    rank = @queue.first() else {
+      prove if is_kept { not before.has_ready(script) }
+      prove every start: Race {
+        if is_kept and start.leads_to(script, before) {
+          start.leads_to(script, before.without_yields())
+        }
+      } by {
+        races.leads_to_settled(script, start, before)
+      }
+
+      has_woken = @queue.wake(yielded)
+      prove if is_kept { @stands_for(script, before.without_yields()) }
+      if has_woken { continue }
+      prove if is_kept { before.without_yields() == before }
+      return none
+    }
+
+    obstacle = @kernel.obstacle(script, @entry(rank).slot.thread) else return rank
+    @queue.park(rank, channel_of(obstacle))
+    prove if is_kept { @stands_for(script, before) }
+  }
+}
+
+inline fn Scheduler.take_step(edit self, script: Script, rank: Rank) {
+  spec before = (old self).race()
+  spec is_kept = is_well_formed(script)
+    and (old self).stands_for(script, before)
+    and before.is_ready(script, rank)
+  proved require @failure is none and not @kernel.is_blocked(script, @slot_at(rank).thread)
+  claim @steps == old @steps + 1 and if (old self).is_sound(script) { @is_sound(script) }
+  claim if is_kept { @stands_for(script, before.after_step(script, rank)) }
+
+  thread = @entry(rank).slot.thread
+  proof worlds.next_is_reached(script, @kernel.world(), @steps, thread)
+  effect = @kernel.step(script, thread) catch cause {
+    @failure = cause
+    :quiet
+  }
+
+  match effect {
+    :quiet => {}
+    :clears(obstacle) => _ = @queue.wake(channel_of(obstacle))
+    :yields => if @steps >= @eager_steps { @queue.park(rank, yielded) }
+  }
+
+  spec after = before.after_step(script, rank)
+  prove if is_kept {
+    after.world == @kernel.world() and (after.fault is none) == (@failure is none)
+  }
+
+  prove every other, place in @queue.places {
+    if is_kept and @failure is none and place is :parked(channel) and channel != yielded {
+      waits_on(after.world, script, before.slots[other].thread, channel)
+    }
+  } by {
+    form.stays_blocked(before.world, after.world, script, thread, before.slots[other].thread)
+  }
+
+  proof if is_kept {
+    moves_down(script, before, rank, @entries[rank]?.successor)
+    races.stays_orderly(script, before, rank)
+  }
+
+  @count_step(rank)
+  prove if is_kept {
+    @race().used == after.used and @race().slots == after.slots and @race().fault == after.fault
+  }
+
+  prove if is_kept { @queue.is_valid() and queues(@queue.places, script, after) }
+  prove every other, place in @queue.places {
+    if is_kept {
+      after.yielded.get(other) == (@failure is none and place == :parked(yielded))
+    }
+  } by {
+    cases after.is_spent(rank), other == rank
+  }
+
+  prove if is_kept { @race().yielded == after.yielded }
 }
 
 inline fn Scheduler.count_step(edit self, rank: Rank) {
@@ -163,7 +298,7 @@ inline fn Scheduler.count_step(edit self, rank: Rank) {
   @last_rank = rank
   edit entry = @entry(rank)
   entry.used += 1
-  if entry.slot.budget == entry.used { @reverse(rank, entry.successor) }
+  if entry.used == entry.slot.allowance() { @reverse(rank, entry.successor) }
 }
 
 fn Scheduler.reverse(edit self, spent: Rank, successor: Rank?) {
@@ -188,6 +323,9 @@ pub fn Scheduler.demote(edit self, spare_rank: Rank) {
 
 pub fn Scheduler.outcome(self, script: Script) -> Outcome {
   claim if @is_sound(script) { is_real(result, script, @kernel) }
+  claim if @stands_for(script, @race()) {
+    endings.is_outcome(@kernel.world(), script, @race().fault, result)
+  }
 
   if @failure is some(cause) { :failed(cause) } else { @kernel.verdict(script) }
 }
@@ -208,6 +346,10 @@ pub data Run { outcome: Outcome, steps: Int, used: List<Int> }
 pub fn Scheduler.after(script: Script, schedule: Schedule) -> Scheduler {
   claim result.is_sound(script)
   claim every slot in schedule.slots { slot.thread < script.threads.size }
+  claim if is_well_formed(script) {
+    result.has_come_from(script, Race.start(script, schedule.slots, schedule.eager_steps))
+      and result.race().is_over(script, schedule.max_steps)
+  }
 
   var scheduler = Scheduler.following(script, schedule)
   scheduler.run_until(script, schedule.max_steps)
@@ -215,6 +357,7 @@ pub fn Scheduler.after(script: Script, schedule: Schedule) -> Scheduler {
 }
 
 pub fn run(script: Script, schedule: Schedule) -> Run {
+  claim if is_well_formed(script) { is_run_of(script, schedule, result) }
   claim is_real(result.outcome, script, Scheduler.after(script, schedule).kernel)
   claim every slot in schedule.slots { slot.thread < script.threads.size }
 
@@ -222,5 +365,8 @@ pub fn run(script: Script, schedule: Schedule) -> Run {
 }
 
 pub fn Scheduler.summary(self, script: Script) -> Run {
+  claim if @is_sound(script) { is_real(result.outcome, script, @kernel) }
+  claim if @stands_for(script, @race()) { @race().ends_as(script, result) }
+
   Run { outcome: @outcome(script), steps: @steps, used: @entries.filter_map(entry => entry?.used) }
 }
