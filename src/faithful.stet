@@ -1,8 +1,10 @@
 // What one step's instructions do from start to finish, beside what the script says that step does.
+import ./endings { error_of }
 import ./expression { Expression }
-import ./form { is_well_formed }
-import ./moves { answer, applied }
-import ./program { Address, Cell, Cells, Link, Program, ThreadIndex, max_cells }
+import ./form { is_well_formed, reads }
+import ./moves { answer, applied, fault_at }
+import ./outcome { FailureKind }
+import ./program { Address, Cell, Cells, Layout, Link, Program, ThreadIndex, max_cells }
 import ./script { Script, finished }
 import ./world { address_of, value_of }
 
@@ -14,8 +16,9 @@ pub spec type Ending =
   | goes(step: u32, data: List<Int>)
   | acquires(lock: Int, step: u32)
   | releases(lock: Int, step: u32)
+  | yields(step: u32)
   | waits
-  | faults
+  | faults(FailureKind)
   | invalid
 
 // Until its last instruction, a step stays in its own code and writes only intermediate results.
@@ -37,7 +40,6 @@ pub fn Site.allows(self, address: Address) -> Bool {
     :loop_head => is_first and next.steps == 0 and @goes_on(address, next)
     :acquire | :release => is_first and @completes(next)
     :yield => @completes(next)
-    :watch => @goes_on(address, next)
     :block => next == Link { to: @start }
     :refute => true
     :end => is_first
@@ -67,10 +69,11 @@ pub spec fn Site.ending_from(self, address: Address, cells: Cells) -> Ending {
   match instruction.opcode {
     :acquire => :acquires(lock, @program.source_of(instruction.next.to))
     :release => :releases(lock, @program.source_of(instruction.next.to))
-    :refute => :faults
+    :yield => :yields(@program.source_of(instruction.next.to))
+    :refute => :faults(:assertion)
     :end => :waits
     else => {
-      holds = answer(instruction, cells) else return :faults
+      holds = answer(instruction, cells) else return :faults(fault_at(instruction, cells))
       @ending_along(
         if holds { instruction.next } else { instruction.otherwise },
         applied(instruction, cells),
@@ -93,6 +96,10 @@ pub spec fn Site.value(self, expression: Expression, cells: Cells) -> Int? {
   value_of(expression, @program.layout.memory_in(cells), @locals_at)
 }
 
+pub spec fn Site.error(self, expression: Expression, cells: Cells) -> FailureKind {
+  error_of(expression, @program.layout.memory_in(cells), @locals_at)
+}
+
 // This is `World.after`, for the cells.
 pub spec fn Site.meaning(self, script: Script, cells: Cells) -> Ending {
   step = script.steps.get(@program.source_of(@start)) else return :invalid
@@ -101,14 +108,14 @@ pub spec fn Site.meaning(self, script: Script, cells: Cells) -> Ending {
   match step.action {
     :end => :waits
     :assign(variable, value) => {
-      number = @value(value, cells) else return :faults
+      number = @value(value, cells) else return :faults(@error(value, cells))
       written(step.next, data, layout.memory_at + address_of(variable, @locals_at), number)
     }
     :assert(condition) | :branch(condition) | :wait_until(condition) => {
-      value = @value(condition, cells) else return :faults
+      value = @value(condition, cells) else return :faults(@error(condition, cells))
       if value != 0 { return :goes(step.next, data) }
       match step.action {
-        :assert(_) => :faults
+        :assert(_) => :faults(:assertion)
         :branch(_) => :goes(step.otherwise, data)
         else => :waits
       }
@@ -130,7 +137,8 @@ pub spec fn Site.meaning(self, script: Script, cells: Cells) -> Ending {
     :wait(event) if data.get(layout.events_at + event) == 0 => :waits
     :wait(event) if script.events[event].is_automatic =>
       written(step.next, data, layout.events_at + event, 0)
-    :wait(_) | :yield => :goes(step.next, data)
+    :wait(_) => :goes(step.next, data)
+    :yield => :yields(step.next)
   }
 }
 
@@ -138,8 +146,27 @@ spec fn written(step: u32, data: [Int], cell: Int, value: Int) -> Ending {
   if 0 <= cell < data.size { :goes(step, data.with_item_at(cell, value)) } else { :invalid }
 }
 
+// A thread that's blocked here is woken by whatever could unblock it.
+pub spec fn Site.awaits_as(self, script: Script) -> Bool {
+  step = script.steps.get(@program.source_of(@start)) else return false
+  first = @program.code.get(@start) else return false
+  Layout { locks_at, events_at, memory_at, .. } = @program.layout
+  (first.opcode == :acquire) == (step.action is :acquire(_)) and match step.action {
+    :acquire(lock) => first.target == locks_at + lock and first.target < events_at
+    :wait(event) => @depends(events_at + event)
+    :wait_until(condition) => every index: u32 {
+      if reads(condition, :counter(index)) { @depends(memory_at + index) }
+    }
+    else => true
+  }
+}
+
+pub spec fn Site.depends(self, cell: Int) -> Bool {
+  0 <= cell < max_cells and @program.depends(@start, Cell(cell))
+}
+
 pub spec fn Site.is_faithful(self, script: Script) -> Bool {
-  every cells: Cells {
+  @awaits_as(script) and every cells: Cells {
     if @program.has_constants(cells) {
       @ending_from(@start, cells) == @meaning(script, cells)
         and @ending_from(@start, cells) is not :invalid
@@ -169,7 +196,8 @@ pub spec fn starts_as(program: Program, script: Script) -> Bool {
     and layout.locks_at == script.threads.size <= program.starts.size
     and layout.events_at == layout.locks_at + script.locks.size
     and layout.memory_at == layout.events_at + script.events.size
-    and layout.end == layout.memory_at + script.counters.size + script.local_count
+    and layout.locals_at == layout.memory_at + script.counters.size
+    and layout.end == layout.locals_at + script.local_count
     and layout.end <= program.cells.size
     and (every cell in layout.locks_at..layout.events_at { program.cells[cell] == -1 })
     and (every cell in layout.events_at..layout.end {

@@ -226,13 +226,11 @@ inline fn Machine.take_turn(
         if goes_on { @record(turn) } else { @yielded |= turn.bit }
         turn.follow(instruction.next)
       }
-      :watch => {
-        @waiters[instruction.target] |= turn.bit
-        turn.follow(instruction.next)
-      }
       :block => {
         turn.follow(instruction.next)
-        return @block(instruction.target, turn)
+        for cell in program.watched[program.source_of(turn.address)] { @waiters[cell] |= turn.bit }
+        @awake &= ~turn.bit
+        return :preempted
       }
       :refute => fail FailureKind.assertion
       :end => {

@@ -1,8 +1,9 @@
 // What a compiled script means, one instruction at a time and with no priorities. The Machine and
 // the Skipper are proved to make only these moves. None of this is compiled.
+import ./outcome { FailureKind }
 import ./program {
-  Address, Cells, Instruction, Link, Program, ThreadIndex, max_cells, max_threads, no_holder,
-  result_of,
+  Address, Cell, Cells, Instruction, Link, Opcode, Program, ThreadIndex, max_cells, max_threads,
+  no_holder, result_of,
 }
 
 // `holders` has the locks' cells, and `cells` has 0 in place of those and the budgets. `in_step` is
@@ -57,6 +58,15 @@ pub spec fn answer(instruction: Instruction, cells: Cells) -> Bool? {
   }
 }
 
+// Returns why the instruction's arithmetic fails, if it does.
+pub spec fn fault_at(instruction: Instruction, cells: Cells) -> FailureKind {
+  error_in(instruction.opcode, cells[instruction.right])
+}
+
+pub spec fn error_in(opcode: Opcode, right: Int) -> FailureKind {
+  if opcode is :divide | :remainder and right == 0 { :division_by_zero } else { :overflow }
+}
+
 // Returns the cells as the instruction leaves them.
 pub spec fn applied(instruction: Instruction, cells: Cells) -> Cells {
   (a, b) = (cells[instruction.left], cells[instruction.right])
@@ -78,7 +88,7 @@ pub spec fn State.after(self, program: Program, move: Move) -> State? {
   address = @positions[move.thread]
   instruction = try program.code.get(address)
   Instruction { opcode, .. } = instruction
-  if move.thread >= program.layout.locks_at or not program.layout.suits(instruction) { return none }
+  if move.thread >= program.layout.locks_at or not program.suits(instruction) { return none }
   if @in_step is some(other) and other != move.thread { return none }
   if opcode != :yield and move.is_traced != opcode.reads_cells() { return none }
 

@@ -2,6 +2,7 @@
 // instructions, so every operand is a fixed cell, and a step is usually one instruction.
 import ./expression { Expression, Operator, Variable }
 import ./faithful { is_faithful }
+import ./moves { error_in }
 import ./outcome { FailureKind }
 import ./script { Action, Script, finished }
 import ./validate
@@ -23,7 +24,7 @@ pub const loop_marks = 32
 const fewest_repeats = 10
 
 // An arithmetic instruction sets `target` from `left` and `right`, and a comparison goes to
-// `otherwise` if it's false. A lock, or a cell to watch, is the `target`.
+// `otherwise` if it's false. A lock is the `target`.
 pub type Opcode =
   | add
   | subtract
@@ -39,8 +40,7 @@ pub type Opcode =
   | acquire
   | release
   | yield
-  | watch   // Asks to be woken when the cell is written.
-  | block   // Does the same, and blocks. `next` leads back to the start of the step.
+  | block   // Waits for a write to a cell that its step watches. `next` leads back to that step.
   | refute  // Fails an assertion.
   | end
 
@@ -66,6 +66,7 @@ pub spec fn result_of(opcode: Opcode, a: Int, b: Int) -> Int? {
 // Works out an arithmetic instruction's result.
 pub inline fn calculate(opcode: Opcode, a: Int, b: Int) -> Int {
   claim result_of(opcode, a, b) == if succeeds { some(result) } else { none }
+  claim if fails kind { kind == error_in(opcode, b) }
 
   match opcode {
     :add => a.checked_add(b) else fail FailureKind.overflow
@@ -92,19 +93,7 @@ pub data Instruction {
 
 // A run's cells start with the steps that are left in each thread's budget. A lock holds
 // `no_holder` or its holder's index. Constants and intermediate results come after `end`.
-pub data Layout { locks_at: Cell, events_at: Cell, memory_at: Cell, end: Cell }
-
-// Only `acquire` and `release` touch a lock's cell, and no instruction touches a budget.
-pub fn Layout.suits(self, instruction: Instruction) -> Bool {
-  Instruction { opcode, target, left, right, next, otherwise } = instruction
-  next.steps <= 1
-    and otherwise.steps <= 1
-    and (not opcode.reads_cells() or min(left, right) >= @events_at)
-    and (not opcode.is_arithmetic() or target >= @events_at)
-    and (opcode != :repeat or target == left)
-    and (opcode is not :acquire | :release or @locks_at <= target < @events_at)
-    and (opcode != :yield or next.steps == 1)
-}
+pub data Layout { locks_at: Cell, events_at: Cell, memory_at: Cell, locals_at: Cell, end: Cell }
 
 pub spec fn Layout.memory_in(self, cells: Cells) -> [Int] { cells[min(@memory_at, @end)..@end] }
 
@@ -116,6 +105,7 @@ pub data Program {
   cells: List<Int>,    // These are the values that a run starts with.
   layout: Layout,
   temporaries: List<Cell> = [],
+  watched: List<List<Cell>>,  // This has the counters that each step waits for.
 
   // The first instructions of a thread's steps are side by side, between these two addresses.
   starts: [Address; max_threads] = [0; max_threads],
@@ -137,15 +127,45 @@ pub spec fn Program.has_constants(self, cells: Cells) -> Bool {
   }
 }
 
+// A thread that's blocked at the address has to be woken when the cell is written.
+pub fn Program.depends(self, address: Address, cell: Cell) -> Bool {
+  instruction = @code.get(address) else return false
+  match instruction.opcode {
+    :end => false
+    :acquire => cell == instruction.target
+    :await_less | :await_equal => cell == instruction.left or cell == instruction.right
+    else => @watched.get(@source_of(address)) is some(cells) and cells.has(cell)
+  }
+}
+
+pub fn Program.opcode_at(self, address: Address) -> Opcode { @code.get(address)?.opcode else :end }
+
+// Only `acquire` and `release` touch a lock's cell, and no instruction touches a budget.
+pub fn Program.suits(self, instruction: Instruction) -> Bool {
+  Instruction { opcode, target, left, right, next, otherwise } = instruction
+  Layout { locks_at, events_at, locals_at, .. } = @layout
+  (not opcode.reads_cells() or min(left, right) >= events_at) and match opcode {
+    :add | :subtract | :multiply | :divide | :remainder =>
+      events_at <= target < @cells.size and @may_follow(next)
+    :less | :equal | :await_less | :await_equal => @may_follow(next) and @may_follow(otherwise)
+    :repeat => target == left and left >= locals_at and next.steps == 1 and otherwise.steps == 1
+    :loop_head => next.steps == 0 and @may_follow(next)
+    :acquire | :release => locks_at <= target < events_at and next.steps == 1
+    :yield => next.steps == 1
+    :block => next.steps == 0 and @opcode_at(next.to) is not :acquire | :await_less | :await_equal
+    :refute | :end => true
+  }
+}
+
+// An `acquire` is a whole step.
+fn Program.may_follow(self, link: Link) -> Bool {
+  link.steps == 1 or (link.steps == 0 and @opcode_at(link.to) != :acquire)
+}
+
 pub spec fn Program.is_tidy(self) -> Bool {
-  0
-      < @layout.locks_at
-      <= @layout.events_at
-      <= @layout.memory_at
-      <= @layout.end
-      <= @cells.size
-      <= max_cells
-    and every instruction in @code { @layout.suits(instruction) }
+  Layout { locks_at, events_at, memory_at, locals_at, end } = @layout
+  0 < locks_at <= events_at <= memory_at <= locals_at <= end <= @cells.size <= max_cells
+    and every instruction in @code { @suits(instruction) }
 }
 
 type TooLarge {}
@@ -175,7 +195,8 @@ fn compile_threads(script: Script) -> Program {
   for index, counter in script.counters { cells[layout.memory_at + index] = counter.initial }
 
   code: List<Instruction> = [Instruction { opcode: :end }]
-  var compiler = Compiler { program: Program { code, sources: [finished], cells, layout } }
+  watched = script.steps.map(step => watched_by(step.action, layout))
+  var compiler = Compiler { program: Program { code, sources: [finished], cells, layout, watched } }
   for index, thread in script.threads {
     if thread.start == finished { continue }
     compiler.program.starts[index] = address_at(compiler.program.code.size)
@@ -199,6 +220,7 @@ fn layout_of(script: Script) -> Layout {
     locks_at: cell_at(locks_at),
     events_at: cell_at(events_at),
     memory_at: cell_at(memory_at),
+    locals_at: cell_at(memory_at + script.counters.size),
     end: cell_at(memory_at + script.counters.size + script.local_count),
   }
 }
@@ -287,9 +309,7 @@ fn Compiler.wait_until(edit self, condition: Expression, start: Link, next: Link
   }
 
   @truncate(size)
-  var counters = List<Cell>()
-  @find_counters(condition, edit counters)
-  @test(condition, next, @block_on(counters, start), 0)
+  @test(condition, next, @emit(Instruction { opcode: :block, next: start }), 0)
 }
 
 fn Compiler.truncate(edit self, size: Size) {
@@ -297,26 +317,21 @@ fn Compiler.truncate(edit self, size: Size) {
   @program.sources.truncate(size)
 }
 
-fn Compiler.find_counters(self, expression: Expression, edit found: List<Cell>) {
-  match expression {
-    :number(_) | :variable(:local(_)) => {}
-    :variable(counter) => _ = found.push_unique(@cell_of(counter))
-    :binary(_, left, right) => {
-      @find_counters(left, edit found)
-      @find_counters(right, edit found)
-    }
-  }
+fn watched_by(action: Action, layout: Layout) -> List<Cell> {
+  var cells = List<Cell>()
+  if action is :wait_until(condition) { find_counters(condition, layout, edit cells) }
+  cells
 }
 
-// With no cells to watch, the thread watches a constant, which is never written.
-fn Compiler.block_on(edit self, cells: [Cell], start: Link) -> Link {
-  target = cells.first() else @constant(0)
-  var next = @emit(Instruction { opcode: :block, target, next: start })
-  for at in 1..cells.size {
-    next = @emit(Instruction { opcode: :watch, target: cells[at], next })
+fn find_counters(expression: Expression, layout: Layout, edit found: List<Cell>) {
+  match expression {
+    :number(_) | :variable(:local(_)) => {}
+    :variable(:counter(index)) => _ = found.push_unique(Cell(layout.memory_at + index))
+    :binary(_, left, right) => {
+      find_counters(left, layout, edit found)
+      find_counters(right, layout, edit found)
+    }
   }
-
-  next
 }
 
 pub table arithmetic_of(operator: Operator) -> Opcode? {

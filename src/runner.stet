@@ -267,7 +267,7 @@ fn Runner.cause_of(self, script: Script, fault: Fault) -> Cause {
 pub fn Runner.kernel(self, script: Script) -> Kernel {
   claim if @serves(script) { result.world() == @world() }
 
-  Layout { locks_at, events_at, memory_at, end } = @program.layout
+  Layout { locks_at, events_at, memory_at, end, .. } = @program.layout
   cells = @machine.cells[..]
   Kernel.at(
     positions: @machine.positions[..script.threads.size].map(address => @program.sources[address]),

@@ -2,6 +2,8 @@
 // follows each step's instructions as it walks that step's expressions.
 import ./expression { Expression, Operator, Variable }
 import ./form
+import ./moves { error_in }
+import ./outcome { FailureKind }
 import ./program {
   Address, Cell, Cells, Instruction, Link, Opcode, Program, ThreadIndex, arithmetic_of, max_cells,
   max_threads, no_holder, result_of,
@@ -56,9 +58,10 @@ fn check_start(program: Program, script: Script) {
   need(program.source_of(0) == finished)
   need(layout.events_at == Int(layout.locks_at) + script.locks.size)
   need(layout.memory_at == Int(layout.events_at) + script.events.size)
-  need(layout.end == Int(layout.memory_at) + script.counters.size + script.local_count)
+  need(layout.locals_at == Int(layout.memory_at) + script.counters.size)
+  need(layout.end == Int(layout.locals_at) + script.local_count)
   need(layout.end <= program.cells.size <= max_cells)
-  need(program.code.all(instruction => layout.suits(instruction)))
+  need(program.code.all(instruction => program.suits(instruction)))
   for cell in layout.locks_at..layout.events_at { need(program.cells[cell] == no_holder) }
   for cell in layout.events_at..layout.end {
     need(program.cells[cell] == (script.counters.get(Int(cell) - layout.memory_at)?.initial else 0))
@@ -101,6 +104,41 @@ fn check_step(site: Site, script: Script) {
   }
 
   check_action(site, script, step, at)
+
+  layout = site.program.layout
+  need((first.opcode == :acquire) == (step.action is :acquire(_)))
+  match step.action {
+    :acquire(lock) =>
+      need(first.target == Int(layout.locks_at) + lock and first.target < layout.events_at)
+    :wait(event) => check_woken_by(site, Int(layout.events_at) + event)
+    :wait_until(condition) => check_watched(site, condition)
+    else => {}
+  }
+}
+
+fn check_woken_by(site: Site, cell: Int) {
+  claim if succeeds { site.depends(cell) }
+
+  need(Cell.of(cell) is some(own) and site.program.depends(site.start, own))
+}
+
+fn check_watched(site: Site, condition: Expression) {
+  claim if succeeds {
+    every index: u32 {
+      if form.reads(condition, :counter(index)) {
+        site.depends(site.program.layout.memory_at + index)
+      }
+    }
+  }
+
+  match condition {
+    :number(_) | :variable(:local(_)) => {}
+    :variable(:counter(index)) => check_woken_by(site, Int(site.program.layout.memory_at) + index)
+    :binary(_, left, right) => {
+      check_watched(site, left)
+      check_watched(site, right)
+    }
+  }
 }
 
 fn check_action(site: Site, script: Script, step: Step, at: Address) {
@@ -131,7 +169,7 @@ fn check_action(site: Site, script: Script, step: Step, at: Address) {
     :wait_until(condition) => {
       (yes, no) = check_test(site, condition, at, floor)
       need(ends_at(site, yes, step.next))
-      check_blocking(site, no)
+      need(no == Link { to: site.start } or fetch(site, within(site, no)).opcode == :block)
     }
     :repeat(passes, times) => {
       need(opcode == :repeat and left == cell_of(site, passes) and right == constant(site, times))
@@ -165,7 +203,7 @@ fn check_store(site: Site, cell: Cell, value: Expression, at: Address, step: u32
       if site.program.has_constants(cells) {
         site.ending_from(at, cells) == match site.value(value, cells) {
           some(number) => :goes(step, cells[..site.program.layout.end].with_item_at(cell, number))
-          none => :faults
+          none => :faults(site.error(value, cells))
         }
       }
     }
@@ -175,21 +213,16 @@ fn check_store(site: Site, cell: Cell, value: Expression, at: Address, step: u32
   need(target == cell and ends_at(site, next, step))
 }
 
-fn check_blocking(site: Site, link: Link) {
-  claim if succeeds {
-    every cells: Cells { site.ending_along(link, cells) is :waits }
-  }
-
-  var rest = link
-  while rest != Link { to: site.start } {
-    invariant every cells: Cells {
-      site.ending_along(link, cells) == site.ending_along(rest, cells)
-    }
-
-    instruction = fetch(site, within(site, rest))
-    need(instruction.opcode is :watch | :block)
-    rest = instruction.next
-  }
+// Returns why one of two operands has no value, or else `otherwise`.
+spec fn first_error(
+  site: Site,
+  a: Expression,
+  b: Expression,
+  cells: Cells,
+  otherwise: FailureKind,
+) -> FailureKind {
+  if site.value(a, cells) is none { return site.error(a, cells) }
+  if site.value(b, cells) is none { site.error(b, cells) } else { otherwise }
 }
 
 spec fn stores(site: Site, before: Cells, after: Cells, floor: Int, target: Cell) -> Bool {
@@ -226,7 +259,7 @@ fn check_assignment(site: Site, value: Expression, at: Address, floor: Int) -> (
     every cells: Cells {
       if site.program.has_constants(cells) {
         match site.value(value, cells) {
-          none => site.ending_from(at, cells) is :faults
+          none => site.ending_from(at, cells) == :faults(site.error(value, cells))
           some(number) => any after: Cells {
             stores(site, cells, after, floor, result.0)
               and after[result.0] == number
@@ -272,7 +305,9 @@ fn check_arithmetic(
               and site.ending_from(at, cells) == site.ending_along(result.1, after)
           }
         } else {
-          site.ending_from(at, cells) is :faults
+          site.ending_from(at, cells) == :faults(
+            first_error(site, a, b, cells, error_in(opcode, site.value(b, cells) else 0))
+          )
         }
       }
     }
@@ -291,7 +326,7 @@ fn check_test(site: Site, condition: Expression, at: Address, floor: Int) -> (Li
     every cells: Cells {
       if site.program.has_constants(cells) {
         match site.value(condition, cells) {
-          none => site.ending_from(at, cells) is :faults
+          none => site.ending_from(at, cells) == :faults(site.error(condition, cells))
           some(number) =>
             branches(site, at, cells, floor, if number != 0 { result.0 } else { result.1 })
         }
@@ -355,7 +390,7 @@ fn check_comparison(
 
           branches(site, at, cells, floor, if holds { result.0 } else { result.1 })
         } else {
-          site.ending_from(at, cells) is :faults
+          site.ending_from(at, cells) == :faults(first_error(site, a, b, cells, :overflow))
         }
       }
     }
@@ -394,7 +429,7 @@ fn check_operands(
               and site.ending_from(at, cells) == site.ending_from(result.2, after)
           }
         } else {
-          site.ending_from(at, cells) is :faults
+          site.ending_from(at, cells) == :faults(first_error(site, a, b, cells, :overflow))
         }
       }
     }
@@ -412,7 +447,7 @@ fn check_operand(site: Site, operand: Expression, at: Address, floor: Int) -> (C
     every cells: Cells {
       if site.program.has_constants(cells) {
         match site.value(operand, cells) {
-          none => site.ending_from(at, cells) is :faults
+          none => site.ending_from(at, cells) == :faults(site.error(operand, cells))
           some(number) => any after: Cells {
             keeps(site, cells, after, floor)
               and after[result.0] == number
