@@ -7,7 +7,7 @@
 part proofs/forecast
 
 import ./moves { answer, applied }
-import ./passes { after_passes, after_trace, goes_alike, is_above, repeats, stays_above }
+import ./passes { after_passes, after_trace, goes_alike, has_yield, is_above, repeats, stays_above }
 import ./program { Address, Cell, Cells, Instruction, Opcode, calculate, max_cells, result_of }
 import ./residue { OutOfRegisters, Reach, Register, Registers, Residue, Role }
 
@@ -119,6 +119,10 @@ pub fn Forecast.predict(
       and @foresees(code, pass, result.passes)
   }
 
+  claim if result.passes > 0 and has_yield(code, pass.trace) {
+    result.passes <= pass.most_while_eager
+  }
+
   @misjudged.clear()
   @work = 0
   {
@@ -126,6 +130,7 @@ pub fn Forecast.predict(
       @start_over(most)
       @work += pass.trace.size
       for done, address in pass.trace {
+        invariant if has_yield(code, pass.trace[..done]) { @passes <= pass.most_while_eager }
         invariant @is_tidy(pass)
           and @passes <= most
           and @has_followed(code, pass, pass.trace[..done])
@@ -321,6 +326,7 @@ inline fn Forecast.follow(
 ) {
   proved require pass.starts_right() and is_above(instruction, pass.floor)
   proved require @is_tidy(pass) and @tracks(pass, recorded)
+  claim if instruction.opcode == :yield { @passes <= pass.most_while_eager }
   claim if succeeds {
     @is_tidy(pass) and @passes <= old @passes and @tracks(pass, applied(instruction, recorded))
   }

@@ -1,24 +1,50 @@
-// What a compiled script means, one instruction at a time and with no priorities. The Machine and
-// the Skipper are proved to make only these moves. None of this is compiled.
+// What a compiled script means, one instruction at a time, while the priorities stay the same. The
+// Machine and the Skipper are proved to make only these moves. None of this is compiled.
 import ./outcome { FailureKind }
 import ./program {
   Address, Cell, Cells, Instruction, Link, Opcode, Program, ThreadIndex, max_cells, max_threads,
   no_holder, result_of,
 }
 
-// `holders` has the locks' cells, and `cells` has 0 in place of those and the budgets. `in_step` is
-// the thread that's partway through a step, and `trace` is none once it has overflowed.
+// After a thread's step, it's `unchecked` whether that has closed a cycle of locks or spent its
+// budget. No move follows `spent` or `failed`.
+pub type Phase =
+  | between
+  | in_step(ThreadIndex)
+  | unchecked(ThreadIndex)
+  | spent(ThreadIndex)
+  | failed(FailureKind, ThreadIndex)
+
 pub data State {
-  positions: [Address; max_threads],
-  holders: List<Int>,
-  cells: Cells,
+  phase: Phase,
   steps: Int,
-  in_step: ThreadIndex? = none,
-  trace: List<Address>? = none,
+  eager_steps: Int,
+  threads: List<ThreadIndex>,  // This is indexed by place, as are the next two.
+  awake: u64,
+  yielded: u64,
+  positions: [Address; max_threads],
+  budgets: List<Int>,
+  holders: List<Int>,
+  cells: Cells,           // This has 0 in place of the budgets and the holders.
+  trace: List<Address>?,  // This is none once it has overflowed.
 }
 
-pub spec fn State.looks_like(self, other: State) -> Bool {
-  (@positions, @holders, @cells) == (other.positions, other.holders, other.cells)
+pub spec fn has(places: u64, place: ThreadIndex) -> Bool { places & bit_of(place) != 0 }
+
+pub spec fn bit_of(place: ThreadIndex) -> u64 { u64(1) << place }
+
+pub proof fn has_either(a: u64, b: u64) {
+  claim every place: ThreadIndex { has(a | b, place) == (has(a, place) or has(b, place)) }
+}
+
+pub proof fn has_all_but(places: u64, gone: ThreadIndex) {
+  claim every place: ThreadIndex {
+    has(places & ~bit_of(gone), place) == (has(places, place) and place != gone)
+  }
+}
+
+pub spec fn has_only_below(places: u64, count: Int) -> Bool {
+  every place: ThreadIndex { place < count or not has(places, place) }
 }
 
 pub const trace_size = 1 << 12
@@ -80,45 +106,163 @@ pub spec fn applied(instruction: Instruction, cells: Cells) -> Cells {
   written
 }
 
-// A thread runs its next instruction. Only a yield has a choice about being traced.
-pub data Move { thread: ThreadIndex, is_traced: Bool }
+// A write may wake any threads, as long as it wakes those that depend on it.
+pub type Move = run(place: ThreadIndex, woken: u64) | check | end_yields
 
-// There's no such state if the instruction fails, or another thread is partway through a step.
+// There's none if the move isn't legal.
 pub spec fn State.after(self, program: Program, move: Move) -> State? {
-  address = @positions[move.thread]
-  instruction = try program.code.get(address)
-  Instruction { opcode, .. } = instruction
-  if move.thread >= program.layout.locks_at or not program.suits(instruction) { return none }
-  if @in_step is some(other) and other != move.thread { return none }
-  if opcode != :yield and move.is_traced != opcode.reads_cells() { return none }
+  match move {
+    :run(place, woken) => if @may_run(program, place) {
+      @after_run(program, place, woken)
+    } else {
+      none
+    }
+    :check => if @phase is :unchecked(thread) {
+      State { ..self, phase: @phase_after_check(program, thread) }
+    } else {
+      none
+    }
+    :end_yields => if @phase is :between and @awake & ~@yielded == 0 {
+      State { ..self, yielded: 0 }
+    } else {
+      none
+    }
+  }
+}
 
-  link = if try answer(instruction, @cells) { instruction.next } else { instruction.otherwise }
+pub spec fn State.is_highest(self, place: ThreadIndex) -> Bool {
+  ready = @awake & ~@yielded
+  has(ready, place) and ready & (bit_of(place) - 1) == 0
+}
+
+pub spec fn State.may_run(self, program: Program, place: ThreadIndex) -> Bool {
+  thread = @threads.get(place) else return false
+  instruction = program.code.get(@positions[thread]) else return false
+  program.suits(instruction)
+    and thread < program.layout.locks_at
+    and @is_highest(place)
+    and (@budgets.get(thread) else 0) > 0
+    and @steps < Int.max_value()
+    and (@phase is :between or @phase == :in_step(thread) or @phase == :unchecked(thread))
+}
+
+pub spec fn State.is_traced(self, instruction: Instruction) -> Bool {
+  instruction.opcode.reads_cells() or (instruction.opcode == :yield and @steps < @eager_steps)
+}
+
+pub spec fn State.after_run(self, program: Program, place: ThreadIndex, woken: u64) -> State? {
+  require @may_run(program, place)
+
+  thread = @threads[place]
+  address = @positions[thread]
+  instruction = program.code[address]
+  opcode = instruction.opcode
   lock = instruction.target - program.layout.locks_at
-  trace = if move.is_traced { extended(@trace, address) } else { @trace }
-  is_blocked = opcode == :end
-    or (opcode is :await_less | :await_equal and link.to == address)
-    or (opcode == :acquire and @holders.get(lock) != no_holder)
-  if is_blocked { return State { ..self, trace, in_step: none } }
-  if @steps + link.steps > Int.max_value() { return none }
+  traced = State {
+    ..self,
+    trace: if @is_traced(instruction) { extended(@trace, address) } else { @trace },
+  }
+
+  counted = State {
+    ..traced,
+    steps: @steps + 1,
+    budgets: @budgets.with_item_at(thread, @budgets[thread] - 1),
+  }
+
+  holds = answer(instruction, @cells)
+    else return State { ..counted, phase: :failed(fault_at(instruction, @cells), thread) }
+  if opcode == :refute {
+    return State { ..counted, phase: :failed(:assertion, thread) }
+  }
+
+  if opcode is :acquire | :release and not 0 <= lock < @holders.size { return none }
+  if opcode == :release and @holders[lock] != thread {
+    return State { ..counted, phase: :failed(:bad_release, thread) }
+  }
+
+  link = if holds { instruction.next } else { instruction.otherwise }
+  asleep = @awake & ~bit_of(place)
+  if opcode == :end
+      or (opcode is :await_less | :await_equal and link.to == address)
+      or (opcode == :acquire and @holders[lock] != no_holder) {
+    return State {
+      ..traced,
+      awake: asleep,
+      phase: if @phase is :unchecked(_) { @phase } else { :between },
+    }
+  }
+
+  wakes = link.steps > 0 and (opcode.is_arithmetic() or opcode == :release)
+  if wakes and not @wakes_enough(program, instruction.target, woken) { return none }
 
   var positions = @positions
-  positions[move.thread] = link.to
-  goes = State {
+  positions[thread] = link.to
+  State {
+    ..if link.steps > 0 { counted } else { traced },
+    phase: if link.steps > 0 {
+      :unchecked(thread)
+    } else if opcode is :loop_head | :block {
+      :between
+    } else {
+      :in_step(thread)
+    },
+    awake: if opcode == :block { asleep } else if wakes { @awake | woken } else { @awake },
+    yielded: if opcode == :yield and @steps >= @eager_steps {
+      @yielded | bit_of(place)
+    } else {
+      @yielded
+    },
     positions,
-    holders: @holders,
+    holders: match opcode {
+      :acquire => @holders.with_item_at(lock, Int(thread))
+      :release => @holders.with_item_at(lock, no_holder)
+      else => @holders
+    },
     cells: applied(instruction, @cells),
-    steps: @steps + link.steps,
-    in_step: if link.steps > 0 or opcode is :loop_head | :block { none } else { move.thread },
-    trace,
+  }
+}
+
+pub spec fn State.wakes_enough(self, program: Program, cell: Cell, woken: u64) -> Bool {
+  every place: ThreadIndex {
+    if @threads.get(place) is some(thread) and program.depends(@positions[thread], cell) {
+      has(@awake, place) or has(woken, place)
+    }
+  }
+}
+
+pub spec fn State.phase_after_check(self, program: Program, thread: ThreadIndex) -> Phase {
+  if comes_back(program, @positions, @holders, thread, thread, @holders.size) {
+    return :failed(:lock_cycle, thread)
   }
 
-  match opcode {
-    :refute => none
-    :acquire => State { ..goes, holders: @holders.with_item_at(lock, Int(move.thread)) }
-    :release if (try @holders.get(lock)) != move.thread => none
-    :release => State { ..goes, holders: @holders.with_item_at(lock, no_holder) }
-    else => goes
+  if @budgets.get(thread) == 0 { :spent(thread) } else { :between }
+}
+
+pub spec fn holder_at(program: Program, holders: [Int], address: Address) -> Int {
+  instruction = program.code.get(address) else return no_holder
+  if instruction.opcode == :acquire {
+    holders.get(instruction.target - program.layout.locks_at) else no_holder
+  } else {
+    no_holder
   }
+}
+
+// The chain of holders that the waiter waits for gets to `start`.
+pub spec fn comes_back(
+  program: Program,
+  positions: [Address; max_threads],
+  holders: [Int],
+  start: ThreadIndex,
+  waiter: ThreadIndex,
+  locks_left: Int,
+) -> Bool {
+  decreases max(locks_left, 0)
+
+  holder = holder_at(program, holders, positions[waiter])
+  locks_left > 0
+    and 0 <= holder < max_threads
+    and (holder == start
+      or comes_back(program, positions, holders, start, ThreadIndex(holder), locks_left - 1))
 }
 
 spec fn extended(trace: List<Address>?, address: Address) -> List<Address>? {

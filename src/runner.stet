@@ -3,10 +3,10 @@
 import ./faithful { is_faithful }
 import ./kernel { Kernel }
 import ./machine { Machine, Pause }
-import ./moves { State }
+import ./moves { Phase, State }
 import ./outcome { Cause, FailureKind, Outcome }
 import ./passes { untraced }
-import ./program { Layout, Program, ThreadIndex }
+import ./program { Layout, Program, ThreadIndex, max_threads }
 import ./run_queue { Rank }
 import ./schedule { Schedule, Slot }
 import ./scheduler { Run }
@@ -26,26 +26,23 @@ pub type Runner {
   used: List<Int> = [],     // So is this. A slot's count is only stored when its thread leaves it.
   fault: Fault? = none,
 }
-  claim @program.is_tidy()
-    and @skipper.program == @program
-    and @machine.has_threads_of(@program.layout)
-  claim @fault is not none or @skipper.is_anchored_before(@machine.state(@program.layout))
-  claim every method except [slot] { @program == old @program }
+  claim @program.is_tidy() and @skipper.program == @program
+  claim @machine.is_ready(@program) and @machine.placed == @ranks.size and @machine.steps >= 0
+  claim @ranks.is_sorted()
+  claim @fault is not none or @skipper.is_anchored_before(@machine.state(@program.layout, :between))
+  claim every method { @program == old @program }
 
 pub spec fn Runner.serves(self, script: Script) -> Bool { is_faithful(@program, script) }
 
-spec fn Runner.state(self) -> State { untraced(@machine.state(@program.layout)) }
+spec fn Runner.state(self) -> State {
+  phase: Phase = if @fault is some(fault) { :failed(fault.kind, fault.thread) } else { :between }
+  untraced(@machine.state(@program.layout, phase))
+}
 
 pub spec fn Runner.world(self) -> World { sound.world_of(@program, @state()) }
 
-// The script's own steps lead to this state. One that failed may have been counted too.
 pub spec fn Runner.is_sound(self, script: Script) -> Bool {
-  @serves(script)
-    and if @fault is none {
-      sound.is_sound(@program, script, @state())
-    } else {
-      @world().is_reached(script, @machine.steps) or @world().is_reached(script, @machine.steps - 1)
-    }
+  @serves(script) and sound.is_sound(@program, script, @state())
 }
 
 pub spec fn Runner.bears_out(self, script: Script, outcome: Outcome) -> Bool {
@@ -78,13 +75,18 @@ pub fn Runner.load(edit self, slots: [Slot], eager_steps: Int, spare_ranks: Size
   machine.positions = @program.starts
   machine.look_at = max(machine.look_at - machine.steps, 0)  // A rest goes on into the next run.
   (machine.steps, machine.eager_steps, @fault) = (0, eager_steps, none)
-  @skipper.forget(edit machine)
   @slots.clear()
   @ranks.clear()
   var placed: u64 = 0
-  spec start = machine.state(@program.layout)
+  spec start = machine.state(@program.layout, :between)
   for rank, slot in slots {
-    invariant machine.has_threads_of(@program.layout) and machine.state(@program.layout) == start
+    invariant Machine { ..machine, placed: @ranks.size }.is_placed(@program.layout)
+    invariant every thread: ThreadIndex {
+      moves.has(placed, thread) == machine.threads[..@ranks.size].has(thread)
+    }
+
+    invariant @ranks.is_sorted() and every earlier in @ranks { earlier < rank }
+    invariant sound.are_alike(start, machine.state(@program.layout, :between))
 
     @slots.push(slot)
     if slot.thread >= @program.layout.locks_at {
@@ -102,7 +104,7 @@ pub fn Runner.load(edit self, slots: [Slot], eager_steps: Int, spare_ranks: Size
   @slots.grow_by(spare_ranks, none)
   @used.clear()
   @used.grow_by(@slots.size, 0)
-  @wake_all()
+  wake_all(edit @machine, edit @skipper, @ranks.size)
   prove every script: Script {
     if @serves(script) { @is_sound(script) }
   } by {
@@ -111,14 +113,27 @@ pub fn Runner.load(edit self, slots: [Slot], eager_steps: Int, spare_ranks: Size
 }
 
 // The threads have new places, so what was known about each place no longer holds.
-fn Runner.wake_all(edit self) {
-  claim @state() == (old self).state() and @fault == old @fault
+fn wake_all(edit machine: Machine, edit skipper: Skipper, placed: Size) {
+  proved require Machine { ..machine, placed }.is_placed(skipper.program.layout)
+  claim skipper.program == old skipper.program and machine.is_ready(skipper.program)
+  claim every state: State { skipper.is_anchored_before(state) }
+  claim machine == Machine {
+    ..old machine,
+    placed,
+    awake: machine.awake,
+    yielded: 0,
+    waiters: machine.waiters,
+    traced: 0,
+  }
 
-  edit machine = @machine
-  machine.awake = if @ranks.is_empty() { 0 } else { u64.max_value() >> (64 - @ranks.size) }
+  claim every place: ThreadIndex { moves.has(machine.awake, place) == (place < placed) }
+
+  machine.placed = placed
+  machine.awake = if placed == 0 { 0 } else { u64.max_value() >> (64 - placed) }
+  prove every place: ThreadIndex { moves.has(machine.awake, place) == (place < placed) }
   machine.yielded = 0
-  machine.waiters[..@program.cells.size].fill(0)
-  @skipper.forget(edit machine)
+  machine.waiters[..skipper.program.cells.size].fill(0)
+  skipper.forget(edit machine)
 }
 
 // Goes on until the run has taken `limit` steps, has failed or has no thread to run.
@@ -138,32 +153,29 @@ pub fn Runner.run_until(edit self, limit: Int) {
 
 inline fn Runner.run_machine(edit self, limit: Int) -> Pause {
   proved require @fault is none
-  claim @is_as_sound_as(old self) and (@fault is none) == (result is not :failed(_))
+  claim @is_as_sound_as(old self)
+    and (@fault is none) == (result is not :failed(_))
+    and @machine.steps <= limit
 
-  spec before = @machine.state(@program.layout)
+  spec before = @machine.state(@program.layout, :between)
   pause = @machine.run_until(@program, limit)
-  if pause is :failed(kind) { @fault = Fault { kind, thread: @machine.last_thread() } }
-  spec after = @machine.state(@program.layout)
+  spec after = @machine.state(@program.layout, @machine.phase_at(pause))
   proof skipper.stays_anchored(@skipper, before, after)
+  if pause is :spent { @skipper.forget(edit @machine) }
+  if pause is :failed(kind) { @fault = Fault { kind, thread: @machine.last_thread() } }
   prove every script: Script {
-    every end: State {
-      if (old self).is_sound(script) and before.leads_to(@program, end) {
-        sound.is_sound(@program, script, untraced(end))
-          and sound.world_of(@program, end).is_reached(script, end.steps)
-      }
-    }
+    if (old self).is_sound(script) { @is_sound(script) }
   } by {
-    sound.ignores_trace(@program, script, before, none)
-    sound.stays_sound(@program, script, before, end)
-    sound.ignores_trace(@program, script, end, none)
-    sound.is_reached(@program, script, end)
+    sound.ignores_schedule(@program, script, (old self).state(), before)
+    sound.stays_sound(@program, script, before, after)
+    sound.ignores_schedule(@program, script, after, @state())
   }
 
   pause
 }
 
 inline fn Runner.visit(edit self, mark: Int, limit: Int) {
-  proved require @fault is none
+  proved require @fault is none and @machine.steps <= limit
   claim @is_as_sound_as(old self)
 
   @skipper.visit(edit @machine, mark, limit)
@@ -182,28 +194,33 @@ fn Runner.successor(self) -> Rank? {
 }
 
 fn Runner.used_in(self, place: Int) -> Int {
-  @slot(@ranks[place]).allowance() - @machine.cells[@machine.threads[place]]
+  slot_in(@slots, @ranks[place]).allowance() - @machine.cells[@machine.threads[place]]
 }
 
-inline fn Runner.slot(self, rank: Rank) -> edit Slot {
-  @slots[rank] else panic("a spare rank never runs")
+inline fn slot_in(slots: [Slot?], rank: Rank) -> edit Slot {
+  slots[rank] else panic("a spare rank never runs")
 }
 
 // Moves the thread that moved last down to the rank, or else out of the run.
 fn Runner.reverse(edit self, successor: Rank?) {
-  claim @state() == (old self).state() and @fault == old @fault
+  proved require if successor is some(rank) { (@ranks.get(@machine.last_place) else 0) <= rank }
+  claim @is_as_sound_as(old self) and @fault == old @fault and @machine.steps == old @machine.steps
 
   (place, thread) = (Int(@machine.last_place), @machine.last_thread())
   @used[@ranks[place]] = @used_in(place)
   _ = @ranks.remove(place)
   lower = if successor is some(rank) {
-    @ranks.partition_point(other => other < rank)
+    @ranks.partition_point(other => other <= rank)
   } else {
     @ranks.size
   }
 
+  prove place <= lower <= @ranks.size
+  spec threads = @machine.threads
   for at in place..lower {
-    invariant @machine.has_threads_of(@program.layout)
+    invariant every other in 0..max_threads {
+      @machine.threads[other] == threads[if place <= other < at { other + 1 } else { other }]
+    }
 
     @machine.threads[at] = @machine.threads[at + 1]
   }
@@ -211,10 +228,15 @@ fn Runner.reverse(edit self, successor: Rank?) {
   if successor is some(rank) {
     @ranks.insert(lower, rank)
     @machine.threads[lower] = thread
-    @machine.cells[thread] = @slot(rank).allowance()
+    @machine.cells[thread] = slot_in(@slots, rank).allowance()
   }
 
-  @wake_all()
+  wake_all(edit @machine, edit @skipper, @ranks.size)
+  prove every script: Script {
+    if (old self).is_sound(script) { @is_sound(script) }
+  } by {
+    sound.ignores_schedule(@program, script, (old self).state(), @state())
+  }
 }
 
 // Moves the thread that has just taken a step to a spare rank, as if that step had spent its
@@ -228,7 +250,7 @@ pub fn Runner.demote(edit self, spare_rank: Rank) {
 
   @slots[spare_rank] = Slot { thread: @machine.last_thread() }
   @reverse(spare_rank)
-  @slot(rank).budget = @used[rank]
+  slot_in(edit @slots, rank).budget = @used[rank]
 }
 
 pub fn Runner.outcome(self, script: Script) -> Outcome {

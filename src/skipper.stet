@@ -8,7 +8,8 @@ import ./forecast { Forecast, Pass }
 import ./machine { Machine }
 import ./moves { State, trace_size }
 import ./passes {
-  after_passes, cycle_repeats, passes_stay_above, trace_between, trace_is_complete, untraced,
+  after_passes, cycle_repeats, has_room, is_later, is_skipped_to, spent_in, passes_stay_above,
+  trace_between, trace_is_complete, untraced,
 }
 import ./program { Address, Cell, Program, loop_marks, max_threads }
 import ./residue { Reach }
@@ -44,10 +45,12 @@ spec fn Anchor.leads_to(self, program: Program, now: State) -> Bool {
   then = @state else return false
   layout = program.layout
   then.leads_to(program, now)
-    and (then.positions, then.steps) == (@positions, @steps)
-    and then.in_step is none
+    and (then.positions, then.steps, then.awake, then.yielded)
+      == (@positions, @steps, @awake, @yielded)
+    and then.phase is :between
     and then.trace?.size == @traced
     and layout.locks_at <= layout.events_at <= @cells.size
+    and then.budgets == @cells[..layout.locks_at]
     and then.holders == @cells[layout.locks_at..layout.events_at]
     and every cell: Cell {
       if layout.events_at <= cell < @cells.size { then.cells[cell] == @cells[cell] }
@@ -110,18 +113,31 @@ pub fn Skipper.forget(edit self, edit machine: Machine) {
   (@anchored, @setback, machine.traced) = (0, Setback {}, 0)
 }
 
+pub spec fn is_only_advanced(before: Machine, after: Machine, limit: Int) -> Bool {
+  before.steps <= after.steps <= limit
+    and after == Machine {
+      ..before,
+      steps: after.steps,
+      cells: after.cells,
+      look_at: after.look_at,
+      traced: after.traced,
+    }
+}
+
 // Call this when the machine pauses at the head of a loop. It may take any number of further steps,
-// up to `limit`, but never the last in a thread's budget.
+// short of `limit` and of the last in any thread's budget.
 pub fn Skipper.visit(edit self, edit machine: Machine, mark: Int, limit: Int) {
-  proved require @program.is_tidy() and @is_anchored_before(machine.state(@program.layout))
-  claim @program == old @program and machine.threads == old machine.threads
-  claim @is_anchored_before(machine.state(@program.layout))
+  proved require 0 <= machine.steps <= limit
+  proved require @program.is_tidy()
+    and @is_anchored_before(machine.state(@program.layout, :between))
+  claim @program == old @program and is_only_advanced(old machine, machine, limit)
+  claim @is_anchored_before(machine.state(@program.layout, :between))
 
   // Any steps that it skips could have been taken one by one.
-  claim untraced((old machine).state(@program.layout))
-    .leads_to(@program, untraced(machine.state(@program.layout)))
+  claim untraced((old machine).state(@program.layout, :between))
+    .leads_to(@program, untraced(machine.state(@program.layout, :between)))
 
-  proof moves.leads_to_itself(@program, untraced(machine.state(@program.layout)))
+  proof moves.leads_to_itself(@program, untraced(machine.state(@program.layout, :between)))
   @credit -= visit_cost
   if machine.traced > trace_size { @forget(edit machine) }
   if @anchored & (u64(1) << mark) == 0 {
@@ -145,7 +161,7 @@ pub fn Skipper.visit(edit self, edit machine: Machine, mark: Int, limit: Int) {
 }
 
 fn Skipper.set_anchor(edit self, machine: Machine, mark: Int, patience: Int) {
-  spec now = machine.state(old @program.layout)
+  spec now = machine.state(old @program.layout, :between)
   proved require @program.is_tidy() and machine.traced <= trace_size and @is_anchored_before(now)
   claim @program == old @program and @is_anchored_before(now)
 
@@ -172,15 +188,17 @@ fn Skipper.is_back_at(self, machine: Machine, anchor: Anchor) -> Bool {
 
 // Repeats what has happened since the anchor as often as it can, and returns whether it did.
 fn Skipper.skip(edit self, edit machine: Machine, mark: Int, limit: Int) -> Bool {
-  spec now = (old machine).state(old @program.layout)
+  spec now = (old machine).state(old @program.layout, :between)
   proved require @program.is_tidy() and machine.traced <= trace_size and @is_anchored_before(now)
+  proved require 0 <= machine.steps <= limit
   proved require @anchors.get(mark) is some(own)
     and own.leads_to(@program, now)
     and own.state is some(start)
-    and (start.positions, start.holders) == (now.positions, now.holders)
-  claim @program == old @program and machine.threads == old machine.threads
+    and (start.positions, start.holders, start.awake, start.yielded)
+      == (now.positions, now.holders, now.awake, now.yielded)
+  claim @program == old @program and is_only_advanced(old machine, machine, limit)
   claim if result {
-    untraced(now).leads_to(@program, untraced(machine.state(@program.layout)))
+    untraced(now).leads_to(@program, untraced(machine.state(@program.layout, :between)))
   } else {
     machine == old machine and @is_anchored_before(now)
   }
@@ -189,11 +207,11 @@ fn Skipper.skip(edit self, edit machine: Machine, mark: Int, limit: Int) -> Bool
   period = machine.steps - anchor.steps
   threads = @program.layout.locks_at
   fewest = max(fewest_passes, fewest_steps / period)
+  spec then = anchor.state else now
+  proof trace_is_complete(@program, then, now)
   most = passes_within(limit, machine, anchor, threads)
   if most < fewest { return false }
 
-  spec then = anchor.state else now
-  proof trace_is_complete(@program, then, now)
   pass = Pass {
     before: anchor.cells,
     after: machine.cells,
@@ -229,28 +247,63 @@ fn Skipper.skip(edit self, edit machine: Machine, mark: Int, limit: Int) -> Bool
     return false
   }
 
+  prove every thread in 0..Int(threads) {
+    used = anchor.cells[thread] - machine.cells[thread]
+    used == 0 or 0 < reach.passes * used < machine.cells[thread]
+  }
+
+  prove 0 < reach.passes * period < limit - machine.steps
+  prove has_room(@program, then, now, reach.passes * period, spent_in(then, now, reach.passes))
   spec ending = after_passes(@program.code, pass.trace, now.cells, reach.passes)
   proof passes_stay_above(@program.code, pass.trace, now.cells, reach.passes, pass.floor)
   @forecast.apply(edit machine.cells, reach.passes)
-  prove machine.state(@program.layout).cells == ending
-  prove machine.state(@program.layout).holders == now.holders
+  prove machine.state(@program.layout, :between).cells == ending
+  prove machine.state(@program.layout, :between).holders == now.holders
   spend_budgets(edit machine.cells[..threads], anchor, reach.passes)
 
   machine.steps += reach.passes * period
   proof cycle_repeats(@program, then, now, reach.passes)
-  prove machine.state(@program.layout).cells == ending
+  prove machine.state(@program.layout, :between).cells == ending
+  prove is_skipped_to(
+    @program,
+    then,
+    now,
+    reach.passes,
+    untraced(machine.state(@program.layout, :between)),
+  )
   @credit += min(reach.passes * period, max_credit - @credit)
   true
 }
 
 inline fn spend_budgets(edit budgets: [Int], anchor: Anchor, passes: Int) {
+  claim every thread, budget in old budgets {
+    anchor.cells.get(thread) is some(earlier)
+      and budgets.get(thread) == budget - passes * (earlier - budget)
+  }
+
   for thread, edit budget in budgets { budget -= passes * (anchor.cells[thread] - budget) }
 }
 
 // Returns how many more passes fit before the limit, without using up any thread's budget.
 fn passes_within(limit: Int, machine: Machine, anchor: Anchor, threads: Size) -> Int {
-  var most = (limit - machine.steps) / (machine.steps - anchor.steps)
+  spec period = machine.steps - anchor.steps
+  proved require period > 0 and threads <= min(anchor.cells.size, machine.cells.size)
+  claim result <= 0 or result * period < limit - machine.steps
+  claim every thread, budget in machine.cells[..threads] {
+    if result > 0 and budget <= limit and budget < anchor.cells[thread] {
+      result * (anchor.cells[thread] - budget) < budget
+    }
+  }
+
+  var most = (limit - 1 - machine.steps) / (machine.steps - anchor.steps)
   for thread, budget in machine.cells[..threads] {
+    invariant most <= 0 or most * period < limit - machine.steps
+    invariant every earlier, left in machine.cells[..thread] {
+      if most > 0 and left <= limit and left < anchor.cells[earlier] {
+        most * (anchor.cells[earlier] - left) < left
+      }
+    }
+
     if budget <= limit and budget < anchor.cells[thread] {
       most = min(most, (budget - 1) / (anchor.cells[thread] - budget))
     }

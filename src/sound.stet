@@ -1,6 +1,7 @@
 // Ties the moves of a compiled script to the script's own steps. None of this is compiled.
+import ./endings { action_of, fault_of, is_blocked }
 import ./faithful { Ending, Site, is_faithful }
-import ./moves { Move, Path, State, cleared_below }
+import ./moves { Move, Path, State, has }
 import ./program { Address, Cells, Program, ThreadIndex, max_threads, no_holder }
 import ./script { Script, ThreadId }
 import ./world { World }
@@ -23,9 +24,14 @@ pub spec fn world_of(program: Program, state: State) -> World {
 pub spec fn is_sound(program: Program, script: Script, state: State) -> Bool {
   opaque
 
-  world_of(program, state).is_reached(script, state.steps)
+  now = world_of(program, state)
+  if state.phase is :failed(kind, _) and kind != :lock_cycle {
+    return now.is_reached(script, state.steps - 1)
+  }
+
+  now.is_reached(script, state.steps)
     and program.has_constants(state.cells)
-    and (every holder in state.holders { no_holder <= holder < max_threads })
+    and (every holder in state.holders { no_holder <= holder < script.threads.size })
     and every thread: ThreadIndex {
       if thread < script.threads.size {
         any start: Address {
@@ -43,7 +49,7 @@ spec fn site_of(program: Program, script: Script, thread: ThreadIndex, start: Ad
 spec fn is_in(site: Site, script: Script, state: State) -> Bool {
   address = state.positions[site.thread]
   site.program.starts_step(site.thread, site.start)
-    and if state.in_step == site.thread {
+    and if state.phase == :in_step(site.thread) {
       is_on_track(site, script, address, state.cells)
     } else {
       address == site.start
@@ -61,16 +67,56 @@ spec fn is_on_track(site: Site, script: Script, address: Address, cells: Cells) 
 pub proof fn is_reached(program: Program, script: Script, state: State) {
   claim if is_sound(program, script, state) {
     world_of(program, state).is_reached(script, state.steps)
+      or (state.phase is :failed(_, _)
+        and world_of(program, state).is_reached(script, state.steps - 1))
   }
 }
 
-pub proof fn ignores_trace(program: Program, script: Script, state: State, trace: List<Address>?) {
-  claim is_sound(program, script, State { ..state, trace }) == is_sound(program, script, state)
+// The two states differ only in how their threads are scheduled.
+pub spec fn are_alike(a: State, b: State) -> Bool {
+  (a.positions, a.holders, a.cells, a.steps) == (b.positions, b.holders, b.cells, b.steps)
+    and (a.phase == b.phase
+      or (a.phase is :unchecked(_) | :spent(_)
+        and b.phase is :between | :spent(_) | :failed(:lock_cycle, _)))
+}
+
+pub proof fn ignores_schedule(program: Program, script: Script, a: State, b: State) {
+  claim if are_alike(a, b) and is_sound(program, script, a) { is_sound(program, script, b) }
+
+  prove every thread: ThreadIndex {
+    every start: Address {
+      site = site_of(program, script, thread, start)
+      if are_alike(a, b) and is_in(site, script, a) { is_in(site, script, b) }
+    }
+  }
+}
+
+// Between steps, a thread is at an `acquire` in the code just when it is in the script.
+pub proof fn has_same_blocker(program: Program, script: Script, state: State, thread: ThreadIndex) {
+  spec holder = moves.holder_at(program, state.holders, state.positions[thread])
+
+  require is_faithful(program, script),
+    is_sound(program, script, state),
+    thread < script.threads.size
+  require state.phase is :unchecked(_) | :failed(:lock_cycle, _)
+
+  claim no_holder <= holder < script.threads.size
+    and endings.blocker_of(world_of(program, state), script, thread) == ThreadId.of(holder)
+
+  prove every start: Address {
+    if is_in(site_of(program, script, thread, start), script, state) {
+      endings.blocker_of(world_of(program, state), script, thread) == ThreadId.of(holder)
+    }
+  } by {
+    site = site_of(program, script, thread, start)
+    prove site.is_faithful(script)
+    prove is_on_track(site, script, state.positions[thread], state.cells)
+  }
 }
 
 pub proof fn starts_sound(program: Program, script: Script, state: State) {
   require is_faithful(program, script)
-  require state.steps == 0 and state.in_step is none and state.positions == program.starts
+  require state.steps == 0 and state.phase is :between and state.positions == program.starts
   require state.holders == program.cells[program.layout.locks_at..program.layout.events_at]
   require every cell in Int(program.layout.events_at)..program.cells.size {
     state.cells[cell] == program.cells[cell]
@@ -111,73 +157,190 @@ proof fn sound_along(program: Program, script: Script, start: State, moves: [Mov
     sound_along(program, script, start, moves[..moves.size - 1])
     if start.after_all(program, moves[..moves.size - 1]) is some(state)
         and state.after(program, last) is some(end) {
-      prove every first: Address {
-        if is_in(site_of(program, script, last.thread, first), script, state) {
-          is_sound(program, script, end)
-        }
-      } by {
-        sound_after_move(site_of(program, script, last.thread, first), script, state, last, end)
+      if last is :run(place, woken) {
+        sound_after_run(program, script, state, place, woken, end)
+      } else {
+        ignores_schedule(program, script, state, end)
       }
     }
   }
 }
 
-proof fn sound_after_move(site: Site, script: Script, state: State, move: Move, end: State) {
-  require is_faithful(site.program, script), is_sound(site.program, script, state)
-  require site == site_of(site.program, script, move.thread, site.start), is_in(site, script, state)
-  require state.after(site.program, move) == end
-  claim is_sound(site.program, script, end)
-
-  program = site.program
+// This is what running an instruction of the thread in that place comes to, in the script's terms.
+pub spec fn explains(
+  program: Program,
+  script: Script,
+  state: State,
+  place: ThreadIndex,
+  end: State,
+) -> Bool {
+  thread = state.threads.get(place) else return false
   (before, after) = (world_of(program, state), world_of(program, end))
+  if end.steps == state.steps {
+    return after == before
+      and if not has(end.awake, place) {
+        is_blocked(before, script, thread) and program.starts_step(thread, end.positions[thread])
+      }
+  }
+
+  not is_blocked(before, script, thread)
+    and if end.phase is :failed(kind, _) {
+      after == before
+        and before.after(script, thread) is none
+        and kind == fault_of(before, script, thread)
+    } else {
+      before.after(script, thread) == after
+        and (action_of(before, script, thread) is :yield)
+          == (program.opcode_at(state.positions[thread]) == :yield)
+    }
+}
+
+pub proof fn sound_after_run(
+  program: Program,
+  script: Script,
+  state: State,
+  place: ThreadIndex,
+  woken: u64,
+  end: State,
+) {
+  require is_faithful(program, script), is_sound(program, script, state)
+  require state.after(program, :run(place, woken)) == end
+  claim is_sound(program, script, end) and explains(program, script, state, place, end)
+
+  prove every first: Address {
+    if is_in(site_of(program, script, state.threads[place], first), script, state) {
+      is_sound(program, script, end) and explains(program, script, state, place, end)
+    }
+  } by {
+    sound_at_site(
+      site_of(program, script, state.threads[place], first),
+      script,
+      state,
+      place,
+      woken,
+      end,
+    )
+  }
+}
+
+proof fn sound_at_site(
+  site: Site,
+  script: Script,
+  state: State,
+  place: ThreadIndex,
+  woken: u64,
+  end: State,
+) {
+  require is_faithful(site.program, script), is_sound(site.program, script, state)
+  require site == site_of(site.program, script, site.thread, site.start), is_in(site, script, state)
+  require state.threads.get(place) == site.thread,
+    state.after(site.program, :run(place, woken)) == end
+  claim is_sound(site.program, script, end) and explains(site.program, script, state, place, end)
+
+  (program, thread) = (site.program, site.thread)
   prove site.is_faithful(script)
-  prove is_on_track(site, script, state.positions[move.thread], state.cells)
+  prove is_on_track(site, script, state.positions[thread], state.cells)
   prove program.has_constants(end.cells)
   if end.steps == state.steps {
-    stays_in_step(site, script, state, move, end)
+    stays_in_step(site, script, state, place, woken, end)
+  } else if end.phase is :failed(_, _) {
+    fails_step(site, script, state, place, woken, end)
   } else {
-    completes_step(site, script, state, move, end)
-    world.next_is_reached(script, before, state.steps, move.thread)
-    prove is_in(site_of(program, script, move.thread, end.positions[move.thread]), script, end)
+    completes_step(site, script, state, place, woken, end)
+    world.next_is_reached(script, world_of(program, state), state.steps, thread)
+    prove is_in(site_of(program, script, thread, end.positions[thread]), script, end)
   }
 
   prove every other: ThreadIndex {
     every first: Address {
-      if other != move.thread and is_in(site_of(program, script, other, first), script, state) {
+      if other != thread and is_in(site_of(program, script, other, first), script, state) {
         is_in(site_of(program, script, other, first), script, end)
       }
     }
   }
 }
 
-proof fn stays_in_step(site: Site, script: Script, state: State, move: Move, end: State) {
-  require site.program.is_tidy(), site.thread == move.thread, is_in(site, script, state)
-  require is_on_track(site, script, state.positions[move.thread], state.cells)
-  require state.after(site.program, move) == end, end.steps == state.steps
-  claim world_of(site.program, end) == world_of(site.program, state) and is_in(site, script, end)
+// The site's thread, which is on track, runs an instruction.
+spec fn runs_at(
+  site: Site,
+  script: Script,
+  state: State,
+  place: ThreadIndex,
+  woken: u64,
+  end: State,
+) -> Bool {
+  site.program.is_tidy()
+    and faithful.starts_as(site.program, script)
+    and site == site_of(site.program, script, site.thread, site.start)
+    and (every holder in state.holders { no_holder <= holder < script.threads.size })
+    and is_on_track(site, script, state.positions[site.thread], state.cells)
+    and state.threads.get(place) == site.thread
+    and state.after(site.program, :run(place, woken)) == end
+}
+
+proof fn stays_in_step(
+  site: Site,
+  script: Script,
+  state: State,
+  place: ThreadIndex,
+  woken: u64,
+  end: State,
+) {
+  require runs_at(site, script, state, place, woken, end),
+    is_in(site, script, state),
+    end.steps == state.steps
+  claim explains(site.program, script, state, place, end) and is_in(site, script, end)
 
   prove end.cells[..site.program.layout.end] == state.cells[..site.program.layout.end]
   prove site.program.layout.memory_in(end.cells) == site.program.layout.memory_in(state.cells)
   prove site.meaning(script, end.cells) == site.meaning(script, state.cells)
-  prove site.program.source_of(end.positions[move.thread])
-    == site.program.source_of(state.positions[move.thread])
+  prove site.program.source_of(end.positions[site.thread])
+    == site.program.source_of(state.positions[site.thread])
+  prove world_of(site.program, end) == world_of(site.program, state)
+  prove world_of(site.program, state).positions[site.thread] == site.program.source_of(site.start)
+  prove if not has(end.awake, place) {
+    end.positions[site.thread] == site.start
+      and site.meaning(script, state.cells) is :waits | :acquires(_, _)
+  }
 }
 
-proof fn completes_step(site: Site, script: Script, state: State, move: Move, end: State) {
-  require site.program.is_tidy(), faithful.starts_as(site.program, script)
-  require site == site_of(site.program, script, move.thread, site.start)
-  require every holder in state.holders { no_holder <= holder < max_threads }
-  require is_on_track(site, script, state.positions[move.thread], state.cells)
-  require state.after(site.program, move) == end, end.steps != state.steps
-  claim end.steps == state.steps + 1 and end.in_step is none
-  claim site.program.starts_step(move.thread, end.positions[move.thread])
-  claim world_of(site.program, state).after(script, move.thread) == world_of(site.program, end)
+proof fn fails_step(
+  site: Site,
+  script: Script,
+  state: State,
+  place: ThreadIndex,
+  woken: u64,
+  end: State,
+) {
+  require runs_at(site, script, state, place, woken, end), end.phase is :failed(_, _)
+  claim explains(site.program, script, state, place, end)
+    and end.phase is not :failed(:lock_cycle, _)
+
+  prove world_of(site.program, state).positions[site.thread] == site.program.source_of(site.start)
+  prove site.meaning(script, state.cells) is :faults(_) | :releases(_, _)
+}
+
+proof fn completes_step(
+  site: Site,
+  script: Script,
+  state: State,
+  place: ThreadIndex,
+  woken: u64,
+  end: State,
+) {
+  require runs_at(site, script, state, place, woken, end),
+    end.steps != state.steps,
+    end.phase is not :failed(_, _)
+  claim end.steps == state.steps + 1 and end.phase == :unchecked(site.thread)
+  claim site.program.starts_step(site.thread, end.positions[site.thread])
+  claim world_of(site.program, state).after(script, site.thread) == world_of(site.program, end)
+  claim explains(site.program, script, state, place, end)
 
   program = site.program
-  step = program.source_of(end.positions[move.thread])
+  step = program.source_of(end.positions[site.thread])
   (before, after) = (world_of(program, state), world_of(program, end))
-  prove before.positions[move.thread] == program.source_of(site.start)
-  prove after.positions == before.positions.with_item_at(move.thread, step)
+  prove before.positions[site.thread] == program.source_of(site.start)
+  prove after.positions == before.positions.with_item_at(site.thread, step)
   ending = site.meaning(script, state.cells)
   if ending is :goes(_, _) {
     prove ending == :goes(step, end.cells[..program.layout.end]) and after.holders == before.holders
