@@ -4,6 +4,7 @@ import ./faithful { is_faithful }
 import ./kernel { Kernel }
 import ./outcome { Outcome }
 import ./program { Program }
+import ./race { has_one_run, is_run_of }
 import ./run_queue { Rank }
 import ./runner { Runner }
 import ./schedule { Schedule, Slot }
@@ -114,17 +115,20 @@ pub fn Engine.schedule(self) -> Schedule {
 
 pub fn Engine.run(edit self, script: Script, schedule: Schedule) -> Run {
   proved require @serves(script)
-  claim @serves(script) and @bears_out(script, result.outcome) and result.steps == @steps()
-
-  // The proofs leave out which of the threads that can run gets each step.
-  tested claim result == scheduler.run(script, schedule)
+  claim @serves(script) and every slot in schedule.slots { slot.thread < script.threads.size }
+  claim if scheduler.run(script, schedule) returns plain { result == plain }
 
   match edit self {
-    :compiled(runner) => runner.run(script, schedule)
-    :plain(plain) => {
-      plain.load(script, schedule.slots, schedule.eager_steps)
-      plain.run_until(script, schedule.max_steps)
-      plain.summary(script)
+    :compiled(runner) => {
+      run = runner.run(script, schedule)
+      prove every other: Run {
+        if is_run_of(script, schedule, other) { other == run }
+      } by {
+        has_one_run(script, schedule, run, other)
+      }
+
+      run
     }
+    :plain(_) => scheduler.run(script, schedule)
   }
 }

@@ -34,7 +34,7 @@ pub fn Report.new(script: Script, settings: Settings, findings: Findings) -> Rep
   // Each code replays the steps that are printed under it, and they end in its cause.
   claim every failure in result.failures {
     replay_code.stands_for(script, failure.code, failure.shortened)
-      and scheduler.run(script, failure.shortened).outcome == failure.outcome
+      and if scheduler.run(script, failure.shortened) returns run { run.outcome == failure.outcome }
   }
 
   failed = findings.groups.entry_list().filter(entry => entry.key is :failed(_))
@@ -63,7 +63,7 @@ proof fn adds_up(entries: [MapEntry<Outcome, Group>], cut_off: Int) {
 
 fn reduce(script: Script, outcome: Outcome, group: Group) -> Failure {
   claim result.outcome == outcome and result.group == group
-  claim scheduler.run(script, result.shortened).outcome == outcome
+  claim if scheduler.run(script, result.shortened) returns run { run.outcome == outcome }
   claim replay_code.stands_for(script, result.code, result.shortened)
 
   if scheduler.run(script, group.example).outcome != outcome {

@@ -1,12 +1,15 @@
 // Runs a compiled script. It takes the same steps as a Scheduler, several times as fast, but can't
 // show them one by one.
+import ./endings { are_lines_of, cycle_from, cycle_of, is_cause, is_outcome, is_verdict, line_of }
 import ./faithful { is_faithful }
 import ./kernel { Kernel }
 import ./machine { Machine, Pause }
 import ./moves { Phase, State }
+import ./order { Reversal, Seating }
 import ./outcome { Cause, FailureKind, Outcome }
 import ./passes { untraced }
 import ./program { Layout, Program, ThreadIndex, max_threads }
+import ./race { Race, is_run_of }
 import ./run_queue { Rank }
 import ./schedule { Schedule, Slot }
 import ./scheduler { Run }
@@ -55,6 +58,34 @@ pub spec fn Runner.is_as_sound_as(self, before: Runner) -> Bool {
   }
 }
 
+spec fn Runner.seating(self, start: Race) -> Seating {
+  Seating { slots: start.slots, ranks: @ranks, used: @used }
+}
+
+// This is the run that starts so, with no spare ranks.
+spec fn Runner.has_come_to(self, script: Script, start: Race, state: State) -> Bool {
+  @is_sound(script)
+    and @slots == start.slots.map(slot => some(slot))
+    and order.follows(@program, script, start, @seating(start), state)
+}
+
+spec fn Runner.has_come_from(self, script: Script, start: Race) -> Bool {
+  @has_come_to(script, start, @state())
+}
+
+// The thread that moved last has spent its budget, and hasn't been reversed yet.
+spec fn Runner.spent_state(self) -> State {
+  State { ..@state(), phase: :spent(@machine.last_thread()) }
+}
+
+spec fn Runner.follows(self, before: Runner) -> Bool {
+  every script: Script {
+    every start: Race {
+      if before.has_come_from(script, start) { @has_come_from(script, start) }
+    }
+  }
+}
+
 pub fn Runner.new(program: Program) -> Runner {
   proved require program.is_tidy()
   claim every script: Script { result.serves(script) == is_faithful(program, script) }
@@ -67,8 +98,15 @@ pub fn Runner.steps(self) -> Int { @machine.steps }
 // Starts a new run, with some spare ranks below the slots for `demote` to fill.
 pub fn Runner.load(edit self, slots: [Slot], eager_steps: Int, spare_ranks: Size) {
   claim every script: Script {
-    if (old self).serves(script) { @is_sound(script) }
+    if (old self).serves(script) {
+      @is_sound(script)
+        and if spare_ranks == 0 {
+          @has_come_from(script, Race.start(script, slots, eager_steps))
+        }
+    }
   }
+
+  claim @steps() == 0 and every slot in slots { slot.thread < @program.layout.locks_at }
 
   edit machine = @machine
   machine.cells[..@program.cells.size].copy_from(@program.cells)
@@ -86,7 +124,17 @@ pub fn Runner.load(edit self, slots: [Slot], eager_steps: Int, spare_ranks: Size
     }
 
     invariant @ranks.is_sorted() and every earlier in @ranks { earlier < rank }
+    invariant every earlier in slots[..rank] { earlier.thread < @program.layout.locks_at }
     invariant sound.are_alike(start, machine.state(@program.layout, :between))
+    invariant @slots == slots[..rank].map(earlier => some(earlier))
+      and machine.eager_steps == eager_steps
+    invariant order.is_opening(
+      slots,
+      rank,
+      @ranks,
+      machine.threads[..@ranks.size],
+      machine.cells[..@program.layout.locks_at],
+    )
 
     @slots.push(slot)
     if slot.thread >= @program.layout.locks_at {
@@ -109,6 +157,20 @@ pub fn Runner.load(edit self, slots: [Slot], eager_steps: Int, spare_ranks: Size
     if @serves(script) { @is_sound(script) }
   } by {
     sound.starts_sound(@program, script, @state())
+  }
+
+  prove every script: Script {
+    if @serves(script) and spare_ranks == 0 {
+      @has_come_from(script, Race.start(script, slots, eager_steps))
+    }
+  } by {
+    sound.starts_sound(@program, script, @state())
+    order.starts_following(
+      @program,
+      script,
+      Seating { slots, ranks: @ranks, used: @used },
+      @state(),
+    )
   }
 }
 
@@ -138,10 +200,14 @@ fn wake_all(edit machine: Machine, edit skipper: Skipper, placed: Size) {
 
 // Goes on until the run has taken `limit` steps, has failed or has no thread to run.
 pub fn Runner.run_until(edit self, limit: Int) {
-  claim @is_as_sound_as(old self)
+  claim @is_as_sound_as(old self) and @follows(old self)
+  claim @steps() <= max(limit, old @steps())
+    and (@steps() >= limit or @fault is not none or @machine.awake == 0)
 
   while @steps() < limit and @fault is none {
     invariant @is_as_sound_as(old self)
+      and @follows(old self)
+      and @steps() <= max(limit, old @steps())
 
     match @run_machine(limit) {
       :at_limit | :idle | :failed(_) => return
@@ -156,6 +222,20 @@ inline fn Runner.run_machine(edit self, limit: Int) -> Pause {
   claim @is_as_sound_as(old self)
     and (@fault is none) == (result is not :failed(_))
     and @machine.steps <= limit
+  claim match result {
+    :at_limit => @steps() == limit
+    :idle => @machine.awake == 0
+    :spent => @machine.last_place < @ranks.size
+    else => true
+  }
+
+  claim every script: Script {
+    every start: Race {
+      if (old self).has_come_from(script, start) {
+        @has_come_to(script, start, if result is :spent { @spent_state() } else { @state() })
+      }
+    }
+  }
 
   spec before = @machine.state(@program.layout, :between)
   pause = @machine.run_until(@program, limit)
@@ -171,12 +251,23 @@ inline fn Runner.run_machine(edit self, limit: Int) -> Pause {
     sound.ignores_schedule(@program, script, after, @state())
   }
 
+  prove every script: Script {
+    every start: Race {
+      if (old self).has_come_from(script, start) { @has_come_to(script, start, untraced(after)) }
+    }
+  } by {
+    sound.ignores_schedule(@program, script, (old self).state(), before)
+    order.ignores_trace(@program, script, start, @seating(start), before)
+    order.keeps_following(@program, script, start, @seating(start), before, after)
+    order.ignores_trace(@program, script, start, @seating(start), after)
+  }
+
   pause
 }
 
 inline fn Runner.visit(edit self, mark: Int, limit: Int) {
   proved require @fault is none and @machine.steps <= limit
-  claim @is_as_sound_as(old self)
+  claim @is_as_sound_as(old self) and @follows(old self) and @steps() <= limit
 
   @skipper.visit(edit @machine, mark, limit)
   prove every script: Script {
@@ -184,10 +275,29 @@ inline fn Runner.visit(edit self, mark: Int, limit: Int) {
   } by {
     sound.stays_sound(@program, script, (old self).state(), @state())
   }
+
+  prove every script: Script {
+    every start: Race {
+      if (old self).has_come_from(script, start) { @has_come_from(script, start) }
+    }
+  } by {
+    order.keeps_following(@program, script, start, @seating(start), (old self).state(), @state())
+  }
+}
+
+spec fn Runner.is_successor(self, start: Race, successor: Rank?) -> Bool {
+  @ranks.get(@machine.last_place) is some(rank) and @seating(start).is_successor(rank, successor)
 }
 
 // Returns the rank of the next slot of the thread that moved last.
 fn Runner.successor(self) -> Rank? {
+  claim if result is some(rank) { @ranks[@machine.last_place] < rank }
+  claim every script: Script {
+    every start: Race {
+      if @has_come_to(script, start, @spent_state()) { @is_successor(start, result) }
+    }
+  }
+
   next = @ranks[@machine.last_place] + 1
   distance = try @slots[next..].find_where(slot => slot?.thread == ThreadId(@machine.last_thread()))
   Rank(next + distance)
@@ -205,6 +315,15 @@ inline fn slot_in(slots: [Slot?], rank: Rank) -> edit Slot {
 fn Runner.reverse(edit self, successor: Rank?) {
   proved require if successor is some(rank) { (@ranks.get(@machine.last_place) else 0) <= rank }
   claim @is_as_sound_as(old self) and @fault == old @fault and @machine.steps == old @machine.steps
+  claim every script: Script {
+    every start: Race {
+      if (old self).has_come_to(script, start, (old self).spent_state())
+          and (old self).is_successor(start, successor)
+          and @fault is none {
+        @has_come_from(script, start)
+      }
+    }
+  }
 
   (place, thread) = (Int(@machine.last_place), @machine.last_thread())
   @used[@ranks[place]] = @used_in(place)
@@ -237,6 +356,28 @@ fn Runner.reverse(edit self, successor: Rank?) {
   } by {
     sound.ignores_schedule(@program, script, (old self).state(), @state())
   }
+
+  prove every script: Script {
+    every start: Race {
+      if (old self).has_come_to(script, start, (old self).spent_state())
+          and (old self).is_successor(start, successor)
+          and @fault is none {
+        @has_come_from(script, start)
+      }
+    }
+  } by {
+    order.shows_seats(@program, script, start, (old self).seating(start), (old self).spent_state())
+    order.follows_reversal(
+      @program,
+      script,
+      start,
+      (old self).seating(start),
+      (old self).spent_state(),
+      Reversal { place, lower, successor },
+      @seating(start),
+      @state(),
+    )
+  }
 }
 
 // Moves the thread that has just taken a step to a spare rank, as if that step had spent its
@@ -255,6 +396,9 @@ pub fn Runner.demote(edit self, spare_rank: Rank) {
 
 pub fn Runner.outcome(self, script: Script) -> Outcome {
   claim if @is_sound(script) { @bears_out(script, result) }
+  claim if @is_sound(script) and order.is_fair(@program, script, @state()) {
+    is_outcome(@world(), script, order.fault_in(@program, script, @state()), result)
+  }
 
   proof sound.is_reached(@program, script, @state())
   if @fault is some(fault) { return :failed(@cause_of(script, fault)) }
@@ -263,7 +407,9 @@ pub fn Runner.outcome(self, script: Script) -> Outcome {
 
 // Most trials pass, and this finds that out without building a Kernel.
 fn Runner.has_passed(self, script: Script) -> Bool {
-  claim if result and @serves(script) { @world().has_passed(script) }
+  claim if result and @serves(script) {
+    @world().has_passed(script) and is_verdict(@world(), script, :passed)
+  }
 
   memory = @machine.cells[@program.layout.memory_at..@program.layout.end]
   @machine.positions[..script.threads.size].all(address => address == 0)
@@ -271,17 +417,55 @@ fn Runner.has_passed(self, script: Script) -> Bool {
 }
 
 fn Runner.cause_of(self, script: Script, fault: Fault) -> Cause {
+  spec is_right =
+    @fault == fault and @is_sound(script) and order.is_fair(@program, script, @state())
+  claim if is_right {
+    is_cause(@world(), script, endings.Fault { kind: fault.kind, thread: fault.thread }, result)
+  }
+
   var lines = List<Int>(), thread = Int(fault.thread)
+  spec var members: List<ThreadId> = [fault.thread]
   loop {
+    invariant if is_right {
+      members.first() == fault.thread
+        and members.last() is some(last)
+        and last == thread
+        and lines.size == members.size - 1
+        and (every at, line in lines { line == line_of(@world(), script, members[at]) })
+        and if fault.kind == :lock_cycle {
+          thread < script.threads.size
+            and cycle_from(@world(), script, members, script.locks.size + 1 - members.size)
+              == cycle_of(@world(), script, fault.thread)
+        } else {
+          members.size == 1
+        }
+    }
+
     address = @machine.positions[thread]
     lines.push(script.steps[@program.sources[address]].line)
+    prove if is_right { lines.last() == line_of(@world(), script, ThreadId(thread)) }
+
     if fault.kind != :lock_cycle { break }
+    proof if is_right {
+      sound.has_same_blocker(@program, script, @state(), ThreadIndex(thread))
+    }
+
     thread = @machine.blocker(@program.code, address)
     if thread == fault.thread { break }
+    spec members = members + [ThreadId.wrap(thread)]
+  }
+
+  prove if is_right {
+    lines == members.map(member => line_of(@world(), script, member))
+  }
+
+  prove if is_right and fault.kind == :lock_cycle {
+    cycle_of(@world(), script, fault.thread) == members
   }
 
   lines.sort()
   lines.dedup()
+  prove if is_right { are_lines_of(@world(), script, lines, members) }
   Cause { kind: fault.kind, lines }
 }
 
@@ -310,12 +494,26 @@ pub fn Runner.schedule(self) -> Schedule {
 
 // Runs the schedule from its start.
 pub fn Runner.run(edit self, script: Script, schedule: Schedule) -> Run {
-  claim if (old self).serves(script) { @bears_out(script, result.outcome) }
-  claim result.steps == @steps()
+  claim if (old self).serves(script) {
+    is_run_of(script, schedule, result)
+      and every slot in schedule.slots { slot.thread < script.threads.size }
+  }
 
   @load(schedule.slots, schedule.eager_steps, 0)
   @run_until(schedule.max_steps)
   var used = @used
-  for place, rank in @ranks { used[rank] = @used_in(place) }
-  Run { outcome: @outcome(script), steps: @steps(), used }
+  spec start = Race.start(script, schedule.slots, schedule.eager_steps)
+  proof order.shows_seats(@program, script, start, @seating(start), @state())
+  for place, rank in @ranks {
+    invariant if @has_come_from(script, start) { @seating(start).counts(@state(), place, used) }
+
+    used[rank] = @used_in(place)
+  }
+
+  run = Run { outcome: @outcome(script), steps: @steps(), used }
+  proof if @has_come_from(script, start) {
+    order.ends_rightly(@program, script, schedule, @seating(start), @state(), run)
+  }
+
+  run
 }

@@ -14,8 +14,8 @@ const run_allowance = 300
 type OutOfRuns {}
 
 type Shortener { script: read Script, engine: Engine, best: Schedule, run: Run, runs_left: Int }
-  // Every edit that's kept has been run by the plain Scheduler, which never runs a blocked thread.
-  claim @run == scheduler.run(@script, @best)
+  // Whichever engine made it, this is the plain Scheduler's run, in which no blocked thread moves.
+  claim if scheduler.run(@script, @best) returns plain { @run == plain }
   claim @engine.serves(@script)
   claim every slot in @best.slots { slot.thread < @script.threads.size }
   claim every method {
@@ -23,8 +23,11 @@ type Shortener { script: read Script, engine: Engine, best: Schedule, run: Run, 
   }
 
 pub fn shorten(script: Script, schedule: Schedule) -> Schedule {
-  claim scheduler.run(script, result).outcome == scheduler.run(script, schedule).outcome
-  claim scheduler.run(script, result).steps <= scheduler.run(script, schedule).steps
+  claim if scheduler.run(script, result) returns short {
+    short.outcome == scheduler.run(script, schedule).outcome
+      and short.steps <= scheduler.run(script, schedule).steps
+  }
+
   claim every slot in result.slots { slot.thread < script.threads.size }
 
   run = scheduler.run(script, schedule)
@@ -67,11 +70,7 @@ fn Shortener.offer(edit self, take slots: List<Slot>, eager_steps: Int) -> Bool 
   if run.outcome != @run.outcome { return false }
   if complexity(candidate, run) >= complexity(@best, @run) { return false }
 
-  // The fast engine only picks out the edits that are worth a run on the plain one.
-  confirmed = scheduler.run(@script, candidate)
-  if confirmed != run { panic("the two engines disagree about a shortened schedule") }
-
-  (@best, @run) = (candidate, confirmed)
+  (@best, @run) = (candidate, run)
   true
 }
 

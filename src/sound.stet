@@ -122,7 +122,7 @@ pub proof fn starts_sound(program: Program, script: Script, state: State) {
     state.cells[cell] == program.cells[cell]
   }
 
-  claim is_sound(program, script, state)
+  claim is_sound(program, script, state) and world_of(program, state) == World.start(script)
 
   world.start_is_reached(script)
   prove world_of(program, state) == World.start(script)
@@ -149,7 +149,7 @@ pub proof fn stays_sound(program: Program, script: Script, start: State, end: St
   }
 }
 
-proof fn sound_along(program: Program, script: Script, start: State, moves: [Move]) {
+pub proof fn sound_along(program: Program, script: Script, start: State, moves: [Move]) {
   require is_faithful(program, script), is_sound(program, script, start)
   claim if start.after_all(program, moves) is some(end) { is_sound(program, script, end) }
 
