@@ -147,6 +147,27 @@ pub spec fn is_outcome(world: World, script: Script, fault: Fault?, outcome: Out
   outcome is :failed(cause) and is_cause(world, script, failure, cause)
 }
 
+// The thread has just closed a cycle of locks, or it's free to take a step that fails so.
+pub spec fn is_fault(world: World, script: Script, fault: Fault) -> Bool {
+  if fault.kind == :lock_cycle { return cycle_of(world, script, fault.thread) is not none }
+  not is_blocked(world, script, fault.thread)
+    and world.after(script, fault.thread) is none
+    and fault.kind == fault_of(world, script, fault.thread)
+}
+
+pub spec fn is_failure(world: World, script: Script, cause: Cause) -> Bool {
+  any thread: ThreadId {
+    fault = Fault { kind: cause.kind, thread }
+    is_fault(world, script, fault) and is_cause(world, script, fault, cause)
+  }
+}
+
+// The outcome is true of the world, down to the kind and the lines of a failure.
+pub spec fn is_ending(world: World, script: Script, outcome: Outcome) -> Bool {
+  is_verdict(world, script, outcome)
+    or (outcome is :failed(cause) and is_failure(world, script, cause))
+}
+
 pub proof fn has_one_outcome(world: World, script: Script, fault: Fault?, a: Outcome, b: Outcome) {
   claim if is_outcome(world, script, fault, a) and is_outcome(world, script, fault, b) { a == b }
 

@@ -1,5 +1,6 @@
 // Runs trials and the schedules that shortening tries. A script that can be compiled gets a Runner,
 // and any other gets the plain Scheduler.
+import ./endings { is_ending }
 import ./faithful { is_faithful }
 import ./kernel { Kernel }
 import ./outcome { Outcome }
@@ -42,7 +43,7 @@ pub spec fn Engine.world(self) -> World {
 }
 
 pub spec fn Engine.bears_out(self, script: Script, outcome: Outcome) -> Bool {
-  @world().bears_out(script, @steps(), outcome)
+  @world().bears_out(script, @steps(), outcome) and is_ending(@world(), script, outcome)
 }
 
 pub fn Engine.new(script: Script, program: Program?) -> Engine {

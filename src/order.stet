@@ -1,9 +1,9 @@
 // Ties the moves of a compiled script to the run that a schedule stands for. None of this is
 // compiled.
-import ./endings { Fault, action_of, cycle_from, cycle_of, is_blocked, is_outcome }
+import ./endings { Fault, action_of, cycle_of, is_blocked, is_outcome }
 import ./faithful { Site, is_faithful }
 import ./form { is_in_place }
-import ./moves { Move, Path, State, bit_of, comes_back, has }
+import ./moves { Move, Path, State, bit_of, has }
 import ./passes { untraced }
 import ./program { Cell, Program, ThreadIndex, max_threads }
 import ./race as races { Race, is_run_of }
@@ -116,16 +116,9 @@ pub spec fn has_budgets(state: State) -> Bool {
 pub spec fn is_fair(program: Program, script: Script, state: State) -> Bool {
   now = world_of(program, state)
   is_in_place(now, script)
-    and state.holders.size == script.locks.size
     and (every thread in state.threads { thread < script.threads.size })
     and has_budgets(state)
     and sleeps_rightly(program, script, state)
-    and match state.phase {
-      :unchecked(thread) => thread < script.threads.size
-      :failed(kind, thread) => thread < script.threads.size
-        and if kind == :lock_cycle { cycle_of(now, script, thread) is not none }
-      else => true
-    }
 }
 
 // The run that starts so gets to this state.
@@ -140,38 +133,6 @@ pub spec fn follows(
 
   seating.fits(state.threads) and is_fair(program, script, state) and any race: Race {
     start.leads_to(script, race) and is_at(race, program, script, seating, state)
-  }
-}
-
-proof fn finds_same_cycle(
-  program: Program,
-  script: Script,
-  state: State,
-  start: ThreadIndex,
-  waiter: ThreadIndex,
-  chain: [ThreadId],
-  locks_left: Int,
-) {
-  require is_faithful(program, script),
-    is_sound(program, script, state),
-    state.phase is :unchecked(_)
-  require waiter < script.threads.size, chain.first() == start, chain.last() == waiter
-  decreases max(locks_left, 0)
-  claim comes_back(program, state.positions, state.holders, start, waiter, locks_left)
-    == (cycle_from(world_of(program, state), script, chain, locks_left) is not none)
-
-  sound.has_same_blocker(program, script, state, waiter)
-  holder = moves.holder_at(program, state.holders, state.positions[waiter])
-  if locks_left > 0 and holder >= 0 {
-    finds_same_cycle(
-      program,
-      script,
-      state,
-      start,
-      ThreadIndex(holder),
-      chain + [ThreadId(holder)],
-      locks_left - 1,
-    )
   }
 }
 
@@ -328,6 +289,7 @@ proof fn follows_after_run(
   require state.after(program, :run(place, woken)) == end
   claim follows(program, script, start, seating, end)
 
+  sound.is_reached(program, script, state)
   sound.sound_after_run(program, script, state, place, woken, end)
   fair_after_run(program, script, seating, state, place, woken, end)
   if end.steps == state.steps {
@@ -381,7 +343,8 @@ proof fn follows_after(
       :run(place, woken) =>
         follows_after_run(program, script, start, seating, race, state, place, woken, end)
       :check => if state.phase is :unchecked(thread) {
-        finds_same_cycle(program, script, state, thread, thread, [thread], script.locks.size)
+        sound.is_reached(program, script, state)
+        sound.finds_same_cycle(program, script, state, thread, thread, [thread], script.locks.size)
         prove is_at(race, program, script, seating, end)
       }
       :end_yields => {

@@ -1,6 +1,8 @@
 // Runs a compiled script. It takes the same steps as a Scheduler, several times as fast, but can't
 // show them one by one.
-import ./endings { are_lines_of, cycle_from, cycle_of, is_cause, is_outcome, is_verdict, line_of }
+import ./endings {
+  are_lines_of, cycle_from, cycle_of, is_cause, is_ending, is_outcome, is_verdict, line_of,
+}
 import ./faithful { is_faithful }
 import ./kernel { Kernel }
 import ./machine { Machine, Pause }
@@ -49,7 +51,7 @@ pub spec fn Runner.is_sound(self, script: Script) -> Bool {
 }
 
 pub spec fn Runner.bears_out(self, script: Script, outcome: Outcome) -> Bool {
-  @world().bears_out(script, @machine.steps, outcome)
+  @world().bears_out(script, @machine.steps, outcome) and is_ending(@world(), script, outcome)
 }
 
 pub spec fn Runner.is_as_sound_as(self, before: Runner) -> Bool {
@@ -396,7 +398,7 @@ pub fn Runner.demote(edit self, spare_rank: Rank) {
 
 pub fn Runner.outcome(self, script: Script) -> Outcome {
   claim if @is_sound(script) { @bears_out(script, result) }
-  claim if @is_sound(script) and order.is_fair(@program, script, @state()) {
+  claim if @is_sound(script) {
     is_outcome(@world(), script, order.fault_in(@program, script, @state()), result)
   }
 
@@ -417,12 +419,12 @@ fn Runner.has_passed(self, script: Script) -> Bool {
 }
 
 fn Runner.cause_of(self, script: Script, fault: Fault) -> Cause {
-  spec is_right =
-    @fault == fault and @is_sound(script) and order.is_fair(@program, script, @state())
+  spec is_right = @fault == fault and @is_sound(script)
   claim if is_right {
     is_cause(@world(), script, endings.Fault { kind: fault.kind, thread: fault.thread }, result)
   }
 
+  proof sound.is_reached(@program, script, @state())
   var lines = List<Int>(), thread = Int(fault.thread)
   spec var members: List<ThreadId> = [fault.thread]
   loop {

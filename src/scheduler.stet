@@ -145,6 +145,7 @@ pub spec fn Scheduler.is_sound(self, script: Script) -> Bool {
   @kernel.fits(script) and match @failure {
     none => @kernel.world().is_reached(script, @steps)
     some(cause) => is_real(:failed(cause), script, @kernel)
+      and endings.is_failure(@kernel.world(), script, cause)
       and @kernel.world()
         .is_reached(script, if cause.kind == :lock_cycle { @steps } else { @steps - 1 })
   }
@@ -169,6 +170,8 @@ pub inline fn Scheduler.watch_until<E>(
   limit: Int,
   watch: fn(ThreadId, Step, Kernel) fails E,
 ) {
+  claim if succeeds and (old self).is_sound(script) { @is_sound(script) }
+
   while @steps < limit and @failure is none {
     invariant @steps <= max(limit, old @steps)
       and if (old self).is_sound(script) { @is_sound(script) }
@@ -322,7 +325,10 @@ pub fn Scheduler.demote(edit self, spare_rank: Rank) {
 }
 
 pub fn Scheduler.outcome(self, script: Script) -> Outcome {
-  claim if @is_sound(script) { is_real(result, script, @kernel) }
+  claim if @is_sound(script) {
+    is_real(result, script, @kernel) and endings.is_ending(@kernel.world(), script, result)
+  }
+
   claim if @stands_for(script, @race()) {
     endings.is_outcome(@kernel.world(), script, @race().fault, result)
   }

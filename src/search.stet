@@ -86,8 +86,8 @@ fn run_trials(
   proved require is_code_for(program, script)
   claim result.total() == max(count, 0)
 
-  // Every trial is a real run of the script, in which no blocked thread took a step. So is every
-  // pass and every cut-off, though nothing runs those again.
+  // Every trial is a real run of the script, in which no blocked thread took a step, and it ended
+  // as it's said to have. That goes for a pass and a cut-off too, though nothing runs those again.
   claim before Findings.record(_, outcome, engine) { engine.bears_out(script, outcome) }
 
   // Each trial is counted under the way that it ended.
@@ -115,6 +115,10 @@ fn run_trials(
     plan.run(script, edit engine, settings.max_steps)
 
     outcome = engine.outcome(script)
+    if outcome is :unfinished and engine.steps() < settings.max_steps {
+      panic("a trial stopped though a thread could run")
+    }
+
     findings.record(outcome, engine)
 
     // A stretched or eager trial may be long only because it let a thread spin.

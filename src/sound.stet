@@ -1,7 +1,7 @@
 // Ties the moves of a compiled script to the script's own steps. None of this is compiled.
-import ./endings { action_of, fault_of, is_blocked }
+import ./endings { Fault, action_of, cycle_from, fault_of, is_blocked, is_fault }
 import ./faithful { Ending, Site, is_faithful }
-import ./moves { Move, Path, State, has }
+import ./moves { Move, Path, State, comes_back, has }
 import ./program { Address, Cells, Program, ThreadIndex, max_threads, no_holder }
 import ./script { Script, ThreadId }
 import ./world { World }
@@ -25,12 +25,14 @@ pub spec fn is_sound(program: Program, script: Script, state: State) -> Bool {
   opaque
 
   now = world_of(program, state)
+  if not has_real_phase(program, script, state) { return false }
   if state.phase is :failed(kind, _) and kind != :lock_cycle {
     return now.is_reached(script, state.steps - 1)
   }
 
   now.is_reached(script, state.steps)
     and program.has_constants(state.cells)
+    and state.holders.size == script.locks.size
     and (every holder in state.holders { no_holder <= holder < script.threads.size })
     and every thread: ThreadIndex {
       if thread < script.threads.size {
@@ -39,6 +41,15 @@ pub spec fn is_sound(program: Program, script: Script, state: State) -> Bool {
         }
       }
     }
+}
+
+pub spec fn has_real_phase(program: Program, script: Script, state: State) -> Bool {
+  match state.phase {
+    :unchecked(thread) => thread < script.threads.size
+    :failed(kind, thread) => thread < script.threads.size
+      and is_fault(world_of(program, state), script, Fault { kind, thread })
+    else => true
+  }
 }
 
 spec fn site_of(program: Program, script: Script, thread: ThreadIndex, start: Address) -> Site {
@@ -65,6 +76,7 @@ spec fn is_on_track(site: Site, script: Script, address: Address, cells: Cells) 
 }
 
 pub proof fn is_reached(program: Program, script: Script, state: State) {
+  claim if is_sound(program, script, state) { has_real_phase(program, script, state) }
   claim if is_sound(program, script, state) {
     world_of(program, state).is_reached(script, state.steps)
       or (state.phase is :failed(_, _)
@@ -76,8 +88,7 @@ pub proof fn is_reached(program: Program, script: Script, state: State) {
 pub spec fn are_alike(a: State, b: State) -> Bool {
   (a.positions, a.holders, a.cells, a.steps) == (b.positions, b.holders, b.cells, b.steps)
     and (a.phase == b.phase
-      or (a.phase is :unchecked(_) | :spent(_)
-        and b.phase is :between | :spent(_) | :failed(:lock_cycle, _)))
+      or (a.phase is :unchecked(_) | :spent(_) and b.phase is :between | :spent(_)))
 }
 
 pub proof fn ignores_schedule(program: Program, script: Script, a: State, b: State) {
@@ -111,6 +122,38 @@ pub proof fn has_same_blocker(program: Program, script: Script, state: State, th
     site = site_of(program, script, thread, start)
     prove site.is_faithful(script)
     prove is_on_track(site, script, state.positions[thread], state.cells)
+  }
+}
+
+pub proof fn finds_same_cycle(
+  program: Program,
+  script: Script,
+  state: State,
+  start: ThreadIndex,
+  waiter: ThreadIndex,
+  chain: [ThreadId],
+  locks_left: Int,
+) {
+  require is_faithful(program, script),
+    is_sound(program, script, state),
+    state.phase is :unchecked(_)
+  require waiter < script.threads.size, chain.first() == start, chain.last() == waiter
+  decreases max(locks_left, 0)
+  claim comes_back(program, state.positions, state.holders, start, waiter, locks_left)
+    == (cycle_from(world_of(program, state), script, chain, locks_left) is not none)
+
+  has_same_blocker(program, script, state, waiter)
+  holder = moves.holder_at(program, state.holders, state.positions[waiter])
+  if locks_left > 0 and holder >= 0 {
+    finds_same_cycle(
+      program,
+      script,
+      state,
+      start,
+      ThreadIndex(holder),
+      chain + [ThreadId(holder)],
+      locks_left - 1,
+    )
   }
 }
 
@@ -159,6 +202,14 @@ pub proof fn sound_along(program: Program, script: Script, start: State, moves: 
         and state.after(program, last) is some(end) {
       if last is :run(place, woken) {
         sound_after_run(program, script, state, place, woken, end)
+      } else if state.phase is :unchecked(thread) and end.phase is :failed(_, _) {
+        finds_same_cycle(program, script, state, thread, thread, [thread], script.locks.size)
+        prove every other: ThreadIndex {
+          every first: Address {
+            site = site_of(program, script, other, first)
+            if is_in(site, script, state) { is_in(site, script, end) }
+          }
+        }
       } else {
         ignores_schedule(program, script, state, end)
       }
