@@ -25,7 +25,6 @@ pub fn decode(text: Str) -> List<u8>? {
   prove every bytes: List<u8> {
     if spells(text, bytes) { found == bytes }
   } by {
-    prove found.size == bytes.size
     prove every at in 0..bytes.size { found[at] == bytes[at] } by { reads_back(text, bytes, at) }
   }
 
@@ -68,7 +67,7 @@ fn digit_in(text: [u8], at: Int) -> Digit { digit_of(text.get(at) else 'A') }
 
 proof fn reads_back(text: [u8], bytes: [u8], at: Size) {
   require spells(text, bytes), at < bytes.size
-  claim byte_at(text, at) == bytes[at] by { cases at % 5 }
+  claim byte_at(text, at) == bytes[at]
 
   first = 8 * at / 5
   prove digit_in(text, first) == digit_at(bytes, first)

@@ -235,7 +235,6 @@ fn Forecast.run_residue(edit self, code: ProofOnly<List<Instruction>>, pass: Pas
   @carry_results(pass)
   @close_carries(pass)
   spec closed = self
-  prove closed.has_followed(code, pass, pass.trace)
   reach = @residue.run(@passes)
   proof if reach.passes > 0 {
     holds_by_induction(closed, code, pass, @residue.history, reach.passes)
@@ -261,13 +260,7 @@ inline fn Forecast.carry_results(edit self, pass: Pass) {
 
   inputs = @carried.size
   for at in 0..@seen.size {
-    invariant @is_tidy(pass)
-      and (old @carried).is_prefix_of(@carried)
-      and @residue.extends(old @residue)
     invariant every entry in @carried[inputs..] { @seen[..at].has(entry.cell) }
-    invariant every cell in @seen[..at] {
-      @trends[cell].shape != :irregular or any entry in @carried { entry.cell == cell }
-    }
 
     cell = @seen[at]
     if @trends[cell].shape == :irregular
@@ -289,17 +282,9 @@ inline fn Forecast.close_carries(edit self, pass: Pass) {
   }
 
   for done, entry in @carried {
-    invariant @residue.values == old @residue.values
-    invariant every closed in @carried[..done] { @closes(closed, pass) }
     invariant every register: Register {
       @residue.roles.get(register) == (old @residue).roles.get(register)
         or any closed in @carried[..done] { closed.register == register }
-    }
-
-    invariant every earlier: Int {
-      every registers: Registers {
-        @residue.allows(earlier, registers) == (old @residue).allows(earlier, registers)
-      }
     }
 
     (register, ending) = (entry.register, @trends[entry.cell])
@@ -447,19 +432,9 @@ inline fn Forecast.compute(edit self, opcode: Opcode, a: Trend, b: Trend) -> Tre
 
   value = calculate(opcode, a.value, b.value) catch _ { panic("the recorded pass didn't fail") }
   if are_steady(a, b) and steady_trend(value, @slope_of(opcode, a, b)) is some(trend) {
-    prove value == exactly(opcode, a.value, b.value)
     prove every passes in 1..=@passes {
       result_of(opcode, a.value + passes * a.slope, b.value + passes * b.slope)
         == value + passes * trend.slope
-    } by {
-      stays_in_range(
-        opcode,
-        a.value + passes * a.slope,
-        b.value + passes * b.slope,
-        trend,
-        passes,
-        @residue,
-      )
     }
 
     prove every earlier in 0..@passes {
@@ -500,8 +475,6 @@ inline fn Forecast.slope_of(edit self, opcode: Opcode, a: Trend, b: Trend) -> In
         later = a.value + passes * a.slope
         later / b.value == a.value / b.value + passes * (a.slope / b.value)
           and later % b.value == a.value % b.value
-      } by {
-        divides_steadily(a.value, a.slope, b.value, passes)
       }
 
       if opcode == :divide { a_slope / b.value } else { 0 }

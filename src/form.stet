@@ -108,10 +108,6 @@ pub spec fn is_in_place(world: World, script: Script) -> Bool {
     and every index, thread in script.threads { owns(thread, world.positions[index]) }
 }
 
-pub proof fn starts_in_place(script: Script) {
-  claim if is_well_formed(script) { is_in_place(World.start(script), script) }
-}
-
 pub proof fn stays_in_place(world: World, script: Script, thread: ThreadId) {
   claim if is_well_formed(script)
       and is_in_place(world, script)
@@ -154,15 +150,7 @@ pub proof fn stays_blocked(
 
   if action_of(before, script, waiter) is :wait_until(condition)
       and not unblocks(before, after, script, mover, waiter) {
-    own = script.threads[waiter]
-    prove suits(script, own, script.steps[before.positions[waiter]])
-    prove suits(script, script.threads[mover], script.steps[before.positions[mover]])
-    prove every variable: Variable {
-      at = address_of(variable, own.locals_at)
-      if reads(condition, variable) { before.memory.get(at) == after.memory.get(at) }
-    }
-
-    reads_the_same(condition, before.memory, after.memory, own.locals_at)
+    reads_the_same(condition, before.memory, after.memory, script.threads[waiter].locals_at)
   }
 }
 
@@ -174,7 +162,6 @@ proof fn reads_the_same(expression: Expression, before: [Int], after: [Int], loc
 
   claim value_of(expression, before, locals_at) == value_of(expression, after, locals_at)
 
-  if expression is :variable(variable) { prove reads(expression, variable) }
   if expression is :binary(_, left, right) {
     reads_the_same(left, before, after, locals_at)
     reads_the_same(right, before, after, locals_at)

@@ -7,7 +7,7 @@ import ./endings {
 import ./expression { ArithmeticError, Expression }
 import ./outcome { Cause, FailureKind, Outcome }
 import ./script { Action, Script, Step, ThreadId, finished }
-import ./world { World, is_true, value_of }
+import ./world { World, value_of }
 
 // What a thread that can't run is waiting for. One that has finished waits for ever.
 pub type Obstacle = forever | counters | lock(u32) | event(u32)
@@ -305,6 +305,7 @@ proof fn cycle_is_short(kernel: Kernel, script: Script, members: [ThreadId]) {
   require kernel.is_cycle(script, members), members.all_distinct(member => member)
   claim members.size <= kernel.holders.size
 
+  // Each member holds a lock, which the one before it waits for.
   prove every at, member in members { kernel.holders.has(member) } by {
     prove kernel.waits_for(script, members[if at == 0 { members.size - 1 } else { at - 1 }], member)
   }
@@ -319,12 +320,9 @@ fn Kernel.cycle(self, script: Script, start: ThreadId) -> List<ThreadId> {
 
   var members: List<ThreadId> = [start]
   loop {
-    invariant members.size > 0 and members[0] == start
     invariant if cycle_of(@world(), script, start) is some(cycle) {
       cycle_from(@world(), script, members, script.locks.size + 1 - members.size) == cycle
     }
-
-    invariant every at in 1..members.size { @waits_for(script, members[at - 1], members[at]) }
 
     holder = @lock_blocker(script, members[members.size - 1]) else panic("a cycle has no end")
     if holder == start { return members }
@@ -365,11 +363,7 @@ pub fn Kernel.verdict(self, script: Script) -> Outcome {
     return :failed(@deadlock(script, :stuck, @stuck_first(script)))
   }
 
-  for done, final in script.final_checks {
-    invariant every earlier in script.final_checks[..done] {
-      is_true(earlier.condition, @memory, 0)
-    }
-
+  for final in script.final_checks {
     @check(final.condition, 0, final.line) catch cause { return :failed(cause) }
   }
 
@@ -392,10 +386,6 @@ pub fn Kernel.unfinished_threads(self) -> List<ThreadId> {
 
   var threads = List<ThreadId>()
   for thread, position in @positions {
-    invariant threads == range_list(0, thread)
-      .filter(at => @positions.get(at) != finished)
-      .map(at => ThreadId.wrap(at))
-
     if position != finished { threads.push(ThreadId(thread)) }
   }
 

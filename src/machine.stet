@@ -296,12 +296,10 @@ inline fn Machine.take_turn(
   }
 
   loop {
-    invariant turn.stop == old turn.stop
-      and turn.steps_left > 0
-      and @cells[turn.thread] == (old @cells)[turn.thread]
+    // The turn has got here by legal moves, and lasts only while its thread is the highest.
+    invariant @has_come(program, turn, start, turn.phase) and @has_phase_for(program, turn)
     invariant @has_waiters_in(program, turn)
       and @state(program.layout, :between).is_highest(turn.place)
-    invariant @has_come(program, turn, start, turn.phase) and @has_phase_for(program, turn)
 
     instruction = program.code[turn.address]
     spec (machine, earlier) = (self, turn)
@@ -504,13 +502,7 @@ inline fn watch(edit waiters: [u64; max_cells], cells: [Cell], bit: u64) {
     waiters[cell] == (old waiters)[cell] | if cells.has(cell) { bit } else { 0 }
   }
 
-  for done, cell in cells {
-    invariant every other: Cell {
-      waiters[other] == (old waiters)[other] | if cells[..done].has(other) { bit } else { 0 }
-    }
-
-    waiters[cell] |= bit
-  }
+  for cell in cells { waiters[cell] |= bit }
 }
 
 pub fn Machine.last_thread(self) -> ThreadIndex { @threads[@last_place] }

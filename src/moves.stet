@@ -2,7 +2,7 @@
 // Machine and the Skipper are proved to make only these moves. None of this is compiled.
 import ./outcome { FailureKind }
 import ./program {
-  Address, Cell, Cells, Instruction, Link, Opcode, Program, ThreadIndex, max_cells, max_threads,
+  Address, Cell, Cells, Instruction, Opcode, Program, ThreadIndex, max_cells, max_threads,
   no_holder, result_of,
 }
 

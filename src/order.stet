@@ -1,6 +1,6 @@
 // Ties the moves of a compiled script to the run that a schedule stands for. None of this is
 // compiled.
-import ./endings { Fault, action_of, cycle_of, is_blocked, is_outcome }
+import ./endings { Fault, cycle_of, is_blocked, is_outcome }
 import ./faithful { Site, is_faithful }
 import ./form { is_in_place }
 import ./moves { Move, Path, State, bit_of, has }
@@ -259,7 +259,6 @@ proof fn fair_after_run(
   form.stays_in_place(world_of(program, state), script, state.threads[place])
   moves.has_either(state.awake, woken)
   moves.has_all_but(state.awake, place)
-  prove has(state.awake, place)
   prove every other: ThreadIndex {
     if end.threads.get(other) is some(thread) and not has(end.awake, other) {
       is_blocked(world_of(program, end), script, thread)
@@ -316,9 +315,6 @@ proof fn has_none_ready(
     is_at(race, program, script, seating, state)
   require state.phase is :between, state.awake & ~state.yielded == 0
   claim not race.has_ready(script)
-
-  are_current(seating, race, program, script, state)
-  prove every place: ThreadIndex { not has(state.awake, place) or has(state.yielded, place) }
 }
 
 proof fn follows_after(
@@ -412,11 +408,6 @@ pub proof fn ignores_trace(
 ) {
   claim follows(program, script, start, seating, state)
     == follows(program, script, start, seating, untraced(state))
-
-  prove every race: Race {
-    is_at(race, program, script, seating, state)
-      == is_at(race, program, script, seating, untraced(state))
-  }
 }
 
 pub spec fn is_wide_awake(state: State) -> Bool {
@@ -461,10 +452,6 @@ pub proof fn starts_following(program: Program, script: Script, seating: Seating
     every used in seating.used { used == 0 }
 
   claim follows(program, script, start, seating, state)
-
-  races.leads_to_itself(script, start)
-  form.starts_in_place(script)
-  prove is_at(start, program, script, seating, state)
 }
 
 // The successor is the next slot of the same thread, if it has one.
@@ -545,16 +532,8 @@ proof fn fits_after_reversal(
     }
   }
 
-  gone = before.ranks[reversal.place]
   prove if reversal.successor is some(next) {
     after.ranks[reversal.lower] == next and before.is_below_seat(state.threads, next)
-  }
-
-  prove every rank in 0..after.slots.size {
-    if not after.is_seated(rank) {
-      after.is_below_seat(end.threads, rank)
-        == (rank != gone and before.is_below_seat(state.threads, rank))
-    }
   }
 }
 
@@ -576,9 +555,6 @@ pub proof fn follows_reversal(
 
   fits_after_reversal(before, state, reversal, after, end)
   prove is_fair(program, script, end)
-  prove every race: Race {
-    if is_at(race, program, script, before, state) { is_at(race, program, script, after, end) }
-  }
 }
 
 pub proof fn shows_seats(
@@ -636,8 +612,5 @@ pub proof fn ends_rightly(
     }
   } by {
     prove every rank, count in run.used { race.used[rank] == count }
-    if state.phase is :between and state.awake == 0 {
-      has_none_ready(program, script, seating, race.without_yields(), State { ..state, yielded: 0 })
-    }
   }
 }

@@ -274,10 +274,7 @@ pub proof fn cycle_repeats(program: Program, start: State, end: State, passes: I
   trace_is_complete(program, start, end)
   if passes == 0 {
     leads_to_itself(program, untraced(end))
-    prove is_skipped_to(program, start, end, 0, untraced(end))
   } else {
-    prove passes == 1
-      or has_room(program, start, end, (passes - 1) * period, spent_in(start, end, passes - 1))
     cycle_repeats(program, start, end, passes - 1)
     prove every before: State {
       every path: Path {
@@ -301,7 +298,6 @@ pub proof fn cycle_repeats(program: Program, start: State, end: State, passes: I
         spent_in(start, end, passes),
       )
       if before.after_all(program, path.moves) is some(after) {
-        prove before.leads_to(program, after) and is_skipped_to(program, start, end, passes, after)
         leads_through(program, untraced(end), before, after)
       }
     }

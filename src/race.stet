@@ -3,7 +3,7 @@ import ./endings { Fault, action_of, cycle_of, fault_of, has_one_outcome, is_blo
 import ./form { is_in_place, is_well_formed }
 import ./schedule { Schedule, Slot }
 import ./scheduler { Run }
-import ./script { Script, ThreadId }
+import ./script { Script }
 import ./world { World }
 
 // A run in progress. The last three lists are indexed by rank.
@@ -143,9 +143,9 @@ pub proof fn has_one_run(script: Script, schedule: Schedule, a: Run, b: Run) {
       }
     }
   } by {
+    // Neither run can have gone on after the other was over.
     goes_no_further(script, start, first, second.steps)
     goes_no_further(script, start, second, first.steps)
-    prove first.steps == second.steps
     has_one_outcome(first.world, script, first.fault, a.outcome, b.outcome)
   }
 }
@@ -195,9 +195,5 @@ pub spec fn Race.is_orderly(self, script: Script) -> Bool {
 pub proof fn stays_orderly(script: Script, race: Race, rank: Int) {
   claim if is_well_formed(script) and race.is_orderly(script) and race.is_current(rank) {
     race.after_step(script, rank).is_orderly(script)
-  }
-
-  if race.is_current(rank) {
-    form.stays_in_place(race.world, script, race.slots[rank].thread)
   }
 }

@@ -39,7 +39,6 @@ pub fn encode(script: Script, schedule: Schedule) -> Text {
     put_series(edit bytes, series)
   }
 
-  prove if every slot in schedule.slots { slot.thread < script.threads.size } { fit(script, all) }
   seal(fingerprint(script), bytes)
 }
 
@@ -100,7 +99,6 @@ fn read_slots(script: Script, bytes: [u8]) -> List<Slot> {
   spec var done = 0
   while at < bytes.size {
     invariant 0 <= at <= bytes.size and done >= 0
-    invariant every slot in slots { slot.thread < script.threads.size }
     invariant every all: List<Series> {
       if fit(script, all) and bytes == all.flat_map(series_bytes) {
         done <= all.size
@@ -153,8 +151,6 @@ fn add_slots(edit slots: List<Slot>, series: Series) {
 
   slots.push(series.first)
   for offset in 0..series.followers {
-    invariant slots == old slots + series.slots()[..offset + 1]
-
     slots.push(Slot { thread: ThreadId(series.first.thread + 1 + offset) })
   }
 }
@@ -167,15 +163,6 @@ fn read_number(bytes: [u8], edit at: Int) -> Int {
         and bytes[old at..].starts_with(number_bytes(number)) {
       succeeds and result == number and bytes[old at..] == number_bytes(number) + bytes[at..]
     }
-  }
-
-  prove every expected: Int {
-    if expected >= 0 and 0 <= at <= bytes.size and bytes[at..].starts_with(number_bytes(expected)) {
-      leb128.end(bytes[at..], 0) == number_bytes(expected).size
-        and leb128.first(bytes[at..]) == expected
-    }
-  } by {
-    leb128.reads_back(bytes[at..], u64(expected))
   }
 
   number = leb128.read(bytes, edit at) else fail BadCode {}

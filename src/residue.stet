@@ -247,8 +247,8 @@ pub fn Residue.run(edit self, most: Int) -> Reach {
 
   @history = proof_only([])
   for passes in 0..most {
+    // The history has the registers as each pass so far left them.
     invariant @history.size == passes and (old self).has_run(@history)
-    invariant (old self).starts_pass(@history, @values)
 
     for done, operation in @operations {
       invariant (old self).starts_pass(@history, @values)
@@ -266,7 +266,6 @@ pub fn Residue.run(edit self, most: Int) -> Reach {
     }
 
     spec ending = @values
-    prove (old self).allows(passes, ending)
     @history = proof_only(@history + [ending])
     for done, carry in @carries {
       invariant every earlier in @carries[..done] {

@@ -81,8 +81,6 @@ pub inline fn RunQueue.first(edit self) -> Rank? {
   claim if (old self).is_valid() and result is some(first) { first < @places.size }
 
   while @ready.get(@first_word) is some(word) {
-    invariant if (old self).is_valid() { @skips_no_word() }
-
     prove every rank in 0..@places.size {
       if (old self).is_valid() and (rank < 64 * @first_word + word.trailing_zeros()) {
         not @has_bit(Rank(rank))
@@ -127,9 +125,6 @@ pub inline fn RunQueue.remove(edit self, rank: Rank) {
   }
 
   @ready[rank / 64] &= ~bit_of(rank)
-  prove every other: Rank {
-    @has_bit(other) == (other != rank and (old self).has_bit(other))
-  }
 
   @places =
     proof_only(if rank < @places.size { @places.with_item_at(rank, :absent) } else { @places })
@@ -170,7 +165,6 @@ pub inline fn RunQueue.wake(edit self, channel: Size) -> Bool {
   spec chain = @chains.get(channel) else []
   spec var done = 0
   while rank != end_of_list {
-    invariant @ready.size == old @ready.size
     invariant if (old self).is_valid() {
       0 <= done <= chain.size
         and rank == (chain.get(done) else end_of_list)

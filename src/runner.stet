@@ -120,16 +120,12 @@ pub fn Runner.load(edit self, slots: [Slot], eager_steps: Int, spare_ranks: Size
   var placed: u64 = 0
   spec start = machine.state(@program.layout, :between)
   for rank, slot in slots {
-    invariant Machine { ..machine, placed: @ranks.size }.is_placed(@program.layout)
     invariant every thread: ThreadIndex {
       moves.has(placed, thread) == machine.threads[..@ranks.size].has(thread)
     }
 
-    invariant @ranks.is_sorted() and every earlier in @ranks { earlier < rank }
     invariant every earlier in slots[..rank] { earlier.thread < @program.layout.locks_at }
     invariant sound.are_alike(start, machine.state(@program.layout, :between))
-    invariant @slots == slots[..rank].map(earlier => some(earlier))
-      and machine.eager_steps == eager_steps
     invariant order.is_opening(
       slots,
       rank,
@@ -157,8 +153,6 @@ pub fn Runner.load(edit self, slots: [Slot], eager_steps: Int, spare_ranks: Size
   wake_all(edit @machine, edit @skipper, @ranks.size)
   prove every script: Script {
     if @serves(script) { @is_sound(script) }
-  } by {
-    sound.starts_sound(@program, script, @state())
   }
 
   prove every script: Script {
@@ -194,7 +188,6 @@ fn wake_all(edit machine: Machine, edit skipper: Skipper, placed: Size) {
 
   machine.placed = placed
   machine.awake = if placed == 0 { 0 } else { u64.max_value() >> (64 - placed) }
-  prove every place: ThreadIndex { moves.has(machine.awake, place) == (place < placed) }
   machine.yielded = 0
   machine.waiters[..skipper.program.cells.size].fill(0)
   skipper.forget(edit machine)
@@ -258,10 +251,8 @@ inline fn Runner.run_machine(edit self, limit: Int) -> Pause {
       if (old self).has_come_from(script, start) { @has_come_to(script, start, untraced(after)) }
     }
   } by {
-    sound.ignores_schedule(@program, script, (old self).state(), before)
     order.ignores_trace(@program, script, start, @seating(start), before)
     order.keeps_following(@program, script, start, @seating(start), before, after)
-    order.ignores_trace(@program, script, start, @seating(start), after)
   }
 
   pause
@@ -402,7 +393,6 @@ pub fn Runner.outcome(self, script: Script) -> Outcome {
     is_outcome(@world(), script, order.fault_in(@program, script, @state()), result)
   }
 
-  proof sound.is_reached(@program, script, @state())
   if @fault is some(fault) { return :failed(@cause_of(script, fault)) }
   if @has_passed(script) { :passed } else { @kernel(script).verdict(script) }
 }
@@ -455,14 +445,6 @@ fn Runner.cause_of(self, script: Script, fault: Fault) -> Cause {
     thread = @machine.blocker(@program.code, address)
     if thread == fault.thread { break }
     spec members = members + [ThreadId.wrap(thread)]
-  }
-
-  prove if is_right {
-    lines == members.map(member => line_of(@world(), script, member))
-  }
-
-  prove if is_right and fault.kind == :lock_cycle {
-    cycle_of(@world(), script, fault.thread) == members
   }
 
   lines.sort()

@@ -59,7 +59,6 @@ pub fn Scheduler.following(script: Script, schedule: Schedule) -> Scheduler {
     result.has_come_from(script, Race.start(script, schedule.slots, schedule.eager_steps))
   }
 
-  proof races.leads_to_itself(script, Race.start(script, schedule.slots, schedule.eager_steps))
   var scheduler = Scheduler.new(script)
   scheduler.load(script, schedule.slots, schedule.eager_steps)
   scheduler
@@ -103,9 +102,6 @@ pub fn Scheduler.load(
   }
 
   spec start = Race.start(script, slots, eager_steps)
-  prove every rank, slot in slots {
-    start.is_current(rank) == (@first_ranks[slot.thread] == some(Rank(rank)))
-  }
 
   for thread, first in @first_ranks {
     invariant @queue.is_valid()
@@ -121,8 +117,6 @@ pub fn Scheduler.load(
 
     if first is some(rank) { @queue.add(rank) }
   }
-
-  proof form.starts_in_place(script)
 }
 
 inline fn Scheduler.entry(self, rank: Rank) -> edit Entry {
@@ -173,8 +167,6 @@ pub inline fn Scheduler.watch_until<E>(
   claim if succeeds and (old self).is_sound(script) { @is_sound(script) }
 
   while @steps < limit and @failure is none {
-    invariant @steps <= max(limit, old @steps)
-      and if (old self).is_sound(script) { @is_sound(script) }
     invariant every start: Race {
       if (old self).has_come_from(script, start) { @has_come_from(script, start) }
     }
@@ -229,13 +221,11 @@ inline fn Scheduler.next_rank(edit self, script: Script) -> Rank? {
       has_woken = @queue.wake(yielded)
       prove if is_kept { @stands_for(script, before.without_yields()) }
       if has_woken { continue }
-      prove if is_kept { before.without_yields() == before }
       return none
     }
 
     obstacle = @kernel.obstacle(script, @entry(rank).slot.thread) else return rank
     @queue.park(rank, channel_of(obstacle))
-    prove if is_kept { @stands_for(script, before) }
   }
 }
 
@@ -289,11 +279,7 @@ inline fn Scheduler.take_step(edit self, script: Script, rank: Rank) {
     if is_kept {
       after.yielded.get(other) == (@failure is none and place == :parked(yielded))
     }
-  } by {
-    cases after.is_spent(rank), other == rank
   }
-
-  prove if is_kept { @race().yielded == after.yielded }
 }
 
 inline fn Scheduler.count_step(edit self, rank: Rank) {

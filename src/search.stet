@@ -62,7 +62,6 @@ fn search_with(script: Script, program: Program?, settings: Settings) -> Finding
       )
     })
 
-    prove every at, part in parts { part.total() == min(part_size, round - at * part_size) }
     for at, part in parts {
       invariant findings.total() == done + min(at * part_size, round)
 
@@ -100,11 +99,6 @@ fn run_trials(
   has_yields = script.steps.any(step => step.action is :yield)
   var findings = Findings {}, engine = Engine.new(script, program), plan = Plan.new()
   for trial in first..first + count {
-    invariant findings.total() == trial - first and engine.serves(script)
-    invariant every ending: Outcome {
-      findings.count(ending) == Engine.outcome.calls.count(call => call.result == ending)
-    }
-
     var rng = random.stream(settings.seed, trial)
     reversals = trial % (Int(settings.max_reversals) + 1)
     is_stretched = may_be_endless and rng.chance(0.5)

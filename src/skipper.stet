@@ -8,8 +8,8 @@ import ./forecast { Forecast, Pass }
 import ./machine { Machine }
 import ./moves { State, trace_size }
 import ./passes {
-  after_passes, cycle_repeats, has_room, is_later, is_skipped_to, spent_in, passes_stay_above,
-  trace_between, trace_is_complete, untraced,
+  after_passes, cycle_repeats, has_room, is_skipped_to, spent_in, passes_stay_above, trace_between,
+  trace_is_complete, untraced,
 }
 import ./program { Address, Cell, Program, loop_marks, max_threads }
 import ./residue { Reach }
@@ -252,12 +252,10 @@ fn Skipper.skip(edit self, edit machine: Machine, mark: Int, limit: Int) -> Bool
     used == 0 or 0 < reach.passes * used < machine.cells[thread]
   }
 
-  prove 0 < reach.passes * period < limit - machine.steps
   prove has_room(@program, then, now, reach.passes * period, spent_in(then, now, reach.passes))
   spec ending = after_passes(@program.code, pass.trace, now.cells, reach.passes)
   proof passes_stay_above(@program.code, pass.trace, now.cells, reach.passes, pass.floor)
   @forecast.apply(edit machine.cells, reach.passes)
-  prove machine.state(@program.layout, :between).cells == ending
   prove machine.state(@program.layout, :between).holders == now.holders
   spend_budgets(edit machine.cells[..threads], anchor, reach.passes)
 
@@ -297,13 +295,6 @@ fn passes_within(limit: Int, machine: Machine, anchor: Anchor, threads: Size) ->
 
   var most = (limit - 1 - machine.steps) / (machine.steps - anchor.steps)
   for thread, budget in machine.cells[..threads] {
-    invariant most <= 0 or most * period < limit - machine.steps
-    invariant every earlier, left in machine.cells[..thread] {
-      if most > 0 and left <= limit and left < anchor.cells[earlier] {
-        most * (anchor.cells[earlier] - left) < left
-      }
-    }
-
     if budget <= limit and budget < anchor.cells[thread] {
       most = min(most, (budget - 1) / (anchor.cells[thread] - budget))
     }

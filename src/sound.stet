@@ -1,6 +1,6 @@
 // Ties the moves of a compiled script to the script's own steps. None of this is compiled.
 import ./endings { Fault, action_of, cycle_from, fault_of, is_blocked, is_fault }
-import ./faithful { Ending, Site, is_faithful }
+import ./faithful { Site, is_faithful }
 import ./moves { Move, Path, State, comes_back, has }
 import ./program { Address, Cells, Program, ThreadIndex, max_threads, no_holder }
 import ./script { Script, ThreadId }
@@ -93,13 +93,6 @@ pub spec fn are_alike(a: State, b: State) -> Bool {
 
 pub proof fn ignores_schedule(program: Program, script: Script, a: State, b: State) {
   claim if are_alike(a, b) and is_sound(program, script, a) { is_sound(program, script, b) }
-
-  prove every thread: ThreadIndex {
-    every start: Address {
-      site = site_of(program, script, thread, start)
-      if are_alike(a, b) and is_in(site, script, a) { is_in(site, script, b) }
-    }
-  }
 }
 
 // Between steps, a thread is at an `acquire` in the code just when it is in the script.
@@ -168,7 +161,6 @@ pub proof fn starts_sound(program: Program, script: Script, state: State) {
   claim is_sound(program, script, state) and world_of(program, state) == World.start(script)
 
   world.start_is_reached(script)
-  prove world_of(program, state) == World.start(script)
   prove every thread: ThreadIndex {
     if thread < script.threads.size {
       is_in(site_of(program, script, thread, program.starts[thread]), script, state)
@@ -204,14 +196,6 @@ pub proof fn sound_along(program: Program, script: Script, start: State, moves: 
         sound_after_run(program, script, state, place, woken, end)
       } else if state.phase is :unchecked(thread) and end.phase is :failed(_, _) {
         finds_same_cycle(program, script, state, thread, thread, [thread], script.locks.size)
-        prove every other: ThreadIndex {
-          every first: Address {
-            site = site_of(program, script, other, first)
-            if is_in(site, script, state) { is_in(site, script, end) }
-          }
-        }
-      } else {
-        ignores_schedule(program, script, state, end)
       }
     }
   }
@@ -343,12 +327,10 @@ proof fn stays_in_step(
   claim explains(site.program, script, state, place, end) and is_in(site, script, end)
 
   prove end.cells[..site.program.layout.end] == state.cells[..site.program.layout.end]
-  prove site.program.layout.memory_in(end.cells) == site.program.layout.memory_in(state.cells)
   prove site.meaning(script, end.cells) == site.meaning(script, state.cells)
   prove site.program.source_of(end.positions[site.thread])
     == site.program.source_of(state.positions[site.thread])
   prove world_of(site.program, end) == world_of(site.program, state)
-  prove world_of(site.program, state).positions[site.thread] == site.program.source_of(site.start)
   prove if not has(end.awake, place) {
     end.positions[site.thread] == site.start
       and site.meaning(script, state.cells) is :waits | :acquires(_, _)
@@ -392,35 +374,4 @@ proof fn completes_step(
   (before, after) = (world_of(program, state), world_of(program, end))
   prove before.positions[site.thread] == program.source_of(site.start)
   prove after.positions == before.positions.with_item_at(site.thread, step)
-  ending = site.meaning(script, state.cells)
-  if ending is :goes(_, _) {
-    prove ending == :goes(step, end.cells[..program.layout.end]) and after.holders == before.holders
-    means_the_same(site, script, state.cells, end.cells, before, after, step)
-  }
-}
-
-proof fn means_the_same(
-  site: Site,
-  script: Script,
-  cells: Cells,
-  written: Cells,
-  before: World,
-  after: World,
-  step: u32,
-) {
-  spec layout = site.program.layout
-
-  require site.program.is_tidy(),
-    faithful.starts_as(site.program, script),
-    site.thread < script.threads.size
-  require site.locals_at == script.threads[site.thread].locals_at
-  require site.meaning(script, cells) == :goes(step, written[..layout.end])
-  require before.positions.get(site.thread) == site.program.source_of(site.start)
-  require after.positions == before.positions.with_item_at(site.thread, step),
-    after.holders == before.holders
-  require before.memory == layout.memory_in(cells), after.memory == layout.memory_in(written)
-  require before.signaled == cells[layout.events_at..layout.memory_at].map(event => event != 0)
-  require after.signaled == written[layout.events_at..layout.memory_at].map(event => event != 0)
-
-  claim before.after(script, site.thread) == after
 }

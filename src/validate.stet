@@ -1,6 +1,6 @@
 // Checks a compiled script against its source, so that the compiler needs no proof of its own. It
 // follows each step's instructions as it walks that step's expressions.
-import ./expression { Expression, Operator, Variable }
+import ./expression { Expression, Variable }
 import ./form
 import ./moves { error_in }
 import ./outcome { FailureKind }
@@ -23,13 +23,7 @@ pub fn is_valid(program: Program, script: Script) -> Bool {
   {
     need(form.check(script))
     check_start(program, script)
-    for index in 0..script.threads.size {
-      invariant every earlier: ThreadIndex {
-        if earlier < index { is_checked(program, script, earlier) }
-      }
-
-      check_thread(program, script, ThreadIndex(index))
-    }
+    for index in 0..script.threads.size { check_thread(program, script, ThreadIndex(index)) }
   } catch Mismatch(_) {
     return false
   }
@@ -82,12 +76,6 @@ fn check_thread(program: Program, script: Script, thread: ThreadIndex) {
   locals_at = script.threads[thread].locals_at
   check_step(Site { program, thread, locals_at, start: 0 }, script)
   for start in Int(program.starts[thread])..program.ends[thread] {
-    invariant every earlier: Address {
-      if program.starts[thread] <= earlier < start {
-        Site { program, thread, locals_at, start: earlier }.is_faithful(script)
-      }
-    }
-
     check_step(Site { program, thread, locals_at, start: Address(start) }, script)
   }
 }
@@ -99,9 +87,6 @@ fn check_step(site: Site, script: Script) {
   step = script.steps.get(site.program.source_of(site.start)) else fail Mismatch {}
   first = fetch(site, site.start)
   at = if first.opcode == :loop_head { first.next.to } else { site.start }
-  prove every cells: Cells {
-    site.ending_from(site.start, cells) == site.ending_from(at, cells)
-  }
 
   check_action(site, script, step, at)
 

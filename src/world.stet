@@ -124,12 +124,7 @@ pub spec fn World.bears_out(self, script: Script, steps: Int, outcome: Outcome) 
   }
 }
 
-pub proof fn start_is_reached(script: Script) {
-  claim World.start(script).is_reached(script, 0)
-
-  order = Order { threads: [] }
-  prove play(script, order.threads) == World.start(script)
-}
+pub proof fn start_is_reached(script: Script) { claim World.start(script).is_reached(script, 0) }
 
 pub proof fn next_is_reached(script: Script, world: World, steps: Int, thread: ThreadId) {
   claim if world.is_reached(script, steps) and world.after(script, thread) is some(next) {

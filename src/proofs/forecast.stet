@@ -137,35 +137,6 @@ spec fn exactly(opcode: Opcode, a: Int, b: Int) -> Int {
   }
 }
 
-// A trend's limits keep it within 64 bits.
-proof fn stays_in_range(
-  opcode: Opcode,
-  a: Int,
-  b: Int,
-  trend: Trend,
-  passes: Int,
-  residue: Residue,
-) {
-  require trend.shape == :steady, trend.is_valid(residue), 1 <= passes <= max_passes
-  require opcode.is_arithmetic(), opcode is not :divide | :remainder or b != 0
-  require exactly(opcode, a, b) == trend.value + passes * trend.slope
-  claim result_of(opcode, a, b) == trend.value + passes * trend.slope
-
-  prove -max_slope * max_passes <= passes * trend.slope <= max_slope * max_passes
-}
-
-proof fn divides_steadily(value: Int, slope: Int, divisor: Int, passes: Int) {
-  require divisor != 0, slope % divisor == 0
-
-  spec later = value + passes * slope
-  claim if (value >= 0 and later >= 0) or (value <= 0 and later <= 0) {
-    later / divisor == value / divisor + passes * (slope / divisor)
-      and later % divisor == value % divisor
-  }
-
-  prove passes * slope == passes * (slope / divisor) * divisor
-}
-
 spec fn Forecast.has_guessed_right(self, pass: Pass) -> Bool {
   every cell in @guessed {
     @trends[cell].shape == :steady and @trends[cell].slope == pass.change(cell)
@@ -231,8 +202,6 @@ proof fn holds_by_induction(
       registers: history[passes - 1],
     }
 
-    prove forecast.residue.carries_into(history[..passes - 1], outlook.registers)
     prove forecast.admits(pass, outlook)
-    prove forecast.describes(outlook, cells)
   }
 }

@@ -85,6 +85,4 @@ proof fn moves_down(script: Script, race: Race, rank: Int, successor: Rank?) {
         race.is_current(at)
       }
   }
-
-  prove every at in 0..race.slots.size { at == rank or next.is_spent(at) == race.is_spent(at) }
 }
