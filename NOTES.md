@@ -32,8 +32,9 @@
 - Causes are listed from the commonest to the rarest, each reduced from its shortest trial.
   Shortening gives up after a fixed amount of work, which doesn't depend on the machine.
 - The first trial that's cut off gets a code too. It isn't shortened, so it lists every thread.
-- A code may be typed in either case. It survives changes to comments, blank lines and indentation,
-  and no others. The check is a CRC-32, so it catches accidents and not forgeries.
+- A code may be typed in either case. It survives changes to comments, blank lines, indentation and
+  the number of spaces in a gap, and no others. The check is a CRC-32, so it catches accidents and
+  not forgeries.
 - A local is 0 until it's set, and can be named from its declaration to the end of its thread.
 - Division rounds toward 0, and `and` and `or` skip their right side when the left decides.
 - A script can have 65,536 threads, since the kernel's ids have 16 bits. An expression can have 500

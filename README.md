@@ -100,37 +100,55 @@ and the program needs under 3 MB for each.
 
 | Script | Trials | Time |
 |-|-|-|
-| bench/level.threads | 100,000 | 0.4 s |
-| bench/lock_cycle.threads, including its shortening | 100,000 | 0.4 s |
-| bench/lost_wakeup.threads, where 3 trials in 10 are cut off | 10,000 | 0.04 s |
-| examples/loading_fixed.threads | 3,000,000 | 0.4 s |
+| bench/level.threads | 100,000 | 0.5 s |
+| bench/lock_cycle.threads, including its shortening | 100,000 | 0.5 s |
+| bench/lost_wakeup.threads, where 3 trials in 10 are cut off | 10,000 | 0.05 s |
+| examples/loading_fixed.threads | 3,000,000 | 0.5 s |
 
 A load whose branches follow no pattern can't be skipped, and takes about three times as long.
 
 ## What's proved, and what's only tested
 
-These are proved for every script, of the calls that return:
+These are proved for every parsed script, of the calls that return. So the proofs don't rule out a
+panic or a hang.
 
-- The plain engine never runs a thread that has finished, or is blocked on a held lock, an
-  unsignaled event or a false `wait until`. That covers every replay, and the schedule of every
-  failure that's reported. Working out that condition's value is only tested.
-- On the plain engine, one thread's step never takes away another's lock, or moves it on, and
-  resetting the kernel doesn't allocate.
-- The kernel judges that no thread can run only when all of the script's threads are blocked or
-  finished, and that a run passed only when all have finished. The fast engine judges a pass for
-  itself, which is only tested.
-- An accepted replay code names only the script's own threads.
+- **A blocked thread never runs.** Every trial, replay and run of a shortening, on either engine,
+  ends in a state that the script can reach in that many steps, with none from a thread that's
+  finished or blocked. Skipped steps count too, so a skip never passes over a step that would fail.
+- **Every trial ended as it's said to have.** It passed only if all its threads finished and every
+  `finally` holds. A failure has the right kind and lines: a cycle of locks is a real one, and in
+  any other deadlock no thread of the script can run.
+- **The engines agree on every schedule:** on the outcome, the number of steps, and how many each
+  place in the order of priority took.
+- **Shortening keeps the cause, and adds no steps.** The run that it holds for its best schedule is
+  always the plain engine's.
+- **A code brings back its failure.** Each code in a report is accepted for that script, and decodes
+  to exactly the schedule that's printed under it, which ends in the cause that it's listed under.
+  Even a forged code can name only the script's own threads.
+- **Every trial is counted.** Each batch counts its trials under the ways that they ended, merging
+  keeps those counts, and they add up to the number asked for. The report lists every cause with its
+  count, and is a pass just when every trial passed.
+- On the plain engine, one thread's step never takes away another's lock, or moves it on. A cycle of
+  locks is noticed at the step that closes it, and resetting the kernel doesn't allocate.
 
-Two rules are checked on the plain engine on every run, for each cause reported. The trial's
-schedule fails as the trial did, and the shortened schedule fails with the same cause, in no more
-steps.
+The proofs start from three definitions, which have to be read: what a step does
+(src/world.stet), when a thread is blocked and how a run ends (src/endings.stet), and which thread a
+schedule runs next (src/race.stet). For the fast engine, src/moves.stet says what its instructions
+mean, and src/faithful.stet, src/sound.stet and src/order.stet tie them to those three.
 
-That the fast engine takes the plain one's steps is only tested, so the same goes for its never
-running a blocked thread. They're compared on random games, on random scripts with arithmetic and
-long loops, and on the load in bench/.
+Three things are checked at run time:
 
-The rest is only tested too: that a code brings back exactly the same steps, and is refused if it's
-mistyped or the script has changed; parsing; finding lock cycles and naming causes; counting the
-trials; and the wording of reports. The scheduler, trials and shortening are compared with a plain
-model on random games, and with an exhaustive search of small ones (src/model.tests). Shortening
-usually finds the fewest steps, but doesn't promise to.
+- The compiler isn't proved. Its code for each script goes through a checker that is
+  (src/validate.stet), and a script whose code is refused runs on the plain engine.
+- The proofs don't say that a trial's demotions follow its plan, or that the schedule recorded for
+  it repeats it. So the trial that each cause is reduced from is run again on the plain engine, and
+  the program stops if it ends differently.
+- It also stops if a trial is cut off before the step limit.
+
+The rest is only tested: parsing; that the compiler's code is accepted; that a code is refused if
+it's mistyped or the script has changed; the code of a trial that's cut off; the random plans, and
+that both engines follow them alike; that the same command prints the same report; and all that's
+printed, including the rows of a replay. The engines are compared on random games, on random scripts
+with arithmetic and long loops, and on the load in bench/. The scheduler, trials and shortening are
+compared with a plain model on random games, and with an exhaustive search of small ones
+(src/model.tests). Shortening usually finds the fewest steps, but doesn't promise to.
