@@ -39,3 +39,13 @@ test "a brief transcript stays short with many switches or many threads" {
   expect lines.size == 63
   expect lines.filter(line => line.contains("...")) == [omission(964), omission(75)]
 }
+
+test "a brief transcript names the deadlocked threads, behind a pool of idle ones" {
+  code = `lock a; lock b; event e; thread idle * 30 {; wait e; };`
+    + `thread x {; acquire a; acquire b; }; thread y {; acquire b; acquire a; }`
+  expect transcript_of(code, [(30, 1), (31, none)]).last_items(3) == [
+    omission(6),
+    "  x is blocked at line 9: acquire b  (held by y)",
+    "  y is blocked at line 13: acquire a  (held by x)",
+  ]
+}
