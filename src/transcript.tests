@@ -1,3 +1,5 @@
+import random
+import ./model
 import ./samples { schedule_of, script_of }
 
 fn transcript_of(code: Str, slots: [(ThreadId, Int?)], detail: Detail = :brief) -> List<Text> {
@@ -48,4 +50,29 @@ test "a brief transcript names the deadlocked threads, behind a pool of idle one
     "  x is blocked at line 9: acquire b  (held by y)",
     "  y is blocked at line 13: acquire a  (held by x)",
   ]
+}
+
+// Splits a row such as "  a is blocked at line 4: acquire m  (held by b)" into its thread, its
+// state and the holder.
+fn parts_of(row: Str) -> (Text, Text, Text?) {
+  (thread, some(rest)) = row.trim().cut(' ') else panic("a row has several words")
+  (state, remark) = rest.cut_text("  (held by ")
+  (thread, state, remark.map(holder => "{holder.trim_suffix(")")}"))
+}
+
+test "a brief ending shows each state that a thread is in, and each holder it names" (seed: u64) {
+  var rng = random.new(seed)
+  game = model.random_game(edit rng)
+  script = script_of(game.text().replace("thread t0", "thread t0 * {rng.between(1, 60)}"))
+  var slots = List.filled_by(script.threads.size, at => (ThreadId(at), some(rng.between(1, 6))))
+  rng.shuffle(edit slots)
+  kernel = Scheduler.after(script, schedule_of(slots, rng.below(200))).kernel
+
+  var brief = List<(Text, Text, Text?)>(), full = List<(Text, Text, Text?)>()
+  print_state(script, kernel, :unfinished, :brief, row => brief.push(parts_of(row)))
+  print_state(script, kernel, :unfinished, :full, row => full.push(parts_of(row)))
+  for (thread, state, _) in full {
+    expect brief.any(shown => shown.1 == state)
+    if brief.any(shown => shown.2 == thread) { expect brief.any(shown => shown.0 == thread) }
+  }
 }
