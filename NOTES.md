@@ -31,6 +31,8 @@
 - Finishing while holding a lock isn't a failure, unless another thread then waits for it.
 - Causes are listed from the commonest to the rarest, each reduced from its shortest trial.
   Shortening gives up after a fixed amount of work, which doesn't depend on the machine.
+- A report lists the first 24 unfinished threads. After those it lists only the ones that hold a
+  lock, or are the first to be blocked or able to run at their line.
 - The first trial that's cut off gets a code too. It isn't shortened, so it lists every thread.
 - A code may be typed in either case. It survives changes to comments, blank lines, indentation and
   the number of spaces in a gap, and no others. The check is a CRC-32, so it catches accidents and

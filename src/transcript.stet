@@ -97,16 +97,31 @@ pub fn print_state(
   if outcome is :failed(cause) and not cause.kind.is_deadlock {
     for line in cause.lines { print("  Line {line} fails: {script.code_at(line)}") }
   } else {
-    threads = kernel.unfinished_threads()
-    shown = if detail == :full { threads.size } else { min(threads.size, brief_rows) }
-    for thread in threads[..shown] { print("  {whereabouts(script, kernel, thread)}") }
-    if shown < threads.size { print(omission(threads.size - shown)) }
+    print_threads(script, kernel, detail, print)
   }
 
   if script.counters.is_empty() { return }
   values =
     List.filled_by(script.counters.size, at => "{script.counters[at].name} = {kernel.memory[at]}")
   print("  Counters: {values.join(", ")}")
+}
+
+// Past its first rows, a brief list leaves out a thread that holds no lock and is in the same state
+// as an earlier one. So a pool of workers can't hide the threads that are frozen.
+fn print_threads(script: Script, kernel: Kernel, detail: Detail, print: fn(Str)) {
+  holders = Set.of(kernel.holders.filter_map(holder => holder))
+  var states = Set<(u32, Bool)>(), omitted = 0
+  for row, thread in kernel.unfinished_threads() {
+    is_new = states.add((kernel.positions[thread], kernel.obstacle(script, thread) is none))
+    if detail == :full or row < brief_rows or is_new or holders.has(thread) {
+      if omitted > 0 { print(omission(replace(edit omitted, 0))) }
+      print("  {whereabouts(script, kernel, thread)}")
+    } else {
+      omitted += 1
+    }
+  }
+
+  if omitted > 0 { print(omission(omitted)) }
 }
 
 fn whereabouts(script: Script, kernel: Kernel, thread: ThreadId) -> Text {
