@@ -67,3 +67,12 @@ test "the findings are those of the plain Scheduler" (seed: u64, max_reversals: 
   chosen = Settings { trials: 1 + rng.below(100), max_reversals, max_steps: 2000, seed }
   expect search(script, chosen) == search_with(script, none, chosen)
 }
+
+test "a poll that would end as soon as the loader ran may still time out" {
+  script = script_of(
+    `counter done; thread game {; local tries = 0;`
+      + `while not done and tries < 10 {; tries += 1; yield; }; assert done; };`
+      + `thread loader {; done = 1; }`
+  )
+  expect search(script, Settings { ..settings(10_000, 3), max_steps: 100_000 }).failures_at(8) > 0
+}
