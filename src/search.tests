@@ -76,3 +76,28 @@ test "a poll that would end as soon as the loader ran may still time out" {
   )
   expect search(script, Settings { ..settings(10_000, 3), max_steps: 100_000 }).failures_at(8) > 0
 }
+
+// The game polls for the loader, and runs `fallback` from line 10 on if it gives up.
+fn poller(tries: Int, fallback: Str, others: Str) -> Script {
+  script_of(
+    "counter done; counter busy; thread game \{; local tries = 0;"
+      + "while not done and tries < {tries} \{; tries += 1; yield; }"
+      + "; if not done \{; {fallback}; }; }; {others}"
+  )
+}
+
+const screen = `thread screen {; while 1 {; yield; }; }`
+
+test "a yield doesn't hide a timeout of any length, even in a game that never ends" (seed: u64) {
+  var rng = random.new(seed)
+  tries = 1 + (rng.below(200) >> rng.below(8))
+  loader = "thread loader \{; repeat {rng.below(4)} \{; }; done = 1; };"
+  script = poller(tries, "assert 0", loader + if rng.chance(0.5) { screen } else { "" })
+  expect search(script, Settings { ..settings(3000, 1, seed), max_steps: 8000 }).failures_at(10) > 0
+}
+
+test "a race that can only follow a timeout is found" {
+  loader = `thread loader {; assert not busy; done = 1; };`
+  script = poller(10, "busy = 1; busy = 0", loader + each(screen, ""))
+  expect search(script, Settings { ..settings(50_000, 3), max_steps: 1000 }).failures_at(15) > 0
+}
