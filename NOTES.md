@@ -23,7 +23,8 @@
 - The trials take turns at planning 0, 1, 2 and so on up to `--reversals` reversals, spread over the
   length of the earlier trials. A reversal never raises a thread.
 - A thread that yields waits until no other can run, or until the next reversal. Half of the trials
-  ignore yields up to a random step, as a real system may.
+  ignore yields up to a random step, as a real system may. Some ignore them for up to a quarter of
+  `--max-steps`, so a poll's timeout is found if it takes fewer steps than that.
 - A signal only sets its event. A waiter that doesn't run before a `reset` misses it.
 - A cycle of locks fails at once. Any other deadlock fails only once no thread can run, so its
   schedule includes the other threads' work, and a thread that never ends turns it into a cut-off.

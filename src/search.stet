@@ -10,6 +10,10 @@ import ./trial { Plan }
 
 const parts_per_round = 32
 
+// A stretched trial ignores yields for at most a quarter of the step limit, so that a game whose
+// polls have no timeout still has room to finish.
+const eager_share = 4
+
 pub type Count = Int where it >= 1, "has to be at least 1"
 
 pub data Settings { trials: Count, max_reversals: u8, max_steps: Count, seed: u64 }
@@ -101,11 +105,17 @@ fn run_trials(
   for trial in first..first + count {
     var rng = random.stream(settings.seed, trial)
     reversals = trial % (Int(settings.max_reversals) + 1)
-    is_stretched = may_be_endless and rng.chance(0.5)
-    horizon = if is_stretched { stretch(edit rng, usual, settings.max_steps) } else { usual }
-    plan.draw(edit rng, script.threads.size, reversals, horizon)
     is_eager = has_yields and rng.chance(0.5)
-    if is_eager { plan.make_eager(edit rng, usual) }
+    is_stretched = if may_be_endless { rng.chance(0.5) } else { is_eager and rng.chance(0.25) }
+    furthest = if is_eager {
+      max(usual, settings.max_steps / eager_share)
+    } else {
+      settings.max_steps
+    }
+
+    horizon = if is_stretched { stretch(edit rng, usual, furthest) } else { usual }
+    plan.draw(edit rng, script.threads.size, reversals, horizon)
+    if is_eager { plan.make_eager(edit rng, horizon) }
     plan.run(script, edit engine, settings.max_steps)
 
     outcome = engine.outcome(script)
@@ -124,10 +134,10 @@ fn run_trials(
   findings
 }
 
-// Runs that are cut off say nothing about where the races are, as when a game's main loop never
-// ends. So this picks a horizon at any scale from the usual one up to the step limit.
-fn stretch(edit rng: Rng, usual: Int, max_steps: Int) -> Int {
-  max_steps >> rng.below(u64(max_steps / usual).bit_width())
+// The usual runs don't show how late a race may come if a game's main loop never ends, or if a poll
+// has a timeout that they never reach. So this picks a horizon at any scale up to the furthest.
+fn stretch(edit rng: Rng, usual: Int, furthest: Int) -> Int {
+  furthest >> rng.below(u64(furthest / usual).bit_width())
 }
 
 fn Findings.record(edit self, outcome: Outcome, engine: Engine) {
