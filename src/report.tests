@@ -36,3 +36,26 @@ test "a failure says how far it was reduced" {
   expect reduce(script, :failed(Cause { kind: :assertion, lines: [6] }), group).length()
     == "The shortest took 11 steps, reduced here to 1."
 }
+
+fn codes_in(script: Script, settings: Settings) -> List<Text> {
+  var codes = List<Text>()
+  Report.new(script, settings, search.search(script, settings)).print(script, line => {
+    if line.strip_prefix("Replay code: ") is some(code) { codes.push(code) }
+  })
+
+  codes
+}
+
+test "a code stays small when two pools have to finish in a certain order" {
+  script = script_of(
+    `counter last; thread a * 500 {; last = 1; }; thread b * 500 {; last = 2; }; finally last == 2`
+  )
+  codes = codes_in(script, Settings { trials: 20, max_reversals: 3, max_steps: 1000, seed: 1 })
+  expect codes.size == 1 and codes[0].size <= 48
+}
+
+test "so does the code of a trial that's cut off" {
+  script = script_of(`counter n; thread a * 200 {; n += 1; }; thread s {; while 1 {; yield; }; }`)
+  codes = codes_in(script, Settings { trials: 20, max_reversals: 3, max_steps: 1000, seed: 1 })
+  expect codes.size == 1 and codes[0].size <= 48
+}

@@ -64,3 +64,23 @@ thread screen {
 END
 expect_exit 3 run spin --trials 100 --max-steps 3000000000000
 expect_line '^  Counters: frames = 1000000000000$'
+
+# A freeze among the most threads has a code that fits on a command line.
+cat > freeze <<END
+counter loaded
+event ready
+thread worker * 65534 {
+  loaded += 1
+}
+thread game {
+  wait ready
+}
+thread screen {
+  while 1 {
+    yield
+  }
+}
+END
+expect_exit 3 run freeze --trials 10
+expect_exit 3 replay freeze "$(first_code)"
+expect_line '^  game is blocked at line 7: wait ready$'
