@@ -59,3 +59,35 @@ test "so does the code of a trial that's cut off" {
   codes = codes_in(script, Settings { trials: 20, max_reversals: 3, max_steps: 1000, seed: 1 })
   expect codes.size == 1 and codes[0].size <= 48
 }
+
+const jobs: List<Text> = [
+  "last = ID",
+  "local seen = n; n = seen + 1",
+  "acquire m; n += 1; release m; last = ID",
+  `if not ready {; n += 1; }`,
+  "ready = 1",
+  "signal go; reset go",
+  "wait go; n += 1",
+  `while not ready {; yield; }`,
+  `while 1 {; acquire m; yield; release m; }`,
+]
+
+// Returns a script with a few pools of up to 100 threads, each doing one of the usual jobs.
+fn random_pools(edit rng: random.Rng) -> Script {
+  var code = "counter n; counter last; counter ready; lock m; event go;"
+  for pool in 0..rng.between(1, 4) {
+    copies = rng.between(1, if rng.chance(0.5) { 3 } else { 100 })
+    job = jobs[rng.below(jobs.size)].replace("ID", "{pool}")
+    code.add("thread t{pool} * {copies} \{; {job}; };")
+  }
+
+  trace(code)
+  script_of(code + "finally last == {rng.below(2)}; finally n % 2 == 0")
+}
+
+test "no code is longer than a few lines, whatever the pools do" (seed: u64) {
+  set_time_limit(120s)
+  var rng = random.new(seed)
+  settings = Settings { trials: 8, max_reversals: 3, max_steps: 1000, seed }
+  for code in codes_in(random_pools(edit rng), settings) { expect code.size <= 240 }
+}
