@@ -34,7 +34,9 @@
   Shortening gives up after a fixed amount of work, which doesn't depend on the machine.
 - A report lists the first 24 unfinished threads. After those it lists only the ones that hold a
   lock, or are the first to be blocked or able to run at their line.
-- The first trial that's cut off gets a code too. It isn't shortened, so it lists every thread.
+- The first trial that's cut off gets a code too. It keeps every thread and step, but priorities are
+  reordered to make it small, as long as each `thread` of the script still has copies in the same
+  states: finished, able to run, or blocked at a given line.
 - A code may be typed in either case. It survives changes to comments, blank lines, indentation and
   the number of spaces in a gap, and no others. The check is a CRC-32, so it catches accidents and
   not forgeries.

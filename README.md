@@ -80,7 +80,8 @@ A trial shuffles the threads' priorities, always runs the highest that isn't blo
 the running thread at a few random steps. That's probabilistic concurrency testing. So a schedule is
 just an order of priority in which a thread may appear several times, each with a budget of steps
 (src/schedule.stet). Shortening edits that list, and a replay code stores it, so a code stays small
-however long the run is.
+however long the run is. Threads whose priorities don't matter are put in the script's order, which
+a code stores as one series (src/regroup.stet), so a large pool adds little to it.
 
 There are two engines, which take exactly the same steps. The plain one (src/scheduler.stet) runs
 every replay, and every failure that's reported. Trials and shortening use the fast one
@@ -124,7 +125,7 @@ panic or a hang.
   always the plain engine's.
 - **A code brings back its failure.** Each code in a report is accepted for that script, and decodes
   to exactly the schedule that's printed under it, which ends in the cause that it's listed under.
-  Even a forged code can name only the script's own threads.
+  A cut-off's code is accepted too. Even a forged code can name only the script's own threads.
 - **Every trial is counted.** Each batch counts its trials under the ways that they ended, merging
   keeps those counts, and they add up to the number asked for. The report lists every cause with its
   count, and is a pass just when every trial passed.
@@ -143,12 +144,14 @@ Three things are checked at run time:
 - The proofs don't say that a trial's demotions follow its plan, or that the schedule recorded for
   it repeats it. So the trial that each cause is reduced from is run again on the plain engine, and
   the program stops if it ends differently.
-- It also stops if a trial is cut off before the step limit.
+- It also stops if a trial is cut off before the step limit, or if the schedule in a cut-off's code
+  isn't cut off at that limit.
 
 The rest is only tested: parsing; that the compiler's code is accepted; that a code is refused if
-it's mistyped or the script has changed; the code of a trial that's cut off; the random plans, and
-that both engines follow them alike; that the same command prints the same report; and all that's
-printed, including the rows of a replay. The engines are compared on random games, on random scripts
-with arithmetic and long loops, and on the load in bench/. The scheduler, trials and shortening are
-compared with a plain model on random games, and with an exhaustive search of small ones
-(src/model.tests). Shortening usually finds the fewest steps, but doesn't promise to.
+it's mistyped or the script has changed; that codes are small; that a cut-off's code shows the same
+freeze as its trial; the random plans, and that both engines follow them alike; that the same
+command prints the same report; and all that's printed, including the rows of a replay. The engines
+are compared on random games, on random scripts with arithmetic and long loops, and on the load in
+bench/. The scheduler, trials and shortening are compared with a plain model on random games, and
+with an exhaustive search of small ones (src/model.tests). Shortening usually finds the fewest
+steps, but doesn't promise to.

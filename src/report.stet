@@ -1,9 +1,7 @@
 // Turns a search's findings into a report, with a short schedule and a replay code for each cause.
 import parallel
-import ./engine { Engine }
-import ./kernel { Kernel }
+import ./cut_off { CutOff }
 import ./outcome { Outcome }
-import ./program { compile }
 import ./replay_code
 import ./schedule { Schedule }
 import ./scheduler
@@ -15,7 +13,7 @@ import ./transcript
 data Failure { outcome: Outcome, group: Group, shortened: Schedule, code: Text }
 
 // The failures go from the commonest to the rarest.
-pub type Report { settings: Settings, failures: List<Failure>, cut_off: Group? }
+pub type Report { settings: Settings, failures: List<Failure>, cut_off: CutOff? }
 
 pub fn Report.new(script: Script, settings: Settings, findings: Findings) -> Report {
   // Every cause is listed with its own trials, and no trial is lost or counted twice.
@@ -37,6 +35,11 @@ pub fn Report.new(script: Script, settings: Settings, findings: Findings) -> Rep
       and if scheduler.run(script, failure.shortened) returns run { run.outcome == failure.outcome }
   }
 
+  claim if result.cut_off is some(cut_off) {
+    replay_code.stands_for(script, cut_off.code, cut_off.schedule)
+      and if scheduler.run(script, cut_off.schedule) returns run { run.outcome == :unfinished }
+  }
+
   failed = findings.groups.entry_list().filter(entry => entry.key is :failed(_))
   var failures = parallel.map(failed, entry => reduce(script, entry.key, entry.value))
   prove failures.map(failure => failure.group.trials) == failed.map(entry => entry.value.trials)
@@ -44,8 +47,8 @@ pub fn Report.new(script: Script, settings: Settings, findings: Findings) -> Rep
   prove failures.sum(failure => failure.group.trials) == failed.sum(entry => entry.value.trials)
   proof adds_up(findings.groups.entry_list(), findings.groups.get(:unfinished)?.trials else 0)
 
-  // A trial that was cut off isn't shortened, since any schedule that stops early would match it.
-  Report { settings, failures, cut_off: findings.groups.get(:unfinished) }
+  cut_off = findings.groups.get(:unfinished).map(group => CutOff.new(script, group))
+  Report { settings, failures, cut_off }
 }
 
 proof fn adds_up(entries: [MapEntry<Outcome, Group>], cut_off: Int) {
@@ -96,25 +99,16 @@ pub fn Report.print(self, script: Script, print: fn(Str)) {
     transcript.print_ending(script, failure.shortened, :brief, print)
   }
 
-  if @cut_off is some(group) {
+  if @cut_off is some(cut_off) {
     print("")
     print(
-      "No verdict on {group.trials.with_noun("trial")}, cut off after "
+      "No verdict on {cut_off.trials.with_noun("trial")}, cut off after "
         + "{@settings.max_steps.with_noun("step")}."
     )
     print("That may be a freeze, a polling loop that needs a `yield`, or too low a --max-steps.")
-    print("Replay code: {replay_code.encode(script, group.example)}")
-    transcript.print_state(script, state_after(script, group.example), :unfinished, :brief, print)
+    print("Replay code: {cut_off.code}")
+    transcript.print_state(script, cut_off.kernel, :unfinished, :brief, print)
   }
-}
-
-// A trial that was cut off may have taken far more steps than the Scheduler could.
-fn state_after(script: Script, schedule: Schedule) -> Kernel {
-  program = compile(script)
-  var engine = Engine.new(script, program)
-  engine.load(script, schedule.slots, schedule.eager_steps, spare_ranks: 0)
-  engine.run_until(script, schedule.max_steps)
-  engine.kernel(script)
 }
 
 fn Report.summary(self) -> Text {

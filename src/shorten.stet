@@ -2,6 +2,7 @@
 // kept if a real run of it ends the same way and is simpler. The result may not be the shortest.
 import ./engine { Engine }
 import ./program { compile }
+import ./regroup { regroup }
 import ./schedule { Schedule, Slot }
 import ./scheduler { Run }
 import ./script { Script }
@@ -75,7 +76,7 @@ fn Shortener.offer(edit self, take slots: List<Slot>, eager_steps: Int) -> Bool 
 }
 
 fn Shortener.attempt(edit self, take slots: List<Slot>) -> Bool {
-  if @runs_left == 0 { fail OutOfRuns {} }
+  if @runs_left <= 0 { fail OutOfRuns {} }
   @runs_left -= 1
   @offer(slots, @best.eager_steps)
 }
@@ -87,7 +88,7 @@ fn Shortener.simplify(edit self) {
     before = copy @best
     _ = @offer(@best.slots, eager_steps: 0)
     @drop_idle_slots()
-    @sort_slots()
+    @regroup_slots()
     @drop_slots()
     @drop_budgets()
     @cut_budgets(largest_cut)
@@ -108,24 +109,14 @@ fn Shortener.drop_idle_slots(edit self) {
   _ = @attempt(busy)
 }
 
-// Puts threads in the script's order where their priorities don't matter, below those that are due
-// a reversal. It tries the whole list, then halves, quarters, and so on.
-fn Shortener.sort_slots(edit self) {
-  var width = @best.slots.size
-  while width > 1 {
-    for at in 0..@best.slots.size by width {
-      var slots = @best.slots
-      slots[at..min(at + width, slots.size)].sort_by(slot => if slot.budget is none {
-        Int(slot.thread)
-      } else {
-        -1
-      })
+fn Shortener.regroup_slots(edit self) {
+  regrouped = regroup(@script, copy @best, candidate => @ends_alike(candidate))
+  _ = @offer(regrouped.slots, @best.eager_steps)
+}
 
-      _ = @attempt(slots)
-    }
-
-    width /= 2
-  }
+fn Shortener.ends_alike(edit self, candidate: Schedule) -> Bool {
+  @runs_left -= 1
+  @engine.run(@script, candidate).outcome == @run.outcome
 }
 
 // Tries to drop halves of the list, then quarters, and so on.
