@@ -128,7 +128,7 @@ panic or a hang.
   A cut-off's code is accepted too. Even a forged code can name only the script's own threads.
 - **Every trial is counted.** Each batch counts its trials under the ways that they ended, merging
   keeps those counts, and they add up to the number asked for. The report lists every cause with its
-  count, and is a pass just when every trial passed.
+  count. It's a pass just when every trial passed, and a failure just when one failed.
 - On the plain engine, one thread's step never takes away another's lock, or moves it on. A cycle of
   locks is noticed at the step that closes it, and resetting the kernel doesn't allocate.
 

@@ -29,6 +29,10 @@ pub fn Report.new(script: Script, settings: Settings, findings: Findings) -> Rep
   // It's a pass just when every trial passed.
   claim (result.outcome() is :passed) == findings.groups.is_empty()
 
+  // It's a failure just when some trial failed, however many others were cut off.
+  claim (result.outcome() is :failed(_))
+    == any outcome, _ in findings.groups { outcome is :failed(_) }
+
   // Each code replays the steps that are printed under it, and they end in its cause.
   claim every failure in result.failures {
     replay_code.stands_for(script, failure.code, failure.shortened)
