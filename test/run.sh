@@ -84,3 +84,14 @@ END
 expect_exit 3 run freeze --trials 10
 expect_exit 3 replay freeze "$(first_code)"
 expect_line '^  game is blocked at line 7: wait ready$'
+
+# Shortening takes about a second, even if each step wakes a crowd that then blocks again.
+expect_quick_failure() {
+  printf '%s\n' 'counter n' 'lock m' 'event turn auto' 'thread first {' 'signal turn' '}' \
+    'thread worker * 700 {' "$@" '}' 'finally n == 0' > crowd
+  code=0
+  timeout 12 "$PROGRAM" run crowd --trials 1 --seed 2 > out || code=$?
+  [ "$code" = 1 ] || { echo "a crowd that does '$*': exit code $code, not 1"; exit 1; }
+}
+
+expect_quick_failure 'n += 1' 'wait until n == 700'
