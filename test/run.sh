@@ -95,3 +95,5 @@ expect_quick_failure() {
 }
 
 expect_quick_failure 'n += 1' 'wait until n == 700'
+expect_quick_failure 'acquire m' 'yield' 'n += 1' 'release m'
+expect_quick_failure 'wait turn' 'yield' 'n += 1' 'signal turn'
