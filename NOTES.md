@@ -31,7 +31,8 @@
 - A thread that's only queued for a stuck thread's lock isn't part of a deadlock's cause.
 - Finishing while holding a lock isn't a failure, unless another thread then waits for it.
 - Causes are listed from the commonest to the rarest, each reduced from its shortest trial.
-  Shortening gives up after a fixed amount of work, which doesn't depend on the machine.
+  Shortening gives up after a fixed amount of work, which doesn't depend on the machine, but it's
+  allowed 300 runs however slow they are.
 - A report lists the first 24 unfinished threads. After those it lists only the ones that hold a
   lock, or are the first to be blocked or able to run at their line.
 - The first trial that's cut off gets a code too. It keeps every thread and step, but priorities are

@@ -33,6 +33,7 @@ type Entry { slot: Slot, used: Int = 0, successor: Rank? = none }
 pub type Scheduler {
   pub readonly kernel: Kernel,
   pub readonly steps: Int = 0,
+  pub readonly blocks: Int = 0,  // This counts each time that a thread was found to be blocked.
   eager_steps: Int = 0,
   failure: Cause? = none,
   queue: RunQueue,
@@ -82,7 +83,7 @@ pub fn Scheduler.load(
   @kernel.reset(script)
   proof worlds.start_is_reached(script)
   @queue.reset(slots.size + spare_ranks)
-  (@steps, @eager_steps, @failure, @last_rank) = (0, eager_steps, none, none)
+  (@steps, @blocks, @eager_steps, @failure, @last_rank) = (0, 0, eager_steps, none, none)
   @entries.clear()
   @entries.grow_by(slots.size + spare_ranks, none)
 
@@ -188,7 +189,7 @@ pub inline fn Scheduler.watch_until<E>(
 
 // Returns the highest rank whose thread can run, and parks the blocked ones above it.
 inline fn Scheduler.next_rank(edit self, script: Script) -> Rank? {
-  claim identical(self, Scheduler { ..old self, queue: @queue })
+  claim identical(self, Scheduler { ..old self, queue: @queue, blocks: @blocks })
   claim if result is some(rank) { not @kernel.is_blocked(script, @slot_at(rank).thread) }
   claim every start: Race {
     if (old self).has_come_from(script, start) and @failure is none {
@@ -226,6 +227,7 @@ inline fn Scheduler.next_rank(edit self, script: Script) -> Rank? {
 
     obstacle = @kernel.obstacle(script, @entry(rank).slot.thread) else return rank
     @queue.park(rank, channel_of(obstacle))
+    @blocks += 1
   }
 }
 

@@ -4,12 +4,12 @@ import ./engine { Engine }
 import ./program { compile }
 import ./regroup { regroup }
 import ./schedule { Schedule, Slot }
-import ./scheduler { Run }
+import ./scheduler { Run, Scheduler }
 import ./script { Script }
 
-// Shortening stops after this many steps, or this many runs of a long schedule. It isn't timed, so
+// Shortening stops after this much work, or this many runs of a long schedule. It isn't timed, so
 // that every machine gets the same result.
-const step_allowance = 20_000_000
+const work_allowance = 20_000_000
 const run_allowance = 300
 
 type OutOfRuns {}
@@ -32,7 +32,7 @@ pub fn shorten(script: Script, schedule: Schedule) -> Schedule {
   claim every slot in result.slots { slot.thread < script.threads.size }
 
   run = scheduler.run(script, schedule)
-  runs_left = max(run_allowance, step_allowance / (run.steps + script.threads.size))
+  runs_left = max(run_allowance, work_allowance / work_of(script, schedule))
   program = compile(script)
   var shortener = Shortener {
     script,
@@ -47,6 +47,12 @@ pub fn shorten(script: Script, schedule: Schedule) -> Schedule {
   // This brings max_steps down to the length of the run.
   _ = shortener.offer(shortener.best.slots, shortener.best.eager_steps)
   shortener.best
+}
+
+// A step may wake a whole crowd that then blocks again, which can cost far more than the steps do.
+fn work_of(script: Script, schedule: Schedule) -> Int {
+  ended = Scheduler.after(script, schedule)
+  script.threads.size + ended.steps + ended.blocks
 }
 
 // Fewer steps matter most, then fewer slots and reversals, then earlier reversals, and then
