@@ -7,6 +7,21 @@
   blame wait at the same lines of the script.
 - It doesn't say what a trial that never ends is. A thread that polls for ever can't be told from a
   slow one, so the trial is cut off, and reported as neither passed nor failed.
+- Should a freeze behind a loading screen be a failure? While the screen polls, a lost wake-up is
+  only a cut-off, and so is a wait for a lock whose holder has finished. All cut-offs share one
+  code, so a poll with no `yield` that starves the loader can hide a real freeze, until it's mended
+  or another seed is tried. They could be grouped by the lines that threads are blocked at, or a
+  script could mark the threads that never end.
+- Should a signal release the threads that are already waiting, as some real systems do? Here a
+  waiter that doesn't run before a `reset` misses it, so a game on such a system may be shown a
+  deadlock that it can't have.
+- Should finishing while holding a lock be a failure? Here it's one only if another thread then
+  waits for that lock.
+- How large do scripts get? If each step wakes a crowd, a trial's time grows with the square of the
+  threads, to about a second for 10,000. A failure or a replay is run one step at a time, so one
+  that's billions of steps long takes minutes or more, even if the trials skipped to it at once.
+- Which matters more, few steps or a small code? Here it's the steps, so a failure that's
+  shortest with a reversal in each of 60 threads gets a code of 300 characters.
 
 ## Rules that must always hold
 1. A replay code shows me exactly the steps and the failure that it was printed with. If I mistype
@@ -24,12 +39,10 @@
   length of the earlier trials. A reversal never raises a thread.
 - A thread that yields waits until no other can run, or until the next reversal. Half of the trials
   ignore yields up to a random step, as a real system may. Some ignore them for up to a quarter of
-  `--max-steps`, so a poll's timeout is found if it takes fewer steps than that.
-- A signal only sets its event. A waiter that doesn't run before a `reset` misses it.
+  `--max-steps`, so a timeout that takes more steps than that may never be found.
 - A cycle of locks fails at once. Any other deadlock fails only once no thread can run, so its
   schedule includes the other threads' work, and a thread that never ends turns it into a cut-off.
 - A thread that's only queued for a stuck thread's lock isn't part of a deadlock's cause.
-- Finishing while holding a lock isn't a failure, unless another thread then waits for it.
 - Causes are listed from the commonest to the rarest, each reduced from its shortest trial.
   Shortening gives up after a fixed amount of work, which doesn't depend on the machine, but it's
   allowed 300 runs however slow they are.
