@@ -113,6 +113,52 @@ test "a trial that's cut off doesn't count as a pass" with scenarios {
   })
 }
 
+// The screen queues a frame on each poll, and the renderer has to draw them all.
+const frames = """
+  counter done
+  counter queued
+  counter drawn
+  counter stopped
+  lock gpu
+  thread loader \{
+    repeat 5 \{
+      acquire gpu
+      release gpu
+    }
+    done = 1
+  }
+  thread screen \{
+    while not done \{
+      queued += 1
+      yield
+    }
+    stopped = 1
+  }
+  thread renderer \{
+    while not stopped or queued > 0 \{
+      wait until stopped or queued > 0
+      if queued > 0 \{
+        acquire gpu
+        queued -= 1
+        repeat 3 \{
+          drawn += 1
+        }
+        release gpu
+      }
+    }
+  }
+  """
+
+const nothing_failed = "Ran 10,000 trials with seed 1, and up to 3 reversals in each.\n"
+  + "No trial failed. Trials only sample the possible schedules, so others may still fail.\n"
+
+test "a higher step limit lets a game finish, though its work piles up in a poll" with scenarios {
+  with_tool(() => {
+    write_file("frames", frames)
+    expect run_command("run frames --max-steps 1000000") == CommandResult { stdout: nothing_failed }
+  })
+}
+
 fn refusal(message: Str) -> CommandResult {
   CommandResult { exit_code: 2, stderr: "provoke: {message}\n" }
 }
