@@ -101,3 +101,41 @@ test "a race that can only follow a timeout is found" {
   script = poller(10, "busy = 1; busy = 0", loader + each(screen, ""))
   expect search(script, Settings { ..settings(50_000, 3), max_steps: 1000 }).failures_at(15) > 0
 }
+
+// Returns a step limit above the default, at any scale up to a trillion.
+fn high_limit(edit rng: random.Rng, least: Int) -> Int {
+  least + (rng.below(1 << 40) >> rng.below(40))
+}
+
+test "a high enough limit lets any game finish, however much work a poll makes" (seed: u64) {
+  var rng = random.new(seed)
+  (load, work) = (rng.below(100_000) >> rng.below(17), rng.between(1, 100))
+  script = script_of(
+    "counter done; counter queued; thread loader \{; repeat {load} \{; }; done = 1; };"
+      + `thread screen {; while not done {; queued += 1; yield; }; };`
+      + `thread renderer {; wait until done; while queued > 0 {; queued -= 1;`
+      + "repeat {work} \{; }; }; }"
+  )
+
+  max_steps = high_limit(edit rng, 100_000 * (work + 3))
+  expect search(script, Settings { ..settings(1000, 3, seed), max_steps }).passed == 1000
+}
+
+// The game gives up after about `patience` steps, and the loader has `load` more steps afterward.
+fn timeouts(patience: Int, load: Int, chosen: Settings) -> Int {
+  loader = "thread loader \{; done = 1; repeat {load} \{; }; }"
+  search(poller(patience / 3, "assert 0", loader), chosen).failures_at(10)
+}
+
+test "a limit above the default doesn't have yields ignored for longer" (seed: u64) {
+  var rng = random.new(seed)
+  by_default = Settings { ..settings(1000, 3, seed), max_steps: 100_000 }
+  higher = Settings { ..by_default, max_steps: high_limit(edit rng, 100_001) }
+
+  // A load that fits within the default has the very same trials.
+  (patience, load) = (rng.below(200_000) >> rng.below(8), rng.below(45_000))
+  expect timeouts(patience, load, higher) == timeouts(patience, load, by_default)
+
+  // One that doesn't fit can't add to the quarter of the default for which yields are ignored.
+  expect timeouts(26_000 + rng.below(74_000), high_limit(edit rng, 100_000), higher) == 0
+}
