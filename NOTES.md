@@ -38,8 +38,9 @@
 - The trials take turns at planning 0, 1, 2 and so on up to `--reversals` reversals, spread over the
   length of the earlier trials. A reversal never raises a thread.
 - A thread that yields waits until no other can run, or until the next reversal. Half of the trials
-  ignore yields up to a random step, as a real system may. Some ignore them for up to a quarter of
-  `--max-steps`, so a timeout that takes more steps than that may never be found.
+  ignore yields up to a random step, as a real system may. That's within the length of the earlier
+  trials, or in some within a quarter of `--max-steps`. For this, a `--max-steps` above the default
+  counts as the default, and so an earlier trial that's longer than the default doesn't count.
 - A cycle of locks fails at once. Any other deadlock fails only once no thread can run, so its
   schedule includes the other threads' work, and a thread that never ends turns it into a cut-off.
 - A thread that's only queued for a stuck thread's lock isn't part of a deadlock's cause.

@@ -10,7 +10,7 @@ import ./replay_code { BadCode }
 import ./report { Report }
 import ./schedule { Schedule }
 import ./scheduler
-import ./search { Count, Settings }
+import ./search { Count, Settings, default_max_steps }
 import ./transcript
 
 // Looks for races in a script of a game's threads.
@@ -19,10 +19,10 @@ type Command =
   | replay(script: cli.File, code: Text)  // show every step of the schedule in a replay code
 
 data RunOptions {
-  trials: Count = 10_000,      // how many schedules to try
-  reversals: u8 = 3,           // the most demotions to plan in one trial
-  max_steps: Count = 100_000,  // cut a trial off after this many steps
-  seed: u64 = 1,               // another seed tries other schedules
+  trials: Count = 10_000,                // how many schedules to try
+  reversals: u8 = 3,                     // the most demotions to plan in one trial
+  max_steps: Count = default_max_steps,  // cut a trial off after this many steps
+  seed: u64 = 1,                         // another seed tries other schedules
 }
 
 Command is cli.Cli

@@ -8,6 +8,8 @@ import ./schedule { Schedule }
 import ./script { Script }
 import ./trial { Plan }
 
+pub const default_max_steps = 100_000
+
 const parts_per_round = 32
 
 // A stretched trial ignores yields for at most a quarter of the step limit, so that a game whose
@@ -25,6 +27,7 @@ pub type Findings {
   pub readonly passed: Int = 0,
   pub readonly groups: Map<Outcome, Group> = Map(),  // These are in order of first appearance.
   longest: Int = 0,  // This is the estimate of how many steps a run can take.
+  longest_within_default: Int = 0,  // This leaves out runs that the default limit would cut off.
 }
   claim not @groups.has(:passed)
 
@@ -48,7 +51,8 @@ fn search_with(script: Script, program: Program?, settings: Settings) -> Finding
   proved require is_code_for(program, script)
   claim result.total() == settings.trials
 
-  var findings = Findings { longest: script.steps.size }, done = 0
+  var findings = Findings { longest: script.steps.size, longest_within_default: script.steps.size }
+  var done = 0
   while done < settings.trials {
     invariant findings.total() == done and 0 <= done <= settings.trials
 
@@ -99,6 +103,7 @@ fn run_trials(
   }
 
   usual = min(earlier.longest, settings.max_steps)
+  most_eager = eager_limit(settings, earlier)
   may_be_endless = earlier.groups.has(:unfinished)
   has_yields = script.steps.any(step => step.action is :yield)
   var findings = Findings {}, engine = Engine.new(script, program), plan = Plan.new()
@@ -107,15 +112,10 @@ fn run_trials(
     reversals = trial % (Int(settings.max_reversals) + 1)
     is_eager = has_yields and rng.chance(0.5)
     is_stretched = if may_be_endless { rng.chance(0.5) } else { is_eager and rng.chance(0.25) }
-    furthest = if is_eager {
-      max(usual, settings.max_steps / eager_share)
-    } else {
-      settings.max_steps
-    }
-
+    furthest = if is_eager { max(usual, most_eager) } else { settings.max_steps }
     horizon = if is_stretched { stretch(edit rng, usual, furthest) } else { usual }
     plan.draw(edit rng, script.threads.size, reversals, horizon)
-    if is_eager { plan.make_eager(edit rng, horizon) }
+    if is_eager { plan.make_eager(edit rng, min(horizon, most_eager)) }
     plan.run(script, edit engine, settings.max_steps)
 
     outcome = engine.outcome(script)
@@ -127,17 +127,31 @@ fn run_trials(
 
     // A stretched or eager trial may be long only because it let a thread spin.
     if outcome is not :unfinished and not is_stretched and not is_eager {
-      findings.longest = max(findings.longest, engine.steps())
+      findings.note_length(engine.steps())
     }
   }
 
   findings
 }
 
+// Returns the most steps for which a trial may ignore yields. A poll can make work for the other
+// threads all that time, so this mustn't grow with a limit that was raised to let them finish it.
+fn eager_limit(settings: Settings, earlier: Findings) -> Int {
+  limit = min(settings.max_steps, default_max_steps)
+  earlier.longest_within_default.clamp(limit / eager_share, limit)
+}
+
 // The usual runs don't show how late a race may come if a game's main loop never ends, or if a poll
 // has a timeout that they never reach. So this picks a horizon at any scale up to the furthest.
 fn stretch(edit rng: Rng, usual: Int, furthest: Int) -> Int {
   furthest >> rng.below(u64(furthest / usual).bit_width())
+}
+
+fn Findings.note_length(edit self, steps: Int) {
+  @longest = max(@longest, steps)
+  if steps <= default_max_steps {
+    @longest_within_default = max(@longest_within_default, steps)
+  }
 }
 
 fn Findings.record(edit self, outcome: Outcome, engine: Engine) {
@@ -179,5 +193,6 @@ fn Findings.merge(edit self, later: Findings) {
 
   @passed += later.passed
   @longest = max(@longest, later.longest)
+  @longest_within_default = max(@longest_within_default, later.longest_within_default)
   for outcome, group in later.groups { @add(outcome, group) }
 }
