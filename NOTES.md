@@ -40,7 +40,8 @@
 - A thread that yields waits until no other can run, or until the next reversal. Half of the trials
   ignore yields up to a random step, as a real system may. That's within the length of the earlier
   trials, or in some within a quarter of `--max-steps`. For this, a `--max-steps` above the default
-  counts as the default, and so an earlier trial that's longer than the default doesn't count.
+  counts as the default, and so an earlier trial that's longer than the default doesn't count. With
+  `--ignore-yields`, a quarter of that half ignore them for just that many steps, and none for more.
 - A cycle of locks fails at once. Any other deadlock fails only once no thread can run, so its
   schedule includes the other threads' work, and a thread that never ends turns it into a cut-off.
 - A thread that's only queued for a stuck thread's lock isn't part of a deadlock's cause.

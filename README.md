@@ -29,10 +29,20 @@ loading freeze with two causes, and examples/loading_fixed.threads mends both.
 | `-n`, `--trials` | 10000 | How many schedules to try |
 | `--reversals` | 3 | The most reversals in one trial, up to 255. Deeper races need more |
 | `--max-steps` | 100000 | A trial is cut off after this many steps, with no verdict |
+| `--ignore-yields` | See below | The most steps for which a trial ignores yields. 0 means never |
 | `--seed` | 1 | Another seed tries other schedules |
 
 Both commands exit with 1 for a failure, 2 for bad input, 3 if nothing failed but a run was cut off,
 and otherwise 0. Trials only sample the schedules, so 0 doesn't mean that the game is safe.
+
+A real system may return from a `yield` at once, so half of the trials ignore yields in their first
+steps. By default that's for up to 25,000 steps, or the length of a usual trial if that's longer and
+within 100,000. A lower `--max-steps` shrinks that, but a higher one doesn't add to it.
+
+- **Raise `--ignore-yields`** to find a timeout that ends more steps into the run than that. Some
+  trials go all the way to it, so keep `--max-steps` high enough for the game to finish afterward.
+- **Lower it,** or raise `--max-steps`, if a healthy game is cut off because work piles up while a
+  thread polls. A timeout that takes more steps than you allow may then be missed.
 
 ## Scripts
 

@@ -10,7 +10,7 @@ import ./replay_code { BadCode }
 import ./report { Report }
 import ./schedule { Schedule }
 import ./scheduler
-import ./search { Count, Settings, default_max_steps }
+import ./search { Count, Settings, Steps, default_max_steps }
 import ./transcript
 
 // Looks for races in a script of a game's threads.
@@ -22,6 +22,7 @@ data RunOptions {
   trials: Count = 10_000,                // how many schedules to try
   reversals: u8 = 3,                     // the most demotions to plan in one trial
   max_steps: Count = default_max_steps,  // cut a trial off after this many steps
+  ignore_yields: Steps?,                 // ignore yields for at most this many steps (0 is never)
   seed: u64 = 1,                         // another seed tries other schedules
 }
 
@@ -38,8 +39,8 @@ table exit_code(outcome: Outcome) -> u8 {
 
 fn run(file: Path, options: RunOptions) -> Outcome {
   script = parser.parse(io.read_text(file))
-  RunOptions { trials, reversals, max_steps, seed } = options
-  settings = Settings { trials, max_reversals: reversals, max_steps, seed }
+  RunOptions { trials, reversals, max_steps, ignore_yields, seed } = options
+  settings = Settings { trials, max_reversals: reversals, max_steps, seed, ignore_yields }
   report = Report.new(script, settings, search.search(script, settings))
   report.print(script, line => Console.print(line))
   report.outcome()

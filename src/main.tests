@@ -159,6 +159,36 @@ test "a higher step limit lets a game finish, though its work piles up in a poll
   })
 }
 
+test "so does ignoring yields for fewer steps" with scenarios {
+  with_tool(() => {
+    write_file("frames", frames)
+    expect run_command("run frames --ignore-yields 100") == CommandResult { stdout: nothing_failed }
+  })
+}
+
+const timeout = """
+  counter done
+  thread loader \{
+    done = 1
+  }
+  thread game \{
+    local tries = 0
+    while not done and tries < 10 \{
+      tries += 1
+      yield
+    }
+    assert done
+  }
+  """
+
+test "a poll doesn't time out if yields are never ignored" with scenarios {
+  with_tool(() => {
+    write_file("timeout", timeout)
+    expect run_command("run timeout").exit_code == 1
+    expect run_command("run timeout --ignore-yields 0") == CommandResult { stdout: nothing_failed }
+  })
+}
+
 fn refusal(message: Str) -> CommandResult {
   CommandResult { exit_code: 2, stderr: "provoke: {message}\n" }
 }
@@ -170,7 +200,9 @@ test "bad input is refused" with scenarios {
     expect run_command("run absent") == refusal("\"absent\": no such file or folder")
     expect run_command("replay loading AQAAAAIBAAAAAOFDV5SA")
       == refusal("that replay code is mistyped, or was made for a different script")
-    for option in ["--trials 0", "--max-steps 0", "--reversals 256", "--seed -1"] {
+    for option in [
+      "--trials 0", "--max-steps 0", "--reversals 256", "--seed -1", "--ignore-yields -1",
+    ] {
       expect run_command("run lost {option}").exit_code == 2
     }
   })

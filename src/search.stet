@@ -12,13 +12,20 @@ pub const default_max_steps = 100_000
 
 const parts_per_round = 32
 
-// A stretched trial ignores yields for at most a quarter of the step limit, so that a game whose
-// polls have no timeout still has room to finish.
+// By default, a stretched trial ignores yields for at most a quarter of the step limit, so that a
+// game whose polls have no timeout still has room to finish.
 const eager_share = 4
 
 pub type Count = Int where it >= 1, "has to be at least 1"
+pub type Steps = Int where it >= 0, "can't be negative"
 
-pub data Settings { trials: Count, max_reversals: u8, max_steps: Count, seed: u64 }
+pub data Settings {
+  trials: Count,
+  max_reversals: u8,
+  max_steps: Count,
+  seed: u64,
+  ignore_yields: Steps? = none,
+}
 
 // The example is the group's shortest trial, and the earliest of those.
 pub data Group { trials: Int, example: Schedule }
@@ -102,6 +109,11 @@ fn run_trials(
     result.count(outcome) == Engine.outcome.calls.count(call => call.result == outcome)
   }
 
+  // No trial ignores yields for longer than was asked, or else than the default limit allows.
+  claim before Plan.run(plan, _, _, _) {
+    plan.eager_steps <= (settings.ignore_yields else default_max_steps)
+  }
+
   usual = min(earlier.longest, settings.max_steps)
   most_eager = eager_limit(settings, earlier)
   may_be_endless = earlier.groups.has(:unfinished)
@@ -110,12 +122,19 @@ fn run_trials(
   for trial in first..first + count {
     var rng = random.stream(settings.seed, trial)
     reversals = trial % (Int(settings.max_reversals) + 1)
-    is_eager = has_yields and rng.chance(0.5)
+    is_eager = has_yields and most_eager > 0 and rng.chance(0.5)
     is_stretched = if may_be_endless { rng.chance(0.5) } else { is_eager and rng.chance(0.25) }
     furthest = if is_eager { max(usual, most_eager) } else { settings.max_steps }
     horizon = if is_stretched { stretch(edit rng, usual, furthest) } else { usual }
     plan.draw(edit rng, script.threads.size, reversals, horizon)
-    if is_eager { plan.make_eager(edit rng, min(horizon, most_eager)) }
+    if is_eager {
+      // A random step is seldom close to the number that was asked for.
+      goes_all_the_way = settings.ignore_yields is not none and rng.chance(0.25)
+      plan.make_eager(
+        if goes_all_the_way { most_eager } else { 1 + rng.below(min(horizon, most_eager)) }
+      )
+    }
+
     plan.run(script, edit engine, settings.max_steps)
 
     outcome = engine.outcome(script)
@@ -137,6 +156,7 @@ fn run_trials(
 // Returns the most steps for which a trial may ignore yields. A poll can make work for the other
 // threads all that time, so this mustn't grow with a limit that was raised to let them finish it.
 fn eager_limit(settings: Settings, earlier: Findings) -> Int {
+  if settings.ignore_yields is some(asked) { return min(asked, settings.max_steps) }
   limit = min(settings.max_steps, default_max_steps)
   earlier.longest_within_default.clamp(limit / eager_share, limit)
 }

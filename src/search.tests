@@ -139,3 +139,20 @@ test "a limit above the default doesn't have yields ignored for longer" (seed: u
   // One that doesn't fit can't add to the quarter of the default for which yields are ignored.
   expect timeouts(26_000 + rng.below(74_000), high_limit(edit rng, 100_000), higher) == 0
 }
+
+test "a timeout is found just when yields are ignored for long enough" (seed: u64) {
+  var rng = random.new(seed)
+  tries = 1 + (rng.below(1 << 30) >> rng.below(30))
+  load = rng.below(1 << 32) >> rng.below(32)
+
+  // This is the step of the poll's last yield.
+  needed = 1 + 3 * tries
+  enough = Settings { ..settings(1000, 0, seed), max_steps: 1 << 40, ignore_yields: needed }
+  expect timeouts(3 * tries, load, enough) > 0
+  expect timeouts(3 * tries, load, Settings { ..enough, ignore_yields: needed - 1 }) == 0
+}
+
+test "yields may be ignored for a whole trial" {
+  chosen = Settings { ..settings(1000, 3), ignore_yields: each(200, Int.max_value()) }
+  expect timeouts(180, 0, chosen) > 0
+}

@@ -13,7 +13,7 @@ pub type Plan {
   slots: List<Slot> = [],
   reversals: List<Reversal> = [],
   spare_ranks: Size = 0,
-  eager_steps: Int = 0,
+  pub readonly eager_steps: Int = 0,
 }
 
 pub fn Plan.new() -> Plan { Plan {} }
@@ -38,10 +38,8 @@ pub fn Plan.draw(edit self, edit rng: Rng, threads: Size, reversals: Size, horiz
   }
 }
 
-// Has the trial ignore yields up to a random step, so that a polling thread can starve the others.
-pub fn Plan.make_eager(edit self, edit rng: Rng, horizon: Int) {
-  @eager_steps = 1 + rng.below(horizon)
-}
+// Has the trial ignore yields in its first steps, so that a polling thread can starve the others.
+pub fn Plan.make_eager(edit self, steps: Int) { @eager_steps = steps }
 
 // Runs the trial, and leaves the engine where it ended.
 pub fn Plan.run(self, script: Script, edit engine: Engine, max_steps: Int) {

@@ -45,7 +45,7 @@ test "a trial's schedule repeats it, on a new scheduler and in the plain version
   var plan = Plan.new(), reused = Engine.new(script, program)
   for reversals in 0..8 {
     plan.draw(edit rng, script.threads.size, reversals, 20)
-    if rng.chance(0.5) { plan.make_eager(edit rng, 20) }
+    if rng.chance(0.5) { plan.make_eager(rng.between(1, 20)) }
     plan.run(script, edit reused, rng.between(1, 100))
     schedule = reused.schedule()
 
