@@ -1,27 +1,7 @@
 # Notes
 
 ## Open questions about the spec
-- It gives no script language, so README.md defines one. Each line is one atomic step. Is that as
-  fine as the testers need? They have to write `x += 1` as a read and a write to make it race.
-- It doesn't say when two deadlocks have the same cause. Here they do if the threads that are to
-  blame wait at the same lines of the script.
-- It doesn't say what a trial that never ends is. A thread that polls for ever can't be told from a
-  slow one, so the trial is cut off, and reported as neither passed nor failed.
-- Should a freeze behind a loading screen be a failure? While the screen polls, a lost wake-up is
-  only a cut-off, and so is a wait for a lock whose holder has finished. All cut-offs share one
-  code, so a poll with no `yield` that starves the loader can hide a real freeze, until it's mended
-  or another seed is tried. They could be grouped by the lines that threads are blocked at, or a
-  script could mark the threads that never end.
-- Should a signal release the threads that are already waiting, as some real systems do? Here a
-  waiter that doesn't run before a `reset` misses it, so a game on such a system may be shown a
-  deadlock that it can't have.
-- Should finishing while holding a lock be a failure? Here it's one only if another thread then
-  waits for that lock.
-- How large do scripts get? If each step wakes a crowd, a trial's time grows with the square of the
-  threads, to about a second for 10,000. A failure or a replay is run one step at a time, so one
-  that's billions of steps long takes minutes or more, even if the trials skipped to it at once.
-- Which matters more, few steps or a small code? Here it's the steps, so a failure that's
-  shortest with a reversal in each of 60 threads gets a code of 300 characters.
+None.
 
 ## Rules that must always hold
 1. A replay code shows me exactly the steps and the failure that it was printed with. If I mistype
@@ -33,6 +13,10 @@
    aren't a deadlock.
 5. Every failed trial is counted under its cause, and the same command prints the same report.
 6. When nothing fails, I'm told how many trials ran, and never that my program is safe.
+7. A thread that I'm told is frozen can never take another step, under any schedule.
+8. Every trial that stops with a frozen thread is counted under its freeze, whatever other trials
+   were cut off.
+9. A freeze's code replays exactly its steps and cause, and shortening keeps that cause.
 
 ## Other rules that a user would notice
 - The trials take turns at planning 0, 1, 2 and so on up to `--reversals` reversals, spread over the
@@ -43,14 +27,24 @@
   counts as the default, and so an earlier trial that's longer than the default doesn't count. With
   `--ignore-yields`, a quarter of that half ignore them for just that many steps, and none for more.
 - A cycle of locks fails at once. Any other deadlock fails only once no thread can run, so its
-  schedule includes the other threads' work, and a thread that never ends turns it into a cut-off.
-- A thread that's only queued for a stuck thread's lock isn't part of a deadlock's cause.
+  schedule includes the other threads' work, and a thread that never ends turns it into a freeze.
+- Only a trial or replay that would be cut off is a freeze. One that ends in another failure keeps
+  that cause, even if a thread was frozen by then.
+- Deadlocks share a cause when the threads to blame wait at the same lines, and so do freezes. A
+  thread that's only queued for a stuck or frozen thread's lock isn't to blame.
+- A freeze's schedule stops at the first step where its cause holds, which may be before any step.
+  Its trials all ran to the step limit, so it's reduced from the earliest of them.
+- A waiter can miss a `signal` that's reset before it runs, since it may not have begun to wait.
+- Finishing with a lock held isn't itself a failure.
+- In shortening, fewer steps matter more than a smaller code.
+- Real scripts have a few hundred threads at most, so larger ones may be slow. If each step wakes a
+  crowd, a trial's time grows with the square of the threads. A replay is run one step at a time.
 - Causes are listed from the commonest to the rarest, each reduced from its shortest trial.
   Shortening gives up after a fixed amount of work, which doesn't depend on the machine, but it's
   allowed 300 runs however slow they are.
 - A report lists the first 24 unfinished threads. After those it lists only the ones that hold a
   lock, or are the first to be blocked or able to run at their line.
-- The first trial that's cut off gets a code too. It keeps every thread and step, but priorities are
+- The first trial that's cut off with no verdict gets a code too. It keeps every thread and step, but priorities are
   reordered to make it small, as long as each `thread` of the script still has copies in the same
   states: finished, able to run, or blocked at a given line.
 - A code may be typed in either case. It survives changes to comments, blank lines, indentation and
