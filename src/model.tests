@@ -176,6 +176,37 @@ fn World.waits_for_itself(self, thread: Int) -> Bool {
   @waits_for(thread) is some(holder) and @waits_for(holder) == thread
 }
 
+// Returns the statements and all that's inside them. A loop that has begun is still in `to_do`.
+fn all_within(block: [Statement]) -> List<Kind> {
+  block.flat_map(
+    statement => [statement.kind] + match statement.kind {
+      :if_odd(_, odd, even) => all_within(odd) + all_within(even)
+      :while_below_two(_, body) | :repeat(_, body) => all_within(body)
+      else => List<Kind>()
+    }
+  )
+}
+
+fn World.might_release(self, helper: Int, waiter: Int) -> Bool {
+  ahead = all_within(@to_do[helper])
+  match @to_do[waiter][0].kind {
+    :acquire(n) => @holders[n] == helper and ahead.has(:release(n))
+    :wait(n) => ahead.has(:signal(n))
+    :wait_for_two(n) => ahead.has(:write_next(n))
+    else => false
+  }
+}
+
+fn World.frozen(self) -> List<Int> {
+  left = @threads().filter(thread => not @to_do[thread].is_empty())
+  var alive = left.filter(thread => @can_run(thread))
+  for _ in left {
+    alive = left.filter(thread => alive.has(thread) or alive.any(by => @might_release(by, thread)))
+  }
+
+  left.filter(thread => not alive.has(thread))
+}
+
 fn World.ending(self) -> Outcome {
   left = @threads().filter(thread => not @to_do[thread].is_empty())
   if left.any(thread => @can_run(thread)) { return :unfinished }
@@ -190,12 +221,18 @@ fn World.ending(self) -> Outcome {
 
 // Returns the thread that takes each step, and how the run ends.
 pub fn Game.play(self, schedule: Schedule) -> (List<ThreadId>, Outcome) {
-  var world = World { to_do: @threads, seen: List.filled(@threads.size, 0) }
+  var world = @start()
+  world.play(schedule)
+}
+
+fn Game.start(self) -> World {
+  World { to_do: @threads, seen: List.filled(@threads.size, 0) }
+}
+
+fn World.play(edit self, schedule: Schedule) -> (List<ThreadId>, Outcome) {
   var slots = copy schedule.slots, yielded = Set<ThreadId>(), order = List<ThreadId>()
   while order.size < schedule.max_steps {
-    at = slots.find_where(
-      slot => world.can_run(slot.thread) and not yielded.has(slot.thread)
-    ) else {
+    at = slots.find_where(slot => @can_run(slot.thread) and not yielded.has(slot.thread)) else {
       if yielded.is_empty() { break }
       yielded.clear()
       continue
@@ -203,11 +240,11 @@ pub fn Game.play(self, schedule: Schedule) -> (List<ThreadId>, Outcome) {
 
     thread = slots[at].thread
     order.push(thread)
-    if world.to_do[thread][0].kind is :yield and order.size > schedule.eager_steps {
+    if @to_do[thread][0].kind is :yield and order.size > schedule.eager_steps {
       yielded.add(thread)
     }
 
-    world.step(thread) catch cause { return (order, :failed(cause)) }
+    @step(thread) catch cause { return (order, :failed(cause)) }
     budget = slots[at].budget else continue
     if budget > 1 {
       slots[at].budget = budget - 1
@@ -217,12 +254,37 @@ pub fn Game.play(self, schedule: Schedule) -> (List<ThreadId>, Outcome) {
     }
   }
 
-  (order, world.ending())
+  (order, @ending())
+}
+
+pub fn Game.frozen_after(self, schedule: Schedule) -> List<ThreadId> {
+  var world = @start()
+  _ = world.play(schedule)
+  world.frozen().map(thread => ThreadId(thread))
+}
+
+// Tries the orders of steps that could follow the schedule, nearest first. A counter may grow for
+// ever, so this stops after a few thousand states.
+pub fn Game.may_run_after(self, schedule: Schedule, threads: [ThreadId]) -> Bool {
+  var first = @start()
+  _ = first.play(schedule)
+  var visited = Set.of([first]), queue = Deque<World>()
+  queue.push_back(first)
+  while visited.size < 2000 and queue.pop_front() is some(world) {
+    if threads.any(thread => world.can_run(thread)) { return true }
+    for thread in world.threads().filter(each => world.can_run(each)) {
+      var next = copy world
+      next.step(thread) catch _ { continue }
+      if visited.add(next) { queue.push_back(next) }
+    }
+  }
+
+  false
 }
 
 // Tries every order of steps, and returns each way to fail with the fewest steps that reach it.
 pub fn Game.shortest_failures(self) -> Map<Outcome, Int> {
-  start = World { to_do: @threads, seen: List.filled(@threads.size, 0) }
+  start = @start()
   var shortest = Map<Outcome, Int>(), visited = Set.of([start]), queue = Deque<(World, Int)>()
   queue.push_back((start, 0))
   while queue.pop_front() is some((world, steps)) {
