@@ -36,7 +36,7 @@ pub fn CutOff.new(script: Script, group: Group) -> CutOff {
     trials: group.trials,
     schedule,
     code: replay_code.encode(script, schedule),
-    kernel: engine_after(script, program, schedule).kernel(script),
+    kernel: Engine.after(script, program, schedule).kernel(script),
   }
 }
 
@@ -49,7 +49,7 @@ type ThreadState { start: u32, stopped_at: u32? }
 fn ending_of(script: Script, program: Program?, schedule: Schedule) -> Ending {
   proved require is_code_for(program, script)
 
-  engine = engine_after(script, program, schedule)
+  engine = Engine.after(script, program, schedule)
   kernel = engine.kernel(script)
   var states = Set<ThreadState>()
   for index, thread in script.threads {
@@ -59,14 +59,4 @@ fn ending_of(script: Script, program: Program?, schedule: Schedule) -> Ending {
   }
 
   Ending { outcome: engine.outcome(script), states }
-}
-
-// A trial that was cut off may have taken far more steps than the Scheduler could.
-fn engine_after(script: Script, program: Program?, schedule: Schedule) -> Engine {
-  proved require is_code_for(program, script)
-
-  var engine = Engine.new(script, program)
-  engine.load(script, schedule.slots, schedule.eager_steps, spare_ranks: 0)
-  engine.run_until(script, schedule.max_steps)
-  engine
 }

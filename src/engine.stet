@@ -1,5 +1,5 @@
-// Runs trials and the schedules that shortening tries. A script that can be compiled gets a Runner,
-// and any other gets the plain Scheduler.
+// Runs trials, the schedules that shortening tries and those that are printed. A script that has
+// been compiled gets a Runner, and any other gets the plain Scheduler.
 import ./endings { is_ending }
 import ./faithful { is_faithful }
 import ./kernel { Kernel }
@@ -10,7 +10,7 @@ import ./run_queue { Rank }
 import ./runner { Runner }
 import ./schedule { Schedule, Slot }
 import ./scheduler { Run, Scheduler }
-import ./script { Script }
+import ./script { Script, Step, ThreadId }
 import ./world { World }
 
 pub type Engine = compiled(Runner) | plain(Scheduler)
@@ -53,6 +53,24 @@ pub fn Engine.new(script: Script, program: Program?) -> Engine {
   if program is some(code) { :compiled(Runner.new(code)) } else { :plain(Scheduler.new(script)) }
 }
 
+// Returns an Engine that's at the start of the schedule.
+pub fn Engine.following(script: Script, program: Program?, schedule: Schedule) -> Engine {
+  proved require is_code_for(program, script)
+
+  var engine = Engine.new(script, program)
+  engine.load(script, schedule.slots, schedule.eager_steps, spare_ranks: 0)
+  engine
+}
+
+// Returns one that has followed it to its end.
+pub fn Engine.after(script: Script, program: Program?, schedule: Schedule) -> Engine {
+  proved require is_code_for(program, script)
+
+  var engine = Engine.following(script, program, schedule)
+  engine.run_until(script, schedule.max_steps)
+  engine
+}
+
 pub fn Engine.load(edit self, script: Script, slots: [Slot], eager_steps: Int, spare_ranks: Size) {
   claim if (old self).serves(script) { @is_sound(script) }
 
@@ -68,6 +86,36 @@ pub fn Engine.run_until(edit self, script: Script, limit: Int) {
   match edit self {
     :compiled(runner) => runner.run_until(limit)
     :plain(plain) => plain.run_until(script, limit)
+  }
+}
+
+// Does the same, and shows each step to `watch`, with the kernel as that step left it.
+pub fn Engine.watch_until(
+  edit self,
+  script: Script,
+  limit: Int,
+  watch: fn(ThreadId, Step, Kernel),
+) {
+  match edit self {
+    :compiled(runner) => while runner.steps() < limit {
+      (before, tally) = (runner.kernel(script), runner.tally())
+      runner.run_until(runner.steps() + 1)
+      [thread] = movers(tally, runner.tally()) else return
+      watch(thread, before.next_step(script, thread), runner.kernel(script))
+    }
+    :plain(plain) => plain.watch_until(script, limit, watch)
+  }
+}
+
+// Goes on for as long as `holds` stays true, in a run that has at least `limit` steps. Once it's
+// false it has to stay so, since this searches by halves in order to let a Runner skip.
+pub fn Engine.run_while(edit self, script: Script, limit: Int, holds: fn(Engine) -> Bool) {
+  var earliest = @steps(), latest = limit
+  while earliest < latest {
+    middle = latest - (latest - earliest) / 2
+    var ahead = copy self
+    ahead.run_until(script, middle)
+    if holds(ahead) { (self, earliest) = (ahead, middle) } else { latest = middle - 1 }
   }
 }
 
@@ -87,6 +135,24 @@ pub fn Engine.steps(self) -> Int {
     :compiled(runner) => runner.steps()
     :plain(plain) => plain.steps
   }
+}
+
+// Returns how many steps each thread has taken.
+pub fn Engine.tally(self) -> List<Int> {
+  match self {
+    :compiled(runner) => runner.tally()
+    :plain(plain) => plain.tally()
+  }
+}
+
+// Returns the threads that took a step between two tallies.
+pub fn movers(before: [Int], after: [Int]) -> List<ThreadId> {
+  var threads = List<ThreadId>()
+  for thread, steps in before {
+    if after[thread] != steps { threads.push(ThreadId(thread)) }
+  }
+
+  threads
 }
 
 pub fn Engine.outcome(self, script: Script) -> Outcome {

@@ -1,5 +1,5 @@
-// Runs a compiled script. It takes the same steps as a Scheduler, several times as fast, but can't
-// show them one by one.
+// Runs a compiled script. It takes the same steps as a Scheduler, several times as fast, and skips
+// those that it can predict.
 import ./endings {
   are_lines_of, cycle_from, cycle_of, is_cause, is_ending, is_outcome, is_verdict, line_of,
 }
@@ -465,6 +465,17 @@ pub fn Runner.kernel(self, script: Script) -> Kernel {
     holders: cells[locks_at..events_at].map(holder => ThreadId.of(holder)),
     signaled: cells[events_at..memory_at].map(event => event != 0),
   )
+}
+
+// Returns how many steps each thread has taken.
+pub fn Runner.tally(self) -> List<Int> {
+  var tally = List.filled(@program.layout.locks_at, 0)
+  for rank, place in @slots {
+    if place is some(slot) { tally[slot.thread] += @used[rank] }
+  }
+
+  for place in 0..@ranks.size { tally[@machine.threads[place]] += @used_in(place) }
+  tally
 }
 
 // Returns a schedule that repeats the run so far, with its demotions.

@@ -324,6 +324,16 @@ pub fn Scheduler.outcome(self, script: Script) -> Outcome {
   if @failure is some(cause) { :failed(cause) } else { @kernel.verdict(script) }
 }
 
+// Returns how many steps each thread has taken.
+pub fn Scheduler.tally(self) -> List<Int> {
+  var tally = List.filled(@kernel.positions.size, 0)
+  for place in @entries {
+    if place is some(entry) { tally[entry.slot.thread] += entry.used }
+  }
+
+  tally
+}
+
 // Returns a schedule that repeats the run so far, with its demotions.
 pub fn Scheduler.schedule(self) -> Schedule {
   Schedule {

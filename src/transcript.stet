@@ -1,8 +1,9 @@
 // Describes a run for people: each of its steps, and the state that it ended in.
+import ./engine { Engine, is_code_for }
 import ./kernel { Kernel }
 import ./outcome { Cause, Outcome }
+import ./program { Program, compile }
 import ./schedule { Schedule }
-import ./scheduler { Scheduler }
 import ./script { Script, ThreadId, finished }
 
 // A brief transcript shows a run of up to `brief_rows` steps whole. Of a longer one, it shows a few
@@ -26,27 +27,33 @@ pub fn headline(outcome: Outcome) -> Text {
 
 // Runs the schedule, and prints each step as it's taken.
 pub fn print_steps(script: Script, schedule: Schedule, detail: Detail, print: fn(Str)) {
-  run = scheduler.run(script, schedule)
+  program = program_for(script, detail)
+  ended = Engine.after(script, program, schedule)
+  (steps, outcome) = (ended.steps(), ended.outcome(script))
   var name_width = "thread".size
   for slot in schedule.slots {
     name_width = max(name_width, script.threads[slot.thread].name.size)
   }
 
-  columns = Columns { step_width: max("step".size, "{run.steps}".size), name_width }
+  columns = Columns { step_width: max("step".size, "{steps}".size), name_width }
   print(columns.row("step", "thread", "line", "action"))
 
-  var playback = Scheduler.following(script, schedule)
-  is_whole = detail == :full or run.steps <= brief_rows
-  shown: List<(Int, Int)> = if is_whole { [(0, run.steps)] } else { highlights(script, schedule) }
+  var playback = Engine.following(script, program, schedule)
+  is_whole = detail == :full or steps <= brief_rows
+  shown: List<(Int, Int)> = if is_whole {
+    [(0, steps)]
+  } else {
+    highlights(script, playback, ended)
+  }
+
   for (start, end) in shown {
-    if start > playback.steps { print(omission(start - playback.steps)) }
+    if start > playback.steps() { print(omission(start - playback.steps())) }
     playback.run_until(script, start)
-    var number = playback.steps
+    var number = playback.steps()
     playback.watch_until(script, end, (thread, step, kernel) => {
       number += 1
       var action = script.code_at(step.line)
-      is_failing =
-        number == run.steps and run.outcome is :failed(cause) and cause.lines.has(step.line)
+      is_failing = number == steps and outcome is :failed(cause) and cause.lines.has(step.line)
       if step.action is :assign(target, _) and not is_failing {
         action += "  (now {kernel.memory[target.address(script.threads[thread].locals_at)]})"
       }
@@ -56,22 +63,37 @@ pub fn print_steps(script: Script, schedule: Schedule, detail: Detail, print: fn
   }
 }
 
-// Returns the ranges of steps that a brief transcript shows, in order. They may overlap.
-fn highlights(script: Script, schedule: Schedule) -> List<(Int, Int)> {
-  var playback = Scheduler.following(script, schedule)
-  var switches = List<Int>(), running: ThreadId? = none, steps = 0
-  playback.watch_until(script, schedule.max_steps, (thread, _, _) => {
-    if replace(edit running, thread) != thread { switches.push(steps) }
-    steps += 1
-  })
+// A run may be far too long to take step by step, so a brief transcript skips what it leaves out.
+fn program_for(script: Script, detail: Detail) -> Program? {
+  claim is_code_for(result, script)
 
-  switches.push(steps)
-  if switches.size > 2 * brief_switches {
-    switches.remove_range(brief_switches, switches.size - brief_switches)
+  if detail == :brief { compile(script) } else { none }
+}
+
+// Returns the ranges of steps that a brief transcript shows, in order. They may overlap.
+fn highlights(script: Script, start: Engine, end: Engine) -> List<(Int, Int)> {
+  steps = end.steps()
+  var first: List<Int> = [0], playback = copy start
+  while first.size < brief_switches and playback.steps() < steps {
+    before = playback.tally()
+    playback.run_while(script, steps, later => is_one_turn(before, later.tally()))
+    first.push(playback.steps())
   }
 
-  switches.map(at => (max(at - context_steps, 0), min(at + context_steps, steps)))
+  var last = List<Int>()
+  playback = end
+  while last.size < brief_switches and playback.steps() > first[first.size - 1] {
+    (switch, after) = (playback.steps(), playback.tally())
+    last.push(switch)
+    playback = start
+    playback.run_while(script, switch, earlier => not is_one_turn(earlier.tally(), after))
+    playback.run_until(script, playback.steps() + 1)
+  }
+
+  (first + last.reversed()).map(at => (max(at - context_steps, 0), min(at + context_steps, steps)))
 }
+
+fn is_one_turn(before: [Int], after: [Int]) -> Bool { engine.movers(before, after).size <= 1 }
 
 type Columns { step_width: Int, name_width: Int }
 
@@ -82,8 +104,9 @@ fn Columns.row(self, step: Str, thread: Str, line: Str, action: Str) -> Text {
 // Runs the schedule, and prints the line that failed or the threads that are left, and the
 // counters.
 pub fn print_ending(script: Script, schedule: Schedule, detail: Detail, print: fn(Str)) {
-  playback = Scheduler.after(script, schedule)
-  print_state(script, playback.kernel, playback.outcome(script), detail, print)
+  program = program_for(script, detail)
+  ended = Engine.after(script, program, schedule)
+  print_state(script, ended.kernel(script), ended.outcome(script), detail, print)
 }
 
 // Does the same for a run that has already been made.

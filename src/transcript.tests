@@ -1,6 +1,8 @@
 import random
+import ./generated
 import ./model
-import ./samples { schedule_of, script_of }
+import ./samples { schedule_of, script_of, threads_run }
+import ./scheduler { Scheduler }
 
 fn transcript_of(code: Str, slots: [(ThreadId, Int?)], detail: Detail = :brief) -> List<Text> {
   var lines = List<Text>()
@@ -34,6 +36,34 @@ test "a brief transcript leaves out the middle of each long turn, and a full one
   expect full.size == 101
   expect transcript_of(code, [(0, none), (1, none)])
     == full[..5] + gap + full[47..55] + gap + full[97..]
+}
+
+test "a brief transcript skips a turn that's too long to take step by step" {
+  script =
+    script_of(`counter n; thread a {; repeat 1000000000000 {; n += 1; }; }; thread b {; n = 0; }`)
+  var lines = List<Text>()
+  schedule = schedule_of([(0, 1_000_000_000_000), (1, none)], Int.max_value())
+  print_steps(script, schedule, :brief, line => lines.push(line))
+  expect lines.size == 11 and lines[5] == omission(999_999_999_992)
+  expect lines.last_items(2) == [
+    "  1000000000000  a          4  n += 1  (now 500000000000)",
+    "  1000000000001  b          8  n = 0  (now 0)",
+  ]
+}
+
+test "the highlights are around the first and last switches, on either engine" (seed: u64) {
+  var rng = random.new(seed)
+  script = script_of(generated.random_code(edit rng))
+  schedule = generated.random_schedule(edit rng, script, 1000)
+  threads = threads_run(script, schedule)
+  var switches = List.filled_by(threads.size + 1, at => at)
+  switches.retain(at => at == 0 or threads.get(at) != threads[at - 1])
+  if switches.size > 16 { switches.remove_range(8, switches.size - 8) }
+
+  program = program_for(script, each(Detail.all))
+  start = Engine.following(script, program, schedule)
+  expect highlights(script, start, Engine.after(script, program, schedule))
+    == switches.map(at => (max(at - 4, 0), min(at + 4, threads.size)))
 }
 
 test "a brief transcript stays short with many switches or many threads" {
