@@ -3,11 +3,11 @@ import ./generated
 import ./samples { schedule_of, script_of }
 import ./search { Settings }
 
-test "a freeze isn't swapped for a poll that starves the loader" {
+test "a freeze that isn't recognized isn't swapped for a poll that starves the loader" {
   script = script_of(
     `counter ready; event never; thread poller {; while not ready {; }; };`
       + `thread loader {; ready = 1; }; thread game {; wait never; };`
-      + `thread screen {; while 1 {; yield; }; }`
+      + `thread screen {; while 1 {; yield; }; signal never; }`
   )
   example = schedule_of([(3, none), (1, none), (2, none), (0, none)], 100)
   cut_off = CutOff.new(script, Group { trials: 1, example })

@@ -51,7 +51,7 @@ test "the frozen threads are those of the plain version, and none ever runs agai
   for _ in 0..4 {
     ended = Scheduler.after(script, game.random_schedule(edit rng))
     schedule = ended.schedule()
-    if ended.outcome(script) is not :unfinished { continue }
+    if not ended.outcome(script).is_cut_off() { continue }
     frozen = frozen_threads(script, ended.kernel)
     expect frozen == game.frozen_after(schedule)
     if not frozen.is_empty() { expect not game.may_run_after(schedule, frozen) }

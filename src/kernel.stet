@@ -5,6 +5,7 @@ import ./endings {
   is_to_blame, is_verdict, unfinished_in,
 }
 import ./expression { ArithmeticError, Expression }
+import ./freeze { frozen_threads }
 import ./outcome { Cause, FailureKind, Outcome }
 import ./script { Action, Script, Step, ThreadId, finished }
 import ./world { World, value_of }
@@ -348,19 +349,19 @@ pub spec fn Kernel.is_stuck(self, script: Script) -> Bool {
 // Judges a run that has stopped without a failed step. It looks at every thread in the script,
 // whether or not the scheduler would have run it.
 pub fn Kernel.verdict(self, script: Script) -> Outcome {
-  // There's a verdict just when no thread can run, and never a pass with a thread left waiting.
-  claim (result is not :unfinished) == every thread: ThreadId { @is_blocked(script, thread) }
+  // It's a cut-off just when some thread can run, and never a pass with a thread left waiting.
+  claim (not result.is_cut_off()) == every thread: ThreadId { @is_blocked(script, thread) }
   claim is_verdict(@world(), script, result)
   claim if result is :passed { @world().has_passed(script) }
   claim if result is :failed(cause) { cause.kind != :lock_cycle }
   claim (result is :failed(cause) and cause.kind == :stuck) == @is_stuck(script)
 
   for thread in 0..script.threads.size {
-    if @obstacle(script, ThreadId(thread)) is none { return :unfinished }
+    if @obstacle(script, ThreadId(thread)) is none { return @cut_off_verdict(script) }
   }
 
   if @positions.any(position => position != finished) {
-    return :failed(@deadlock(script, :stuck, @stuck_first(script)))
+    return :failed(@deadlock(script, :stuck, @to_blame(script, @unfinished_threads())))
   }
 
   for final in script.final_checks {
@@ -370,15 +371,17 @@ pub fn Kernel.verdict(self, script: Script) -> Outcome {
   :passed
 }
 
-// Returns the threads that are to blame when none can run. One that's only queued for a lock behind
-// another stuck thread isn't, since it could be anywhere without changing the cause.
-fn Kernel.stuck_first(self, script: Script) -> List<ThreadId> {
-  claim result == unfinished_in(@world()).filter(thread => is_to_blame(@world(), script, thread))
+fn Kernel.cut_off_verdict(self, script: Script) -> Outcome {
+  frozen = frozen_threads(script, self)
+  if frozen.is_empty() { return :unfinished }
+  :failed(@deadlock(script, :freeze, @to_blame(script, frozen)))
+}
 
-  @unfinished_threads().filter(thread => {
-    holder = @lock_blocker(script, thread) else return true
-    @positions[holder] == finished
-  })
+// Returns those of the stuck threads that are to blame. One that's only queued for another's lock
+// isn't, since it could be anywhere without changing the cause.
+fn Kernel.to_blame(self, script: Script, stuck: [ThreadId]) -> List<ThreadId> {
+  others = Set.of(stuck)
+  stuck.filter(thread => not (@lock_blocker(script, thread) is some(holder) and others.has(holder)))
 }
 
 pub fn Kernel.unfinished_threads(self) -> List<ThreadId> {

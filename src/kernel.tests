@@ -58,6 +58,15 @@ test "a thread that's queued behind a stuck one isn't part of the cause" {
   expect outcome_of(`lock m; thread a * 3 {; acquire m; }`, [1]) == failure(:stuck, [3])
 }
 
+test "a freeze blames those who wait for a lock, unless its holder is frozen too" {
+  threads = `thread b {; acquire m; }; thread screen {; while 1 {; }; }`
+  code = "lock m; event e; thread a \{; acquire m; yield; wait e; }; {threads}"
+  expect outcome_of(code, []) == :unfinished
+  expect outcome_of(code, [0]) == failure(:freeze, [9])
+  expect outcome_of(code, [0, 0]) == failure(:freeze, [6])
+  expect outcome_of(code.replace("wait e", "yield"), [0, 0, 0]) == failure(:freeze, [9])
+}
+
 test "a reset leaves nothing of the last run" {
   script = script_of(
     `counter n = 3; lock m; event e; thread a {; local x = 5; n = 0; acquire m; signal e; }`
@@ -84,6 +93,8 @@ test "a cycle through every lock is found on both engines, without the threads q
 
   script = script_of(code + `thread queued {; acquire m0; }`)
   slots = List.filled_by(size + 1, at => (ThreadId(at), some(1)))
+
+  // One step earlier there's no cycle yet, but the last lock that was taken is never released.
   expect compare(script, [schedule_of(slots, size - 1), schedule_of(slots, 99)])
-    == [Outcome.unfinished, failure(:lock_cycle, lines)]
+    == [failure(:freeze, [lines[size - 3]]), failure(:lock_cycle, lines)]
 }

@@ -189,6 +189,106 @@ test "a poll doesn't time out if yields are never ignored" with scenarios {
   })
 }
 
+const chain = """
+  counter loaded
+  counter ticks
+  lock cache
+  event asked
+  event beat
+  thread loader \{
+    acquire cache
+    wait asked
+    loaded = 1
+    release cache
+  }
+  thread game \{
+    wait until loaded == 1
+    signal asked
+  }
+  thread streamer \{
+    acquire cache
+    release cache
+  }
+  thread audio \{
+    wait until ticks > 100
+    signal beat
+  }
+  thread music \{
+    wait beat
+  }
+  thread screen \{
+    loaded = 0
+    while 1 \{
+      ticks += 1
+      yield
+    }
+  }
+  """
+
+const chain_steps = """
+    step  thread    line  action
+       1  loader       7  acquire cache
+       2  screen      28  loaded = 0  (now 0)
+       3  screen      29  while 1 \{
+       4  screen      30  ticks += 1  (now 1)
+       5  screen      31  yield
+    loader is frozen at line 8: wait asked
+    game is frozen at line 13: wait until loaded == 1
+    streamer is frozen at line 17: acquire cache  (held by loader)
+    audio is blocked at line 21: wait until ticks > 100
+    music is blocked at line 25: wait beat
+    screen can still run, at line 29: while 1 \{
+    Counters: loaded = 0, ticks = 1
+  Result: freeze while other threads run, at lines 8, 13
+
+  """
+
+test "a replay tells the frozen threads from those that are only blocked" with scenarios {
+  with_tool(() => {
+    write_file("chain", chain)
+    expect run_command("replay chain AUAAAAAFJRCT4II")
+      == CommandResult { exit_code: 1, stdout: chain_steps }
+  })
+}
+
+const cancel = """
+  counter cancelled
+  event ready
+  thread game \{
+    wait ready
+  }
+  thread screen \{
+    while 1 \{
+      if cancelled \{
+        signal ready
+      }
+      yield
+    }
+  }
+  """
+
+const cancel_steps = """
+    step  thread  line  action
+       1  screen     7  while 1 \{
+       2  screen     8  if cancelled \{
+       3  screen    11  yield
+       4  screen     7  while 1 \{
+       5  screen     8  if cancelled \{
+    game is blocked at line 4: wait ready
+    screen can still run, at line 11: yield
+    Counters: cancelled = 0
+  Result: cut off with no verdict
+
+  """
+
+test "there's no verdict while a running loop might release the blocked thread" with scenarios {
+  with_tool(() => {
+    write_file("cancel", cancel)
+    expect run_command("replay cancel AUAAAAABGHJ5T4I")
+      == CommandResult { exit_code: 3, stdout: cancel_steps }
+  })
+}
+
 fn refusal(message: Str) -> CommandResult {
   CommandResult { exit_code: 2, stderr: "provoke: {message}\n" }
 }

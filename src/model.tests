@@ -209,7 +209,14 @@ fn World.frozen(self) -> List<Int> {
 
 fn World.ending(self) -> Outcome {
   left = @threads().filter(thread => not @to_do[thread].is_empty())
-  if left.any(thread => @can_run(thread)) { return :unfinished }
+  if left.any(thread => @can_run(thread)) {
+    frozen = @frozen()
+    if frozen.is_empty() { return :unfinished }
+    to_blame =
+      frozen.filter(thread => not (@waits_for(thread) is some(holder) and frozen.has(holder)))
+    return :failed(Cause { kind: :freeze, lines: @lines_of(to_blame) })
+  }
+
   if not left.is_empty() {
     to_blame = left.filter(thread => not (@waits_for(thread) is some(holder) and left.has(holder)))
     return :failed(Cause { kind: :stuck, lines: @lines_of(to_blame) })

@@ -4,6 +4,7 @@ pub table FailureKind | is_deadlock: Bool | title: Str {
   assertion           | false             | "failed assertion"
   lock_cycle          | true              | "deadlock on a cycle of locks"
   stuck               | true              | "deadlock with no thread able to run"
+  freeze              | true              | "freeze while other threads run"
   bad_release         | false             | "release of a lock that the thread doesn't hold"
   overflow            | false             | "overflow"
   division_by_zero    | false             | "division by zero"
@@ -13,5 +14,11 @@ pub table FailureKind | is_deadlock: Bool | title: Str {
 // it doesn't matter which copies of a thread were involved.
 pub data Cause { kind: FailureKind, lines: List<Int> }
 
-// A run is unfinished if it was stopped while some thread could still take a step.
+// A run is unfinished if it was stopped while some thread could still take a step, and none was
+// frozen.
 pub type Outcome = passed | unfinished | failed(Cause)
+
+pub fn Outcome.is_freeze(self) -> Bool { self is :failed(cause) and cause.kind == :freeze }
+
+// The run could have gone on.
+pub fn Outcome.is_cut_off(self) -> Bool { self is :unfinished or @is_freeze() }

@@ -12,9 +12,12 @@ test "on small games, nearly every cause is found and reduced to its fewest step
     game = model.random_game(edit rng)
     script = script_of(game.text())
     shortest = game.shortest_failures()
-    possible += shortest.size
+
+    // A trial only reports a freeze if it runs to the limit, so most of those are never due.
+    possible += shortest.count((outcome, _) => not outcome.is_freeze())
     for failure in Report.new(script, settings, search.search(script, settings)).failures {
       expect shortest.has(failure.outcome)
+      if failure.outcome.is_freeze() { continue }
       found += 1
       minimal += Int(shortest.get(failure.outcome) == failure.shortened.max_steps)
     }

@@ -68,6 +68,6 @@ test "the random games end in every way that a schedule can affect" {
   }
 
   expect endings.keys().sorted()
-    == ["assertion", "bad_release", "lock_cycle", "passed", "stuck", "unfinished"]
+    == ["assertion", "bad_release", "freeze", "lock_cycle", "passed", "stuck", "unfinished"]
   expect endings.all((_, count) => count >= 10)
 }

@@ -116,7 +116,7 @@ fn run_trials(
 
   usual = min(earlier.longest, settings.max_steps)
   most_eager = eager_limit(settings, earlier)
-  may_be_endless = earlier.groups.has(:unfinished)
+  may_be_endless = earlier.groups.any((outcome, _) => outcome.is_cut_off())
   has_yields = script.steps.any(step => step.action is :yield)
   var findings = Findings {}, engine = Engine.new(script, program), plan = Plan.new()
   for trial in first..first + count {
@@ -138,14 +138,14 @@ fn run_trials(
     plan.run(script, edit engine, settings.max_steps)
 
     outcome = engine.outcome(script)
-    if outcome is :unfinished and engine.steps() < settings.max_steps {
+    if outcome.is_cut_off() and engine.steps() < settings.max_steps {
       panic("a trial stopped though a thread could run")
     }
 
     findings.record(outcome, engine)
 
     // A stretched or eager trial may be long only because it let a thread spin.
-    if outcome is not :unfinished and not is_stretched and not is_eager {
+    if not outcome.is_cut_off() and not is_stretched and not is_eager {
       findings.note_length(engine.steps())
     }
   }

@@ -156,3 +156,15 @@ test "yields may be ignored for a whole trial" {
   chosen = Settings { ..settings(1000, 3), ignore_yields: each(200, Int.max_value()) }
   expect timeouts(180, 0, chosen) > 0
 }
+
+test "a frozen thread doesn't change which trials are run" (seed: u64) {
+  // The two games take the same steps, but in the second the waiter might yet be released.
+  (race, waiter) = (narrow_race + ";", `event e; thread waiter {; wait e; };`)
+  frozen = script_of(race + waiter + `thread screen {; while 1 {; yield; }; reset e; }`)
+  blocked = script_of(race + waiter + `thread screen {; while 1 {; yield; }; signal e; }`)
+  freeze = Outcome.failed(Cause { kind: :freeze, lines: [13] })
+  expect search(frozen, settings(500, 3, seed)).groups == Map.of(
+    search(blocked, settings(500, 3, seed)).groups.entry_list(),
+    entry => (if entry.key is :unfinished { freeze } else { entry.key }, entry.value),
+  )
+}

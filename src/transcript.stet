@@ -1,5 +1,6 @@
 // Describes a run for people: each of its steps, and the state that it ended in.
 import ./engine { Engine, is_code_for }
+import ./freeze { frozen_threads }
 import ./kernel { Kernel }
 import ./outcome { Cause, Outcome }
 import ./program { Program, compile }
@@ -120,7 +121,8 @@ pub fn print_state(
   if outcome is :failed(cause) and not cause.kind.is_deadlock {
     for line in cause.lines { print("  Line {line} fails: {script.code_at(line)}") }
   } else {
-    print_threads(script, kernel, detail, print)
+    frozen = if outcome.is_freeze() { frozen_threads(script, kernel) } else { List<ThreadId>() }
+    print_threads(script, kernel, Set.of(frozen), detail, print)
   }
 
   if script.counters.is_empty() { return }
@@ -131,14 +133,20 @@ pub fn print_state(
 
 // Past its first rows, a brief list leaves out a thread that holds no lock and is in the same state
 // as an earlier one. So a pool of workers can't hide the threads that are frozen.
-fn print_threads(script: Script, kernel: Kernel, detail: Detail, print: fn(Str)) {
+fn print_threads(
+  script: Script,
+  kernel: Kernel,
+  frozen: Set<ThreadId>,
+  detail: Detail,
+  print: fn(Str),
+) {
   holders = Set.of(kernel.holders.filter_map(holder => holder))
   var states = Set<(u32, Bool)>(), omitted = 0
   for row, thread in kernel.unfinished_threads() {
     is_new = states.add((kernel.positions[thread], kernel.obstacle(script, thread) is none))
     if detail == :full or row < brief_rows or is_new or holders.has(thread) {
       if omitted > 0 { print(omission(replace(edit omitted, 0))) }
-      print("  {whereabouts(script, kernel, thread)}")
+      print("  {whereabouts(script, kernel, thread, frozen.has(thread))}")
     } else {
       omitted += 1
     }
@@ -147,15 +155,16 @@ fn print_threads(script: Script, kernel: Kernel, detail: Detail, print: fn(Str))
   if omitted > 0 { print(omission(omitted)) }
 }
 
-fn whereabouts(script: Script, kernel: Kernel, thread: ThreadId) -> Text {
+fn whereabouts(script: Script, kernel: Kernel, thread: ThreadId, is_frozen: Bool) -> Text {
   name = script.threads[thread].name
   line = kernel.next_step(script, thread).line
   place = "at line {line}: {script.code_at(line)}"
   if kernel.obstacle(script, thread) is none { return "{name} can still run, {place}" }
 
-  holder = kernel.lock_blocker(script, thread) else return "{name} is blocked {place}"
+  state = if is_frozen { "frozen" } else { "blocked" }
+  holder = kernel.lock_blocker(script, thread) else return "{name} is {state} {place}"
   remark = if kernel.positions[holder] == finished { ", which has finished" } else { "" }
-  "{name} is blocked {place}  (held by {script.threads[holder].name}{remark})"
+  "{name} is {state} {place}  (held by {script.threads[holder].name}{remark})"
 }
 
 fn omission(count: Int) -> Text { "  ... {count.with_commas()} more, which a replay shows ..." }

@@ -65,8 +65,10 @@ END
 expect_exit 3 run spin --trials 100 --max-steps 3000000000000
 expect_line '^  Counters: frames = 1000000000000$'
 
-# A freeze among the most threads has a code that fits on a command line.
-cat > freeze <<END
+# A freeze among the most threads has a code that fits on a command line, even if the screen's
+# last step, $1, keeps it from being recognized.
+write_freeze() {
+  cat > freeze <<END
 counter loaded
 event ready
 thread worker * 65534 {
@@ -79,8 +81,17 @@ thread screen {
   while 1 {
     yield
   }
+  $1
 }
 END
+}
+
+write_freeze 'yield'
+expect_exit 1 run freeze --trials 10
+expect_exit 1 replay freeze "$(first_code)"
+expect_line '^  game is frozen at line 7: wait ready$'
+
+write_freeze 'signal ready'
 expect_exit 3 run freeze --trials 10
 expect_exit 3 replay freeze "$(first_code)"
 expect_line '^  game is blocked at line 7: wait ready$'
