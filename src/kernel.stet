@@ -379,7 +379,7 @@ fn Kernel.cut_off_verdict(self, script: Script) -> Outcome {
 
 // Returns those of the stuck threads that are to blame. One that's only queued for another's lock
 // isn't, since it could be anywhere without changing the cause.
-fn Kernel.to_blame(self, script: Script, stuck: [ThreadId]) -> List<ThreadId> {
+pub fn Kernel.to_blame(self, script: Script, stuck: [ThreadId]) -> List<ThreadId> {
   others = Set.of(stuck)
   stuck.filter(thread => not (@lock_blocker(script, thread) is some(holder) and others.has(holder)))
 }

@@ -189,6 +189,142 @@ test "a poll doesn't time out if yields are never ignored" with scenarios {
   })
 }
 
+const lost_wakeup = """
+  counter done
+  event ready
+  thread loader \{
+    signal ready
+  }
+  thread game \{
+    reset ready
+    wait ready
+    done = 1
+  }
+  thread screen \{
+    while not done \{
+      yield
+    }
+  }
+  """
+
+const lost_wakeup_report = """
+  Ran 10,000 trials with seed 1, and up to 3 reversals in each.
+  5,052 failed, from 1 cause.
+
+  Cause 1: freeze while other threads run, at line 8
+  Seen in 5,052 trials. The shortest took 100,000 steps, reduced here to 2.
+  Replay code: AIAAAAAB77NQLVI
+    step  thread  line  action
+       1  loader     4  signal ready
+       2  game       7  reset ready
+    game is frozen at line 8: wait ready
+    screen can still run, at line 12: while not done \{
+    Counters: done = 0
+
+  """
+
+test "a lost wake-up behind a loading screen is a failure" with scenarios {
+  with_tool(() => {
+    write_file("lost_wakeup", lost_wakeup)
+    expect run_command("run lost_wakeup")
+      == CommandResult { exit_code: 1, stdout: lost_wakeup_report }
+  })
+}
+
+const spin = """
+  counter done
+  counter frames
+  event ready
+  thread loader \{
+    signal ready
+  }
+  thread game \{
+    reset ready
+    wait ready
+    done = 1
+  }
+  thread screen \{
+    while not done \{
+      frames += 1
+    }
+  }
+  """
+
+const spin_report = """
+  Ran 600 trials with seed 2, and up to 0 reversals in each.
+  98 failed, from 1 cause.
+
+  Cause 1: freeze while other threads run, at line 9
+  Seen in 98 trials. The shortest took 100,000 steps, reduced here to 2.
+  Replay code: AIAAAAABX5WMTFI
+    step  thread  line  action
+       1  loader     5  signal ready
+       2  game       8  reset ready
+    game is frozen at line 9: wait ready
+    screen can still run, at line 13: while not done \{
+    Counters: done = 0, frames = 0
+
+  No verdict on 397 trials, cut off after 100,000 steps.
+  That may be a freeze, a polling loop that needs a `yield`, or too low a --max-steps.
+  Replay code: UCGQMAACAAAAAAABXCCUNOQ
+    loader can still run, at line 5: signal ready
+    game can still run, at line 8: reset ready
+    screen can still run, at line 13: while not done \{
+    Counters: done = 0, frames = 50000
+
+  """
+
+test "a freeze isn't hidden by the trials that a spinning screen has cut off" with scenarios {
+  with_tool(() => {
+    write_file("spin", spin)
+    expect run_command("run spin -n 600 --reversals 0 --seed 2")
+      == CommandResult { exit_code: 1, stdout: spin_report }
+  })
+}
+
+const held = """
+  counter loaded
+  lock cache
+  thread loader \{
+    acquire cache
+    loaded = 1
+  }
+  thread game \{
+    wait until loaded
+    acquire cache
+  }
+  thread screen \{
+    while 1 \{
+      yield
+    }
+  }
+  """
+
+const held_report = """
+  Ran 10,000 trials with seed 1, and up to 3 reversals in each.
+  10,000 failed, from 1 cause.
+
+  Cause 1: freeze while other threads run, at line 9
+  Seen in 10,000 trials. The shortest took 1,000,000,000,000 steps, reduced here to 3.
+  Replay code: AMAAAAABOJC4XCY
+    step  thread  line  action
+       1  loader     4  acquire cache
+       2  loader     5  loaded = 1  (now 1)
+       3  game       8  wait until loaded
+    game is frozen at line 9: acquire cache  (held by loader, which has finished)
+    screen can still run, at line 12: while 1 \{
+    Counters: loaded = 1
+
+  """
+
+test "a freeze is reduced from a trial of a trillion steps" with scenarios {
+  with_tool(() => {
+    write_file("held", held)
+    expect run_command("run held --max-steps 1000000000000")
+      == CommandResult { exit_code: 1, stdout: held_report }
+  })
+}
+
 const chain = """
   counter loaded
   counter ticks

@@ -1,7 +1,9 @@
 // Turns a search's findings into a report, with a short schedule and a replay code for each cause.
 import parallel
 import ./cut_off { CutOff }
+import ./engine { Engine }
 import ./outcome { Outcome }
+import ./program { compile }
 import ./replay_code
 import ./schedule { Schedule }
 import ./scheduler
@@ -73,7 +75,9 @@ fn reduce(script: Script, outcome: Outcome, group: Group) -> Failure {
   claim if scheduler.run(script, result.shortened) returns run { run.outcome == outcome }
   claim replay_code.stands_for(script, result.code, result.shortened)
 
-  if scheduler.run(script, group.example).outcome != outcome {
+  program = compile(script)
+  var engine = Engine.new(script, program)
+  if engine.run(script, group.example).outcome != outcome {
     panic("a trial's schedule doesn't repeat the trial")
   }
 

@@ -26,6 +26,30 @@ test "on small games, nearly every cause is found and reduced to its fewest step
   expect possible >= 40 and found * 100 >= possible * 95 and minimal * 100 >= found * 90
 }
 
+test "so is nearly every freeze that's found" {
+  set_time_limit(120s)
+
+  // Few of the games are endless, so it takes a low limit to cut their trials off.
+  settings = Settings { trials: 300, max_reversals: 3, max_steps: 12, seed: 1 }
+  var rng = random.new(1), found = 0, minimal = 0
+  for _ in 0..60 {
+    game = model.random_game(edit rng)
+    script = script_of(game.text())
+    report = Report.new(script, settings, search.search(script, settings))
+    freezes = report.failures.filter(failure => failure.outcome.is_freeze())
+    if freezes.is_empty() { continue }
+
+    shortest = game.shortest_failures()
+    for failure in freezes {
+      expect shortest.has(failure.outcome)
+      found += 1
+      minimal += Int(shortest.get(failure.outcome) == failure.shortened.max_steps)
+    }
+  }
+
+  expect found >= 20 and minimal * 100 >= found * 90
+}
+
 test "a code stays small when the failure needs a whole pool of threads to finish" {
   script = script_of(`counter n; thread a * 40 {; local seen = n; n = seen + 1; }; finally n == 40`)
   settings = Settings { trials: 100, max_reversals: 3, max_steps: 100, seed: 1 }

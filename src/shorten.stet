@@ -1,6 +1,7 @@
 // Shortens a schedule without changing how it ends. The passes only propose edits, and an edit is
 // kept if a real run of it ends the same way and is simpler. The result may not be the shortest.
 import ./engine { Engine }
+import ./onset { onset }
 import ./program { compile }
 import ./regroup { regroup }
 import ./schedule { Schedule, Slot }
@@ -31,17 +32,13 @@ pub fn shorten(script: Script, schedule: Schedule) -> Schedule {
 
   claim every slot in result.slots { slot.thread < script.threads.size }
 
-  run = scheduler.run(script, schedule)
-  runs_left = max(run_allowance, work_allowance / work_of(script, schedule))
   program = compile(script)
-  var shortener = Shortener {
-    script,
-    engine: Engine.new(script, program),
-    best: schedule,
-    run,
-    runs_left,
-  }
+  var engine = Engine.new(script, program)
+  run = engine.run(script, schedule)
+  var shortener = Shortener { script, engine, best: schedule, run, runs_left: 0 }
+  if run.outcome.is_freeze() { _ = shortener.offer(schedule.slots, schedule.eager_steps) }
 
+  shortener.runs_left = shortener.allowance()
   shortener.simplify() catch OutOfRuns(_) {}
 
   // This brings max_steps down to the length of the run.
@@ -50,9 +47,11 @@ pub fn shorten(script: Script, schedule: Schedule) -> Schedule {
 }
 
 // A step may wake a whole crowd that then blocks again, which can cost far more than the steps do.
-fn work_of(script: Script, schedule: Schedule) -> Int {
-  ended = Scheduler.after(script, schedule)
-  script.threads.size + ended.steps + ended.blocks
+// Only the Scheduler counts those, so it isn't asked if the steps alone settle the answer.
+fn Shortener.allowance(self) -> Int {
+  if @run.steps >= work_allowance / run_allowance { return run_allowance }
+  ended = Scheduler.after(@script, @best)
+  max(run_allowance, work_allowance / (@script.threads.size + ended.steps + ended.blocks))
 }
 
 // Fewer steps matter most, then fewer slots and reversals, then earlier reversals, and then
@@ -72,7 +71,14 @@ fn complexity(schedule: Schedule, run: Run) -> List<Int> {
 
 // Runs a schedule, and keeps it if it's an improvement. Returns whether it was.
 fn Shortener.offer(edit self, take slots: List<Slot>, eager_steps: Int) -> Bool {
-  candidate = Schedule { slots, max_steps: @run.steps, eager_steps }
+  var candidate = Schedule { slots, max_steps: @run.steps, eager_steps }
+
+  // A freeze doesn't stop its run, as other failures do.
+  if @run.outcome is :failed(cause) and cause.kind == :freeze {
+    @engine.load(@script, candidate.slots, eager_steps, spare_ranks: 0)
+    candidate.max_steps = onset(@script, @engine, @run.steps, cause) else return false
+  }
+
   run = @engine.run(@script, candidate)
   if run.outcome != @run.outcome { return false }
   if complexity(candidate, run) >= complexity(@best, @run) { return false }

@@ -45,4 +45,7 @@ test "in the plain version too, a shortened schedule fails in the same way" (see
   short = shorten(script, schedule)
   expect game.play(short) == (threads_run(script, short), outcome)
   expect threads_run(script, short).size == short.max_steps and short.max_steps <= steps.size
+  for max_steps in 0..short.max_steps {
+    expect game.play(Schedule { ..short, max_steps }).1 != outcome
+  }
 }

@@ -65,6 +65,24 @@ END
 expect_exit 3 run spin --trials 100 --max-steps 3000000000000
 expect_line '^  Counters: frames = 1000000000000$'
 
+# So is a long load that ends in a freeze, both in shortening and in the report.
+cat > late <<END
+event ready
+thread game {
+  repeat 100000000000 {
+  }
+  wait ready
+}
+thread screen {
+  while 1 {
+    yield
+  }
+}
+END
+expect_exit 1 run late --trials 100 --max-steps 3000000000000
+expect_line 'took 3,000,000,000,000 steps, reduced here to 100,000,000,001.$'
+expect_line '^  game is frozen at line 5: wait ready$'
+
 # A freeze among the most threads has a code that fits on a command line, even if the screen's
 # last step, $1, keeps it from being recognized.
 write_freeze() {
