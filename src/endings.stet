@@ -1,4 +1,5 @@
 // When a thread is blocked, and how a run ends. None of this is compiled.
+import ./alive { is_alive }
 import ./expression { Expression }
 import ./outcome { Cause, FailureKind, Outcome }
 import ./script { Action, Script, ThreadId, finished }
@@ -116,19 +117,29 @@ pub spec fn unfinished_in(world: World) -> List<ThreadId> {
     .map(thread => ThreadId.wrap(thread))
 }
 
+pub spec fn frozen_in(world: World, script: Script) -> List<ThreadId> {
+  unfinished_in(world).filter(thread => not is_alive(world, script, thread))
+}
+
 // A thread that's only queued for a lock behind another stuck one isn't to blame.
-pub spec fn is_to_blame(world: World, script: Script, thread: ThreadId) -> Bool {
-  if blocker_of(world, script, thread) is some(holder) { world.positions.get(holder) == finished }
+pub spec fn to_blame_among(world: World, script: Script, stuck: [ThreadId]) -> List<ThreadId> {
+  stuck.filter(
+    thread => not (blocker_of(world, script, thread) is some(holder) and stuck.has(holder))
+  )
 }
 
 // This is how a run that stops here has ended, if none of its steps failed.
 pub spec fn is_verdict(world: World, script: Script, outcome: Outcome) -> Bool {
   if any thread: ThreadId { not is_blocked(world, script, thread) } {
-    return outcome is :unfinished
+    frozen = frozen_in(world, script)
+    if frozen.is_empty() { return outcome is :unfinished }
+    return outcome is :failed(cause)
+      and cause.kind == :freeze
+      and are_lines_of(world, script, cause.lines, to_blame_among(world, script, frozen))
   }
 
   if any position in world.positions { position != finished } {
-    to_blame = unfinished_in(world).filter(thread => is_to_blame(world, script, thread))
+    to_blame = to_blame_among(world, script, unfinished_in(world))
     return outcome is :failed(cause)
       and cause.kind == :stuck
       and are_lines_of(world, script, cause.lines, to_blame)
@@ -176,8 +187,8 @@ pub proof fn has_one_outcome(world: World, script: Script, fault: Fault?, a: Out
       same_lines(world, script, first.lines, second.lines, members)
     }
 
-    to_blame = unfinished_in(world).filter(thread => is_to_blame(world, script, thread))
-    same_lines(world, script, first.lines, second.lines, to_blame)
+    stuck = if first.kind == :freeze { frozen_in(world, script) } else { unfinished_in(world) }
+    same_lines(world, script, first.lines, second.lines, to_blame_among(world, script, stuck))
   }
 }
 

@@ -2,7 +2,7 @@
 // among them.
 import ./endings {
   Fault, action_of, are_lines_of, blocker_of, cycle_from, cycle_of, fault_in, fault_of, is_cause,
-  is_to_blame, is_verdict, unfinished_in,
+  is_verdict, to_blame_among, unfinished_in,
 }
 import ./expression { ArithmeticError, Expression }
 import ./freeze { frozen_threads }
@@ -380,6 +380,8 @@ fn Kernel.cut_off_verdict(self, script: Script) -> Outcome {
 // Returns those of the stuck threads that are to blame. One that's only queued for another's lock
 // isn't, since it could be anywhere without changing the cause.
 pub fn Kernel.to_blame(self, script: Script, stuck: [ThreadId]) -> List<ThreadId> {
+  claim result == to_blame_among(@world(), script, stuck)
+
   others = Set.of(stuck)
   stuck.filter(thread => not (@lock_blocker(script, thread) is some(holder) and others.has(holder)))
 }

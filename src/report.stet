@@ -1,9 +1,7 @@
 // Turns a search's findings into a report, with a short schedule and a replay code for each cause.
 import parallel
 import ./cut_off { CutOff }
-import ./engine { Engine }
 import ./outcome { Outcome }
-import ./program { compile }
 import ./replay_code
 import ./schedule { Schedule }
 import ./scheduler
@@ -75,13 +73,7 @@ fn reduce(script: Script, outcome: Outcome, group: Group) -> Failure {
   claim if scheduler.run(script, result.shortened) returns run { run.outcome == outcome }
   claim replay_code.stands_for(script, result.code, result.shortened)
 
-  program = compile(script)
-  var engine = Engine.new(script, program)
-  if engine.run(script, group.example).outcome != outcome {
-    panic("a trial's schedule doesn't repeat the trial")
-  }
-
-  shortened = shorten(script, group.example)
+  shortened = shorten(script, group.example, outcome)
   Failure { outcome, group, shortened, code: replay_code.encode(script, shortened) }
 }
 

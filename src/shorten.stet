@@ -2,6 +2,7 @@
 // kept if a real run of it ends the same way and is simpler. The result may not be the shortest.
 import ./engine { Engine }
 import ./onset { onset }
+import ./outcome { Outcome }
 import ./program { compile }
 import ./regroup { regroup }
 import ./schedule { Schedule, Slot }
@@ -24,10 +25,12 @@ type Shortener { script: read Script, engine: Engine, best: Schedule, run: Run, 
     @script == old @script and @run.outcome == old @run.outcome and @run.steps <= old @run.steps
   }
 
-pub fn shorten(script: Script, schedule: Schedule) -> Schedule {
+pub fn shorten(script: Script, schedule: Schedule, outcome: Outcome) -> Schedule {
   claim if scheduler.run(script, result) returns short {
-    short.outcome == scheduler.run(script, schedule).outcome
-      and short.steps <= scheduler.run(script, schedule).steps
+    short.outcome == outcome
+      and if scheduler.run(script, schedule) returns long {
+        short.outcome == long.outcome and short.steps <= long.steps
+      }
   }
 
   claim every slot in result.slots { slot.thread < script.threads.size }
@@ -35,8 +38,10 @@ pub fn shorten(script: Script, schedule: Schedule) -> Schedule {
   program = compile(script)
   var engine = Engine.new(script, program)
   run = engine.run(script, schedule)
+  if run.outcome != outcome { panic("a trial's schedule doesn't repeat the trial") }
+
   var shortener = Shortener { script, engine, best: schedule, run, runs_left: 0 }
-  if run.outcome.is_freeze() { _ = shortener.offer(schedule.slots, schedule.eager_steps) }
+  if outcome.is_freeze() { _ = shortener.offer(schedule.slots, schedule.eager_steps) }
 
   shortener.runs_left = shortener.allowance()
   shortener.simplify() catch OutOfRuns(_) {}

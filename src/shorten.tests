@@ -4,7 +4,8 @@ import ./samples { schedule_of, script_of, threads_run }
 import ./script { ThreadId }
 
 fn shortened(code: Str, slots: [(ThreadId, Int?)]) -> Schedule {
-  shorten(script_of(code), schedule_of(slots, 10_000))
+  (script, schedule) = (script_of(code), schedule_of(slots, 10_000))
+  shorten(script, schedule, scheduler.run(script, schedule).outcome)
 }
 
 test "a thread that has nothing to do with the failure is left out" {
@@ -42,7 +43,7 @@ test "in the plain version too, a shortened schedule fails in the same way" (see
   (steps, outcome) = game.play(schedule)
   if outcome is not :failed(_) { return }
 
-  short = shorten(script, schedule)
+  short = shorten(script, schedule, outcome)
   expect game.play(short) == (threads_run(script, short), outcome)
   expect threads_run(script, short).size == short.max_steps and short.max_steps <= steps.size
   for max_steps in 0..short.max_steps {

@@ -120,6 +120,7 @@ pub spec fn World.bears_out(self, script: Script, steps: Int, outcome: Outcome) 
   match outcome {
     :passed => @is_reached(script, steps) and @has_passed(script)
     :unfinished => @is_reached(script, steps)
+    :failed(cause) if cause.kind == :freeze => @is_reached(script, steps)
     :failed(_) => @is_reached(script, steps) or @is_reached(script, steps - 1)
   }
 }
