@@ -1,5 +1,7 @@
 // When a thread is alive, and why one that isn't can never run again. None of this is compiled.
-import ./endings { action_of, blocker_of, is_blocked }
+part proofs/alive
+
+import ./endings { action_of, blocker_of, frozen_in, is_blocked }
 import ./form { is_in_place, is_well_formed, reads }
 import ./script { Action, Script, ThreadId }
 import ./world { Order, World, play }
