@@ -214,11 +214,6 @@ fn reached_from(script: Script, starts: [u32]) -> List<Bool> {
   }
 
   while to_visit.pop() is some(at) {
-    invariant reached.size == script.steps.size
-    invariant every step, is_reached in reached {
-      if is_reached { step <= u32.max_value() }
-    }
-
     invariant every step: u32 {
       if reached.get(step) == true or to_visit.has(step) {
         any start in starts { reaches(script, start, step) }
@@ -241,6 +236,7 @@ fn reached_from(script: Script, starts: [u32]) -> List<Bool> {
         reaches(script, start, next) and reaches(script, start, otherwise)
       }
     } by {
+      // A path may go either way.
       rules.reaches_on(script, start, at, next)
       rules.reaches_on(script, start, at, otherwise)
     }
@@ -254,7 +250,6 @@ fn reached_from(script: Script, starts: [u32]) -> List<Bool> {
       if reaches(script, start, at) { reached.get(at) == true }
     }
   } by {
-    prove rules.is_closed(script, reached)
     rules.stays_within(script, reached, start, at)
   }
 

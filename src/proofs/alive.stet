@@ -33,7 +33,6 @@ proof fn stays_frozen(script: Script, before: [ThreadId], after: [ThreadId], thr
   if after.last() is some(mover) {
     earlier = after[..after.size - 1]
     stays_frozen(script, before, earlier, thread)
-    prove (before + after)[..before.size + after.size - 1] == before + earlier
     if play(script, before + earlier) is some(world) and world.after(script, mover) is some(next) {
       play_is_in_place(script, before + earlier)
       running_is_alive(world, script, mover)
@@ -46,12 +45,7 @@ proof fn play_is_in_place(script: Script, threads: [ThreadId]) {
   require is_well_formed(script)
   claim if play(script, threads) is some(world) { is_in_place(world, script) }
 
-  if threads.last() is some(mover) {
-    play_is_in_place(script, threads[..threads.size - 1])
-    if play(script, threads[..threads.size - 1]) is some(world) {
-      form.stays_in_place(world, script, mover)
-    }
-  }
+  if threads.last() is some(mover) { play_is_in_place(script, threads[..threads.size - 1]) }
 }
 
 spec fn is_step(script: Script, world: World, mover: ThreadId, next: World) -> Bool {
@@ -88,10 +82,12 @@ proof fn chain_was_alive(
   if is_blocked(world, script, thread) {
     form.stays_blocked(world, next, script, mover, thread)
     if at == 0 {
+      // The step released it, and the mover could run.
       running_is_alive(world, script, mover)
       reaches_itself(script, world.positions[mover])
       released_is_alive(world, script, mover, thread)
     } else {
+      // The thread before it was alive, and could already have released it.
       chain_was_alive(script, world, mover, next, chain, at - 1)
       could_release(script, world, mover, next, chain[at - 1], thread)
       released_is_alive(world, script, chain[at - 1], thread)
@@ -112,7 +108,6 @@ proof fn could_release(
   claim may_release(world, script, helper, waiter)
 
   (from, via) = (world.positions[helper], next.positions[helper])
-  prove from == via or is_link(script, from, via)
   prove every to: u32 {
     if reaches(script, via, to) { reaches(script, from, to) }
   } by {
