@@ -24,16 +24,17 @@ None.
 - A thread that yields waits until no other can run, or until the next reversal. Half of the trials
   ignore yields up to a random step, as a real system may. That's within the length of the earlier
   trials, or in some within a quarter of `--max-steps`. For this, a `--max-steps` above the default
-  counts as the default, and so an earlier trial that's longer than the default doesn't count. With
+  counts as the default, and an earlier trial that's longer than the default doesn't count. With
   `--ignore-yields`, a quarter of that half ignore them for just that many steps, and none for more.
 - A cycle of locks fails at once. Any other deadlock fails only once no thread can run, so its
-  schedule includes the other threads' work, and a thread that never ends turns it into a freeze.
+  schedule includes the other threads' work, and a thread that never ends turns it into a freeze
+  or a cut-off.
 - Only a trial or replay that would be cut off is a freeze. One that ends in another failure keeps
   that cause, even if a thread was frozen by then.
 - Deadlocks share a cause when the threads to blame wait at the same lines, and so do freezes. A
   thread that's only queued for a stuck or frozen thread's lock isn't to blame.
-- A freeze's schedule stops at the first step where its cause holds, which may be before any step.
-  Its trials all ran to the step limit, so it's reduced from the earliest of them.
+- A freeze's trials all ran to the step limit, so it's reduced from the earliest of them. Its
+  schedule has no steps if the cause holds from the start.
 - A waiter can miss a `signal` that's reset before it runs, since it may not have begun to wait.
 - Finishing with a lock held isn't itself a failure.
 - In shortening, fewer steps matter more than a smaller code.
@@ -44,9 +45,9 @@ None.
   allowed 300 runs however slow they are.
 - A report lists the first 24 unfinished threads. After those it lists only the ones that hold a
   lock, or are the first to be blocked or able to run at their line.
-- The first trial that's cut off with no verdict gets a code too. It keeps every thread and step, but priorities are
-  reordered to make it small, as long as each `thread` of the script still has copies in the same
-  states: finished, able to run, or blocked at a given line.
+- The first trial that's cut off with no verdict gets a code too. It keeps every thread and step,
+  but priorities are reordered to make it small, as long as each `thread` of the script still has
+  copies in the same states: finished, able to run, or blocked at a given line.
 - A code may be typed in either case. It survives changes to comments, blank lines, indentation and
   the number of spaces in a gap, and no others. The check is a CRC-32, so it catches accidents and
   not forgeries.

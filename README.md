@@ -28,7 +28,7 @@ loading freeze with two causes, and examples/loading_fixed.threads mends both.
 |-|-|-|
 | `-n`, `--trials` | 10000 | How many schedules to try |
 | `--reversals` | 3 | The most reversals in one trial, up to 255. Deeper races need more |
-| `--max-steps` | 100000 | A trial is cut off after this many steps, with no verdict |
+| `--max-steps` | 100000 | A trial is cut off after this many steps. It has no verdict unless a thread is frozen |
 | `--ignore-yields` | See below | The most steps for which a trial ignores yields. 0 means never |
 | `--seed` | 1 | Another seed tries other schedules |
 
@@ -84,6 +84,25 @@ A trial fails on a false assertion, a cycle of threads that wait for each other'
 threads that all are blocked, a release by a thread that doesn't hold the lock, an overflow or a
 division by zero. Failures of the same kind at the same lines have the same cause.
 
+### Freezes
+
+A trial or replay that would be cut off also fails if any thread is frozen, as when a wake-up is
+lost while a loading screen polls.
+
+- A thread can *reach* every step on any path from its next one, taking each `if`, `while` and
+  `repeat` either way.
+- A thread is *alive* if it can run, or if an alive thread can reach a step that might release it.
+  That's a `signal` of its event, its lock's `release` by the holder, or an assignment to a counter
+  that its `wait until` names.
+- Every other blocked thread is *frozen*, including threads that could only release each other.
+
+The cause is "freeze while other threads run", at the lines where the frozen threads wait, leaving
+out any that's only queued for a frozen thread's lock. Its schedule stops at the first step where
+that cause holds, and "The shortest took" gives the step limit.
+
+**A freeze isn't recognized if the stuck thread itself polls, or if a running loop has a step that
+might release it and never does.** Those trials are cut off with no verdict.
+
 ## How it works
 
 A trial shuffles the threads' priorities, always runs the highest that isn't blocked, and demotes
@@ -94,8 +113,8 @@ however long the run is. Threads whose priorities don't matter are put in the sc
 a code stores as one series (src/regroup.stet), so a large pool adds little to it.
 
 There are two engines, which take exactly the same steps. The plain one (src/scheduler.stet) runs
-every replay, and every failure that's reported. Trials and shortening use the fast one
-(src/runner.stet), which compiles the script and skips most of its loops' passes:
+every replay. Trials, shortening and reports use the fast one (src/runner.stet), which compiles the
+script and skips most of its loops' passes:
 
 - Between reversals, the threads soon settle into a cycle (src/skipper.stet).
 - One pass of it shows which numbers change steadily, and for how many passes each comparison keeps
@@ -113,7 +132,7 @@ and the program needs under 3 MB for each.
 |-|-|-|
 | bench/level.threads | 100,000 | 0.5 s |
 | bench/lock_cycle.threads, including its shortening | 100,000 | 0.5 s |
-| bench/lost_wakeup.threads, where 3 trials in 10 are cut off | 10,000 | 0.05 s |
+| bench/lost_wakeup.threads, where 3 trials in 10 freeze, including its shortening | 10,000 | 0.1 s |
 | examples/loading_fixed.threads | 3,000,000 | 0.5 s |
 
 A load whose branches follow no pattern can't be skipped, and takes about three times as long.
@@ -129,6 +148,13 @@ panic or a hang.
 - **Every trial ended as it's said to have.** It passed only if all its threads finished and every
   `finally` holds. A failure has the right kind and lines: a cycle of locks is a real one, and in
   any other deadlock no thread of the script can run.
+- **A run that's cut off is a freeze just when a thread is frozen,** by the rule above, and its
+  cause has just the lines that the rule gives.
+- **A frozen thread never takes another step,** whichever steps follow. This assumes that each
+  thread keeps to its own steps and locals, and that the counters in each `wait until` are marked as
+  watched (src/form.stet). That the parser's scripts are like that is only tested.
+- **No trial is planned to ignore yields for more steps than `--ignore-yields`,** or without it for
+  more than 100,000.
 - **The engines agree on every schedule:** on the outcome, the number of steps, and how many each
   place in the order of priority took.
 - **Shortening keeps the cause, and adds no steps.** The run that it holds for its best schedule is
@@ -142,26 +168,28 @@ panic or a hang.
 - On the plain engine, one thread's step never takes away another's lock, or moves it on. A cycle of
   locks is noticed at the step that closes it, and resetting the kernel doesn't allocate.
 
-The proofs start from three definitions, which have to be read: what a step does
-(src/world.stet), when a thread is blocked and how a run ends (src/endings.stet), and which thread a
-schedule runs next (src/race.stet). For the fast engine, src/moves.stet says what its instructions
-mean, and src/faithful.stet, src/sound.stet and src/order.stet tie them to those three.
+The proofs start from four definitions, which have to be read: what a step does (src/world.stet),
+when a thread is blocked and how a run ends (src/endings.stet), when one is alive (src/alive.stet),
+and which thread a schedule runs next (src/race.stet). For the fast engine, src/moves.stet says what
+its instructions mean, and src/faithful.stet, src/sound.stet and src/order.stet tie them to those.
 
 Three things are checked at run time:
 
 - The compiler isn't proved. Its code for each script goes through a checker that is
   (src/validate.stet), and a script whose code is refused runs on the plain engine.
 - The proofs don't say that a trial's demotions follow its plan, or that the schedule recorded for
-  it repeats it. So the trial that each cause is reduced from is run again on the plain engine, and
+  it repeats it. So the trial that each cause is reduced from is run again from its schedule, and
   the program stops if it ends differently.
 - It also stops if a trial is cut off before the step limit, or if the schedule in a cut-off's code
   isn't cut off at that limit.
 
 The rest is only tested: parsing; that the compiler's code is accepted; that a code is refused if
-it's mistyped or the script has changed; that codes are small; that a cut-off's code shows the same
-freeze as its trial; the random plans, and that both engines follow them alike; that the same
-command prints the same report; and all that's printed, including the rows of a replay. The engines
-are compared on random games, on random scripts with arithmetic and long loops, and on the load in
-bench/. The scheduler, trials and shortening are compared with a plain model on random games, and
-with an exhaustive search of small ones (src/model.tests). Shortening usually finds the fewest
-steps, but doesn't promise to.
+it's mistyped or the script has changed; that codes are small; that a cut-off's code leaves its
+threads as its trial did; that a freeze's schedule stops at the first step where its cause holds;
+the random plans, that a higher `--max-steps` doesn't have them ignore yields for longer, and that
+both engines follow them alike; that the same command prints the same report; and all that's
+printed, including the rows of a replay and which threads are called frozen. The engines are
+compared on random games, on random scripts with arithmetic and long loops, and on the load in
+bench/. The scheduler, trials, freezes and shortening are compared with a plain model on random
+games, and with an exhaustive search of small ones (src/model.tests). Shortening usually finds the
+fewest steps, but doesn't promise to.

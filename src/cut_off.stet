@@ -1,5 +1,6 @@
-// Gives the trials that were cut off a replay code. Their schedule can't be shortened, since any
-// that stops early would match it. So it keeps every thread and every step, and is only regrouped.
+// Gives a replay code to the trials that were cut off with no verdict. Their schedule can't be
+// shortened, since any that stops early would match it. So it keeps every thread and every step,
+// and is only regrouped.
 import ./engine { Engine, is_code_for }
 import ./kernel { Kernel }
 import ./outcome { Outcome }
@@ -40,7 +41,8 @@ pub fn CutOff.new(script: Script, group: Group) -> CutOff {
   }
 }
 
-// What a regrouped schedule has to keep, so that a freeze isn't swapped for some other long run.
+// What a regrouped schedule has to keep, so that a freeze that wasn't recognized isn't swapped for
+// some other long run.
 type Ending { outcome: Outcome, states: Set<ThreadState> }
 
 // The copies of a thread have the same `start`. One that has finished has stopped at its end.
