@@ -14,9 +14,13 @@ None.
 5. Every failed trial is counted under its cause, and the same command prints the same report.
 6. When nothing fails, I'm told how many trials ran, and never that my program is safe.
 7. A thread that I'm told is frozen can never take another step, under any schedule.
-8. Every trial that stops with a frozen thread is counted under its freeze, whatever other trials
-   were cut off.
+8. Every trial that stops with a frozen foreground thread is counted under its freeze, whatever
+   other trials were cut off.
 9. A freeze's code replays exactly its steps and cause, and shortening keeps that cause.
+10. A trial passes only if every foreground thread finished and every `finally` then held, and no
+    step is ever taken after the last of them finishes.
+11. Apart from a cycle of locks, I'm shown a deadlock or freeze only if a foreground thread can
+    never take another step, and its cause always names a line.
 
 ## Other rules that a user would notice
 - The trials take turns at planning 0, 1, 2 and so on up to `--reversals` reversals, spread over the
@@ -31,8 +35,12 @@ None.
   or a cut-off.
 - Only a trial or replay that would be cut off is a freeze. One that ends in another failure keeps
   that cause, even if a thread was frozen by then.
-- Deadlocks share a cause when the threads to blame wait at the same lines, and so do freezes. A
-  thread that's only queued for a stuck or frozen thread's lock isn't to blame.
+- Deadlocks share a cause when the threads to blame wait at the same lines, and so do freezes.
+- A script needs a foreground thread, though it may be empty. Then every run ends at its start.
+  `background` is still usable as a name.
+- A list of unfinished threads marks the background ones, but rows of steps and "held by" don't. A
+  frozen one is called frozen in a freeze and in a cut-off with no verdict, and otherwise blocked.
+  They're listed once the foreground threads have finished too, after any `finally` that fails.
 - A freeze's trials all ran to the step limit, so it's reduced from the earliest of them. Its
   schedule has no steps if the cause holds from the start.
 - A waiter can miss a `signal` that's reset before it runs, since it may not have begun to wait.
@@ -47,7 +55,7 @@ None.
   lock, or are the first to be blocked or able to run at their line.
 - The first trial that's cut off with no verdict gets a code too. It keeps every thread and step,
   but priorities are reordered to make it small, as long as each `thread` of the script still has
-  copies in the same states: finished, able to run, or blocked at a given line.
+  copies in the same states: finished, able to run, or blocked or frozen at a given line.
 - A code may be typed in either case. It survives changes to comments, blank lines, indentation and
   the number of spaces in a gap, and no others. The check is a CRC-32, so it catches accidents and
   not forgeries.
