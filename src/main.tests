@@ -429,6 +429,13 @@ fn refusal(message: Str) -> CommandResult {
   CommandResult { exit_code: 2, stderr: "provoke: {message}\n" }
 }
 
+test "a script with only background threads is refused" with scenarios {
+  with_tool(() => {
+    write_file("idle", "background thread audio \{\n  while 1 \{\n    yield\n  }\n}\n")
+    expect run_command("run idle") == refusal("line 1: the script has no foreground threads")
+  })
+}
+
 test "bad input is refused" with scenarios {
   with_tool(() => {
     write_file("typo", "thread a \{\nacquire gpu\n}")

@@ -17,7 +17,7 @@ type Exit = next(step: u32) | otherwise(step: u32)
 type Block { line: Int, kind: BlockKind }
 
 type BlockKind =
-  | thread(name: Text, copies: Int, start: u32)
+  | thread(name: Text, copies: Int, start: u32, is_background: Bool)
   | conditional(skipping: List<Exit>, allows_else: Bool)
   | looping(head: u32)
 
@@ -59,6 +59,10 @@ fn Parser.finish(take self) -> Script {
     fail ScriptError { line: 1, message: "the script has no threads" }
   }
 
+  if @script.threads.all(thread => thread.is_background) {
+    fail ScriptError { line: 1, message: "the script has no foreground threads" }
+  }
+
   // The locals come after the counters, whose number is only known now.
   for edit thread in @script.threads { thread.locals_at += @script.counters.size }
   @script
@@ -77,7 +81,9 @@ fn Parser.declaration(edit self, edit line: Line) {
   } else if line.eat("finally") {
     @script.final_checks.push(FinalCheck { condition: line.expression(@names), line: line.number })
   } else if line.eat("thread") {
-    @open_thread(edit line)
+    @open_thread(edit line, is_background: false)
+  } else if line.eat("background thread") {
+    @open_thread(edit line, is_background: true)
   } else {
     fail line.error("expected `counter`, `lock`, `event`, `thread` or `finally`")
   }
@@ -97,7 +103,7 @@ fn Parser.declare(edit self, edit line: Line, meaning: Meaning) -> Text {
   name
 }
 
-fn Parser.open_thread(edit self, edit line: Line) {
+fn Parser.open_thread(edit self, edit line: Line, is_background: Bool) {
   name = @declare(edit line, :thread)
   copies = if line.eat("*") { line.integer() } else { 1 }
   if copies < 1 { fail line.error("a thread needs at least one copy") }
@@ -105,10 +111,10 @@ fn Parser.open_thread(edit self, edit line: Line) {
     fail line.error("a script can have at most {max_threads.with_commas()} threads")
   }
 
-  @open(edit line, :thread(name, copies, u32(@script.steps.size)))
+  @open(edit line, :thread(name, copies, u32(@script.steps.size), is_background))
 }
 
-fn Parser.close_thread(edit self, name: Str, copies: Int, start: u32) {
+fn Parser.close_thread(edit self, name: Str, copies: Int, start: u32, is_background: Bool) {
   is_empty = start == @script.steps.size
   for number in 1..=copies {
     @script.threads.push(Thread {
@@ -117,6 +123,7 @@ fn Parser.close_thread(edit self, name: Str, copies: Int, start: u32) {
       end: if is_empty { finished } else { u32(@script.steps.size) },
       locals_at: @script.local_count,
       locals: @thread_locals,
+      is_background,
     })
 
     @script.local_count += @thread_locals
@@ -229,7 +236,7 @@ fn Parser.open(edit self, edit line: Line, take kind: BlockKind) {
 fn Parser.close(edit self, edit line: Line) {
   block = @blocks.pop() else panic("a statement is always inside a block")
   match block.kind {
-    :thread(name, copies, start) => @close_thread(name, copies, start)
+    :thread(name, copies, start, is_background) => @close_thread(name, copies, start, is_background)
     :conditional(skipping, allows_else) => if allows_else and line.eat("else") {
       leaving = replace(edit @exits, skipping)
       @open(edit line, :conditional(leaving, false))

@@ -25,6 +25,15 @@ test "each copy of a thread has its own locals, after all the counters" {
   ]
 }
 
+test "every copy of a background thread is one, and `background` is still a name" {
+  script = script_of(
+    `background   thread background * 2 {; }; thread a {; }; background thread b {; yield; }`
+  )
+  expect script.threads.map(thread => thread.is_background) == [true, true, false, true]
+  expect complaint(`counter background; thread a {; background = background + 1; }`) == "accepted"
+  expect complaint(`thread a {; local background = 1; background -= 1; }`) == "accepted"
+}
+
 test "comments, spacing and a Windows editor's marks are ignored" {
   expect parse("\u{feff}thread  a \{ # é\r\n\tyield\r\n}\r\n") == script_of(`thread a {; yield; }`)
 }
@@ -37,6 +46,8 @@ fn complaint(code: Str) -> Text {
 test complaint {
   ""                                      => "1: the script has no threads"
   `yield`                                 => "1: expected `counter`, `lock`, `event`, `thread` or `finally`"
+  `background thread a * 2 {; yield; }`   => "1: the script has no foreground threads"
+  `background lock m`                     => "1: expected `counter`, `lock`, `event`, `thread` or `finally`"
   `lock a; event a`                       => "2: `a` is already declared"
   `counter wait`                          => "1: `wait` is a keyword"
   `counter x = y`                         => "1: expected a number"

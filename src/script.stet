@@ -24,7 +24,15 @@ pub type Action =
 pub data Step { action: Action, line: Int, next: u32 = finished, otherwise: u32 = finished }
 
 // The copies of a thread share their steps, which go from `start` to `end`, but not their locals.
-pub data Thread { name: Text, start: u32, end: u32, locals_at: Size, locals: u32 }
+// A run doesn't wait for a background thread to finish. The others are foreground threads.
+pub data Thread {
+  name: Text,
+  start: u32,
+  end: u32,
+  locals_at: Size,
+  locals: u32,
+  is_background: Bool = false,
+}
 
 // A counter is watched if some `wait until` reads it. Writing any other can't unblock a thread.
 pub data Counter { name: Text, initial: Int, is_watched: Bool = false }
