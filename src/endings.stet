@@ -130,6 +130,7 @@ pub spec fn to_blame_among(world: World, script: Script, stuck: [ThreadId]) -> L
 
 // This is how a run that stops here has ended, if none of its steps failed.
 pub spec fn is_verdict(world: World, script: Script, outcome: Outcome) -> Bool {
+  if world.has_ended(script) { return is_final_verdict(world, script, outcome) }
   if any thread: ThreadId { not is_blocked(world, script, thread) } {
     frozen = frozen_in(world, script)
     if frozen.is_empty() { return outcome is :unfinished }
@@ -138,13 +139,13 @@ pub spec fn is_verdict(world: World, script: Script, outcome: Outcome) -> Bool {
       and are_lines_of(world, script, cause.lines, to_blame_among(world, script, frozen))
   }
 
-  if any position in world.positions { position != finished } {
-    to_blame = to_blame_among(world, script, unfinished_in(world))
-    return outcome is :failed(cause)
-      and cause.kind == :stuck
-      and are_lines_of(world, script, cause.lines, to_blame)
-  }
+  to_blame = to_blame_among(world, script, unfinished_in(world))
+  outcome is :failed(cause)
+    and cause.kind == :stuck
+    and are_lines_of(world, script, cause.lines, to_blame)
+}
 
+spec fn is_final_verdict(world: World, script: Script, outcome: Outcome) -> Bool {
   at = script.final_checks.find_where(final => not is_true(final.condition, world.memory, 0))
     else return outcome is :passed
   final = script.final_checks[at]

@@ -109,7 +109,15 @@ fn looping(edit rng: Rng, depth: Int) -> Text {
 // Returns a script with a semicolon for each line break.
 pub fn random_code(edit rng: Rng) -> Text {
   var code: Text = declarations
-  for index in 0..rng.between(1, 4) {
+  threads = rng.between(1, 4)
+
+  // In half of the scripts, all but one of these may be in the background.
+  always_foreground: Int? = if rng.chance(0.5) { rng.below(threads) } else { none }
+  for index in 0..threads {
+    if always_foreground is some(kept) and index != kept and rng.chance(0.7) {
+      code.add("background ")
+    }
+
     code.add("thread t{index} * {rng.between(1, 2)} \{; local x = {number(edit rng)}; local y = a;")
     for _ in 0..rng.between(1, 2) { code.add(looping(edit rng, rng.below(3)) + ";") }
     code.add("};")

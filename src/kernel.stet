@@ -340,27 +340,46 @@ fn Kernel.deadlock(self, script: Script, kind: FailureKind, to_blame: [ThreadId]
   Cause { kind, lines }
 }
 
-// No thread of the script can run, and some thread hasn't finished.
+// Returns the first foreground thread that hasn't finished, from `start` on.
+pub fn Kernel.first_awaited(self, script: Script, start: Size) -> Size? {
+  claim if result is some(thread) { @world().awaits(script, thread) }
+  claim every thread in start..(result else script.threads.size) {
+    not @world().awaits(script, thread)
+  }
+
+  for thread in start..script.threads.size {
+    if @positions[thread] != finished and not script.threads[thread].is_background { return thread }
+  }
+
+  none
+}
+
+pub fn Kernel.has_ended(self, script: Script) -> Bool {
+  claim result == @world().has_ended(script)
+
+  @first_awaited(script, 0) is none
+}
+
+// No thread of the script can run, and some foreground thread hasn't finished.
 pub spec fn Kernel.is_stuck(self, script: Script) -> Bool {
-  (every thread: ThreadId { @is_blocked(script, thread) })
-    and any position in @positions { position != finished }
+  (every thread: ThreadId { @is_blocked(script, thread) }) and not @world().has_ended(script)
 }
 
 // Judges a run that has stopped without a failed step. It looks at every thread in the script,
 // whether or not the scheduler would have run it.
 pub fn Kernel.verdict(self, script: Script) -> Outcome {
-  // It's a cut-off just when some thread can run, and never a pass with a thread left waiting.
-  claim (not result.is_cut_off()) == every thread: ThreadId { @is_blocked(script, thread) }
+  // It's a cut-off just when the run could go on, and never a pass with a foreground thread left.
+  claim (not result.is_cut_off()) == (@world().has_ended(script) or @is_stuck(script))
   claim is_verdict(@world(), script, result)
   claim if result is :passed { @world().has_passed(script) }
   claim if result is :failed(cause) { cause.kind != :lock_cycle }
   claim (result is :failed(cause) and cause.kind == :stuck) == @is_stuck(script)
 
-  for thread in 0..script.threads.size {
-    if @obstacle(script, ThreadId(thread)) is none { return @cut_off_verdict(script) }
-  }
+  if not @has_ended(script) {
+    for thread in 0..script.threads.size {
+      if @obstacle(script, ThreadId(thread)) is none { return @cut_off_verdict(script) }
+    }
 
-  if @positions.any(position => position != finished) {
     return :failed(@deadlock(script, :stuck, @to_blame(script, @unfinished_threads())))
   }
 

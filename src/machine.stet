@@ -19,10 +19,11 @@ pub data Machine {
   placed: Size = 0,  // This many places have a thread.
   awake: u64 = 0,    // These aren't known to be blocked.
   yielded: u64 = 0,
-  traced: u64 = 0,                                         // This counts the additions to `trace`.
-  last_place: ThreadIndex = 0,                             // This took the latest step.
+  awaited: u64 = 0,  // These foreground threads haven't finished. Its bits go by thread, not place.
+  traced: u64 = 0,  // This counts the additions to `trace`.
+  last_place: ThreadIndex = 0,  // This took the latest step.
   threads: [ThreadIndex; max_threads] = [0; max_threads],  // This is indexed by place,
-  positions: [Address; max_threads] = [0; max_threads],    // and this by thread.
+  positions: [Address; max_threads] = [0; max_threads],  // and this by thread.
   cells: Cells = [0; max_cells],
 
   // A write to a cell wakes these threads. Waking too many does no harm.
@@ -34,7 +35,7 @@ pub data Machine {
 
 // After `spent` or `failed`, the thread in question is the one that took the latest step. One that
 // failed stays at that instruction, or at its place in the cycle of locks.
-pub type Pause = at_limit | at_loop(mark: Int) | spent | idle | failed(FailureKind)
+pub type Pause = at_limit | at_loop(mark: Int) | spent | idle | ended | failed(FailureKind)
 
 type TurnEnd = preempted | at_loop(mark: Int) | failed(FailureKind)
 
@@ -107,7 +108,11 @@ pub spec fn Machine.has_waiters(self, program: Program, positions: [Address; max
 }
 
 pub spec fn Machine.is_ready(self, program: Program) -> Bool {
-  @is_placed(program.layout) and @has_waiters(program, @positions)
+  @is_placed(program.layout) and @has_waiters(program, @positions) and @knows_awaited(program)
+}
+
+pub spec fn Machine.knows_awaited(self, program: Program) -> Bool {
+  every thread: ThreadIndex { has(@awaited, thread) == program.awaits(@positions, thread) }
 }
 
 pub spec fn Machine.phase_at(self, pause: Pause) -> Phase {
@@ -118,7 +123,7 @@ pub spec fn Machine.phase_at(self, pause: Pause) -> Phase {
   }
 }
 
-// Always runs the highest thread that can run.
+// Always runs the highest thread that can run, until the foreground threads have finished.
 pub fn Machine.run_until(edit self, program: Program, limit: Int) -> Pause {
   spec layout = program.layout
   require 0 <= @steps < limit
@@ -130,6 +135,7 @@ pub fn Machine.run_until(edit self, program: Program, limit: Int) -> Pause {
   claim 0 <= @steps <= limit and match result {
     :at_limit => @steps == limit
     :idle => @awake == 0
+    :ended => @awaited == 0
     :spent => @last_place < @placed
     else => true
   }
@@ -141,6 +147,7 @@ pub fn Machine.run_until(edit self, program: Program, limit: Int) -> Pause {
       and @is_ready(program)
       and start.leads_to(program, @state(layout, :between))
 
+    if @awaited == 0 { return :ended }
     ready = @awake & ~@yielded
     if ready == 0 {
       proof moves.leads_on(program, start, @state(layout, :between), :end_yields)
@@ -170,6 +177,7 @@ pub fn Machine.run_until(edit self, program: Program, limit: Int) -> Pause {
     spec phase: Phase = if end is :failed(kind) { :failed(kind, thread) } else { turn.phase }
     spec stopped = @state_in(layout, turn, phase)
     @positions[thread] = turn.address
+    if program.code[turn.address].opcode == :end { @awaited &= ~(u64(1) << thread) }
     taken = allowed - turn.steps_left
     if taken > 0 {
       @steps += taken

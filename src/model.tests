@@ -26,11 +26,29 @@ type Kind =
   | while_below_two(Int, List<Statement>)
   | repeat(Int, List<Statement>)
 
-pub type Game { lines: List<Text>, threads: List<List<Statement>> = [] }
+pub type Game { lines: List<Text>, threads: List<List<Statement>> = [], background: List<Int> = [] }
 
 pub fn Game.text(self) -> Text { @lines.join("\n") }
 
+// Half of these may have background threads.
 pub fn random_game(edit rng: Rng) -> Game {
+  game = foreground_game(edit rng)
+  if rng.chance(0.5) { game.with_background(edit rng) } else { game }
+}
+
+// Any of the threads but one may become a background thread.
+pub fn Game.with_background(take self, edit rng: Rng) -> Game {
+  kept = rng.below(@threads.size)
+  for index, statements in @threads {
+    if index == kept or rng.chance(0.3) { continue }
+    @background.push(index)
+    @lines[statements[0].line - 2].insert(0, "background ")
+  }
+
+  self
+}
+
+pub fn foreground_game(edit rng: Rng) -> Game {
   var game = Game { lines: declarations.lines().map(line => "{line}") + ["finally c0 != c1"] }
   for index in 0..rng.between(2, 4) {
     game.lines.push("thread t{index} \{")
@@ -119,9 +137,14 @@ pub fn Game.random_schedule(self, edit rng: Rng) -> Schedule {
 type World {
   to_do: List<List<Statement>>,
   seen: List<Int>,
+  background: List<Int>,
   counters: List<Int> = [0, 1],
   holders: List<Int?> = [none, none],
   events: List<Bool> = [false, false],
+}
+
+fn World.has_ended(self) -> Bool {
+  @threads().all(thread => @background.has(thread) or @to_do[thread].is_empty())
 }
 
 fn World.can_run(self, thread: Int) -> Bool {
@@ -208,6 +231,11 @@ fn World.frozen(self) -> List<Int> {
 }
 
 fn World.ending(self) -> Outcome {
+  if @has_ended() {
+    if @counters[0] != @counters[1] { return :passed }
+    return :failed(Cause { kind: :assertion, lines: [final_line] })
+  }
+
   left = @threads().filter(thread => not @to_do[thread].is_empty())
   if left.any(thread => @can_run(thread)) {
     frozen = @frozen()
@@ -217,13 +245,8 @@ fn World.ending(self) -> Outcome {
     return :failed(Cause { kind: :freeze, lines: @lines_of(to_blame) })
   }
 
-  if not left.is_empty() {
-    to_blame = left.filter(thread => not (@waits_for(thread) is some(holder) and left.has(holder)))
-    return :failed(Cause { kind: :stuck, lines: @lines_of(to_blame) })
-  }
-
-  if @counters[0] != @counters[1] { return :passed }
-  :failed(Cause { kind: :assertion, lines: [final_line] })
+  to_blame = left.filter(thread => not (@waits_for(thread) is some(holder) and left.has(holder)))
+  :failed(Cause { kind: :stuck, lines: @lines_of(to_blame) })
 }
 
 // Returns the thread that takes each step, and how the run ends.
@@ -233,12 +256,12 @@ pub fn Game.play(self, schedule: Schedule) -> (List<ThreadId>, Outcome) {
 }
 
 fn Game.start(self) -> World {
-  World { to_do: @threads, seen: List.filled(@threads.size, 0) }
+  World { to_do: @threads, seen: List.filled(@threads.size, 0), background: @background }
 }
 
 fn World.play(edit self, schedule: Schedule) -> (List<ThreadId>, Outcome) {
   var slots = copy schedule.slots, yielded = Set<ThreadId>(), order = List<ThreadId>()
-  while order.size < schedule.max_steps {
+  while order.size < schedule.max_steps and not @has_ended() {
     at = slots.find_where(slot => @can_run(slot.thread) and not yielded.has(slot.thread)) else {
       if yielded.is_empty() { break }
       yielded.clear()
@@ -296,6 +319,7 @@ pub fn Game.shortest_failures(self) -> Map<Outcome, Int> {
   queue.push_back((start, 0))
   while queue.pop_front() is some((world, steps)) {
     if world.ending() is :failed(cause) { _ = shortest.get_or_insert(:failed(cause), steps) }
+    if world.has_ended() { continue }
     for thread in world.threads().filter(each => world.can_run(each)) {
       var next = copy world
       next.step(thread) catch cause {

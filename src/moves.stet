@@ -139,6 +139,7 @@ pub spec fn State.may_run(self, program: Program, place: ThreadIndex) -> Bool {
   thread = @threads.get(place) else return false
   instruction = program.code.get(@positions[thread]) else return false
   program.suits(instruction)
+    and (instruction.opcode == :end or not program.has_ended(@positions))
     and thread < program.layout.locks_at
     and @is_highest(place)
     and (@budgets.get(thread) else 0) > 0

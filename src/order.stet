@@ -595,7 +595,10 @@ pub proof fn ends_rightly(
 
   require follows(program, script, start, seating, state), state.phase is :between | :failed(_, _)
   require run.steps == state.steps <= max(schedule.max_steps, 0)
-  require state.steps >= schedule.max_steps or state.phase is :failed(_, _) or state.awake == 0
+  require state.steps >= schedule.max_steps
+    or state.phase is :failed(_, _)
+    or state.awake == 0
+    or program.has_ended(state.positions)
   require seating.counts(state, seating.ranks.size, run.used)
   require is_outcome(
     world_of(program, state),

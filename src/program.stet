@@ -2,7 +2,7 @@
 // instructions, so every operand is a fixed cell, and a step is usually one instruction.
 import ./expression { Expression, Operator, Variable }
 import ./faithful { is_faithful }
-import ./moves { error_in }
+import ./moves { error_in, has }
 import ./outcome { FailureKind }
 import ./script { Action, Script, finished }
 import ./validate
@@ -110,6 +110,16 @@ pub data Program {
   // The first instructions of a thread's steps are side by side, between these two addresses.
   starts: [Address; max_threads] = [0; max_threads],
   ends: [Int; max_threads] = [0; max_threads],
+
+  awaited: u64 = 0,  // Bit n is set if thread n is a foreground one, and has any steps.
+}
+
+pub spec fn Program.awaits(self, positions: [Address; max_threads], thread: ThreadIndex) -> Bool {
+  has(@awaited, thread) and @opcode_at(positions[thread]) != :end
+}
+
+pub spec fn Program.has_ended(self, positions: [Address; max_threads]) -> Bool {
+  every thread: ThreadIndex { not @awaits(positions, thread) }
 }
 
 // Every thread ends at address 0.
@@ -165,7 +175,8 @@ fn Program.may_follow(self, link: Link) -> Bool {
 pub spec fn Program.is_tidy(self) -> Bool {
   Layout { locks_at, events_at, memory_at, locals_at, end } = @layout
   0 < locks_at <= events_at <= memory_at <= locals_at <= end <= @cells.size <= max_cells
-    and every instruction in @code { @suits(instruction) }
+    and (every instruction in @code { @suits(instruction) })
+    and every thread: ThreadIndex { has(@awaited, thread) == @awaits(@starts, thread) }
 }
 
 type TooLarge {}
@@ -199,6 +210,7 @@ fn compile_threads(script: Script) -> Program {
   var compiler = Compiler { program: Program { code, sources: [finished], cells, layout, watched } }
   for index, thread in script.threads {
     if thread.start == finished { continue }
+    if not thread.is_background { compiler.program.awaited |= u64(1) << index }
     compiler.program.starts[index] = address_at(compiler.program.code.size)
     compiler.locals_at = thread.locals_at
     compiler.program.ends[index] = compiler.program.code.size + (thread.end - thread.start)

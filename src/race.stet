@@ -94,11 +94,12 @@ pub spec fn Race.after_step(self, script: Script, rank: Int) -> Race {
   }
 }
 
-// Each step goes to the highest thread that's ready, until one fails or none can run.
+// Each step goes to the highest thread that's ready, until one fails, none can run or the
+// foreground threads have finished.
 pub spec fn Race.after(self, script: Script, steps: Int) -> Race? {
   if steps <= 0 { return @settled(script) }
   before = try @after(script, steps - 1)
-  if before.fault is not none { return none }
+  if before.fault is not none or before.world.has_ended(script) { return none }
   rank = try range_list(0, before.slots.size).find_where(rank => before.is_ready(script, rank))
   before.after_step(script, rank).settled(script)
 }
@@ -109,9 +110,12 @@ pub spec fn Race.leads_to(self, script: Script, end: Race) -> Bool {
   end.steps >= @steps and @after(script, end.steps - @steps) == end.settled(script)
 }
 
+spec fn Race.has_stopped(self, script: Script) -> Bool {
+  @fault is not none or @world.has_ended(script) or not @without_yields().has_ready(script)
+}
+
 pub spec fn Race.is_over(self, script: Script, limit: Int) -> Bool {
-  @steps <= max(limit, 0)
-    and (@steps >= limit or @fault is not none or not @without_yields().has_ready(script))
+  @steps <= max(limit, 0) and (@steps >= limit or @has_stopped(script))
 }
 
 pub spec fn Race.ends_as(self, script: Script, run: Run) -> Bool {
@@ -152,10 +156,7 @@ pub proof fn has_one_run(script: Script, schedule: Schedule, a: Run, b: Run) {
 
 proof fn goes_no_further(script: Script, start: Race, end: Race, steps: Int) {
   require start.leads_to(script, end), start.steps == 0
-  claim if steps > end.steps
-      and (end.fault is not none or not end.without_yields().has_ready(script)) {
-    start.after(script, steps) is none
-  }
+  claim if steps > end.steps and end.has_stopped(script) { start.after(script, steps) is none }
 
   if steps > end.steps + 1 { goes_no_further(script, start, end, steps - 1) }
 }
@@ -171,6 +172,7 @@ pub proof fn leads_to_settled(script: Script, start: Race, race: Race) {
 pub proof fn leads_on(script: Script, start: Race, race: Race, rank: Int) {
   claim if start.leads_to(script, race)
       and race.fault is none
+      and not race.world.has_ended(script)
       and race.is_first(script, rank)
       and race.used.size == race.slots.size {
     start.leads_to(script, race.after_step(script, rank))

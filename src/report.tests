@@ -3,13 +3,19 @@ import ./model
 import ./outcome { Cause }
 import ./samples { schedule_of, script_of }
 
+// A test that calls this runs twice, and has background threads in the same games the second time.
+fn small_games(count: Size) -> List<model.Game> {
+  var rng = random.new(1)
+  games = List.filled_by(count, _ => model.foreground_game(edit rng))
+  if each(false, true) { games.map(game => game.with_background(edit rng)) } else { games }
+}
+
 // Neither the search nor the shortening is exhaustive, so this guards how well they do.
 test "on small games, nearly every cause is found and reduced to its fewest steps" {
   set_time_limit(120s)
   settings = Settings { trials: 10_000, max_reversals: 8, max_steps: 100, seed: 1 }
-  var rng = random.new(1), possible = 0, found = 0, minimal = 0
-  for _ in 0..40 {
-    game = model.random_game(edit rng)
+  var possible = 0, found = 0, minimal = 0
+  for game in small_games(40) {
     script = script_of(game.text())
     shortest = game.shortest_failures()
 
@@ -31,9 +37,8 @@ test "so is nearly every freeze that's found" {
 
   // Few of the games are endless, so it takes a low limit to cut their trials off.
   settings = Settings { trials: 300, max_reversals: 3, max_steps: 12, seed: 1 }
-  var rng = random.new(1), found = 0, minimal = 0
-  for _ in 0..60 {
-    game = model.random_game(edit rng)
+  var found = 0, minimal = 0
+  for game in small_games(60) {
     script = script_of(game.text())
     report = Report.new(script, settings, search.search(script, settings))
     freezes = report.failures.filter(failure => failure.outcome.is_freeze())

@@ -112,7 +112,7 @@ pub fn Runner.load(edit self, slots: [Slot], eager_steps: Int, spare_ranks: Size
 
   edit machine = @machine
   machine.cells[..@program.cells.size].copy_from(@program.cells)
-  machine.positions = @program.starts
+  (machine.positions, machine.awaited) = (@program.starts, @program.awaited)
   machine.look_at = max(machine.look_at - machine.steps, 0)  // A rest goes on into the next run.
   (machine.steps, machine.eager_steps, @fault) = (0, eager_steps, none)
   @slots.clear()
@@ -173,6 +173,7 @@ pub fn Runner.load(edit self, slots: [Slot], eager_steps: Int, spare_ranks: Size
 // The threads have new places, so what was known about each place no longer holds.
 fn wake_all(edit machine: Machine, edit skipper: Skipper, placed: Size) {
   proved require Machine { ..machine, placed }.is_placed(skipper.program.layout)
+  proved require machine.knows_awaited(skipper.program)
   claim skipper.program == old skipper.program and machine.is_ready(skipper.program)
   claim every state: State { skipper.is_anchored_before(state) }
   claim machine == Machine {
@@ -193,11 +194,11 @@ fn wake_all(edit machine: Machine, edit skipper: Skipper, placed: Size) {
   skipper.forget(edit machine)
 }
 
-// Goes on until the run has taken `limit` steps, has failed or has no thread to run.
+// Goes on until the run has taken `limit` steps, has failed, has ended or has no thread to run.
 pub fn Runner.run_until(edit self, limit: Int) {
   claim @is_as_sound_as(old self) and @follows(old self)
   claim @steps() <= max(limit, old @steps())
-    and (@steps() >= limit or @fault is not none or @machine.awake == 0)
+    and (@steps() >= limit or @fault is not none or @machine.awake == 0 or @machine.awaited == 0)
 
   while @steps() < limit and @fault is none {
     invariant @is_as_sound_as(old self)
@@ -205,7 +206,7 @@ pub fn Runner.run_until(edit self, limit: Int) {
       and @steps() <= max(limit, old @steps())
 
     match @run_machine(limit) {
-      :at_limit | :idle | :failed(_) => return
+      :at_limit | :idle | :ended | :failed(_) => return
       :at_loop(mark) => @visit(mark, limit)
       :spent => @reverse(@successor())
     }
@@ -220,6 +221,7 @@ inline fn Runner.run_machine(edit self, limit: Int) -> Pause {
   claim match result {
     :at_limit => @steps() == limit
     :idle => @machine.awake == 0
+    :ended => @machine.awaited == 0
     :spent => @machine.last_place < @ranks.size
     else => true
   }
@@ -404,7 +406,7 @@ fn Runner.has_passed(self, script: Script) -> Bool {
   }
 
   memory = @machine.cells[@program.layout.memory_at..@program.layout.end]
-  @machine.positions[..script.threads.size].all(address => address == 0)
+  @machine.awaited == 0
     and script.final_checks.all(final => (final.condition.value(memory, 0) != 0) catch _ { false })
 }
 

@@ -69,3 +69,32 @@ test "a script whose code or cells don't fit isn't compiled" {
   expect compile(script_of("thread a * 64 \{; {"yield;".repeat(1023)} }")) is not none
   expect compile(script_of("thread a * 64 \{; {"yield;".repeat(1024)} }")) is none
 }
+
+// Returns the outcome and the number of steps, which have to be the same on both engines.
+fn ending_of(code: Str, slots: [(ThreadId, Int?)], max_steps: Int = 99) -> (Outcome, Int) {
+  (script, schedule) = (script_of(code), schedule_of(slots, max_steps))
+  (compare(script, [schedule])[0], scheduler.run(script, schedule).steps)
+}
+
+test "a run ends at the last foreground step, even if it's the last allowed or spends a budget" {
+  // Each of these last steps would let the background thread run next.
+  last = each("n = 1", "yield", "release m", "signal e", "wait until 1", `if n {; yield; }`)
+  code = "counter n; lock m; event e; thread game \{; acquire m; {last}; };"
+    + `background thread crash {; assert 0; }`
+  expect ending_of(code, [(0, each(none, some(2))), (1, none)], each(2, 99)) == (:passed, 2)
+  expect ending_of(code, [(0, 1), (1, none)]).0 is :failed(_)
+}
+
+test "it waits for every foreground thread, whichever finishes last" {
+  code =
+    `background thread b {; yield; }; thread a * 3 {; yield; }; background thread c {; assert 0; }`
+  order = each([0, 1, 2, 3, 4], [3, 2, 0, 1, 4], [1, 0, 3, 2, 4])
+  expect ending_of(code, order.map(thread => (ThreadId(thread), none))) == (:passed, 4)
+}
+
+test "it ends at the start if the foreground threads are empty" {
+  code = `counter n; background thread b {; n = 1; }; thread a * 2 {; };`
+  expect ending_of(code + "finally n == 0", [(0, none)]) == (:passed, 0)
+  expect ending_of(code + "finally n == 1", [(0, none)])
+    == (:failed(Cause { kind: :assertion, lines: [7] }), 0)
+}

@@ -9,7 +9,7 @@ import ./outcome { Cause, Outcome }
 import ./race as races { Race, is_run_of }
 import ./run_queue { Place, Rank, RunQueue }
 import ./schedule { Schedule, Slot }
-import ./script { Script, Step, ThreadId }
+import ./script { Script, Step, ThreadId, finished }
 import ./world as worlds { World }
 
 // A thread that yields stays on this channel until no other is ready, or until the next reversal.
@@ -36,6 +36,7 @@ pub type Scheduler {
   pub readonly blocks: Int = 0,  // This counts each time that a thread was found to be blocked.
   eager_steps: Int = 0,
   failure: Cause? = none,
+  awaited: Size? = none,  // This is the first foreground thread that hasn't finished.
   queue: RunQueue,
   entries: List<Entry?> = [],  // This is indexed by rank. A spare rank has none.
   first_ranks: List<Rank?>,    // This is scratch space for `load`, indexed by thread.
@@ -82,6 +83,7 @@ pub fn Scheduler.load(
 
   @kernel.reset(script)
   proof worlds.start_is_reached(script)
+  @awaited = @kernel.first_awaited(script, 0)
   @queue.reset(slots.size + spare_ranks)
   (@steps, @blocks, @eager_steps, @failure, @last_rank) = (0, 0, eager_steps, none, none)
   @entries.clear()
@@ -137,16 +139,18 @@ pub spec fn is_real(outcome: Outcome, script: Script, kernel: Kernel) -> Bool {
 
 // The script can get to the kernel's state, and any failure is a real one there.
 pub spec fn Scheduler.is_sound(self, script: Script) -> Bool {
-  @kernel.fits(script) and match @failure {
-    none => @kernel.world().is_reached(script, @steps)
-    some(cause) => is_real(:failed(cause), script, @kernel)
-      and endings.is_failure(@kernel.world(), script, cause)
-      and @kernel.world()
-        .is_reached(script, if cause.kind == :lock_cycle { @steps } else { @steps - 1 })
-  }
+  @kernel.fits(script)
+    and (if @awaited is some(thread) { @kernel.world().awaits(script, thread) })
+    and match @failure {
+      none => @kernel.world().is_reached(script, @steps)
+      some(cause) => is_real(:failed(cause), script, @kernel)
+        and endings.is_failure(@kernel.world(), script, cause)
+        and @kernel.world()
+          .is_reached(script, if cause.kind == :lock_cycle { @steps } else { @steps - 1 })
+    }
 }
 
-// Goes on until the run has taken `limit` steps, has failed or has no thread to run.
+// Goes on until the run has taken `limit` steps, has failed, has ended or has no thread to run.
 pub fn Scheduler.run_until(edit self, script: Script, limit: Int) {
   claim if (old self).is_sound(script) { @is_sound(script) }
   claim every start: Race {
@@ -167,7 +171,7 @@ pub inline fn Scheduler.watch_until<E>(
 ) {
   claim if succeeds and (old self).is_sound(script) { @is_sound(script) }
 
-  while @steps < limit and @failure is none {
+  while @steps < limit and @failure is none and @awaited is not none {
     invariant every start: Race {
       if (old self).has_come_from(script, start) { @has_come_from(script, start) }
     }
@@ -236,6 +240,7 @@ inline fn Scheduler.take_step(edit self, script: Script, rank: Rank) {
   spec is_kept = is_well_formed(script)
     and (old self).stands_for(script, before)
     and before.is_ready(script, rank)
+  proved require @awaited is not none
   proved require @failure is none and not @kernel.is_blocked(script, @slot_at(rank).thread)
   claim @steps == old @steps + 1 and if (old self).is_sound(script) { @is_sound(script) }
   claim if is_kept { @stands_for(script, before.after_step(script, rank)) }
@@ -245,6 +250,10 @@ inline fn Scheduler.take_step(edit self, script: Script, rank: Rank) {
   effect = @kernel.step(script, thread) catch cause {
     @failure = cause
     :quiet
+  }
+
+  if @kernel.positions[thread] == finished and @awaited is some(awaited) {
+    @awaited = @kernel.first_awaited(script, awaited)
   }
 
   match effect {

@@ -40,7 +40,7 @@ pub data Counter { name: Text, initial: Int, is_watched: Bool = false }
 // An automatic event is reset by the wait that it lets through.
 pub data Event { name: Text, is_automatic: Bool }
 
-// An assertion about the counters once every thread has finished.
+// An assertion about the counters once every foreground thread has finished.
 pub data FinalCheck { condition: Expression, line: Int }
 
 pub data Script {

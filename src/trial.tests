@@ -56,6 +56,16 @@ test "a trial's schedule repeats it, on a new scheduler and in the plain version
   }
 }
 
+test "a reversal at the last foreground step, or after it, doesn't restart the run" {
+  script = script_of(`thread a {; assert 1; }; background thread b {; assert 0; }`)
+  slots = [Slot { thread: 0 }, Slot { thread: 1 }]
+  reversals = [Reversal { step: 1, rank: 2 }, Reversal { step: 2, rank: 3 }]
+  program = each_program(script)
+  var engine = Engine.new(script, program)
+  Plan { slots, reversals, spare_ranks: 2 }.run(script, edit engine, 100)
+  expect engine.steps() == 1 and engine.outcome(script) == :passed
+}
+
 test "a second reversal never raises a thread" {
   script = script_of(`thread a {; assert 1; assert 1; assert 1; }`)
   reversals = [Reversal { step: 1, rank: 2 }, Reversal { step: 2, rank: 1 }]

@@ -9,7 +9,7 @@ import ./program {
   max_threads, no_holder, result_of,
 }
 import ./script { Script, Step, finished }
-import ./faithful { Site, is_faithful, starts_as }
+import ./faithful { Site, is_awaited, is_faithful, starts_as }
 
 type Mismatch {}
 
@@ -56,6 +56,15 @@ fn check_start(program: Program, script: Script) {
   need(layout.end == Int(layout.locals_at) + script.local_count)
   need(layout.end <= program.cells.size <= max_cells)
   need(program.code.all(instruction => program.suits(instruction)))
+  need(program.sources.size == program.code.size)
+  for at, source in program.sources {
+    need((source == finished) == (program.code[at].opcode == :end))
+  }
+
+  for thread in 0..max_threads {
+    need((program.awaited & (u64(1) << thread) != 0) == is_awaited(script, ThreadIndex(thread)))
+  }
+
   for cell in layout.locks_at..layout.events_at { need(program.cells[cell] == no_holder) }
   for cell in layout.events_at..layout.end {
     need(program.cells[cell] == (script.counters.get(Int(cell) - layout.memory_at)?.initial else 0))

@@ -18,7 +18,7 @@ test "so is its code for the deepest expressions" {
 
 test "code is refused once its script has changed" {
   code = `counter n = 1; lock m; lock k; event e; thread a {; acquire m; wait e;`
-    + `wait until n < 2 or n * 3 > n + 4; repeat 10 {; n += 1; }; release k; }`
+    + `wait until n < 2 or n * 3 > n + 4; repeat 10 {; n += 1; }; release k; }; thread b {; }`
   compiled = compile(script_of(code)) else panic("the script is too large")
   (before, after) = each(
     ("n = 1", "n = 2"),
@@ -26,6 +26,7 @@ test "code is refused once its script has changed" {
     ("release k", "acquire k"),
     ("event e", "event e auto"),
     ("wait e", "reset e"),
+    ("thread a", "background thread a"),
     ("wait until", "assert"),
     (" or ", " and "),
     ("n < 2", "n <= 2"),

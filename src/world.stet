@@ -92,9 +92,17 @@ pub spec fn World.with_event(self, event: u32, is_signaled: Bool) -> World? {
   World { ..self, signaled: @signaled.with_item_at(event, is_signaled) }
 }
 
+// The thread is a foreground one that hasn't finished.
+pub spec fn World.awaits(self, script: Script, thread: Int) -> Bool {
+  script.threads.get(thread)?.is_background == false and @positions.get(thread) != finished
+}
+
+pub spec fn World.has_ended(self, script: Script) -> Bool {
+  every thread in 0..script.threads.size { not @awaits(script, thread) }
+}
+
 pub spec fn World.has_passed(self, script: Script) -> Bool {
-  (every position in @positions { position == finished })
-    and every final in script.final_checks { is_true(final.condition, @memory, 0) }
+  @has_ended(script) and every final in script.final_checks { is_true(final.condition, @memory, 0) }
 }
 
 // The threads that take a run's steps, in order.
@@ -102,11 +110,12 @@ pub spec data Order { threads: List<ThreadId> }
 
 pub spec fn play(script: Script, threads: [ThreadId]) -> World? {
   last = threads.last() else return World.start(script)
-  (try play(script, threads[..threads.size - 1])).after(script, last)
+  before = try play(script, threads[..threads.size - 1])
+  if before.has_ended(script) { none } else { before.after(script, last) }
 }
 
-// Some run of the script gets here in that many steps, none of which fails or is a blocked
-// thread's.
+// Some run of the script gets here in that many steps, none of which fails, is a blocked
+// thread's or comes after the last foreground thread has finished.
 pub spec fn World.is_reached(self, script: Script, steps: Int) -> Bool {
   opaque
 
@@ -128,11 +137,13 @@ pub spec fn World.bears_out(self, script: Script, steps: Int, outcome: Outcome) 
 pub proof fn start_is_reached(script: Script) { claim World.start(script).is_reached(script, 0) }
 
 pub proof fn next_is_reached(script: Script, world: World, steps: Int, thread: ThreadId) {
-  claim if world.is_reached(script, steps) and world.after(script, thread) is some(next) {
+  claim if world.is_reached(script, steps)
+      and not world.has_ended(script)
+      and world.after(script, thread) is some(next) {
     next.is_reached(script, steps + 1)
   }
 
-  if world.after(script, thread) is some(next) {
+  if not world.has_ended(script) and world.after(script, thread) is some(next) {
     prove every order: Order {
       if order.threads.size == steps and play(script, order.threads) == world {
         next.is_reached(script, steps + 1)

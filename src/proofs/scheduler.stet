@@ -53,9 +53,15 @@ spec fn queues(places: [Place], script: Script, race: Race) -> Bool {
   }
 }
 
+spec fn is_first_awaited(world: World, script: Script, awaited: Size?) -> Bool {
+  (if awaited is some(thread) { world.awaits(script, thread) })
+    and every thread in 0..(awaited else script.threads.size) { not world.awaits(script, thread) }
+}
+
 spec fn Scheduler.stands_for(self, script: Script, race: Race) -> Bool {
   @race() == race
     and @kernel.fits(script)
+    and is_first_awaited(race.world, script, @awaited)
     and @queue.is_valid()
     and @has_entries_for(race.slots)
     and race.is_orderly(script)
