@@ -121,11 +121,31 @@ pub spec fn frozen_in(world: World, script: Script) -> List<ThreadId> {
   unfinished_in(world).filter(thread => not is_alive(world, script, thread))
 }
 
-// A thread that's only queued for a lock behind another stuck one isn't to blame.
+pub spec fn is_foreground(script: Script, thread: ThreadId) -> Bool {
+  script.threads.get(thread)?.is_background == false
+}
+
+// While the thread is queued for a lock that a stuck one holds, this moves on to that holder.
+pub spec fn front_of(
+  world: World,
+  script: Script,
+  stuck: [ThreadId],
+  thread: ThreadId,
+  locks_left: Int,
+) -> ThreadId? {
+  decreases max(locks_left, 0)
+
+  holder = blocker_of(world, script, thread) else return thread
+  if not stuck.has(holder) { return thread }
+  if locks_left <= 0 { none } else { front_of(world, script, stuck, holder, locks_left - 1) }
+}
+
+// A thread is to blame if it's at the front of a stuck foreground thread's queue.
 pub spec fn to_blame_among(world: World, script: Script, stuck: [ThreadId]) -> List<ThreadId> {
-  stuck.filter(
-    thread => not (blocker_of(world, script, thread) is some(holder) and stuck.has(holder))
-  )
+  stuck.filter(thread => any start in stuck {
+    is_foreground(script, start)
+      and front_of(world, script, stuck, start, script.locks.size) == thread
+  })
 }
 
 // This is how a run that stops here has ended, if none of its steps failed.
@@ -133,7 +153,7 @@ pub spec fn is_verdict(world: World, script: Script, outcome: Outcome) -> Bool {
   if world.has_ended(script) { return is_final_verdict(world, script, outcome) }
   if any thread: ThreadId { not is_blocked(world, script, thread) } {
     frozen = frozen_in(world, script)
-    if frozen.is_empty() { return outcome is :unfinished }
+    if not frozen.any(thread => is_foreground(script, thread)) { return outcome is :unfinished }
     return outcome is :failed(cause)
       and cause.kind == :freeze
       and are_lines_of(world, script, cause.lines, to_blame_among(world, script, frozen))

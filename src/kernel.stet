@@ -2,7 +2,7 @@
 // among them.
 import ./endings {
   Fault, action_of, are_lines_of, blocker_of, cycle_from, cycle_of, fault_in, fault_of, is_cause,
-  is_verdict, to_blame_among, unfinished_in,
+  front_of, is_verdict, to_blame_among, unfinished_in,
 }
 import ./expression { ArithmeticError, Expression }
 import ./freeze { frozen_threads }
@@ -392,17 +392,44 @@ pub fn Kernel.verdict(self, script: Script) -> Outcome {
 
 fn Kernel.cut_off_verdict(self, script: Script) -> Outcome {
   frozen = frozen_threads(script, self)
-  if frozen.is_empty() { return :unfinished }
+  if frozen.all(thread => script.threads[thread].is_background) { return :unfinished }
   :failed(@deadlock(script, :freeze, @to_blame(script, frozen)))
 }
 
 // Returns those of the stuck threads that are to blame. One that's only queued for another's lock
-// isn't, since it could be anywhere without changing the cause.
+// isn't, since it could be anywhere without changing the cause. Waiting is normal for a background
+// thread, so it's only to blame if a foreground one is queued behind it.
 pub fn Kernel.to_blame(self, script: Script, stuck: [ThreadId]) -> List<ThreadId> {
   claim result == to_blame_among(@world(), script, stuck)
 
   others = Set.of(stuck)
-  stuck.filter(thread => not (@lock_blocker(script, thread) is some(holder) and others.has(holder)))
+  fronts = stuck.filter(thread => @stuck_holder(script, others, thread) is none)
+  if not fronts.any(thread => script.threads[thread].is_background) { return fronts }
+
+  foreground = stuck.filter(thread => not script.threads[thread].is_background)
+  awaited = Set.of(foreground.filter_map(thread => @front(script, others, thread)))
+  fronts.filter(thread => awaited.has(thread))
+}
+
+// Returns the holder of the lock that the thread is queued for, if that holder is stuck.
+pub fn Kernel.stuck_holder(
+  self,
+  script: Script,
+  stuck: Set<ThreadId>,
+  thread: ThreadId,
+) -> ThreadId? {
+  holder = try @lock_blocker(script, thread)
+  if stuck.has(holder) { holder } else { none }
+}
+
+// Follows the stuck holders from `start` to the last. There's none if they lead into a cycle.
+fn Kernel.front(self, script: Script, stuck: Set<ThreadId>, start: ThreadId) -> ThreadId? {
+  var thread = start
+  for _passed in 0..script.locks.size + 1 {
+    thread = @stuck_holder(script, stuck, thread) else return thread
+  }
+
+  none
 }
 
 pub fn Kernel.unfinished_threads(self) -> List<ThreadId> {

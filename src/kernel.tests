@@ -67,6 +67,39 @@ test "a freeze blames those who wait for a lock, unless its holder is frozen too
   expect outcome_of(code.replace("wait e", "yield"), [0, 0, 0]) == failure(:freeze, [9])
 }
 
+const screen = `background thread screen {; while 1 {; }; }`
+
+test "idle background threads neither make a deadlock or a freeze nor add to its cause" {
+  idle = `lock m; event job; background thread worker * 2 {; acquire m; wait job; };`
+  stuck = idle + `thread game {; yield; wait until 0; };`
+  expect outcome_of(idle + `thread game {; yield; }`, [0]) == :unfinished
+  expect outcome_of(idle + `thread game {; yield; }`, [0, 2]) == :passed
+  expect outcome_of(stuck, [0, 2]) == failure(:stuck, [9])
+  expect outcome_of(stuck + screen, [0, 2]) == failure(:freeze, [9])
+}
+
+test "the blame follows a foreground thread's queue to its front, and no other" {
+  (kind, more) = each((FailureKind.stuck, ""), (FailureKind.freeze, screen))
+  code = `lock x; lock y; lock z; event e; background thread a {; acquire x; wait e; };`
+    + "{each("", "background")} thread b \{; acquire y; acquire x; };"
+    + `background thread c {; acquire z; acquire y; }; background thread d {; acquire x; };`
+  expect outcome_of(code + "thread game \{; acquire z; }; {more}", [0, 1, 2]) == failure(kind, [7])
+  expect outcome_of(code.replace("wait e", "") + "thread game \{; acquire z; }; {more}", [0, 1, 2])
+    == failure(kind, [11])
+}
+
+test "a freeze doesn't blame a background holder that's only blocked" {
+  code =
+    `lock m; event e; background thread a {; acquire m; wait e; }; thread game {; acquire m; };`
+      + `background thread screen {; while 1 {; }; signal e; }`
+  expect outcome_of(code, [0]) == failure(:freeze, [8])
+}
+
+test "a background thread can keep a foreground one alive" {
+  code = `event e; thread game {; wait e; }; background thread b {; while 1 {; }; signal e; }`
+  expect outcome_of(code, [1]) == :unfinished
+}
+
 test "a reset leaves nothing of the last run" {
   script = script_of(
     `counter n = 3; lock m; event e; thread a {; local x = 5; n = 0; acquire m; signal e; }`

@@ -230,6 +230,14 @@ fn World.frozen(self) -> List<Int> {
   left.filter(thread => not alive.has(thread))
 }
 
+fn World.to_blame(self, stuck: [Int]) -> List<Int> {
+  stuck.filter(start => not @background.has(start)).map(start => {
+    var thread = start
+    while @waits_for(thread) is some(holder) and stuck.has(holder) { thread = holder }
+    thread
+  })
+}
+
 fn World.ending(self) -> Outcome {
   if @has_ended() {
     if @counters[0] != @counters[1] { return :passed }
@@ -238,15 +246,12 @@ fn World.ending(self) -> Outcome {
 
   left = @threads().filter(thread => not @to_do[thread].is_empty())
   if left.any(thread => @can_run(thread)) {
-    frozen = @frozen()
-    if frozen.is_empty() { return :unfinished }
-    to_blame =
-      frozen.filter(thread => not (@waits_for(thread) is some(holder) and frozen.has(holder)))
+    to_blame = @to_blame(@frozen())
+    if to_blame.is_empty() { return :unfinished }
     return :failed(Cause { kind: :freeze, lines: @lines_of(to_blame) })
   }
 
-  to_blame = left.filter(thread => not (@waits_for(thread) is some(holder) and left.has(holder)))
-  :failed(Cause { kind: :stuck, lines: @lines_of(to_blame) })
+  :failed(Cause { kind: :stuck, lines: @lines_of(@to_blame(left)) })
 }
 
 // Returns the thread that takes each step, and how the run ends.
@@ -313,13 +318,14 @@ pub fn Game.may_run_after(self, schedule: Schedule, threads: [ThreadId]) -> Bool
 }
 
 // Tries every order of steps, and returns each way to fail with the fewest steps that reach it.
-pub fn Game.shortest_failures(self) -> Map<Outcome, Int> {
+// A game whose counters grow for ever needs `max_steps`.
+pub fn Game.shortest_failures(self, max_steps: Int? = none) -> Map<Outcome, Int> {
   start = @start()
   var shortest = Map<Outcome, Int>(), visited = Set.of([start]), queue = Deque<(World, Int)>()
   queue.push_back((start, 0))
   while queue.pop_front() is some((world, steps)) {
     if world.ending() is :failed(cause) { _ = shortest.get_or_insert(:failed(cause), steps) }
-    if world.has_ended() { continue }
+    if world.has_ended() or steps == max_steps { continue }
     for thread in world.threads().filter(each => world.can_run(each)) {
       var next = copy world
       next.step(thread) catch cause {

@@ -2,29 +2,35 @@
 // at step by step.
 //
 // A cause can come and go, so it can't simply be searched for by halves. But a frozen thread stays
-// frozen, so a line only ever goes from having no frozen thread, to being to blame, to having just
-// threads that are queued for a frozen thread's lock.
+// frozen, so a line only ever goes from not yet being to blame, to being to blame, to having just
+// threads that are queued for a frozen thread's lock. It may skip the second of those.
 import ./engine { Engine }
 import ./freeze { frozen_threads }
+import ./kernel { Kernel }
 import ./outcome { Cause }
-import ./script { Script }
+import ./script { Script, ThreadId }
 
-type Lines { frozen: Set<Int>, to_blame: Set<Int> }
+type Lines { to_blame: Set<Int>, queued: Set<Int> }
 
 fn Lines.new(script: Script, engine: Engine) -> Lines {
   kernel = engine.kernel(script)
   frozen = frozen_threads(script, kernel)
+  others = Set.of(frozen)
+  queued = frozen.filter(thread => kernel.stuck_holder(script, others, thread) is not none)
   Lines {
-    frozen: Set.of(frozen.map(thread => kernel.next_step(script, thread).line)),
-    to_blame: Set.of(
-      kernel.to_blame(script, frozen).map(thread => kernel.next_step(script, thread).line)
-    ),
+    to_blame: lines_of(script, kernel, kernel.to_blame(script, frozen)),
+    queued: lines_of(script, kernel, queued),
   }
+}
+
+fn lines_of(script: Script, kernel: Kernel, threads: [ThreadId]) -> Set<Int> {
+  Set.of(threads.map(thread => kernel.next_step(script, thread).line))
 }
 
 // The cause can't hold until this does, and once this holds it always will.
 fn Lines.are_ready_for(self, cause: Cause, unwanted: Set<Int>) -> Bool {
-  cause.lines.all(line => @frozen.has(line)) and not @to_blame.has_any(unwanted)
+  cause.lines.all(line => @to_blame.has(line) or @queued.has(line))
+    and not @to_blame.has_any(unwanted)
 }
 
 // Returns how many steps the run has taken when the cause first holds, if it does by `limit`.

@@ -25,6 +25,16 @@ test "a cause that holds, stops and holds again begins the first time" {
   expect onsets == [2, 4, none]
 }
 
+test "a frozen background thread is to blame only once a foreground one queues behind it" {
+  script = script_of(
+    `lock m; event e; background thread a {; acquire m; wait e; };`
+      + `thread game {; repeat 9 {; }; acquire m; }; background thread screen {; while 1 {; }; }`
+  )
+  program = if each(true, false) { compile(script) } else { none }
+  start = Engine.following(script, program, schedule_of([(0, none), (1, none), (2, none)], 40))
+  expect onset(script, start, 40, Cause { kind: :freeze, lines: [5] }) == 11
+}
+
 // Returns how the schedule would end if it were cut off after each number of steps.
 fn outcomes_along(game: model.Game, schedule: Schedule) -> List<Outcome> {
   steps = game.play(schedule).0.size

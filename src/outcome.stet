@@ -14,8 +14,8 @@ pub table FailureKind | is_deadlock: Bool | title: Str {
 // it doesn't matter which copies of a thread were involved.
 pub data Cause { kind: FailureKind, lines: List<Int> }
 
-// A run is unfinished if it was stopped while some thread could still take a step, and none was
-// frozen.
+// A run is unfinished if it was stopped while some thread could still take a step, and no
+// foreground thread was frozen.
 pub type Outcome = passed | unfinished | failed(Cause)
 
 pub fn Outcome.is_freeze(self) -> Bool { self is :failed(cause) and cause.kind == :freeze }

@@ -38,13 +38,13 @@ test "so is nearly every freeze that's found" {
   // Few of the games are endless, so it takes a low limit to cut their trials off.
   settings = Settings { trials: 300, max_reversals: 3, max_steps: 12, seed: 1 }
   var found = 0, minimal = 0
-  for game in small_games(60) {
+  for game in small_games(150) {
     script = script_of(game.text())
     report = Report.new(script, settings, search.search(script, settings))
     freezes = report.failures.filter(failure => failure.outcome.is_freeze())
     if freezes.is_empty() { continue }
 
-    shortest = game.shortest_failures()
+    shortest = game.shortest_failures(settings.max_steps)
     for failure in freezes {
       expect shortest.has(failure.outcome)
       found += 1

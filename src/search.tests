@@ -157,6 +157,24 @@ test "yields may be ignored for a whole trial" {
   expect timeouts(180, 0, chosen) > 0
 }
 
+test "no deadlock or freeze is shown unless a foreground thread can never run again" (seed: u64) {
+  var rng = random.new(seed)
+  game = model.foreground_game(edit rng).with_background(edit rng)
+  script = script_of(game.text())
+  chosen = Settings { ..settings(40, 3, seed), max_steps: rng.between(1, 40) }
+  for outcome, group in search(script, chosen).groups {
+    :failed(Cause { kind: :stuck | :freeze, lines }) = outcome else continue
+    expect not lines.is_empty()
+    expect Engine.after(script, none, group.example)
+      .kernel(script)
+      .unfinished_threads()
+      .any(
+        thread => not script.threads[thread].is_background
+          and not game.may_run_after(group.example, [thread])
+      )
+  }
+}
+
 test "a frozen thread doesn't change which trials are run" (seed: u64) {
   // The two games take the same steps, but in the second the waiter might yet be released.
   (race, waiter) = (narrow_race + ";", `event e; thread waiter {; wait e; };`)
