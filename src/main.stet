@@ -62,7 +62,7 @@ fn replay(file: Path, code: Str) -> Outcome {
   transcript.print_steps(script, schedule, :full, line => Console.print(line))
   transcript.print_ending(script, schedule, :full, line => Console.print(line))
   outcome = scheduler.run(script, schedule).outcome
-  Console.print("Result: {transcript.headline(outcome)}")
+  Console.print("Result: {transcript.headline(script, outcome)}")
   outcome
 }
 

@@ -92,7 +92,7 @@ pub fn Report.print(self, script: Script, print: fn(Str)) {
 
   for index, failure in @failures {
     print("")
-    print("Cause {index + 1}: {transcript.headline(failure.outcome)}")
+    print("Cause {index + 1}: {transcript.headline(script, failure.outcome)}")
     print("Seen in {failure.group.trials.with_noun("trial")}. {failure.length()}")
     print("Replay code: {failure.code}")
     transcript.print_steps(script, failure.shortened, :brief, print)

@@ -15,8 +15,10 @@ const context_steps = 4
 
 pub type Detail = brief | full
 
-pub fn headline(outcome: Outcome) -> Text {
+pub fn headline(script: Script, outcome: Outcome) -> Text {
   match outcome {
+    :passed if script.threads.any(thread => thread.is_background) =>
+      "every foreground thread finished"
     :passed => "every thread finished"
     :unfinished => "cut off with no verdict"
     :failed(Cause { kind, lines }) => {
@@ -102,8 +104,8 @@ fn Columns.row(self, step: Str, thread: Str, line: Str, action: Str) -> Text {
   "  {step.pad_start(@step_width)}  {thread.pad_end(@name_width)}  {line.pad_start(4)}  {action}"
 }
 
-// Runs the schedule, and prints the line that failed or the threads that are left, and the
-// counters.
+// Runs the schedule, and prints the line that failed, the threads that are left, and the counters.
+// The threads aren't listed after a step that failed.
 pub fn print_ending(script: Script, schedule: Schedule, detail: Detail, print: fn(Str)) {
   program = program_for(script, detail)
   ended = Engine.after(script, program, schedule)
@@ -118,10 +120,15 @@ pub fn print_state(
   detail: Detail,
   print: fn(Str),
 ) {
-  if outcome is :failed(cause) and not cause.kind.is_deadlock {
-    for line in cause.lines { print("  Line {line} fails: {script.code_at(line)}") }
+  failing: List<Int> = if outcome is :failed(cause) and not cause.kind.is_deadlock {
+    cause.lines
   } else {
-    frozen = if outcome.is_freeze() { frozen_threads(script, kernel) } else { List<ThreadId>() }
+    []
+  }
+
+  for line in failing { print("  Line {line} fails: {script.code_at(line)}") }
+  if failing.is_empty() or kernel.has_ended(script) {
+    frozen = if outcome.is_cut_off() { frozen_threads(script, kernel) } else { List<ThreadId>() }
     print_threads(script, kernel, Set.of(frozen), detail, print)
   }
 
@@ -156,7 +163,8 @@ fn print_threads(
 }
 
 fn whereabouts(script: Script, kernel: Kernel, thread: ThreadId, is_frozen: Bool) -> Text {
-  name = script.threads[thread].name
+  own = script.threads[thread]
+  name: Text = if own.is_background { "{own.name} (background)" } else { own.name }
   line = kernel.next_step(script, thread).line
   place = "at line {line}: {script.code_at(line)}"
   if kernel.obstacle(script, thread) is none { return "{name} can still run, {place}" }

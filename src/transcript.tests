@@ -29,6 +29,19 @@ test "a deadlock says who waits for what" {
   ]
 }
 
+test "background threads are listed after any `finally` that fails, but not after a step that does" {
+  idle = `counter n; event e; background thread b {; wait e; };`
+  failing = "finally {each("n", "1 / n")}"
+  expect transcript_of(idle + `thread a {; yield; };` + failing, [(1, none)])[2..] == [
+    "  Line 9 fails: {failing}",
+    "  b (background) is blocked at line 4: wait e",
+    "  Counters: n = 0",
+  ]
+
+  expect transcript_of(idle + `thread a {; assert n; }`, [(1, none)])[2..]
+    == ["  Line 7 fails: assert n", "  Counters: n = 0"]
+}
+
 test "a brief transcript leaves out the middle of each long turn, and a full one doesn't" {
   code = `thread a * 2 {; repeat 49 {; }; }`
   full = transcript_of(code, [(0, none), (1, none)], :full)
