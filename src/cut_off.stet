@@ -2,6 +2,7 @@
 // shortened, since any that stops early would match it. So it keeps every thread and every step,
 // and is only regrouped.
 import ./engine { Engine, is_code_for }
+import ./freeze { frozen_threads }
 import ./kernel { Kernel }
 import ./outcome { Outcome }
 import ./program { Program, compile }
@@ -46,18 +47,23 @@ pub fn CutOff.new(script: Script, group: Group) -> CutOff {
 type Ending { outcome: Outcome, states: Set<ThreadState> }
 
 // The copies of a thread have the same `start`. One that has finished has stopped at its end.
-type ThreadState { start: u32, stopped_at: u32? }
+type ThreadState { start: u32, stopped_at: u32?, is_frozen: Bool }
 
 fn ending_of(script: Script, program: Program?, schedule: Schedule) -> Ending {
   proved require is_code_for(program, script)
 
   engine = Engine.after(script, program, schedule)
   kernel = engine.kernel(script)
+  frozen = Set.of(frozen_threads(script, kernel))
   var states = Set<ThreadState>()
   for index, thread in script.threads {
     can_run = kernel.obstacle(script, ThreadId(index)) is none
     stopped_at: u32? = if can_run { none } else { kernel.positions[index] }
-    states.add(ThreadState { start: thread.start, stopped_at })
+    states.add(ThreadState {
+      start: thread.start,
+      stopped_at,
+      is_frozen: frozen.has(ThreadId(index)),
+    })
   }
 
   Ending { outcome: engine.outcome(script), states }

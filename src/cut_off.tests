@@ -15,6 +15,17 @@ test "a freeze that isn't recognized isn't swapped for a poll that starves the l
   expect cut_off.schedule.series().size < example.series().size
 }
 
+test "a background thread stays frozen if it was in the trial" {
+  // In the script's order, the game would poll in its first loop, and might yet release the loader.
+  script = script_of(
+    `counter cached; event job; background thread loader {; wait job; };`
+      + `thread game {; if not cached {; while 1 {; yield; }; signal job; }; while 1 {; yield; }; };`
+      + `thread cache {; cached = 1; }`
+  )
+  example = schedule_of([(2, none), (1, none), (0, none)], 100)
+  expect frozen_threads(script, CutOff.new(script, Group { trials: 1, example }).kernel) == [0]
+}
+
 test "no thread is left out of a cut-off's schedule" (seed: u64) {
   var rng = random.new(seed)
   script = script_of(generated.random_code(edit rng))
