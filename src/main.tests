@@ -3,6 +3,7 @@ import random
 import server/scenarios { CommandResult, run_command, write_file }
 import ./generated
 
+const engine: Str = embed "../examples/engine.threads"
 const loading: Str = embed "../examples/loading.threads"
 const loading_fixed: Str = embed "../examples/loading_fixed.threads"
 const lost_update: Str = embed "../examples/lost_update.threads"
@@ -422,6 +423,14 @@ test "there's no verdict while a running loop might release the blocked thread" 
     write_file("cancel", cancel)
     expect run_command("replay cancel AUAAAAABGHJ5T4I")
       == CommandResult { exit_code: 3, stdout: cancel_steps }
+  })
+}
+
+test "a healthy load passes, though its background threads never end" with scenarios {
+  set_time_limit(120s)
+  with_tool(() => {
+    write_file("engine", engine)
+    expect run_command("run engine") == CommandResult { stdout: nothing_failed }
   })
 }
 

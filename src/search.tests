@@ -186,3 +186,12 @@ test "a frozen thread doesn't change which trials are run" (seed: u64) {
     entry => (if entry.key is :unfinished { freeze } else { entry.key }, entry.value),
   )
 }
+
+const running_game: Str = embed "../examples/engine.threads"
+
+test "a lost update among background threads is found in about 2 trials in 100" {
+  set_time_limit(120s)
+  script = script_of(running_game.replace("acquire cache", "").replace("release cache", ""))
+  findings = search(script, Settings { ..settings(5000, 3), max_steps: default_max_steps })
+  expect 70 < findings.failures_at(78) < 140 and findings.groups.size == 1
+}

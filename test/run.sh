@@ -114,6 +114,38 @@ expect_exit 3 run freeze --trials 10
 expect_exit 3 replay freeze "$(first_code)"
 expect_line '^  game is blocked at line 7: wait ready$'
 
+# A run ends with its foreground threads, even among the most threads, in any mix.
+for size in "1 65535" "65535 1" "32768 32768"; do
+  set -- $size
+  printf '%s\n' 'counter n' 'event job' "thread game * $1 {" 'n += 1' '}' \
+    "background thread worker * $2 {" 'wait job' '}' 'finally n == 0' > idle
+  expect_exit 1 run idle --trials 10
+  expect_line '^10 failed, from 1 cause.$'
+  expect_exit 1 replay idle "$(first_code)"
+  expect_line "^  Counters: n = $1$"
+  [ "$(grep -c '(background) is blocked at line 7' out)" = "$2" ]
+done
+
+# A long load is skipped right up to its last step, and no further.
+cat > long <<END
+counter frames
+thread game {
+  repeat 100000000000 {
+    yield
+  }
+}
+background thread screen {
+  while 1 {
+    frames += 1
+    yield
+  }
+}
+finally frames < 99999000000
+END
+expect_exit 1 run long --trials 1 --ignore-yields 0 --max-steps 3000000000000
+expect_line '^  Line 13 fails'
+expect_line '^  screen \(background\) can still run'
+
 # Shortening takes about a second, even if each step wakes a crowd that then blocks again.
 expect_quick_failure() {
   printf '%s\n' 'counter n' 'lock m' 'event turn auto' 'thread first {' 'signal turn' '}' \
