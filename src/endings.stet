@@ -134,6 +134,10 @@ pub spec fn front_of(
   locks_left: Int,
 ) -> ThreadId? {
   decreases max(locks_left, 0)
+  claim if result is some(front) {
+    not (blocker_of(world, script, front) is some(holder) and stuck.has(holder))
+      and (front == thread or stuck.has(front))
+  }
 
   holder = blocker_of(world, script, thread) else return thread
   if not stuck.has(holder) { return thread }
@@ -142,10 +146,14 @@ pub spec fn front_of(
 
 // A thread is to blame if it's at the front of a stuck foreground thread's queue.
 pub spec fn to_blame_among(world: World, script: Script, stuck: [ThreadId]) -> List<ThreadId> {
-  stuck.filter(thread => any start in stuck {
+  stuck.filter(thread => is_to_blame(world, script, stuck, thread))
+}
+
+pub spec fn is_to_blame(world: World, script: Script, stuck: [ThreadId], thread: ThreadId) -> Bool {
+  any start in stuck {
     is_foreground(script, start)
       and front_of(world, script, stuck, start, script.locks.size) == thread
-  })
+  }
 }
 
 // This is how a run that stops here has ended, if none of its steps failed.

@@ -1,5 +1,5 @@
 // What one step's instructions do from start to finish, beside what the script says that step does.
-import ./endings { error_of }
+import ./endings { error_of, is_foreground }
 import ./expression { Expression }
 import ./form { is_well_formed, reads }
 import ./moves { answer, applied, fault_at, has }
@@ -190,18 +190,15 @@ pub spec fn is_faithful(program: Program, script: Script) -> Bool {
     }
 }
 
-// A run has to wait for this thread.
-pub fn is_awaited(script: Script, thread: ThreadIndex) -> Bool {
-  script.threads.get(thread) is some(own) and not own.is_background and own.start != finished
-}
-
 pub spec fn starts_as(program: Program, script: Script) -> Bool {
   layout = program.layout
   program.source_of(0) == finished
     and (every address: Address {
       (program.source_of(address) == finished) == (program.opcode_at(address) == :end)
     })
-    and (every thread: ThreadIndex { has(program.awaited, thread) == is_awaited(script, thread) })
+    and (every thread: ThreadIndex {
+      has(program.foreground, thread) == is_foreground(script, thread)
+    })
     and layout.locks_at == script.threads.size <= program.starts.size
     and layout.events_at == layout.locks_at + script.locks.size
     and layout.memory_at == layout.events_at + script.events.size

@@ -403,12 +403,36 @@ pub fn Kernel.to_blame(self, script: Script, stuck: [ThreadId]) -> List<ThreadId
   claim result == to_blame_among(@world(), script, stuck)
 
   others = Set.of(stuck)
-  fronts = stuck.filter(thread => @stuck_holder(script, others, thread) is none)
-  if not fronts.any(thread => script.threads[thread].is_background) { return fronts }
+  prove lists(stuck, others)
 
-  foreground = stuck.filter(thread => not script.threads[thread].is_background)
-  awaited = Set.of(foreground.filter_map(thread => @front(script, others, thread)))
-  fronts.filter(thread => awaited.has(thread))
+  // With no background thread stuck, the front of every queue counts, so none has to be followed.
+  if not stuck.any(thread => script.threads[thread].is_background) {
+    prove every thread in stuck {
+      endings.is_to_blame(@world(), script, stuck, thread)
+        == (@stuck_holder(script, others, thread) is none)
+    }
+
+    return stuck.filter(thread => @stuck_holder(script, others, thread) is none)
+  }
+
+  var fronts = Set<ThreadId>()
+  for at, start in stuck {
+    invariant every thread: ThreadId {
+      fronts.has(thread) == any earlier in stuck[..at] {
+        endings.is_foreground(script, earlier)
+          and front_of(@world(), script, stuck, earlier, script.locks.size) == thread
+      }
+    }
+
+    if script.threads[start].is_background { continue }
+    if @front(script, others, start) is some(front) { fronts.add(front) }
+  }
+
+  prove every thread in stuck {
+    endings.is_to_blame(@world(), script, stuck, thread) == fronts.has(thread)
+  }
+
+  stuck.filter(thread => fronts.has(thread))
 }
 
 // Returns the holder of the lock that the thread is queued for, if that holder is stuck.
@@ -422,10 +446,31 @@ pub fn Kernel.stuck_holder(
   if stuck.has(holder) { holder } else { none }
 }
 
+spec fn lists(listed: [ThreadId], threads: Set<ThreadId>) -> Bool {
+  every thread: ThreadId { listed.has(thread) == threads.has(thread) }
+}
+
 // Follows the stuck holders from `start` to the last. There's none if they lead into a cycle.
 fn Kernel.front(self, script: Script, stuck: Set<ThreadId>, start: ThreadId) -> ThreadId? {
+  spec world = @world()
+  spec locks = script.locks.size
+  claim every listed: List<ThreadId> {
+    if lists(listed, stuck) { result == front_of(world, script, listed, start, locks) }
+  }
+
   var thread = start
-  for _passed in 0..script.locks.size + 1 {
+  for passed in 0..script.locks.size + 1 {
+    invariant every listed: List<ThreadId> {
+      if lists(listed, stuck) {
+        front_of(world, script, listed, start, locks)
+          == if passed > locks {
+            none
+          } else {
+            front_of(world, script, listed, thread, locks - passed)
+          }
+      }
+    }
+
     thread = @stuck_holder(script, stuck, thread) else return thread
   }
 

@@ -279,13 +279,14 @@ inline fn Machine.take_turn(
     and turn.bit == bit_of(turn.place)
   proved require @has_come(program, turn, start, :between)
     and @state(program.layout, :between).is_highest(turn.place)
-  proved require @has_waiters_in(program, turn)
+  proved require @has_waiters_in(program, turn) and not program.has_ended(@positions)
   proved require turn.phase is :between and turn.steps_left == turn.stop - @steps > 0
   claim (@threads, @placed, @steps, @positions) == old (@threads, @placed, @steps, @positions)
   claim turn.thread == old turn.thread
     and turn.stop == old turn.stop
     and @cells[turn.thread] == (old @cells)[turn.thread]
   claim @has_waiters_in(program, turn)
+  claim program.opcode_at(old turn.address) != :end or turn.address == old turn.address
   claim if fails kind {
     turn.steps_left > 0
       and @is_in(program.layout, turn)
@@ -308,6 +309,7 @@ inline fn Machine.take_turn(
     invariant @has_come(program, turn, start, turn.phase) and @has_phase_for(program, turn)
     invariant @has_waiters_in(program, turn)
       and @state(program.layout, :between).is_highest(turn.place)
+    invariant program.opcode_at(old turn.address) != :end or turn.address == old turn.address
 
     instruction = program.code[turn.address]
     spec (machine, earlier) = (self, turn)
@@ -347,6 +349,8 @@ inline fn Machine.execute(
     and turn.bit == bit_of(turn.place)
   proved require @has_waiters_in(program, turn) and @has_phase_for(program, turn)
   proved require @state(layout, :between).is_highest(turn.place)
+  proved require not program.has_ended(@positions)
+  claim instruction.opcode != :end or turn.address == old turn.address
   claim (@threads, @placed, @steps, @positions) == old (@threads, @placed, @steps, @positions)
   claim (turn.thread, turn.place, turn.bit, turn.stop)
     == old (turn.thread, turn.place, turn.bit, turn.stop)

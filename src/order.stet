@@ -296,6 +296,7 @@ proof fn follows_after_run(
     prove is_at(race, program, script, seating, end)
   } else {
     prove race.fault is none
+    sound.has_same_end(program, script, state)
     is_first(program, script, seating, race, state, place)
     races.leads_on(script, start, race, seating.ranks[place])
     steps_along(program, script, seating, race, state, place, woken, end)
@@ -607,8 +608,11 @@ pub proof fn ends_rightly(
     run.outcome,
   )
 
+  require is_faithful(program, script)
+
   claim is_run_of(script, schedule, run)
 
+  sound.has_same_end(program, script, state)
   prove every race: Race {
     if is_at(race, program, script, seating, state) {
       race.is_over(script, schedule.max_steps) and race.ends_as(script, run)

@@ -111,11 +111,12 @@ pub data Program {
   starts: [Address; max_threads] = [0; max_threads],
   ends: [Int; max_threads] = [0; max_threads],
 
-  awaited: u64 = 0,  // Bit n is set if thread n is a foreground one, and has any steps.
+  foreground: u64 = 0,  // Bit n stands for thread n.
+  awaited: u64 = 0,     // These are the foreground threads that have any steps.
 }
 
 pub spec fn Program.awaits(self, positions: [Address; max_threads], thread: ThreadIndex) -> Bool {
-  has(@awaited, thread) and @opcode_at(positions[thread]) != :end
+  has(@foreground, thread) and @opcode_at(positions[thread]) != :end
 }
 
 pub spec fn Program.has_ended(self, positions: [Address; max_threads]) -> Bool {
@@ -209,8 +210,10 @@ fn compile_threads(script: Script) -> Program {
   watched = script.steps.map(step => watched_by(step.action, layout))
   var compiler = Compiler { program: Program { code, sources: [finished], cells, layout, watched } }
   for index, thread in script.threads {
+    bit: u64 = if thread.is_background { 0 } else { u64(1) << index }
+    compiler.program.foreground |= bit
     if thread.start == finished { continue }
-    if not thread.is_background { compiler.program.awaited |= u64(1) << index }
+    compiler.program.awaited |= bit
     compiler.program.starts[index] = address_at(compiler.program.code.size)
     compiler.locals_at = thread.locals_at
     compiler.program.ends[index] = compiler.program.code.size + (thread.end - thread.start)

@@ -92,7 +92,8 @@ pub fn Runner.new(program: Program) -> Runner {
   proved require program.is_tidy()
   claim every script: Script { result.serves(script) == is_faithful(program, script) }
 
-  Runner { program, machine: Box.of(Machine {}), skipper: Skipper.new(program) }
+  machine = Box.of(Machine { positions: program.starts, awaited: program.awaited })
+  Runner { program, machine, skipper: Skipper.new(program) }
 }
 
 pub fn Runner.steps(self) -> Int { @machine.steps }
@@ -405,6 +406,7 @@ fn Runner.has_passed(self, script: Script) -> Bool {
     @world().has_passed(script) and is_verdict(@world(), script, :passed)
   }
 
+  proof sound.has_same_end(@program, script, @state())
   memory = @machine.cells[@program.layout.memory_at..@program.layout.end]
   @machine.awaited == 0
     and script.final_checks.all(final => (final.condition.value(memory, 0) != 0) catch _ { false })

@@ -150,6 +150,18 @@ pub proof fn finds_same_cycle(
   }
 }
 
+pub proof fn has_same_end(program: Program, script: Script, state: State) {
+  claim if faithful.starts_as(program, script) {
+    program.has_ended(state.positions) == world_of(program, state).has_ended(script)
+  }
+
+  prove every thread: ThreadIndex {
+    if faithful.starts_as(program, script) {
+      program.awaits(state.positions, thread) == world_of(program, state).awaits(script, thread)
+    }
+  }
+}
+
 pub proof fn starts_sound(program: Program, script: Script, state: State) {
   require is_faithful(program, script)
   require state.steps == 0 and state.phase is :between and state.positions == program.starts
@@ -282,6 +294,7 @@ proof fn sound_at_site(
     fails_step(site, script, state, place, woken, end)
   } else {
     completes_step(site, script, state, place, woken, end)
+    has_same_end(program, script, state)
     world.next_is_reached(script, world_of(program, state), state.steps, thread)
     prove is_in(site_of(program, script, thread, end.positions[thread]), script, end)
   }

@@ -1,15 +1,16 @@
 // Checks a compiled script against its source, so that the compiler needs no proof of its own. It
 // follows each step's instructions as it walks that step's expressions.
+import ./endings { is_foreground }
 import ./expression { Expression, Variable }
 import ./form
-import ./moves { error_in }
+import ./moves { error_in, has }
 import ./outcome { FailureKind }
 import ./program {
   Address, Cell, Cells, Instruction, Link, Opcode, Program, ThreadIndex, arithmetic_of, max_cells,
   max_threads, no_holder, result_of,
 }
 import ./script { Script, Step, finished }
-import ./faithful { Site, is_awaited, is_faithful, starts_as }
+import ./faithful { Site, is_faithful, starts_as }
 
 type Mismatch {}
 
@@ -56,15 +57,8 @@ fn check_start(program: Program, script: Script) {
   need(layout.end == Int(layout.locals_at) + script.local_count)
   need(layout.end <= program.cells.size <= max_cells)
   need(program.code.all(instruction => program.suits(instruction)))
-  need(program.sources.size == program.code.size)
-  for at, source in program.sources {
-    need((source == finished) == (program.code[at].opcode == :end))
-  }
-
-  for thread in 0..max_threads {
-    need((program.awaited & (u64(1) << thread) != 0) == is_awaited(script, ThreadIndex(thread)))
-  }
-
+  check_ends(program)
+  check_foreground(program, script)
   for cell in layout.locks_at..layout.events_at { need(program.cells[cell] == no_holder) }
   for cell in layout.events_at..layout.end {
     need(program.cells[cell] == (script.counters.get(Int(cell) - layout.memory_at)?.initial else 0))
@@ -75,6 +69,36 @@ fn check_start(program: Program, script: Script) {
     need(
       program.starts_step(ThreadIndex(index), start) and program.source_of(start) == thread.start
     )
+  }
+}
+
+fn check_ends(program: Program) {
+  claim if succeeds {
+    every address: Address {
+      (program.source_of(address) == finished) == (program.opcode_at(address) == :end)
+    }
+  }
+
+  need(program.sources.size == program.code.size)
+  for at, source in program.sources {
+    need((source == finished) == (program.code[at].opcode == :end))
+  }
+}
+
+fn check_foreground(program: Program, script: Script) {
+  claim if succeeds {
+    every thread: ThreadIndex {
+      has(program.foreground, thread) == is_foreground(script, thread)
+        and has(program.awaited, thread) == program.awaits(program.starts, thread)
+    }
+  }
+
+  for thread in 0..max_threads {
+    bit = u64(1) << thread
+    is_listed = script.threads.get(thread)?.is_background == false
+    has_steps = program.opcode_at(program.starts[thread]) != :end
+    need((program.foreground & bit != 0) == is_listed)
+    need((program.awaited & bit != 0) == (is_listed and has_steps))
   }
 }
 
