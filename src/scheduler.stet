@@ -2,6 +2,7 @@
 // through the loop here, and it's the plain version that the Runner has to agree with.
 part proofs/scheduler
 
+import ./blame
 import ./endings { Fault, action_of, is_blocked, is_cause }
 import ./form { is_well_formed }
 import ./kernel { Kernel, Obstacle, obstacle_in }
@@ -373,8 +374,14 @@ pub fn run(script: Script, schedule: Schedule) -> Run {
   claim if is_well_formed(script) { is_run_of(script, schedule, result) }
   claim is_real(result.outcome, script, Scheduler.after(script, schedule).kernel)
   claim every slot in schedule.slots { slot.thread < script.threads.size }
+  claim if is_well_formed(script) and script.threads.size <= 1 << 16 {
+    blame.is_deserved(Scheduler.after(script, schedule).kernel.world(), script, result.outcome)
+  }
 
-  Scheduler.after(script, schedule).summary(script)
+  ended = Scheduler.after(script, schedule)
+  summary = ended.summary(script)
+  proof blame.is_always_deserved(script, schedule, ended.race(), summary.outcome)
+  summary
 }
 
 pub fn Scheduler.summary(self, script: Script) -> Run {
