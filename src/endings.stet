@@ -190,7 +190,8 @@ pub spec fn is_outcome(world: World, script: Script, fault: Fault?, outcome: Out
 // The thread has just closed a cycle of locks, or it's free to take a step that fails so.
 pub spec fn is_fault(world: World, script: Script, fault: Fault) -> Bool {
   if fault.kind == :lock_cycle { return cycle_of(world, script, fault.thread) is not none }
-  not is_blocked(world, script, fault.thread)
+  not world.has_ended(script)
+    and not is_blocked(world, script, fault.thread)
     and world.after(script, fault.thread) is none
     and fault.kind == fault_of(world, script, fault.thread)
 }

@@ -288,13 +288,13 @@ proof fn sound_at_site(
   prove site.is_faithful(script)
   prove is_on_track(site, script, state.positions[thread], state.cells)
   prove program.has_constants(end.cells)
+  has_same_end(program, script, state)
   if end.steps == state.steps {
     stays_in_step(site, script, state, place, woken, end)
   } else if end.phase is :failed(_, _) {
     fails_step(site, script, state, place, woken, end)
   } else {
     completes_step(site, script, state, place, woken, end)
-    has_same_end(program, script, state)
     world.next_is_reached(script, world_of(program, state), state.steps, thread)
     prove is_in(site_of(program, script, thread, end.positions[thread]), script, end)
   }
