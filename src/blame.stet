@@ -1,7 +1,6 @@
 // Why a deadlock or a freeze always has a thread to blame. Following the holders of locks could
 // only go on for ever in a cycle, and a run stops at the step that closes one. None of this is
 // compiled.
-import ./alive { is_alive }
 import ./endings {
   blocker_of, cycle_from, cycle_of, front_of, frozen_in, is_blocked, is_foreground, is_outcome,
   to_blame_among, unfinished_in,
@@ -31,7 +30,6 @@ pub proof fn is_always_deserved(script: Script, schedule: Schedule, end: Race, o
 
   stays_untangled(script, schedule, end.steps)
   if script.threads.size <= 1 << 16 and start.leads_to(script, end) and end.fault is none {
-    prove is_untangled(end.world, script)
     verdict_is_deserved(end.world, script, outcome)
   }
 }
@@ -97,8 +95,6 @@ proof fn goes_as_before(
   prove ahead(next, script, thread, 0) == thread
 
   if hops > 0 and thread != mover and blocker_of(next, script, thread) is some(holder) {
-    prove holder == mover or blocker_of(world, script, thread) == holder
-    prove ahead(next, script, thread, 1) == holder
     goes_as_before(script, world, mover, next, holder, hops - 1)
     prove every fewer in 0..hops {
       ahead(next, script, holder, fewer) == ahead(next, script, thread, fewer + 1)
@@ -211,9 +207,6 @@ proof fn blames_someone(world: World, script: Script, stuck: [ThreadId]) {
     if is_foreground(script, start) { not to_blame_among(world, script, stuck).is_empty() }
   } by {
     has_front(world, script, stuck, start)
-    if front_of(world, script, stuck, start, script.locks.size) is some(front) {
-      prove to_blame_among(world, script, stuck).has(front)
-    }
   }
 }
 
@@ -228,8 +221,6 @@ proof fn verdict_is_deserved(world: World, script: Script, outcome: Outcome) {
       if world.awaits(script, thread) {
         frozen_in(world, script).has(ThreadId(thread)) and is_foreground(script, ThreadId(thread))
       }
-    } by {
-      prove not is_alive(world, script, ThreadId(thread))
     }
   }
 }

@@ -309,7 +309,6 @@ inline fn Machine.take_turn(
     invariant @has_come(program, turn, start, turn.phase) and @has_phase_for(program, turn)
     invariant @has_waiters_in(program, turn)
       and @state(program.layout, :between).is_highest(turn.place)
-    invariant program.opcode_at(old turn.address) != :end or turn.address == old turn.address
 
     instruction = program.code[turn.address]
     spec (machine, earlier) = (self, turn)

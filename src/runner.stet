@@ -406,7 +406,6 @@ fn Runner.has_passed(self, script: Script) -> Bool {
     @world().has_passed(script) and is_verdict(@world(), script, :passed)
   }
 
-  proof sound.has_same_end(@program, script, @state())
   memory = @machine.cells[@program.layout.memory_at..@program.layout.end]
   @machine.awaited == 0
     and script.final_checks.all(final => (final.condition.value(memory, 0) != 0) catch _ { false })

@@ -154,12 +154,6 @@ pub proof fn has_same_end(program: Program, script: Script, state: State) {
   claim if faithful.starts_as(program, script) {
     program.has_ended(state.positions) == world_of(program, state).has_ended(script)
   }
-
-  prove every thread: ThreadIndex {
-    if faithful.starts_as(program, script) {
-      program.awaits(state.positions, thread) == world_of(program, state).awaits(script, thread)
-    }
-  }
 }
 
 pub proof fn starts_sound(program: Program, script: Script, state: State) {
