@@ -28,7 +28,7 @@ loading freeze with two causes, and examples/loading_fixed.threads mends both.
 |-|-|-|
 | `-n`, `--trials` | 10000 | How many schedules to try |
 | `--reversals` | 3 | The most reversals in one trial, up to 255. Deeper races need more |
-| `--max-steps` | 100000 | A trial is cut off after this many steps. It has no verdict unless a thread is frozen |
+| `--max-steps` | 100000 | A trial is cut off after this many steps. It has no verdict unless a foreground thread is frozen |
 | `--ignore-yields` | See below | The most steps for which a trial ignores yields. 0 means never |
 | `--seed` | 1 | Another seed tries other schedules |
 
@@ -64,7 +64,8 @@ write. Declare a name before you use it. `#` starts a comment.
 | `lock NAME` | A mutex. A thread that acquires it twice deadlocks |
 | `event NAME`, `event NAME auto` | An event that starts unsignaled. A wait resets an `auto` one |
 | `thread NAME {`, `thread NAME * 4 {` | A thread, or several copies of one, up to the matching `}` |
-| `finally CONDITION` | An assertion that's checked once every thread has finished |
+| `background thread NAME {`, also with `* 4` | One that needn't finish. The others are *foreground* threads, and a script needs one |
+| `finally CONDITION` | An assertion that's checked once every foreground thread has finished |
 
 | Step | Meaning |
 |-|-|
@@ -80,14 +81,64 @@ write. Declare a name before you use it. `#` starts a comment.
 Expressions have `+ - * / %`, `== != < <= > >=`, `and`, `or`, `not` and parentheses. Any number but
 0 is true.
 
-A trial fails on a false assertion, a cycle of threads that wait for each other's locks, unfinished
-threads that all are blocked, a release by a thread that doesn't hold the lock, an overflow or a
-division by zero. Failures of the same kind at the same lines have the same cause.
+A trial fails on a false assertion, a cycle of threads that wait for each other's locks, a blocked
+foreground thread with no thread able to run, a release by a thread that doesn't hold the lock, an
+overflow or a division by zero. Failures of the same kind at the same lines have the same cause.
+
+### Background threads
+
+A game's renderer, audio and idle workers never end, so declare them as background threads:
+
+    counter queued
+    counter loaded
+    counter frames
+
+    thread game {
+      queued = 3
+      wait until loaded == 3
+    }
+
+    background thread loader {
+      while 1 {
+        wait until queued > 0
+        queued -= 1
+        loaded += 1
+      }
+    }
+
+    background thread renderer {
+      while 1 {
+        frames += 1
+        yield
+      }
+    }
+
+    finally queued == 0
+
+examples/engine.threads is a whole level load in such a game. Without its cache lock, about 2 trials
+in 100 find a lost update.
+
+Background threads are scheduled like any others, and may finish. Their false assertions, bad
+releases, arithmetic errors and cycles of locks are failures too. But a trial or replay ends at the
+step that finishes its last foreground thread. Every `finally` is checked right then, wherever the
+background threads stand and whatever locks they hold.
+
+Waiting is normal for a background thread. So apart from a cycle of locks, a deadlock or a freeze
+needs a *stuck* foreground thread: blocked in the first, and frozen in the second. To find the
+cause's lines, start from each of those. While it's queued for a lock that a stuck thread holds,
+move on to that holder, background or not. The thread where you stop is to blame, and no other is.
+
+There are two limits:
+
+- **A foreground thread that polls gets no verdict when a background thread loses its wake-up,** so
+  it should use `wait until`. The cut-off does show the background thread as frozen.
+- **Nothing runs after the last foreground step,** so a race with that step needs another step after
+  it, such as a `yield`.
 
 ### Freezes
 
-A trial or replay that would be cut off also fails if any thread is frozen, as when a wake-up is
-lost while a loading screen polls.
+A trial or replay that would be cut off also fails if a foreground thread is frozen, as when a
+wake-up is lost while a loading screen polls. All threads count in deciding who is alive.
 
 - A thread can *reach* every step on any path from its next one, taking each `if`, `while` and
   `repeat` either way.
@@ -96,9 +147,9 @@ lost while a loading screen polls.
   that its `wait until` names.
 - Every other blocked thread is *frozen*, including threads that could only release each other.
 
-The cause is "freeze while other threads run", at the lines where the frozen threads wait, leaving
-out any that's only queued for a frozen thread's lock. Its schedule stops at the first step where
-that cause holds, and "The shortest took" gives the step limit.
+The cause is "freeze while other threads run", at the lines where the threads to blame wait. Its
+schedule stops at the first step where that cause holds, and "The shortest took" gives the step
+limit.
 
 **A freeze isn't recognized if the stuck thread itself polls, or if a running loop has a step that
 might release it and never does.** Those trials are cut off with no verdict.
@@ -145,14 +196,18 @@ panic or a hang.
 - **A blocked thread never runs.** Every trial, replay and run of a shortening, on either engine,
   ends in a state that the script can reach in that many steps, with none from a thread that's
   finished or blocked. Skipped steps count too, so a skip never passes over a step that would fail.
-- **Every trial ended as it's said to have.** It passed only if all its threads finished and every
-  `finally` holds. A failure has the right kind and lines: a cycle of locks is a real one, and in
-  any other deadlock no thread of the script can run.
-- **A run that's cut off is a freeze just when a thread is frozen,** by the rule above, and its
-  cause has just the lines that the rule gives.
+- **No step is taken after the last foreground thread finishes,** in any of those runs.
+- **Every trial ended as it's said to have.** It passed only if all its foreground threads finished
+  and every `finally` then held. A failure has the right kind and lines: a cycle of locks is a real
+  one, and in any other deadlock no thread of the script can run.
+- **A run that's cut off is a freeze just when a foreground thread is frozen,** by the rule above,
+  and its cause has just the lines that the rule gives.
 - **A frozen thread never takes another step,** whichever steps follow. This assumes that each
   thread keeps to its own steps and locals, and that the counters in each `wait until` are marked as
   watched (src/form.stet). That the parser's scripts are like that is only tested.
+- **A freeze, or a deadlock with no thread able to run, has a frozen foreground thread and names a
+  line** in every report and replay (src/blame.stet). This assumes the same, and that there are at
+  most 65,536 threads.
 - **No trial is planned to ignore yields for more steps than `--ignore-yields`,** or without it for
   more than 100,000.
 - **The engines agree on every schedule:** on the outcome, the number of steps, and how many each
@@ -183,13 +238,13 @@ Three things are checked at run time:
 - It also stops if a trial is cut off before the step limit, or if the schedule in a cut-off's code
   isn't cut off at that limit.
 
-The rest is only tested: parsing; that the compiler's code is accepted; that a code is refused if
-it's mistyped or the script has changed; that codes are small; that a cut-off's code leaves its
-threads as its trial did; that a freeze's schedule stops at the first step where its cause holds;
-the random plans, that a higher `--max-steps` doesn't have them ignore yields for longer, and that
-both engines follow them alike; that the same command prints the same report; and all that's
-printed, including the rows of a replay and which threads are called frozen. The engines are
-compared on random games, on random scripts with arithmetic and long loops, and on the load in
-bench/. The scheduler, trials, freezes and shortening are compared with a plain model on random
-games, and with an exhaustive search of small ones (src/model.tests). Shortening usually finds the
-fewest steps, but doesn't promise to.
+The rest is only tested: parsing, including which threads are in the background; that the compiler's
+code is accepted; that a code is refused if it's mistyped or the script has changed; that codes are
+small; that a cut-off's code leaves its threads as its trial did; that a freeze's schedule stops at
+the first step where its cause holds; the random plans, that a higher `--max-steps` doesn't have
+them ignore yields for longer, and that both engines follow them alike; that the same command prints
+the same report; and all that's printed, including the rows of a replay and which threads are called
+frozen. The engines are compared on random games, on random scripts with arithmetic and long loops,
+and on the load in bench/. The scheduler, trials, freezes and shortening are compared with a plain
+model on random games, and with an exhaustive search of small ones (src/model.tests). Shortening
+usually finds the fewest steps, but doesn't promise to.
