@@ -5,7 +5,7 @@ None.
 
 ## Rules that must always hold
 1. A replay code shows me exactly the steps and the failure that it was printed with. If I mistype
-   it or the script has changed, it's refused.
+   it or the script has changed, it's refused. That goes for a run with `--set` too.
 2. A shortened schedule ends in the same failed assertion or deadlock as the trial that it came
    from, and is never longer.
 3. A blocked thread never runs, whether in a trial, while shortening or in a replay.
@@ -21,6 +21,9 @@ None.
     step is ever taken after the last of them finishes.
 11. Apart from a cycle of locks, I'm shown a deadlock or freeze only if a foreground thread can
     never take another step, and its cause always names a line.
+12. Every trial starts with the values that I set, and with every other counter as the script
+    declares it.
+13. A `--set` is never silently ignored: it's used and shown in the report, or it's refused.
 
 ## Other rules that a user would notice
 - The trials take turns at planning 0, 1, 2 and so on up to `--reversals` reversals, spread over the
@@ -59,6 +62,9 @@ None.
 - A code may be typed in either case. It survives changes to comments, blank lines, indentation and
   the number of spaces in a gap, and no others. The check is a CRC-32, so it catches accidents and
   not forgeries.
+- A code from a run with `--set` carries those values, so `replay` takes no `--set`. It begins with
+  the report's "Set" line.
+- A `--set` has no spaces or plus sign, and `-0` is 0. If several are bad, one of them is named.
 - A local is 0 until it's set, and can be named from its declaration to the end of its thread.
 - Division rounds toward 0, and `and` and `or` skip their right side when the left decides.
 - A script can have 65,536 threads, since the kernel's ids have 16 bits. An expression can have 500
