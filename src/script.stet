@@ -35,7 +35,13 @@ pub data Thread {
 }
 
 // A counter is watched if some `wait until` reads it. Writing any other can't unblock a thread.
-pub data Counter { name: Text, initial: Int, is_watched: Bool = false }
+// It's preset if `initial` came from a `--set`, and not from its declaration.
+pub data Counter { name: Text, initial: Int, is_watched: Bool = false, is_preset: Bool = false }
+
+pub fn Counter.preset(edit self, value: Int) {
+  @initial = value
+  @is_preset = true
+}
 
 // An automatic event is reset by the wait that it lets through.
 pub data Event { name: Text, is_automatic: Bool }
