@@ -6,10 +6,11 @@ import system
 import ./line { ScriptError }
 import ./outcome { Outcome }
 import ./parser
-import ./replay_code { BadCode }
+import ./replay_code { BadCode, Replay }
 import ./report { Report }
 import ./schedule { Schedule }
 import ./scheduler
+import ./script { Script }
 import ./search { Count, Settings, Steps, default_max_steps }
 import ./transcript
 
@@ -48,17 +49,16 @@ fn run(file: Path, options: RunOptions) -> Outcome {
 
 fn replay(file: Path, code: Str) -> Outcome {
   claim if succeeds {
-    any parser.parse(_) returned script {
-      every schedule: Schedule {
-        if replay_code.stands_for(script, code, schedule) {
+    any parser.parse(_) returned declared {
+      every script: Script, schedule: Schedule {
+        if script.is_preset_from(declared) and replay_code.stands_for(script, code, schedule) {
           result == scheduler.run(script, schedule).outcome
         }
       }
     }
   }
 
-  script = parser.parse(io.read_text(file))
-  schedule = replay_code.decode(script, code)
+  Replay { script, schedule } = replay_code.decode(parser.parse(io.read_text(file)), code)
   transcript.print_steps(script, schedule, :full, line => Console.print(line))
   transcript.print_ending(script, schedule, :full, line => Console.print(line))
   outcome = scheduler.run(script, schedule).outcome

@@ -1,6 +1,8 @@
-// A replay code is a schedule in base32. Its bytes are its two numbers of steps, and then each
-// series' thread, budget (0 for none) and followers, all as LEB128. Last comes a CRC-32 of the
-// script and those bytes.
+// A replay code is a schedule in base32. Its bytes are its two numbers of steps, each preset
+// counter's tag and zigzagged value, and then each series' thread, budget (0 for none) and
+// followers, all as LEB128. Last comes a CRC-32 of the script and those bytes.
+//
+// The counters' tags are numbered on from the threads, so a preset can't be taken for a series.
 import crc
 import leb128
 import ./base32
@@ -11,6 +13,9 @@ const checksum_size = 4
 
 pub data BadCode {}
 
+// The script has the presets of the run that the code came from.
+pub data Replay { script: Script, schedule: Schedule }
+
 // `encode` writes such a code, and `decode` turns any such code into that very schedule.
 pub spec fn stands_for(script: Script, code: [u8], schedule: Schedule) -> Bool {
   schedule.max_steps >= 0 and schedule.eager_steps >= 0 and any all: List<Series> {
@@ -19,7 +24,7 @@ pub spec fn stands_for(script: Script, code: [u8], schedule: Schedule) -> Bool {
       and is_sealed(
         fingerprint(script),
         code,
-        bytes_of(schedule.max_steps, schedule.eager_steps, all),
+        bytes_of(script, schedule.max_steps, schedule.eager_steps, all),
       )
   }
 }
@@ -32,9 +37,10 @@ pub fn encode(script: Script, schedule: Schedule) -> Text {
   var bytes = List<u8>()
   leb128.put(edit bytes, u64(schedule.max_steps))
   leb128.put(edit bytes, u64(schedule.eager_steps))
+  put_presets(edit bytes, script)
   all = schedule.series()
   for at, series in all {
-    invariant bytes == bytes_of(schedule.max_steps, schedule.eager_steps, all[..at])
+    invariant bytes == bytes_of(script, schedule.max_steps, schedule.eager_steps, all[..at])
 
     put_series(edit bytes, series)
   }
@@ -42,25 +48,41 @@ pub fn encode(script: Script, schedule: Schedule) -> Text {
   seal(fingerprint(script), bytes)
 }
 
-pub fn decode(script: Script, code: Str) -> Schedule {
-  // Even a forged code can only name the script's own threads.
+pub fn decode(declared: Script, code: Str) -> Replay {
+  // Even a forged code can only name the script's own threads, and preset its counters.
   claim if succeeds {
-    every slot in result.slots { slot.thread < script.threads.size }
+    result.script.is_preset_from(declared)
+      and every slot in result.schedule.slots { slot.thread < declared.threads.size }
   }
 
-  claim every schedule: Schedule {
-    if stands_for(script, code, schedule) { succeeds and result == schedule }
+  claim every script: Script, schedule: Schedule {
+    if script.is_preset_from(declared) and stands_for(script, code, schedule) {
+      succeeds and result.script == script and result.schedule == schedule
+    }
   }
 
-  bytes = unseal(fingerprint(script), code)
+  bytes = unseal(fingerprint(declared), code)
   var at = 0
   max_steps = read_number(bytes, edit at)
   eager_steps = read_number(bytes, edit at)
-  Schedule { slots: read_slots(script, bytes[at..]), max_steps, eager_steps }
+  script = read_presets(declared, bytes, edit at)
+  slots = read_slots(declared, bytes[at..])
+  Replay { script, schedule: Schedule { slots, max_steps, eager_steps } }
 }
 
-spec fn bytes_of(max_steps: Int, eager_steps: Int, all: [Series]) -> List<u8> {
-  number_bytes(max_steps) + (number_bytes(eager_steps) + all.flat_map(series_bytes))
+spec fn bytes_of(script: Script, max_steps: Int, eager_steps: Int, all: [Series]) -> List<u8> {
+  number_bytes(max_steps)
+    + (number_bytes(eager_steps) + (presets_bytes(script, 0) + all.flat_map(series_bytes)))
+}
+
+// This covers the counters from `index` on.
+spec fn presets_bytes(script: Script, index: Int) -> List<u8> {
+  decreases script.counters.size - index
+
+  counter = script.counters.get(index) else return []
+  if not counter.is_preset { return presets_bytes(script, index + 1) }
+  number_bytes(script.threads.size + index)
+    + (number_bytes(Int(leb128.zigzag(counter.initial))) + presets_bytes(script, index + 1))
 }
 
 spec fn series_bytes(series: Series) -> List<u8> {
@@ -74,6 +96,26 @@ spec fn fit(script: Script, all: [Series]) -> Bool {
   every series in all {
     0 <= series.followers < script.threads.size - series.first.thread
   }
+}
+
+fn put_presets(edit bytes: List<u8>, script: Script) {
+  for index, counter in script.counters {
+    if not counter.is_preset { continue }
+    leb128.put(edit bytes, u64(script.threads.size + index))
+    leb128.put_zigzag(edit bytes, counter.initial)
+  }
+}
+
+fn read_presets(declared: Script, bytes: [u8], edit at: Int) -> Script {
+  var script = declared
+  for index, edit counter in script.counters {
+    var after_tag = at
+    if leb128.read(bytes, edit after_tag) != u64(declared.threads.size + index) { continue }
+    at = after_tag
+    counter.preset(leb128.from_zigzag(leb128.read(bytes, edit at) else fail BadCode {}))
+  }
+
+  script
 }
 
 fn put_series(edit bytes: List<u8>, series: Series) {

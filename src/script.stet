@@ -60,4 +60,18 @@ pub data Script {
   local_count: Size = 0,  // This counts the locals of all the threads.
 }
 
+// It differs from the declared script only in the counters that are preset.
+pub spec fn Script.is_preset_from(self, declared: Script) -> Bool {
+  self == Script { ..declared, counters: @counters }
+    and @counters.size == declared.counters.size
+    and every index, counter in @counters {
+      counter
+        == if counter.is_preset {
+          Counter { ..declared.counters[index], initial: counter.initial, is_preset: true }
+        } else {
+          declared.counters[index]
+        }
+    }
+}
+
 pub fn Script.code_at(self, line: Int) -> Text { @lines[line - 1] }
