@@ -6,6 +6,7 @@ import system
 import ./line { ScriptError }
 import ./outcome { Outcome }
 import ./parser
+import ./presets { BadPreset }
 import ./replay_code { BadCode, Replay }
 import ./report { Report }
 import ./schedule { Schedule }
@@ -25,10 +26,11 @@ data RunOptions {
   max_steps: Count = default_max_steps,  // cut a trial off after this many steps
   ignore_yields: Steps?,                 // ignore yields for at most this many steps (0 is never)
   seed: u64 = 1,                         // another seed tries other schedules
+  set: List<cli.AnyText>,                // start a counter at this value
 }
 
 Command is cli.Cli
-RunOptions is cli.Cli { trials as "-n --trials" }
+RunOptions is cli.Cli { trials as "-n --trials", set as "--set NAME=VALUE" }
 
 const bad_input = 2
 
@@ -39,8 +41,9 @@ table exit_code(outcome: Outcome) -> u8 {
 }
 
 fn run(file: Path, options: RunOptions) -> Outcome {
-  script = parser.parse(io.read_text(file))
-  RunOptions { trials, reversals, max_steps, ignore_yields, seed } = options
+  RunOptions { trials, reversals, max_steps, ignore_yields, seed, set } = options
+  given = set.map(option => presets.parse(option.text()))
+  script = presets.apply(parser.parse(io.read_text(file)), given)
   settings = Settings { trials, max_reversals: reversals, max_steps, seed, ignore_yields }
   report = Report.new(script, settings, search.search(script, settings))
   report.print(script, line => Console.print(line))
@@ -59,6 +62,7 @@ fn replay(file: Path, code: Str) -> Outcome {
   }
 
   Replay { script, schedule } = replay_code.decode(parser.parse(io.read_text(file)), code)
+  transcript.print_presets(script, line => Console.print(line))
   transcript.print_steps(script, schedule, :full, line => Console.print(line))
   transcript.print_ending(script, schedule, :full, line => Console.print(line))
   outcome = scheduler.run(script, schedule).outcome
@@ -75,6 +79,7 @@ fn main() -> u8 {
     message: Text = match error {
       io.Error(reason) => "{reason}"
       ScriptError(mistake) => "line {mistake.line}: {mistake.message}"
+      BadPreset(preset) => "--set {preset.name}: {preset.problem.message}"
       BadCode(_) => "that replay code is mistyped, or was made for a different script"
     }
 

@@ -724,3 +724,117 @@ test "bad input is refused" with scenarios {
     }
   })
 }
+
+const level = """
+  counter jobs = 2
+  counter use_lock
+  counter loaded
+  lock cache
+
+  thread worker * 2 \{
+    local done = 0
+    while done < jobs \{
+      if use_lock \{
+        acquire cache
+      }
+      local seen = loaded
+      loaded = seen + 1
+      if use_lock \{
+        release cache
+      }
+      done += 1
+    }
+  }
+
+  finally loaded == 2 * jobs
+  """
+
+fn passed_with(ran: Str, set: Str) -> CommandResult {
+  CommandResult {
+    stdout: "Ran {ran}, and up to 3 reversals in each.\nSet {set}.\n"
+      + "No trial failed. Trials only sample the possible schedules, so others may still fail.\n",
+  }
+}
+
+test "the counters that were set are reported in the script's order" with scenarios {
+  set_time_limit(120s)
+  with_tool(() => {
+    write_file("level", level)
+    expect run_command("run level --set use_lock=1 --set jobs=16")
+      == passed_with("10,000 trials with seed 1", "jobs = 16, use_lock = 1")
+    expect scenarios.read_file("level") == level
+  })
+}
+
+const edges = """
+  counter low
+  counter kept = 5
+  counter high = 1
+  counter level = 3
+
+  thread game \{
+    assert low < -9223372036854775807
+    assert high == 9223372036854775807
+    low += 1
+  }
+
+  finally low + high == 0 and kept == 5 and level == 3
+  """
+
+test "a counter can be set to either extreme, or to what it already was" with scenarios {
+  (low, high) = ("-9223372036854775808", "9223372036854775807")
+  with_tool(() => {
+    write_file("edges", edges)
+    expect run_command("run edges --set level=003 --set high={high} --set low={low}")
+      == passed_with("10,000 trials with seed 1", "low = {low}, high = {high}, level = 3")
+  })
+}
+
+const pool = """
+  counter queued
+  counter loaded
+
+  thread game \{
+    wait until loaded == 40
+  }
+
+  background thread loader \{
+    while 1 \{
+      wait until queued > 0
+      queued -= 1
+      loaded += 1
+    }
+  }
+
+  finally queued == 0
+  """
+
+test "every trial starts from the value that was set, though threads change it" with scenarios {
+  with_tool(() => {
+    write_file("pool", pool)
+    expect run_command("run pool -n 500 --set queued=40 --seed 7")
+      == passed_with("500 trials with seed 7", "queued = 40")
+  })
+}
+
+test "a bad --set is refused, by its name" with scenarios {
+  not_a_number = "the value isn't decimal digits, perhaps after a minus sign"
+  with_tool(() => {
+    write_file("level", level)
+    for (options, message) in [
+      ("--set cache=1", "cache: that isn't a counter of the script"),
+      ("--set jobs=0 --set seen=1", "seen: that isn't a counter of the script"),
+      ("--set jobs=0 --set use_lock=1 --set jobs=0", "jobs: that counter is set twice"),
+      ("--set jobs=9223372036854775808", "jobs: the value doesn't fit in 64 bits"),
+      ("--set use_lock", "use_lock: expected NAME=VALUE"),
+      ("--set -jobs=1", "-jobs: that isn't a counter of the script"),
+      ("--set jobs=", "jobs: {not_a_number}"),
+      ("--set jobs=1,use_lock=1", "jobs: {not_a_number}"),
+    ] {
+      expect run_command("run level {options}") == refusal("--set {message}")
+    }
+
+    expect run_command("run level --set").exit_code == 2
+    expect run_command("replay lost AQAAAAIBAAAAAOFDV5SA --set score=1").exit_code == 2
+  })
+}

@@ -88,6 +88,7 @@ pub fn Report.print(self, script: Script, print: fn(Str)) {
     "Ran {@settings.trials.with_noun("trial")} with seed {@settings.seed}, and up to "
       + "{Int(@settings.max_reversals).with_noun("reversal")} in each."
   )
+  transcript.print_presets(script, print)
   print(@summary())
 
   for index, failure in @failures {

@@ -28,6 +28,13 @@ pub fn headline(script: Script, outcome: Outcome) -> Text {
   }
 }
 
+// Prints a line of the counters that were set, if there are any.
+pub fn print_presets(script: Script, print: fn(Str)) {
+  set = script.counters.filter(counter => counter.is_preset)
+  if set.is_empty() { return }
+  print("Set {set.map(counter => "{counter.name} = {counter.initial}").join(", ")}.")
+}
+
 // Runs the schedule, and prints each step as it's taken.
 pub fn print_steps(script: Script, schedule: Schedule, detail: Detail, print: fn(Str)) {
   program = program_for(script, detail)
