@@ -70,8 +70,29 @@ fn replay(file: Path, code: Str) -> Outcome {
   outcome
 }
 
+// `--set jobs 16` is refused for its stray operand, but the mistake to name is the missing `=`.
+fn report_usage(error: cli.Error) -> u8 {
+  if error.reason is not :too_many { return cli.report(error) }
+
+  var follows_set = false
+  for word in Env.args() {
+    given: Str? = if follows_set { word } else { word.strip_prefix("--set=") }
+    if given is some(option) {
+      _ = presets.parse(option) catch bad { return refuse(bad.message()) }
+    }
+
+    follows_set = word == "--set"
+  }
+
+  cli.report(error)
+}
+
+fn refuse(message: Str) -> u8 {
+  io.report(bad_input, "provoke: {system.unquoted_line(message)}")
+}
+
 fn main() -> u8 {
-  command = cli.read<Command>("provoke") catch error { return cli.report(error) }
+  command = cli.read<Command>("provoke") catch error { return report_usage(error) }
   outcome = match command {
     :run(script, options) => run(script.path(), options)
     :replay(script, code) => replay(script.path(), code)
@@ -79,11 +100,11 @@ fn main() -> u8 {
     message: Text = match error {
       io.Error(reason) => "{reason}"
       ScriptError(mistake) => "line {mistake.line}: {mistake.message}"
-      BadPreset(preset) => "--set {preset.name}: {preset.problem.message}"
+      BadPreset(bad) => bad.message()
       BadCode(_) => "that replay code is mistyped, or was made for a different script"
     }
 
-    return io.report(bad_input, "provoke: {system.unquoted_line(message)}")
+    return refuse(message)
   }
 
   exit_code(outcome)

@@ -838,3 +838,21 @@ test "a bad --set is refused, by its name" with scenarios {
     expect run_command("replay lost AQAAAAIBAAAAAOFDV5SA --set score=1").exit_code == 2
   })
 }
+
+test "so is one with a space in it, though that leaves a stray operand" with scenarios {
+  with_tool(() => {
+    write_file("level", level)
+    for arguments in [
+      "level --set jobs 16",
+      "--set jobs 16 level",
+      "level --set jobs = 16",
+      "level --set=jobs 16",
+      "level --set use_lock=1 --set jobs -5",
+    ] {
+      expect run_command("run {arguments}") == refusal("--set jobs: expected NAME=VALUE")
+    }
+
+    expect run_command("run level --set jobs=1 use_lock=1")
+      == refusal("too many arguments for SCRIPT: expected 1 (see --help)")
+  })
+}

@@ -13,6 +13,8 @@ pub table Problem | message: Str {
 
 pub data BadPreset { name: Text, problem: Problem }
 
+pub fn BadPreset.message(self) -> Text { "--set {@name}: {@problem.message}" }
+
 // Reads NAME=VALUE.
 pub fn parse(option: Str) -> Preset {
   (name, rest) = option.cut('=')
