@@ -29,7 +29,7 @@ const large_numbers: List<Int> = [
 
 fn pick(edit rng: Rng, choices: [Text]) -> Text { choices[rng.below(choices.size)] }
 
-fn number(edit rng: Rng) -> Int {
+pub fn number(edit rng: Rng) -> Int {
   match rng.below(24) {
     0 => large_numbers[rng.below(large_numbers.size)]
     1..=3 => rng.between(-3, 0)

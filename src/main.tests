@@ -856,3 +856,41 @@ test "so is one with a space in it, though that leaves a stray operand" with sce
       == refusal("too many arguments for SCRIPT: expected 1 (see --help)")
   })
 }
+
+// Takes the codes out of a report.
+fn split_codes(report: Str) -> (List<Str>, List<Str>) {
+  lines = report.lines()
+  codes = lines.filter_map(line => line.strip_prefix("Replay code: "))
+  (lines.filter(line => not line.starts_with("Replay code: ")), codes)
+}
+
+fn with_line_at(lines: [Str], at: Int, line: Str) -> List<Str> {
+  lines[..at] + [line] + lines[at..]
+}
+
+test "setting counters is like editing the script, in a report and in its replays" (seed: u64)
+    with scenarios {
+  var rng = random.new(seed)
+  code = generated.random_code(edit rng).replace(";", "\n")
+  (a, c) = (generated.number(edit rng), generated.number(edit rng))
+  edited =
+    code.replace("counter a", "counter a = {a}").replace("counter c = -20", "counter c = {c}")
+  set_line = "Set a = {a}, c = {c}."
+  with_tool(() => {
+    write_file("game", code)
+    write_file("edited", edited)
+    options = "-n 20 --max-steps 200 --seed {seed}"
+    found = run_command("run game {options} --set c={c} --set a={a}")
+    expected = run_command("run edited {options}")
+    (lines, codes) = split_codes(found.stdout)
+    (expected_lines, expected_codes) = split_codes(expected.stdout)
+    expect found.exit_code == expected.exit_code and codes.size == expected_codes.size
+    expect lines == with_line_at(expected_lines, 1, set_line)
+
+    for at, printed in codes {
+      plain = run_command("replay edited {expected_codes[at]}")
+      expect run_command("replay game {printed}")
+        == CommandResult { exit_code: plain.exit_code, stdout: "{set_line}\n{plain.stdout}" }
+    }
+  })
+}

@@ -146,6 +146,17 @@ expect_exit 1 run long --trials 1 --ignore-yields 0 --max-steps 3000000000000
 expect_line '^  Line 13 fails'
 expect_line '^  screen \(background\) can still run'
 
+# Thousands of counters can be set, which takes the plain engine, and a code carries them all.
+seq 10000 | sed 's/.*/counter c& = 7/' > many
+printf '%s\n' 'counter kept = 5' 'thread game {' 'c1 += 1' '}' 'finally c1 != 0' >> many
+expect_exit 1 run many --trials 100 $(seq 10000 -1 1 | sed 's/.*/--set c&=-&/')
+expect_line '^100 failed, from 1 cause.$'
+values=$(seq 2 10000 | sed 's/.*/, c& = -&/' | tr -d '\n')
+[ "$(sed -n 2p out)" = "Set c1 = -1$values." ]
+expect_exit 1 replay many "$(first_code)"
+[ "$(sed -n 1p out)" = "Set c1 = -1$values." ]
+[ "$(grep '^  Counters' out)" = "  Counters: c1 = 0$values, kept = 5" ]
+
 # Shortening takes about a second, even if each step wakes a crowd that then blocks again.
 expect_quick_failure() {
   printf '%s\n' 'counter n' 'lock m' 'event turn auto' 'thread first {' 'signal turn' '}' \
