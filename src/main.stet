@@ -41,6 +41,19 @@ table exit_code(outcome: Outcome) -> u8 {
 }
 
 fn run(file: Path, options: RunOptions) -> Outcome {
+  // The trials are of the script with every `--set` applied, and so is the report.
+  claim before search.search(searched, _) {
+    any presets.apply(declared, given) returned script {
+      script == searched
+        and parser.parse(_) returned declared
+        and given.size == options.set.size
+        and every at, option in options.set { given[at] == presets.parse(option.text()) }
+    }
+  }
+
+  claim before Report.new(script, _, _) { search.search(script, _) returned _ }
+  claim before Report.print(_, script, _) { search.search(script, _) returned _ }
+
   RunOptions { trials, reversals, max_steps, ignore_yields, seed, set } = options
   given = set.map(option => presets.parse(option.text()))
   script = presets.apply(parser.parse(io.read_text(file)), given)

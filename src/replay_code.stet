@@ -71,18 +71,21 @@ pub fn decode(declared: Script, code: Str) -> Replay {
 }
 
 spec fn bytes_of(script: Script, max_steps: Int, eager_steps: Int, all: [Series]) -> List<u8> {
-  number_bytes(max_steps)
-    + (number_bytes(eager_steps) + (presets_bytes(script, 0) + all.flat_map(series_bytes)))
+  number_bytes(max_steps) + (number_bytes(eager_steps) + rest_bytes(script, 0, all))
 }
 
-// This covers the counters from `index` on.
+// These two cover the counters from `index` on.
+spec fn rest_bytes(script: Script, index: Int, all: [Series]) -> List<u8> {
+  presets_bytes(script, index) + all.flat_map(series_bytes)
+}
+
 spec fn presets_bytes(script: Script, index: Int) -> List<u8> {
   decreases script.counters.size - index
 
   counter = script.counters.get(index) else return []
   if not counter.is_preset { return presets_bytes(script, index + 1) }
   number_bytes(script.threads.size + index)
-    + (number_bytes(Int(leb128.zigzag(counter.initial))) + presets_bytes(script, index + 1))
+    + (value_bytes(counter.initial) + presets_bytes(script, index + 1))
 }
 
 spec fn series_bytes(series: Series) -> List<u8> {
@@ -92,6 +95,10 @@ spec fn series_bytes(series: Series) -> List<u8> {
 
 spec fn number_bytes(number: Int) -> List<u8> { leb128.encoding(max(number, 0)) }
 
+spec fn value_bytes(value: Int) -> List<u8> {
+  number_bytes(if value >= 0 { 2 * value } else { -2 * value - 1 })
+}
+
 spec fn fit(script: Script, all: [Series]) -> Bool {
   every series in all {
     0 <= series.followers < script.threads.size - series.first.thread
@@ -99,7 +106,11 @@ spec fn fit(script: Script, all: [Series]) -> Bool {
 }
 
 fn put_presets(edit bytes: List<u8>, script: Script) {
+  claim bytes == old bytes + presets_bytes(script, 0)
+
   for index, counter in script.counters {
+    invariant bytes + presets_bytes(script, index) == old bytes + presets_bytes(script, 0)
+
     if not counter.is_preset { continue }
     leb128.put(edit bytes, u64(script.threads.size + index))
     leb128.put_zigzag(edit bytes, counter.initial)
@@ -107,15 +118,123 @@ fn put_presets(edit bytes: List<u8>, script: Script) {
 }
 
 fn read_presets(declared: Script, bytes: [u8], edit at: Int) -> Script {
+  proved require 0 <= at <= bytes.size
+  claim if succeeds { result.is_preset_from(declared) and 0 <= at <= bytes.size }
+  claim every used: Script, all: List<Series> {
+    if used.is_preset_from(declared)
+        and fit(used, all)
+        and bytes[old at..] == rest_bytes(used, 0, all) {
+      succeeds and result == used and bytes[at..] == all.flat_map(series_bytes)
+    }
+  }
+
   var script = declared
-  for index, edit counter in script.counters {
-    var after_tag = at
-    if leb128.read(bytes, edit after_tag) != u64(declared.threads.size + index) { continue }
-    at = after_tag
-    counter.preset(leb128.from_zigzag(leb128.read(bytes, edit at) else fail BadCode {}))
+  for index in 0..declared.counters.size {
+    invariant script.is_preset_from(declared) and 0 <= at <= bytes.size
+    invariant every later in index..declared.counters.size {
+      script.counters[later] == declared.counters[later]
+    }
+
+    invariant every used: Script, all: List<Series> {
+      if used.is_preset_from(declared)
+          and fit(used, all)
+          and bytes[old at..] == rest_bytes(used, 0, all) {
+        bytes[at..] == rest_bytes(used, index, all)
+          and every earlier in 0..index { script.counters[earlier] == used.counters[earlier] }
+      }
+    }
+
+    if read_preset(declared.threads.size, index, bytes, edit at) is some(value) {
+      script.counters[index] = declared.counters[index].preset(value)
+    }
   }
 
   script
+}
+
+// Reads that counter's value, if its tag comes next.
+fn read_preset(threads: Size, index: Size, bytes: [u8], edit at: Int) -> Int? {
+  proved require 0 <= at <= bytes.size
+  claim if succeeds { 0 <= at <= bytes.size }
+  claim every script: Script, all: List<Series> {
+    if script.threads.size == threads
+        and index < script.counters.size
+        and fit(script, all)
+        and bytes[old at..] == rest_bytes(script, index, all) {
+      succeeds
+        and bytes[at..] == rest_bytes(script, index + 1, all)
+        and (result is not none) == script.counters[index].is_preset
+        and if result is some(value) { value == script.counters[index].initial }
+    }
+  }
+
+  prove every script: Script, all: List<Series> {
+    if script.threads.size == threads
+        and index < script.counters.size
+        and fit(script, all)
+        and bytes[at..] == rest_bytes(script, index, all) {
+      if script.counters[index].is_preset {
+        bytes[at..]
+          == number_bytes(threads + index)
+            + (value_bytes(script.counters[index].initial) + rest_bytes(script, index + 1, all))
+      } else {
+        bytes[at..] == rest_bytes(script, index + 1, all)
+          and not begins_with(bytes[at..], threads + index)
+      }
+    }
+  } by {
+    has_no_earlier_tag(script, index, index + 1, all)
+  }
+
+  if not skip_tag(threads + index, bytes, edit at) { return none }
+  read_value(bytes, edit at)
+}
+
+fn skip_tag(tag: Int, bytes: [u8], edit at: Int) -> Bool {
+  proved require 0 <= at <= bytes.size and tag >= 0
+  claim 0 <= at <= bytes.size and result == begins_with(bytes[old at..], tag)
+  claim if not result { at == old at }
+  claim if bytes[old at..].starts_with(number_bytes(tag)) {
+    result and bytes[old at..] == number_bytes(tag) + bytes[at..]
+  }
+
+  var after = at
+  if leb128.read(bytes, edit after) != u64(tag) { return false }
+  at = after
+  true
+}
+
+fn read_value(bytes: [u8], edit at: Int) -> Int {
+  claim if succeeds { 0 <= at <= bytes.size }
+  claim every value: Int {
+    if 0 <= old at <= bytes.size and bytes[old at..].starts_with(value_bytes(value)) {
+      succeeds and result == value and bytes[old at..] == value_bytes(value) + bytes[at..]
+    }
+  }
+
+  leb128.from_zigzag(leb128.read(bytes, edit at) else fail BadCode {})
+}
+
+spec fn begins_with(bytes: [u8], number: Int) -> Bool {
+  leb128.end(bytes, 0) > 0 and leb128.first(bytes) == number
+}
+
+// What follows a counter's place in a code is a later tag, a thread or nothing.
+proof fn has_no_earlier_tag(script: Script, earlier: Int, index: Int, all: [Series]) {
+  require 0 <= earlier < index and fit(script, all)
+  claim not begins_with(rest_bytes(script, index, all), script.threads.size + earlier)
+  decreases script.counters.size - index
+
+  if index >= script.counters.size {
+    if all.size > 0 {
+      prove rest_bytes(script, index, all) == series_bytes(all[0]) + all[1..].flat_map(series_bytes)
+      leb128.reads_back(rest_bytes(script, index, all), all[0].first.thread)
+    }
+  } else if script.counters[index].is_preset {
+    leb128.reads_back(rest_bytes(script, index, all), u64(script.threads.size + index))
+  } else {
+    has_no_earlier_tag(script, earlier, index + 1, all)
+  }
 }
 
 fn put_series(edit bytes: List<u8>, series: Series) {

@@ -74,7 +74,7 @@ test "any presets come back from a code, even with no slots after them" (values:
   declared = script_of(declarations + each(crowd, `thread a {; }`))
   var script = declared
   for at, drawn in values {
-    if drawn is some(value) { script.counters[at].preset(value) }
+    if drawn is some(value) { script.counters[at] = declared.counters[at].preset(value) }
   }
 
   last = u16(script.threads.size - 1)

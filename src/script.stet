@@ -38,9 +38,8 @@ pub data Thread {
 // It's preset if `initial` came from a `--set`, and not from its declaration.
 pub data Counter { name: Text, initial: Int, is_watched: Bool = false, is_preset: Bool = false }
 
-pub fn Counter.preset(edit self, value: Int) {
-  @initial = value
-  @is_preset = true
+pub fn Counter.preset(self, value: Int) -> Counter {
+  Counter { ..self, initial: value, is_preset: true }
 }
 
 // An automatic event is reset by the wait that it lets through.
