@@ -130,11 +130,6 @@ fn read_presets(declared: Script, bytes: [u8], edit at: Int) -> Script {
 
   var script = declared
   for index in 0..declared.counters.size {
-    invariant script.is_preset_from(declared) and 0 <= at <= bytes.size
-    invariant every later in index..declared.counters.size {
-      script.counters[later] == declared.counters[later]
-    }
-
     invariant every used: Script, all: List<Series> {
       if used.is_preset_from(declared)
           and fit(used, all)
@@ -225,6 +220,7 @@ proof fn has_no_earlier_tag(script: Script, earlier: Int, index: Int, all: [Seri
   claim not begins_with(rest_bytes(script, index, all), script.threads.size + earlier)
   decreases script.counters.size - index
 
+  // Whichever number comes first is read back as itself, and so not as the earlier tag.
   if index >= script.counters.size {
     if all.size > 0 {
       prove rest_bytes(script, index, all) == series_bytes(all[0]) + all[1..].flat_map(series_bytes)
