@@ -63,7 +63,8 @@ None.
   the number of spaces in a gap, and no others. The check is a CRC-32, so it catches accidents and
   not forgeries.
 - A code from a run with `--set` carries those values, so `replay` takes no `--set`. It begins with
-  the report's "Set" line.
+  the report's "Set" line. Each value adds from 3 to about 20 characters, so with over 6,000 of them
+  a code may be too long for the system's command line.
 - A `--set` has no spaces or plus sign, and `-0` is 0. If several are bad, one of them is named.
 - A local is 0 until it's set, and can be named from its declaration to the end of its thread.
 - Division rounds toward 0, and `and` and `or` skip their right side when the left decides.

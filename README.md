@@ -31,9 +31,15 @@ loading freeze with two causes, and examples/loading_fixed.threads mends both.
 | `--max-steps` | 100000 | A trial is cut off after this many steps. It has no verdict unless a foreground thread is frozen |
 | `--ignore-yields` | See below | The most steps for which a trial ignores yields. 0 means never |
 | `--seed` | 1 | Another seed tries other schedules |
+| `--set NAME=VALUE` | As declared | Starts a counter at VALUE in every trial. Repeat it for other counters |
 
 Both commands exit with 1 for a failure, 2 for bad input, 3 if nothing failed but a run was cut off,
 and otherwise 0. Trials only sample the schedules, so 0 doesn't mean that the game is safe.
+
+With `--set jobs=16 --set use_lock=0`, the report's second line is `Set jobs = 16, use_lock = 0.`,
+in the order that the script declares them. VALUE is any 64-bit number in decimal digits, perhaps
+after a minus sign. Any other value, a name that isn't a counter, or one that's set twice is bad
+input. The report's codes carry the values, so replay one with just the unedited script.
 
 A real system may return from a `yield` at once, so half of the trials ignore yields in their first
 steps. By default that's for up to 25,000 steps, or the length of a usual trial if that's longer and
@@ -208,6 +214,9 @@ panic or a hang.
 - **A freeze, or a deadlock with no thread able to run, has a frozen foreground thread and names a
   line** in every report and replay (src/blame.stet). This assumes the same, and that there are at
   most 65,536 threads.
+- **Every trial starts with the values that were set,** and with every other counter as declared.
+  Settings are refused just when one isn't a counter's or two have the same name. Reading
+  NAME=VALUE from the command line, and printing the "Set" line, are only tested.
 - **No trial is planned to ignore yields for more steps than `--ignore-yields`,** or without it for
   more than 100,000.
 - **The engines agree on every schedule:** on the outcome, the number of steps, and how many each
@@ -215,8 +224,9 @@ panic or a hang.
 - **Shortening keeps the cause, and adds no steps.** The run that it holds for its best schedule is
   always the plain engine's.
 - **A code brings back its failure.** Each code in a report is accepted for that script, and decodes
-  to exactly the schedule that's printed under it, which ends in the cause that it's listed under.
-  A cut-off's code is accepted too. Even a forged code can name only the script's own threads.
+  to exactly the values that were set and the schedule that's printed under it, which ends in the
+  cause that it's listed under. A cut-off's code is accepted too. Even a forged code can name only
+  the script's own threads and counters.
 - **Every trial is counted.** Each batch counts its trials under the ways that they ended, merging
   keeps those counts, and they add up to the number asked for. The report lists every cause with its
   count. It's a pass just when every trial passed, and a failure just when one failed.
@@ -247,4 +257,5 @@ the same report; and all that's printed, including the rows of a replay and whic
 frozen. The engines are compared on random games, on random scripts with arithmetic and long loops,
 and on the load in bench/. The scheduler, trials, freezes and shortening are compared with a plain
 model on random games, and with an exhaustive search of small ones (src/model.tests). Shortening
-usually finds the fewest steps, but doesn't promise to.
+usually finds the fewest steps, but doesn't promise to. Reports and replays with `--set` are compared
+with those of the same random script, edited to declare those values.
