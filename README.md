@@ -196,66 +196,82 @@ A load whose branches follow no pattern can't be skipped, and takes about three 
 
 ## What's proved, and what's only tested
 
-These are proved for every parsed script, of the calls that return. So the proofs don't rule out a
-panic or a hang.
+The proofs start from a parsed script and end at what a report contains. **Reading the script and
+the options, all that's printed, and the exit code are only tested.** The proofs don't rule out a
+panic or a hang, or say that the trials will find a failure.
+
+### Proved
 
 - **A blocked thread never runs.** Every trial, replay and run of a shortening, on either engine,
   ends in a state that the script can reach in that many steps, with none from a thread that's
-  finished or blocked. Skipped steps count too, so a skip never passes over a step that would fail.
+  finished or blocked. That includes skipped steps, so a skip never passes over a false assertion,
+  a bad release or an arithmetic error.
 - **No step is taken after the last foreground thread finishes,** in any of those runs.
 - **Every trial ended as it's said to have.** It passed only if all its foreground threads finished
   and every `finally` then held. A failure has the right kind and lines: a cycle of locks is a real
-  one, and in any other deadlock no thread of the script can run.
-- **A run that's cut off is a freeze just when a foreground thread is frozen,** by the rule above,
-  and its cause has just the lines that the rule gives.
-- **A frozen thread never takes another step,** whichever steps follow. This assumes that each
-  thread keeps to its own steps and locals, and that the counters in each `wait until` are marked as
-  watched (src/form.stet). That the parser's scripts are like that is only tested.
+  one, and in any other deadlock no thread of the script can run. That a trial never runs on past a
+  cycle of locks is only tested.
+- **A run that's cut off is a freeze just when a foreground thread is frozen,** by the rule under
+  "Freezes", and its cause has just the lines that the rule gives.
+- **A frozen thread never takes another step,** whichever steps follow.
 - **A freeze, or a deadlock with no thread able to run, has a frozen foreground thread and names a
-  line** in every report and replay (src/blame.stet). This assumes the same, and that there are at
-  most 65,536 threads.
+  line** in every report and replay (src/blame.stet).
 - **Every trial starts with the values that were set,** and with every other counter as declared.
-  Settings are refused just when one isn't a counter's or two have the same name. Reading
-  NAME=VALUE from the command line, and printing the "Set" line, are only tested.
+  Once a `--set` has been read as NAME=VALUE, it's refused just when NAME isn't a counter or is set
+  twice.
 - **No trial is planned to ignore yields for more steps than `--ignore-yields`,** or without it for
-  more than 100,000.
+  more than 100,000. That a trial follows its plan is only tested.
 - **The engines agree on every schedule:** on the outcome, the number of steps, and how many each
   place in the order of priority took.
-- **Shortening keeps the cause, and adds no steps.** The run that it holds for its best schedule is
-  always the plain engine's.
-- **A code brings back its failure.** Each code in a report is accepted for that script, and decodes
-  to exactly the values that were set and the schedule that's printed under it, which ends in the
-  cause that it's listed under. A cut-off's code is accepted too. Even a forged code can name only
-  the script's own threads and counters.
-- **Every trial is counted.** Each batch counts its trials under the ways that they ended, merging
-  keeps those counts, and they add up to the number asked for. The report lists every cause with its
-  count. It's a pass just when every trial passed, and a failure just when one failed.
-- On the plain engine, one thread's step never takes away another's lock, or moves it on. A cycle of
-  locks is noticed at the step that closes it, and resetting the kernel doesn't allocate.
+- **Shortening keeps the cause, and adds no steps.** That it removes any is only tested. It usually
+  finds the fewest steps, but doesn't promise to.
+- **A code brings back its failure.** Each code in a report is accepted for that script. It decodes
+  to exactly the values that were set and the shortened schedule, which ends in the code's cause. A
+  cut-off's code is accepted too. Even a forged code can name only the script's own threads and
+  counters.
+- **Every trial is counted.** Trials run in batches, and each batch counts them under the ways that
+  they ended. Merging batches keeps those counts, and they add up to the number asked for. The
+  report has every cause with its count. It's a pass just when every trial passed, and a failure
+  just when one failed.
+- **On the plain engine,** a thread's step never takes another thread's lock or moves another thread
+  on, a cycle of locks is noticed at the step that closes it, and resetting the kernel doesn't
+  allocate.
+
+The rules that a frozen thread never runs and that a freeze or deadlock names a line assume a
+well-formed script (src/form.stet): each thread keeps to its own steps and locals, every counter in
+a `wait until` is marked as waited for, and there are at most 65,536 threads. That the parser makes
+only such scripts is only tested.
 
 The proofs start from four definitions, which have to be read: what a step does (src/world.stet),
 when a thread is blocked and how a run ends (src/endings.stet), when one is alive (src/alive.stet),
 and which thread a schedule runs next (src/race.stet). For the fast engine, src/moves.stet says what
 its instructions mean, and src/faithful.stet, src/sound.stet and src/order.stet tie them to those.
 
-Three things are checked at run time:
+### Checked at run time
 
-- The compiler isn't proved. Its code for each script goes through a checker that is
+- The fast engine's compiler isn't proved. Its code for each script goes through a checker that is
   (src/validate.stet), and a script whose code is refused runs on the plain engine.
-- The proofs don't say that a trial's demotions follow its plan, or that the schedule recorded for
-  it repeats it. So the trial that each cause is reduced from is run again from its schedule, and
-  the program stops if it ends differently.
+- It isn't proved that the schedule recorded for a trial repeats that trial. So the trial that each
+  cause is reduced from is run again from its schedule, and the program stops unless it ends in the
+  same cause.
 - It also stops if a trial is cut off before the step limit, or if the schedule in a cut-off's code
   isn't cut off at that limit.
 
-The rest is only tested: parsing, including which threads are in the background; that the compiler's
-code is accepted; that a code is refused if it's mistyped or the script has changed; that codes are
-small; that a cut-off's code leaves its threads as its trial did; that a freeze's schedule stops at
-the first step where its cause holds; the random plans, that a higher `--max-steps` doesn't have
-them ignore yields for longer, and that both engines follow them alike; that the same command prints
-the same report; and all that's printed, including the rows of a replay and which threads are called
-frozen. The engines are compared on random games, on random scripts with arithmetic and long loops,
-and on the load in bench/. The scheduler, trials, freezes and shortening are compared with a plain
-model on random games, and with an exhaustive search of small ones (src/model.tests). Shortening
-usually finds the fewest steps, but doesn't promise to. Reports and replays with `--set` are compared
-with those of the same random script, edited to declare those values.
+### Only tested
+
+Besides the gaps that are named above, it's only tested that:
+
+- the right threads are read as background ones, and the right ones are printed as frozen
+- the rows in a report or a replay are the steps of its code
+- a code is small, and is refused if it's mistyped or the script has changed
+- a cut-off's code leaves its threads as its trial did
+- a freeze's schedule stops at the first step where its cause holds
+- the plans are random as described, and both engines follow them alike
+- a `--max-steps` above the default doesn't have yields ignored for longer
+- the same command prints the same report
+- the checker accepts the compiler's code, so that the fast engine is used
+
+The engines are compared on random games, on random scripts with arithmetic and long loops, and on
+the load in bench/. The scheduler, trials, freezes and shortening are compared with a plain model on
+random games, and with an exhaustive search of small ones (src/model.tests). Reports and replays
+with `--set` are compared with those of the same random script, edited to declare those values.
