@@ -86,3 +86,75 @@ These all follow README.md or NOTES.md, but could hurt a tester. Each was tried.
   steps, and the example games with up to 200 workers. README.md's times hold.
 - **Output to a full disk** exits with 101 and a message if nothing failed. If a trial failed, it
   exits with 1 and doesn't say that the report was lost.
+
+## 2027-01-08, second review, of commit 5f32dd2
+
+The code is the same as in the review above. One more bug was found: a kind of race that no number
+of trials finds. No panic or false failure was.
+
+### Bug: a race is never found if a thread's first step has to come after it
+
+Run this with any options:
+
+    counter loaded
+    counter done
+    thread loader * 2 {
+      local seen = loaded
+      loaded = seen + 1
+      done += 1
+    }
+    thread screen {
+      if done == 2 {
+        assert loaded == 2
+      }
+    }
+
+**It should report the failed assertion at line 10, and exit with 1.** This is README.md's own lost
+update, and it takes 8 steps: both loaders read 0 and finish, and then the screen looks. The program
+agrees that this can happen. A code that I wrote by hand for that schedule, which has one reversal,
+replays to that failure: `BAAAAAIAAEAAAAAAAABAAAGRGJJ4A`.
+
+**It prints "No trial failed", and exits with 0.**
+
+| Script | Trials | Failed |
+|-|-|-|
+| As above | 100,000,000 | 0 |
+| As above, with `--reversals` of 1, 2, 3, 5, 10, 20 and 255, and seeds 1 to 3 | 3,000,000 each | 0 |
+| With `local unused = 0` as the screen's first line | 10,000 | 113 |
+
+The report does say that trials only sample the schedules, but this isn't bad luck. SPEC.md asks for
+probabilistic concurrency testing, whose point is that a race this shallow has a fair chance in each
+trial. README.md says that deeper races need more reversals, and neither it nor NOTES.md names this
+limit. A line that does nothing shouldn't decide whether a race can be found.
+
+Deadlocks are missed in the same way. Of 33,441 small random scripts, 15 had a failure that 300,000
+trials with up to 20 reversals didn't find. In all 15, every failure was found once each thread
+began with a line that does nothing.
+
+### For the owner to decide
+
+These follow README.md or NOTES.md, but could hurt a tester. Each was tried.
+
+1. **A healthy game can exit with 3, though it has no loop that lacks a wait or a `yield`.** Two
+   background threads that wake each other for ever, with `signal` and `wait` on two `auto` events,
+   starve a game of three steps in 3,123 of 10,000 trials. A billion steps don't help. A renderer
+   that yields only while it holds a lock starves a game that needs that lock in 1,219. The report
+   blames a freeze, a polling loop or the step limit, and doesn't mention starving.
+2. **Only a trial's first false `finally` is reported.** If one always fails, a lost update that a
+   later one checks for isn't listed until the first is mended.
+
+### What was tried
+
+- **What the trials miss.** The 33,441 scripts were searched by a separate model, which covered
+  every schedule for 25,314 of them. In those, each reported cause other than a freeze was real.
+  Apart from the bug, every failure of under 40 steps was found, though 29 scripts needed more than
+  the default trials and reversals. Of some 20,800 causes, 73 weren't shortened to the fewest steps.
+- **Reports against replays,** at the default step limit and with pools of up to 70 copies: 14,867
+  codes from 13,849 scripts. Every row, count of omitted rows, thread and counter matched.
+- **Step limits up to the largest number,** with extreme counters and `repeat` counts. About 6,000
+  scripts ended with no panic. Another 1,829 were stopped after half a second, so they say nothing.
+- **Reading:** about 10,000 expressions with few parentheses and names like `order` and `note`,
+  against Python's precedence; 15,000 damaged copies of the examples; UTF-16 and Latin-1 files; and
+  1,779 codes with one character wrong, added or missing, which were all refused.
+- **Speed** at the default options: a chain of 200 events, a cycle of 200 locks beside a screen, 200
+  workers queued behind a frozen holder, and scripts with 200 to 300 causes. None took over 8 s.
