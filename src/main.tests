@@ -699,6 +699,105 @@ test "a cycle of locks among background threads is a failure" with scenarios {
   })
 }
 
+const late_screen = """
+  counter loaded
+  counter done
+  thread loader * 2 \{
+    local seen = loaded
+    loaded = seen + 1
+    done += 1
+  }
+  thread screen \{
+    if done == 2 \{
+      assert loaded == 2
+    }
+  }
+  """
+
+const late_pair = """
+  counter loaded
+  counter done
+  counter shown
+  thread loader * 2 \{
+    local seen = loaded
+    loaded = seen + 1
+    done += 1
+  }
+  thread screen \{
+    shown = done
+  }
+  thread audio \{
+    if shown == 2 \{
+      assert loaded == 2
+    }
+  }
+  """
+
+// Returns the title of each cause in a report of failures.
+fn causes_from(command: Str) -> List<Text> {
+  found = run_command(command)
+  expect found.exit_code == 1
+  found.stdout.lines().filter(line => line.starts_with("Cause ")).map(line => "{line}")
+}
+
+test "a race is found though a thread's first step has to come after it" with scenarios {
+  with_tool(() => {
+    write_file("first", late_screen)
+    expect causes_from("run first") == ["Cause 1: failed assertion, at line 10"]
+
+    write_file("stuck", late_screen.replace("assert", "wait until"))
+    expect causes_from("run stuck --seed 2")
+      == ["Cause 1: deadlock with no thread able to run, at line 10"]
+  })
+}
+
+test "so is one that two threads have to start after" with scenarios {
+  set_time_limit(120s)
+  with_tool(() => {
+    write_file("two", late_pair)
+    expect causes_from("run two -n 1000000 --reversals 5")
+      == ["Cause 1: failed assertion, at line 14"]
+  })
+}
+
+test "a lock mends that race" with scenarios {
+  locked = late_screen
+    .replace("counter done", "counter done\nlock cache")
+    .replace("local seen", "acquire cache\nlocal seen")
+    .replace("done += 1", "release cache\ndone += 1")
+  with_tool(() => {
+    write_file("locked", locked)
+    expect run_command("run locked -n 100000 --reversals 5") == CommandResult {
+      stdout: "Ran 100,000 trials with seed 1, and up to 5 reversals in each.\n"
+        + "No trial failed. Trials only sample the possible schedules, so others may still fail.\n",
+    }
+  })
+}
+
+const late_screen_steps = """
+    step  thread    line  action
+       1  loader.1     4  local seen = loaded  (now 0)
+       2  loader.2     4  local seen = loaded  (now 0)
+       3  loader.2     5  loaded = seen + 1  (now 1)
+       4  loader.2     6  done += 1  (now 1)
+       5  loader.1     5  loaded = seen + 1  (now 1)
+       6  loader.1     6  done += 1  (now 2)
+       7  screen       9  if done == 2 \{
+       8  screen      10  assert loaded == 2
+    Line 10 fails: assert loaded == 2
+    Counters: loaded = 1, done = 2
+  Result: failed assertion, at line 10
+
+  """
+
+test "a code can have a thread start below one that was demoted" with scenarios {
+  with_tool(() => {
+    write_file("first", late_screen)
+    expect run_command("replay first BAAAAAIAAEAAAAAAAABAAAGRGJJ4A")
+      == CommandResult { exit_code: 1, stdout: late_screen_steps }
+  })
+}
+
 fn refusal(message: Str) -> CommandResult {
   CommandResult { exit_code: 2, stderr: "provoke: {message}\n" }
 }
