@@ -30,6 +30,53 @@ test "a late race is found in a game that never ends" {
   expect findings.passed == 0 and findings.failures_at(9) > 0
 }
 
+// Returns each order in which threads could take these numbers of steps, with a digit for each
+// step.
+fn orders_of(lengths: [Int]) -> List<Text> {
+  if lengths.all(length => length == 0) { return [""] }
+  var orders = List<Text>()
+  for thread, length in lengths {
+    if length == 0 { continue }
+    var left = copy lengths
+    left[thread] -= 1
+    orders.append(orders_of(left).map(rest => "{thread + 1}{rest}"))
+  }
+
+  orders
+}
+
+// Returns the orders that no trial takes. Each step adds its thread's digit to `trail`, and each
+// order has a `finally` of its own, so that it's a cause.
+fn untried_orders(lengths: [Int], others: Str, trials: Count) -> List<Text> {
+  orders = orders_of(lengths)
+  var code = "counter trail;" + orders.map(order => "finally trail != {order};").join("")
+  for thread, length in lengths {
+    code.add("thread t{thread} \{; {"trail = trail * 10 + {thread + 1};".repeat(length)} };")
+  }
+
+  chosen = Settings { ..settings(trials, 3), max_steps: default_max_steps }
+  findings = search(script_of(code + others), chosen)
+  var untried = List<Text>()
+  for at, order in orders {
+    if findings.failures_at(2 + at) == 0 { untried.push(order) }
+  }
+
+  untried
+}
+
+// No order here goes back to a thread more than three times, so none needs more reversals.
+test "every order of a few steps is tried, wherever its switches fall" {
+  set_time_limit(120s)
+  lengths = each([3, 2], [2, 2, 1], [2, 2, 2], [3, 2, 1], [2, 2, 1, 1], [2, 1, 1, 1, 1])
+  expect untried_orders(lengths, "", 300_000) == []
+}
+
+test "so it is beside a thread that makes the run far longer" {
+  set_time_limit(120s)
+  music = "background thread music \{; repeat {each(500, 50_000)} \{; }; }"
+  expect untried_orders(each([2, 2], [2, 1, 1], [2, 2, 1]), music, 300_000) == []
+}
+
 test "the seed decides the findings" {
   script = script_of(narrow_race)
   expect search(script, settings(2000, 3)) == search(script, settings(2000, 3))
