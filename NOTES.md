@@ -24,10 +24,14 @@ None.
 12. Every trial starts with the values that I set, and with every other counter as the script
     declares it.
 13. A `--set` is never silently ignored: it's used and shown in the report, or it's refused.
+14. A failure that takes few steps and few switches between threads has a fair chance in the trials,
+    wherever in its threads those switches fall.
 
 ## Other rules that a user would notice
 - The trials take turns at planning 0, 1, 2 and so on up to `--reversals` reversals, spread over the
   length of the earlier trials. A reversal never raises a thread.
+- Probes take 3 in 4 of the turns at 0 reversals, and 1 in 16 of the others. Each plans the most
+  reversals. There are none with `--reversals 0`.
 - A thread that yields waits until no other can run, or until the next reversal. Half of the trials
   ignore yields up to a random step, as a real system may. That's within the length of the earlier
   trials, or in some within a quarter of `--max-steps`. For this, a `--max-steps` above the default

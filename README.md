@@ -6,10 +6,10 @@ tmp/main.
 
     $ tmp/main run examples/lost_update.threads
     Ran 10,000 trials with seed 1, and up to 3 reversals in each.
-    3,118 failed, from 1 cause.
+    4,238 failed, from 1 cause.
 
     Cause 1: failed assertion, at line 9
-    Seen in 3,118 trials. The shortest took 4 steps.
+    Seen in 4,238 trials. The shortest took 4 steps.
     Replay code: AQAAAAIBAAAAAOFDV5SA
       step  thread    line  action
          1  player.1     5  local seen = score  (now 0)
@@ -163,11 +163,16 @@ might release it and never does.** Those trials are cut off with no verdict.
 ## How it works
 
 A trial shuffles the threads' priorities, always runs the highest that isn't blocked, and demotes
-the running thread at a few random steps. That's probabilistic concurrency testing. So a schedule is
-just an order of priority in which a thread may appear several times, each with a budget of steps
-(src/schedule.stet). Shortening edits that list, and a replay code stores it, so a code stays small
-however long the run is. Threads whose priorities don't matter are put in the script's order, which
-a code stores as one series (src/regroup.stet), so a large pool adds little to it.
+the running thread at a few random steps. That's probabilistic concurrency testing. By default,
+about a quarter of the trials are *probes* for the shallow races that this would miss. A probe may
+start threads below the places that others are demoted to, so that they begin only after a race.
+Half of the probes also keep their reversals within the first 32 steps, however long the run is.
+
+So a schedule is just an order of priority in which a thread may appear several times, each with a
+budget of steps (src/schedule.stet). Shortening edits that list, and a replay code stores it, so a
+code stays small however long the run is. Threads whose priorities don't matter are put in the
+script's order, which a code stores as one series (src/regroup.stet), so a large pool adds little to
+it.
 
 There are two engines, which take exactly the same steps. The plain one (src/scheduler.stet) runs
 every replay. Trials, shortening and reports use the fast one (src/runner.stet), which compiles the
@@ -267,6 +272,7 @@ Besides the gaps that are named above, it's only tested that:
 - a cut-off's code leaves its threads as its trial did
 - a freeze's schedule stops at the first step where its cause holds
 - the plans are random as described, and both engines follow them alike
+- every order of a few steps gets tried, wherever its switches fall
 - a `--max-steps` above the default doesn't have yields ignored for longer
 - the same command prints the same report
 - the checker accepts the compiler's code, so that the fast engine is used

@@ -58,7 +58,7 @@ pub fn Engine.following(script: Script, program: Program?, schedule: Schedule) -
   proved require is_code_for(program, script)
 
   var engine = Engine.new(script, program)
-  engine.load(script, schedule.slots, schedule.eager_steps, spare_ranks: 0)
+  engine.load(script, schedule.by_rank(), schedule.eager_steps)
   engine
 }
 
@@ -71,12 +71,12 @@ pub fn Engine.after(script: Script, program: Program?, schedule: Schedule) -> En
   engine
 }
 
-pub fn Engine.load(edit self, script: Script, slots: [Slot], eager_steps: Int, spare_ranks: Size) {
+pub fn Engine.load(edit self, script: Script, slots: [Slot?], eager_steps: Int) {
   claim if (old self).serves(script) { @is_sound(script) }
 
   match edit self {
-    :compiled(runner) => runner.load(slots, eager_steps, spare_ranks)
-    :plain(plain) => plain.load(script, slots, eager_steps, spare_ranks)
+    :compiled(runner) => runner.load(slots, eager_steps)
+    :plain(plain) => plain.load(script, slots, eager_steps)
   }
 }
 

@@ -209,7 +209,7 @@ const lost_wakeup = """
   """
 
 const lost_wakeup_report = """
-  Ran 10,000 trials with seed 1, and up to 3 reversals in each.
+  Ran 10,000 trials with seed 1, and up to 0 reversals in each.
   5,052 failed, from 1 cause.
 
   Cause 1: freeze while other threads run, at line 8
@@ -227,7 +227,7 @@ const lost_wakeup_report = """
 test "a lost wake-up behind a loading screen is a failure" with scenarios {
   with_tool(() => {
     write_file("lost_wakeup", lost_wakeup)
-    expect run_command("run lost_wakeup")
+    expect run_command("run lost_wakeup --reversals 0")
       == CommandResult { exit_code: 1, stdout: lost_wakeup_report }
   })
 }

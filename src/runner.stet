@@ -13,7 +13,7 @@ import ./passes { untraced }
 import ./program { Layout, Program, ThreadIndex, max_threads }
 import ./race { Race, is_run_of }
 import ./run_queue { Rank }
-import ./schedule { Schedule, Slot }
+import ./schedule { Schedule, Slot, slots_in }
 import ./scheduler { Run }
 import ./script { Script, ThreadId }
 import ./skipper { Skipper }
@@ -98,18 +98,23 @@ pub fn Runner.new(program: Program) -> Runner {
 
 pub fn Runner.steps(self) -> Int { @machine.steps }
 
-// Starts a new run, with some spare ranks below the slots for `demote` to fill.
-pub fn Runner.load(edit self, slots: [Slot], eager_steps: Int, spare_ranks: Size) {
+// Starts a new run. A rank with no slot is spare, for `demote` to fill.
+pub fn Runner.load(edit self, by_rank: [Slot?], eager_steps: Int) {
+  spec slots = slots_in(by_rank)
+  spec is_full = not by_rank.has(none)
   claim every script: Script {
     if (old self).serves(script) {
       @is_sound(script)
-        and if spare_ranks == 0 {
+        and if is_full {
           @has_come_from(script, Race.start(script, slots, eager_steps))
         }
     }
   }
 
-  claim @steps() == 0 and every slot in slots { slot.thread < @program.layout.locks_at }
+  claim @steps() == 0
+    and if is_full {
+      every slot in slots { slot.thread < @program.layout.locks_at }
+    }
 
   edit machine = @machine
   machine.cells[..@program.cells.size].copy_from(@program.cells)
@@ -117,25 +122,31 @@ pub fn Runner.load(edit self, slots: [Slot], eager_steps: Int, spare_ranks: Size
   machine.look_at = max(machine.look_at - machine.steps, 0)  // A rest goes on into the next run.
   (machine.steps, machine.eager_steps, @fault) = (0, eager_steps, none)
   @slots.clear()
+  @slots.extend(by_rank)
   @ranks.clear()
   var placed: u64 = 0
   spec start = machine.state(@program.layout, :between)
-  for rank, slot in slots {
+  for rank, given in by_rank {
     invariant every thread: ThreadIndex {
       moves.has(placed, thread) == machine.threads[..@ranks.size].has(thread)
     }
 
-    invariant every earlier in slots[..rank] { earlier.thread < @program.layout.locks_at }
-    invariant sound.are_alike(start, machine.state(@program.layout, :between))
-    invariant order.is_opening(
-      slots,
-      rank,
-      @ranks,
-      machine.threads[..@ranks.size],
-      machine.cells[..@program.layout.locks_at],
-    )
+    invariant if is_full {
+      every earlier in slots[..rank] { earlier.thread < @program.layout.locks_at }
+    }
 
-    @slots.push(slot)
+    invariant sound.are_alike(start, machine.state(@program.layout, :between))
+    invariant if is_full {
+      order.is_opening(
+        slots,
+        rank,
+        @ranks,
+        machine.threads[..@ranks.size],
+        machine.cells[..@program.layout.locks_at],
+      )
+    }
+
+    slot = given else continue
     if slot.thread >= @program.layout.locks_at {
       panic("a schedule names only its script's threads")
     }
@@ -148,7 +159,6 @@ pub fn Runner.load(edit self, slots: [Slot], eager_steps: Int, spare_ranks: Size
     @ranks.push(Rank(rank))
   }
 
-  @slots.grow_by(spare_ranks, none)
   @used.clear()
   @used.grow_by(@slots.size, 0)
   wake_all(edit @machine, edit @skipper, @ranks.size)
@@ -157,7 +167,7 @@ pub fn Runner.load(edit self, slots: [Slot], eager_steps: Int, spare_ranks: Size
   }
 
   prove every script: Script {
-    if @serves(script) and spare_ranks == 0 {
+    if @serves(script) and is_full {
       @has_come_from(script, Race.start(script, slots, eager_steps))
     }
   } by {
@@ -497,7 +507,7 @@ pub fn Runner.run(edit self, script: Script, schedule: Schedule) -> Run {
       and every slot in schedule.slots { slot.thread < script.threads.size }
   }
 
-  @load(schedule.slots, schedule.eager_steps, 0)
+  @load(schedule.by_rank(), schedule.eager_steps)
   @run_until(schedule.max_steps)
   var used = @used
   spec start = Race.start(script, schedule.slots, schedule.eager_steps)

@@ -16,6 +16,14 @@ pub inline fn Slot.allowance(self) -> Int { @budget else Int.max_value() }
 // A real system may return from a yield at once, so those in the first `eager_steps` do nothing.
 pub data Schedule { slots: List<Slot>, max_steps: Int, eager_steps: Int = 0 }
 
+// Returns the slot at each rank, for an engine to load. None of them is spare.
+pub fn Schedule.by_rank(self) -> List<Slot?> { @slots.map(slot => some(slot)) }
+
+// This undoes that, if no rank is spare.
+pub spec fn slots_in(by_rank: [Slot?]) -> List<Slot> {
+  by_rank.map(slot => slot else Slot { thread: 0 })
+}
+
 // A slot, and then `followers` slots with no budget for the threads that come next in the script.
 pub data Series { first: Slot, followers: Int = 0 }
 

@@ -9,7 +9,7 @@ import ./kernel { Kernel, Obstacle, obstacle_in }
 import ./outcome { Cause, Outcome }
 import ./race as races { Race, is_run_of }
 import ./run_queue { Place, Rank, RunQueue }
-import ./schedule { Schedule, Slot }
+import ./schedule { Schedule, Slot, slots_in }
 import ./script { Script, Step, ThreadId, finished }
 import ./world as worlds { World }
 
@@ -63,54 +63,58 @@ pub fn Scheduler.following(script: Script, schedule: Schedule) -> Scheduler {
   }
 
   var scheduler = Scheduler.new(script)
-  scheduler.load(script, schedule.slots, schedule.eager_steps)
+  scheduler.load(script, schedule.by_rank(), schedule.eager_steps)
   scheduler
 }
 
-// Starts a new run, with some spare ranks below the slots for `demote` to fill.
-pub fn Scheduler.load(
-  edit self,
-  script: Script,
-  slots: [Slot],
-  eager_steps: Int,
-  spare_ranks: Size = 0,
-) {
+// Starts a new run. A rank with no slot is spare, for `demote` to fill.
+pub fn Scheduler.load(edit self, script: Script, by_rank: [Slot?], eager_steps: Int) {
+  spec slots = slots_in(by_rank)
+  spec is_full = not by_rank.has(none)
   claim if (old @kernel).fits(script) { @is_sound(script) }
-  claim every slot in slots { slot.thread < old @first_ranks.size }
+  claim if is_full {
+    every slot in slots { slot.thread < old @first_ranks.size }
+  }
+
   claim @steps == 0
-  claim if (old @kernel).fits(script) and is_well_formed(script) and spare_ranks == 0 {
+  claim if (old @kernel).fits(script) and is_well_formed(script) and is_full {
     @stands_for(script, Race.start(script, slots, eager_steps))
   }
 
   @kernel.reset(script)
   proof worlds.start_is_reached(script)
   @awaited = @kernel.first_awaited(script, 0)
-  @queue.reset(slots.size + spare_ranks)
+  @queue.reset(by_rank.size)
   (@steps, @blocks, @eager_steps, @failure, @last_rank) = (0, 0, eager_steps, none, none)
   @entries.clear()
-  @entries.grow_by(slots.size + spare_ranks, none)
+  @entries.grow_by(by_rank.size, none)
 
   @first_ranks.fill(none)
-  for rank, slot in reverse slots {
-    invariant @entries.size == slots.size + spare_ranks and every at in rank..slots.size {
-      @entries[at] is some(entry)
-        and entry.slot == slots[at]
-        and entry.used == 0
-        and is_next(slots, slots[at].thread, at, entry.successor)
+  for rank, given in reverse by_rank {
+    invariant @entries.size == slots.size
+      and if is_full {
+        every at in rank..slots.size {
+          @entries[at] is some(entry)
+            and entry.slot == slots[at]
+            and entry.used == 0
+            and is_next(slots, slots[at].thread, at, entry.successor)
+        }
+      }
+
+    invariant if is_full {
+      (every thread, first in @first_ranks { is_next(slots, thread, rank - 1, first) })
+        and every earlier in slots[rank..] { earlier.thread < @first_ranks.size }
     }
 
-    invariant every thread, first in @first_ranks { is_next(slots, thread, rank - 1, first) }
-    invariant every earlier in slots[rank..] { earlier.thread < @first_ranks.size }
-
+    slot = given else continue
     @entries[rank] = Entry { slot, successor: replace(edit @first_ranks[slot.thread], Rank(rank)) }
   }
 
   spec start = Race.start(script, slots, eager_steps)
 
   for thread, first in @first_ranks {
-    invariant @queue.is_valid()
-      and @queue.places.size == slots.size + spare_ranks
-      and every rank, slot in slots {
+    invariant if is_full {
+      @queue.is_valid() and @queue.places.size == slots.size and every rank, slot in slots {
         @queue.places[rank]
           == if slot.thread < thread and start.is_current(rank) {
             Place.ready
@@ -118,6 +122,7 @@ pub fn Scheduler.load(
             Place.absent
           }
       }
+    }
 
     if first is some(rank) { @queue.add(rank) }
   }

@@ -35,7 +35,7 @@ test "leaving a thread out of the schedule isn't a deadlock" {
 test "a demotion is recorded as a spent budget and a lower slot" {
   script = script_of(workers)
   var scheduler = Scheduler.new(script)
-  scheduler.load(script, [Slot { thread: 0 }, Slot { thread: 1 }], eager_steps: 0, spare_ranks: 2)
+  scheduler.load(script, [Slot { thread: 0 }, Slot { thread: 1 }, none, none], eager_steps: 0)
   scheduler.run_until(script, 2)
   scheduler.demote(3)
   scheduler.run_until(script, 100)

@@ -16,6 +16,9 @@ const parts_per_round = 32
 // game whose polls have no timeout still has room to finish.
 const eager_share = 4
 
+// However long the run is, half of the probes keep their reversals within this many steps.
+const few_steps = 32
+
 pub type Count = Int where it >= 1, "has to be at least 1"
 pub type Steps = Int where it >= 0, "can't be negative"
 
@@ -121,12 +124,17 @@ fn run_trials(
   var findings = Findings {}, engine = Engine.new(script, program), plan = Plan.new()
   for trial in first..first + count {
     var rng = random.stream(settings.seed, trial)
-    reversals = trial % (Int(settings.max_reversals) + 1)
     is_eager = has_yields and most_eager > 0 and rng.chance(0.5)
     is_stretched = if may_be_endless { rng.chance(0.5) } else { is_eager and rng.chance(0.25) }
     furthest = if is_eager { max(usual, most_eager) } else { settings.max_steps }
     horizon = if is_stretched { stretch(edit rng, usual, furthest) } else { usual }
-    plan.draw(edit rng, script.threads.size, reversals, horizon)
+    if settings.is_probe(trial) {
+      reach = if rng.chance(0.5) { min(horizon, few_steps >> rng.below(4)) } else { horizon }
+      plan.draw(edit rng, script.threads.size, settings.max_reversals, reach, has_late_starts: true)
+    } else {
+      plan.draw(edit rng, script.threads.size, settings.turn_of(trial), horizon)
+    }
+
     if is_eager {
       // A random step is seldom close to the number that was asked for.
       goes_all_the_way = settings.ignore_yields is not none and rng.chance(0.25)
@@ -151,6 +159,17 @@ fn run_trials(
   }
 
   findings
+}
+
+// The trials take turns at planning 0, 1, 2 and so on up to the most reversals.
+fn Settings.turn_of(self, trial: Int) -> Int { trial % (Int(@max_reversals) + 1) }
+
+// A probe looks for the shallow races that the other trials miss: those that a thread has to start
+// after, and those in the first steps of a long run. It's less likely to find any other, so most
+// probes take the turn of a trial with no reversals, which tries nothing that the rest don't.
+fn Settings.is_probe(self, trial: Int) -> Bool {
+  lap = trial / (Int(@max_reversals) + 1)
+  @max_reversals > 0 and if @turn_of(trial) == 0 { lap % 4 != 0 } else { lap % 16 == 15 }
 }
 
 // Returns the most steps for which a trial may ignore yields. A poll can make work for the other

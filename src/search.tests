@@ -2,6 +2,7 @@ import random
 import ./generated
 import ./model
 import ./outcome { Cause }
+import ./parser
 import ./samples { script_of }
 
 fn settings(trials: Count, max_reversals: u8, seed: u64 = 1) -> Settings {
@@ -20,8 +21,9 @@ test "a race that needs one reversal is found as often as the theory says" {
   script = script_of(narrow_race)
   expect search(script, settings(1000, 0)).passed == 1000
 
-  // Half of the trials have a reversal, and one in 2 * 44 of those should fail, which makes 100.
-  expect 70 < search(script, settings(17_600, 1)).failures_at(9) < 130
+  // Of 64 trials, 30 ordinary ones and 13 probes have a reversal that may fall anywhere. One in
+  // 2 * 44 of those should fail, which makes 100.
+  expect 70 < search(script, settings(13_100, 1)).failures_at(9) < 130
 }
 
 test "a late race is found in a game that never ends" {
@@ -75,6 +77,15 @@ test "so it is beside a thread that makes the run far longer" {
   set_time_limit(120s)
   music = "background thread music \{; repeat {each(500, 50_000)} \{; }; }"
   expect untried_orders(each([2, 2], [2, 1, 1], [2, 2, 1]), music, 300_000) == []
+}
+
+test "a race that a thread has to start after fails about 1 trial in 100, with any reversals" {
+  script = script_of(
+    `counter loaded; counter done;`
+      + `thread loader * 2 {; local seen = loaded; loaded = seen + 1; done += 1; };`
+      + `thread screen {; if done == 2 {; assert loaded == 2; }; }`
+  )
+  expect search(script, settings(10_000, each(1, 2, 3, 20, 255))).failures_at(10) > 80
 }
 
 test "the seed decides the findings" {
@@ -241,4 +252,24 @@ test "a lost update among background threads is found in about 2 trials in 100" 
   script = script_of(running_game.replace("acquire cache", "").replace("release cache", ""))
   findings = search(script, Settings { ..settings(5000, 3), max_steps: default_max_steps })
   expect 70 < findings.failures_at(78) < 140 and findings.groups.size == 1
+}
+
+const lost_update: Str = embed "../examples/lost_update.threads"
+const loading: Str = embed "../examples/loading.threads"
+const lock_cycle: Str = embed "../bench/lock_cycle.threads"
+const lost_wakeup: Str = embed "../bench/lost_wakeup.threads"
+
+test "no race in the example and benchmark games gets rarer" {
+  set_time_limit(120s)
+  (code, trials, usual_counts): (Str, Int, List<Int>) = each(
+    (lost_update, 10_000, [3100]),
+    (loading, 10_000, [80, 140]),
+    (lock_cycle, 50_000, [28]),
+    (lost_wakeup, 2000, [550]),
+  )
+
+  chosen = Settings { ..settings(trials, 3), max_steps: default_max_steps }
+  counts = search(parser.parse(code), chosen).groups.values().map(group => group.trials).sorted()
+  expect counts.size == usual_counts.size
+  for at, count in counts { expect count * 100 >= usual_counts[at] * 80 }
 }

@@ -80,7 +80,7 @@ fn Shortener.offer(edit self, take slots: List<Slot>, eager_steps: Int) -> Bool 
 
   // A freeze doesn't stop its run, as other failures do.
   if @run.outcome is :failed(cause) and cause.kind == :freeze {
-    @engine.load(@script, candidate.slots, eager_steps, spare_ranks: 0)
+    @engine.load(@script, candidate.by_rank(), eager_steps)
     candidate.max_steps = onset(@script, @engine, @run.steps, cause) else return false
   }
 

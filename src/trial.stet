@@ -10,30 +10,42 @@ type Reversal { step: Int, rank: Rank }
 
 // A trial's random choices. They're drawn in place, so that a series of trials reuses the lists.
 pub type Plan {
-  slots: List<Slot> = [],
+  slots: List<Slot?> = [],  // This is indexed by rank. A spare rank, for a reversal, has none.
   reversals: List<Reversal> = [],
-  spare_ranks: Size = 0,
   pub readonly eager_steps: Int = 0,
 }
 
 pub fn Plan.new() -> Plan { Plan {} }
 
 // Gives the threads random priorities, and plans reversals among the first `horizon` steps.
-pub fn Plan.draw(edit self, edit rng: Rng, threads: Size, reversals: Size, horizon: Int) {
+pub fn Plan.draw(
+  edit self,
+  edit rng: Rng,
+  threads: Size,
+  reversals: Size,
+  horizon: Int,
+  has_late_starts: Bool = false,
+) {
   @eager_steps = 0
   @slots.clear()
   for thread in 0..threads { @slots.push(Slot { thread: ThreadId(thread) }) }
   rng.shuffle(edit @slots)
+  @slots.grow_by(reversals, none)
+
+  // A thread can't be demoted before its first step, so it has to start below a spare rank if that
+  // step is to come after a demoted thread's. A drop that passes no thread would be wasted, so the
+  // top two stay where they are.
+  if has_late_starts { rng.shuffle(edit @slots[min(threads, 2)..]) }
 
   // The ranks are given out before the steps are sorted, so a thread that's demoted later may still
   // end up above one that was demoted earlier. Some races need that.
-  @spare_ranks = reversals
   @reversals.clear()
-  for index in 0..reversals {
+  for rank, slot in @slots {
+    if slot is not none { continue }
     step = 1 + rng.below(horizon)
     at = @reversals.partition_point(reversal => reversal.step < step)
     if @reversals.get(at)?.step != step {
-      @reversals.insert(at, Reversal { step, rank: Rank(threads + index) })
+      @reversals.insert(at, Reversal { step, rank: Rank(rank) })
     }
   }
 }
@@ -45,7 +57,7 @@ pub fn Plan.make_eager(edit self, steps: Int) { @eager_steps = steps }
 pub fn Plan.run(self, script: Script, edit engine: Engine, max_steps: Int) {
   claim if (old engine).serves(script) { engine.is_sound(script) }
 
-  engine.load(script, @slots, @eager_steps, @spare_ranks)
+  engine.load(script, @slots, @eager_steps)
   for reversal in @reversals {
     engine.run_until(script, min(reversal.step, max_steps))
     if engine.steps() < reversal.step { return }

@@ -13,12 +13,11 @@ test "a reversal demotes the running thread, to above or below an earlier one" {
   script = script_of(`thread a * 2 {; assert 1; assert 1; assert 1; }`)
   (ranks, expected) = each(([2, 3], [0, 1, 0, 0, 1, 1]), ([3, 2], [0, 1, 1, 1, 0, 0]))
   plan = Plan {
-    slots: [Slot { thread: 0 }, Slot { thread: 1 }],
+    slots: [Slot { thread: 0 }, Slot { thread: 1 }, none, none],
     reversals: [
       Reversal { step: 1, rank: Rank(ranks[0]) },
       Reversal { step: 2, rank: Rank(ranks[1]) },
     ],
-    spare_ranks: 2,
   }
 
   program = each_program(script)
@@ -31,7 +30,7 @@ test "each order of priority and each step is about equally likely" {
   var rng = random.new(1), plan = Plan.new(), counts = Map<(List<ThreadId>, Int), Int>()
   for _ in 0..2400 {
     plan.draw(edit rng, 3, 1, 4)
-    counts.increment((plan.slots.map(slot => slot.thread), plan.reversals[0].step))
+    counts.increment((plan.slots.filter_map(slot => slot?.thread), plan.reversals[0].step))
   }
 
   expect counts.size == 24 and counts.all(((_, step), count) => 1 <= step <= 4 and 60 < count < 140)
@@ -44,7 +43,7 @@ test "a trial's schedule repeats it, on a new scheduler and in the plain version
   program = each_program(script)
   var plan = Plan.new(), reused = Engine.new(script, program)
   for reversals in 0..8 {
-    plan.draw(edit rng, script.threads.size, reversals, 20)
+    plan.draw(edit rng, script.threads.size, reversals, 20, has_late_starts: rng.chance(0.5))
     if rng.chance(0.5) { plan.make_eager(rng.between(1, 20)) }
     plan.run(script, edit reused, rng.between(1, 100))
     schedule = reused.schedule()
@@ -58,11 +57,11 @@ test "a trial's schedule repeats it, on a new scheduler and in the plain version
 
 test "a reversal at the last foreground step, or after it, doesn't restart the run" {
   script = script_of(`thread a {; assert 1; }; background thread b {; assert 0; }`)
-  slots = [Slot { thread: 0 }, Slot { thread: 1 }]
+  slots: List<Slot?> = [Slot { thread: 0 }, Slot { thread: 1 }, none, none]
   reversals = [Reversal { step: 1, rank: 2 }, Reversal { step: 2, rank: 3 }]
   program = each_program(script)
   var engine = Engine.new(script, program)
-  Plan { slots, reversals, spare_ranks: 2 }.run(script, edit engine, 100)
+  Plan { slots, reversals }.run(script, edit engine, 100)
   expect engine.steps() == 1 and engine.outcome(script) == :passed
 }
 
@@ -71,6 +70,6 @@ test "a second reversal never raises a thread" {
   reversals = [Reversal { step: 1, rank: 2 }, Reversal { step: 2, rank: 1 }]
   program = each_program(script)
   var engine = Engine.new(script, program)
-  Plan { slots: [Slot { thread: 0 }], reversals, spare_ranks: 2 }.run(script, edit engine, 100)
+  Plan { slots: [Slot { thread: 0 }, none, none], reversals }.run(script, edit engine, 100)
   expect engine.schedule().slots == [Slot { thread: 0, budget: 1 }, Slot { thread: 0 }]
 }
