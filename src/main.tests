@@ -798,6 +798,78 @@ test "a code can have a thread start below one that was demoted" with scenarios 
   })
 }
 
+const idle_pool = """
+  counter frames
+  counter queued
+  counter loaded
+  event ready
+  thread loader \{
+    signal ready
+  }
+  thread game \{
+    wait until frames >= 2
+    reset ready
+    wait ready
+    queued = 3
+    wait until loaded == 3
+  }
+  background thread worker * 200 \{
+    while 1 \{
+      wait until queued > 0
+      queued -= 1
+      loaded += 1
+    }
+  }
+  background thread renderer \{
+    while 1 \{
+      frames += 1
+      yield
+    }
+  }
+  """
+
+const idle_pool_steps = """
+  Ran 2,000 trials with seed 1, and up to 0 reversals in each.
+  1,859 failed, from 1 cause.
+
+  Cause 1: freeze while other threads run, at line 11
+  Seen in 1,859 trials. The shortest took 100,000 steps, reduced here to 8.
+  Replay code: BAAAAAABZIAQAAHQAJYS4
+    step  thread    line  action
+       1  loader       6  signal ready
+       2  renderer    23  while 1 \{
+       3  renderer    24  frames += 1  (now 1)
+       4  renderer    25  yield
+       5  renderer    23  while 1 \{
+       6  renderer    24  frames += 1  (now 2)
+       7  game         9  wait until frames >= 2
+       8  game        10  reset ready
+    game is frozen at line 11: wait ready
+
+  """
+
+const idle_pool_ending = """
+    ... 177 more, which a replay shows ...
+    renderer (background) can still run, at line 25: yield
+    Counters: frames = 2, queued = 0, loaded = 0
+
+  """
+
+test "a freeze beside an idle pool is reported" with scenarios {
+  set_time_limit(120s)
+  workers = List.filled_by(
+    23,
+    at => "  worker.{at + 1} (background) can still run, at line 16: while 1 \{\n",
+  )
+  with_tool(() => {
+    write_file("pool", idle_pool)
+    expect run_command("run pool -n 2000 --reversals 0") == CommandResult {
+      exit_code: 1,
+      stdout: idle_pool_steps + workers.join("") + idle_pool_ending,
+    }
+  })
+}
+
 fn refusal(message: Str) -> CommandResult {
   CommandResult { exit_code: 2, stderr: "provoke: {message}\n" }
 }

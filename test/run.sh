@@ -169,3 +169,38 @@ expect_quick_failure() {
 expect_quick_failure 'n += 1' 'wait until n == 700'
 expect_quick_failure 'acquire m' 'yield' 'n += 1' 'release m'
 expect_quick_failure 'wait turn' 'yield' 'n += 1' 'signal turn'
+
+# A freeze takes a few seconds, though 200 workers wait for a job while the frames are counted.
+cat > pool <<END
+counter frames
+counter queued
+counter loaded
+event ready
+thread loader {
+  signal ready
+}
+thread game {
+  wait until frames >= 2
+  reset ready
+  wait ready
+  queued = 3
+  wait until loaded == 3
+}
+background thread worker * 200 {
+  while 1 {
+    wait until queued > 0
+    queued -= 1
+    loaded += 1
+  }
+}
+background thread renderer {
+  while 1 {
+    frames += 1
+    yield
+  }
+}
+END
+code=0
+timeout 40 "$PROGRAM" run pool > out || code=$?
+[ "$code" = 1 ] || { echo "a freeze beside an idle pool: exit code $code, not 1"; exit 1; }
+expect_line '^Cause 1: freeze while other threads run, at line 11$'
