@@ -1,4 +1,5 @@
 import random
+import ./generated
 import ./model
 import ./samples { schedule_of, script_of, threads_run }
 
@@ -70,4 +71,30 @@ test "the random games end in every way that a schedule can affect" {
   expect endings.keys().sorted()
     == ["assertion", "bad_release", "freeze", "lock_cycle", "passed", "stuck", "unfinished"]
   expect endings.all((_, count) => count >= 10)
+}
+
+const idle_conditions: List<Text> = ["job > 0", "job or quit", "not quit and job > 2 * spare", "0"]
+
+test "a thread that waits on counters that nobody writes is looked at only once" (seed: u64) {
+  var rng = random.new(seed)
+
+  // The busy threads may wait on an idle counter too, along with ones that they write.
+  busy = "counter job; counter quit; counter spare;"
+    + generated.random_code(edit rng).replace("wait until a >", "wait until quit or a >")
+  var code = copy busy
+  for pool in 0..rng.between(1, 4) {
+    condition = idle_conditions[rng.below(idle_conditions.size)]
+    code.add("; background thread idle{pool} * {rng.between(1, 100)} \{;")
+    code.add("wait until {condition}; wait until a > b; }")
+  }
+
+  (alone, script) = (script_of(busy), script_of(code))
+  schedule = generated.random_schedule(edit rng, alone, 3000)
+  var crowded = copy schedule
+  for thread in alone.threads.size..script.threads.size {
+    crowded.slots.insert(rng.below(crowded.slots.size + 1), Slot { thread: ThreadId(thread) })
+  }
+
+  extra = Scheduler.after(script, crowded).blocks - Scheduler.after(alone, schedule).blocks
+  expect extra <= script.threads.size - alone.threads.size
 }
