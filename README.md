@@ -185,7 +185,9 @@ script and skips most of its loops' passes:
   (src/residue.stet).
 
 A script with more than 64 threads, about 1,000 variables and constants, or 65,536 instructions uses
-the plain engine throughout. Each copy of a thread counts separately.
+the plain engine throughout. Each copy of a thread counts separately. That engine skips nothing, so
+10,000 trials that freeze take a few seconds. But a write to a counter wakes only the threads whose
+`wait until` names it (src/watches.stet), so an idle pool adds little more.
 
 bench/ has a level load with 13 threads and some 6,000 steps a trial. These times are on four cores,
 and the program needs under 3 MB for each.
@@ -275,6 +277,7 @@ Besides the gaps that are named above, it's only tested that:
 - every order of a few steps gets tried, wherever its switches fall
 - a `--max-steps` above the default doesn't have yields ignored for longer
 - the same command prints the same report
+- idle threads add little time
 - the checker accepts the compiler's code, so that the fast engine is used
 
 The engines are compared on random games, on random scripts with arithmetic and long loops, and on

@@ -1,5 +1,6 @@
 // The arithmetic and conditions in a script. A condition is a number, which is true unless it's 0.
 import ./endings { error_of }
+import ./form { reads }
 import ./world { value_of }
 
 pub table Operator | symbol: Str {
@@ -31,6 +32,20 @@ pub inline fn Variable.address(self, locals_at: Size) -> Int {
   match self {
     :counter(index) => Int(index)
     :local(index) => locals_at + index
+  }
+}
+
+// Returns the counters that it reads, without repeats.
+pub fn Expression.counters(self) -> List<u32> {
+  claim every index: u32 { result.has(index) == reads(self, :counter(index)) }
+
+  match self {
+    :number(_) | :variable(:local(_)) => []
+    :variable(:counter(index)) => [index]
+    :binary(_, left, right) => {
+      first = left.counters()
+      first + right.counters().filter(index => not first.has(index))
+    }
   }
 }
 

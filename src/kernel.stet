@@ -11,24 +11,23 @@ import ./script { Action, Script, Step, ThreadId, finished }
 import ./world { World, value_of }
 
 // What a thread that can't run is waiting for. One that has finished waits for ever.
-pub type Obstacle = forever | counters | lock(u32) | event(u32)
+pub type Obstacle = forever | condition(step: u32) | lock(u32) | event(u32)
 
 // What a step means for the scheduler.
-pub type Effect = quiet | clears(Obstacle) | yields
+pub type Effect = quiet | clears(Obstacle) | writes(counter: u32) | yields
 
-pub spec fn obstacle_in(action: Action) -> Obstacle {
-  match action {
+pub spec fn obstacle_of(world: World, script: Script, thread: ThreadId) -> Obstacle {
+  match action_of(world, script, thread) {
     :acquire(lock) => :lock(lock)
     :wait(event) => :event(event)
-    :wait_until(_) => :counters
+    :wait_until(_) => :condition(world.positions.get(thread) else finished)
     else => :forever
   }
 }
 
 pub spec fn effect_of(script: Script, action: Action) -> Effect {
   match action {
-    :assign(:counter(index), _) if script.counters.get(index)?.is_watched == true =>
-      :clears(:counters)
+    :assign(:counter(index), _) if script.counters.get(index)?.is_watched == true => :writes(index)
     :release(lock) => :clears(:lock(lock))
     :signal(event) => :clears(:event(event))
     :yield => :yields
@@ -113,14 +112,14 @@ fn is_false(condition: Expression, memory: [Int], locals_at: Size) -> Bool {
 pub inline fn Kernel.obstacle(self, script: Script, thread: ThreadId) -> Obstacle? {
   require thread < script.threads.size
   claim (result is not none) == @is_blocked(script, thread)
-  claim if result is some(obstacle) { obstacle == obstacle_in(action_of(@world(), script, thread)) }
+  claim if result is some(obstacle) { obstacle == obstacle_of(@world(), script, thread) }
 
   match @next_step(script, thread).action {
     :end => :forever
     :acquire(lock) if @holders[lock] is not none => :lock(lock)
     :wait(event) if not @signaled[event] => :event(event)
     :wait_until(condition) if is_false(condition, @memory, script.threads[thread].locals_at) =>
-      :counters
+      :condition(@positions[thread])
     else => none
   }
 }
@@ -173,9 +172,7 @@ pub inline fn Kernel.step(edit self, script: Script, thread: ThreadId) -> Effect
     :end => panic("a thread that has finished is blocked")
     :assign(target, value) => {
       @memory[target.address(locals_at)] = @evaluate(value, locals_at, step.line)
-      if target is :counter(index) and script.counters[index].is_watched {
-        effect = :clears(:counters)
-      }
+      if target is :counter(index) and script.counters[index].is_watched { effect = :writes(index) }
     }
     :assert(condition) => @check(condition, locals_at, step.line)
     :branch(condition) => if @evaluate(condition, locals_at, step.line) == 0 {

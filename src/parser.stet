@@ -162,7 +162,7 @@ fn Parser.action(edit self, edit line: Line) -> Action {
   if line.eat("reset") { return :reset(line.event(@names)) }
   if line.eat("wait until") {
     condition = line.expression(@names)
-    @watch_counters(condition)
+    for index in condition.counters() { @script.counters[index].is_watched = true }
     return :wait_until(condition)
   }
 
@@ -183,17 +183,6 @@ fn Parser.action(edit self, edit line: Line) -> Action {
 
   line.need("=")
   :assign(target, line.expression(@names))
-}
-
-fn Parser.watch_counters(edit self, condition: Expression) {
-  match condition {
-    :number(_) | :variable(:local(_)) => {}
-    :variable(:counter(index)) => @script.counters[index].is_watched = true
-    :binary(_, left, right) => {
-      @watch_counters(left)
-      @watch_counters(right)
-    }
-  }
 }
 
 fn Parser.local(edit self, edit line: Line) -> Action {

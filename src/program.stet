@@ -333,20 +333,8 @@ fn Compiler.truncate(edit self, size: Size) {
 }
 
 fn watched_by(action: Action, layout: Layout) -> List<Cell> {
-  var cells = List<Cell>()
-  if action is :wait_until(condition) { find_counters(condition, layout, edit cells) }
-  cells
-}
-
-fn find_counters(expression: Expression, layout: Layout, edit found: List<Cell>) {
-  match expression {
-    :number(_) | :variable(:local(_)) => {}
-    :variable(:counter(index)) => _ = found.push_unique(Cell(layout.memory_at + index))
-    :binary(_, left, right) => {
-      find_counters(left, layout, edit found)
-      find_counters(right, layout, edit found)
-    }
-  }
+  :wait_until(condition) = action else return []
+  condition.counters().map(index => Cell(layout.memory_at + index))
 }
 
 pub table arithmetic_of(operator: Operator) -> Opcode? {

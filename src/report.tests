@@ -92,6 +92,18 @@ test "so does the code of a trial that's cut off" {
   expect codes.size == 1 and codes[0].size <= 48
 }
 
+test "shortening gives up at a fixed point, however little an idle pool really costs" {
+  script = script_of(
+    `counter n; counter last; counter ready; counter q; counter f; lock m; event go;`
+      + `thread t0 * 93 {; if not ready {; n += 1; }; };`
+      + `background thread t1 * 88 {; repeat 50 {; f += 1; yield; }; ready = 1; };`
+      + `background thread idle * 200 {; wait until q; };`
+      + `thread r {; repeat 100 {; f += 1; }; wait until f; }; finally last == 1; finally n % 2 == 0`
+  )
+  expect codes_in(script, Settings { trials: 20, max_reversals: 0, max_steps: 3000, seed: 1 })
+    == ["QQBQAAAALT6QEAAAZCBJ2FI"]
+}
+
 const jobs: List<Text> = [
   "last = ID",
   "local seen = n; n = seen + 1",

@@ -5,12 +5,13 @@ part proofs/scheduler
 import ./blame
 import ./endings { Fault, action_of, is_blocked, is_cause }
 import ./form { is_well_formed }
-import ./kernel { Kernel, Obstacle, obstacle_in }
+import ./kernel { Kernel, Obstacle, obstacle_of }
 import ./outcome { Cause, Outcome }
 import ./race as races { Race, is_run_of }
 import ./run_queue { Place, Rank, RunQueue }
 import ./schedule { Schedule, Slot, slots_in }
 import ./script { Script, Step, ThreadId, finished }
+import ./watches { Watches }
 import ./world as worlds { World }
 
 // A thread that yields stays on this channel until no other is ready, or until the next reversal.
@@ -19,13 +20,15 @@ const yielded = 0
 inline fn channel_of(obstacle: Obstacle) -> Size {
   match obstacle {
     :forever => 1
-    :counters => 2
-    :lock(lock) => 3 + 2 * Int(lock)
-    :event(event) => 4 + 2 * Int(event)
+    :condition(step) => 2 + 3 * Int(step)
+    :lock(lock) => 3 + 3 * Int(lock)
+    :event(event) => 4 + 3 * Int(event)
   }
 }
 
-fn channel_count(script: Script) -> Size { 3 + 2 * max(script.locks.size, script.events.size) }
+fn channel_count(script: Script) -> Size {
+  2 + 3 * max(script.steps.size, max(script.locks.size, script.events.size))
+}
 
 // A slot in a run. `successor` is the rank of the same thread's next slot.
 type Entry { slot: Slot, used: Int = 0, successor: Rank? = none }
@@ -39,6 +42,7 @@ pub type Scheduler {
   failure: Cause? = none,
   awaited: Size? = none,  // This is the first foreground thread that hasn't finished.
   queue: RunQueue,
+  watches: Watches,
   entries: List<Entry?> = [],  // This is indexed by rank. A spare rank has none.
   first_ranks: List<Rank?>,    // This is scratch space for `load`, indexed by thread.
   last_rank: Rank? = none,
@@ -50,6 +54,7 @@ pub fn Scheduler.new(script: Script) -> Scheduler {
   Scheduler {
     kernel: Kernel.new(script),
     queue: RunQueue.new(channel_count(script)),
+    watches: Watches.new(script),
     first_ranks: List.filled(script.threads.size, none),
   }
 }
@@ -199,7 +204,7 @@ pub inline fn Scheduler.watch_until<E>(
 
 // Returns the highest rank whose thread can run, and parks the blocked ones above it.
 inline fn Scheduler.next_rank(edit self, script: Script) -> Rank? {
-  claim identical(self, Scheduler { ..old self, queue: @queue, blocks: @blocks })
+  claim identical(self, Scheduler { ..old self, queue: @queue, watches: @watches, blocks: @blocks })
   claim if result is some(rank) { not @kernel.is_blocked(script, @slot_at(rank).thread) }
   claim every start: Race {
     if (old self).has_come_from(script, start) and @failure is none {
@@ -237,6 +242,7 @@ inline fn Scheduler.next_rank(edit self, script: Script) -> Rank? {
 
     obstacle = @kernel.obstacle(script, @entry(rank).slot.thread) else return rank
     @queue.park(rank, channel_of(obstacle))
+    if obstacle is :condition(step) { @watches.renew(step) }
     @blocks += 1
   }
 }
@@ -265,6 +271,7 @@ inline fn Scheduler.take_step(edit self, script: Script, rank: Rank) {
   match effect {
     :quiet => {}
     :clears(obstacle) => _ = @queue.wake(channel_of(obstacle))
+    :writes(counter) => @watches.notify(counter, step => @queue.wake(channel_of(:condition(step))))
     :yields => if @steps >= @eager_steps { @queue.park(rank, yielded) }
   }
 
@@ -373,6 +380,28 @@ pub fn Scheduler.after(script: Script, schedule: Schedule) -> Scheduler {
   var scheduler = Scheduler.following(script, schedule)
   scheduler.run_until(script, schedule.max_steps)
   scheduler
+}
+
+// Estimates what it takes to run schedules like this one, and stops counting at `enough`. A step
+// may wake a whole crowd that then blocks again, which can cost far more than the steps do. Another
+// schedule may write other counters, so this has each watched one wake every `wait until`.
+pub fn work_of(script: Script, schedule: Schedule, enough: Int) -> Int {
+  var scheduler = Scheduler.following(script, schedule)
+  loop {
+    steps = scheduler.steps
+    var wakes = false
+    scheduler.watch_until(script, min(steps + 1, schedule.max_steps), (_, step, _) => {
+      wakes = step.action is :assign(:counter(index), _) and script.counters[index].is_watched
+    })
+
+    work = script.threads.size + scheduler.steps + scheduler.blocks
+    if scheduler.steps == steps or work >= enough { return work }
+    if wakes {
+      for step in scheduler.kernel.positions {
+        _ = scheduler.queue.wake(channel_of(:condition(step)))
+      }
+    }
+  }
 }
 
 pub fn run(script: Script, schedule: Schedule) -> Run {

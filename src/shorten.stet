@@ -6,7 +6,7 @@ import ./outcome { Outcome }
 import ./program { compile }
 import ./regroup { regroup }
 import ./schedule { Schedule, Slot }
-import ./scheduler { Run, Scheduler }
+import ./scheduler { Run }
 import ./script { Script }
 
 // Shortening stops after this much work, or this many runs of a long schedule. It isn't timed, so
@@ -51,12 +51,11 @@ pub fn shorten(script: Script, schedule: Schedule, outcome: Outcome) -> Schedule
   shortener.best
 }
 
-// A step may wake a whole crowd that then blocks again, which can cost far more than the steps do.
-// Only the Scheduler counts those, so it isn't asked if the steps alone settle the answer.
+// Only the Scheduler can measure the work, so it isn't asked if the steps alone settle the answer.
 fn Shortener.allowance(self) -> Int {
-  if @run.steps >= work_allowance / run_allowance { return run_allowance }
-  ended = Scheduler.after(@script, @best)
-  max(run_allowance, work_allowance / (@script.threads.size + ended.steps + ended.blocks))
+  enough = work_allowance / run_allowance
+  if @run.steps >= enough { return run_allowance }
+  max(run_allowance, work_allowance / scheduler.work_of(@script, @best, enough))
 }
 
 // Fewer steps matter most, then fewer slots and reversals, then earlier reversals, and then

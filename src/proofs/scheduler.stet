@@ -39,8 +39,7 @@ spec fn Scheduler.has_entries_for(self, slots: [Slot]) -> Bool {
 }
 
 spec fn waits_on(world: World, script: Script, thread: ThreadId, channel: Int) -> Bool {
-  is_blocked(world, script, thread)
-    and channel == channel_of(obstacle_in(action_of(world, script, thread)))
+  is_blocked(world, script, thread) and channel == channel_of(obstacle_of(world, script, thread))
 }
 
 // Just the slots that threads are in are queued, and one that's parked has yielded or is blocked.
