@@ -870,6 +870,97 @@ test "a freeze beside an idle pool is reported" with scenarios {
   })
 }
 
+const scene_lock = """
+  lock scene
+  counter x
+  thread game \{
+    acquire scene
+    x = 1
+    release scene
+  }
+  background thread renderer \{
+    while 1 \{
+      acquire scene
+      yield
+      release scene
+    }
+  }
+  """
+
+const scene_lock_report = """
+  Ran 1,000 trials with seed 1, and up to 0 reversals in each.
+  No trial failed. Trials only sample the possible schedules, so others may still fail.
+
+  No verdict on 482 trials, cut off after 100,000 steps.
+  That may be a freeze, a loop that starves other threads, or too low a --max-steps.
+  A loop may need a `yield` outside its locks, even if it already waits.
+  Replay code: UCGQMAABAAAAAAAACNCCUHQ
+    game can still run, at line 4: acquire scene
+    renderer (background) can still run, at line 9: while 1 \{
+    Counters: x = 0
+
+  """
+
+test "a game that's starved of a lock is told where to yield, and that mends it" with scenarios {
+  with_tool(() => {
+    write_file("scene", scene_lock)
+    expect run_command("run scene -n 1000 --reversals 0")
+      == CommandResult { exit_code: 3, stdout: scene_lock_report }
+
+    write_file("scene", scene_lock.replace("    release scene", "release scene\nyield"))
+    expect run_command("run scene") == CommandResult { stdout: nothing_failed }
+  })
+}
+
+const ping_pong = """
+  event ping auto
+  event pong auto
+  counter x
+  thread game \{
+    x = 1
+    x = 2
+    x = 3
+  }
+  background thread a \{
+    while 1 \{
+      signal ping
+      wait pong
+    }
+  }
+  background thread b \{
+    while 1 \{
+      wait ping
+      signal pong
+    }
+  }
+  """
+
+const ping_pong_report = """
+  Ran 1,000 trials with seed 1, and up to 0 reversals in each.
+  No trial failed. Trials only sample the possible schedules, so others may still fail.
+
+  No verdict on 331 trials, cut off after 100,000 steps.
+  That may be a freeze, a loop that starves other threads, or too low a --max-steps.
+  A loop may need a `yield` outside its locks, even if it already waits.
+  Replay code: UCGQMAABAAAQAAAA22R7EEI
+    game can still run, at line 5: x = 1
+    a (background) is blocked at line 12: wait pong
+    b (background) can still run, at line 18: signal pong
+    Counters: x = 0
+
+  """
+
+test "so is one that's starved by two threads that wake each other" with scenarios {
+  with_tool(() => {
+    write_file("pair", ping_pong)
+    expect run_command("run pair -n 1000 --reversals 0")
+      == CommandResult { exit_code: 3, stdout: ping_pong_report }
+
+    write_file("pair", ping_pong.replace("wait pong", "wait pong\nyield"))
+    expect run_command("run pair") == CommandResult { stdout: nothing_failed }
+  })
+}
+
 fn refusal(message: Str) -> CommandResult {
   CommandResult { exit_code: 2, stderr: "provoke: {message}\n" }
 }
