@@ -135,3 +135,37 @@ test "no code is longer than a few lines, whatever the pools do" (seed: u64) {
   settings = Settings { trials: 8, max_reversals: 3, max_steps: 1000, seed }
   for code in codes_in(random_pools(edit rng), settings) { expect code.size <= 240 }
 }
+
+// Returns a healthy game beside a ring of loops that wake each other, and may yield inside a lock.
+// In the second version, each loop yields only outside its locks.
+fn random_loops(edit rng: random.Rng) -> (Script, Script) {
+  loops = rng.between(1, 3)
+  var code = "counter n; lock m0; lock m1;"
+  for at in 0..loops { code.add("event turn{at} auto;") }
+  code.add(`thread game {; signal turn0; repeat 3 {; acquire m0; n += 1; release m0; }; };`)
+
+  var mended = copy code
+  for at in 0..loops {
+    lock = rng.below(2)
+    head = "background thread t{at} \{; while 1 \{; wait turn{at}; acquire m{lock};"
+    tail = "release m{lock}; signal turn{(at + 1) % loops};"
+    code.add("{head} {if rng.chance(0.5) { "yield;" } else { "" }} {tail} }; };")
+    mended.add("{head} {tail} yield; }; };")
+  }
+
+  (script_of(code), script_of(mended))
+}
+
+test "a game that a `yield` outside the locks would mend is given that advice" (seed: u64) {
+  var rng = random.new(seed)
+  (script, mended) = random_loops(edit rng)
+  settings = Settings { trials: 200, max_reversals: 3, max_steps: 2000, seed }
+  expect search.search(mended, settings).passed == settings.trials
+
+  report = Report.new(script, settings, search.search(script, settings))
+  var text = ""
+  report.print(script, line => text.add(line))
+  expect report.outcome() is not :failed(_)
+  expect (text.contains("starves") and text.contains("`yield` outside its locks"))
+    == (report.outcome() is :unfinished)
+}
