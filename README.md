@@ -81,7 +81,7 @@ write. Declare a name before you use it. `#` starts a comment.
 | `signal EVENT`, `reset EVENT`, `wait EVENT` | `wait` blocks while the event isn't signaled |
 | `wait until CONDITION` | Blocks while the condition is false |
 | `assert CONDITION` | Fails if the condition is false |
-| `yield` | Gives the other threads a chance. Put one in each polling loop |
+| `yield` | Gives the other threads a chance. Put one in each polling loop, outside its locks |
 | `if CONDITION {`, `} else {`, `while CONDITION {`, `repeat 10 {` | Each test is a step |
 
 Expressions have `+ - * / %`, `== != < <= > >=`, `and`, `or`, `not` and parentheses. Any number but
@@ -134,12 +134,17 @@ needs a *stuck* foreground thread: blocked in the first, and frozen in the secon
 cause's lines, start from each of those. While it's queued for a lock that a stuck thread holds,
 move on to that holder, background or not. The thread where you stop is to blame, and no other is.
 
-There are two limits:
+There are three limits:
 
 - **A foreground thread that polls gets no verdict when a background thread loses its wake-up,** so
   it should use `wait until`. The cut-off does show the background thread as frozen.
 - **Nothing runs after the last foreground step,** so a race with that step needs another step after
   it, such as a `yield`.
+- **A loop can starve a healthy game, even if it waits or yields.** The highest thread that can run
+  always does, so two threads that wake each other can keep the game from running, and one that
+  yields only while it holds a lock can keep the game from that lock. Those trials are cut off with
+  no verdict, at any `--max-steps`. Give the loop a `yield` outside all of its locks. If several
+  loops yield while they hold the same lock, move those yields out too.
 
 ### Freezes
 

@@ -78,13 +78,15 @@ test "each code in a random script's report replays exactly its lines" (seed: u6
     found = run_command("run game -n 20 --max-steps 200 --seed {seed}")
     for section in found.stdout.split_text("\n\n").list()[1..] {
       lines = section.lines()
-      replayed = run_command("replay game {lines[2].trim_prefix("Replay code: ")}")
+      is_cause = lines[0].starts_with("Cause")
+      code_line = lines[if is_cause { 2 } else { 3 }]
+      replayed = run_command("replay game {code_line.trim_prefix("Replay code: ")}")
       shown = replayed.stdout.lines()
-      if lines[0].starts_with("Cause") {
+      if is_cause {
         expect replayed.exit_code == 1 and shown.last() == "Result:{lines[0].cut(':').1 else ""}"
         expect with_gaps_filled(lines[3..], shown) == shown[..shown.size - 1]
       } else {
-        expect replayed.exit_code == 3 and lines[3..] == shown[201..shown.size - 1]
+        expect replayed.exit_code == 3 and lines[4..] == shown[201..shown.size - 1]
       }
     }
   })
@@ -106,11 +108,11 @@ test "a trial that's cut off doesn't count as a pass" with scenarios {
     lines = found.stdout.lines()
     expect found.exit_code == 3
     expect lines[3] == "No verdict on 5 trials, cut off after 3 steps."
-    expect lines[6..] == ["  screen can still run, at line 4: yield", "  Counters: done = 0"]
+    expect lines[7..] == ["  screen can still run, at line 4: yield", "  Counters: done = 0"]
 
-    replayed = run_command("replay spin {lines[5].trim_prefix("Replay code: ")}")
+    replayed = run_command("replay spin {lines[6].trim_prefix("Replay code: ")}")
     expect replayed.exit_code == 3
-    expect replayed.stdout.lines()[4..] == lines[6..] + ["Result: cut off with no verdict"]
+    expect replayed.stdout.lines()[4..] == lines[7..] + ["Result: cut off with no verdict"]
   })
 }
 
@@ -266,7 +268,8 @@ const spin_report = """
     Counters: done = 0, frames = 0
 
   No verdict on 397 trials, cut off after 100,000 steps.
-  That may be a freeze, a polling loop that needs a `yield`, or too low a --max-steps.
+  That may be a freeze, a loop that starves other threads, or too low a --max-steps.
+  A loop may need a `yield` outside its locks, even if it already waits.
   Replay code: UCGQMAACAAAAAAABXCCUNOQ
     loader can still run, at line 5: signal ready
     game can still run, at line 8: reset ready

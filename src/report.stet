@@ -106,7 +106,8 @@ pub fn Report.print(self, script: Script, print: fn(Str)) {
       "No verdict on {cut_off.trials.with_noun("trial")}, cut off after "
         + "{@settings.max_steps.with_noun("step")}."
     )
-    print("That may be a freeze, a polling loop that needs a `yield`, or too low a --max-steps.")
+    print("That may be a freeze, a loop that starves other threads, or too low a --max-steps.")
+    print("A loop may need a `yield` outside its locks, even if it already waits.")
     print("Replay code: {cut_off.code}")
     transcript.print_state(script, cut_off.kernel, :unfinished, :brief, print)
   }
