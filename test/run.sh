@@ -204,3 +204,30 @@ code=0
 timeout 40 "$PROGRAM" run pool > out || code=$?
 [ "$code" = 1 ] || { echo "a freeze beside an idle pool: exit code $code, not 1"; exit 1; }
 expect_line '^Cause 1: freeze while other threads run, at line 11$'
+
+# Output that's lost gives a message and 101, whatever the verdict and however much there was.
+printf '%s\n' 'counter turns' 'counter is_ok = 1' 'thread game {' 'while turns {' 'turns -= 1' '}' \
+  'assert is_ok' '}' > verdicts
+
+expect_lost() {
+  code=0
+  "$PROGRAM" "$@" > /dev/full 2> out || code=$?
+  [ "$code" = 101 ] || { echo "$* to a full disk: exit code $code, not 101"; exit 1; }
+  [ "$(cat out)" = "The program couldn't write its standard output." ]
+}
+
+expect_lost run verdicts
+for set in is_ok=0 turns=-1; do
+  "$PROGRAM" run verdicts --set $set > out || true
+  replay_code=$(first_code)
+  expect_lost run verdicts --set $set
+  expect_lost replay verdicts "$replay_code"
+done
+
+# A reader that stops early gets no message, and the exit code isn't a verdict. One that's only slow
+# gets all 100,000 steps.
+{ "$PROGRAM" replay verdicts "$replay_code" 2> errors || echo $? > status; } | head -n 1 > out
+[ "$(cat status errors)" = 141 ]
+{ "$PROGRAM" replay verdicts "$replay_code" 2> errors || echo $? > status; } | { sleep 3; cat; } > out
+[ "$(cat status errors)" = 3 ]
+expect_line '^Result: cut off with no verdict$'
