@@ -105,6 +105,12 @@ fn refuse(message: Str) -> u8 {
 }
 
 fn main() -> u8 {
+  // An exit code of 0, 1 or 3 means that all of the output was written.
+  claim if result is 0 | 1 | 3 { Stdout.flush returned :done }
+  claim before Console.print(_) { Stdout.flush never called }
+  claim before Console.line(_) { Stdout.flush never called }
+  claim never uses Stdout except [Console.print, Console.line, Stdout.flush]
+
   command = cli.read<Command>("provoke") catch error { return report_usage(error) }
   outcome = match command {
     :run(script, options) => run(script.path(), options)
