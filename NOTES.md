@@ -27,6 +27,7 @@ None.
 14. A failure that takes few steps and few switches between threads has a fair chance in the trials,
     wherever in its threads those switches fall.
 15. Threads that sit idle, waiting on counters that nobody writes, add little to a run's time.
+16. An exit code of 0, 1 or 3 means that all of the output was written.
 
 ## Other rules that a user would notice
 - The trials take turns at planning 0, 1, 2 and so on up to `--reversals` reversals, spread over the

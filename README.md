@@ -34,7 +34,9 @@ loading freeze with two causes, and examples/loading_fixed.threads mends both.
 | `--set NAME=VALUE` | As declared | Starts a counter at VALUE in every trial. Repeat it for other counters |
 
 Both commands exit with 1 for a failure, 2 for bad input, 3 if nothing failed but a run was cut off,
-and otherwise 0. Trials only sample the schedules, so 0 doesn't mean that the game is safe.
+and otherwise 0. Trials only sample the schedules, so 0 doesn't mean that the game is safe. If the
+output can't be written, as on a full disk, they say so on standard error and exit with 101,
+whatever the verdict. If its reader closes the pipe early, they stop quietly with 141.
 
 With `--set jobs=16 --set use_lock=0`, the report's second line is `Set jobs = 16, use_lock = 0.`,
 in the order that the script declares them. VALUE is any 64-bit number in decimal digits, perhaps
@@ -209,8 +211,8 @@ A load whose branches follow no pattern can't be skipped, and takes about three 
 ## What's proved, and what's only tested
 
 The proofs start from a parsed script and end at what a report contains. **Reading the script and
-the options, all that's printed, and the exit code are only tested.** The proofs don't rule out a
-panic or a hang, or say that the trials will find a failure.
+the options, all that's printed, and which exit code a verdict gets are only tested.** The proofs
+don't rule out a panic or a hang, or say that the trials will find a failure.
 
 ### Proved
 
@@ -245,6 +247,9 @@ panic or a hang, or say that the trials will find a failure.
   they ended. Merging batches keeps those counts, and they add up to the number asked for. The
   report has every cause with its count. It's a pass just when every trial passed, and a failure
   just when one failed.
+- **An exit code of 0, 1 or 3 means that all of the output was written.** It's only given once the
+  system has accepted a flush, and nothing is printed after that. The message and exit code for
+  lost output are only tested.
 - **On the plain engine,** a thread's step never takes another thread's lock or moves another thread
   on, a cycle of locks is noticed at the step that closes it, and resetting the kernel doesn't
   allocate.

@@ -33,6 +33,8 @@ Command is cli.Cli
 RunOptions is cli.Cli { trials as "-n --trials", set as "--set NAME=VALUE" }
 
 const bad_input = 2
+const lost_output = 101
+const closed_pipe = 141  // This is what a shell shows for a program that SIGPIPE ends.
 
 table exit_code(outcome: Outcome) -> u8 {
   :passed     => 0
@@ -104,13 +106,7 @@ fn refuse(message: Str) -> u8 {
   io.report(bad_input, "provoke: {system.unquoted_line(message)}")
 }
 
-fn main() -> u8 {
-  // An exit code of 0, 1 or 3 means that all of the output was written.
-  claim if result is 0 | 1 | 3 { Stdout.flush returned :done }
-  claim before Console.print(_) { Stdout.flush never called }
-  claim before Console.line(_) { Stdout.flush never called }
-  claim never uses Stdout except [Console.print, Console.line, Stdout.flush]
-
+fn carry_out_command() -> u8 {
   command = cli.read<Command>("provoke") catch error { return report_usage(error) }
   outcome = match command {
     :run(script, options) => run(script.path(), options)
@@ -127,4 +123,19 @@ fn main() -> u8 {
   }
 
   exit_code(outcome)
+}
+
+fn main() -> u8 {
+  // An exit code of 0, 1 or 3 means that all of the output was written.
+  claim if result is 0 | 1 | 3 { Stdout.flush returned :done }
+  claim before Console.print(_) { Stdout.flush never called }
+  claim before Console.line(_) { Stdout.flush never called }
+  claim never uses Stdout except [Console.print, Console.line, Stdout.flush]
+
+  code = carry_out_command()
+  match Stdout.flush() {
+    :done => code
+    :failed(:closed) => closed_pipe
+    :failed(_) => io.report(lost_output, "The program couldn't write its standard output.")
+  }
 }

@@ -231,3 +231,11 @@ done
 { "$PROGRAM" replay verdicts "$replay_code" 2> errors || echo $? > status; } | { sleep 3; cat; } > out
 [ "$(cat status errors)" = 3 ]
 expect_line '^Result: cut off with no verdict$'
+
+# Nor does a reader that's gone before a short report is written, even if SIGPIPE is ignored.
+{
+  trap '' PIPE
+  while echo 2> /dev/null; do :; done
+  "$PROGRAM" run verdicts --set is_ok=0 2> errors || echo $? > status
+} | true
+[ "$(cat status errors)" = 141 ]
