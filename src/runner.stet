@@ -135,6 +135,12 @@ pub fn Runner.load(edit self, by_rank: [Slot?], eager_steps: Int) {
       every earlier in slots[..rank] { earlier.thread < @program.layout.locks_at }
     }
 
+    invariant every place, own in @ranks {
+      own < rank and every higher in 0..place {
+        @ranks[higher] < own and machine.threads[higher] != machine.threads[place]
+      }
+    }
+
     invariant sound.are_alike(start, machine.state(@program.layout, :between))
     invariant if is_full {
       order.is_opening(

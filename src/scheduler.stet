@@ -15,9 +15,9 @@ import ./watches { Watches }
 import ./world as worlds { World }
 
 // A thread that yields stays on this channel until no other is ready, or until the next reversal.
-const yielded = 0
+pub const yielded = 0
 
-inline fn channel_of(obstacle: Obstacle) -> Size {
+pub inline fn channel_of(obstacle: Obstacle) -> Size {
   match obstacle {
     :forever => 1
     :condition(step) => 2 + 3 * Int(step)
@@ -49,7 +49,7 @@ pub type Scheduler {
 }
 
 pub fn Scheduler.new(script: Script) -> Scheduler {
-  claim result.kernel.fits(script)
+  claim result.kernel.fits(script) and result.watches.cover(script, [])
 
   Scheduler {
     kernel: Kernel.new(script),
@@ -82,7 +82,10 @@ pub fn Scheduler.load(edit self, script: Script, by_rank: [Slot?], eager_steps: 
   }
 
   claim @steps == 0
-  claim if (old @kernel).fits(script) and is_well_formed(script) and is_full {
+  claim if (old @kernel).fits(script)
+      and @watches.cover(script, [])
+      and is_well_formed(script)
+      and is_full {
     @stands_for(script, Race.start(script, slots, eager_steps))
   }
 
@@ -271,8 +274,15 @@ inline fn Scheduler.take_step(edit self, script: Script, rank: Rank) {
   match effect {
     :quiet => {}
     :clears(obstacle) => _ = @queue.wake(channel_of(obstacle))
-    :writes(counter) => @watches.notify(counter, step => @queue.wake(channel_of(:condition(step))))
+    :writes(counter) => @watches.wake(edit @queue, counter)
     :yields => if @steps >= @eager_steps { @queue.park(rank, yielded) }
+  }
+
+  prove if is_kept { @watches.cover(script, @queue.places) }
+  prove every other, place in @queue.places {
+    if is_kept and other != rank {
+      (place == :parked(yielded)) == ((old self).queue.places[other] == :parked(yielded))
+    }
   }
 
   spec after = before.after_step(script, rank)
@@ -293,7 +303,21 @@ inline fn Scheduler.take_step(edit self, script: Script, rank: Rank) {
     races.stays_orderly(script, before, rank)
   }
 
+  spec places = @queue.places
+  prove every other, place in places {
+    if is_kept and @failure is none and not after.is_spent(rank) {
+      after.yielded.get(other) == (place == :parked(yielded))
+    }
+  }
+
   @count_step(rank)
+  prove if is_kept and not after.is_spent(rank) { @queue.places == places }
+  prove if is_kept and after.is_spent(rank) { not @queue.places.has(:parked(yielded)) }
+  prove every step: u32 {
+    if is_kept and watches.has_waiter(@queue.places, step) { watches.has_waiter(places, step) }
+  }
+
+  prove if is_kept { @watches.cover(script, @queue.places) }
   prove if is_kept {
     @race().used == after.used and @race().slots == after.slots and @race().fault == after.fault
   }

@@ -2,6 +2,8 @@
 // counter from when a thread blocks there until a write finds none waiting. So a write takes no
 // time for threads that wait on other counters, or for steps where nobody waits.
 import ./form { reads }
+import ./run_queue { Place, RunQueue }
+import ./scheduler { channel_of, yielded }
 import ./script { Script }
 
 // For each counter that a step names, the pair is in just one of these.
@@ -15,6 +17,10 @@ pub spec fn names(script: Script, step: u32, counter: u32) -> Bool {
     and reads(condition, :counter(counter))
 }
 
+pub spec fn has_waiter(places: [Place], step: u32) -> Bool {
+  places.has(:parked(channel_of(:condition(step))))
+}
+
 pub spec fn Watches.is_watching(self, step: u32, counter: u32) -> Bool {
   @watchers.get(counter) is some(steps) and steps.has(step)
 }
@@ -23,12 +29,19 @@ pub spec fn Watches.knows(self, step: u32, counter: u32) -> Bool {
   @is_watching(step, counter) or (@lapsed.get(step) is some(counters) and counters.has(counter))
 }
 
-pub fn Watches.new(script: Script) -> Watches {
-  claim every step: u32 {
+// No pair has been lost, and a step where a thread is parked is watching all of its counters.
+pub spec fn Watches.cover(self, script: Script, places: [Place]) -> Bool {
+  every step: u32 {
     every counter: u32 {
-      if names(script, step, counter) { result.knows(step, counter) }
+      if names(script, step, counter) {
+        @knows(step, counter) and if has_waiter(places, step) { @is_watching(step, counter) }
+      }
     }
   }
+}
+
+pub fn Watches.new(script: Script) -> Watches {
+  claim result.cover(script, [])
 
   Watches {
     watchers: List.filled(script.counters.size, []),
@@ -42,15 +55,82 @@ pub fn Watches.new(script: Script) -> Watches {
 
 // Has the step watch all of its counters.
 pub inline fn Watches.renew(edit self, step: u32) {
-  while @lapsed[step].pop() is some(counter) { @watchers[counter].push(step) }
+  claim every other: u32 {
+    every counter: u32 {
+      @knows(other, counter) == (old self).knows(other, counter)
+        and if (old self).is_watching(other, counter) { @is_watching(other, counter) }
+    }
+  }
+
+  claim every counter: u32 {
+    if @knows(step, counter) { @is_watching(step, counter) }
+  }
+
+  while @lapsed[step].pop() is some(counter) {
+    invariant every other: u32 {
+      every named: u32 {
+        @knows(other, named) == (old self).knows(other, named)
+          and if (old self).is_watching(other, named) { @is_watching(other, named) }
+      }
+    }
+
+    @watchers[counter].push(step)
+  }
 }
 
-// Calls `wake` for each step that's watching the counter. It returns whether any thread was there.
-pub inline fn Watches.notify(edit self, counter: u32, wake: fn(u32) -> Bool) {
+// Wakes the threads at each step that's watching the counter.
+pub inline fn Watches.wake(edit self, edit queue: RunQueue, counter: u32) {
+  claim if (old queue).is_valid() {
+    queue.is_valid() and only_wakes(old queue.places, queue.places)
+  }
+
+  claim every step: u32 {
+    if (old queue).is_valid() and (old self).is_watching(step, counter) {
+      not has_waiter(queue.places, step)
+    }
+  }
+
+  claim @keep_from(old self, counter)
+
   for at in reverse 0..@watchers[counter].size {
+    invariant if (old queue).is_valid() {
+      queue.is_valid() and only_wakes(old queue.places, queue.places)
+    }
+
+    invariant @keep_from(old self, counter)
+    invariant @watchers.size == old @watchers.size
+      and at <= @watchers[counter].size
+      and every earlier in 0..at {
+        @watchers[counter][earlier] == (old @watchers)[counter][earlier]
+      }
+
+    invariant every done, step in (old @watchers)[counter] {
+      if done >= at and (old queue).is_valid() { not has_waiter(queue.places, step) }
+    }
+
     step = @watchers[counter][at]
-    if wake(step) { continue }
+    if queue.wake(channel_of(:condition(step))) { continue }
     _ = @watchers[counter].swap_remove(at)
     @lapsed[step].push(counter)
+  }
+}
+
+// Some blocked threads may have become ready, and nothing else has changed.
+pub spec fn only_wakes(before: [Place], after: [Place]) -> Bool {
+  after.size == before.size and every rank, place in before {
+    after[rank] == place
+      or (after[rank] is :ready and place is :parked(channel) and channel != yielded)
+  }
+}
+
+// Only watches on that counter have lapsed.
+pub spec fn Watches.keep_from(self, before: Watches, written: u32) -> Bool {
+  every step: u32 {
+    every counter: u32 {
+      (if before.knows(step, counter) { @knows(step, counter) })
+        and if counter != written and before.is_watching(step, counter) {
+          @is_watching(step, counter)
+        }
+    }
   }
 }

@@ -65,6 +65,7 @@ spec fn Scheduler.stands_for(self, script: Script, race: Race) -> Bool {
     and @has_entries_for(race.slots)
     and race.is_orderly(script)
     and queues(@queue.places, script, race)
+    and @watches.cover(script, @queue.places)
     and if @failure is some(cause) {
       race.fault is some(fault) and is_cause(race.world, script, fault, cause)
     }
