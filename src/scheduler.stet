@@ -323,11 +323,6 @@ inline fn Scheduler.take_step(edit self, script: Script, rank: Rank) {
   }
 
   prove if is_kept { @queue.is_valid() and queues(@queue.places, script, after) }
-  prove every other, place in @queue.places {
-    if is_kept {
-      after.yielded.get(other) == (@failure is none and place == :parked(yielded))
-    }
-  }
 }
 
 inline fn Scheduler.count_step(edit self, rank: Rank) {

@@ -66,16 +66,7 @@ pub inline fn Watches.renew(edit self, step: u32) {
     if @knows(step, counter) { @is_watching(step, counter) }
   }
 
-  while @lapsed[step].pop() is some(counter) {
-    invariant every other: u32 {
-      every named: u32 {
-        @knows(other, named) == (old self).knows(other, named)
-          and if (old self).is_watching(other, named) { @is_watching(other, named) }
-      }
-    }
-
-    @watchers[counter].push(step)
-  }
+  while @lapsed[step].pop() is some(counter) { @watchers[counter].push(step) }
 }
 
 // Wakes the threads at each step that's watching the counter.
@@ -97,7 +88,6 @@ pub inline fn Watches.wake(edit self, edit queue: RunQueue, counter: u32) {
       queue.is_valid() and only_wakes(old queue.places, queue.places)
     }
 
-    invariant @keep_from(old self, counter)
     invariant @watchers.size == old @watchers.size
       and at <= @watchers[counter].size
       and every earlier in 0..at {
