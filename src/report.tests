@@ -98,7 +98,8 @@ test "shortening gives up at a fixed point, however little an idle pool really c
       + `thread t0 * 93 {; if not ready {; n += 1; }; };`
       + `background thread t1 * 88 {; repeat 50 {; f += 1; yield; }; ready = 1; };`
       + `background thread idle * 200 {; wait until q; };`
-      + `thread r {; repeat 100 {; f += 1; }; wait until f; }; finally last == 1; finally n % 2 == 0`
+      + `thread r {; repeat 100 {; f += 1; }; wait until f; };`
+      + `finally last == 1; finally n % 2 == 0`
   )
   expect codes_in(script, Settings { trials: 20, max_reversals: 0, max_steps: 3000, seed: 1 })
     == ["QQBQAAAALT6QEAAAZCBJ2FI"]

@@ -13,7 +13,7 @@ import ./passes { untraced }
 import ./program { Layout, Program, ThreadIndex, max_threads }
 import ./race { Race, is_run_of }
 import ./run_queue { Rank }
-import ./schedule { Schedule, Slot, slots_in }
+import ./schedule { Schedule, Slot, are_among, slots_in }
 import ./scheduler { Run }
 import ./script { Script, ThreadId }
 import ./skipper { Skipper }
@@ -101,20 +101,17 @@ pub fn Runner.steps(self) -> Int { @machine.steps }
 // Starts a new run. A rank with no slot is spare, for `demote` to fill.
 pub fn Runner.load(edit self, by_rank: [Slot?], eager_steps: Int) {
   spec slots = slots_in(by_rank)
-  spec is_full = not by_rank.has(none)
+  spec has_no_spare = not by_rank.has(none)
   claim every script: Script {
     if (old self).serves(script) {
       @is_sound(script)
-        and if is_full {
+        and if has_no_spare {
           @has_come_from(script, Race.start(script, slots, eager_steps))
         }
     }
   }
 
-  claim @steps() == 0
-    and if is_full {
-      every slot in slots { slot.thread < @program.layout.locks_at }
-    }
+  claim @steps() == 0 and are_among(by_rank, @program.layout.locks_at)
 
   edit machine = @machine
   machine.cells[..@program.cells.size].copy_from(@program.cells)
@@ -131,10 +128,7 @@ pub fn Runner.load(edit self, by_rank: [Slot?], eager_steps: Int) {
       moves.has(placed, thread) == machine.threads[..@ranks.size].has(thread)
     }
 
-    invariant if is_full {
-      every earlier in slots[..rank] { earlier.thread < @program.layout.locks_at }
-    }
-
+    invariant are_among(by_rank[..rank], @program.layout.locks_at)
     invariant every place, own in @ranks {
       own < rank and every higher in 0..place {
         @ranks[higher] < own and machine.threads[higher] != machine.threads[place]
@@ -142,7 +136,7 @@ pub fn Runner.load(edit self, by_rank: [Slot?], eager_steps: Int) {
     }
 
     invariant sound.are_alike(start, machine.state(@program.layout, :between))
-    invariant if is_full {
+    invariant if has_no_spare {
       order.is_opening(
         slots,
         rank,
@@ -173,7 +167,7 @@ pub fn Runner.load(edit self, by_rank: [Slot?], eager_steps: Int) {
   }
 
   prove every script: Script {
-    if @serves(script) and is_full {
+    if @serves(script) and has_no_spare {
       @has_come_from(script, Race.start(script, slots, eager_steps))
     }
   } by {

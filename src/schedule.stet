@@ -24,6 +24,12 @@ pub spec fn slots_in(by_rank: [Slot?]) -> List<Slot> {
   by_rank.map(slot => slot else Slot { thread: 0 })
 }
 
+pub spec fn are_among(by_rank: [Slot?], threads: Int) -> Bool {
+  every given in by_rank {
+    if given is some(slot) { slot.thread < threads }
+  }
+}
+
 // A slot, and then `followers` slots with no budget for the threads that come next in the script.
 pub data Series { first: Slot, followers: Int = 0 }
 

@@ -9,7 +9,7 @@ import ./kernel { Kernel, Obstacle, obstacle_of }
 import ./outcome { Cause, Outcome }
 import ./race as races { Race, is_run_of }
 import ./run_queue { Place, Rank, RunQueue }
-import ./schedule { Schedule, Slot, slots_in }
+import ./schedule { Schedule, Slot, are_among, slots_in }
 import ./script { Script, Step, ThreadId, finished }
 import ./watches { Watches }
 import ./world as worlds { World }
@@ -75,17 +75,14 @@ pub fn Scheduler.following(script: Script, schedule: Schedule) -> Scheduler {
 // Starts a new run. A rank with no slot is spare, for `demote` to fill.
 pub fn Scheduler.load(edit self, script: Script, by_rank: [Slot?], eager_steps: Int) {
   spec slots = slots_in(by_rank)
-  spec is_full = not by_rank.has(none)
+  spec has_no_spare = not by_rank.has(none)
   claim if (old @kernel).fits(script) { @is_sound(script) }
-  claim if is_full {
-    every slot in slots { slot.thread < old @first_ranks.size }
-  }
-
+  claim are_among(by_rank, old @first_ranks.size)
   claim @steps == 0
   claim if (old @kernel).fits(script)
       and @watches.cover(script, [])
       and is_well_formed(script)
-      and is_full {
+      and has_no_spare {
     @stands_for(script, Race.start(script, slots, eager_steps))
   }
 
@@ -100,7 +97,7 @@ pub fn Scheduler.load(edit self, script: Script, by_rank: [Slot?], eager_steps: 
   @first_ranks.fill(none)
   for rank, given in reverse by_rank {
     invariant @entries.size == slots.size
-      and if is_full {
+      and if has_no_spare {
         every at in rank..slots.size {
           @entries[at] is some(entry)
             and entry.slot == slots[at]
@@ -109,9 +106,9 @@ pub fn Scheduler.load(edit self, script: Script, by_rank: [Slot?], eager_steps: 
         }
       }
 
-    invariant if is_full {
-      (every thread, first in @first_ranks { is_next(slots, thread, rank - 1, first) })
-        and every earlier in slots[rank..] { earlier.thread < @first_ranks.size }
+    invariant are_among(by_rank[rank..], @first_ranks.size)
+    invariant if has_no_spare {
+      every thread, first in @first_ranks { is_next(slots, thread, rank - 1, first) }
     }
 
     slot = given else continue
@@ -121,7 +118,7 @@ pub fn Scheduler.load(edit self, script: Script, by_rank: [Slot?], eager_steps: 
   spec start = Race.start(script, slots, eager_steps)
 
   for thread, first in @first_ranks {
-    invariant if is_full {
+    invariant if has_no_spare {
       @queue.is_valid() and @queue.places.size == slots.size and every rank, slot in slots {
         @queue.places[rank]
           == if slot.thread < thread and start.is_current(rank) {

@@ -12,7 +12,7 @@ pub type Watches {
   lapsed: List<List<u32>>,    // and this has the counters that each step isn't watching.
 }
 
-pub spec fn names(script: Script, step: u32, counter: u32) -> Bool {
+spec fn names(script: Script, step: u32, counter: u32) -> Bool {
   script.steps.get(step)?.action is some(:wait_until(condition))
     and reads(condition, :counter(counter))
 }

@@ -206,8 +206,8 @@ timeout 40 "$PROGRAM" run pool > out || code=$?
 expect_line '^Cause 1: freeze while other threads run, at line 11$'
 
 # Output that's lost gives a message and 101, whatever the verdict and however much there was.
-printf '%s\n' 'counter turns' 'counter is_ok = 1' 'thread game {' 'while turns {' 'turns -= 1' '}' \
-  'assert is_ok' '}' > verdicts
+printf '%s\n' 'counter turns' 'counter is_ok = 1' 'thread game {' 'while turns {' 'turns -= 1' \
+  '}' 'assert is_ok' '}' > verdicts
 
 expect_lost() {
   code=0
@@ -226,9 +226,10 @@ done
 
 # A reader that stops early gets no message, and the exit code isn't a verdict. One that's only slow
 # gets all 100,000 steps.
-{ "$PROGRAM" replay verdicts "$replay_code" 2> errors || echo $? > status; } | head -n 1 > out
+replay_long() { "$PROGRAM" replay verdicts "$replay_code" 2> errors || echo $? > status; }
+replay_long | head -n 1 > out
 [ "$(cat status errors)" = 141 ]
-{ "$PROGRAM" replay verdicts "$replay_code" 2> errors || echo $? > status; } | { sleep 3; cat; } > out
+replay_long | { sleep 3; cat; } > out
 [ "$(cat status errors)" = 3 ]
 expect_line '^Result: cut off with no verdict$'
 
