@@ -242,7 +242,7 @@ inline fn Scheduler.next_rank(edit self, script: Script) -> Rank? {
 
     obstacle = @kernel.obstacle(script, @entry(rank).slot.thread) else return rank
     @queue.park(rank, channel_of(obstacle))
-    if obstacle is :condition(step) { @watches.renew(step) }
+    if obstacle is :condition(step) { @watches.renew(script, step) }
     @blocks += 1
   }
 }

@@ -6,10 +6,11 @@ import ./run_queue { Place, RunQueue }
 import ./scheduler { channel_of, yielded }
 import ./script { Script }
 
-// For each counter that a step names, the pair is in just one of these.
+// Shortening makes one of these for each run, so a step only gets a list once a thread blocks
+// there. From then on, each counter that it names is paired with it in just one of these.
 pub type Watches {
   watchers: List<List<u32>>,  // This has the steps that are watching each counter,
-  lapsed: List<List<u32>>,    // and this has the counters that each step isn't watching.
+  lapsed: List<List<u32>?>,   // and this has the counters that each step isn't watching.
 }
 
 spec fn names(script: Script, step: u32, counter: u32) -> Bool {
@@ -26,7 +27,8 @@ pub spec fn Watches.is_watching(self, step: u32, counter: u32) -> Bool {
 }
 
 pub spec fn Watches.knows(self, step: u32, counter: u32) -> Bool {
-  @is_watching(step, counter) or (@lapsed.get(step) is some(counters) and counters.has(counter))
+  @is_watching(step, counter)
+    or (@lapsed.get(step) is some(listed) and if listed is some(counters) { counters.has(counter) })
 }
 
 // No pair has been lost, and a step where a thread is parked is watching all of its counters.
@@ -45,28 +47,42 @@ pub fn Watches.new(script: Script) -> Watches {
 
   Watches {
     watchers: List.filled(script.counters.size, []),
-    lapsed: script.steps.map(step => if step.action is :wait_until(condition) {
-      condition.counters()
-    } else {
-      []
-    }),
+    lapsed: List.filled(script.steps.size, none),
   }
 }
 
 // Has the step watch all of its counters.
-pub inline fn Watches.renew(edit self, step: u32) {
+pub inline fn Watches.renew(edit self, script: Script, step: u32) {
   claim every other: u32 {
     every counter: u32 {
-      @knows(other, counter) == (old self).knows(other, counter)
-        and if (old self).is_watching(other, counter) { @is_watching(other, counter) }
+      if names(script, other, counter) and (old self).knows(other, counter) {
+        @knows(other, counter)
+          and if other == step or (old self).is_watching(other, counter) {
+            @is_watching(other, counter)
+          }
+      }
     }
   }
 
-  claim every counter: u32 {
-    if @knows(step, counter) { @is_watching(step, counter) }
+  if @lapsed[step]?.size != 0 { @watch_lapsed(script, step) }
+}
+
+fn Watches.watch_lapsed(edit self, script: Script, step: u32) {
+  :wait_until(condition) = script.steps[step].action else panic("only a `wait until` watches")
+  var counters = @lapsed[step].take() else condition.counters()
+  for at, counter in counters {
+    invariant every done in counters[..at] { @is_watching(step, done) }
+    invariant every other: u32 {
+      every named: u32 {
+        if (old self).is_watching(other, named) { @is_watching(other, named) }
+      }
+    }
+
+    @watchers[counter].push(step)
   }
 
-  while @lapsed[step].pop() is some(counter) { @watchers[counter].push(step) }
+  counters.clear()
+  @lapsed[step] = counters
 }
 
 // Wakes the threads at each step that's watching the counter.
@@ -101,7 +117,8 @@ pub inline fn Watches.wake(edit self, edit queue: RunQueue, counter: u32) {
     step = @watchers[counter][at]
     if queue.wake(channel_of(:condition(step))) { continue }
     _ = @watchers[counter].swap_remove(at)
-    @lapsed[step].push(counter)
+    edit counters = @lapsed[step] else panic("a step that's watching has a list")
+    counters.push(counter)
   }
 }
 
