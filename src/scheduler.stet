@@ -310,6 +310,8 @@ inline fn Scheduler.take_step(edit self, script: Script, rank: Rank) {
   @count_step(rank)
   prove if is_kept and not after.is_spent(rank) { @queue.places == places }
   prove if is_kept and after.is_spent(rank) { not @queue.places.has(:parked(yielded)) }
+
+  // Spending a budget parks nobody at a `wait until`, so the watches still cover the queue.
   prove every step: u32 {
     if is_kept and watches.has_waiter(@queue.places, step) { watches.has_waiter(places, step) }
   }

@@ -72,11 +72,6 @@ fn Watches.watch_lapsed(edit self, script: Script, step: u32) {
   var counters = @lapsed[step].take() else condition.counters()
   for at, counter in counters {
     invariant every done in counters[..at] { @is_watching(step, done) }
-    invariant every other: u32 {
-      every named: u32 {
-        if (old self).is_watching(other, named) { @is_watching(other, named) }
-      }
-    }
 
     @watchers[counter].push(step)
   }
