@@ -1,7 +1,10 @@
 # Notes
 
 ## Open questions about the spec
-None.
+- Does rule 15 allow for the change of engine? Idle threads count toward the fast engine's 64, and
+  the plain one takes every step. So a freeze that's reported in 0.01 s takes about 3 s once a pool
+  makes 65 threads, and grows with `--max-steps`, though hardly with the pool. That's taken to be
+  the "few seconds" that was asked for.
 
 ## Rules that must always hold
 1. A replay code shows me exactly the steps and the failure that it was printed with. If I mistype
