@@ -1,21 +1,17 @@
 // These tests run the real main on a simulated machine.
 import random
-import server/scenarios { CommandResult, run_command, write_file }
+import server/scenarios { CommandResult }
+import ./end_to_end/tool {
+  all_passed, command_on, failed, no_verdict, passed, refused, replay_on, run_on,
+}
 import ./generated
+
+with scenarios
 
 const engine: Str = embed "../examples/engine.threads"
 const loading: Str = embed "../examples/loading.threads"
 const loading_fixed: Str = embed "../examples/loading_fixed.threads"
 const lost_update: Str = embed "../examples/lost_update.threads"
-
-fn with_tool(scene: fn()) {
-  scenarios.run(
-    main,
-    autostart: false,
-    files: [("loading", loading), ("fixed", loading_fixed), ("lost", lost_update)],
-    scene,
-  )
-}
 
 const lost_update_steps = """
     step  thread    line  action
@@ -29,30 +25,25 @@ const lost_update_steps = """
 
   """
 
-test "a replay code shows its steps and its failure" with scenarios {
-  with_tool(() => {
-    expect run_command("replay lost AQAAAAIBAAAAAOFDV5SA")
-      == CommandResult { exit_code: 1, stdout: lost_update_steps }
-  })
+test "a replay code shows its steps and its failure" {
+  expect replay_on(lost_update, "AQAAAAIBAAAAAOFDV5SA") == failed(lost_update_steps)
 }
 
-test "both loading freezes are found, and each code replays what was reported" with scenarios {
-  with_tool(() => {
-    found = run_command("run loading -n 1000")
-    causes = found.stdout.split_text("\n\n").list()[1..].map(section => section.lines())
-    expect found.exit_code == 1
-    expect causes.map(lines => lines[0]["Cause 1: ".size..]).sorted() == [
-      "deadlock on a cycle of locks, at lines 12, 26",
-      "deadlock with no thread able to run, at line 37",
-    ]
+test "both loading freezes are found, and each code replays what was reported" {
+  found = run_on(loading, "-n 1000")
+  causes = found.stdout.split_text("\n\n").list()[1..].map(section => section.lines())
+  expect found.exit_code == 1
+  expect causes.map(lines => lines[0]["Cause 1: ".size..]).sorted() == [
+    "deadlock on a cycle of locks, at lines 12, 26",
+    "deadlock with no thread able to run, at line 37",
+  ]
 
-    for lines in causes {
-      replayed = run_command("replay loading {lines[2].trim_prefix("Replay code: ")}")
-      expect replayed.exit_code == 1
-      expect replayed.stdout.ends_with("Result: {lines[0]["Cause 1: ".size..]}\n")
-      expect lines[3..].all(line => line.contains("...") or replayed.stdout.lines().has(line))
-    }
-  })
+  for lines in causes {
+    replayed = replay_on(loading, lines[2].trim_prefix("Replay code: "))
+    expect replayed.exit_code == 1
+    expect replayed.stdout.ends_with("Result: {lines[0]["Cause 1: ".size..]}\n")
+    expect lines[3..].all(line => line.contains("...") or replayed.stdout.lines().has(line))
+  }
 }
 
 // Fills each gap in a report's section with the lines that a replay has there.
@@ -70,50 +61,41 @@ fn with_gaps_filled(section: [Str], replayed: [Str]) -> List<Str> {
   lines
 }
 
-test "each code in a random script's report replays exactly its lines" (seed: u64) with scenarios {
+test "each code in a random script's report replays exactly its lines" (seed: u64) {
   var rng = random.new(seed)
   code = generated.random_code(edit rng).replace(";", "\n")
-  with_tool(() => {
-    write_file("game", code)
-    found = run_command("run game -n 20 --max-steps 200 --seed {seed}")
-    for section in found.stdout.split_text("\n\n").list()[1..] {
-      lines = section.lines()
-      is_cause = lines[0].starts_with("Cause")
-      code_line = lines[if is_cause { 2 } else { 3 }]
-      replayed = run_command("replay game {code_line.trim_prefix("Replay code: ")}")
-      shown = replayed.stdout.lines()
-      if is_cause {
-        expect replayed.exit_code == 1 and shown.last() == "Result:{lines[0].cut(':').1 else ""}"
-        expect with_gaps_filled(lines[3..], shown) == shown[..shown.size - 1]
-      } else {
-        expect replayed.exit_code == 3 and lines[4..] == shown[201..shown.size - 1]
-      }
+  found = run_on(code, "-n 20 --max-steps 200 --seed {seed}")
+  for section in found.stdout.split_text("\n\n").list()[1..] {
+    lines = section.lines()
+    is_cause = lines[0].starts_with("Cause")
+    code_line = lines[if is_cause { 2 } else { 3 }]
+    replayed = replay_on(code, code_line.trim_prefix("Replay code: "))
+    shown = replayed.stdout.lines()
+    if is_cause {
+      expect replayed.exit_code == 1 and shown.last() == "Result:{lines[0].cut(':').1 else ""}"
+      expect with_gaps_filled(lines[3..], shown) == shown[..shown.size - 1]
+    } else {
+      expect replayed.exit_code == 3 and lines[4..] == shown[201..shown.size - 1]
     }
-  })
+  }
 }
 
-test "when nothing fails, the report counts the trials and promises nothing" with scenarios {
-  with_tool(() => {
-    expect run_command("run fixed --trials 1200 --seed 7 --reversals 2") == CommandResult {
-      stdout: "Ran 1,200 trials with seed 7, and up to 2 reversals in each.\n"
-        + "No trial failed. Trials only sample the possible schedules, so others may still fail.\n",
-    }
-  })
+test "when nothing fails, the report counts the trials and promises nothing" {
+  expect run_on(loading_fixed, "--trials 1200 --seed 7 --reversals 2")
+    == all_passed("1,200", seed: 7, reversals: 2)
 }
 
-test "a trial that's cut off doesn't count as a pass" with scenarios {
-  with_tool(() => {
-    write_file("spin", "counter done\nthread screen \{\nwhile not done \{\nyield\n}\n}")
-    found = run_command("run spin -n 5 --max-steps 3")
-    lines = found.stdout.lines()
-    expect found.exit_code == 3
-    expect lines[3] == "No verdict on 5 trials, cut off after 3 steps."
-    expect lines[7..] == ["  screen can still run, at line 4: yield", "  Counters: done = 0"]
+test "a trial that's cut off doesn't count as a pass" {
+  script = "counter done\nthread screen \{\nwhile not done \{\nyield\n}\n}"
+  found = run_on(script, "-n 5 --max-steps 3")
+  lines = found.stdout.lines()
+  expect found.exit_code == 3
+  expect lines[3] == "No verdict on 5 trials, cut off after 3 steps."
+  expect lines[7..] == ["  screen can still run, at line 4: yield", "  Counters: done = 0"]
 
-    replayed = run_command("replay spin {lines[6].trim_prefix("Replay code: ")}")
-    expect replayed.exit_code == 3
-    expect replayed.stdout.lines()[4..] == lines[7..] + ["Result: cut off with no verdict"]
-  })
+  replayed = replay_on(script, lines[6].trim_prefix("Replay code: "))
+  expect replayed.exit_code == 3
+  expect replayed.stdout.lines()[4..] == lines[7..] + ["Result: cut off with no verdict"]
 }
 
 // The screen queues a frame on each poll, and the renderer has to draw them all.
@@ -152,21 +134,12 @@ const frames = """
   }
   """
 
-const nothing_failed = "Ran 10,000 trials with seed 1, and up to 3 reversals in each.\n"
-  + "No trial failed. Trials only sample the possible schedules, so others may still fail.\n"
-
-test "a higher step limit lets a game finish, though its work piles up in a poll" with scenarios {
-  with_tool(() => {
-    write_file("frames", frames)
-    expect run_command("run frames --max-steps 1000000") == CommandResult { stdout: nothing_failed }
-  })
+test "a higher step limit lets a game finish, though its work piles up in a poll" {
+  expect run_on(frames, "--max-steps 1000000") == all_passed()
 }
 
-test "so does ignoring yields for fewer steps" with scenarios {
-  with_tool(() => {
-    write_file("frames", frames)
-    expect run_command("run frames --ignore-yields 100") == CommandResult { stdout: nothing_failed }
-  })
+test "so does ignoring yields for fewer steps" {
+  expect run_on(frames, "--ignore-yields 100") == all_passed()
 }
 
 const timeout = """
@@ -184,12 +157,9 @@ const timeout = """
   }
   """
 
-test "a poll doesn't time out if yields are never ignored" with scenarios {
-  with_tool(() => {
-    write_file("timeout", timeout)
-    expect run_command("run timeout").exit_code == 1
-    expect run_command("run timeout --ignore-yields 0") == CommandResult { stdout: nothing_failed }
-  })
+test "a poll doesn't time out if yields are never ignored" {
+  expect run_on(timeout).exit_code == 1
+  expect run_on(timeout, "--ignore-yields 0") == all_passed()
 }
 
 const lost_wakeup = """
@@ -226,12 +196,8 @@ const lost_wakeup_report = """
 
   """
 
-test "a lost wake-up behind a loading screen is a failure" with scenarios {
-  with_tool(() => {
-    write_file("lost_wakeup", lost_wakeup)
-    expect run_command("run lost_wakeup --reversals 0")
-      == CommandResult { exit_code: 1, stdout: lost_wakeup_report }
-  })
+test "a lost wake-up behind a loading screen is a failure" {
+  expect run_on(lost_wakeup, "--reversals 0") == failed(lost_wakeup_report)
 }
 
 const spin = """
@@ -278,12 +244,8 @@ const spin_report = """
 
   """
 
-test "a freeze isn't hidden by the trials that a spinning screen has cut off" with scenarios {
-  with_tool(() => {
-    write_file("spin", spin)
-    expect run_command("run spin -n 600 --reversals 0 --seed 2")
-      == CommandResult { exit_code: 1, stdout: spin_report }
-  })
+test "a freeze isn't hidden by the trials that a spinning screen has cut off" {
+  expect run_on(spin, "-n 600 --reversals 0 --seed 2") == failed(spin_report)
 }
 
 const held = """
@@ -321,12 +283,8 @@ const held_report = """
 
   """
 
-test "a freeze is reduced from a trial of a trillion steps" with scenarios {
-  with_tool(() => {
-    write_file("held", held)
-    expect run_command("run held --max-steps 1000000000000")
-      == CommandResult { exit_code: 1, stdout: held_report }
-  })
+test "a freeze is reduced from a trial of a trillion steps" {
+  expect run_on(held, "--max-steps 1000000000000") == failed(held_report)
 }
 
 const chain = """
@@ -383,12 +341,8 @@ const chain_steps = """
 
   """
 
-test "a replay tells the frozen threads from those that are only blocked" with scenarios {
-  with_tool(() => {
-    write_file("chain", chain)
-    expect run_command("replay chain AUAAAAAFJRCT4II")
-      == CommandResult { exit_code: 1, stdout: chain_steps }
-  })
+test "a replay tells the frozen threads from those that are only blocked" {
+  expect replay_on(chain, "AUAAAAAFJRCT4II") == failed(chain_steps)
 }
 
 const cancel = """
@@ -421,20 +375,13 @@ const cancel_steps = """
 
   """
 
-test "there's no verdict while a running loop might release the blocked thread" with scenarios {
-  with_tool(() => {
-    write_file("cancel", cancel)
-    expect run_command("replay cancel AUAAAAABGHJ5T4I")
-      == CommandResult { exit_code: 3, stdout: cancel_steps }
-  })
+test "there's no verdict while a running loop might release the blocked thread" {
+  expect replay_on(cancel, "AUAAAAABGHJ5T4I") == no_verdict(cancel_steps)
 }
 
-test "a healthy load passes, though its background threads never end" with scenarios {
+test "a healthy load passes, though its background threads never end" {
   set_time_limit(120s)
-  with_tool(() => {
-    write_file("engine", engine)
-    expect run_command("run engine") == CommandResult { stdout: nothing_failed }
-  })
+  expect run_on(engine) == all_passed()
 }
 
 const streamer = """
@@ -485,12 +432,8 @@ const streamer_report = """
 
   """
 
-test "a background thread is to blame for the lock that it holds, and idle ones aren't"
-    with scenarios {
-  with_tool(() => {
-    write_file("streamer", streamer)
-    expect run_command("run streamer") == CommandResult { exit_code: 1, stdout: streamer_report }
-  })
+test "a background thread is to blame for the lock that it holds, and idle ones aren't" {
+  expect run_on(streamer) == failed(streamer_report)
 }
 
 const early = """
@@ -527,12 +470,8 @@ const early_steps = """
 
   """
 
-test "a `finally` is checked wherever the background threads stand" with scenarios {
-  with_tool(() => {
-    write_file("early", early)
-    expect run_command("replay early GIAAAAAAAIAQAAIAADGN7TOP")
-      == CommandResult { exit_code: 1, stdout: early_steps }
-  })
+test "a `finally` is checked wherever the background threads stand" {
+  expect replay_on(early, "GIAAAAAAAIAQAAIAADGN7TOP") == failed(early_steps)
 }
 
 const quit = """
@@ -563,12 +502,8 @@ const quit_steps = """
 
   """
 
-test "nothing runs after the last foreground step" with scenarios {
-  with_tool(() => {
-    write_file("quit", quit)
-    expect run_command("replay quit AMAAAAQAAEAAAAAAAC7WUHFL")
-      == CommandResult { stdout: quit_steps }
-  })
+test "nothing runs after the last foreground step" {
+  expect replay_on(quit, "AMAAAAQAAEAAAAAAAC7WUHFL") == passed(quit_steps)
 }
 
 const queue = """
@@ -613,12 +548,8 @@ const queue_steps = """
 
   """
 
-test "a deadlock is blamed on the front of each foreground thread's queue" with scenarios {
-  with_tool(() => {
-    write_file("queue", queue)
-    expect run_command("replay queue AIAAAAAELUBQTNQ")
-      == CommandResult { exit_code: 1, stdout: queue_steps }
-  })
+test "a deadlock is blamed on the front of each foreground thread's queue" {
+  expect replay_on(queue, "AIAAAAAELUBQTNQ") == failed(queue_steps)
 }
 
 const poll = """
@@ -655,12 +586,8 @@ const poll_steps = """
 
   """
 
-test "a cut-off with only a background thread frozen has no verdict, but says so" with scenarios {
-  with_tool(() => {
-    write_file("poll", poll)
-    expect run_command("replay poll A4AAAAABANQN4RQ")
-      == CommandResult { exit_code: 3, stdout: poll_steps }
-  })
+test "a cut-off with only a background thread frozen has no verdict, but says so" {
+  expect replay_on(poll, "A4AAAAABANQN4RQ") == no_verdict(poll_steps)
 }
 
 const cycle = """
@@ -694,12 +621,8 @@ const cycle_steps = """
 
   """
 
-test "a cycle of locks among background threads is a failure" with scenarios {
-  with_tool(() => {
-    write_file("cycle", cycle)
-    expect run_command("replay cycle AIAAAAIBE7I3TZA")
-      == CommandResult { exit_code: 1, stdout: cycle_steps }
-  })
+test "a cycle of locks among background threads is a failure" {
+  expect replay_on(cycle, "AIAAAAIBE7I3TZA") == failed(cycle_steps)
 }
 
 const late_screen = """
@@ -737,44 +660,29 @@ const late_pair = """
   """
 
 // Returns the title of each cause in a report of failures.
-fn causes_from(command: Str) -> List<Text> {
-  found = run_command(command)
+fn causes_in(found: CommandResult) -> List<Text> {
   expect found.exit_code == 1
   found.stdout.lines().filter(line => line.starts_with("Cause ")).map(line => "{line}")
 }
 
-test "a race is found though a thread's first step has to come after it" with scenarios {
-  with_tool(() => {
-    write_file("first", late_screen)
-    expect causes_from("run first") == ["Cause 1: failed assertion, at line 10"]
-
-    write_file("stuck", late_screen.replace("assert", "wait until"))
-    expect causes_from("run stuck --seed 2")
-      == ["Cause 1: deadlock with no thread able to run, at line 10"]
-  })
+test "a race is found though a thread's first step has to come after it" {
+  expect causes_in(run_on(late_screen)) == ["Cause 1: failed assertion, at line 10"]
+  expect causes_in(run_on(late_screen.replace("assert", "wait until"), "--seed 2"))
+    == ["Cause 1: deadlock with no thread able to run, at line 10"]
 }
 
-test "so is one that two threads have to start after" with scenarios {
+test "so is one that two threads have to start after" {
   set_time_limit(120s)
-  with_tool(() => {
-    write_file("two", late_pair)
-    expect causes_from("run two -n 1000000 --reversals 5")
-      == ["Cause 1: failed assertion, at line 14"]
-  })
+  expect causes_in(run_on(late_pair, "-n 1000000 --reversals 5"))
+    == ["Cause 1: failed assertion, at line 14"]
 }
 
-test "a lock mends that race" with scenarios {
+test "a lock mends that race" {
   locked = late_screen
     .replace("counter done", "counter done\nlock cache")
     .replace("local seen", "acquire cache\nlocal seen")
     .replace("done += 1", "release cache\ndone += 1")
-  with_tool(() => {
-    write_file("locked", locked)
-    expect run_command("run locked -n 100000 --reversals 5") == CommandResult {
-      stdout: "Ran 100,000 trials with seed 1, and up to 5 reversals in each.\n"
-        + "No trial failed. Trials only sample the possible schedules, so others may still fail.\n",
-    }
-  })
+  expect run_on(locked, "-n 100000 --reversals 5") == all_passed("100,000", reversals: 5)
 }
 
 const late_screen_steps = """
@@ -793,12 +701,8 @@ const late_screen_steps = """
 
   """
 
-test "a code can have a thread start below one that was demoted" with scenarios {
-  with_tool(() => {
-    write_file("first", late_screen)
-    expect run_command("replay first BAAAAAIAAEAAAAAAAABAAAGRGJJ4A")
-      == CommandResult { exit_code: 1, stdout: late_screen_steps }
-  })
+test "a code can have a thread start below one that was demoted" {
+  expect replay_on(late_screen, "BAAAAAIAAEAAAAAAAABAAAGRGJJ4A") == failed(late_screen_steps)
 }
 
 const idle_pool = """
@@ -858,19 +762,14 @@ const idle_pool_ending = """
 
   """
 
-test "a freeze beside an idle pool is reported" with scenarios {
+test "a freeze beside an idle pool is reported" {
   set_time_limit(120s)
   workers = List.filled_by(
     23,
     at => "  worker.{at + 1} (background) can still run, at line 16: while 1 \{\n",
   )
-  with_tool(() => {
-    write_file("pool", idle_pool)
-    expect run_command("run pool -n 2000 --reversals 0") == CommandResult {
-      exit_code: 1,
-      stdout: idle_pool_steps + workers.join("") + idle_pool_ending,
-    }
-  })
+  expect run_on(idle_pool, "-n 2000 --reversals 0")
+    == failed(idle_pool_steps + workers.join("") + idle_pool_ending)
 }
 
 const scene_lock = """
@@ -904,15 +803,9 @@ const scene_lock_report = """
 
   """
 
-test "a game that's starved of a lock is told where to yield, and that mends it" with scenarios {
-  with_tool(() => {
-    write_file("scene", scene_lock)
-    expect run_command("run scene -n 1000 --reversals 0")
-      == CommandResult { exit_code: 3, stdout: scene_lock_report }
-
-    write_file("scene", scene_lock.replace("    release scene", "release scene\nyield"))
-    expect run_command("run scene") == CommandResult { stdout: nothing_failed }
-  })
+test "a game that's starved of a lock is told where to yield, and that mends it" {
+  expect run_on(scene_lock, "-n 1000 --reversals 0") == no_verdict(scene_lock_report)
+  expect run_on(scene_lock.replace("    release scene", "release scene\nyield")) == all_passed()
 }
 
 const ping_pong = """
@@ -953,41 +846,26 @@ const ping_pong_report = """
 
   """
 
-test "so is one that's starved by two threads that wake each other" with scenarios {
-  with_tool(() => {
-    write_file("pair", ping_pong)
-    expect run_command("run pair -n 1000 --reversals 0")
-      == CommandResult { exit_code: 3, stdout: ping_pong_report }
-
-    write_file("pair", ping_pong.replace("wait pong", "wait pong\nyield"))
-    expect run_command("run pair") == CommandResult { stdout: nothing_failed }
-  })
+test "so is one that's starved by two threads that wake each other" {
+  expect run_on(ping_pong, "-n 1000 --reversals 0") == no_verdict(ping_pong_report)
+  expect run_on(ping_pong.replace("wait pong", "wait pong\nyield")) == all_passed()
 }
 
-fn refusal(message: Str) -> CommandResult {
-  CommandResult { exit_code: 2, stderr: "provoke: {message}\n" }
+test "a script with only background threads is refused" {
+  expect run_on("background thread audio \{\n  while 1 \{\n    yield\n  }\n}\n")
+    == refused("line 1: the script has no foreground threads")
 }
 
-test "a script with only background threads is refused" with scenarios {
-  with_tool(() => {
-    write_file("idle", "background thread audio \{\n  while 1 \{\n    yield\n  }\n}\n")
-    expect run_command("run idle") == refusal("line 1: the script has no foreground threads")
-  })
-}
-
-test "bad input is refused" with scenarios {
-  with_tool(() => {
-    write_file("typo", "thread a \{\nacquire gpu\n}")
-    expect run_command("run typo") == refusal("line 2: `gpu` isn't a declared lock")
-    expect run_command("run absent") == refusal("\"absent\": no such file or folder")
-    expect run_command("replay loading AQAAAAIBAAAAAOFDV5SA")
-      == refusal("that replay code is mistyped, or was made for a different script")
-    for option in [
-      "--trials 0", "--max-steps 0", "--reversals 256", "--seed -1", "--ignore-yields -1",
-    ] {
-      expect run_command("run lost {option}").exit_code == 2
-    }
-  })
+test "bad input is refused" {
+  expect run_on("thread a \{\nacquire gpu\n}") == refused("line 2: `gpu` isn't a declared lock")
+  expect command_on(lost_update, "run absent") == refused("\"absent\": no such file or folder")
+  expect replay_on(loading, "AQAAAAIBAAAAAOFDV5SA")
+    == refused("that replay code is mistyped, or was made for a different script")
+  for option in [
+    "--trials 0", "--max-steps 0", "--reversals 256", "--seed -1", "--ignore-yields -1",
+  ] {
+    expect run_on(lost_update, option).exit_code == 2
+  }
 }
 
 const level = """
@@ -1014,21 +892,10 @@ const level = """
   finally loaded == 2 * jobs
   """
 
-fn passed_with(ran: Str, set: Str) -> CommandResult {
-  CommandResult {
-    stdout: "Ran {ran}, and up to 3 reversals in each.\nSet {set}.\n"
-      + "No trial failed. Trials only sample the possible schedules, so others may still fail.\n",
-  }
-}
-
-test "the counters that were set are reported in the script's order" with scenarios {
+test "the counters that were set are reported in the script's order" {
   set_time_limit(120s)
-  with_tool(() => {
-    write_file("level", level)
-    expect run_command("run level --set use_lock=1 --set jobs=16")
-      == passed_with("10,000 trials with seed 1", "jobs = 16, use_lock = 1")
-    expect scenarios.read_file("level") == level
-  })
+  expect run_on(level, "--set use_lock=1 --set jobs=16")
+    == all_passed(set: "jobs = 16, use_lock = 1")
 }
 
 const edges = """
@@ -1046,13 +913,10 @@ const edges = """
   finally low + high == 0 and kept == 5 and level == 3
   """
 
-test "a counter can be set to either extreme, or to what it already was" with scenarios {
+test "a counter can be set to either extreme, or to what it already was" {
   (low, high) = ("-9223372036854775808", "9223372036854775807")
-  with_tool(() => {
-    write_file("edges", edges)
-    expect run_command("run edges --set level=003 --set high={high} --set low={low}")
-      == passed_with("10,000 trials with seed 1", "low = {low}, high = {high}, level = 3")
-  })
+  expect run_on(edges, "--set level=003 --set high={high} --set low={low}")
+    == all_passed(set: "low = {low}, high = {high}, level = 3")
 }
 
 const pool = """
@@ -1074,52 +938,43 @@ const pool = """
   finally queued == 0
   """
 
-test "every trial starts from the value that was set, though threads change it" with scenarios {
-  with_tool(() => {
-    write_file("pool", pool)
-    expect run_command("run pool -n 500 --set queued=40 --seed 7")
-      == passed_with("500 trials with seed 7", "queued = 40")
-  })
+test "every trial starts from the value that was set, though threads change it" {
+  expect run_on(pool, "-n 500 --set queued=40 --seed 7")
+    == all_passed("500", seed: 7, set: "queued = 40")
 }
 
-test "a bad --set is refused, by its name" with scenarios {
+test "a bad --set is refused, by its name" {
   not_a_number = "the value isn't decimal digits, perhaps after a minus sign"
-  with_tool(() => {
-    write_file("level", level)
-    for (options, message) in [
-      ("--set cache=1", "cache: that isn't a counter of the script"),
-      ("--set jobs=0 --set seen=1", "seen: that isn't a counter of the script"),
-      ("--set jobs=0 --set use_lock=1 --set jobs=0", "jobs: that counter is set twice"),
-      ("--set jobs=9223372036854775808", "jobs: the value doesn't fit in 64 bits"),
-      ("--set use_lock", "use_lock: expected NAME=VALUE"),
-      ("--set -jobs=1", "-jobs: that isn't a counter of the script"),
-      ("--set jobs=", "jobs: {not_a_number}"),
-      ("--set jobs=1,use_lock=1", "jobs: {not_a_number}"),
-    ] {
-      expect run_command("run level {options}") == refusal("--set {message}")
-    }
+  for (options, message) in [
+    ("--set cache=1", "cache: that isn't a counter of the script"),
+    ("--set jobs=0 --set seen=1", "seen: that isn't a counter of the script"),
+    ("--set jobs=0 --set use_lock=1 --set jobs=0", "jobs: that counter is set twice"),
+    ("--set jobs=9223372036854775808", "jobs: the value doesn't fit in 64 bits"),
+    ("--set use_lock", "use_lock: expected NAME=VALUE"),
+    ("--set -jobs=1", "-jobs: that isn't a counter of the script"),
+    ("--set jobs=", "jobs: {not_a_number}"),
+    ("--set jobs=1,use_lock=1", "jobs: {not_a_number}"),
+  ] {
+    expect run_on(level, options) == refused("--set {message}")
+  }
 
-    expect run_command("run level --set").exit_code == 2
-    expect run_command("replay lost AQAAAAIBAAAAAOFDV5SA --set score=1").exit_code == 2
-  })
+  expect run_on(level, "--set").exit_code == 2
+  expect command_on(lost_update, "replay game AQAAAAIBAAAAAOFDV5SA --set score=1").exit_code == 2
 }
 
-test "so is one with a space in it, though that leaves a stray operand" with scenarios {
-  with_tool(() => {
-    write_file("level", level)
-    for arguments in [
-      "level --set jobs 16",
-      "--set jobs 16 level",
-      "level --set jobs = 16",
-      "level --set=jobs 16",
-      "level --set use_lock=1 --set jobs -5",
-    ] {
-      expect run_command("run {arguments}") == refusal("--set jobs: expected NAME=VALUE")
-    }
+test "so is one with a space in it, though that leaves a stray operand" {
+  for arguments in [
+    "game --set jobs 16",
+    "--set jobs 16 game",
+    "game --set jobs = 16",
+    "game --set=jobs 16",
+    "game --set use_lock=1 --set jobs -5",
+  ] {
+    expect command_on(level, "run {arguments}") == refused("--set jobs: expected NAME=VALUE")
+  }
 
-    expect run_command("run level --set jobs=1 use_lock=1")
-      == refusal("too many arguments for SCRIPT: expected 1 (see --help)")
-  })
+  expect run_on(level, "--set jobs=1 use_lock=1")
+    == refused("too many arguments for SCRIPT: expected 1 (see --help)")
 }
 
 // Takes the codes out of a report.
@@ -1133,29 +988,24 @@ fn with_line_at(lines: [Str], at: Int, line: Str) -> List<Str> {
   lines[..at] + [line] + lines[at..]
 }
 
-test "setting counters is like editing the script, in a report and in its replays" (seed: u64)
-    with scenarios {
+test "setting counters is like editing the script, in a report and in its replays" (seed: u64) {
   var rng = random.new(seed)
   code = generated.random_code(edit rng).replace(";", "\n")
   (a, c) = (generated.number(edit rng), generated.number(edit rng))
   edited =
     code.replace("counter a", "counter a = {a}").replace("counter c = -20", "counter c = {c}")
   set_line = "Set a = {a}, c = {c}."
-  with_tool(() => {
-    write_file("game", code)
-    write_file("edited", edited)
-    options = "-n 20 --max-steps 200 --seed {seed}"
-    found = run_command("run game {options} --set c={c} --set a={a}")
-    expected = run_command("run edited {options}")
-    (lines, codes) = split_codes(found.stdout)
-    (expected_lines, expected_codes) = split_codes(expected.stdout)
-    expect found.exit_code == expected.exit_code and codes.size == expected_codes.size
-    expect lines == with_line_at(expected_lines, 1, set_line)
+  options = "-n 20 --max-steps 200 --seed {seed}"
+  found = run_on(code, "{options} --set c={c} --set a={a}")
+  expected = run_on(edited, options)
+  (lines, codes) = split_codes(found.stdout)
+  (expected_lines, expected_codes) = split_codes(expected.stdout)
+  expect found.exit_code == expected.exit_code and codes.size == expected_codes.size
+  expect lines == with_line_at(expected_lines, 1, set_line)
 
-    for at, printed in codes {
-      plain = run_command("replay edited {expected_codes[at]}")
-      expect run_command("replay game {printed}")
-        == CommandResult { exit_code: plain.exit_code, stdout: "{set_line}\n{plain.stdout}" }
-    }
-  })
+  for at, printed in codes {
+    plain = replay_on(edited, expected_codes[at])
+    expect replay_on(code, printed)
+      == CommandResult { exit_code: plain.exit_code, stdout: "{set_line}\n{plain.stdout}" }
+  }
 }
