@@ -5,6 +5,7 @@ import ./end_to_end/tool {
   all_passed, command_on, failed, no_verdict, passed, refused, replay_on, run_on,
 }
 import ./generated
+import ./printed { Printed, Section }
 
 with scenarios
 
@@ -31,25 +32,20 @@ test "a replay code shows its steps and its failure" {
 
 test "both loading freezes are found, and each code replays what was reported" {
   found = run_on(loading, "-n 1000")
-  causes = found.stdout.split_text("\n\n").list()[1..].map(section => section.lines())
+  sections = Printed.new(found.stdout).sections
   expect found.exit_code == 1
-  expect causes.map(lines => lines[0]["Cause 1: ".size..]).sorted() == [
+  expect sections.map(section => section.cause() else "cut off").sorted() == [
     "deadlock on a cycle of locks, at lines 12, 26",
     "deadlock with no thread able to run, at line 37",
   ]
 
-  for lines in causes {
-    replayed = replay_on(loading, lines[2].trim_prefix("Replay code: "))
-    expect replayed.exit_code == 1
-    expect replayed.stdout.ends_with("Result: {lines[0]["Cause 1: ".size..]}\n")
-    expect lines[3..].all(line => line.contains("...") or replayed.stdout.lines().has(line))
-  }
+  for section in sections { expect_replay(loading, section) }
 }
 
-// Fills each gap in a report's section with the lines that a replay has there.
-fn with_gaps_filled(section: [Str], replayed: [Str]) -> List<Str> {
+// Fills each gap in a section's details with the lines that a replay has there.
+fn with_gaps_filled(details: [Text], replayed: [Str]) -> List<Str> {
   var lines = List<Str>()
-  for line in section {
+  for line in details {
     if line.strip_prefix("  ... ") is some(rest) {
       count = rest.cut(' ').0.replace(",", "").to_int() else panic("a gap says how long it is")
       lines.extend(replayed[lines.size..lines.size + count])
@@ -61,21 +57,33 @@ fn with_gaps_filled(section: [Str], replayed: [Str]) -> List<Str> {
   lines
 }
 
+// The section's code replays exactly the lines that are under it, and ends in its cause.
+fn expect_replay(script: Str, section: Section) {
+  cause = section.cause() else panic("the section is a cut-off")
+  replayed = replay_on(script, section.code)
+  shown = replayed.stdout.lines()
+  expect section.heading.size == 2
+  expect replayed.exit_code == 1 and replayed.stdout.ends_with("\nResult: {cause}\n")
+  expect with_gaps_filled(section.details, shown) == shown[..shown.size - 1]
+}
+
+// A cut-off's section has no steps, so its lines follow those in the replay.
+fn expect_cut_off_replay(script: Str, section: Section, steps: Int) {
+  replayed = replay_on(script, section.code)
+  expect section.heading.size == 3 and replayed.exit_code == 3
+  expect replayed.stdout.lines()[1 + steps..].map(line => "{line}")
+    == section.details + ["Result: cut off with no verdict"]
+}
+
 test "each code in a random script's report replays exactly its lines" (seed: u64) {
   var rng = random.new(seed)
-  code = generated.random_code(edit rng).replace(";", "\n")
-  found = run_on(code, "-n 20 --max-steps 200 --seed {seed}")
-  for section in found.stdout.split_text("\n\n").list()[1..] {
-    lines = section.lines()
-    is_cause = lines[0].starts_with("Cause")
-    code_line = lines[if is_cause { 2 } else { 3 }]
-    replayed = replay_on(code, code_line.trim_prefix("Replay code: "))
-    shown = replayed.stdout.lines()
-    if is_cause {
-      expect replayed.exit_code == 1 and shown.last() == "Result:{lines[0].cut(':').1 else ""}"
-      expect with_gaps_filled(lines[3..], shown) == shown[..shown.size - 1]
+  script = generated.random_code(edit rng).replace(";", "\n")
+  found = run_on(script, "-n 20 --max-steps 200 --seed {seed}")
+  for section in Printed.new(found.stdout).sections {
+    if section.cause() is none {
+      expect_cut_off_replay(script, section, steps: 200)
     } else {
-      expect replayed.exit_code == 3 and lines[4..] == shown[201..shown.size - 1]
+      expect_replay(script, section)
     }
   }
 }
@@ -88,14 +96,11 @@ test "when nothing fails, the report counts the trials and promises nothing" {
 test "a trial that's cut off doesn't count as a pass" {
   script = "counter done\nthread screen \{\nwhile not done \{\nyield\n}\n}"
   found = run_on(script, "-n 5 --max-steps 3")
-  lines = found.stdout.lines()
-  expect found.exit_code == 3
-  expect lines[3] == "No verdict on 5 trials, cut off after 3 steps."
-  expect lines[7..] == ["  screen can still run, at line 4: yield", "  Counters: done = 0"]
-
-  replayed = replay_on(script, lines[6].trim_prefix("Replay code: "))
-  expect replayed.exit_code == 3
-  expect replayed.stdout.lines()[4..] == lines[7..] + ["Result: cut off with no verdict"]
+  Printed { summary, sections } = Printed.new(found.stdout)
+  expect found.exit_code == 3 and summary.size == 2 and sections.size == 1
+  expect sections[0].heading[0] == "No verdict on 5 trials, cut off after 3 steps."
+  expect sections[0].details == ["  screen can still run, at line 4: yield", "  Counters: done = 0"]
+  expect_cut_off_replay(script, sections[0], steps: 3)
 }
 
 // The screen queues a frame on each poll, and the renderer has to draw them all.
@@ -977,35 +982,27 @@ test "so is one with a space in it, though that leaves a stray operand" {
     == refused("too many arguments for SCRIPT: expected 1 (see --help)")
 }
 
-// Takes the codes out of a report.
-fn split_codes(report: Str) -> (List<Str>, List<Str>) {
-  lines = report.lines()
-  codes = lines.filter_map(line => line.strip_prefix("Replay code: "))
-  (lines.filter(line => not line.starts_with("Replay code: ")), codes)
-}
-
-fn with_line_at(lines: [Str], at: Int, line: Str) -> List<Str> {
-  lines[..at] + [line] + lines[at..]
-}
-
 test "setting counters is like editing the script, in a report and in its replays" (seed: u64) {
   var rng = random.new(seed)
-  code = generated.random_code(edit rng).replace(";", "\n")
+  script = generated.random_code(edit rng).replace(";", "\n")
   (a, c) = (generated.number(edit rng), generated.number(edit rng))
   edited =
-    code.replace("counter a", "counter a = {a}").replace("counter c = -20", "counter c = {c}")
+    script.replace("counter a", "counter a = {a}").replace("counter c = -20", "counter c = {c}")
   set_line = "Set a = {a}, c = {c}."
   options = "-n 20 --max-steps 200 --seed {seed}"
-  found = run_on(code, "{options} --set c={c} --set a={a}")
+  found = run_on(script, "{options} --set c={c} --set a={a}")
   expected = run_on(edited, options)
-  (lines, codes) = split_codes(found.stdout)
-  (expected_lines, expected_codes) = split_codes(expected.stdout)
-  expect found.exit_code == expected.exit_code and codes.size == expected_codes.size
-  expect lines == with_line_at(expected_lines, 1, set_line)
+  (report, expected_report) = (Printed.new(found.stdout), Printed.new(expected.stdout))
+  expect found.exit_code == expected.exit_code
+  expect report.summary == expected_report.summary[..1] + [set_line] + expected_report.summary[1..]
+  expect report.sections.size == expected_report.sections.size
 
-  for at, printed in codes {
-    plain = replay_on(edited, expected_codes[at])
-    expect replay_on(code, printed)
-      == CommandResult { exit_code: plain.exit_code, stdout: "{set_line}\n{plain.stdout}" }
+  for at, section in report.sections {
+    expected_section = expected_report.sections[at]
+    expect section == Section { ..expected_section, code: section.code }
+
+    replayed = replay_on(edited, expected_section.code)
+    expect replay_on(script, section.code)
+      == CommandResult { exit_code: replayed.exit_code, stdout: "{set_line}\n{replayed.stdout}" }
   }
 }

@@ -1,6 +1,7 @@
 import random
 import ./model
 import ./outcome { Cause }
+import ./printed { Printed }
 import ./samples { schedule_of, script_of }
 
 // A test that calls this runs twice, and has background threads in the same games the second time.
@@ -70,12 +71,10 @@ test "a failure says how far it was reduced" {
 }
 
 fn codes_in(script: Script, settings: Settings) -> List<Text> {
-  var codes = List<Text>()
-  Report.new(script, settings, search.search(script, settings)).print(script, line => {
-    if line.strip_prefix("Replay code: ") is some(code) { codes.push(code) }
-  })
-
-  codes
+  var text = ""
+  Report.new(script, settings, search.search(script, settings))
+    .print(script, line => text.add("{line}\n"))
+  Printed.new(text).sections.map(section => section.code)
 }
 
 test "a code stays small when two pools have to finish in a certain order" {
