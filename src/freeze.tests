@@ -44,7 +44,7 @@ test "threads that could only release each other are frozen, unless one of them 
     == []
 }
 
-test "the frozen threads are those of the plain version, and none ever runs again" (seed: u64) {
+test "the frozen threads are those of the model, and none ever runs again" (seed: u64) {
   var rng = random.new(seed)
   game = model.random_game(edit rng)
   script = script_of(game.text())

@@ -143,7 +143,7 @@ test "a higher step limit lets a game finish, though its work piles up in a poll
   expect run_on(frames, "--max-steps 1000000") == all_passed()
 }
 
-test "so does ignoring yields for fewer steps" {
+test "ignoring yields for fewer steps lets a game finish, though its work piles up in a poll" {
   expect run_on(frames, "--ignore-yields 100") == all_passed()
 }
 
@@ -167,7 +167,7 @@ test "a poll doesn't time out if yields are never ignored" {
   expect run_on(timeout, "--ignore-yields 0") == all_passed()
 }
 
-const lost_wakeup = """
+const yielding_screen = """
   counter done
   event ready
   thread loader \{
@@ -185,7 +185,7 @@ const lost_wakeup = """
   }
   """
 
-const lost_wakeup_report = """
+const yielding_screen_report = """
   Ran 10,000 trials with seed 1, and up to 0 reversals in each.
   5,052 failed, from 1 cause.
 
@@ -202,10 +202,10 @@ const lost_wakeup_report = """
   """
 
 test "a lost wake-up behind a loading screen is a failure" {
-  expect run_on(lost_wakeup, "--reversals 0") == failed(lost_wakeup_report)
+  expect run_on(yielding_screen, "--reversals 0") == failed(yielding_screen_report)
 }
 
-const spin = """
+const spinning_screen = """
   counter done
   counter frames
   event ready
@@ -224,7 +224,7 @@ const spin = """
   }
   """
 
-const spin_report = """
+const spinning_screen_report = """
   Ran 600 trials with seed 2, and up to 0 reversals in each.
   98 failed, from 1 cause.
 
@@ -250,10 +250,10 @@ const spin_report = """
   """
 
 test "a freeze isn't hidden by the trials that a spinning screen has cut off" {
-  expect run_on(spin, "-n 600 --reversals 0 --seed 2") == failed(spin_report)
+  expect run_on(spinning_screen, "-n 600 --reversals 0 --seed 2") == failed(spinning_screen_report)
 }
 
-const held = """
+const abandoned_lock = """
   counter loaded
   lock cache
   thread loader \{
@@ -271,7 +271,7 @@ const held = """
   }
   """
 
-const held_report = """
+const abandoned_lock_report = """
   Ran 10,000 trials with seed 1, and up to 3 reversals in each.
   10,000 failed, from 1 cause.
 
@@ -289,10 +289,10 @@ const held_report = """
   """
 
 test "a freeze is reduced from a trial of a trillion steps" {
-  expect run_on(held, "--max-steps 1000000000000") == failed(held_report)
+  expect run_on(abandoned_lock, "--max-steps 1000000000000") == failed(abandoned_lock_report)
 }
 
-const chain = """
+const frozen_and_blocked = """
   counter loaded
   counter ticks
   lock cache
@@ -328,7 +328,7 @@ const chain = """
   }
   """
 
-const chain_steps = """
+const frozen_and_blocked_steps = """
     step  thread    line  action
        1  loader       7  acquire cache
        2  screen      28  loaded = 0  (now 0)
@@ -347,7 +347,7 @@ const chain_steps = """
   """
 
 test "a replay tells the frozen threads from those that are only blocked" {
-  expect replay_on(chain, "AUAAAAAFJRCT4II") == failed(chain_steps)
+  expect replay_on(frozen_and_blocked, "AUAAAAAFJRCT4II") == failed(frozen_and_blocked_steps)
 }
 
 const cancel = """
@@ -441,7 +441,7 @@ test "a background thread is to blame for the lock that it holds, and idle ones 
   expect run_on(streamer) == failed(streamer_report)
 }
 
-const early = """
+const unfinished_job = """
   counter decoded
   counter bytes
   event job auto
@@ -459,7 +459,7 @@ const early = """
   finally bytes == 64
   """
 
-const early_steps = """
+const unfinished_job_steps = """
     step  thread    line  action
        1  game         5  signal job
        2  worker.2     9  while 1 \{
@@ -476,7 +476,7 @@ const early_steps = """
   """
 
 test "a `finally` is checked wherever the background threads stand" {
-  expect replay_on(early, "GIAAAAAAAIAQAAIAADGN7TOP") == failed(early_steps)
+  expect replay_on(unfinished_job, "GIAAAAAAAIAQAAIAADGN7TOP") == failed(unfinished_job_steps)
 }
 
 const quit = """
@@ -511,7 +511,7 @@ test "nothing runs after the last foreground step" {
   expect replay_on(quit, "AMAAAAQAAEAAAAAAAC7WUHFL") == passed(quit_steps)
 }
 
-const queue = """
+const lock_chain = """
   lock disk
   lock cache
   event reply
@@ -540,7 +540,7 @@ const queue = """
   }
   """
 
-const queue_steps = """
+const lock_chain_steps = """
     step  thread    line  action
        1  reader       7  acquire disk
        2  streamer    12  acquire cache
@@ -554,7 +554,7 @@ const queue_steps = """
   """
 
 test "a deadlock is blamed on the front of each foreground thread's queue" {
-  expect replay_on(queue, "AIAAAAAELUBQTNQ") == failed(queue_steps)
+  expect replay_on(lock_chain, "AIAAAAAELUBQTNQ") == failed(lock_chain_steps)
 }
 
 const poll = """
@@ -676,13 +676,13 @@ test "a race is found though a thread's first step has to come after it" {
     == ["Cause 1: deadlock with no thread able to run, at line 10"]
 }
 
-test "so is one that two threads have to start after" {
+test "a race is found though two threads have to start after it" {
   set_time_limit(120s)
   expect causes_in(run_on(late_pair, "-n 1000000 --reversals 5"))
     == ["Cause 1: failed assertion, at line 14"]
 }
 
-test "a lock mends that race" {
+test "a lock mends a race that a thread has to start after" {
   locked = late_screen
     .replace("counter done", "counter done\nlock cache")
     .replace("local seen", "acquire cache\nlocal seen")
@@ -740,7 +740,7 @@ const idle_pool = """
   }
   """
 
-const idle_pool_steps = """
+const idle_pool_opening = """
   Ran 2,000 trials with seed 1, and up to 0 reversals in each.
   1,859 failed, from 1 cause.
 
@@ -774,7 +774,7 @@ test "a freeze beside an idle pool is reported" {
     at => "  worker.{at + 1} (background) can still run, at line 16: while 1 \{\n",
   )
   expect run_on(idle_pool, "-n 2000 --reversals 0")
-    == failed(idle_pool_steps + workers.join("") + idle_pool_ending)
+    == failed(idle_pool_opening + workers.join("") + idle_pool_ending)
 }
 
 const scene_lock = """
@@ -851,7 +851,7 @@ const ping_pong_report = """
 
   """
 
-test "so is one that's starved by two threads that wake each other" {
+test "a game that's starved by two threads that wake each other is told how to mend that" {
   expect run_on(ping_pong, "-n 1000 --reversals 0") == no_verdict(ping_pong_report)
   expect run_on(ping_pong.replace("wait pong", "wait pong\nyield")) == all_passed()
 }
@@ -873,7 +873,7 @@ test "bad input is refused" {
   }
 }
 
-const level = """
+const optional_lock = """
   counter jobs = 2
   counter use_lock
   counter loaded
@@ -899,7 +899,7 @@ const level = """
 
 test "the counters that were set are reported in the script's order" {
   set_time_limit(120s)
-  expect run_on(level, "--set use_lock=1 --set jobs=16")
+  expect run_on(optional_lock, "--set use_lock=1 --set jobs=16")
     == all_passed(set: "jobs = 16, use_lock = 1")
 }
 
@@ -924,7 +924,7 @@ test "a counter can be set to either extreme, or to what it already was" {
     == all_passed(set: "low = {low}, high = {high}, level = 3")
 }
 
-const pool = """
+const queued_jobs = """
   counter queued
   counter loaded
 
@@ -944,7 +944,7 @@ const pool = """
   """
 
 test "every trial starts from the value that was set, though threads change it" {
-  expect run_on(pool, "-n 500 --set queued=40 --seed 7")
+  expect run_on(queued_jobs, "-n 500 --set queued=40 --seed 7")
     == all_passed("500", seed: 7, set: "queued = 40")
 }
 
@@ -960,14 +960,14 @@ test "a bad --set is refused, by its name" {
     ("--set jobs=", "jobs: {not_a_number}"),
     ("--set jobs=1,use_lock=1", "jobs: {not_a_number}"),
   ] {
-    expect run_on(level, options) == refused("--set {message}")
+    expect run_on(optional_lock, options) == refused("--set {message}")
   }
 
-  expect run_on(level, "--set").exit_code == 2
+  expect run_on(optional_lock, "--set").exit_code == 2
   expect command_on(lost_update, "replay game AQAAAAIBAAAAAOFDV5SA --set score=1").exit_code == 2
 }
 
-test "so is one with a space in it, though that leaves a stray operand" {
+test "a --set with a space in it is refused by its name, though that leaves a stray operand" {
   for arguments in [
     "game --set jobs 16",
     "--set jobs 16 game",
@@ -975,10 +975,11 @@ test "so is one with a space in it, though that leaves a stray operand" {
     "game --set=jobs 16",
     "game --set use_lock=1 --set jobs -5",
   ] {
-    expect command_on(level, "run {arguments}") == refused("--set jobs: expected NAME=VALUE")
+    expect command_on(optional_lock, "run {arguments}")
+      == refused("--set jobs: expected NAME=VALUE")
   }
 
-  expect run_on(level, "--set jobs=1 use_lock=1")
+  expect run_on(optional_lock, "--set jobs=1 use_lock=1")
     == refused("too many arguments for SCRIPT: expected 1 (see --help)")
 }
 

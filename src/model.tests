@@ -1,4 +1,4 @@
-// A plain version of the language and the scheduler, with random games to try it on. It has its own
+// A slow model of the language and the scheduler, with random games to try it on. It has its own
 // syntax tree, and no queues, and calls nothing in the real code.
 import random { Rng }
 import ./outcome { Cause, FailureKind, Outcome }

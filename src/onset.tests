@@ -41,7 +41,7 @@ fn outcomes_along(game: model.Game, schedule: Schedule) -> List<Outcome> {
   List.filled_by(steps + 1, max_steps => game.play(Schedule { ..schedule, max_steps }).1)
 }
 
-test "each cause begins where it does in the plain version, however the run ends" (seed: u64) {
+test "each cause begins where it does in the model, however the run ends" (seed: u64) {
   var rng = random.new(seed)
   game = model.random_game(edit rng)
   (script, schedule) = (script_of(game.text()), game.random_schedule(edit rng))

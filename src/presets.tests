@@ -10,7 +10,7 @@ test "any number that a counter can hold is read" (drawn: Int) {
   expect parse("jobs={value}") == Preset { name: "jobs", value }
 }
 
-test "nothing else is" {
+test "a value that isn't a 64-bit number in decimal digits is refused" {
   expect parse("jobs") fails BadPreset { name: "jobs", problem: :no_value }
   for value in ["", "-", "+1", "--1", "1-", " 1", "1 ", "1,000", "1_000", "0x1", "1.0", "=1", "٣"] {
     expect parse("jobs={value}") fails BadPreset { name: "jobs", problem: :not_a_number }

@@ -33,7 +33,7 @@ test "on small games, nearly every cause is found and reduced to its fewest step
   expect possible >= 40 and found * 100 >= possible * 95 and minimal * 100 >= found * 90
 }
 
-test "so is nearly every freeze that's found" {
+test "on small games, nearly every freeze that's found is reduced to its fewest steps" {
   set_time_limit(120s)
 
   // Few of the games are endless, so it takes a low limit to cut their trials off.
@@ -85,7 +85,7 @@ test "a code stays small when two pools have to finish in a certain order" {
   expect codes.size == 1 and codes[0].size <= 48
 }
 
-test "so does the code of a trial that's cut off" {
+test "a cut-off's code stays small beside a pool of threads" {
   script = script_of(`counter n; thread a * 200 {; n += 1; }; thread s {; while 1 {; yield; }; }`)
   codes = codes_in(script, Settings { trials: 20, max_reversals: 3, max_steps: 1000, seed: 1 })
   expect codes.size == 1 and codes[0].size <= 48

@@ -5,7 +5,7 @@ type Pick = Int where 0 <= it < 6
 type Channel = Int where 0 <= it < 2
 type Call = add(Pick) | remove_first | park_first(Channel) | wake(Channel) | reset
 
-test "it agrees with a plain set and map" (calls: List<Call>) {
+test "it agrees with a model made of a set and a map" (calls: List<Call>) {
   var queue = RunQueue.new(2), ready = Set<Rank>(), parked = Map<Rank, Int>()
   queue.reset(129)
   for call in calls {

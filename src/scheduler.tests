@@ -47,7 +47,7 @@ test "a demotion is recorded as a spent budget and a lower slot" {
   }
 }
 
-test "any schedule of a random game goes as it does in the plain version" (seed: u64) {
+test "any schedule of a random game goes as it does in the model" (seed: u64) {
   var rng = random.new(seed)
   game = model.random_game(edit rng)
   script = script_of(game.text())

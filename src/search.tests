@@ -73,7 +73,7 @@ test "every order of a few steps is tried, wherever its switches fall" {
   expect untried_orders(lengths, "", 300_000) == []
 }
 
-test "so it is beside a thread that makes the run far longer" {
+test "every order of a few steps is tried beside a thread that makes the run far longer" {
   set_time_limit(120s)
   music = "background thread music \{; repeat {each(500, 50_000)} \{; }; }"
   expect untried_orders(each([2, 2], [2, 1, 1], [2, 2, 1]), music, 300_000) == []

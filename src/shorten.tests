@@ -35,7 +35,7 @@ test "it keeps the steps that unblock the failing thread" {
   expect shortened(code, [(0, none), (1, none)]) == schedule_of([(1, none), (0, none)], 9)
 }
 
-test "in the plain version too, a shortened schedule fails in the same way" (seed: u64) {
+test "in the model too, a shortened schedule fails in the same way" (seed: u64) {
   var rng = random.new(seed)
   game = model.random_game(edit rng)
   script = script_of(game.text())

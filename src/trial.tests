@@ -36,7 +36,7 @@ test "each order of priority and each step is about equally likely" {
   expect counts.size == 24 and counts.all(((_, step), count) => 1 <= step <= 4 and 60 < count < 140)
 }
 
-test "a trial's schedule repeats it, on a new scheduler and in the plain version" (seed: u64) {
+test "a trial's schedule repeats it, on a new scheduler and in the model" (seed: u64) {
   var rng = random.new(seed)
   game = model.random_game(edit rng)
   script = script_of(game.text())

@@ -9,7 +9,7 @@ test "the compiler's code for a random script is accepted" (seed: u64) {
   expect compile(script_of(random_code(edit rng))) is not none
 }
 
-test "so is its code for the deepest expressions" {
+test "the compiler's code for the deepest expressions is accepted" {
   nested = "{"(n + 1) * (".repeat(120)}n{")".repeat(120)}"
   condition = each(nested, "n" + " or n < 2".repeat(240), "not ".repeat(499) + "n")
   step = each("wait until", "assert", "n =")
