@@ -1,8 +1,7 @@
 import random
 import ./model
 import ./outcome { Outcome }
-import ./program { compile }
-import ./samples { schedule_of, script_of }
+import ./samples { each_program, schedule_of, script_of }
 import ./schedule { Schedule }
 import ./scheduler
 
@@ -14,7 +13,7 @@ test "a cause that holds, stops and holds again begins the first time" {
       + `thread b {; acquire m; }; thread screen {; while 1 {; }; }`
   )
   schedule = schedule_of([(0, none), (1, none), (2, none), (3, none)], 40)
-  program = if each(true, false) { compile(script) } else { none }
+  program = each_program(script)
   start = Engine.following(script, program, schedule)
   onsets = [List.filled(1, 11), [11, 14], [14]].map(lines => onset(script, start, 40, Cause {
     kind: :freeze,
@@ -30,7 +29,7 @@ test "a frozen background thread is to blame only once a foreground one queues b
     `lock m; event e; background thread a {; acquire m; wait e; };`
       + `thread game {; repeat 9 {; }; acquire m; }; background thread screen {; while 1 {; }; }`
   )
-  program = if each(true, false) { compile(script) } else { none }
+  program = each_program(script)
   start = Engine.following(script, program, schedule_of([(0, none), (1, none), (2, none)], 40))
   expect onset(script, start, 40, Cause { kind: :freeze, lines: [5] }) == 11
 }
@@ -45,7 +44,7 @@ test "each cause begins where it does in the model, however the run ends" (seed:
   var rng = random.new(seed)
   game = model.random_game(edit rng)
   (script, schedule) = (script_of(game.text()), game.random_schedule(edit rng))
-  program = if rng.chance(0.5) { compile(script) } else { none }
+  program = each_program(script)
   start = Engine.following(script, program, schedule)
   outcomes = outcomes_along(game, schedule)
 

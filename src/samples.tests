@@ -1,7 +1,7 @@
 // Scripts and helpers for the other modules' tests.
 import ./outcome { Outcome }
 import ./parser
-import ./program { compile }
+import ./program { Program, compile }
 import ./runner { Runner }
 import ./schedule { Schedule, Slot }
 import ./scheduler { Scheduler }
@@ -9,6 +9,11 @@ import ./script { Script, ThreadId }
 
 // Reads a script that's written with a semicolon for each line break.
 pub fn script_of(code: Str) -> Script { parser.parse(code.replace(";", "\n")) }
+
+// A test that calls this runs once with each kind of engine.
+pub fn each_program(script: Script) -> Program? {
+  if each(true, false) { compile(script) } else { none }
+}
 
 // Returns the thread that takes each step of the schedule.
 pub fn threads_run(script: Script, schedule: Schedule) -> List<ThreadId> {

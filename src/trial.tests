@@ -1,13 +1,7 @@
 import random
 import ./model
-import ./program { Program, compile }
-import ./samples { script_of, threads_run }
+import ./samples { each_program, script_of, threads_run }
 import ./scheduler { Scheduler }
-
-// A test that calls this runs once with each kind of engine.
-fn each_program(script: Script) -> Program? {
-  if each(true, false) { compile(script) } else { none }
-}
 
 test "a reversal demotes the running thread, to above or below an earlier one" {
   script = script_of(`thread a * 2 {; assert 1; assert 1; assert 1; }`)
