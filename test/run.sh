@@ -2,12 +2,18 @@
 # Tries the built program at full size: many trials, a long run and the most threads.
 set -eu
 
-# Runs the program with its output in the file `out`, and checks its exit code.
+# Runs the program, and checks its exit code. Its output goes to the file `out`.
 expect_exit() {
-  expected=$1
-  shift
+  expect_exit_within 0 "$@"
+}
+
+# Does the same, but stops the program after $1 seconds, unless that's 0.
+expect_exit_within() {
+  seconds=$1
+  expected=$2
+  shift 2
   code=0
-  "$PROGRAM" "$@" > out || code=$?
+  timeout "$seconds" "$PROGRAM" "$@" > out || code=$?
   [ "$code" = "$expected" ] || { echo "$*: exit code $code, not $expected"; exit 1; }
 }
 
@@ -157,18 +163,19 @@ expect_exit 1 replay many "$(first_code)"
 [ "$(sed -n 1p out)" = "Set c1 = -1$values." ]
 [ "$(grep '^  Counters' out)" = "  Counters: c1 = 0$values, kept = 5" ]
 
-# Shortening takes about a second, even if each step wakes a crowd that then blocks again.
+# Shortening takes about a second, even if each step wakes a crowd that then blocks again. $1
+# names the script, and the rest are the crowd's steps.
 expect_quick_failure() {
+  crowd=$1
+  shift
   printf '%s\n' 'counter n' 'lock m' 'event turn auto' 'thread first {' 'signal turn' '}' \
-    'thread worker * 700 {' "$@" '}' 'finally n == 0' > crowd
-  code=0
-  timeout 12 "$PROGRAM" run crowd --trials 1 --seed 2 > out || code=$?
-  [ "$code" = 1 ] || { echo "a crowd that does '$*': exit code $code, not 1"; exit 1; }
+    'thread worker * 700 {' "$@" '}' 'finally n == 0' > "$crowd"
+  expect_exit_within 12 1 run "$crowd" --trials 1 --seed 2
 }
 
-expect_quick_failure 'n += 1' 'wait until n == 700'
-expect_quick_failure 'acquire m' 'yield' 'n += 1' 'release m'
-expect_quick_failure 'wait turn' 'yield' 'n += 1' 'signal turn'
+expect_quick_failure counter_crowd 'n += 1' 'wait until n == 700'
+expect_quick_failure lock_crowd 'acquire m' 'yield' 'n += 1' 'release m'
+expect_quick_failure event_crowd 'wait turn' 'yield' 'n += 1' 'signal turn'
 
 # A freeze takes a few seconds, though 200 workers wait for a job while the frames are counted.
 cat > pool <<END
@@ -200,9 +207,7 @@ background thread renderer {
   }
 }
 END
-code=0
-timeout 40 "$PROGRAM" run pool > out || code=$?
-[ "$code" = 1 ] || { echo "a freeze beside an idle pool: exit code $code, not 1"; exit 1; }
+expect_exit_within 40 1 run pool
 expect_line '^Cause 1: freeze while other threads run, at line 11$'
 
 # Output that's lost gives a message and 101, whatever the verdict and however much there was.
