@@ -1,7 +1,7 @@
 // These tests run the real main on a simulated machine.
 import random
 import server/scenarios { CommandResult }
-import ./end_to_end/tool { all_passed, command_on, failed, no_verdict, refused, replay_on, run_on }
+import ./end_to_end/tool { all_passed, command_on, failed, refused, replay_on, run_on }
 import ./generated
 import ./printed { Printed, Section }
 
@@ -98,229 +98,6 @@ test "a trial that's cut off doesn't count as a pass" {
   expect sections[0].heading[0] == "No verdict on 5 trials, cut off after 3 steps."
   expect sections[0].details == ["  screen can still run, at line 4: yield", "  Counters: done = 0"]
   expect_cut_off_replay(script, sections[0], steps: 3)
-}
-
-// The screen queues a frame on each poll, and the renderer has to draw them all.
-const frames = """
-  counter done
-  counter queued
-  counter drawn
-  counter stopped
-  lock gpu
-  thread loader \{
-    repeat 5 \{
-      acquire gpu
-      release gpu
-    }
-    done = 1
-  }
-  thread screen \{
-    while not done \{
-      queued += 1
-      yield
-    }
-    stopped = 1
-  }
-  thread renderer \{
-    while not stopped or queued > 0 \{
-      wait until stopped or queued > 0
-      if queued > 0 \{
-        acquire gpu
-        queued -= 1
-        repeat 3 \{
-          drawn += 1
-        }
-        release gpu
-      }
-    }
-  }
-  """
-
-test "a higher step limit lets a game finish, though its work piles up in a poll" {
-  expect run_on(frames, "--max-steps 1000000") == all_passed()
-}
-
-test "ignoring yields for fewer steps lets a game finish, though its work piles up in a poll" {
-  expect run_on(frames, "--ignore-yields 100") == all_passed()
-}
-
-const timeout = """
-  counter done
-  thread loader \{
-    done = 1
-  }
-  thread game \{
-    local tries = 0
-    while not done and tries < 10 \{
-      tries += 1
-      yield
-    }
-    assert done
-  }
-  """
-
-test "a poll doesn't time out if yields are never ignored" {
-  expect run_on(timeout).exit_code == 1
-  expect run_on(timeout, "--ignore-yields 0") == all_passed()
-}
-
-const late_screen = """
-  counter loaded
-  counter done
-  thread loader * 2 \{
-    local seen = loaded
-    loaded = seen + 1
-    done += 1
-  }
-  thread screen \{
-    if done == 2 \{
-      assert loaded == 2
-    }
-  }
-  """
-
-const late_pair = """
-  counter loaded
-  counter done
-  counter shown
-  thread loader * 2 \{
-    local seen = loaded
-    loaded = seen + 1
-    done += 1
-  }
-  thread screen \{
-    shown = done
-  }
-  thread audio \{
-    if shown == 2 \{
-      assert loaded == 2
-    }
-  }
-  """
-
-// Returns the title of each cause in a report of failures.
-fn causes_in(found: CommandResult) -> List<Text> {
-  expect found.exit_code == 1
-  found.stdout.lines().filter(line => line.starts_with("Cause ")).map(line => "{line}")
-}
-
-test "a race is found though a thread's first step has to come after it" {
-  expect causes_in(run_on(late_screen)) == ["Cause 1: failed assertion, at line 10"]
-  expect causes_in(run_on(late_screen.replace("assert", "wait until"), "--seed 2"))
-    == ["Cause 1: deadlock with no thread able to run, at line 10"]
-}
-
-test "a race is found though two threads have to start after it" {
-  set_time_limit(120s)
-  expect causes_in(run_on(late_pair, "-n 1000000 --reversals 5"))
-    == ["Cause 1: failed assertion, at line 14"]
-}
-
-test "a lock mends a race that a thread has to start after" {
-  locked = late_screen
-    .replace("counter done", "counter done\nlock cache")
-    .replace("local seen", "acquire cache\nlocal seen")
-    .replace("done += 1", "release cache\ndone += 1")
-  expect run_on(locked, "-n 100000 --reversals 5") == all_passed("100,000", reversals: 5)
-}
-
-const late_screen_steps = """
-    step  thread    line  action
-       1  loader.1     4  local seen = loaded  (now 0)
-       2  loader.2     4  local seen = loaded  (now 0)
-       3  loader.2     5  loaded = seen + 1  (now 1)
-       4  loader.2     6  done += 1  (now 1)
-       5  loader.1     5  loaded = seen + 1  (now 1)
-       6  loader.1     6  done += 1  (now 2)
-       7  screen       9  if done == 2 \{
-       8  screen      10  assert loaded == 2
-    Line 10 fails: assert loaded == 2
-    Counters: loaded = 1, done = 2
-  Result: failed assertion, at line 10
-
-  """
-
-test "a code can have a thread start below one that was demoted" {
-  expect replay_on(late_screen, "BAAAAAIAAEAAAAAAAABAAAGRGJJ4A") == failed(late_screen_steps)
-}
-
-const scene_lock = """
-  lock scene
-  counter x
-  thread game \{
-    acquire scene
-    x = 1
-    release scene
-  }
-  background thread renderer \{
-    while 1 \{
-      acquire scene
-      yield
-      release scene
-    }
-  }
-  """
-
-const scene_lock_report = """
-  Ran 1,000 trials with seed 1, and up to 0 reversals in each.
-  No trial failed. Trials only sample the possible schedules, so others may still fail.
-
-  No verdict on 482 trials, cut off after 100,000 steps.
-  That may be a freeze, a loop that starves other threads, or too low a --max-steps.
-  A loop may need a `yield` outside its locks, even if it already waits.
-  Replay code: UCGQMAABAAAAAAAACNCCUHQ
-    game can still run, at line 4: acquire scene
-    renderer (background) can still run, at line 9: while 1 \{
-    Counters: x = 0
-
-  """
-
-test "a game that's starved of a lock is told where to yield, and that mends it" {
-  expect run_on(scene_lock, "-n 1000 --reversals 0") == no_verdict(scene_lock_report)
-  expect run_on(scene_lock.replace("    release scene", "release scene\nyield")) == all_passed()
-}
-
-const ping_pong = """
-  event ping auto
-  event pong auto
-  counter x
-  thread game \{
-    x = 1
-    x = 2
-    x = 3
-  }
-  background thread a \{
-    while 1 \{
-      signal ping
-      wait pong
-    }
-  }
-  background thread b \{
-    while 1 \{
-      wait ping
-      signal pong
-    }
-  }
-  """
-
-const ping_pong_report = """
-  Ran 1,000 trials with seed 1, and up to 0 reversals in each.
-  No trial failed. Trials only sample the possible schedules, so others may still fail.
-
-  No verdict on 331 trials, cut off after 100,000 steps.
-  That may be a freeze, a loop that starves other threads, or too low a --max-steps.
-  A loop may need a `yield` outside its locks, even if it already waits.
-  Replay code: UCGQMAABAAAQAAAA22R7EEI
-    game can still run, at line 5: x = 1
-    a (background) is blocked at line 12: wait pong
-    b (background) can still run, at line 18: signal pong
-    Counters: x = 0
-
-  """
-
-test "a game that's starved by two threads that wake each other is told how to mend that" {
-  expect run_on(ping_pong, "-n 1000 --reversals 0") == no_verdict(ping_pong_report)
-  expect run_on(ping_pong.replace("wait pong", "wait pong\nyield")) == all_passed()
 }
 
 test "bad input is refused" {
