@@ -1,6 +1,6 @@
 // Loops that yield: trials that ignore their yields, and games that they starve.
 import server/scenarios
-import ./tool { all_passed, no_verdict, run_on }
+import ./tool { all_passed, failed, no_verdict, run_on }
 
 with scenarios
 
@@ -66,6 +66,79 @@ const timeout = """
 test "a poll doesn't time out if yields are never ignored" {
   expect run_on(timeout).exit_code == 1
   expect run_on(timeout, "--ignore-yields 0") == all_passed()
+}
+
+const splash = """
+  counter done
+  counter busy
+  thread game \{
+    local tries = 0
+    while not done and tries < 6 \{
+      tries += 1
+      yield
+    }
+    if not done \{
+      busy = 1
+      busy = 0
+    }
+  }
+  thread loader \{
+    assert not busy
+    done = 1
+  }
+  thread screen \{
+    while 1 \{
+      yield
+    }
+  }
+  """
+
+const splash_report = """
+  Ran 20,000 trials with seed 3, and up to 3 reversals in each.
+  14 failed, from 1 cause.
+
+  Cause 1: failed assertion, at line 15
+  Seen in 14 trials. The shortest took 23 steps.
+  Replay code: C4LQAFQBEB5QB7A
+    step  thread  line  action
+       1  game       4  local tries = 0  (now 0)
+       2  game       5  while not done and tries < 6 \{
+       3  game       6  tries += 1  (now 1)
+       4  game       7  yield
+       5  game       5  while not done and tries < 6 \{
+       6  game       6  tries += 1  (now 2)
+       7  game       7  yield
+       8  game       5  while not done and tries < 6 \{
+       9  game       6  tries += 1  (now 3)
+      10  game       7  yield
+      11  game       5  while not done and tries < 6 \{
+      12  game       6  tries += 1  (now 4)
+      13  game       7  yield
+      14  game       5  while not done and tries < 6 \{
+      15  game       6  tries += 1  (now 5)
+      16  game       7  yield
+      17  game       5  while not done and tries < 6 \{
+      18  game       6  tries += 1  (now 6)
+      19  game       7  yield
+      20  game       5  while not done and tries < 6 \{
+      21  game       9  if not done \{
+      22  game      10  busy = 1  (now 1)
+      23  loader    15  assert not busy
+    Line 15 fails: assert not busy
+    Counters: done = 0, busy = 1
+
+  No verdict on 19,986 trials, cut off after 2,000 steps.
+  That may be a freeze, a loop that starves other threads, or too low a --max-steps.
+  A loop may need a `yield` outside its locks, even if it already waits.
+  Replay code: 2AHQAAAAALPLEU22
+    screen can still run, at line 19: while 1 \{
+    Counters: done = 1, busy = 0
+
+  """
+
+test "a race that follows a timeout is found, and the trials that were cut off are reported too" {
+  expect run_on(splash, "-n 20000 --max-steps 2000 --ignore-yields 40 --seed 3")
+    == failed(splash_report)
 }
 
 const scene_lock = """
