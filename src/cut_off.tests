@@ -1,7 +1,8 @@
 import random
 import ./generated
 import ./samples { schedule_of, script_of }
-import ./search { Settings }
+import ./search
+import ./search_settings { Settings }
 
 test "a freeze that isn't recognized isn't swapped for a poll that starves the loader" {
   script = script_of(

@@ -12,7 +12,8 @@ import ./report { Report }
 import ./schedule { Schedule }
 import ./scheduler
 import ./script { Script }
-import ./search { Count, Settings, Steps, default_max_steps }
+import ./search
+import ./search_settings { Count, Settings, Steps, default_max_steps }
 import ./transcript
 
 // Looks for races in a script of a game's threads.

@@ -6,7 +6,8 @@ import ./replay_code
 import ./schedule { Schedule }
 import ./scheduler
 import ./script { Script }
-import ./search { Findings, Group, Settings }
+import ./search { Findings, Group }
+import ./search_settings { Settings }
 import ./shorten { shorten }
 import ./transcript
 

@@ -1,34 +1,15 @@
 // Runs many trials on all cores, and groups those that don't pass by how they ended.
 import parallel
-import random { Rng }
 import ./engine { Engine, is_code_for }
+import ./mix { Experience, Mix }
 import ./outcome { Outcome }
 import ./program { Program, compile }
 import ./schedule { Schedule }
 import ./script { Script }
+import ./search_settings { Settings, default_max_steps }
 import ./trial { Plan }
 
-pub const default_max_steps = 100_000
-
 const parts_per_round = 32
-
-// By default, a stretched trial ignores yields for at most a quarter of the step limit, so that a
-// game whose polls have no timeout still has room to finish.
-const eager_share = 4
-
-// However long the run is, half of the probes keep their reversals within this many steps.
-const few_steps = 32
-
-pub type Count = Int where it >= 1, "has to be at least 1"
-pub type Steps = Int where it >= 0, "can't be negative"
-
-pub data Settings {
-  trials: Count,
-  max_reversals: u8,
-  max_steps: Count,
-  seed: u64,
-  ignore_yields: Steps? = none,
-}
 
 // The example is the group's shortest trial, and the earliest of those.
 pub data Group { trials: Int, example: Schedule }
@@ -36,8 +17,8 @@ pub data Group { trials: Int, example: Schedule }
 pub type Findings {
   pub readonly passed: Int = 0,
   pub readonly groups: Map<Outcome, Group> = Map(),  // These are in order of first appearance.
-  longest: Int = 0,  // This is the estimate of how many steps a run can take.
-  longest_within_default: Int = 0,  // This leaves out runs that the default limit would cut off.
+  longest: Int = 0,  // These two are for the next round's Experience.
+  longest_within_default: Int = 0,
 }
   claim not @groups.has(:passed)
 
@@ -66,6 +47,7 @@ fn search_with(script: Script, program: Program?, settings: Settings) -> Finding
   while done < settings.trials {
     invariant findings.total() == done and 0 <= done <= settings.trials
 
+    earlier = findings.experience()
     round = min(max(done, 1), settings.trials - done)
     part_size = round.ceil_div(parts_per_round)
     parts = parallel.filled_by(round.ceil_div(part_size), part => {
@@ -74,7 +56,7 @@ fn search_with(script: Script, program: Program?, settings: Settings) -> Finding
         script,
         program,
         settings,
-        findings,
+        earlier,
         done + skipped,
         min(part_size, round - skipped),
       )
@@ -96,7 +78,7 @@ fn run_trials(
   script: Script,
   program: Program?,
   settings: Settings,
-  earlier: Findings,
+  earlier: Experience,
   first: Int,
   count: Int,
 ) -> Findings {
@@ -117,32 +99,10 @@ fn run_trials(
     plan.eager_steps <= (settings.ignore_yields else default_max_steps)
   }
 
-  usual = min(earlier.longest, settings.max_steps)
-  most_eager = eager_limit(settings, earlier)
-  may_be_endless = earlier.groups.any((outcome, _) => outcome.is_cut_off())
-  has_yields = script.steps.any(step => step.action is :yield)
+  mix = Mix.new(script, settings, earlier)
   var findings = Findings {}, engine = Engine.new(script, program), plan = Plan.new()
   for trial in first..first + count {
-    var rng = random.stream(settings.seed, trial)
-    is_eager = has_yields and most_eager > 0 and rng.chance(0.5)
-    is_stretched = if may_be_endless { rng.chance(0.5) } else { is_eager and rng.chance(0.25) }
-    furthest = if is_eager { max(usual, most_eager) } else { settings.max_steps }
-    horizon = if is_stretched { stretch(edit rng, usual, furthest) } else { usual }
-    if settings.is_probe(trial) {
-      reach = if rng.chance(0.5) { min(horizon, few_steps >> rng.below(4)) } else { horizon }
-      plan.draw(edit rng, script.threads.size, settings.max_reversals, reach, has_late_starts: true)
-    } else {
-      plan.draw(edit rng, script.threads.size, settings.turn_of(trial), horizon)
-    }
-
-    if is_eager {
-      // A random step is seldom close to the number that was asked for.
-      goes_all_the_way = settings.ignore_yields is not none and rng.chance(0.25)
-      plan.make_eager(
-        if goes_all_the_way { most_eager } else { 1 + rng.below(min(horizon, most_eager)) }
-      )
-    }
-
+    kind = mix.draw(trial, edit plan)
     plan.run(script, edit engine, settings.max_steps)
 
     outcome = engine.outcome(script)
@@ -151,39 +111,18 @@ fn run_trials(
     }
 
     findings.record(outcome, engine)
-
-    // A stretched or eager trial may be long only because it let a thread spin.
-    if not outcome.is_cut_off() and not is_stretched and not is_eager {
-      findings.note_length(engine.steps())
-    }
+    if kind.has_usual_length() and not outcome.is_cut_off() { findings.note_length(engine.steps()) }
   }
 
   findings
 }
 
-// The trials take turns at planning 0, 1, 2 and so on up to the most reversals.
-fn Settings.turn_of(self, trial: Int) -> Int { trial % (Int(@max_reversals) + 1) }
-
-// A probe looks for the shallow races that the other trials miss: those that a thread has to start
-// after, and those in the first steps of a long run. It's less likely to find any other, so most
-// probes take the turn of a trial with no reversals, which tries nothing that the rest don't.
-fn Settings.is_probe(self, trial: Int) -> Bool {
-  lap = trial / (Int(@max_reversals) + 1)
-  @max_reversals > 0 and if @turn_of(trial) == 0 { lap % 4 != 0 } else { lap % 16 == 15 }
-}
-
-// Returns the most steps for which a trial may ignore yields. A poll can make work for the other
-// threads all that time, so this mustn't grow with a limit that was raised to let them finish it.
-fn eager_limit(settings: Settings, earlier: Findings) -> Int {
-  if settings.ignore_yields is some(asked) { return min(asked, settings.max_steps) }
-  limit = min(settings.max_steps, default_max_steps)
-  earlier.longest_within_default.clamp(limit / eager_share, limit)
-}
-
-// The usual runs don't show how late a race may come if a game's main loop never ends, or if a poll
-// has a timeout that they never reach. So this picks a horizon at any scale up to the furthest.
-fn stretch(edit rng: Rng, usual: Int, furthest: Int) -> Int {
-  furthest >> rng.below(u64(furthest / usual).bit_width())
+fn Findings.experience(self) -> Experience {
+  Experience {
+    longest: @longest,
+    longest_within_default: @longest_within_default,
+    has_cut_off: @groups.any((outcome, _) => outcome.is_cut_off()),
+  }
 }
 
 fn Findings.note_length(edit self, steps: Int) {

@@ -4,6 +4,7 @@ import ./model
 import ./outcome { Cause }
 import ./parser
 import ./samples { script_of }
+import ./search_settings { Count }
 
 fn settings(trials: Count, max_reversals: u8, seed: u64 = 1) -> Settings {
   Settings { trials, max_reversals, max_steps: 200, seed }

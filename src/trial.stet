@@ -1,4 +1,5 @@
-// One trial of probabilistic concurrency testing (Burckhardt and others, ASPLOS 2010).
+// One trial of probabilistic concurrency testing (Burckhardt and others, ASPLOS 2010). These are
+// the parts that a trial is planned from, and src/mix.stet chooses among them.
 import random { Rng }
 import ./engine { Engine }
 import ./run_queue { Rank }
@@ -12,31 +13,28 @@ type Reversal { step: Int, rank: Rank }
 pub type Plan {
   slots: List<Slot?> = [],  // This is indexed by rank. A spare rank, for a reversal, has none.
   reversals: List<Reversal> = [],
-  pub readonly eager_steps: Int = 0,
+  pub eager_steps: Int = 0,  // The trial ignores the yields in this many of its first steps.
 }
 
 pub fn Plan.new() -> Plan { Plan {} }
 
-// Gives the threads random priorities, and plans reversals among the first `horizon` steps.
-pub fn Plan.draw(
-  edit self,
-  edit rng: Rng,
-  threads: Size,
-  reversals: Size,
-  horizon: Int,
-  has_late_starts: Bool = false,
-) {
-  @eager_steps = 0
+// Gives the threads random priorities, with a spare rank below them for each reversal.
+pub fn Plan.draw_priorities(edit self, edit rng: Rng, threads: Size, spare_ranks: Size) {
   @slots.clear()
   for thread in 0..threads { @slots.push(Slot { thread: ThreadId(thread) }) }
   rng.shuffle(edit @slots)
-  @slots.grow_by(reversals, none)
+  @slots.grow_by(spare_ranks, none)
+}
 
-  // A thread can't be demoted before its first step, so it has to start below a spare rank if that
-  // step is to come after a demoted thread's. A drop that passes no thread would be wasted, so the
-  // top two stay where they are.
-  if has_late_starts { rng.shuffle(edit @slots[min(threads, 2)..]) }
+// A thread can't be demoted before its first step, so it has to start below a spare rank if that
+// step is to come after a demoted thread's. A drop that passes no thread would be wasted, so the
+// top two stay where they are.
+pub fn Plan.scatter_spare_ranks(edit self, edit rng: Rng, threads: Size) {
+  rng.shuffle(edit @slots[min(threads, 2)..])
+}
 
+// Plans a reversal to each spare rank, among the first `horizon` steps.
+pub fn Plan.draw_reversals(edit self, edit rng: Rng, horizon: Int) {
   // The ranks are given out before the steps are sorted, so a thread that's demoted later may still
   // end up above one that was demoted earlier. Some races need that.
   @reversals.clear()
@@ -49,9 +47,6 @@ pub fn Plan.draw(
     }
   }
 }
-
-// Has the trial ignore yields in its first steps, so that a polling thread can starve the others.
-pub fn Plan.make_eager(edit self, steps: Int) { @eager_steps = steps }
 
 // Runs the trial, and leaves the engine where it ended.
 pub fn Plan.run(self, script: Script, edit engine: Engine, max_steps: Int) {

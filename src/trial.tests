@@ -23,7 +23,8 @@ test "a reversal demotes the running thread, to above or below an earlier one" {
 test "each order of priority and each step is about equally likely" {
   var rng = random.new(1), plan = Plan.new(), counts = Map<(List<ThreadId>, Int), Int>()
   for _ in 0..2400 {
-    plan.draw(edit rng, 3, 1, 4)
+    plan.draw_priorities(edit rng, threads: 3, spare_ranks: 1)
+    plan.draw_reversals(edit rng, horizon: 4)
     counts.increment((plan.slots.filter_map(slot => slot?.thread), plan.reversals[0].step))
   }
 
@@ -37,8 +38,10 @@ test "a trial's schedule repeats it, on a new scheduler and in the model" (seed:
   program = each_program(script)
   var plan = Plan.new(), reused = Engine.new(script, program)
   for reversals in 0..8 {
-    plan.draw(edit rng, script.threads.size, reversals, 20, has_late_starts: rng.chance(0.5))
-    if rng.chance(0.5) { plan.make_eager(rng.between(1, 20)) }
+    plan.draw_priorities(edit rng, script.threads.size, spare_ranks: reversals)
+    if rng.chance(0.5) { plan.scatter_spare_ranks(edit rng, script.threads.size) }
+    plan.draw_reversals(edit rng, horizon: 20)
+    plan.eager_steps = if rng.chance(0.5) { rng.between(1, 20) } else { 0 }
     plan.run(script, edit reused, rng.between(1, 100))
     schedule = reused.schedule()
 
