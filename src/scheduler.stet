@@ -3,9 +3,10 @@
 part proofs/scheduler
 
 import ./blame
+import ./channels { channel_count, channel_of, yielded }
 import ./endings { Fault, action_of, is_blocked, is_cause }
 import ./form { is_well_formed }
-import ./kernel { Kernel, Obstacle, obstacle_of }
+import ./kernel { Kernel, obstacle_of }
 import ./outcome { Cause, Outcome }
 import ./race as races { Race, is_run_of }
 import ./run_queue { Place, Rank, RunQueue }
@@ -13,22 +14,6 @@ import ./schedule { Schedule, Slot, are_among, slots_in }
 import ./script { Script, Step, ThreadId, finished }
 import ./watches { Watches }
 import ./world as worlds { World }
-
-// A thread that yields stays on this channel until no other is ready, or until the next reversal.
-pub const yielded = 0
-
-pub inline fn channel_of(obstacle: Obstacle) -> Size {
-  match obstacle {
-    :forever => 1
-    :condition(step) => 2 + 3 * Int(step)
-    :lock(lock) => 3 + 3 * Int(lock)
-    :event(event) => 4 + 3 * Int(event)
-  }
-}
-
-fn channel_count(script: Script) -> Size {
-  2 + 3 * max(script.steps.size, max(script.locks.size, script.events.size))
-}
 
 // A slot in a run. `successor` is the rank of the same thread's next slot.
 type Entry { slot: Slot, used: Int = 0, successor: Rank? = none }

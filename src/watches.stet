@@ -1,9 +1,9 @@
 // Keeps track of which `wait until` steps a write to each counter has to wake. A step watches a
 // counter from when a thread blocks there until a write finds none waiting. So a write takes no
 // time for threads that wait on other counters, or for steps where nobody waits.
+import ./channels { channel_of, yielded }
 import ./form { reads }
 import ./run_queue { Place, RunQueue }
-import ./scheduler { channel_of, yielded }
 import ./script { Script }
 
 // Shortening makes one of these for each run, so a step only gets a list once a thread blocks
