@@ -22,7 +22,11 @@ type Entry { slot: Slot, used: Int = 0, successor: Rank? = none }
 pub type Scheduler {
   pub readonly kernel: Kernel,
   pub readonly steps: Int = 0,
-  pub readonly blocks: Int = 0,  // This counts each time that a thread was found to be blocked.
+
+  // This counts each time that a thread was found to be blocked. It's part of shortening's measure
+  // of work, so a change to when threads are woken could change reports (src/allowance.stet).
+  pub readonly blocks: Int = 0,
+
   eager_steps: Int = 0,
   failure: Cause? = none,
   awaited: Size? = none,  // This is the first foreground thread that hasn't finished.
@@ -337,6 +341,11 @@ pub fn Scheduler.demote(edit self, spare_rank: Rank) {
   @reverse(rank, spare_rank)
 }
 
+// Has each thread at a `wait until` looked at again. That changes `blocks`, but none of the steps.
+pub fn Scheduler.wake_every_wait_until(edit self) {
+  for step in @kernel.positions { _ = @queue.wake(channel_of(:condition(step))) }
+}
+
 pub fn Scheduler.outcome(self, script: Script) -> Outcome {
   claim if @is_sound(script) {
     is_real(result, script, @kernel) and endings.is_ending(@kernel.world(), script, result)
@@ -383,28 +392,6 @@ pub fn Scheduler.after(script: Script, schedule: Schedule) -> Scheduler {
   var scheduler = Scheduler.following(script, schedule)
   scheduler.run_until(script, schedule.max_steps)
   scheduler
-}
-
-// Estimates what it takes to run schedules like this one, and stops counting at `enough`. A step
-// may wake a whole crowd that then blocks again, which can cost far more than the steps do. Another
-// schedule may write other counters, so this has each watched one wake every `wait until`.
-pub fn work_of(script: Script, schedule: Schedule, enough: Int) -> Int {
-  var scheduler = Scheduler.following(script, schedule)
-  loop {
-    steps = scheduler.steps
-    var wakes = false
-    scheduler.watch_until(script, min(steps + 1, schedule.max_steps), (_, step, _) => {
-      wakes = step.action is :assign(:counter(index), _) and script.counters[index].is_watched
-    })
-
-    work = script.threads.size + scheduler.steps + scheduler.blocks
-    if scheduler.steps == steps or work >= enough { return work }
-    if wakes {
-      for step in scheduler.kernel.positions {
-        _ = scheduler.queue.wake(channel_of(:condition(step)))
-      }
-    }
-  }
 }
 
 pub fn run(script: Script, schedule: Schedule) -> Run {

@@ -1,5 +1,6 @@
 // Shortens a schedule without changing how it ends. The passes only propose edits, and an edit is
 // kept if a real run of it ends the same way and is simpler. The result may not be the shortest.
+import ./allowance { runs_allowed }
 import ./engine { Engine }
 import ./onset { onset }
 import ./outcome { Outcome }
@@ -8,11 +9,6 @@ import ./regroup { regroup }
 import ./schedule { Schedule, Slot }
 import ./scheduler { Run }
 import ./script { Script }
-
-// Shortening stops after this much work, or this many runs of a long schedule. It isn't timed, so
-// that every machine gets the same result.
-const work_allowance = 20_000_000
-const run_allowance = 300
 
 type OutOfRuns {}
 
@@ -43,19 +39,12 @@ pub fn shorten(script: Script, schedule: Schedule, outcome: Outcome) -> Schedule
   var shortener = Shortener { script, engine, best: schedule, run, runs_left: 0 }
   if outcome.is_freeze() { _ = shortener.offer(schedule.slots, schedule.eager_steps) }
 
-  shortener.runs_left = shortener.allowance()
+  shortener.runs_left = runs_allowed(script, shortener.best, shortener.run.steps)
   shortener.simplify() catch OutOfRuns(_) {}
 
   // This brings max_steps down to the length of the run.
   _ = shortener.offer(shortener.best.slots, shortener.best.eager_steps)
   shortener.best
-}
-
-// Only the Scheduler can measure the work, so it isn't asked if the steps alone settle the answer.
-fn Shortener.allowance(self) -> Int {
-  enough = work_allowance / run_allowance
-  if @run.steps >= enough { return run_allowance }
-  max(run_allowance, work_allowance / scheduler.work_of(@script, @best, enough))
 }
 
 // Fewer steps matter most, then fewer slots and reversals, then earlier reversals, and then
