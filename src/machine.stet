@@ -6,7 +6,7 @@ import ./moves {
 import ./outcome { FailureKind }
 import ./program {
   Address, Cell, Cells, Instruction, Layout, Link, Opcode, Program, ThreadIndex, calculate,
-  max_cells, max_threads, no_holder,
+  max_cells, max_machine_threads, no_holder,
 }
 import ./schedule { Budget }
 
@@ -22,8 +22,9 @@ pub data Machine {
   awaited: u64 = 0,  // These foreground threads haven't finished. Its bits go by thread, not place.
   traced: u64 = 0,  // This counts the additions to `trace`.
   last_place: ThreadIndex = 0,  // This took the latest step.
-  threads: [ThreadIndex; max_threads] = [0; max_threads],  // This is indexed by place,
-  positions: [Address; max_threads] = [0; max_threads],  // and this by thread.
+  // This is indexed by place,
+  threads: [ThreadIndex; max_machine_threads] = [0; max_machine_threads],
+  positions: [Address; max_machine_threads] = [0; max_machine_threads],  // and this by thread.
   cells: Cells = [0; max_cells],
 
   // A write to a cell wakes these threads. Waking too many does no harm.
@@ -55,7 +56,7 @@ pub spec fn Machine.state(self, layout: Layout, phase: Phase) -> State {
     phase,
     steps: @steps,
     eager_steps: @eager_steps,
-    threads: @threads[..min(@placed, max_threads)],
+    threads: @threads[..min(@placed, max_machine_threads)],
     awake: @awake,
     yielded: @yielded,
     positions: @positions,
@@ -86,14 +87,18 @@ spec fn Machine.is_in(self, layout: Layout, turn: Turn) -> Bool {
 
 // Each place that's in use has a different one of the script's threads.
 pub spec fn Machine.is_placed(self, layout: Layout) -> Bool {
-  @placed <= max_threads and every place in 0..@placed {
+  @placed <= max_machine_threads and every place in 0..@placed {
     @threads[place] < layout.locks_at
       and every higher in 0..place { @threads[higher] != @threads[place] }
   }
 }
 
 // Only places that are in use are ever awake. One that's asleep waits on all that it depends on.
-pub spec fn Machine.has_waiters(self, program: Program, positions: [Address; max_threads]) -> Bool {
+pub spec fn Machine.has_waiters(
+  self,
+  program: Program,
+  positions: [Address; max_machine_threads],
+) -> Bool {
   has_only_below(@awake, @placed) and every cell: Cell {
     if cell < program.cells.size {
       has_only_below(@waiters[cell], @placed) and every place: ThreadIndex {

@@ -2,7 +2,7 @@
 // Machine and the Skipper are proved to make only these moves. None of this is compiled.
 import ./outcome { FailureKind }
 import ./program {
-  Address, Cell, Cells, Instruction, Opcode, Program, ThreadIndex, max_cells, max_threads,
+  Address, Cell, Cells, Instruction, Opcode, Program, ThreadIndex, max_cells, max_machine_threads,
   no_holder, result_of,
 }
 
@@ -22,7 +22,7 @@ pub data State {
   threads: List<ThreadIndex>,  // This is indexed by place, as are the next two.
   awake: u64,
   yielded: u64,
-  positions: [Address; max_threads],
+  positions: [Address; max_machine_threads],
   budgets: List<Int>,
   holders: List<Int>,
   cells: Cells,           // This has 0 in place of the budgets and the holders.
@@ -251,7 +251,7 @@ pub spec fn holder_at(program: Program, holders: [Int], address: Address) -> Int
 // The chain of holders that the waiter waits for gets to `start`.
 pub spec fn comes_back(
   program: Program,
-  positions: [Address; max_threads],
+  positions: [Address; max_machine_threads],
   holders: [Int],
   start: ThreadIndex,
   waiter: ThreadIndex,
@@ -261,7 +261,7 @@ pub spec fn comes_back(
 
   holder = holder_at(program, holders, positions[waiter])
   locks_left > 0
-    and 0 <= holder < max_threads
+    and 0 <= holder < max_machine_threads
     and (holder == start
       or comes_back(program, positions, holders, start, ThreadIndex(holder), locks_left - 1))
 }

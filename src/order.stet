@@ -5,7 +5,7 @@ import ./faithful { Site, is_faithful }
 import ./form { is_in_place }
 import ./moves { Move, Path, State, bit_of, has }
 import ./passes { untraced }
-import ./program { Cell, Program, ThreadIndex, max_threads }
+import ./program { Cell, Program, ThreadIndex, max_machine_threads }
 import ./race as races { Race, is_run_of }
 import ./run_queue { Rank }
 import ./schedule { Schedule, Slot }
@@ -19,7 +19,7 @@ pub spec data Seating { slots: List<Slot>, ranks: List<Rank>, used: List<Int> }
 
 // The places have each thread's first slot that isn't spent, from the highest to the lowest.
 pub spec fn Seating.fits(self, threads: [ThreadIndex]) -> Bool {
-  @ranks.size == threads.size <= max_threads
+  @ranks.size == threads.size <= max_machine_threads
     and @used.size == @slots.size
     and (every place, rank in @ranks {
       rank < @slots.size
@@ -448,7 +448,7 @@ pub proof fn starts_following(program: Program, script: Script, seating: Seating
   require is_opening(
     seating.slots, seating.slots.size, seating.ranks, state.threads, state.budgets,
   ),
-    state.threads.size <= max_threads,
+    state.threads.size <= max_machine_threads,
     seating.used.size == seating.slots.size,
     every used in seating.used { used == 0 }
 

@@ -3,7 +3,7 @@ import ./expression { Expression, Variable }
 import ./line { Line, Meaning, Names, ScriptError }
 import ./script { Action, Counter, Event, FinalCheck, Script, Step, Thread, finished }
 
-const max_threads = 1 << 16  // A ThreadId has 16 bits.
+const max_script_threads = 1 << 16  // A ThreadId has 16 bits.
 
 const keywords: List<Text> = [
   "acquire", "and", "assert", "auto", "counter", "else", "event", "finally", "if", "local", "lock",
@@ -107,8 +107,8 @@ fn Parser.open_thread(edit self, edit line: Line, is_background: Bool) {
   name = @declare(edit line, :thread)
   copies = if line.eat("*") { line.integer() } else { 1 }
   if copies < 1 { fail line.error("a thread needs at least one copy") }
-  if copies > max_threads - @script.threads.size {
-    fail line.error("a script can have at most {max_threads.with_commas()} threads")
+  if copies > max_script_threads - @script.threads.size {
+    fail line.error("a script can have at most {max_script_threads.with_commas()} threads")
   }
 
   @open(edit line, :thread(name, copies, u32(@script.steps.size), is_background))

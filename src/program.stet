@@ -9,10 +9,10 @@ import ./validate
 import ./world { combine }
 
 // A Machine keeps a set of threads in one word, and its cells in an array.
-pub const max_threads = 64
+pub const max_machine_threads = 64
 pub const max_cells = 1024
 
-pub type ThreadIndex = u8 where it < max_threads
+pub type ThreadIndex = u8 where it < max_machine_threads
 pub type Cell = u16 where it < max_cells
 pub type Address = u16
 pub type Cells = [Int; max_cells]
@@ -108,18 +108,22 @@ pub data Program {
   watched: List<List<Cell>>,  // This has the counters that each step waits for.
 
   // The first instructions of a thread's steps are side by side, between these two addresses.
-  starts: [Address; max_threads] = [0; max_threads],
-  ends: [Int; max_threads] = [0; max_threads],
+  starts: [Address; max_machine_threads] = [0; max_machine_threads],
+  ends: [Int; max_machine_threads] = [0; max_machine_threads],
 
   foreground: u64 = 0,  // Bit n stands for thread n.
   awaited: u64 = 0,     // These are the foreground threads that have any steps.
 }
 
-pub spec fn Program.awaits(self, positions: [Address; max_threads], thread: ThreadIndex) -> Bool {
+pub spec fn Program.awaits(
+  self,
+  positions: [Address; max_machine_threads],
+  thread: ThreadIndex,
+) -> Bool {
   has(@foreground, thread) and @opcode_at(positions[thread]) != :end
 }
 
-pub spec fn Program.has_ended(self, positions: [Address; max_threads]) -> Bool {
+pub spec fn Program.has_ended(self, positions: [Address; max_machine_threads]) -> Bool {
   every thread: ThreadIndex { not @awaits(positions, thread) }
 }
 
@@ -195,7 +199,7 @@ type Compiler {
 pub fn compile(script: Script) -> Program? {
   claim if result is some(program) { is_faithful(program, script) }
 
-  if not 0 < script.threads.size <= max_threads { return none }
+  if not 0 < script.threads.size <= max_machine_threads { return none }
   program = compile_threads(script) catch TooLarge(_) { return none }
   if validate.is_valid(program, script) { program } else { none }
 }

@@ -10,7 +10,7 @@ import ./moves { Phase, State }
 import ./order { Reversal, Seating }
 import ./outcome { Cause, FailureKind, Outcome }
 import ./passes { untraced }
-import ./program { Layout, Program, ThreadIndex, max_threads }
+import ./program { Layout, Program, ThreadIndex, max_machine_threads }
 import ./race { Race, is_run_of }
 import ./run_queue { Rank }
 import ./schedule { Schedule, Slot, are_among, slots_in }
@@ -343,7 +343,7 @@ fn Runner.reverse(edit self, successor: Rank?) {
   prove place <= lower <= @ranks.size
   spec threads = @machine.threads
   for at in place..lower {
-    invariant every other in 0..max_threads {
+    invariant every other in 0..max_machine_threads {
       @machine.threads[other] == threads[if place <= other < at { other + 1 } else { other }]
     }
 

@@ -1,5 +1,5 @@
-// Runs a script's threads in order of priority, one step at a time. Every step that's printed goes
-// through the loop here, and it's the plain version that the Runner has to agree with.
+// Runs a script's threads in order of priority, one step at a time. This is the plain engine, which
+// the Runner has to agree with. It runs every replay, and all else only if a script isn't compiled.
 part proofs/scheduler
 
 import ./blame

@@ -11,7 +11,7 @@ import ./passes {
   after_passes, cycle_repeats, has_room, is_skipped_to, spent_in, passes_stay_above, trace_between,
   trace_is_complete, untraced,
 }
-import ./program { Address, Cell, Program, loop_marks, max_threads }
+import ./program { Address, Cell, Program, loop_marks, max_machine_threads }
 import ./residue { Reach }
 
 // A shorter skip saves little, and would hide a longer cycle that this one is part of.
@@ -32,7 +32,7 @@ type Anchor {
   awake: u64 = 0,
   yielded: u64 = 0,
   traced: Int = 0,
-  positions: [Address; max_threads] = [0; max_threads],
+  positions: [Address; max_machine_threads] = [0; max_machine_threads],
   cells: List<Int> = [],
   patience: Int = 0,
   visits: Int = 0,

@@ -2,14 +2,14 @@
 import ./endings { Fault, action_of, cycle_from, fault_of, is_blocked, is_fault }
 import ./faithful { Site, is_faithful }
 import ./moves { Move, Path, State, comes_back, has }
-import ./program { Address, Cells, Program, ThreadIndex, max_threads, no_holder }
+import ./program { Address, Cells, Program, ThreadIndex, max_machine_threads, no_holder }
 import ./script { Script, ThreadId }
 import ./world { World }
 
 pub spec fn world_of(program: Program, state: State) -> World {
   layout = program.layout
   World {
-    positions: state.positions[..min(layout.locks_at, max_threads)].map(
+    positions: state.positions[..min(layout.locks_at, max_machine_threads)].map(
       address => program.source_of(address)
     ),
     memory: layout.memory_in(state.cells),

@@ -7,7 +7,7 @@ import ./moves { error_in, has }
 import ./outcome { FailureKind }
 import ./program {
   Address, Cell, Cells, Instruction, Link, Opcode, Program, ThreadIndex, arithmetic_of, max_cells,
-  max_threads, no_holder, result_of,
+  max_machine_threads, no_holder, result_of,
 }
 import ./script { Script, Step, finished }
 import ./faithful { Site, is_faithful, starts_as }
@@ -48,7 +48,7 @@ fn check_start(program: Program, script: Script) {
   need(
     0 < layout.locks_at
       and layout.locks_at == script.threads.size
-      and script.threads.size <= max_threads
+      and script.threads.size <= max_machine_threads
   )
   need(program.source_of(0) == finished)
   need(layout.events_at == Int(layout.locks_at) + script.locks.size)
@@ -93,7 +93,7 @@ fn check_foreground(program: Program, script: Script) {
     }
   }
 
-  for thread in 0..max_threads {
+  for thread in 0..max_machine_threads {
     bit = u64(1) << thread
     is_listed = script.threads.get(thread)?.is_background == false
     has_steps = program.opcode_at(program.starts[thread]) != :end
