@@ -24,7 +24,8 @@ pub const loop_marks = 32
 const fewest_repeats = 10
 
 // An arithmetic instruction sets `target` from `left` and `right`, and a comparison goes to
-// `otherwise` if it's false. A lock is the `target`.
+// `otherwise` if it's false. A lock is the `target`. The arithmetic ones come first, which
+// `Residue.run` relies on.
 pub type Opcode =
   | add
   | subtract

@@ -256,6 +256,11 @@ pub fn Residue.run(edit self, most: Int) -> Reach {
 
       Operation { opcode, holds, target, left, right } = operation
       (a, b) = (@values[left], @values[right])
+
+      // The second test below means `is_arithmetic`, but a call of that makes this loop about 4%
+      // slower. It relies on the order of the opcodes, so this checks that the two agree.
+      prove (Int(opcode) < Int(Opcode.less)) == opcode.is_arithmetic()
+
       if opcode == :add {
         @values[target] = a.checked_add(b) else return Reach { passes }
       } else if Int(opcode) < Int(Opcode.less) {
