@@ -71,12 +71,12 @@ pub fn Engine.after(script: Script, program: Program?, schedule: Schedule) -> En
   engine
 }
 
-pub fn Engine.load(edit self, script: Script, slots: [Slot?], eager_steps: Int) {
+pub fn Engine.load(edit self, script: Script, by_rank: [Slot?], eager_steps: Int) {
   claim if (old self).serves(script) { @is_sound(script) }
 
   match edit self {
-    :compiled(runner) => runner.load(slots, eager_steps)
-    :plain(plain) => plain.load(script, slots, eager_steps)
+    :compiled(runner) => runner.load(by_rank, eager_steps)
+    :plain(plain) => plain.load(script, by_rank, eager_steps)
   }
 }
 

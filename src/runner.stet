@@ -13,7 +13,7 @@ import ./passes { untraced }
 import ./program { Layout, Program, ThreadIndex, max_machine_threads }
 import ./race { Race, is_run_of }
 import ./run_queue { Rank }
-import ./schedule { Schedule, Slot, are_among, slots_in }
+import ./schedule { Schedule, Slot, are_among, has_slots }
 import ./scheduler { Run }
 import ./script { Script, ThreadId }
 import ./skipper { Skipper }
@@ -26,9 +26,9 @@ pub type Runner {
   program: read Program,
   machine: Box<Machine>,
   skipper: Skipper,
-  ranks: List<Rank> = [],   // This has the slot in each of the machine's places.
-  slots: List<Slot?> = [],  // This is indexed by rank. A spare rank has none.
-  used: List<Int> = [],     // So is this. A slot's count is only stored when its thread leaves it.
+  ranks: List<Rank> = [],     // This has the rank of the slot in each of the machine's places.
+  by_rank: List<Slot?> = [],  // A spare rank has no slot.
+  used: List<Int> = [],       // This is by rank too, and is only stored as a thread leaves a slot.
   fault: Fault? = none,
 }
   claim @program.is_tidy() and @skipper.program == @program
@@ -67,7 +67,7 @@ spec fn Runner.seating(self, start: Race) -> Seating {
 // This is the run that starts so, with no spare ranks.
 spec fn Runner.has_come_to(self, script: Script, start: Race, state: State) -> Bool {
   @is_sound(script)
-    and @slots == start.slots.map(slot => some(slot))
+    and @by_rank == start.slots.map(slot => some(slot))
     and order.follows(@program, script, start, @seating(start), state)
 }
 
@@ -100,14 +100,13 @@ pub fn Runner.steps(self) -> Int { @machine.steps }
 
 // Starts a new run. A rank with no slot is spare, for `demote` to fill.
 pub fn Runner.load(edit self, by_rank: [Slot?], eager_steps: Int) {
-  spec slots = slots_in(by_rank)
-  spec has_no_spare = not by_rank.has(none)
   claim every script: Script {
     if (old self).serves(script) {
-      @is_sound(script)
-        and if has_no_spare {
+      @is_sound(script) and every slots: List<Slot> {
+        if has_slots(by_rank, slots) {
           @has_come_from(script, Race.start(script, slots, eager_steps))
         }
+      }
     }
   }
 
@@ -118,8 +117,8 @@ pub fn Runner.load(edit self, by_rank: [Slot?], eager_steps: Int) {
   (machine.positions, machine.awaited) = (@program.starts, @program.awaited)
   machine.look_at = max(machine.look_at - machine.steps, 0)  // A rest goes on into the next run.
   (machine.steps, machine.eager_steps, @fault) = (0, eager_steps, none)
-  @slots.clear()
-  @slots.extend(by_rank)
+  @by_rank.clear()
+  @by_rank.extend(by_rank)
   @ranks.clear()
   var placed: u64 = 0
   spec start = machine.state(@program.layout, :between)
@@ -136,14 +135,16 @@ pub fn Runner.load(edit self, by_rank: [Slot?], eager_steps: Int) {
     }
 
     invariant sound.are_alike(start, machine.state(@program.layout, :between))
-    invariant if has_no_spare {
-      order.is_opening(
-        slots,
-        rank,
-        @ranks,
-        machine.threads[..@ranks.size],
-        machine.cells[..@program.layout.locks_at],
-      )
+    invariant every slots: List<Slot> {
+      if has_slots(by_rank, slots) {
+        order.is_opening(
+          slots,
+          rank,
+          @ranks,
+          machine.threads[..@ranks.size],
+          machine.cells[..@program.layout.locks_at],
+        )
+      }
     }
 
     slot = given else continue
@@ -160,15 +161,17 @@ pub fn Runner.load(edit self, by_rank: [Slot?], eager_steps: Int) {
   }
 
   @used.clear()
-  @used.grow_by(@slots.size, 0)
+  @used.grow_by(@by_rank.size, 0)
   wake_all(edit @machine, edit @skipper, @ranks.size)
   prove every script: Script {
     if @serves(script) { @is_sound(script) }
   }
 
   prove every script: Script {
-    if @serves(script) and has_no_spare {
-      @has_come_from(script, Race.start(script, slots, eager_steps))
+    every slots: List<Slot> {
+      if @serves(script) and has_slots(by_rank, slots) {
+        @has_come_from(script, Race.start(script, slots, eager_steps))
+      }
     }
   } by {
     sound.starts_sound(@program, script, @state())
@@ -305,16 +308,17 @@ fn Runner.successor(self) -> Rank? {
   }
 
   next = @ranks[@machine.last_place] + 1
-  distance = try @slots[next..].find_where(slot => slot?.thread == ThreadId(@machine.last_thread()))
+  distance =
+    try @by_rank[next..].find_where(slot => slot?.thread == ThreadId(@machine.last_thread()))
   Rank(next + distance)
 }
 
 fn Runner.used_in(self, place: Int) -> Int {
-  slot_in(@slots, @ranks[place]).allowance() - @machine.cells[@machine.threads[place]]
+  slot_in(@by_rank, @ranks[place]).allowance() - @machine.cells[@machine.threads[place]]
 }
 
-inline fn slot_in(slots: [Slot?], rank: Rank) -> edit Slot {
-  slots[rank] else panic("a spare rank never runs")
+inline fn slot_in(by_rank: [Slot?], rank: Rank) -> edit Slot {
+  by_rank[rank] else panic("a spare rank never runs")
 }
 
 // Moves the thread that moved last down to the rank, or else out of the run.
@@ -353,7 +357,7 @@ fn Runner.reverse(edit self, successor: Rank?) {
   if successor is some(rank) {
     @ranks.insert(lower, rank)
     @machine.threads[lower] = thread
-    @machine.cells[thread] = slot_in(@slots, rank).allowance()
+    @machine.cells[thread] = slot_in(@by_rank, rank).allowance()
   }
 
   wake_all(edit @machine, edit @skipper, @ranks.size)
@@ -389,15 +393,15 @@ fn Runner.reverse(edit self, successor: Rank?) {
 // Moves the thread that has just taken a step to a spare rank, as if that step had spent its
 // budget. A thread that's already below that rank stays where it is.
 pub fn Runner.demote(edit self, spare_rank: Rank) {
-  require @slots[spare_rank] is none
+  require @by_rank[spare_rank] is none
   claim @is_as_sound_as(old self)
 
   rank = @ranks[@machine.last_place]
   if spare_rank < rank { return }
 
-  @slots[spare_rank] = Slot { thread: @machine.last_thread() }
+  @by_rank[spare_rank] = Slot { thread: @machine.last_thread() }
   @reverse(spare_rank)
-  slot_in(edit @slots, rank).budget = @used[rank]
+  slot_in(edit @by_rank, rank).budget = @used[rank]
 }
 
 pub fn Runner.outcome(self, script: Script) -> Outcome {
@@ -483,7 +487,7 @@ pub fn Runner.kernel(self, script: Script) -> Kernel {
 // Returns how many steps each thread has taken.
 pub fn Runner.tally(self) -> List<Int> {
   var tally = List.filled(@program.layout.locks_at, 0)
-  for rank, place in @slots {
+  for rank, place in @by_rank {
     if place is some(slot) { tally[slot.thread] += @used[rank] }
   }
 
@@ -494,7 +498,7 @@ pub fn Runner.tally(self) -> List<Int> {
 // Returns a schedule that repeats the run so far, with its demotions.
 pub fn Runner.schedule(self) -> Schedule {
   Schedule {
-    slots: @slots.filter_map(slot => slot),
+    slots: @by_rank.filter_map(slot => slot),
     max_steps: @steps(),
     eager_steps: @machine.eager_steps,
   }

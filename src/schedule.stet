@@ -16,12 +16,13 @@ pub inline fn Slot.allowance(self) -> Int { @budget else Int.max_value() }
 // A real system may return from a yield at once, so those in the first `eager_steps` do nothing.
 pub data Schedule { slots: List<Slot>, max_steps: Int, eager_steps: Int = 0 }
 
-// Returns the slot at each rank, for an engine to load. None of them is spare.
+// An engine loads a list that's always called `by_rank`. Unlike a schedule's `slots`, it may have
+// spare ranks, for a trial's reversals to fill. This returns one with none.
 pub fn Schedule.by_rank(self) -> List<Slot?> { @slots.map(slot => some(slot)) }
 
-// This undoes that, if no rank is spare.
-pub spec fn slots_in(by_rank: [Slot?]) -> List<Slot> {
-  by_rank.map(slot => slot else Slot { thread: 0 })
+// It has just these slots, and no spare rank.
+pub spec fn has_slots(by_rank: [Slot?], slots: [Slot]) -> Bool {
+  by_rank.size == slots.size and every rank, slot in slots { by_rank[rank] == slot }
 }
 
 pub spec fn are_among(by_rank: [Slot?], threads: Int) -> Bool {

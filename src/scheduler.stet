@@ -10,7 +10,7 @@ import ./kernel { Kernel, obstacle_of }
 import ./outcome { Cause, Outcome }
 import ./race as races { Race, is_run_of }
 import ./run_queue { Place, Rank, RunQueue }
-import ./schedule { Schedule, Slot, are_among, slots_in }
+import ./schedule { Schedule, Slot, are_among, has_slots }
 import ./script { Script, Step, ThreadId, finished }
 import ./watches { Watches }
 import ./world as worlds { World }
@@ -63,16 +63,13 @@ pub fn Scheduler.following(script: Script, schedule: Schedule) -> Scheduler {
 
 // Starts a new run. A rank with no slot is spare, for `demote` to fill.
 pub fn Scheduler.load(edit self, script: Script, by_rank: [Slot?], eager_steps: Int) {
-  spec slots = slots_in(by_rank)
-  spec has_no_spare = not by_rank.has(none)
   claim if (old @kernel).fits(script) { @is_sound(script) }
   claim are_among(by_rank, old @first_ranks.size)
   claim @steps == 0
-  claim if (old @kernel).fits(script)
-      and @watches.cover(script, [])
-      and is_well_formed(script)
-      and has_no_spare {
-    @stands_for(script, Race.start(script, slots, eager_steps))
+  claim if (old @kernel).fits(script) and @watches.cover(script, []) and is_well_formed(script) {
+    every slots: List<Slot> {
+      if has_slots(by_rank, slots) { @stands_for(script, Race.start(script, slots, eager_steps)) }
+    }
   }
 
   @kernel.reset(script)
@@ -85,36 +82,35 @@ pub fn Scheduler.load(edit self, script: Script, by_rank: [Slot?], eager_steps: 
 
   @first_ranks.fill(none)
   for rank, given in reverse by_rank {
-    invariant @entries.size == slots.size
-      and if has_no_spare {
-        every at in rank..slots.size {
-          @entries[at] is some(entry)
-            and entry.slot == slots[at]
-            and entry.used == 0
-            and is_next(slots, slots[at].thread, at, entry.successor)
-        }
+    invariant @entries.size == by_rank.size and are_among(by_rank[rank..], @first_ranks.size)
+    invariant every slots: List<Slot> {
+      if has_slots(by_rank, slots) {
+        (every thread, first in @first_ranks { is_next(slots, thread, rank - 1, first) })
+          and every at in rank..slots.size {
+            @entries[at] is some(entry)
+              and entry.slot == slots[at]
+              and entry.used == 0
+              and is_next(slots, slots[at].thread, at, entry.successor)
+          }
       }
-
-    invariant are_among(by_rank[rank..], @first_ranks.size)
-    invariant if has_no_spare {
-      every thread, first in @first_ranks { is_next(slots, thread, rank - 1, first) }
     }
 
     slot = given else continue
     @entries[rank] = Entry { slot, successor: replace(edit @first_ranks[slot.thread], Rank(rank)) }
   }
 
-  spec start = Race.start(script, slots, eager_steps)
-
   for thread, first in @first_ranks {
-    invariant if has_no_spare {
-      @queue.is_valid() and @queue.places.size == slots.size and every rank, slot in slots {
-        @queue.places[rank]
-          == if slot.thread < thread and start.is_current(rank) {
-            Place.ready
-          } else {
-            Place.absent
-          }
+    invariant every slots: List<Slot> {
+      if has_slots(by_rank, slots) {
+        start = Race.start(script, slots, eager_steps)
+        @queue.is_valid() and @queue.places.size == slots.size and every rank, slot in slots {
+          @queue.places[rank]
+            == if slot.thread < thread and start.is_current(rank) {
+              Place.ready
+            } else {
+              Place.absent
+            }
+        }
       }
     }
 

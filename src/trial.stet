@@ -11,7 +11,7 @@ type Reversal { step: Int, rank: Rank }
 
 // A trial's random choices. They're drawn in place, so that a series of trials reuses the lists.
 pub type Plan {
-  slots: List<Slot?> = [],  // This is indexed by rank. A spare rank, for a reversal, has none.
+  by_rank: List<Slot?> = [],  // A spare rank, for a reversal, has no slot.
   reversals: List<Reversal> = [],
   pub eager_steps: Int = 0,  // The trial ignores the yields in this many of its first steps.
 }
@@ -20,17 +20,17 @@ pub fn Plan.new() -> Plan { Plan {} }
 
 // Gives the threads random priorities, with a spare rank below them for each reversal.
 pub fn Plan.draw_priorities(edit self, edit rng: Rng, threads: Size, spare_ranks: Size) {
-  @slots.clear()
-  for thread in 0..threads { @slots.push(Slot { thread: ThreadId(thread) }) }
-  rng.shuffle(edit @slots)
-  @slots.grow_by(spare_ranks, none)
+  @by_rank.clear()
+  for thread in 0..threads { @by_rank.push(Slot { thread: ThreadId(thread) }) }
+  rng.shuffle(edit @by_rank)
+  @by_rank.grow_by(spare_ranks, none)
 }
 
 // A thread can't be demoted before its first step, so it has to start below a spare rank if that
 // step is to come after a demoted thread's. A drop that passes no thread would be wasted, so the
 // top two stay where they are.
 pub fn Plan.scatter_spare_ranks(edit self, edit rng: Rng, threads: Size) {
-  rng.shuffle(edit @slots[min(threads, 2)..])
+  rng.shuffle(edit @by_rank[min(threads, 2)..])
 }
 
 // Plans a reversal to each spare rank, among the first `horizon` steps.
@@ -38,7 +38,7 @@ pub fn Plan.draw_reversals(edit self, edit rng: Rng, horizon: Int) {
   // The ranks are given out before the steps are sorted, so a thread that's demoted later may still
   // end up above one that was demoted earlier. Some races need that.
   @reversals.clear()
-  for rank, slot in @slots {
+  for rank, slot in @by_rank {
     if slot is not none { continue }
     step = 1 + rng.below(horizon)
     at = @reversals.partition_point(reversal => reversal.step < step)
@@ -52,7 +52,7 @@ pub fn Plan.draw_reversals(edit self, edit rng: Rng, horizon: Int) {
 pub fn Plan.run(self, script: Script, edit engine: Engine, max_steps: Int) {
   claim if (old engine).serves(script) { engine.is_sound(script) }
 
-  engine.load(script, @slots, @eager_steps)
+  engine.load(script, @by_rank, @eager_steps)
   for reversal in @reversals {
     engine.run_until(script, min(reversal.step, max_steps))
     if engine.steps() < reversal.step { return }

@@ -7,7 +7,7 @@ test "a reversal demotes the running thread, to above or below an earlier one" {
   script = script_of(`thread a * 2 {; assert 1; assert 1; assert 1; }`)
   (ranks, expected) = each(([2, 3], [0, 1, 0, 0, 1, 1]), ([3, 2], [0, 1, 1, 1, 0, 0]))
   plan = Plan {
-    slots: [Slot { thread: 0 }, Slot { thread: 1 }, none, none],
+    by_rank: [Slot { thread: 0 }, Slot { thread: 1 }, none, none],
     reversals: [
       Reversal { step: 1, rank: Rank(ranks[0]) },
       Reversal { step: 2, rank: Rank(ranks[1]) },
@@ -25,7 +25,7 @@ test "each order of priority and each step is about equally likely" {
   for _ in 0..2400 {
     plan.draw_priorities(edit rng, threads: 3, spare_ranks: 1)
     plan.draw_reversals(edit rng, horizon: 4)
-    counts.increment((plan.slots.filter_map(slot => slot?.thread), plan.reversals[0].step))
+    counts.increment((plan.by_rank.filter_map(slot => slot?.thread), plan.reversals[0].step))
   }
 
   expect counts.size == 24 and counts.all(((_, step), count) => 1 <= step <= 4 and 60 < count < 140)
@@ -54,11 +54,11 @@ test "a trial's schedule repeats it, on a new scheduler and in the model" (seed:
 
 test "a reversal at the last foreground step, or after it, doesn't restart the run" {
   script = script_of(`thread a {; assert 1; }; background thread b {; assert 0; }`)
-  slots: List<Slot?> = [Slot { thread: 0 }, Slot { thread: 1 }, none, none]
+  by_rank: List<Slot?> = [Slot { thread: 0 }, Slot { thread: 1 }, none, none]
   reversals = [Reversal { step: 1, rank: 2 }, Reversal { step: 2, rank: 3 }]
   program = each_program(script)
   var engine = Engine.new(script, program)
-  Plan { slots, reversals }.run(script, edit engine, 100)
+  Plan { by_rank, reversals }.run(script, edit engine, 100)
   expect engine.steps() == 1 and engine.outcome(script) == :passed
 }
 
@@ -67,6 +67,6 @@ test "a second reversal never raises a thread" {
   reversals = [Reversal { step: 1, rank: 2 }, Reversal { step: 2, rank: 1 }]
   program = each_program(script)
   var engine = Engine.new(script, program)
-  Plan { slots: [Slot { thread: 0 }, none, none], reversals }.run(script, edit engine, 100)
+  Plan { by_rank: [Slot { thread: 0 }, none, none], reversals }.run(script, edit engine, 100)
   expect engine.schedule().slots == [Slot { thread: 0, budget: 1 }, Slot { thread: 0 }]
 }
