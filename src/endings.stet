@@ -1,4 +1,7 @@
 // When a thread is blocked, and how a run ends. None of this is compiled.
+//
+// The engines claim two things of an outcome. `is_ending` says that it's true, and `is_outcome`
+// that it's the only one that a given run can have. Both use `is_verdict` if no step failed.
 import ./alive { is_alive }
 import ./expression { Expression }
 import ./outcome { Cause, FailureKind, Outcome }
@@ -67,6 +70,7 @@ pub spec fn blocker_of(world: World, script: Script, thread: ThreadId) -> Thread
 }
 
 // Returns the members of the cycle of locks that the thread is in, starting with itself.
+// src/cycles.stet shows that this search is right.
 pub spec fn cycle_of(world: World, script: Script, thread: ThreadId) -> List<ThreadId>? {
   cycle_from(world, script, [thread], script.locks.size)
 }
@@ -182,6 +186,8 @@ spec fn is_final_verdict(world: World, script: Script, outcome: Outcome) -> Bool
     and cause.lines == [final.line]
 }
 
+// This is how a run has ended, given the step that failed, if any. A world may allow several
+// failures, so it takes this to show that both engines report the same one.
 pub spec fn is_outcome(world: World, script: Script, fault: Fault?, outcome: Outcome) -> Bool {
   failure = fault else return is_verdict(world, script, outcome)
   outcome is :failed(cause) and is_cause(world, script, failure, cause)
@@ -196,17 +202,21 @@ pub spec fn is_fault(world: World, script: Script, fault: Fault) -> Bool {
     and fault.kind == fault_of(world, script, fault.thread)
 }
 
-pub spec fn is_failure(world: World, script: Script, cause: Cause) -> Bool {
-  any thread: ThreadId {
-    fault = Fault { kind: cause.kind, thread }
-    is_fault(world, script, fault) and is_cause(world, script, fault, cause)
-  }
+// A step has failed so. It's counted, but it only changed the world if it closed a cycle of locks.
+pub spec fn has_failed(world: World, script: Script, steps: Int, cause: Cause) -> Bool {
+  world.is_reached(script, if cause.kind == :lock_cycle { steps } else { steps - 1 })
+    and any thread: ThreadId {
+      fault = Fault { kind: cause.kind, thread }
+      is_fault(world, script, fault) and is_cause(world, script, fault, cause)
+    }
 }
 
-// The outcome is true of the world, down to the kind and the lines of a failure.
-pub spec fn is_ending(world: World, script: Script, outcome: Outcome) -> Bool {
-  is_verdict(world, script, outcome)
-    or (outcome is :failed(cause) and is_failure(world, script, cause))
+// The script can get to the world in the steps that were counted, less any that failed. And the
+// outcome is true there, down to the kind and the lines of a failure. This needs no schedule, so
+// it's what a trial claims.
+pub spec fn is_ending(world: World, script: Script, steps: Int, outcome: Outcome) -> Bool {
+  (is_verdict(world, script, outcome) and world.is_reached(script, steps))
+    or (outcome is :failed(cause) and has_failed(world, script, steps, cause))
 }
 
 pub proof fn has_one_outcome(world: World, script: Script, fault: Fault?, a: Outcome, b: Outcome) {

@@ -42,10 +42,6 @@ pub spec fn Engine.world(self) -> World {
   }
 }
 
-pub spec fn Engine.bears_out(self, script: Script, outcome: Outcome) -> Bool {
-  @world().bears_out(script, @steps(), outcome) and is_ending(@world(), script, outcome)
-}
-
 pub fn Engine.new(script: Script, program: Program?) -> Engine {
   proved require is_code_for(program, script)
   claim result.serves(script)
@@ -156,7 +152,7 @@ pub fn movers(before: [Int], after: [Int]) -> List<ThreadId> {
 }
 
 pub fn Engine.outcome(self, script: Script) -> Outcome {
-  claim if @is_sound(script) { @bears_out(script, result) }
+  claim if @is_sound(script) { is_ending(@world(), script, @steps(), result) }
 
   match self {
     :compiled(runner) => runner.outcome(script)

@@ -1,5 +1,6 @@
 // The simulated kernel. It knows what a step does and which threads are blocked, but doesn't choose
 // among them.
+import ./cycles { is_in_cycle }
 import ./endings {
   Fault, action_of, are_lines_of, blocker_of, cycle_from, cycle_of, fault_in, fault_of, is_cause,
   front_of, is_verdict, to_blame_among, unfinished_in,
@@ -137,10 +138,13 @@ pub inline fn Kernel.step(edit self, script: Script, thread: ThreadId) -> Effect
   }
 
   claim if (old self).fits(script) { @fits(script) }
+
+  // The scheduler is told which threads it may have woken.
   claim if succeeds {
     result == effect_of(script, action_of((old self).world(), script, thread))
   }
 
+  // A failure has the right kind and lines, and a step that closes a cycle of locks always fails.
   claim if fails cause {
     is_cause(@world(), script, Fault { kind: cause.kind, thread }, cause)
       and (cause.kind == :lock_cycle or cause.kind == fault_of(@world(), script, thread))
@@ -148,7 +152,8 @@ pub inline fn Kernel.step(edit self, script: Script, thread: ThreadId) -> Effect
     cycle_of(@world(), script, thread) is none
   }
 
-  // No thread loses a lock, or is moved on, by another thread's step.
+  // No thread loses a lock, or is moved on, by another thread's step. Unlike the claims above,
+  // these would catch a mistake that `World.after` shared with the code.
   claim @holders.size == old @holders.size and @positions.size == old @positions.size
   claim every lock, holder in old @holders {
     if holder is some(other) and other != thread { @holders[lock] == holder }
@@ -156,13 +161,13 @@ pub inline fn Kernel.step(edit self, script: Script, thread: ThreadId) -> Effect
 
   claim every other, position in old @positions { other == thread or @positions[other] == position }
 
-  // A step reports a cycle of locks only if there is one, at just those lines.
-  claim if fails cause and cause.kind == :lock_cycle { @shows_cycle(script, cause.lines) }
-  claim if fails cause { cause.kind != :stuck }
-
-  // Nor does it miss one that its thread has just joined.
-  claim if succeeds and @holders.size == script.locks.size {
-    every members: List<ThreadId> { not @is_in_cycle(script, thread, members) }
+  // No cycle that the thread has just joined is missed. That adds that `cycle_of` looks far enough.
+  claim every members: List<ThreadId> {
+    if succeeds and @holders.size == script.locks.size {
+      not is_in_cycle(@world(), script, thread, members)
+    }
+  } by {
+    cycles.none_is_missed(@world(), script, thread, members)
   }
 
   step = @next_step(script, thread)
@@ -227,33 +232,6 @@ inline fn Kernel.check(self, condition: Expression, locals_at: Size, line: Int) 
   if @evaluate(condition, locals_at, line) == 0 { fail Cause { kind: :assertion, lines: [line] } }
 }
 
-// The waiter's next step is to acquire a lock that the holder has.
-pub spec fn Kernel.waits_for(self, script: Script, waiter: ThreadId, holder: ThreadId) -> Bool {
-  blocker_of(@world(), script, waiter) == holder
-}
-
-// Each of the members waits for the next, and the last waits for the first.
-pub spec fn Kernel.is_cycle(self, script: Script, members: [ThreadId]) -> Bool {
-  members.size > 0
-    and @waits_for(script, members[members.size - 1], members[0])
-    and every at in 1..members.size { @waits_for(script, members[at - 1], members[at]) }
-}
-
-pub spec fn Kernel.is_in_cycle(
-  self,
-  script: Script,
-  thread: ThreadId,
-  members: [ThreadId],
-) -> Bool {
-  @is_cycle(script, members) and members[0] == thread and members.all_distinct(member => member)
-}
-
-pub spec fn Kernel.shows_cycle(self, script: Script, lines: [Int]) -> Bool {
-  any members: List<ThreadId> {
-    @is_cycle(script, members) and are_lines_of(@world(), script, lines, members)
-  }
-}
-
 // Returns the holder of the lock that the thread is waiting for, if it's waiting for one.
 pub inline fn Kernel.lock_blocker(self, script: Script, thread: ThreadId) -> ThreadId? {
   claim result == blocker_of(@world(), script, thread)
@@ -264,20 +242,9 @@ pub inline fn Kernel.lock_blocker(self, script: Script, thread: ThreadId) -> Thr
 
 fn Kernel.check_for_cycle(self, script: Script, start: ThreadId) {
   claim if fails cause {
-    @shows_cycle(script, cause.lines)
-      and is_cause(@world(), script, Fault { kind: :lock_cycle, thread: start }, cause)
+    is_cause(@world(), script, Fault { kind: :lock_cycle, thread: start }, cause)
   } else {
     cycle_of(@world(), script, start) is none
-  }
-
-  claim if succeeds and @holders.size == script.locks.size {
-    every members: List<ThreadId> { not @is_in_cycle(script, start, members) }
-  }
-
-  prove every members: List<ThreadId> {
-    if @is_in_cycle(script, start, members) { members.size <= @holders.size }
-  } by {
-    cycle_is_short(self, script, members)
   }
 
   var waiter = start
@@ -286,11 +253,6 @@ fn Kernel.check_for_cycle(self, script: Script, start: ThreadId) {
     invariant chain.first() == start and chain.last() == waiter
     invariant cycle_of(@world(), script, start)
       == cycle_from(@world(), script, chain, script.locks.size - passed)
-    invariant every members: List<ThreadId> {
-      if @is_in_cycle(script, start, members) {
-        passed < members.size and members[passed] == waiter
-      }
-    }
 
     waiter = @lock_blocker(script, waiter) else return
     if waiter == start { fail @deadlock(script, :lock_cycle, @cycle(script, start)) }
@@ -298,22 +260,8 @@ fn Kernel.check_for_cycle(self, script: Script, start: ThreadId) {
   }
 }
 
-// Each member of a cycle holds a different lock.
-proof fn cycle_is_short(kernel: Kernel, script: Script, members: [ThreadId]) {
-  require kernel.is_cycle(script, members), members.all_distinct(member => member)
-  claim members.size <= kernel.holders.size
-
-  // Each member holds a lock, which the one before it waits for.
-  prove every at, member in members { kernel.holders.has(member) } by {
-    prove kernel.waits_for(script, members[if at == 0 { members.size - 1 } else { at - 1 }], member)
-  }
-
-  pigeonhole_in_range(members, member => kernel.holders.find(member) else 0, 0, kernel.holders.size)
-}
-
 // Lists the members of a cycle that's known to exist.
 fn Kernel.cycle(self, script: Script, start: ThreadId) -> List<ThreadId> {
-  claim @is_cycle(script, result)
   claim if cycle_of(@world(), script, start) is some(cycle) { result == cycle }
 
   var members: List<ThreadId> = [start]
@@ -357,20 +305,10 @@ pub fn Kernel.has_ended(self, script: Script) -> Bool {
   @first_awaited(script, 0) is none
 }
 
-// No thread of the script can run, and some foreground thread hasn't finished.
-pub spec fn Kernel.is_stuck(self, script: Script) -> Bool {
-  (every thread: ThreadId { @is_blocked(script, thread) }) and not @world().has_ended(script)
-}
-
 // Judges a run that has stopped without a failed step. It looks at every thread in the script,
 // whether or not the scheduler would have run it.
 pub fn Kernel.verdict(self, script: Script) -> Outcome {
-  // It's a cut-off just when the run could go on, and never a pass with a foreground thread left.
-  claim (not result.is_cut_off()) == (@world().has_ended(script) or @is_stuck(script))
   claim is_verdict(@world(), script, result)
-  claim if result is :passed { @world().has_passed(script) }
-  claim if result is :failed(cause) { cause.kind != :lock_cycle }
-  claim (result is :failed(cause) and cause.kind == :stuck) == @is_stuck(script)
 
   if not @has_ended(script) {
     for thread in 0..script.threads.size {

@@ -50,10 +50,6 @@ pub spec fn Runner.is_sound(self, script: Script) -> Bool {
   @serves(script) and sound.is_sound(@program, script, @state())
 }
 
-pub spec fn Runner.bears_out(self, script: Script, outcome: Outcome) -> Bool {
-  @world().bears_out(script, @machine.steps, outcome) and is_ending(@world(), script, outcome)
-}
-
 pub spec fn Runner.is_as_sound_as(self, before: Runner) -> Bool {
   every script: Script {
     if before.is_sound(script) { @is_sound(script) }
@@ -405,7 +401,7 @@ pub fn Runner.demote(edit self, spare_rank: Rank) {
 }
 
 pub fn Runner.outcome(self, script: Script) -> Outcome {
-  claim if @is_sound(script) { @bears_out(script, result) }
+  claim if @is_sound(script) { is_ending(@world(), script, @steps(), result) }
   claim if @is_sound(script) {
     is_outcome(@world(), script, order.fault_in(@program, script, @state()), result)
   }
@@ -416,9 +412,7 @@ pub fn Runner.outcome(self, script: Script) -> Outcome {
 
 // Most trials pass, and this finds that out without building a Kernel.
 fn Runner.has_passed(self, script: Script) -> Bool {
-  claim if result and @serves(script) {
-    @world().has_passed(script) and is_verdict(@world(), script, :passed)
-  }
+  claim if result and @serves(script) { is_verdict(@world(), script, :passed) }
 
   memory = @machine.cells[@program.layout.memory_at..@program.layout.end]
   @machine.awaited == 0

@@ -4,7 +4,7 @@ part proofs/scheduler
 
 import ./blame
 import ./channels { channel_count, channel_of, yielded }
-import ./endings { Fault, action_of, is_blocked, is_cause }
+import ./endings { Fault, action_of, has_failed, is_blocked, is_cause, is_ending, is_outcome }
 import ./form { is_well_formed }
 import ./kernel { Kernel, obstacle_of }
 import ./outcome { Cause, Outcome }
@@ -122,27 +122,13 @@ inline fn Scheduler.entry(self, rank: Rank) -> edit Entry {
   @entries[rank] else panic("a spare rank never runs")
 }
 
-// The kernel really has passed, or is in the deadlock, if that's the outcome.
-pub spec fn is_real(outcome: Outcome, script: Script, kernel: Kernel) -> Bool {
-  if outcome is :passed { return kernel.world().has_passed(script) }
-  :failed(cause) = outcome else return true
-  match cause.kind {
-    :lock_cycle => kernel.shows_cycle(script, cause.lines)
-    :stuck => kernel.is_stuck(script)
-    else => true
-  }
-}
-
 // The script can get to the kernel's state, and any failure is a real one there.
 pub spec fn Scheduler.is_sound(self, script: Script) -> Bool {
   @kernel.fits(script)
     and (if @awaited is some(thread) { @kernel.world().awaits(script, thread) })
     and match @failure {
       none => @kernel.world().is_reached(script, @steps)
-      some(cause) => is_real(:failed(cause), script, @kernel)
-        and endings.is_failure(@kernel.world(), script, cause)
-        and @kernel.world()
-          .is_reached(script, if cause.kind == :lock_cycle { @steps } else { @steps - 1 })
+      some(cause) => has_failed(@kernel.world(), script, @steps, cause)
     }
 }
 
@@ -343,12 +329,9 @@ pub fn Scheduler.wake_every_wait_until(edit self) {
 }
 
 pub fn Scheduler.outcome(self, script: Script) -> Outcome {
-  claim if @is_sound(script) {
-    is_real(result, script, @kernel) and endings.is_ending(@kernel.world(), script, result)
-  }
-
+  claim if @is_sound(script) { is_ending(@kernel.world(), script, @steps, result) }
   claim if @stands_for(script, @race()) {
-    endings.is_outcome(@kernel.world(), script, @race().fault, result)
+    is_outcome(@kernel.world(), script, @race().fault, result)
   }
 
   if @failure is some(cause) { :failed(cause) } else { @kernel.verdict(script) }
@@ -392,7 +375,12 @@ pub fn Scheduler.after(script: Script, schedule: Schedule) -> Scheduler {
 
 pub fn run(script: Script, schedule: Schedule) -> Run {
   claim if is_well_formed(script) { is_run_of(script, schedule, result) }
-  claim is_real(result.outcome, script, Scheduler.after(script, schedule).kernel)
+  claim is_ending(
+    Scheduler.after(script, schedule).kernel.world(),
+    script,
+    result.steps,
+    result.outcome,
+  )
   claim every slot in schedule.slots { slot.thread < script.threads.size }
   claim if is_well_formed(script) and script.threads.size <= 1 << 16 {
     blame.is_deserved(Scheduler.after(script, schedule).kernel.world(), script, result.outcome)
@@ -405,7 +393,10 @@ pub fn run(script: Script, schedule: Schedule) -> Run {
 }
 
 pub fn Scheduler.summary(self, script: Script) -> Run {
-  claim if @is_sound(script) { is_real(result.outcome, script, @kernel) }
+  claim if @is_sound(script) {
+    is_ending(@kernel.world(), script, result.steps, result.outcome)
+  }
+
   claim if @stands_for(script, @race()) { @race().ends_as(script, result) }
 
   Run { outcome: @outcome(script), steps: @steps, used: @entries.filter_map(entry => entry?.used) }

@@ -1,5 +1,6 @@
 // Runs many trials on all cores, and groups those that don't pass by how they ended.
 import parallel
+import ./endings { is_ending }
 import ./engine { Engine, is_code_for }
 import ./mix { Experience, Mix }
 import ./outcome { Outcome }
@@ -87,7 +88,9 @@ fn run_trials(
 
   // Every trial is a real run of the script, in which no blocked thread took a step, and it ended
   // as it's said to have. That goes for a pass and a cut-off too, though nothing runs those again.
-  claim before Findings.record(_, outcome, engine) { engine.bears_out(script, outcome) }
+  claim before Findings.record(_, outcome, engine) {
+    is_ending(engine.world(), script, engine.steps(), outcome)
+  }
 
   // Each trial is counted under the way that it ended.
   claim every outcome: Outcome {

@@ -1,6 +1,5 @@
 // What a script means, for the claims of both engines. None of this is compiled.
 import ./expression { Expression, Operator, Variable }
-import ./outcome { Outcome }
 import ./script { Script, ThreadId, finished }
 
 // The memory has the counters, and then each thread's locals.
@@ -101,10 +100,6 @@ pub spec fn World.has_ended(self, script: Script) -> Bool {
   every thread in 0..script.threads.size { not @awaits(script, thread) }
 }
 
-pub spec fn World.has_passed(self, script: Script) -> Bool {
-  @has_ended(script) and every final in script.final_checks { is_true(final.condition, @memory, 0) }
-}
-
 // The threads that take a run's steps, in order.
 pub spec data Order { threads: List<ThreadId> }
 
@@ -121,16 +116,6 @@ pub spec fn World.is_reached(self, script: Script, steps: Int) -> Bool {
 
   any order: Order {
     order.threads.size == steps and play(script, order.threads) == self
-  }
-}
-
-// A run gets here in the steps that were counted, less any that failed, and a pass is a real one.
-pub spec fn World.bears_out(self, script: Script, steps: Int, outcome: Outcome) -> Bool {
-  match outcome {
-    :passed => @is_reached(script, steps) and @has_passed(script)
-    :unfinished => @is_reached(script, steps)
-    :failed(cause) if cause.kind == :freeze => @is_reached(script, steps)
-    :failed(_) => @is_reached(script, steps) or @is_reached(script, steps - 1)
   }
 }
 
