@@ -52,7 +52,6 @@ pub proof fn none_is_missed(world: World, script: Script, thread: ThreadId, memb
   if world.holders.size == script.locks.size and is_in_cycle(world, script, thread, members) {
     cycle_is_short(world, script, members)
     search_goes_round(world, script, members, 1, script.locks.size)
-    prove members[..1] == [thread]
   }
 }
 
@@ -83,6 +82,5 @@ proof fn search_goes_round(
 
   if seen < members.size {
     search_goes_round(world, script, members, seen + 1, locks_left - 1)
-    prove members[..seen] + [members[seen]] == members[..seen + 1]
   }
 }

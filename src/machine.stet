@@ -310,8 +310,10 @@ inline fn Machine.take_turn(
   }
 
   loop {
-    // The turn has got here by legal moves, and lasts only while its thread is the highest.
+    // The turn has got here by legal moves.
     invariant @has_come(program, turn, start, turn.phase) and @has_phase_for(program, turn)
+
+    // It lasts only while its thread is the highest.
     invariant @has_waiters_in(program, turn)
       and @state(program.layout, :between).is_highest(turn.place)
 

@@ -204,8 +204,6 @@ proof fn is_first(
   prove every higher: ThreadIndex {
     if higher < place { not has(state.awake, higher) or has(state.yielded, higher) }
   }
-
-  prove not has(state.yielded, place)
 }
 
 proof fn are_current(seating: Seating, race: Race, program: Program, script: Script, state: State) {

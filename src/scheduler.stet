@@ -4,7 +4,7 @@ part proofs/scheduler
 
 import ./blame
 import ./channels { channel_count, channel_of, yielded }
-import ./endings { Fault, action_of, has_failed, is_blocked, is_cause, is_ending, is_outcome }
+import ./endings { Fault, has_failed, is_blocked, is_cause, is_ending, is_outcome }
 import ./form { is_well_formed }
 import ./kernel { Kernel, obstacle_of }
 import ./outcome { Cause, Outcome }
@@ -201,8 +201,6 @@ inline fn Scheduler.next_rank(edit self, script: Script) -> Rank? {
         if is_kept and start.leads_to(script, before) {
           start.leads_to(script, before.without_yields())
         }
-      } by {
-        races.leads_to_settled(script, start, before)
       }
 
       has_woken = @queue.wake(yielded)
@@ -280,14 +278,12 @@ inline fn Scheduler.take_step(edit self, script: Script, rank: Rank) {
 
   @count_step(rank)
   prove if is_kept and not after.is_spent(rank) { @queue.places == places }
-  prove if is_kept and after.is_spent(rank) { not @queue.places.has(:parked(yielded)) }
 
   // Spending a budget parks nobody at a `wait until`, so the watches still cover the queue.
   prove every step: u32 {
     if is_kept and watches.has_waiter(@queue.places, step) { watches.has_waiter(places, step) }
   }
 
-  prove if is_kept { @watches.cover(script, @queue.places) }
   prove if is_kept {
     @race().used == after.used and @race().slots == after.slots and @race().fault == after.fault
   }

@@ -8,8 +8,8 @@ import ./forecast { Forecast, Pass }
 import ./machine { Machine }
 import ./moves { State, trace_size }
 import ./passes {
-  after_passes, cycle_repeats, has_room, is_skipped_to, spent_in, passes_stay_above, trace_between,
-  trace_is_complete, untraced,
+  after_passes, cycle_repeats, is_skipped_to, passes_stay_above, trace_between, trace_is_complete,
+  untraced,
 }
 import ./program { Address, Cell, Program, loop_marks, max_machine_threads }
 import ./residue { Reach }
@@ -252,7 +252,6 @@ fn Skipper.skip(edit self, edit machine: Machine, mark: Int, limit: Int) -> Bool
     used == 0 or 0 < reach.passes * used < machine.cells[thread]
   }
 
-  prove has_room(@program, then, now, reach.passes * period, spent_in(then, now, reach.passes))
   spec ending = after_passes(@program.code, pass.trace, now.cells, reach.passes)
   proof passes_stay_above(@program.code, pass.trace, now.cells, reach.passes, pass.floor)
   @forecast.apply(edit machine.cells, reach.passes)

@@ -90,7 +90,6 @@ proof fn chain_was_alive(
       // The thread before it was alive, and could already have released it.
       chain_was_alive(script, world, mover, next, chain, at - 1)
       could_release(script, world, mover, next, chain[at - 1], thread)
-      released_is_alive(world, script, chain[at - 1], thread)
     }
   }
 }
