@@ -1,8 +1,35 @@
 # provoke
 
-Runs a game's scripted threads under random priorities with a few planned reversals, and reduces
-each failure to a short schedule that can be replayed. Build it with `stet build`, which writes
-tmp/main.
+Some bugs in a game show only when its threads happen to run in an unlucky order. A tester sees the
+loading screen freeze once, and then nobody can make it happen again. Such a bug is called a *race*.
+
+provoke is a command that looks for races. You describe the game's threads in a short script, and it
+runs them in thousands of different orders. For each failure that it finds, it prints a short list
+of the steps that lead there, and a code that lets anyone repeat exactly those steps.
+
+## A first run
+
+Build the program with `stet build`, which writes tmp/main. Run all of these commands from the top
+of the project.
+
+In this script, two players each add 1 to a shared score, so it should end at 2:
+
+    $ cat examples/lost_update.threads
+    # Each line is atomic, so an increment that can race is written as a read and a write.
+    counter score
+
+    thread player * 2 {
+      local seen = score
+      score = seen + 1
+    }
+
+    finally score == 2
+
+A `counter` is a number that all threads share, and a `local` belongs to one thread. Each line in a
+thread is one *step*. A step is *atomic*, which means that other threads can run before or after it,
+but never in the middle. The `finally` line says what has to be true at the end.
+
+The `run` command looks for a failure, and prints a report:
 
     $ tmp/main run examples/lost_update.threads
     Ran 10,000 trials with seed 1, and up to 3 reversals in each.
@@ -19,60 +46,50 @@ tmp/main.
       Line 9 fails: finally score == 2
       Counters: score = 1
 
+Both players read 0 before either of them wrote, so a point was lost. That's called a *lost update*.
+The report uses these terms:
+
+- A *trial* is one run of the script. It gives the threads random priorities, and always runs the
+  highest thread that can take a step. The resulting order of steps is its *schedule*.
+- A *reversal* interrupts the running thread at a random step, by lowering its priority.
+- The *seed* decides the random choices, so the same command always prints the same report.
+- A *cause* is a kind of failure at certain lines. Failed trials are grouped by cause, and one
+  schedule of each is *shortened*, by removing steps that the failure doesn't need.
+- A *replay code* stores that shortened schedule.
+
+Put the script and the code in your bug report. The `replay` command then shows the same failure to
+whoever reads it:
+
     $ tmp/main replay examples/lost_update.threads AQAAAAIBAAAAAOFDV5SA
+      step  thread    line  action
+         1  player.1     5  local seen = score  (now 0)
+         2  player.2     5  local seen = score  (now 0)
+         3  player.2     6  score = seen + 1  (now 1)
+         4  player.1     6  score = seen + 1  (now 1)
+      Line 9 fails: finally score == 2
+      Counters: score = 1
+    Result: failed assertion, at line 9
 
-`replay` prints every step, where a report abridges a long schedule. examples/loading.threads has a
-loading freeze with two causes, and examples/loading_fixed.threads mends both.
+A replay prints every step, while a report leaves out parts of a long schedule. For a larger
+example, run examples/loading.threads, which hangs while it loads for two different reasons.
+examples/loading_fixed.threads mends both.
 
-| Option of `run` | Default | Meaning |
-|-|-|-|
-| `-n`, `--trials` | 10000 | How many schedules to try |
-| `--reversals` | 3 | The most reversals in one trial, up to 255. Deeper races need more |
-| `--max-steps` | 100000 | A trial is cut off after this many steps. It has no verdict unless a foreground thread is frozen |
-| `--ignore-yields` | See below | The most steps for which a trial ignores yields. 0 means never |
-| `--seed` | 1 | Another seed tries other schedules |
-| `--set NAME=VALUE` | As declared | Starts a counter at VALUE in every trial. Repeat it for other counters |
-
-Both commands exit with 1 for a failure, 2 for bad input, 3 if nothing failed but a run was cut off,
-and otherwise 0. Trials only sample the schedules, so 0 doesn't mean that the game is safe. If the
-output can't be written, as on a full disk, they say so on standard error and exit with 101,
-whatever the verdict. If its reader closes the pipe early, they stop quietly with 141.
-
-With `--set jobs=16 --set use_lock=0`, the report's second line is `Set jobs = 16, use_lock = 0.`,
-in the order that the script declares them. VALUE is any 64-bit number in decimal digits, perhaps
-after a minus sign. Any other value, a name that isn't a counter, or one that's set twice is bad
-input. The report's codes carry the values, so replay one with just the unedited script.
-
-A real system may return from a `yield` at once, so half of the trials ignore yields in their first
-steps. By default that's for up to 25,000 steps, or the length of a usual trial if that's longer and
-within 100,000. A lower `--max-steps` shrinks that, but a higher one doesn't add to it.
-
-- **Raise `--ignore-yields`** to find a timeout that ends more steps into the run than that. Some
-  trials go all the way to it, so keep `--max-steps` high enough for the game to finish afterward.
-- **Lower it,** or raise `--max-steps`, if a healthy game is cut off because work piles up while a
-  thread polls. A timeout that takes more steps than you allow may then be missed.
+When nothing fails, the report says how many trials ran. **That doesn't mean that the game is
+safe,** since the trials only sample the possible schedules.
 
 ## Scripts
 
-    counter score
-
-    thread player * 2 {
-      local seen = score
-      score = seen + 1
-    }
-
-    finally score == 2
-
 **Each line in a thread is one atomic step,** so write an update that can race as a read and a
-write. Declare a name before you use it. `#` starts a comment.
+write. Declare a name before you use it. `#` starts a comment. A thread is *blocked* while its next
+step has to wait.
 
 | Declaration | Meaning |
 |-|-|
 | `counter NAME`, `counter NAME = 5` | A shared 64-bit integer, which starts at 0 by default |
-| `lock NAME` | A mutex. A thread that acquires it twice deadlocks |
-| `event NAME`, `event NAME auto` | An event that starts unsignaled. A wait resets an `auto` one |
+| `lock NAME` | A lock that one thread can hold at a time. Acquiring it twice is a deadlock (see below) |
+| `event NAME`, `event NAME auto` | A flag that threads can wait for, which starts unsignaled. A wait resets an `auto` one |
 | `thread NAME {`, `thread NAME * 4 {` | A thread, or several copies of one, up to the matching `}` |
-| `background thread NAME {`, also with `* 4` | One that needn't finish. The others are *foreground* threads, and a script needs one |
+| `background thread NAME {`, also with `* 4` | A thread that needn't finish. The others are *foreground* threads, and a script needs one |
 | `finally CONDITION` | An assertion that's checked once every foreground thread has finished |
 
 | Step | Meaning |
@@ -83,15 +100,23 @@ write. Declare a name before you use it. `#` starts a comment.
 | `signal EVENT`, `reset EVENT`, `wait EVENT` | `wait` blocks while the event isn't signaled |
 | `wait until CONDITION` | Blocks while the condition is false |
 | `assert CONDITION` | Fails if the condition is false |
-| `yield` | Gives the other threads a chance. Put one in each polling loop, outside its locks |
+| `yield` | Gives the other threads a chance. Put one, outside any locks, in each loop that *polls*, or keeps testing for a change |
 | `if CONDITION {`, `} else {`, `while CONDITION {`, `repeat 10 {` | Each test is a step |
 
 Expressions have `+ - * / %`, `== != < <= > >=`, `and`, `or`, `not` and parentheses. Any number but
 0 is true.
 
-A trial fails on a false assertion, a cycle of threads that wait for each other's locks, a blocked
-foreground thread with no thread able to run, a release by a thread that doesn't hold the lock, an
-overflow or a division by zero. Failures of the same kind at the same lines have the same cause.
+A trial fails if any of these happens:
+
+- An `assert` or a `finally` is false.
+- There's a *deadlock*. Either threads wait for each other's locks, which is a *cycle of locks*, or
+  a foreground thread is blocked and no thread can run.
+- There's a *freeze*, in which other threads go on but a foreground thread can never run again.
+- A thread releases a lock that it doesn't hold.
+- A number overflows, or is divided by zero.
+
+A trial that reaches the step limit, `--max-steps`, is *cut off*. Unless that's a freeze, it has
+*no verdict*: it has neither passed nor failed.
 
 ### Background threads
 
@@ -132,14 +157,16 @@ step that finishes its last foreground thread. Every `finally` is checked right 
 background threads stand and whatever locks they hold.
 
 Waiting is normal for a background thread. So apart from a cycle of locks, a deadlock or a freeze
-needs a *stuck* foreground thread: blocked in the first, and frozen in the second. To find the
-cause's lines, start from each of those. While it's queued for a lock that a stuck thread holds,
-move on to that holder, background or not. The thread where you stop is to blame, and no other is.
+needs a *stuck* foreground thread. In a deadlock that's a blocked one, and in a freeze it's a
+*frozen* one, which can never run again (see "Freezes"). To find the cause's lines, start from each
+of those. While it's queued for a lock that a stuck thread holds, move on to that holder, background
+or not. The thread where you stop is to blame, and no other is.
 
 There are three limits:
 
-- **A foreground thread that polls gets no verdict when a background thread loses its wake-up,** so
-  it should use `wait until`. The cut-off does show the background thread as frozen.
+- **A foreground thread that polls gets no verdict when a background thread loses its wake-up,** by
+  missing the signal that it waits for. So it should use `wait until`. The cut-off does show the
+  background thread as frozen.
 - **Nothing runs after the last foreground step,** so a race with that step needs another step after
   it, such as a `yield`.
 - **A loop can starve a healthy game, even if it waits or yields.** The highest thread that can run
@@ -150,8 +177,8 @@ There are three limits:
 
 ### Freezes
 
-A trial or replay that would be cut off also fails if a foreground thread is frozen, as when a
-wake-up is lost while a loading screen polls. All threads count in deciding who is alive.
+A trial or replay that would be cut off fails as a freeze if a foreground thread is frozen, as when
+a wake-up is lost while a loading screen polls. All threads count in deciding who is alive.
 
 - A thread can *reach* every step on any path from its next one, taking each `if`, `while` and
   `repeat` either way.
@@ -167,23 +194,63 @@ limit.
 **A freeze isn't recognized if the stuck thread itself polls, or if a running loop has a step that
 might release it and never does.** Those trials are cut off with no verdict.
 
+## Options and exit codes
+
+| Option of `run` | Default | Meaning |
+|-|-|-|
+| `-n`, `--trials` | 10000 | How many schedules to try |
+| `--reversals` | 3 | The most reversals in one trial, up to 255. A race that takes more switches between threads needs more |
+| `--max-steps` | 100000 | A trial is cut off after this many steps. It has no verdict unless a foreground thread is frozen |
+| `--ignore-yields` | See below | The most steps for which a trial ignores yields. 0 means never |
+| `--seed` | 1 | Another seed tries other schedules |
+| `--set NAME=VALUE` | As declared | Starts a counter at VALUE in every trial. Repeat it for other counters |
+
+`replay` has no options. Both commands use these exit codes:
+
+| Exit code | Meaning |
+|-|-|
+| 0 | Nothing failed, and nothing was cut off |
+| 1 | A trial or the replay failed |
+| 2 | The script, an option or the replay code was bad input |
+| 3 | Nothing failed, but a trial or the replay was cut off |
+| 101 | The output couldn't be written, as on a full disk. This overrides any verdict, and comes with a message on standard error |
+| 141 | The output's reader closed the pipe early. There's no message |
+
+### Setting counters
+
+With `--set jobs=16 --set use_lock=0`, the report's second line is `Set jobs = 16, use_lock = 0.`,
+in the order that the script declares them. VALUE is any 64-bit number in decimal digits, perhaps
+after a minus sign. Any other value, a name that isn't a counter, or one that's set twice is bad
+input. The report's codes carry the values, so replay one with just the unedited script.
+
+### Ignoring yields
+
+A real system may return from a `yield` at once, so half of the trials ignore yields in their first
+steps. By default that's for up to 25,000 steps, or the length of a usual trial if that's longer and
+within 100,000. A lower `--max-steps` shrinks that, but a higher one doesn't add to it.
+
+- **Raise `--ignore-yields`** to find a timeout that ends more steps into the run than that. Some
+  trials go all the way to it, so keep `--max-steps` high enough for the game to finish afterward.
+- **Lower it,** or raise `--max-steps`, if a healthy game is cut off because work piles up while a
+  thread polls. A timeout that takes more steps than you allow may then be missed.
+
 ## How it works
 
-A trial shuffles the threads' priorities, always runs the highest that isn't blocked, and demotes
-the running thread at a few random steps. That's probabilistic concurrency testing. By default,
-about a quarter of the trials are *probes* for the shallow races that this would miss. A probe may
-start threads below the places that others are demoted to, so that they begin only after a race.
-Half of the probes also keep their reversals within the first 32 steps, however long the run is.
+Random priorities with a few reversals are known as probabilistic concurrency testing. By default,
+about a quarter of the trials are *probes* for the short races that this would miss. A probe may
+start threads below the priorities that others drop to, so that they begin only after a race. Half
+of the probes also keep their reversals within the first 32 steps, however long the run is.
+src/mix.stet has every kind of trial, and how often each comes.
 
-So a schedule is just an order of priority in which a thread may appear several times, each with a
-budget of steps (src/schedule.stet). Shortening edits that list, and a replay code stores it, so a
+A schedule is stored as an order of priority in which a thread may appear several times, each with a
+budget of steps (src/schedule.stet). Shortening edits that list, and a replay code holds it, so a
 code stays small however long the run is. Threads whose priorities don't matter are put in the
-script's order, which a code stores as one series (src/regroup.stet), so a large pool adds little to
-it.
+script's order, which a code stores as one series (src/regroup.stet). So a large *pool*, or set of
+copies of a thread, adds little to it.
 
-There are two engines, which take exactly the same steps. The plain one (src/scheduler.stet) runs
-every replay. Trials, shortening and reports use the fast one (src/runner.stet), which compiles the
-script and skips most of its loops' passes:
+Two *engines* can run a script, and they take exactly the same steps. The *plain* one
+(src/scheduler.stet) runs every replay. Trials, shortening and reports use the *fast* one
+(src/runner.stet), which compiles the script and skips most of its loops' passes:
 
 - Between reversals, the threads soon settle into a cycle (src/skipper.stet).
 - One pass of it shows which numbers change steadily, and for how many passes each comparison keeps
@@ -209,6 +276,9 @@ and the program needs under 3 MB for each.
 A load whose branches follow no pattern can't be skipped, and takes about three times as long.
 
 ## What's proved, and what's only tested
+
+What's *proved* has been shown to hold for every input, by `stet prove`. What's only *tested* has
+been tried on examples and on random input, by `stet test --scripts`.
 
 The proofs start from a parsed script and end at what a report contains. **Reading the script and
 the options, all that's printed, and which exit code a verdict gets are only tested.** The proofs
@@ -251,8 +321,8 @@ don't rule out a panic or a hang, or say that the trials will find a failure.
   system has accepted a flush, and nothing is printed after that. The message and exit code for
   lost output are only tested.
 - **On the plain engine,** a thread's step never takes another thread's lock or moves another thread
-  on, a cycle of locks is noticed at the step that closes it, and resetting the kernel doesn't
-  allocate.
+  on, a cycle of locks is noticed at the step that closes it, and starting a new run doesn't
+  allocate memory for the threads, counters, locks and events (src/kernel.stet).
 
 The rules that a frozen thread never runs and that a freeze or deadlock names a line assume a
 well-formed script (src/form.stet): each thread keeps to its own steps and locals, every counter in
@@ -291,6 +361,8 @@ Besides the gaps that are named above, it's only tested that:
 - the checker accepts the compiler's code, so that the fast engine is used
 
 The engines are compared on random games, on random scripts with arithmetic and long loops, and on
-the load in bench/. The scheduler, trials, freezes and shortening are compared with a plain model on
+the load in bench/. The scheduler, trials, freezes and shortening are compared with a slow model on
 random games, and with an exhaustive search of small ones (src/model.tests). Reports and replays
-with `--set` are compared with those of the same random script, edited to declare those values.
+with `--set` are compared with those of the same random script, edited to declare those values. The
+tests of whole commands are in src/main.tests and src/end_to_end/, and test/run.sh tries the built
+program at full size.

@@ -12,6 +12,16 @@ const loading: Str = embed "../examples/loading.threads"
 const loading_fixed: Str = embed "../examples/loading_fixed.threads"
 const lost_update: Str = embed "../examples/lost_update.threads"
 
+const lost_update_summary = """
+  Ran 10,000 trials with seed 1, and up to 3 reversals in each.
+  4,238 failed, from 1 cause.
+
+  Cause 1: failed assertion, at line 9
+  Seen in 4,238 trials. The shortest took 4 steps.
+  Replay code: AQAAAAIBAAAAAOFDV5SA
+
+  """
+
 const lost_update_steps = """
     step  thread    line  action
        1  player.1     5  local seen = score  (now 0)
@@ -20,12 +30,17 @@ const lost_update_steps = """
        4  player.1     6  score = seen + 1  (now 1)
     Line 9 fails: finally score == 2
     Counters: score = 1
-  Result: failed assertion, at line 9
 
   """
 
+// These two tests are README.md's first run.
+test "a report shows a lost update, with its replay code" {
+  expect run_on(lost_update) == failed(lost_update_summary + lost_update_steps)
+}
+
 test "a replay code shows its steps and its failure" {
-  expect replay_on(lost_update, "AQAAAAIBAAAAAOFDV5SA") == failed(lost_update_steps)
+  expect replay_on(lost_update, "AQAAAAIBAAAAAOFDV5SA")
+    == failed(lost_update_steps + "Result: failed assertion, at line 9\n")
 }
 
 test "both loading freezes are found, and each code replays what was reported" {
