@@ -257,8 +257,8 @@ pub fn Residue.run(edit self, most: Int) -> Reach {
       Operation { opcode, holds, target, left, right } = operation
       (a, b) = (@values[left], @values[right])
 
-      // The second test below means `is_arithmetic`, but a call of that makes this loop about 4%
-      // slower. It relies on the order of the opcodes, so this checks that the two agree.
+      // The second test below means `is_arithmetic`, but with a call of that, this hot loop has
+      // about 30% more instructions. It relies on the opcodes' order, which is checked here.
       prove (Int(opcode) < Int(Opcode.less)) == opcode.is_arithmetic()
 
       if opcode == :add {
